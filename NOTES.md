@@ -1,0 +1,18 @@
+# Notes
+
+## Open questions about the spec
+- **Which expressions "only move, flip or fix bits"?** We take it to mean that each step does: every
+  `&` and `|` meets, at each bit, a constant, the same bit or its inverse. An `^` may meet anything,
+  as long as it cancels out in the end. Something like `(x & m) | (x & ~m)`, with `m` a word, equals
+  `x` only by Boolean algebra, and isn't recognized. Deciding that in general is as hard as SAT.
+- **What if opaque operations decide whether one expression undoes another?** The spec asks for yes
+  or no. We answer `unknown` there, and never guess.
+
+## Rules that must always hold
+1. My simplified expression has the same width as the original, and the same value for every input.
+2. If two of my expressions only move, flip or fix bits, and they're equal, they get the same form.
+3. Widths that don't match are refused, and I'm shown the node at fault. Nothing valid is refused.
+4. The map never lies about where a bit comes from.
+5. Changing a bit that's reported as unused never changes my result.
+6. If I'm told that one expression undoes another, it does so for every input. If I'm told that it
+   doesn't, some input shows that.
