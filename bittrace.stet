@@ -5,12 +5,17 @@ pub module
 
 import big { Nat }
 import ./src/expr as tree
+import ./src/widths
 
 // Build one with the functions below and with its methods, such as `shift_right` and `bit_and`.
 pub type Expr = tree.Expr
 pub type Bitwise = tree.Bitwise
 pub type Shift = tree.Shift
 pub type Extension = tree.Extension
+
+// Why an expression was refused, and at which node.
+pub type Refusal = widths.Refusal
+pub type Problem = widths.Problem
 
 // An input. Every word with this name is the same input.
 pub fn word(name: Str, width: Int) -> Expr { :word(name, width) }
@@ -28,3 +33,6 @@ pub fn concat(take parts: List<Expr>) -> Expr { :concat(Frozen.of(parts)) }
 pub fn opaque(name: Str, take operands: List<Expr>, width: Int) -> Expr {
   :opaque(name, Frozen.of(operands), width)
 }
+
+// Checks that all the widths in an expression match, and returns the width of its result.
+pub fn check(expr: Expr) -> Int fails Refusal { widths.check(expr) }

@@ -75,6 +75,18 @@ pub fn Expr.zero_extend(take self, width: Int) -> Expr { :extend(:zero, Frozen.o
 // Adds copies of the top bit, until the result is `width` bits wide.
 pub fn Expr.sign_extend(take self, width: Int) -> Expr { :extend(:sign, Frozen.of(self), width) }
 
+// The node's children, in the order that they're written.
+pub fn Expr.operands(self) -> List<Expr> {
+  match self {
+    :word(_, _) | :constant(_, _) => []
+    :invert(operand) | :shift(_, operand, _) | :slice(operand, _, _) | :extend(_, operand, _) => {
+      [operand.value]
+    }
+    :bitwise(_, left, right) => [left.value, right.value]
+    :concat(operands) | :opaque(_, operands, _) => operands.value
+  }
+}
+
 // The notation is Verilog's, with calls for what Verilog has no operator for.
 pub Expr is Shown {
   fn text(self) -> Text {

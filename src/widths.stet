@@ -1,0 +1,122 @@
+// Checks an expression's widths, and finds the node at fault when they don't match.
+
+import big { Nat }
+import ./expr { Expr }
+
+pub type Problem =
+  | no_bits(Int)               // The width that was given, which is less than 1.
+  | constant_too_large(Int)    // The constant's width.
+  | operands_differ(Int, Int)  // The left and right widths.
+  | negative_shift(Int)
+  | slice_out_of_range(Int, Int, Int)  // The lowest bit, the slice's width and the operand's.
+  | extension_narrows(Int, Int)        // The operand's width and the new one.
+  | too_wide
+  | word_width_differs(Text, Int, Int)  // The name, its width elsewhere and its width here.
+
+// `path` leads from the root to `node`. Each step is the position of an operand, counting from 0.
+pub data Refusal { path: List<Int>, node: Expr, problem: Problem }
+
+pub Problem is Shown {
+  fn text(self) -> Text {
+    match self {
+      :no_bits(width) => "a width has to be at least 1, not {width}"
+      :constant_too_large(width) => "the constant doesn't fit in a width of {width}"
+      :operands_differ(left, right) => "the operands' widths differ: {left} and {right}"
+      :negative_shift(amount) => "a shift or rotation can't be by {amount}"
+      :slice_out_of_range(low, width, available) => {
+        "a slice of width {width} from bit {low} isn't inside an operand of width {available}"
+      }
+      :extension_narrows(from, to) => "a width of {from} can't be extended to {to}"
+      :too_wide => "the parts' total width doesn't fit in an Int"
+      :word_width_differs(name, elsewhere, here) => {
+        "the word {name} has width {here} here, but {elsewhere} elsewhere"
+      }
+    }
+  }
+}
+
+pub Refusal is Shown {
+  fn text(self) -> Text {
+    if @path.is_empty() { "at the root: {@problem}" } else { "at operand {@path}: {@problem}" }
+  }
+}
+
+// The same refusal, seen from a node whose operand at `position` was refused.
+pub fn Refusal.under(take self, position: Int) -> Refusal {
+  Refusal { ..self, path: [position] + @path }
+}
+
+// Returns the expression's width. Operands are checked before their node, from left to right, so
+// a node is only blamed if nothing inside it is wrong.
+pub fn check(expr: Expr) -> Int {
+  width = checked_width(expr)
+  var words = Map<Text, Int>()
+  collect_words(expr, edit words)
+  width
+}
+
+// Adds each word's width to `words`, and refuses a word that's already there with another.
+pub fn collect_words(expr: Expr, edit words: Map<Text, Int>) {
+  if expr is :word(name, width) {
+    known = words.get_or_insert(name, width)
+    if known != width { fail refusal(expr, :word_width_differs(name, known, width)) }
+  }
+
+  for position, operand in expr.operands() {
+    collect_words(operand, edit words) catch inner { fail inner.under(position) }
+  }
+}
+
+fn checked_width(expr: Expr) -> Int {
+  var widths = List<Int>()
+  for position, operand in expr.operands() {
+    widths.push(checked_width(operand) catch inner { fail inner.under(position) })
+  }
+
+  node_width(expr, widths) catch problem { fail refusal(expr, problem) }
+}
+
+fn refusal(node: Expr, take problem: Problem) -> Refusal { Refusal { path: [], node, problem } }
+
+// Checks one node, given the widths of its operands.
+fn node_width(expr: Expr, widths: [Int]) -> Int fails Problem {
+  match expr {
+    :word(_, width) | :opaque(_, _, width) => positive(width)
+    :constant(value, width) => {
+      if not fits(value, positive(width)) { fail :constant_too_large(width) }
+      width
+    }
+    :invert(_) => widths[0]
+    :bitwise(_, _, _) => {
+      if widths[0] != widths[1] { fail :operands_differ(widths[0], widths[1]) }
+      widths[0]
+    }
+    :shift(_, _, amount) => {
+      if amount < 0 { fail :negative_shift(amount) }
+      widths[0]
+    }
+    :slice(_, low, width) => {
+      highest_low = widths[0] - positive(width)
+      if not 0 <= low <= highest_low { fail :slice_out_of_range(low, width, widths[0]) }
+      width
+    }
+    :concat(_) => positive(total(widths))
+    :extend(_, _, width) => {
+      if width < widths[0] { fail :extension_narrows(widths[0], width) }
+      width
+    }
+  }
+}
+
+fn positive(width: Int) -> Int fails Problem {
+  if width < 1 { fail :no_bits(width) }
+  width
+}
+
+fn total(widths: [Int]) -> Int fails Problem {
+  var sum = 0
+  for width in widths { sum = sum.checked_add(width) else fail :too_wide }
+  sum
+}
+
+fn fits(value: Nat, width: Int) -> Bool { value.bit_length() <= width }
