@@ -1,0 +1,116 @@
+// Says what the bits of a stretch are, as a function of their position in the result.
+
+import ./expr { Bitwise }
+import ./form { Form }
+
+// Reads a word or an opaque operation. Position p gets the source's bit `offset + p`, unless the
+// tap is repeated, in which case every position gets bit `offset`.
+pub data Tap { offset: Int, is_repeated: Bool, source: Frozen<Form> }
+
+pub fn Tap.index_at(self, position: Int) -> Int {
+  if @is_repeated { @offset } else { @offset + position }
+}
+
+// The exclusive or of the taps, which is inverted if it's flipped. With no taps, it's a constant.
+// Having several lets a bit cancel out later, as it does when fields are swapped with `^`.
+pub data Signal { is_flipped: Bool, taps: List<Tap> }
+
+pub fn Signal.fixed(bit: Bool) -> Signal { Signal { is_flipped: bit, taps: [] } }
+
+// Each position gets the source's bit of the same number.
+pub fn Signal.of(take source: Form) -> Signal {
+  Signal {
+    is_flipped: false,
+    taps: [Tap { offset: 0, is_repeated: false, source: Frozen.of(source) }],
+  }
+}
+
+pub fn Signal.is_fixed(self) -> Bool { @taps.is_empty() }
+
+// Whether each bit is a constant or one bit of a word, which may be flipped.
+pub fn Signal.is_plain(self) -> Bool {
+  @taps.is_empty() or (@taps.size == 1 and @taps[0].source.expr is :word(_, _))
+}
+
+pub fn Signal.inverted(self) -> Signal { Signal { is_flipped: not @is_flipped, taps: @taps } }
+
+// The same bits, `distance` positions higher.
+pub fn Signal.moved(self, distance: Int) -> Signal {
+  taps = @taps.map(tap => {
+    if tap.is_repeated { tap } else { Tap { ..tap, offset: tap.offset - distance } }
+  })
+
+  Signal { is_flipped: @is_flipped, taps }
+}
+
+// Repeats the bit at `position` everywhere.
+pub fn Signal.held_at(self, position: Int) -> Signal {
+  taps = @taps.map(tap => Tap { ..tap, offset: tap.index_at(position), is_repeated: true })
+  Signal { is_flipped: @is_flipped, taps }
+}
+
+// Has the same bit at `position`, and goes on from there through its sources' next bits.
+pub fn Signal.running_from(self, position: Int) -> Signal {
+  taps = @taps.map(tap => {
+    Tap { ..tap, offset: tap.index_at(position) - position, is_repeated: false }
+  })
+
+  Signal { is_flipped: @is_flipped, taps }
+}
+
+// Whether both read the same bits at this one position, in the same way.
+pub fn Signal.agrees_at(self, other: Signal, position: Int) -> Bool {
+  if @is_flipped != other.is_flipped or @taps.size != other.taps.size { return false }
+  for at, tap in @taps {
+    twin = other.taps[at]
+    if tap.index_at(position) != twin.index_at(position) or tap.source != twin.source {
+      return false
+    }
+  }
+
+  true
+}
+
+pub fn Signal.xor(self, other: Signal) -> Signal {
+  var taps = copy @taps
+  for tap in other.taps {
+    if taps.find(tap) is some(at) { _ = taps.remove(at) } else { taps.push(tap) }
+  }
+
+  Signal { is_flipped: @is_flipped != other.is_flipped, taps }
+}
+
+// Returns none if the result is a new opaque operation: an `&` or an `|` of unrelated bits.
+pub fn Signal.combined(self, operator: Bitwise, other: Signal) -> Signal? {
+  if operator is :bit_xor { return @xor(other) }
+
+  // One operand with this value decides the result, and with the other value it has no effect.
+  decisive = operator is :bit_or
+  if @is_fixed() {
+    return if @is_flipped == decisive { self } else { other }
+  }
+
+  if other.is_fixed() {
+    return if other.is_flipped == decisive { other } else { self }
+  }
+
+  difference = @xor(other)
+  if not difference.is_fixed() { return none }
+  if difference.is_flipped { Signal.fixed(decisive) } else { self }
+}
+
+// A repeated tap and a running one can read the same bit at just one position, and only cancel
+// there. This is the most positions, from `low` up, that can be combined without missing that.
+pub fn Signal.clear_width(self, other: Signal, low: Int, limit: Int) -> Int {
+  var width = limit
+  for a in @taps {
+    for b in other.taps {
+      if a.is_repeated == b.is_repeated or a.source != b.source { continue }
+      gap = a.index_at(low) - b.index_at(low)
+      distance = if a.is_repeated { gap } else { -gap }
+      if distance >= 0 { width = min(width, max(distance, 1)) }
+    }
+  }
+
+  width
+}
