@@ -88,5 +88,9 @@ pub fn Form.extended(self, kind: Extension, width: Int) -> Form {
   require width >= @width
 
   if width == @width { return self }
+  if kind is :zero and @expr is :constant(value, _) {
+    return Form { size: @size, width, expr: :constant(value, width) }
+  }
+
   Form { size: @size + 1, width, expr: :extend(kind, Frozen.of(@expr), width) }
 }
