@@ -5,6 +5,7 @@ pub module
 
 import big { Nat }
 import ./src/expr as tree
+import ./src/tracer
 import ./src/widths
 
 // Build one with the functions below and with its methods, such as `shift_right` and `bit_and`.
@@ -36,3 +37,10 @@ pub fn opaque(name: Str, take operands: List<Expr>, width: Int) -> Expr {
 
 // Checks that all the widths in an expression match, and returns the width of its result.
 pub fn check(expr: Expr) -> Int fails Refusal { widths.check(expr) }
+
+// Returns a compact expression with the same width and value. Expressions that only move, flip or
+// fix bits get the same one whenever they're equal.
+pub fn simplify(expr: Expr) -> Expr fails Refusal {
+  _ = widths.check(expr)
+  tracer.trace(expr).form().expr
+}

@@ -1,0 +1,126 @@
+import big { Nat }
+import bittrace { Expr, Refusal, check, concat, constant, opaque, simplify, wide_constant, word }
+import ./model { all_inputs, evaluate, random_inputs }
+import ./trees { Level, Maker, narrow_words, wide_words }
+
+fn tidy(expr: Expr) -> Text { "{simplify(expr)}" }
+
+fn x() -> Expr { word("x", 32) }
+
+fn y() -> Expr { word("y", 32) }
+
+fn mask(value: u64) -> Expr { constant(value, 32) }
+
+test "shifts and masks become slices" {
+  expect tidy(x().shift_right(8).bit_and(mask(0xff))) == "zext(x[15:8], 32)"
+  expect tidy(x().shift_left(20).shift_right_signed(24)) == "sext(x[11:4], 32)"
+  expect tidy(x().shift_left(5).bit_or(x().shift_right(27))) == "rotl(x, 5)"
+  expect tidy(x().bit_and(mask(0xffff_ff00)).bit_or(y().shift_right(24))) == "\{x[31:8], y[31:24]}"
+  expect tidy(x().shift_left(32)) == "32'h0"
+}
+
+test "a field that's packed and unpacked is the field" {
+  packed = x().shift_left(6).bit_or(word("tag", 6).zero_extend(32))
+  expect tidy(packed.bit_and(mask(0x3f)).bits(0, 6)) == "tag"
+}
+
+test "tricks with exclusive or are seen through" {
+  merged = x().bit_xor(x().bit_xor(y()).bit_and(mask(0xffff)))
+  expect tidy(merged) == "\{x[31:16], y[15:0]}"
+
+  delta = x().bit_xor(x().shift_right(16)).bit_and(mask(0xffff))
+  expect tidy(x().bit_xor(delta).bit_xor(delta.shift_left(16))) == "rotl(x, 16)"
+
+  parity = x().bits(0, 1).bit_xor(x().bits(1, 1))
+  expect tidy(x().bits(0, 2).bit_xor(parity.sign_extend(2))) == "\{x[0], x[1]}"
+}
+
+test "opaque operations are kept, and what's inside and around them is simplified" {
+  sum = opaque("add", [x().bit_not().bit_not(), y().shift_left(4).shift_left(4)], 32)
+  expect tidy(sum.shift_right(8).bits(0, 8)) == "add(x, y << 8)[15:8]"
+  expect tidy(sum.bit_xor(x()).bit_xor(opaque("add", [x(), y().shift_left(8)], 32))) == "x"
+  expect tidy(x().bit_and(y().rotate_left(32)).shift_left(1).shift_left(1)) == "(x & y) << 2"
+  expect tidy(x().bit_or(y()).bit_and(mask(0))) == "32'h0"
+}
+
+test "slicing up an opaque operation doesn't multiply it" {
+  var rounds = x()
+  for _ in 0..50 {
+    rounds = opaque("mix", [rounds], 32).rotate_left(7).bit_xor(y())
+  }
+
+  expect simplify(rounds) == rounds
+}
+
+test "the width can be anything" {
+  huge = word("huge", Int.max_value())
+  expect simplify(huge.rotate_left(1 << 62).bit_not().rotate_right(1 << 62).bit_not()) == huge
+  expect tidy(huge.shift_right_signed(Int.max_value()).bits(5, 2))
+    == "sext(huge[9223372036854775806], 2)"
+  expect tidy(huge.bit_and(constant(0xff0, Int.max_value())).bits(4, 8)) == "huge[11:4]"
+  expect tidy(word("flag", 1).rotate_left(3).shift_right_signed(9)) == "flag"
+
+  top_bit = wide_constant(Nat.from_u64(1).shl(199), 200)
+  expect tidy(word("key", 200).bit_or(top_bit)) == "\{1'h1, key[198:0]}"
+}
+
+test "a mismatch is refused even where it couldn't affect the result" {
+  expect simplify(x().bit_or(word("y", 8)).shift_left(32)) fails Refusal { path: [0], .. }
+}
+
+test "the value is the same for every input" (seed: u64, level: Level) {
+  var maker = Maker.new(seed, narrow_words, level)
+  expr = maker.any_tree()
+  simple = simplify(expr)
+  expect check(simple) == check(expr)
+  for inputs in all_inputs(narrow_words) {
+    expect evaluate(simple, inputs) == evaluate(expr, inputs)
+  }
+}
+
+test "the value is the same for wide words" (seed: u64, level: Level) {
+  var maker = Maker.new(seed, wide_words, level)
+  expr = maker.any_tree()
+  simple = simplify(expr)
+  expect check(simple) == check(expr)
+  for _ in 0..4 {
+    inputs = random_inputs(wide_words, edit maker.rng)
+    expect evaluate(simple, inputs) == evaluate(expr, inputs)
+  }
+}
+
+// Spells an expression out a bit at a time, if the model finds that each of its bits is a constant
+// or one input bit. That's only exact for trees with no opaque operations.
+fn spelled_out(expr: Expr, words: [(Text, Int)]) -> Expr? {
+  zeros: model.Inputs = Map.of(words, ((name, width)) => (name, List.filled(width, false)))
+  base = evaluate(expr, zeros)
+  var bits = base.map(bit => constant(if bit { 1 } else { 0 }, 1))
+  for (name, width) in words {
+    for index in 0..width {
+      var inputs = copy zeros
+      inputs[name] = List.filled_by(width, i => i == index)
+      source = word(name, width).bits(index, 1)
+      for i, bit in evaluate(expr, inputs) {
+        if bit == base[i] { continue }
+        if bits[i] is not :constant(_, _) { return none }
+        bits[i] = if base[i] { source.bit_not() } else { source }
+      }
+    }
+  }
+
+  concat(bits.reversed())
+}
+
+test "equal expressions that only move, flip or fix bits get one form" (seed: u64, has_xors: Bool) {
+  words: List<(Text, Int)> = [("a", 4), ("b", 2), ("c", 19)]
+  var maker = Maker.new(seed, words, if has_xors { :xors } else { :moves })
+  for _ in 0..4 {
+    expr = maker.any_tree()
+    plain = spelled_out(expr, words)
+    expect has_xors or plain is not none
+    if plain is some(other) {
+      simple = simplify(expr)
+      expect simplify(other) == simple and simplify(simple) == simple
+    }
+  }
+}
