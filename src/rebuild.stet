@@ -3,7 +3,7 @@
 
 import ./expr { Extension, Shift }
 import ./form { Form }
-import ./signal { Tap }
+import ./layers { as_layers }
 import ./wiring { Run, Wiring }
 
 // A run of equal bits that's longer than this is a part of its own, and isn't spelled out.
@@ -15,7 +15,9 @@ pub fn rebuild(wiring: Wiring) -> Form {
 
   var best = as_slices(wiring)
   best = smaller(best, as_extension(wiring))
-  smaller(best, as_shift(wiring))
+  best = smaller(best, as_shift(wiring))
+  limit = best.size
+  smaller(best, as_layers(wiring, limit))
 }
 
 pub fn smaller(take best: Form, take candidate: Form?) -> Form {
@@ -46,23 +48,14 @@ pub fn run_form(run: Run) -> Form {
   var form = if taps.is_empty() {
     Form.zeros(run.high - run.low)
   } else {
-    tap_form(taps[0], run.low, run.high)
+    taps[0].form(run.low, run.high)
   }
 
   for at in 1..taps.size {
-    form = form.combined(:bit_xor, tap_form(taps[at], run.low, run.high))
+    form = form.combined(:bit_xor, taps[at].form(run.low, run.high))
   }
 
   if run.signal.is_flipped { form.inverted() } else { form }
-}
-
-// What a tap reads at the positions from `low` up to `high`.
-pub fn tap_form(tap: Tap, low: Int, high: Int) -> Form {
-  if tap.is_repeated {
-    return tap.source.sliced(tap.offset, 1).extended(:sign, high - low)
-  }
-
-  tap.source.sliced(tap.index_at(low), high - low)
 }
 
 // Fits if the top run is zeros, or copies of the bit below it.

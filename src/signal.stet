@@ -11,6 +11,15 @@ pub fn Tap.index_at(self, position: Int) -> Int {
   if @is_repeated { @offset } else { @offset + position }
 }
 
+// What it reads at the positions from `low` up to `high`.
+pub fn Tap.form(self, low: Int, high: Int) -> Form {
+  if @is_repeated {
+    return @source.sliced(@offset, 1).extended(:sign, high - low)
+  }
+
+  @source.sliced(@index_at(low), high - low)
+}
+
 // The exclusive or of the taps, which is inverted if it's flipped. With no taps, it's a constant.
 // Having several lets a bit cancel out later, as it does when fields are swapped with `^`.
 pub data Signal { is_flipped: Bool, taps: List<Tap> }

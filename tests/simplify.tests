@@ -19,6 +19,19 @@ test "shifts and masks become slices" {
   expect tidy(x().shift_left(32)) == "32'h0"
 }
 
+test "scattered bits are written with masks, where that's shorter than slices" {
+  evens = mask(0x5555_5555)
+  expect tidy(x().bit_and(evens).bit_and(mask(0xff))) == "x & 32'h55"
+  expect tidy(x().bit_not().bit_xor(mask(0x2152_4110))) == "x ^ 32'hdeadbeef"
+  expect tidy(x().bit_or(mask(0x8080)).bit_or(mask(0x8080_0000))) == "x | 32'h80808080"
+  expect tidy(x().bit_xor(x().bit_xor(y()).bit_and(evens)))
+    == "(y & 32'h55555555) | (x & 32'haaaaaaaa)"
+  expect tidy(x().bit_and(evens).shift_left(1).bit_xor(x().shift_right(1).bit_and(evens)))
+    == "((x >> 1) & 32'h55555555) | ((x << 1) & 32'haaaaaaaa)"
+  expect tidy(word("b", 8).bit_and(constant(0x55, 8)).zero_extend(1 << 40))
+    == "zext(b[6:0] & 7'h55, 1099511627776)"
+}
+
 test "a field that's packed and unpacked is the field" {
   packed = x().shift_left(6).bit_or(word("tag", 6).zero_extend(32))
   expect tidy(packed.bit_and(mask(0x3f)).bits(0, 6)) == "tag"

@@ -1,0 +1,87 @@
+// Writes a wiring with masks, for those that would take too many slices, such as `x & 8'h55`. Runs
+// that have the same tap make one layer, which is its source, shifted into place and masked.
+
+import ./form { Form }
+import ./signal { Signal, Tap }
+import ./wiring { Wiring }
+
+// A tap, and the positions from `low` up to `high` that all of its runs are within.
+data Layer { tap: Tap, low: Int, high: Int }
+
+// Returns none if a run has several taps, or if the form is unlikely to be smaller than `limit`.
+pub fn as_layers(wiring: Wiring, limit: Int) -> Form? {
+  layers = try find_layers(wiring, limit)
+  var form = layer_form(wiring, try layers.first())
+  for at in 1..layers.size {
+    form = form.combined(:bit_or, layer_form(wiring, layers[at]))
+  }
+
+  if wiring.runs.all(run => is_flipped_tap(run.signal)) { return form.inverted() }
+  if wiring.runs.any(run => is_flipped_tap(run.signal)) {
+    form = form.combined(:bit_xor, mask(wiring, signal => is_flipped_tap(signal)))
+  }
+
+  if wiring.runs.any(run => is_one(run.signal)) {
+    form = form.combined(:bit_or, mask(wiring, signal => is_one(signal)))
+  }
+
+  form
+}
+
+// Each layer may need a mask as wide as the wiring, so giving up at `limit` also limits the work.
+fn find_layers(wiring: Wiring, limit: Int) -> List<Layer>? {
+  var layers = List<Layer>(), size = 0
+  for run in wiring.runs {
+    if run.signal.is_fixed() { continue }
+    [tap] = run.signal.taps else return none
+    if layers.find_where(layer => layer.tap == tap) is some(at) {
+      layers[at].high = run.high
+      continue
+    }
+
+    size += tap.source.size + wiring.width.ceil_div(64)
+    if size >= limit { return none }
+    layers.push(Layer { tap, low: run.low, high: run.high })
+  }
+
+  layers
+}
+
+// Has the tap's bits in its own runs, and zeros in the others, apart from those that are set later.
+fn layer_form(wiring: Wiring, layer: Layer) -> Form {
+  (form, low, high) = placed(layer, wiring.width)
+  needs_no_mask = wiring.runs.all(run => {
+    run.high <= low or run.low >= high or has_tap(run.signal, layer.tap) or is_one(run.signal)
+  })
+
+  if needs_no_mask { return form }
+  form.combined(:bit_and, mask(wiring, signal => has_tap(signal, layer.tap)))
+}
+
+// Moves a layer's source into place. The two numbers are the positions from which, and up to which,
+// the form has the tap's bits. It has zeros elsewhere.
+fn placed(layer: Layer, width: Int) -> (Form, Int, Int) {
+  tap = layer.tap
+  if tap.is_repeated or tap.source.width != width {
+    part = tap.form(layer.low, layer.high)
+    return (part.extended(:zero, width).shifted(:left, layer.low), layer.low, layer.high)
+  }
+
+  if tap.offset >= 0 {
+    return (tap.source.shifted(:right, tap.offset), 0, width - tap.offset)
+  }
+
+  (tap.source.shifted(:left, -tap.offset), -tap.offset, width)
+}
+
+fn mask(wiring: Wiring, is_set: fn(Signal) -> Bool) -> Form {
+  var bits = List<Bool>()
+  for run in wiring.runs { bits.grow_by(run.high - run.low, is_set(run.signal)) }
+  Form.constant(bits)
+}
+
+fn has_tap(signal: Signal, tap: Tap) -> Bool { signal.taps.has(tap) }
+
+fn is_one(signal: Signal) -> Bool { signal.is_fixed() and signal.is_flipped }
+
+fn is_flipped_tap(signal: Signal) -> Bool { not signal.is_fixed() and signal.is_flipped }
