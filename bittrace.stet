@@ -4,6 +4,7 @@
 pub module
 
 import big { Nat }
+import ./src/bit_map
 import ./src/expr as tree
 import ./src/tracer
 import ./src/widths
@@ -17,6 +18,12 @@ pub type Extension = tree.Extension
 // Why an expression was refused, and at which node.
 pub type Refusal = widths.Refusal
 pub type Problem = widths.Problem
+
+// Where each bit of a result comes from.
+pub type BitMap = bit_map.BitMap
+pub type Field = bit_map.Field
+pub type Origin = bit_map.Origin
+pub type Bits = bit_map.Bits
 
 // An input. Every word with this name is the same input.
 pub fn word(name: Str, width: Int) -> Expr { :word(name, width) }
@@ -37,6 +44,12 @@ pub fn opaque(name: Str, take operands: List<Expr>, width: Int) -> Expr {
 
 // Checks that all the widths in an expression match, and returns the width of its result.
 pub fn check(expr: Expr) -> Int fails Refusal { widths.check(expr) }
+
+// Traces each bit of the result to a constant, an input bit or an opaque operation.
+pub fn map_bits(expr: Expr) -> BitMap fails Refusal {
+  _ = widths.check(expr)
+  bit_map.of_wiring(tracer.trace(expr).wiring)
+}
 
 // Returns a compact expression with the same width and value. Expressions that only move, flip or
 // fix bits get the same one whenever they're equal.

@@ -1,0 +1,85 @@
+// A wiring, as the package's users see it.
+
+import ./expr { Expr, bit_range }
+import ./rebuild { run_form }
+import ./wiring { Run, Wiring }
+
+// Which of its source's bits a field has. They go up from bit `low`, unless that one is repeated.
+pub data Bits { low: Int, is_flipped: Bool = false, is_repeated: Bool = false }
+
+// An opaque origin has the simplified operation. That's either an `opaque` node, or an `&`, an `|`
+// or an `^` of bits that aren't constants.
+pub type Origin = constant(Bool) | input(Text, Bits) | opaque(Expr, Bits)
+
+// Neighboring bits of the result, from bit `low` up, that have one origin.
+pub data Field { low: Int, width: Int, origin: Origin }
+
+// The fields cover the result, from its lowest bit up.
+pub type BitMap { pub readonly width: Int, pub readonly fields: List<Field> }
+
+pub fn of_wiring(wiring: Wiring) -> BitMap {
+  BitMap { width: wiring.width, fields: wiring.runs.map(run => field(run)) }
+}
+
+fn field(run: Run) -> Field {
+  Field { low: run.low, width: run.high - run.low, origin: origin(run) }
+}
+
+fn origin(run: Run) -> Origin {
+  signal = run.signal
+  if signal.is_fixed() { return :constant(signal.is_flipped) }
+  [tap] = signal.taps else return :opaque(run_form(run).expr, Bits { low: 0 })
+
+  bits = Bits {
+    low: tap.index_at(run.low),
+    is_flipped: signal.is_flipped,
+    is_repeated: tap.is_repeated,
+  }
+
+  if tap.source.expr is :word(name, _) {
+    :input(name, bits)
+  } else {
+    :opaque(tap.source.expr, bits)
+  }
+}
+
+// Returns where one bit of the result comes from, or none if the result has no such bit.
+pub fn BitMap.origin_of(self, position: Int) -> Origin? {
+  if not 0 <= position < @width { return none }
+  found = @fields[@fields.partition_point(field => field.low <= position) - 1]
+  match found.origin {
+    :constant(bit) => :constant(bit)
+    :input(name, bits) => :input(name, bits.nth(position - found.low))
+    :opaque(operation, bits) => :opaque(operation, bits.nth(position - found.low))
+  }
+}
+
+fn Bits.nth(self, n: Int) -> Bits {
+  Bits { low: if @is_repeated { @low } else { @low + n }, is_flipped: @is_flipped }
+}
+
+// A line for each field, from the highest down.
+pub BitMap is Shown {
+  fn text(self) -> Text { @fields.reversed().map(field => "{field}").join("\n") }
+}
+
+pub Field is Shown {
+  fn text(self) -> Text {
+    source = match @origin {
+      :constant(bit) => if bit { "1" } else { "0" }
+      :input(name, bits) => describe(name, bits, @width)
+      :opaque(operation, bits) => "opaque {describe("({operation})", bits, @width)}"
+    }
+
+    "{bit_range(@low, @width)} = {source}"
+  }
+}
+
+fn describe(source: Str, bits: Bits, width: Int) -> Text {
+  flipped = if bits.is_flipped { "~{source}" } else { "{source}" }
+  if bits.is_repeated {
+    "{flipped}[{bits.low}] repeated"
+  } else {
+    flipped + bit_range(bits.low, width)
+  }
+}
