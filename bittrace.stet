@@ -7,6 +7,7 @@ import big { Nat }
 import ./src/bit_map
 import ./src/expr as tree
 import ./src/tracer
+import ./src/unused
 import ./src/widths
 
 // Build one with the functions below and with its methods, such as `shift_right` and `bit_and`.
@@ -24,6 +25,8 @@ pub type BitMap = bit_map.BitMap
 pub type Field = bit_map.Field
 pub type Origin = bit_map.Origin
 pub type Bits = bit_map.Bits
+
+pub type UnusedBits = unused.UnusedBits
 
 // An input. Every word with this name is the same input.
 pub fn word(name: Str, width: Int) -> Expr { :word(name, width) }
@@ -56,4 +59,12 @@ pub fn map_bits(expr: Expr) -> BitMap fails Refusal {
 pub fn simplify(expr: Expr) -> Expr fails Refusal {
   _ = widths.check(expr)
   tracer.trace(expr).form().expr
+}
+
+// Returns the input bits that the result never reads. The words come in the order that they first
+// appear, and each one's bits from the lowest up. An opaque node counts as reading all its
+// operands.
+pub fn unused_bits(expr: Expr) -> List<UnusedBits> fails Refusal {
+  _ = widths.check(expr)
+  unused.find(expr, widths.words(expr))
 }

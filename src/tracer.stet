@@ -19,19 +19,41 @@ fn settle(take wiring: Wiring, as_written: fn() -> Form) -> Traced {
   Traced { wiring, kept }
 }
 
+// An opaque operation that taps may read, and what it reads in turn.
+pub data Operation { form: Form, operands: List<Wiring> }
+
 // The expression's widths have to have been checked.
 pub fn trace(expr: Expr) -> Traced {
+  var operations = List<Operation>()
+  trace_noting(expr, edit operations)
+}
+
+// Also adds each opaque operation to the list, after those that are inside it.
+pub fn trace_noting(expr: Expr, edit operations: List<Operation>) -> Traced {
   match expr {
     :word(name, width) => Traced { wiring: Wiring.of(Form.word(name, width)), kept: none }
     :constant(value, width) => Traced { wiring: Wiring.constant(value, width), kept: none }
-    :invert(operand) => trace(operand).inverted()
-    :bitwise(operator, left, right) => trace(left).combined(operator, trace(right))
-    :shift(kind, operand, amount) => trace(operand).shifted(kind, amount)
-    :slice(operand, low, width) => trace(operand).sliced(low, width)
-    :concat(parts) => concat(parts.map(part => trace(part)))
-    :extend(kind, operand, width) => trace(operand).extended(kind, width)
-    :opaque(name, operands, width) => opaque(name, operands.map(operand => trace(operand)), width)
+    :invert(operand) => trace_noting(operand, edit operations).inverted()
+    :bitwise(operator, left, right) => {
+      first = trace_noting(left, edit operations)
+      second = trace_noting(right, edit operations)
+      first.combined(operator, second, edit operations)
+    }
+    :shift(kind, operand, amount) => trace_noting(operand, edit operations).shifted(kind, amount)
+    :slice(operand, low, width) => trace_noting(operand, edit operations).sliced(low, width)
+    :concat(parts) => concat(trace_each(parts, edit operations))
+    :extend(kind, operand, width) => trace_noting(operand, edit operations).extended(kind, width)
+    :opaque(name, operands, width) => {
+      traced = trace_each(operands, edit operations)
+      opaque(name, traced, width, edit operations)
+    }
   }
+}
+
+fn trace_each(exprs: [Expr], edit operations: List<Operation>) -> List<Traced> {
+  var traced = List<Traced>()
+  for expr in exprs { traced.push(trace_noting(expr, edit operations)) }
+  traced
 }
 
 fn Traced.inverted(self) -> Traced { settle(@wiring.inverted(), () => @form().inverted()) }
@@ -49,17 +71,25 @@ fn Traced.extended(self, kind: Extension, width: Int) -> Traced {
 }
 
 // Where unrelated bits meet, the result's bits come from this very operation, which is opaque.
-fn Traced.combined(self, operator: Bitwise, other: Traced) -> Traced {
+fn Traced.combined(
+  self,
+  operator: Bitwise,
+  other: Traced,
+  edit operations: List<Operation>,
+) -> Traced {
   var wiring = Wiring.empty(), itself: Signal? = none
   for overlap in @wiring.overlaps(other.wiring) {
     if overlap.left.combined(operator, overlap.right) is some(signal) {
       wiring.fill_to(overlap.high, signal)
-      continue
+    } else if itself is some(signal) {
+      wiring.fill_to(overlap.high, signal)
+    } else {
+      form = @form().combined(operator, other.form())
+      operations.push(Operation { form, operands: [@wiring, other.wiring] })
+      signal = Signal.of(form)
+      wiring.fill_to(overlap.high, signal)
+      itself = signal
     }
-
-    signal = itself else Signal.of(@form().combined(operator, other.form()))
-    wiring.fill_to(overlap.high, signal)
-    itself = signal
   }
 
   settle(wiring, () => @form().combined(operator, other.form()))
@@ -71,7 +101,8 @@ fn concat(parts: [Traced]) -> Traced {
   settle(wiring, () => Form.concat(parts.map(part => part.form())))
 }
 
-fn opaque(name: Str, operands: [Traced], width: Int) -> Traced {
+fn opaque(name: Str, operands: [Traced], width: Int, edit operations: List<Operation>) -> Traced {
   form = Form.opaque(name, operands.map(operand => operand.form()), width)
+  operations.push(Operation { form, operands: operands.map(operand => operand.wiring) })
   Traced { wiring: Wiring.of(form), kept: form }
 }

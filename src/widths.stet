@@ -50,20 +50,26 @@ pub fn Refusal.under(take self, position: Int) -> Refusal {
 // a node is only blamed if nothing inside it is wrong.
 pub fn check(expr: Expr) -> Int {
   width = checked_width(expr)
-  var words = Map<Text, Int>()
-  collect_words(expr, edit words)
+  _ = words(expr)
   width
 }
 
-// Adds each word's width to `words`, and refuses a word that's already there with another.
-pub fn collect_words(expr: Expr, edit words: Map<Text, Int>) {
+// Returns each word's width, in the order that they first appear.
+pub fn words(expr: Expr) -> Map<Text, Int> {
+  var found = Map<Text, Int>()
+  collect_words(expr, edit found)
+  found
+}
+
+// Adds each word's width to `found`, and refuses a word that's already there with another.
+pub fn collect_words(expr: Expr, edit found: Map<Text, Int>) {
   if expr is :word(name, width) {
-    known = words.get_or_insert(name, width)
+    known = found.get_or_insert(name, width)
     if known != width { fail refusal(expr, :word_width_differs(name, known, width)) }
   }
 
   for position, operand in expr.operands() {
-    collect_words(operand, edit words) catch inner { fail inner.under(position) }
+    collect_words(operand, edit found) catch inner { fail inner.under(position) }
   }
 }
 
