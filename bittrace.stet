@@ -7,6 +7,7 @@ import big { Nat }
 import ./src/bit_map
 import ./src/expr as tree
 import ./src/tracer
+import ./src/undo
 import ./src/unused
 import ./src/widths
 
@@ -27,6 +28,8 @@ pub type Origin = bit_map.Origin
 pub type Bits = bit_map.Bits
 
 pub type UnusedBits = unused.UnusedBits
+pub type Verdict = undo.Verdict
+pub type UndoRefusal = undo.UndoRefusal
 
 // An input. Every word with this name is the same input.
 pub fn word(name: Str, width: Int) -> Expr { :word(name, width) }
@@ -46,7 +49,7 @@ pub fn opaque(name: Str, take operands: List<Expr>, width: Int) -> Expr {
 }
 
 // Checks that all the widths in an expression match, and returns the width of its result.
-pub fn check(expr: Expr) -> Int fails Refusal { widths.check(expr) }
+pub fn check(expr: Expr) -> Int fails Refusal { widths.check(expr).width }
 
 // Traces each bit of the result to a constant, an input bit or an opaque operation.
 pub fn map_bits(expr: Expr) -> BitMap fails Refusal {
@@ -65,6 +68,12 @@ pub fn simplify(expr: Expr) -> Expr fails Refusal {
 // appear, and each one's bits from the lowest up. An opaque node counts as reading all its
 // operands.
 pub fn unused_bits(expr: Expr) -> List<UnusedBits> fails Refusal {
-  _ = widths.check(expr)
-  unused.find(expr, widths.words(expr))
+  unused.find(expr, widths.check(expr).words)
+}
+
+// Says whether `backward` always gives back the word `input` of `forward`, when its own word
+// `output` holds the result of `forward`. The two names may be the same. Any other word, such as a
+// key, has one value in both expressions.
+pub fn undoes(backward: Expr, forward: Expr, input: Str, output: Str) -> Verdict fails UndoRefusal {
+  undo.undoes(backward, forward, input, output)
 }

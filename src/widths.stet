@@ -46,19 +46,16 @@ pub fn Refusal.under(take self, position: Int) -> Refusal {
   Refusal { ..self, path: [position] + @path }
 }
 
-// Returns the expression's width. Operands are checked before their node, from left to right, so
-// a node is only blamed if nothing inside it is wrong.
-pub fn check(expr: Expr) -> Int {
-  width = checked_width(expr)
-  _ = words(expr)
-  width
-}
+// An expression's width, and those of its words in the order that they first appear.
+pub data Widths { width: Int, words: Map<Text, Int> }
 
-// Returns each word's width, in the order that they first appear.
-pub fn words(expr: Expr) -> Map<Text, Int> {
-  var found = Map<Text, Int>()
-  collect_words(expr, edit found)
-  found
+// Operands are checked before their node, from left to right, so a node is only blamed if nothing
+// inside it is wrong. Words are compared with each other last.
+pub fn check(expr: Expr) -> Widths {
+  width = checked_width(expr)
+  var words = Map<Text, Int>()
+  collect_words(expr, edit words)
+  Widths { width, words }
 }
 
 // Adds each word's width to `found`, and refuses a word that's already there with another.

@@ -1,0 +1,114 @@
+// Decides whether one expression gives back the input that another was applied to.
+
+import ./expr { Expr }
+import ./signal { Signal }
+import ./tracer
+import ./unused
+import ./widths { Refusal, Widths }
+import ./wiring { Wiring }
+
+// `no` has a bit of the input that comes back wrong for some value. `unknown` has one that comes
+// back through an opaque operation, so that it may or may not be right.
+pub type Verdict = yes | no(Int) | unknown(Int)
+
+pub type UndoRefusal =
+  | in_forward(Refusal)
+  | in_backward(Refusal)
+  | input_not_in_forward(Text)
+  | output_not_in_backward(Text)
+  | input_in_backward(Text)         // It could then return the input without undoing anything.
+  | result_width_differs(Int, Int)  // The input's width, and that of the backward expression.
+
+pub UndoRefusal is Shown {
+  fn text(self) -> Text {
+    match self {
+      :in_forward(refusal) => "in the forward expression, {refusal}"
+      :in_backward(refusal) => "in the backward expression, {refusal}"
+      :input_not_in_forward(name) => "the forward expression has no word {name}"
+      :output_not_in_backward(name) => "the backward expression has no word {name}"
+      :input_in_backward(name) => "the backward expression reads the input {name} directly"
+      :result_width_differs(input, result) => {
+        "the input has width {input}, but the backward expression has width {result}"
+      }
+    }
+  }
+}
+
+pub fn undoes(backward: Expr, forward: Expr, input: Str, output: Str) -> Verdict fails UndoRefusal {
+  forward_widths = widths.check(forward) catch refusal { fail :in_forward(refusal) }
+  backward_widths = check_backward(backward, forward_widths, output) catch refusal {
+    fail :in_backward(refusal)
+  }
+
+  width = forward_widths.words.get(input) else fail :input_not_in_forward(input)
+  if not backward_widths.words.has(output) { fail :output_not_in_backward(output) }
+  if input != output and backward_widths.words.has(input) { fail :input_in_backward(input) }
+  if backward_widths.width != width { fail :result_width_differs(width, backward_widths.width) }
+
+  round_trip = substituted(backward, output, shortened(forward))
+  verdict = judge(tracer.trace(round_trip.bit_xor(:word(input, width))).wiring)
+  if verdict is not :unknown(_) { return verdict }
+
+  // No operation can bring back a bit that was dropped, however opaque it is.
+  dropped = unused.find(forward, forward_widths.words)
+  if dropped.first_where(bits => bits.word == input) is some(bits) {
+    :no(bits.low)
+  } else {
+    verdict
+  }
+}
+
+// Its word `output` has to be as wide as the forward result, and its others as they are there.
+fn check_backward(backward: Expr, forward: Widths, output: Str) -> Widths {
+  var words = copy forward.words
+  words[output] = forward.width
+  widths.collect_words(backward, edit words)
+  widths.check(backward)
+}
+
+// The forward expression is traced once for each place that reads it, so a short one saves time.
+// One with opaque operations is left alone, so that they still match those in the backward one.
+fn shortened(forward: Expr) -> Expr {
+  traced = tracer.trace(forward)
+  if traced.wiring.is_plain() { traced.form().expr } else { forward }
+}
+
+// Puts `value` in place of each word that's called `name`.
+fn substituted(expr: Expr, name: Str, value: Expr) -> Expr {
+  match expr {
+    :word(found, _) => if found == name { value } else { expr }
+    :constant(_, _) => expr
+    :invert(operand) => substituted(operand, name, value).bit_not()
+    :bitwise(operator, left, right) => {
+      first = substituted(left, name, value)
+      :bitwise(operator, Frozen.of(first), Frozen.of(substituted(right, name, value)))
+    }
+    :shift(kind, operand, amount) =>
+      :shift(kind, Frozen.of(substituted(operand, name, value)), amount)
+    :slice(operand, low, width) => substituted(operand, name, value).bits(low, width)
+    :concat(parts) => :concat(Frozen.of(parts.map(part => substituted(part, name, value))))
+    :extend(kind, operand, width) =>
+      :extend(kind, Frozen.of(substituted(operand, name, value)), width)
+    :opaque(operation, operands, width) => {
+      :opaque(
+        operation,
+        Frozen.of(operands.map(operand => substituted(operand, name, value))),
+        width,
+      )
+    }
+  }
+}
+
+// `difference` has a one wherever the round trip differs from the input.
+fn judge(difference: Wiring) -> Verdict {
+  var verdict: Verdict = :yes
+  for run in difference.runs {
+    if run.signal == Signal.fixed(false) { continue }
+
+    // Taps that are left haven't canceled, so if they all read words, some input makes this a one.
+    if run.signal.taps.all(tap => tap.source.expr is :word(_, _)) { return :no(run.low) }
+    if verdict is :yes { verdict = :unknown(run.low) }
+  }
+
+  verdict
+}

@@ -1,0 +1,111 @@
+import bittrace { Expr, Refusal, concat, constant, opaque, undoes, word }
+import ./model { all_inputs, evaluate }
+import ./trees { Level, Maker, narrow_words }
+
+fn x() -> Expr { word("x", 32) }
+
+test "a rotation is undone, but a shift loses bits" {
+  expect undoes(x().rotate_right(5), x().rotate_left(5), "x", "x") == :yes
+  expect undoes(x().rotate_left(5), x().rotate_left(5), "x", "x") == :no(0)
+  expect undoes(x().shift_right(5), x().shift_left(5), "x", "x") == :no(27)
+  expect undoes(x().bit_xor(constant(4, 32)), x(), "x", "x") == :no(2)
+}
+
+test "a field is unpacked from among others" {
+  pack = concat([word("red", 5), word("green", 6), word("blue", 5)])
+  pixel = word("pixel", 16)
+  expect undoes(pixel.shift_right(5).bits(0, 6), pack, "green", "pixel") == :yes
+  expect undoes(pixel.shift_right(6).bits(0, 6), pack, "green", "pixel") == :no(0)
+}
+
+test "zigzag and Gray codes are decoded" {
+  zigzag = x().shift_left(1).bit_xor(x().shift_right_signed(31))
+  expect undoes(x().shift_right(1).bit_xor(x().bits(0, 1).sign_extend(32)), zigzag, "x", "x")
+    == :yes
+
+  gray = x().bit_xor(x().shift_right(1))
+  var decode = x()
+  for amount in [1, 2, 4, 8] { decode = decode.bit_xor(decode.shift_right(amount)) }
+  expect undoes(decode, gray, "x", "x") == :no(0)
+  expect undoes(decode.bit_xor(decode.shift_right(16)), gray, "x", "x") == :yes
+}
+
+fn round(left: Expr, right: Expr, key: Str) -> Expr {
+  left.bit_xor(opaque("f", [right, word(key, 8)], 16))
+}
+
+test "opaque operations cancel, as they do in a Feistel cipher" {
+  (high, low) = (x().bits(16, 16), x().bits(0, 16))
+  first = round(high, low, "k1")
+  encrypt = concat([first, round(low, first, "k2")])
+  restored = round(low, high, "k2")
+  expect undoes(concat([round(high, restored, "k1"), restored]), encrypt, "x", "x") == :yes
+  expect undoes(concat([round(high, restored, "k2"), restored]), encrypt, "x", "x") == :unknown(16)
+}
+
+test "what depends on an opaque operation is unknown, unless something else is wrong" {
+  decrypt = opaque("decrypt", [x()], 32)
+  expect undoes(decrypt, opaque("encrypt", [x()], 32), "x", "x") == :unknown(0)
+  expect undoes(decrypt, opaque("encrypt", [x().shift_left(1)], 32), "x", "x") == :no(31)
+  expect undoes(decrypt.shift_right(1), x(), "x", "x") == :no(31)
+}
+
+fn refusal(backward: Expr, forward: Expr) -> Text {
+  verdict = undoes(backward, forward, "x", "y") catch reason { return "{reason}" }
+  "{verdict}"
+}
+
+test "expressions that don't fit together are refused" {
+  y = word("y", 32)
+  expect refusal(y, x().shift_left(-1))
+    == "in the forward expression, at the root: a shift or rotation can't be by -1"
+  expect refusal(y.zero_extend(8), x())
+    == "in the backward expression, at the root: a width of 32 can't be extended to 8"
+  expect refusal(word("y", 16).zero_extend(32), x())
+    == "in the backward expression, at operand [0]: the word y has width 16 here, but 32 elsewhere"
+  expect refusal(y, word("z", 32)) == "the forward expression has no word x"
+  expect refusal(word("z", 32), x()) == "the backward expression has no word y"
+  expect refusal(concat([y, x()]).bits(0, 32), x())
+    == "the backward expression reads the input x directly"
+  expect refusal(y.bits(0, 8), x())
+    == "the input has width 32, but the backward expression has width 8"
+
+  keyed = x().bit_xor(word("key", 32))
+  expect undoes(y.bit_xor(word("key", 8).zero_extend(32)), keyed, "x", "y") fails :in_backward(
+    Refusal { path: [1, 0], .. }
+  )
+}
+
+// Two random trees seldom undo each other, so this also makes pairs that often do.
+fn random_pair(edit maker: Maker, is_related: Bool) -> (Expr, Expr) {
+  a = word("a", 4)
+  first = maker.tree(4, 2)
+  second = maker.tree(4, 2)
+
+  // This puts `a` in both trees, whatever else they have.
+  if not is_related {
+    return (concat([a, first]).bits(0, 4), concat([a, second]).bits(0, 4))
+  }
+
+  (a.bit_xor(first), a.bit_xor(first))
+}
+
+test "a verdict agrees with trying every input" (seed: u64, level: Level, is_related: Bool) {
+  var maker = Maker.new(seed, narrow_words, level)
+  (backward, forward) = random_pair(edit maker, is_related)
+
+  var wrong_bits = Set<Int>()
+  for inputs in all_inputs(narrow_words) {
+    var after = copy inputs
+    after["a"] = evaluate(forward, inputs)
+    for i, bit in evaluate(backward, after) {
+      if bit != inputs["a"][i] { wrong_bits.add(i) }
+    }
+  }
+
+  match undoes(backward, forward, "a", "a") {
+    :yes => expect wrong_bits.is_empty()
+    :no(bit) => expect wrong_bits.has(bit)
+    :unknown(_) => expect level is :gates | :calls
+  }
+}
