@@ -8,7 +8,8 @@ import ./wiring { Wiring }
 // A tap, and the positions from `low` up to `high` that all of its runs are within.
 data Layer { tap: Tap, low: Int, high: Int }
 
-// Returns none if a run has several taps, or if the form is unlikely to be smaller than `limit`.
+// Returns none if a run has several taps or a flipped one, or if the form is unlikely to be smaller
+// than `limit`.
 pub fn as_layers(wiring: Wiring, limit: Int) -> Form? {
   layers = try find_layers(wiring, limit)
   var form = layer_form(wiring, try layers.first())
@@ -16,13 +17,8 @@ pub fn as_layers(wiring: Wiring, limit: Int) -> Form? {
     form = form.combined(:bit_or, layer_form(wiring, layers[at]))
   }
 
-  if wiring.runs.all(run => is_flipped_tap(run.signal)) { return form.inverted() }
-  if wiring.runs.any(run => is_flipped_tap(run.signal)) {
-    form = form.combined(:bit_xor, mask(wiring, signal => is_flipped_tap(signal)))
-  }
-
   if wiring.runs.any(run => is_one(run.signal)) {
-    form = form.combined(:bit_or, mask(wiring, signal => is_one(signal)))
+    form = form.combined(:bit_or, wiring.mask(signal => is_one(signal)))
   }
 
   form
@@ -34,12 +30,13 @@ fn find_layers(wiring: Wiring, limit: Int) -> List<Layer>? {
   for run in wiring.runs {
     if run.signal.is_fixed() { continue }
     [tap] = run.signal.taps else return none
+    if run.signal.is_flipped { return none }
     if layers.find_where(layer => layer.tap == tap) is some(at) {
       layers[at].high = run.high
       continue
     }
 
-    size += tap.source.size + wiring.width.ceil_div(64)
+    size += tap.source.size + wiring.mask_size()
     if size >= limit { return none }
     layers.push(Layer { tap, low: run.low, high: run.high })
   }
@@ -55,7 +52,7 @@ fn layer_form(wiring: Wiring, layer: Layer) -> Form {
   })
 
   if needs_no_mask { return form }
-  form.combined(:bit_and, mask(wiring, signal => has_tap(signal, layer.tap)))
+  form.combined(:bit_and, wiring.mask(signal => has_tap(signal, layer.tap)))
 }
 
 // Moves a layer's source into place. The two numbers are the positions from which, and up to which,
@@ -74,14 +71,6 @@ fn placed(layer: Layer, width: Int) -> (Form, Int, Int) {
   (tap.source.shifted(:left, -tap.offset), -tap.offset, width)
 }
 
-fn mask(wiring: Wiring, is_set: fn(Signal) -> Bool) -> Form {
-  var bits = List<Bool>()
-  for run in wiring.runs { bits.grow_by(run.high - run.low, is_set(run.signal)) }
-  Form.constant(bits)
-}
-
 fn has_tap(signal: Signal, tap: Tap) -> Bool { signal.taps.has(tap) }
 
 fn is_one(signal: Signal) -> Bool { signal.is_fixed() and signal.is_flipped }
-
-fn is_flipped_tap(signal: Signal) -> Bool { not signal.is_fixed() and signal.is_flipped }

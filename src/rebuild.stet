@@ -4,6 +4,7 @@
 import ./expr { Extension, Shift }
 import ./form { Form }
 import ./layers { as_layers }
+import ./signal { Signal }
 import ./wiring { Run, Wiring }
 
 // A run of equal bits that's longer than this is a part of its own, and isn't spelled out.
@@ -17,6 +18,7 @@ pub fn rebuild(wiring: Wiring) -> Form {
   best = smaller(best, as_extension(wiring))
   best = smaller(best, as_shift(wiring))
   limit = best.size
+  best = smaller(best, as_flipped(wiring, limit))
   smaller(best, as_layers(wiring, limit))
 }
 
@@ -88,3 +90,22 @@ fn as_shift(wiring: Wiring) -> Form? {
 
   none
 }
+
+// Fits if some taps are flipped. It flips them all at once, at the end.
+fn as_flipped(wiring: Wiring, limit: Int) -> Form? {
+  if not wiring.runs.any(run => has_flipped_taps(run.signal)) { return none }
+  if wiring.runs.all(run => run.signal.is_fixed() or run.signal.is_flipped) {
+    return rebuild(wiring.inverted()).inverted()
+  }
+
+  if wiring.mask_size() >= limit { return none }
+  var unflipped = Wiring.empty()
+  for run in wiring.runs {
+    signal = run.signal
+    unflipped.fill_to(run.high, if has_flipped_taps(signal) { signal.inverted() } else { signal })
+  }
+
+  rebuild(unflipped).combined(:bit_xor, wiring.mask(signal => has_flipped_taps(signal)))
+}
+
+fn has_flipped_taps(signal: Signal) -> Bool { signal.is_flipped and not signal.is_fixed() }

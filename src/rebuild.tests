@@ -35,3 +35,11 @@ test "a whole word that's moved becomes a shift or a rotation" {
     == ["x << 3", "x >> 3", "x >>> 3", "rotl(x, 3)", "rotr(x, 3)"]
   expect written([x().shifted(:rotate_left, 7)]) == "rotr(x, 1)"
 }
+
+test "flips are done once, at the end, where that's shorter" {
+  expect written([x().shifted(:left, 3).inverted()]) == "~(x << 3)"
+  expect written([x().sliced(0, 2), x().sliced(2, 2).inverted(), x().sliced(4, 4)])
+    == "\{x[1:0], ~x[3:2], x[7:4]}"
+  expect written([x().sliced(0, 2).inverted(), x().sliced(5, 3), x().sliced(2, 3).inverted()])
+    == "rotr(x, 2) ^ 8'hc7"
+}

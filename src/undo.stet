@@ -76,7 +76,7 @@ fn shortened(forward: Expr) -> Expr {
 // Puts `value` in place of each word that's called `name`.
 fn substituted(expr: Expr, name: Str, value: Expr) -> Expr {
   match expr {
-    :word(found, _) => if found == name { value } else { expr }
+    :word(found, _) => if found == name { copy value } else { expr }
     :constant(_, _) => expr
     :invert(operand) => substituted(operand, name, value).bit_not()
     :bitwise(operator, left, right) => {

@@ -132,6 +132,17 @@ pub fn Wiring.shifted(self, kind: Shift, amount: Int) -> Wiring {
   wiring
 }
 
+// A constant with a one wherever the signal passes a test. It spells out each bit, so callers first
+// see whether `mask_size` is worth it.
+pub fn Wiring.mask(self, is_set: fn(Signal) -> Bool) -> Form {
+  var bits = List<Bool>()
+  for run in @runs { bits.grow_by(run.high - run.low, is_set(run.signal)) }
+  Form.constant(bits)
+}
+
+// The largest that a mask's size can be.
+pub fn Wiring.mask_size(self) -> Int { @width.ceil_div(64) }
+
 // A stretch of positions over which two wirings each have one signal.
 pub data Overlap { low: Int, high: Int, left: Signal, right: Signal }
 
