@@ -1,6 +1,7 @@
 // Expressions over fixed-width words, and how they're written.
 
 import big { Nat }
+import ./meaning { has_one, operands_of }
 
 // Bit 0 is the lowest. Any tree can be built, and its widths are checked when it's used.
 pub type Expr =
@@ -77,6 +78,8 @@ pub fn Expr.sign_extend(take self, width: Int) -> Expr { :extend(:sign, Frozen.o
 
 // The node's children, in the order that they're written.
 pub fn Expr.operands(self) -> List<Expr> {
+  claim result == operands_of(self)
+
   match self {
     :word(_, _) | :constant(_, _) => []
     :invert(operand) | :shift(_, operand, _) | :slice(operand, _, _) | :extend(_, operand, _) => {
@@ -85,6 +88,14 @@ pub fn Expr.operands(self) -> List<Expr> {
     :bitwise(_, left, right) => [left.value, right.value]
     :concat(operands) | :opaque(_, operands, _) => operands.value
   }
+}
+
+// Reads a bit of a constant, which has to be within its limbs.
+pub fn is_set(value: Nat, i: Int) -> Bool {
+  require 0 <= i < 64 * value.limbs.size
+  claim result == has_one(value.limbs, i)
+
+  (value.limbs[i / 64] >> (i % 64)) & 1 == 1
 }
 
 // The notation is Verilog's, with calls for what Verilog has no operator for.

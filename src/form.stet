@@ -59,7 +59,7 @@ pub fn Form.inverted(self) -> Form {
   Form { size: @size + 1, width: @width, expr: @expr.bit_not() }
 }
 
-pub fn Form.combined(self, operator: Bitwise, other: Form) -> Form {
+pub fn Form.combined(take self, operator: Bitwise, other: Form) -> Form {
   require @width == other.width
 
   Form {

@@ -11,6 +11,7 @@ import ./wiring { Run, Wiring }
 const longest_spelled_run = 64
 
 // Returns the smallest of the forms that fit. In a tie, the one that's tried first wins.
+// allow(may-not-terminate): each inner call has fewer runs, or no flipped taps left.
 pub fn rebuild(wiring: Wiring) -> Form {
   require wiring.width >= 1
 

@@ -1,7 +1,11 @@
 // Checks an expression's widths, and finds the node at fault when they don't match.
 
 import big { Nat }
-import ./expr { Expr }
+import ./expr { Expr, is_set }
+import ./meaning {
+  has_one, has_well_formed_operands, is_well_formed, operands_of, suits_operands, width_from,
+  width_of,
+}
 
 pub type Problem =
   | no_bits(Int)               // The width that was given, which is less than 1.
@@ -52,6 +56,9 @@ pub data Widths { width: Int, words: Map<Text, Int> }
 // Operands are checked before their node, from left to right, so a node is only blamed if nothing
 // inside it is wrong. Words are compared with each other last.
 pub fn check(expr: Expr) -> Widths {
+  claim if succeeds { is_well_formed(expr) and result.width == width_of(expr) }
+  claim if fails refusal { is_justified(refusal, expr) }
+
   width = checked_width(expr)
   var words = Map<Text, Int>()
   collect_words(expr, edit words)
@@ -60,6 +67,8 @@ pub fn check(expr: Expr) -> Widths {
 
 // Adds each word's width to `found`, and refuses a word that's already there with another.
 pub fn collect_words(expr: Expr, edit found: Map<Text, Int>) {
+  claim if fails refusal { blames_a_word(refusal, expr) }
+
   if expr is :word(name, width) {
     known = found.get_or_insert(name, width)
     if known != width { fail refusal(expr, :word_width_differs(name, known, width)) }
@@ -71,8 +80,18 @@ pub fn collect_words(expr: Expr, edit found: Map<Text, Int>) {
 }
 
 fn checked_width(expr: Expr) -> Int {
+  claim succeeds == is_well_formed(expr)
+  claim if succeeds { result == width_of(expr) }
+  claim if fails refusal { blames_a_mismatch(refusal, expr) }
+
+  operands = expr.operands()
   var widths = List<Int>()
-  for position, operand in expr.operands() {
+  for position, operand in operands {
+    invariant widths.size == position
+    invariant every i in 0..position {
+      is_well_formed(operands[i]) and widths[i] == width_of(operands[i])
+    }
+
     widths.push(checked_width(operand) catch inner { fail inner.under(position) })
   }
 
@@ -83,6 +102,12 @@ fn refusal(node: Expr, take problem: Problem) -> Refusal { Refusal { path: [], n
 
 // Checks one node, given the widths of its operands.
 fn node_width(expr: Expr, widths: [Int]) -> Int fails Problem {
+  spec operands = operands_of(expr)
+  proved require widths.size == operands.size
+  proved require every i in 0..widths.size { widths[i] == width_of(operands[i]) and widths[i] >= 1 }
+  claim succeeds == suits_operands(expr)
+  claim if succeeds { result == width_of(expr) }
+
   match expr {
     :word(_, width) | :opaque(_, _, width) => positive(width)
     :constant(value, width) => {
@@ -103,7 +128,10 @@ fn node_width(expr: Expr, widths: [Int]) -> Int fails Problem {
       if not 0 <= low <= highest_low { fail :slice_out_of_range(low, width, widths[0]) }
       width
     }
-    :concat(_) => positive(total(widths))
+    :concat(_) => {
+      proof total_width(operands, widths, 0)
+      positive(total(widths))
+    }
     :extend(_, _, width) => {
       if width < widths[0] { fail :extension_narrows(widths[0], width) }
       width
@@ -117,9 +145,59 @@ fn positive(width: Int) -> Int fails Problem {
 }
 
 fn total(widths: [Int]) -> Int fails Problem {
+  proved require every width in widths { width >= 1 }
+  claim succeeds == (widths.sum() <= Int.max_value())
+  claim if succeeds { result == widths.sum() }
+
   var sum = 0
   for width in widths { sum = sum.checked_add(width) else fail :too_wide }
   sum
 }
 
-fn fits(value: Nat, width: Int) -> Bool { value.bit_length() <= width }
+fn fits(value: Nat, width: Int) -> Bool {
+  require width >= 0
+  claim result == every i in width..64 * value.limbs.size { not has_one(value.limbs, i) }
+
+  for i in width..64 * value.limbs.size {
+    if is_set(value, i) { return false }
+  }
+
+  true
+}
+
+proof fn total_width(parts: [Expr], widths: [Int], at: Int) {
+  require widths.size == parts.size, 0 <= at <= parts.size
+  require every i in 0..parts.size { widths[i] == width_of(parts[i]) }
+  decreases parts.size - at
+  claim width_from(parts, at) == widths[at..].sum()
+
+  if at < parts.size { total_width(parts, widths, at + 1) }
+}
+
+// Whether following `path` from `expr` arrives at `node`.
+pub spec fn leads_to(expr: Expr, path: [Int], node: Expr) -> Bool {
+  decreases path.size
+
+  if path.size == 0 { return expr == node }
+  operands = operands_of(expr)
+  0 <= path[0] < operands.size and leads_to(operands[path[0]], path[1..], node)
+}
+
+// The node that's named is wrong itself, and nothing inside it is.
+pub spec fn blames_a_mismatch(refusal: Refusal, expr: Expr) -> Bool {
+  node = refusal.node
+  leads_to(expr, refusal.path, node) and has_well_formed_operands(node) and not suits_operands(node)
+}
+
+pub spec fn blames_a_word(refusal: Refusal, expr: Expr) -> Bool {
+  leads_to(expr, refusal.path, refusal.node)
+    and refusal.problem is :word_width_differs(name, elsewhere, here)
+    and refusal.node is :word(node_name, width)
+    and node_name == name
+    and width == here
+    and here != elsewhere
+}
+
+pub spec fn is_justified(refusal: Refusal, expr: Expr) -> Bool {
+  if is_well_formed(expr) { blames_a_word(refusal, expr) } else { blames_a_mismatch(refusal, expr) }
+}
