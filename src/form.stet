@@ -2,19 +2,30 @@
 
 import big { Nat }
 import ./expr { Bitwise, Expr, Extension, Shift }
+import ./meaning {
+  World, applied, shifted_index, bit_from, bit_of, has_one, is_well_formed, width_from, width_of,
+}
 
 // `size` counts nodes, with one for each 64 bits of a constant. It comes first so that most forms
 // that differ are told apart without walking their trees.
 pub type Form { pub readonly size: Int, pub readonly width: Int, pub readonly expr: Expr }
+  claim is_well_formed(@expr) and @width == width_of(@expr)
+
+pub spec fn Form.bit(self, i: Int, world: World) -> Bool { bit_of(@expr, i, world) }
 
 pub fn Form.word(name: Str, width: Int) -> Form {
   require width >= 1
+  claim result.expr is :word(its_name, _) and its_name == name and result.width == width
 
   Form { size: 1, width, expr: :word(name, width) }
 }
 
 pub fn Form.zeros(width: Int) -> Form {
   require width >= 1
+  claim result.width == width
+  claim every world: World {
+    every i in 0..width { not result.bit(i, world) }
+  }
 
   Form { size: 1, width, expr: :constant(Nat { limbs: [] }, width) }
 }
@@ -22,22 +33,47 @@ pub fn Form.zeros(width: Int) -> Form {
 // The lowest bit comes first.
 pub fn Form.constant(bits: [Bool]) -> Form {
   require bits.size >= 1
-
-  var limbs = List.filled(bits.size.ceil_div(64), u64(0))
-  for i, is_set in bits {
-    if is_set { limbs[i / 64] |= u64(1) << (i % 64) }
+  claim result.width == bits.size
+  claim every world: World {
+    every i in 0..bits.size { result.bit(i, world) == bits[i] }
   }
 
-  while limbs.last() == 0 { _ = limbs.pop() }
+  limbs = limbs_of(bits)
   size = max(limbs.size, 1)
   Form { size, width: bits.size, expr: :constant(Nat { limbs }, bits.size) }
+}
+
+fn limbs_of(bits: [Bool]) -> List<u64> {
+  claim result.size == 0 or result[result.size - 1] != 0
+  claim every i in 0..bits.size { has_one(result, i) == bits[i] }
+  claim every i in bits.size..64 * result.size { not has_one(result, i) }
+
+  var limbs = List<u64>()
+  for at, is_set in bits {
+    invariant limbs.size == 0 or limbs[limbs.size - 1] != 0
+    invariant every i in 0..at { has_one(limbs, i) == bits[i] }
+    invariant every i in at..64 * limbs.size { not has_one(limbs, i) }
+    invariant 64 * limbs.size < at + 64
+
+    if not is_set { continue }
+    limbs.grow_to(at / 64 + 1, 0)
+    limbs[at / 64] |= u64(1) << (at % 64)
+  }
+
+  limbs
 }
 
 // The highest part comes first.
 pub fn Form.concat(parts: [Form]) -> Form {
   require parts.size >= 1
+  spec exprs = parts.map(part => part.expr)
+  claim result.width == width_from(exprs, 0)
+  claim every world: World {
+    every i in 0..result.width { result.bit(i, world) == bit_from(exprs, 0, i, world) }
+  }
 
   if parts.size == 1 { return parts[0] }
+  proof total_width(parts, 0)
   Form {
     size: 1 + parts.sum(part => part.size),
     width: parts.sum(part => part.width),
@@ -47,6 +83,10 @@ pub fn Form.concat(parts: [Form]) -> Form {
 
 pub fn Form.opaque(name: Str, operands: [Form], width: Int) -> Form {
   require width >= 1
+  claim result.width == width
+  claim result.expr is :opaque(its_name, exprs, _)
+    and its_name == name
+    and exprs.value == operands.map(operand => operand.expr)
 
   Form {
     size: 1 + operands.sum(operand => operand.size),
@@ -56,11 +96,22 @@ pub fn Form.opaque(name: Str, operands: [Form], width: Int) -> Form {
 }
 
 pub fn Form.inverted(self) -> Form {
+  claim result.width == @width
+  claim every world: World {
+    every i in 0..@width { result.bit(i, world) != @bit(i, world) }
+  }
+
   Form { size: @size + 1, width: @width, expr: @expr.bit_not() }
 }
 
 pub fn Form.combined(take self, operator: Bitwise, other: Form) -> Form {
   require @width == other.width
+  claim result.width == other.width
+  claim every world: World {
+    every i in 0..other.width {
+      result.bit(i, world) == applied(operator, (old self).bit(i, world), other.bit(i, world))
+    }
+  }
 
   Form {
     size: @size + other.size + 1,
@@ -72,6 +123,13 @@ pub fn Form.combined(take self, operator: Bitwise, other: Form) -> Form {
 // This and the methods below add no node where it would change nothing.
 pub fn Form.shifted(self, kind: Shift, amount: Int) -> Form {
   require amount >= 0
+  claim result.width == @width
+  claim every world: World {
+    every i in 0..@width {
+      index = shifted_index(kind, amount, @width, i)
+      result.bit(i, world) == (0 <= index < @width and @bit(index, world))
+    }
+  }
 
   if amount == 0 { return self }
   Form { size: @size + 1, width: @width, expr: :shift(kind, Frozen.of(@expr), amount) }
@@ -79,6 +137,10 @@ pub fn Form.shifted(self, kind: Shift, amount: Int) -> Form {
 
 pub fn Form.sliced(self, low: Int, width: Int) -> Form {
   require width >= 1, 0 <= low <= @width - width
+  claim result.width == width
+  claim every world: World {
+    every i in 0..width { result.bit(i, world) == @bit(low + i, world) }
+  }
 
   if width == @width { return self }
   Form { size: @size + 1, width, expr: @expr.bits(low, width) }
@@ -86,6 +148,12 @@ pub fn Form.sliced(self, low: Int, width: Int) -> Form {
 
 pub fn Form.extended(self, kind: Extension, width: Int) -> Form {
   require width >= @width
+  claim result.width == width
+  claim every world: World {
+    every i in 0..width {
+      result.bit(i, world) == ((i < @width or kind is :sign) and @bit(min(i, @width - 1), world))
+    }
+  }
 
   if width == @width { return self }
   if kind is :zero and @expr is :constant(value, _) {
@@ -93,4 +161,13 @@ pub fn Form.extended(self, kind: Extension, width: Int) -> Form {
   }
 
   Form { size: @size + 1, width, expr: :extend(kind, Frozen.of(@expr), width) }
+}
+
+proof fn total_width(parts: [Form], at: Int) {
+  require 0 <= at <= parts.size
+  decreases parts.size - at
+  claim width_from(parts.map(part => part.expr), at) == parts[at..].sum(part => part.width)
+  claim parts[at..].sum(part => part.width) >= parts.size - at
+
+  if at < parts.size { total_width(parts, at + 1) }
 }

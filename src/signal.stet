@@ -2,6 +2,7 @@
 
 import ./expr { Bitwise }
 import ./form { Form }
+import ./meaning { World, applied }
 
 // Reads a word or an opaque operation. Position p gets the source's bit `offset + p`, unless the
 // tap is repeated, in which case every position gets bit `offset`.
@@ -11,8 +12,17 @@ pub fn Tap.index_at(self, position: Int) -> Int {
   if @is_repeated { @offset } else { @offset + position }
 }
 
+pub spec fn Tap.bit(self, position: Int, world: World) -> Bool {
+  @source.bit(if @is_repeated { @offset } else { @offset + position }, world)
+}
+
 // What it reads at the positions from `low` up to `high`.
 pub fn Tap.form(self, low: Int, high: Int) -> Form {
+  claim result.width == high - low
+  claim every world: World {
+    every i in 0..high - low { result.bit(i, world) == @bit(low + i, world) }
+  }
+
   if @is_repeated {
     return @source.sliced(@offset, 1).extended(:sign, high - low)
   }
@@ -24,10 +34,23 @@ pub fn Tap.form(self, low: Int, high: Int) -> Form {
 // Having several lets a bit cancel out later, as it does when fields are swapped with `^`.
 pub data Signal { is_flipped: Bool, taps: List<Tap> }
 
+pub spec fn Signal.bit(self, position: Int, world: World) -> Bool {
+  @is_flipped != parity(@taps, position, world)
+}
+
+pub spec fn parity(taps: [Tap], position: Int, world: World) -> Bool {
+  last = taps.last() else return false
+  parity(taps[..taps.size - 1], position, world) != last.bit(position, world)
+}
+
 pub fn Signal.fixed(bit: Bool) -> Signal { Signal { is_flipped: bit, taps: [] } }
 
 // Each position gets the source's bit of the same number.
 pub fn Signal.of(take source: Form) -> Signal {
+  claim every world: World {
+    every i: Int { result.bit(i, world) == (old source).bit(i, world) }
+  }
+
   Signal {
     is_flipped: false,
     taps: [Tap { offset: 0, is_repeated: false, source: Frozen.of(source) }],
@@ -45,30 +68,62 @@ pub fn Signal.inverted(self) -> Signal { Signal { is_flipped: not @is_flipped, t
 
 // The same bits, `distance` positions higher.
 pub fn Signal.moved(self, distance: Int) -> Signal {
+  claim every world: World {
+    every i: Int { result.bit(i, world) == @bit(i - distance, world) }
+  }
+
   taps = @taps.map(tap => {
     if tap.is_repeated { tap } else { Tap { ..tap, offset: tap.offset - distance } }
   })
+
+  prove every world: World {
+    every i: Int { parity(taps, i, world) == parity(@taps, i - distance, world) }
+  } by {
+    same_parity(taps, i, @taps, i - distance, world)
+  }
 
   Signal { is_flipped: @is_flipped, taps }
 }
 
 // Repeats the bit at `position` everywhere.
 pub fn Signal.held_at(self, position: Int) -> Signal {
+  claim every world: World {
+    every i: Int { result.bit(i, world) == @bit(position, world) }
+  }
+
   taps = @taps.map(tap => Tap { ..tap, offset: tap.index_at(position), is_repeated: true })
+  prove every world: World {
+    every i: Int { parity(taps, i, world) == parity(@taps, position, world) }
+  } by {
+    same_parity(taps, i, @taps, position, world)
+  }
+
   Signal { is_flipped: @is_flipped, taps }
 }
 
 // Has the same bit at `position`, and goes on from there through its sources' next bits.
 pub fn Signal.running_from(self, position: Int) -> Signal {
+  claim every world: World { result.bit(position, world) == @bit(position, world) }
+
   taps = @taps.map(tap => {
     Tap { ..tap, offset: tap.index_at(position) - position, is_repeated: false }
   })
+
+  prove every world: World {
+    parity(taps, position, world) == parity(@taps, position, world)
+  } by {
+    same_parity(taps, position, @taps, position, world)
+  }
 
   Signal { is_flipped: @is_flipped, taps }
 }
 
 // Whether both read the same bits at this one position, in the same way.
 pub fn Signal.agrees_at(self, other: Signal, position: Int) -> Bool {
+  claim if result {
+    every world: World { @bit(position, world) == other.bit(position, world) }
+  }
+
   if @is_flipped != other.is_flipped or @taps.size != other.taps.size { return false }
   for at, tap in @taps {
     twin = other.taps[at]
@@ -77,13 +132,43 @@ pub fn Signal.agrees_at(self, other: Signal, position: Int) -> Bool {
     }
   }
 
+  prove every world: World {
+    parity(@taps, position, world) == parity(other.taps, position, world)
+  } by {
+    same_parity(@taps, position, other.taps, position, world)
+  }
+
   true
 }
 
 pub fn Signal.xor(self, other: Signal) -> Signal {
+  claim every world: World {
+    every i: Int {
+      result.bit(i, world) == (@bit(i, world) != other.bit(i, world))
+    }
+  }
+
   var taps = copy @taps
-  for tap in other.taps {
-    if taps.find(tap) is some(at) { _ = taps.remove(at) } else { taps.push(tap) }
+  for done, tap in other.taps {
+    invariant every world: World {
+      every i: Int {
+        parity(taps, i, world) == (parity(@taps, i, world) != parity(other.taps[..done], i, world))
+      }
+    }
+
+    if taps.find(tap) is some(at) {
+      prove every world: World {
+        every i: Int {
+          parity(taps.without(at), i, world) == (parity(taps, i, world) != tap.bit(i, world))
+        }
+      } by {
+        parity_without(taps, at, i, world)
+      }
+
+      _ = taps.remove(at)
+    } else {
+      taps.push(tap)
+    }
   }
 
   Signal { is_flipped: @is_flipped != other.is_flipped, taps }
@@ -91,6 +176,14 @@ pub fn Signal.xor(self, other: Signal) -> Signal {
 
 // Returns none if the result is a new opaque operation: an `&` or an `|` of unrelated bits.
 pub fn Signal.combined(self, operator: Bitwise, other: Signal) -> Signal? {
+  claim if result is some(signal) {
+    every world: World {
+      every i: Int {
+        signal.bit(i, world) == applied(operator, @bit(i, world), other.bit(i, world))
+      }
+    }
+  }
+
   if operator is :bit_xor { return @xor(other) }
 
   // One operand with this value decides the result, and with the other value it has no effect.
@@ -111,6 +204,8 @@ pub fn Signal.combined(self, operator: Bitwise, other: Signal) -> Signal? {
 // A repeated tap and a running one can read the same bit at just one position, and only cancel
 // there. This is the most positions, from `low` up, that can be combined without missing that.
 pub fn Signal.clear_width(self, other: Signal, low: Int, limit: Int) -> Int {
+  claim min(1, limit) <= result <= limit
+
   var width = limit
   for a in @taps {
     for b in other.taps {
@@ -122,4 +217,23 @@ pub fn Signal.clear_width(self, other: Signal, low: Int, limit: Int) -> Int {
   }
 
   width
+}
+
+proof fn same_parity(a: [Tap], i: Int, b: [Tap], j: Int, world: World) {
+  require a.size == b.size, every at in 0..a.size { a[at].bit(i, world) == b[at].bit(j, world) }
+  claim parity(a, i, world) == parity(b, j, world)
+
+  if a.size > 0 { same_parity(a[..a.size - 1], i, b[..b.size - 1], j, world) }
+}
+
+proof fn parity_without(taps: [Tap], at: Int, i: Int, world: World) {
+  require 0 <= at < taps.size
+  claim parity(taps.without(at), i, world) == (parity(taps, i, world) != taps[at].bit(i, world))
+
+  if at < taps.size - 1 {
+    parity_without(taps[..taps.size - 1], at, i, world)
+    prove taps.without(at)[..taps.size - 2] == taps[..taps.size - 1].without(at)
+  } else {
+    prove taps.without(at) == taps[..at]
+  }
 }
