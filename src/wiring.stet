@@ -2,8 +2,9 @@
 // operation takes depends on how many runs there are, and not on the width.
 
 import big { Nat }
-import ./expr { Extension, Shift }
+import ./expr { Extension, Shift, is_set }
 import ./form { Form }
+import ./meaning { World, has_one, shifted_index }
 import ./signal { Signal }
 
 // Covers the positions from `low` up to, but not including, `high`.
@@ -12,11 +13,64 @@ pub data Run { low: Int, high: Int, signal: Signal }
 // The runs go from the lowest bit up. Each is as long as it can be, given those below it, and a run
 // of one bit has no repeated taps. So two plain wirings with the same bits have the same runs.
 pub type Wiring { pub readonly width: Int, pub readonly runs: List<Run> }
+  claim tiles(@runs, @width)
+
+// Whether the runs cover the positions from 0 up to `width`, in order, with no gap or overlap.
+pub spec fn tiles(runs: [Run], width: Int) -> Bool {
+  (if runs.size == 0 { width == 0 } else { runs[0].low == 0 and runs[runs.size - 1].high == width })
+    and (every at in 0..runs.size { 0 <= runs[at].low < runs[at].high <= width })
+    and (every at in 1..runs.size { runs[at - 1].high == runs[at].low })
+    and every at in 0..runs.size {
+      every earlier in 0..at { runs[earlier].high <= runs[at].low }
+    }
+}
+
+// Which run covers position `i`.
+pub spec fn run_at(runs: [Run], i: Int) -> Int {
+  claim if runs.size > 0 { 0 <= result < runs.size }
+  claim if result > 0 { result < runs.size and runs[result].low <= i }
+  claim every later in result + 1..runs.size { i < runs[later].low }
+
+  top = runs.size - 1
+  if top <= 0 or runs[top].low <= i { top } else { run_at(runs[..top], i) }
+}
+
+pub spec fn Wiring.bit(self, i: Int, world: World) -> Bool {
+  @runs.size > 0 and @runs[run_at(@runs, i)].signal.bit(i, world)
+}
+
+// How many bits the first `count` runs have.
+pub spec fn Wiring.width_below(self, count: Int) -> Int {
+  if 0 <= count < @runs.size { @runs[count].low } else { @width }
+}
+
+// A run's signal gives the bits at its positions.
+pub proof fn read_run(wiring: Wiring, at: Int) {
+  require 0 <= at < wiring.runs.size
+
+  spec run = wiring.runs[at]
+  claim every world: World {
+    every i in run.low..run.high { wiring.bit(i, world) == run.signal.bit(i, world) }
+  }
+}
+
+// Every position is in the run that `run_at` names.
+pub proof fn is_covered(wiring: Wiring) {
+  claim every i in 0..wiring.width {
+    0 <= run_at(wiring.runs, i) < wiring.runs.size
+      and wiring.runs[run_at(wiring.runs, i)].low <= i < wiring.runs[run_at(wiring.runs, i)].high
+  }
+}
 
 pub fn Wiring.empty() -> Wiring { Wiring { width: 0, runs: [] } }
 
 // Has each of the source's bits in its own place.
 pub fn Wiring.of(take source: Form) -> Wiring {
+  claim result.width == old source.width
+  claim every world: World {
+    every i in 0..result.width { result.bit(i, world) == (old source).bit(i, world) }
+  }
+
   width = source.width
   var wiring = Wiring.empty()
   wiring.fill_to(width, Signal.of(source))
@@ -24,9 +78,19 @@ pub fn Wiring.of(take source: Form) -> Wiring {
 }
 
 pub fn Wiring.constant(value: Nat, width: Int) -> Wiring {
+  claim result.width == width
+  claim every world: World {
+    every i in 0..width { result.bit(i, world) == has_one(value.limbs, i) }
+  }
+
   var wiring = Wiring.empty()
-  for i in 0..min(width, value.bit_length()) {
-    wiring.fill_to(i + 1, Signal.fixed(value.has_bit(i)))
+  for done in 0..min(width, 64 * value.limbs.size) {
+    invariant wiring.width == done
+    invariant every world: World {
+      every i in 0..done { wiring.bit(i, world) == has_one(value.limbs, i) }
+    }
+
+    wiring.fill_to(done + 1, Signal.fixed(is_set(value, done)))
   }
 
   wiring.fill_to(width, Signal.fixed(false))
@@ -40,6 +104,14 @@ pub fn Wiring.is_plain(self) -> Bool { @runs.all(run => run.signal.is_plain()) }
 // them just as if the bits had come one at a time, whatever stretches they came in.
 pub fn Wiring.fill_to(edit self, high: Int, take signal: Signal) {
   require high >= @width
+  claim @width == high
+  claim every world: World {
+    every i in 0..old @width { @bit(i, world) == (old self).bit(i, world) }
+  }
+
+  claim every world: World {
+    every i in old @width..high { @bit(i, world) == (old signal).bit(i, world) }
+  }
 
   var low = @width
   if low == high { return }
@@ -66,10 +138,30 @@ pub fn Wiring.fill_to(edit self, high: Int, take signal: Signal) {
 // Adds the bits from `low` up to `high` of another wiring on top.
 pub fn Wiring.append(edit self, other: Wiring, low: Int, high: Int) {
   require 0 <= low <= high <= other.width
+  claim @width == old @width + high - low
+  claim every world: World {
+    every i in 0..old @width { @bit(i, world) == (old self).bit(i, world) }
+  }
+
+  claim every world: World {
+    every i in old @width..@width { @bit(i, world) == other.bit(i - old @width + low, world) }
+  }
 
   distance = @width - low
   var done = low, at = other.find_run(low)
   while done < high {
+    invariant low <= done <= high and @width == done + distance and at >= 0
+    invariant done == high
+      or (at < other.runs.size and other.runs[at].low <= done < other.runs[at].high)
+    invariant every world: World {
+      every i in 0..old @width { @bit(i, world) == (old self).bit(i, world) }
+    }
+
+    invariant every world: World {
+      every i in old @width..@width { @bit(i, world) == other.bit(i - distance, world) }
+    }
+
+    proof read_run(other, at)
     run = other.runs[at]
     done = min(run.high, high)
     @fill_to(done + distance, run.signal.moved(distance))
@@ -79,11 +171,22 @@ pub fn Wiring.append(edit self, other: Wiring, low: Int, high: Int) {
 
 // Returns which run covers a position, or the number of runs if it's past them all.
 fn Wiring.find_run(self, position: Int) -> Int {
+  claim result >= 0
+  claim if 0 <= position < @width {
+    result < @runs.size and @runs[result].low <= position < @runs[result].high
+  }
+
   @runs.partition_point(run => run.high <= position)
 }
 
 // Repeats the top bit, or a zero.
 fn Wiring.padding(self, kind: Extension) -> Signal {
+  claim every world: World {
+    every i: Int {
+      result.bit(i, world) == (kind is :sign and @bit(@width - 1, world))
+    }
+  }
+
   match kind {
     :zero => Signal.fixed(false)
     :sign => @runs[@runs.size - 1].signal.held_at(@width - 1)
@@ -91,25 +194,58 @@ fn Wiring.padding(self, kind: Extension) -> Signal {
 }
 
 pub fn Wiring.sliced(self, low: Int, width: Int) -> Wiring {
+  claim result.width == width
+  claim every world: World {
+    every i in 0..width { result.bit(i, world) == @bit(low + i, world) }
+  }
+
   var wiring = Wiring.empty()
   wiring.append(self, low, low + width)
   wiring
 }
 
 pub fn Wiring.extended(self, kind: Extension, width: Int) -> Wiring {
+  claim result.width == width
+  claim every world: World {
+    every i in 0..width {
+      result.bit(i, world) == ((i < @width or kind is :sign) and @bit(min(i, @width - 1), world))
+    }
+  }
+
   var wiring = copy self
   wiring.fill_to(width, @padding(kind))
   wiring
 }
 
 pub fn Wiring.inverted(self) -> Wiring {
+  claim result.width == @width
+  claim every world: World {
+    every i in 0..@width { result.bit(i, world) != @bit(i, world) }
+  }
+
   var wiring = Wiring.empty()
-  for run in @runs { wiring.fill_to(run.high, run.signal.inverted()) }
+  for at, run in @runs {
+    invariant wiring.width == @width_below(at)
+    invariant every world: World {
+      every i in 0..wiring.width { wiring.bit(i, world) != @bit(i, world) }
+    }
+
+    proof read_run(self, at)
+    wiring.fill_to(run.high, run.signal.inverted())
+  }
+
   wiring
 }
 
 pub fn Wiring.shifted(self, kind: Shift, amount: Int) -> Wiring {
   require amount >= 0, @width >= 1
+  claim result.width == @width
+  claim every world: World {
+    every i in 0..@width {
+      index = shifted_index(kind, amount, @width, i)
+      result.bit(i, world) == (0 <= index < @width and @bit(index, world))
+    }
+  }
 
   distance = if kind.is_rotation { amount % @width } else { min(amount, @width) }
   var wiring = Wiring.empty()
@@ -134,9 +270,22 @@ pub fn Wiring.shifted(self, kind: Shift, amount: Int) -> Wiring {
 
 // A constant with a one wherever the signal passes a test. It spells out each bit, so callers first
 // see whether `mask_size` is worth it.
-pub fn Wiring.mask(self, is_set: fn(Signal) -> Bool) -> Form {
+pub fn Wiring.mask(self, passes: fn(Signal) -> Bool) -> Form {
+  claim result.width == @width
+  claim every world: World {
+    every i in 0..@width {
+      result.bit(i, world) == passes(@runs[run_at(@runs, i)].signal)
+    }
+  }
+
   var bits = List<Bool>()
-  for run in @runs { bits.grow_by(run.high - run.low, is_set(run.signal)) }
+  for at, run in @runs {
+    invariant bits.size == @width_below(at)
+    invariant every i in 0..bits.size { bits[i] == passes(@runs[run_at(@runs, i)].signal) }
+
+    bits.grow_by(run.high - run.low, passes(run.signal))
+  }
+
   Form.constant(bits)
 }
 
@@ -146,12 +295,46 @@ pub fn Wiring.mask_size(self) -> Int { @width.ceil_div(64) }
 // A stretch of positions over which two wirings each have one signal.
 pub data Overlap { low: Int, high: Int, left: Signal, right: Signal }
 
+// Whether an overlap's signals give these wirings' bits at its positions.
+pub spec fn Overlap.is_of(self, left: Wiring, right: Wiring) -> Bool {
+  every world: World {
+    every i in @low..@high {
+      @left.bit(i, world) == left.bit(i, world) and @right.bit(i, world) == right.bit(i, world)
+    }
+  }
+}
+
+// Where the first `count` overlaps end.
+pub spec fn end_of(overlaps: [Overlap], count: Int) -> Int {
+  if 0 < count <= overlaps.size { overlaps[count - 1].high } else { 0 }
+}
+
 // Lines two wirings up. In an overlap, taps that read the same bit anywhere are equal.
 pub fn Wiring.overlaps(self, other: Wiring) -> List<Overlap> {
   require @width == other.width
+  claim end_of(result, result.size) == @width
+  claim every at, part in result { part.low == end_of(result, at) and part.is_of(self, other) }
 
   var overlaps = List<Overlap>(), low = 0, left_at = 0, right_at = 0
   while low < @width {
+    invariant low == end_of(overlaps, overlaps.size)
+      and low <= @width
+      and left_at >= 0
+      and right_at >= 0
+    invariant low == @width
+      or (left_at < @runs.size and @runs[left_at].low <= low < @runs[left_at].high)
+    invariant low == @width
+      or (right_at < other.runs.size
+        and other.runs[right_at].low <= low < other.runs[right_at].high)
+    invariant every at, part in overlaps {
+      part.low == end_of(overlaps, at) and part.is_of(self, other)
+    }
+
+    proof {
+      read_run(self, left_at)
+      read_run(other, right_at)
+    }
+
     left = @runs[left_at]
     right = other.runs[right_at]
     high = low + left.signal.clear_width(right.signal, low, min(left.high, right.high) - low)
