@@ -2,8 +2,9 @@
 // that have the same tap make one layer, which is its source, shifted into place and masked.
 
 import ./form { Form }
+import ./meaning { World }
 import ./signal { Signal, Tap }
-import ./wiring { Wiring }
+import ./wiring { Run, Wiring, is_covered }
 
 // A tap, and the positions from `low` up to `high` that all of its runs are within.
 data Layer { tap: Tap, low: Int, high: Int }
@@ -11,9 +12,22 @@ data Layer { tap: Tap, low: Int, high: Int }
 // Returns none if a run has several taps or a flipped one, or if the form is unlikely to be smaller
 // than `limit`.
 pub fn as_layers(wiring: Wiring, limit: Int) -> Form? {
+  claim if result is some(form) { wiring.is_written_by(form) }
+
+  proof is_covered(wiring)
   layers = try find_layers(wiring, limit)
   var form = layer_form(wiring, try layers.first())
   for at in 1..layers.size {
+    invariant form.width == wiring.width
+    invariant every world: World {
+      every i in 0..wiring.width {
+        is_one(wiring.signal_at(i))
+          or form.bit(i, world)
+            == (wiring.bit(i, world)
+              and any done in 0..at { has_tap(wiring.signal_at(i), layers[done].tap) })
+      }
+    }
+
     form = form.combined(:bit_or, layer_form(wiring, layers[at]))
   }
 
@@ -24,10 +38,33 @@ pub fn as_layers(wiring: Wiring, limit: Int) -> Form? {
   form
 }
 
+// Whether each run is fixed, or is just the tap of a layer, and is within that layer's positions.
+spec fn accounts_for(layers: [Layer], runs: [Run]) -> Bool {
+  (every layer in layers {
+    0 <= layer.low < layer.high and every run in runs {
+      not has_tap(run.signal, layer.tap) or (layer.low <= run.low and run.high <= layer.high)
+    }
+  })
+    and (every at in 0..layers.size {
+      every earlier in 0..at { layers[earlier].tap != layers[at].tap }
+    })
+    and every run in runs {
+      run.signal.taps.size == 0
+        or (run.signal.taps.size == 1
+          and not run.signal.is_flipped
+          and any layer in layers { layer.tap == run.signal.taps[0] })
+    }
+}
+
 // Each layer may need a mask as wide as the wiring, so giving up at `limit` also limits the work.
 fn find_layers(wiring: Wiring, limit: Int) -> List<Layer>? {
+  claim if result is some(layers) { accounts_for(layers, wiring.runs) }
+
   var layers = List<Layer>(), size = 0
-  for run in wiring.runs {
+  for done, run in wiring.runs {
+    invariant accounts_for(layers, wiring.runs[..done])
+    invariant every layer in layers { layer.high <= wiring.width_below(done) }
+
     if run.signal.is_fixed() { continue }
     [tap] = run.signal.taps else return none
     if run.signal.is_flipped { return none }
@@ -46,6 +83,24 @@ fn find_layers(wiring: Wiring, limit: Int) -> List<Layer>? {
 
 // Has the tap's bits in its own runs, and zeros in the others, apart from those that are set later.
 fn layer_form(wiring: Wiring, layer: Layer) -> Form {
+  proved require every run in wiring.runs {
+    not has_tap(run.signal, layer.tap)
+      or (run.signal.taps.size == 1
+        and not run.signal.is_flipped
+        and layer.low <= run.low
+        and run.high <= layer.high)
+  }
+
+  claim result.width == wiring.width
+  claim every world: World {
+    every i in 0..wiring.width {
+      signal = wiring.signal_at(i)
+      is_one(signal)
+        or result.bit(i, world) == (has_tap(signal, layer.tap) and wiring.bit(i, world))
+    }
+  }
+
+  proof is_covered(wiring)
   (form, low, high) = placed(layer, wiring.width)
   needs_no_mask = wiring.runs.all(run => {
     run.high <= low or run.low >= high or has_tap(run.signal, layer.tap) or is_one(run.signal)
@@ -58,6 +113,16 @@ fn layer_form(wiring: Wiring, layer: Layer) -> Form {
 // Moves a layer's source into place. The two numbers are the positions from which, and up to which,
 // the form has the tap's bits. It has zeros elsewhere.
 fn placed(layer: Layer, width: Int) -> (Form, Int, Int) {
+  require 0 <= layer.low < layer.high <= width
+  require layer.tap.index_at(layer.low) >= 0,
+    layer.tap.index_at(layer.high - 1) < layer.tap.source.width
+  claim result.0.width == width and result.1 <= layer.low and layer.high <= result.2
+  claim every world: World {
+    every i in 0..width {
+      result.0.bit(i, world) == (result.1 <= i < result.2 and layer.tap.bit(i, world))
+    }
+  }
+
   tap = layer.tap
   if tap.is_repeated or tap.source.width != width {
     part = tap.form(layer.low, layer.high)

@@ -4,8 +4,9 @@
 import ./expr { Extension, Shift }
 import ./form { Form }
 import ./layers { as_layers }
-import ./signal { Signal }
-import ./wiring { Run, Wiring }
+import ./meaning { World, bit_from, width_from }
+import ./signal { Signal, Tap, parity }
+import ./wiring { Run, Wiring, read_run }
 
 // A run of equal bits that's longer than this is a part of its own, and isn't spelled out.
 const longest_spelled_run = 64
@@ -14,6 +15,7 @@ const longest_spelled_run = 64
 // allow(may-not-terminate): each inner call has fewer runs, or no flipped taps left.
 pub fn rebuild(wiring: Wiring) -> Form {
   require wiring.width >= 1
+  claim wiring.is_written_by(result)
 
   var best = as_slices(wiring)
   best = smaller(best, as_extension(wiring))
@@ -29,8 +31,20 @@ pub fn smaller(take best: Form, take candidate: Form?) -> Form {
 
 // Concatenates a slice for each run, and a constant for each stretch of fixed bits.
 fn as_slices(wiring: Wiring) -> Form {
+  claim wiring.is_written_by(result)
+
   var parts = List<Form>(), fixed_bits = List<Bool>()
-  for run in wiring.runs {
+  for at, run in wiring.runs {
+    invariant stacked_width(parts) + fixed_bits.size == wiring.width_below(at)
+    invariant every world: World {
+      every i in 0..stacked_width(parts) { stacked_bit(parts, i, world) == wiring.bit(i, world) }
+    }
+
+    invariant every world: World {
+      every i in 0..fixed_bits.size { fixed_bits[i] == wiring.bit(stacked_width(parts) + i, world) }
+    }
+
+    proof read_run(wiring, at)
     width = run.high - run.low
     if run.signal.is_fixed() and width <= longest_spelled_run {
       fixed_bits.grow_by(width, run.signal.is_flipped)
@@ -43,26 +57,44 @@ fn as_slices(wiring: Wiring) -> Form {
   }
 
   if not fixed_bits.is_empty() { parts.push(Form.constant(fixed_bits)) }
+  proof stack_is_concat(parts, parts.size)
   Form.concat(parts.reversed())
 }
 
 pub fn run_form(run: Run) -> Form {
-  taps = run.signal.taps
-  var form = if taps.is_empty() {
-    Form.zeros(run.high - run.low)
-  } else {
-    taps[0].form(run.low, run.high)
+  claim result.width == run.high - run.low
+  claim every world: World {
+    every i in 0..result.width { result.bit(i, world) == run.signal.bit(run.low + i, world) }
   }
 
-  for at in 1..taps.size {
-    form = form.combined(:bit_xor, taps[at].form(run.low, run.high))
-  }
-
+  form = xor_form(run.signal.taps, run.low, run.high)
   if run.signal.is_flipped { form.inverted() } else { form }
+}
+
+fn xor_form(taps: [Tap], low: Int, high: Int) -> Form {
+  claim result.width == high - low
+  claim every world: World {
+    every i in 0..high - low { result.bit(i, world) == parity(taps, low + i, world) }
+  }
+
+  if taps.is_empty() { return Form.zeros(high - low) }
+  var form = taps[0].form(low, high)
+  for at in 1..taps.size {
+    invariant form.width == high - low
+    invariant every world: World {
+      every i in 0..form.width { form.bit(i, world) == parity(taps[..at], low + i, world) }
+    }
+
+    form = form.combined(:bit_xor, taps[at].form(low, high))
+  }
+
+  form
 }
 
 // Fits if the top run is zeros, or copies of the bit below it.
 fn as_extension(wiring: Wiring) -> Form? {
+  claim if result is some(form) { wiring.is_written_by(form) }
+
   if wiring.runs.size < 2 { return none }
   rest = wiring.sliced(0, wiring.runs[wiring.runs.size - 1].low)
   for kind in Extension.all {
@@ -76,6 +108,8 @@ fn as_extension(wiring: Wiring) -> Form? {
 
 // Fits if it's one shift or rotation of a whole source.
 fn as_shift(wiring: Wiring) -> Form? {
+  claim if result is some(form) { wiring.is_written_by(form) }
+
   [lower, upper] = wiring.runs else return none
   tap = try (lower.signal.taps.first() else upper.signal.taps.first())
   if tap.source.width != wiring.width { return none }
@@ -94,6 +128,8 @@ fn as_shift(wiring: Wiring) -> Form? {
 
 // Fits if some taps are flipped. It flips them all at once, at the end.
 fn as_flipped(wiring: Wiring, limit: Int) -> Form? {
+  claim if result is some(form) { wiring.is_written_by(form) }
+
   if not wiring.runs.any(run => has_flipped_taps(run.signal)) { return none }
   if wiring.runs.all(run => run.signal.is_fixed() or run.signal.is_flipped) {
     return rebuild(wiring.inverted()).inverted()
@@ -101,7 +137,14 @@ fn as_flipped(wiring: Wiring, limit: Int) -> Form? {
 
   if wiring.mask_size() >= limit { return none }
   var unflipped = Wiring.empty()
-  for run in wiring.runs {
+  for at, run in wiring.runs {
+    invariant unflipped.width == wiring.width_below(at)
+    invariant every world: World {
+      every i in 0..unflipped.width {
+        wiring.bit(i, world) == (unflipped.bit(i, world) != has_flipped_taps(wiring.signal_at(i)))
+      }
+    }
+
     signal = run.signal
     unflipped.fill_to(run.high, if has_flipped_taps(signal) { signal.inverted() } else { signal })
   }
@@ -110,3 +153,36 @@ fn as_flipped(wiring: Wiring, limit: Int) -> Form? {
 }
 
 fn has_flipped_taps(signal: Signal) -> Bool { signal.is_flipped and not signal.is_fixed() }
+
+// The width and the bits of parts that are listed from the lowest up.
+spec fn stacked_width(parts: [Form]) -> Int {
+  claim result >= 0
+
+  top = parts.last() else return 0
+  stacked_width(parts[..parts.size - 1]) + top.width
+}
+
+spec fn stacked_bit(parts: [Form], i: Int, world: World) -> Bool {
+  top = parts.last() else return false
+  rest = parts[..parts.size - 1]
+  if i < stacked_width(rest) {
+    stacked_bit(rest, i, world)
+  } else {
+    top.bit(i - stacked_width(rest), world)
+  }
+}
+
+proof fn stack_is_concat(parts: [Form], count: Int) {
+  require 0 <= count <= parts.size
+
+  spec exprs = parts.reversed().map(part => part.expr)
+  spec at = parts.size - count
+  claim width_from(exprs, at) == stacked_width(parts[..count])
+  claim every world: World {
+    every i in 0..stacked_width(parts[..count]) {
+      bit_from(exprs, at, i, world) == stacked_bit(parts[..count], i, world)
+    }
+  }
+
+  if count > 0 { stack_is_concat(parts, count - 1) }
+}

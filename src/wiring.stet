@@ -35,8 +35,21 @@ pub spec fn run_at(runs: [Run], i: Int) -> Int {
   if top <= 0 or runs[top].low <= i { top } else { run_at(runs[..top], i) }
 }
 
-pub spec fn Wiring.bit(self, i: Int, world: World) -> Bool {
-  @runs.size > 0 and @runs[run_at(@runs, i)].signal.bit(i, world)
+pub spec fn Wiring.signal_at(self, i: Int) -> Signal {
+  if @runs.size > 0 {
+    @runs[run_at(@runs, i)].signal
+  } else {
+    Signal { is_flipped: false, taps: [] }
+  }
+}
+
+pub spec fn Wiring.bit(self, i: Int, world: World) -> Bool { @signal_at(i).bit(i, world) }
+
+// Whether a form has the same width and bits as this wiring, for every input.
+pub spec fn Wiring.is_written_by(self, form: Form) -> Bool {
+  form.width == @width and every world: World {
+    every i in 0..@width { form.bit(i, world) == @bit(i, world) }
+  }
 }
 
 // How many bits the first `count` runs have.
@@ -273,15 +286,13 @@ pub fn Wiring.shifted(self, kind: Shift, amount: Int) -> Wiring {
 pub fn Wiring.mask(self, passes: fn(Signal) -> Bool) -> Form {
   claim result.width == @width
   claim every world: World {
-    every i in 0..@width {
-      result.bit(i, world) == passes(@runs[run_at(@runs, i)].signal)
-    }
+    every i in 0..@width { result.bit(i, world) == passes(@signal_at(i)) }
   }
 
   var bits = List<Bool>()
   for at, run in @runs {
     invariant bits.size == @width_below(at)
-    invariant every i in 0..bits.size { bits[i] == passes(@runs[run_at(@runs, i)].signal) }
+    invariant every i in 0..bits.size { bits[i] == passes(@signal_at(i)) }
 
     bits.grow_by(run.high - run.low, passes(run.signal))
   }
