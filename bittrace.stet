@@ -6,10 +6,11 @@ pub module
 import big { Nat }
 import ./src/bit_map
 import ./src/expr as tree
+import ./src/meaning { is_equivalent, is_well_formed, width_of }
 import ./src/tracer
 import ./src/undo
 import ./src/unused
-import ./src/widths
+import ./src/widths { is_justified }
 
 // Build one with the functions below and with its methods, such as `shift_right` and `bit_and`.
 pub type Expr = tree.Expr
@@ -49,7 +50,12 @@ pub fn opaque(name: Str, take operands: List<Expr>, width: Int) -> Expr {
 }
 
 // Checks that all the widths in an expression match, and returns the width of its result.
-pub fn check(expr: Expr) -> Int fails Refusal { widths.check(expr).width }
+pub fn check(expr: Expr) -> Int fails Refusal {
+  claim if succeeds { is_well_formed(expr) and result == width_of(expr) }
+  claim if fails refusal { is_justified(refusal, expr) }
+
+  widths.check(expr).width
+}
 
 // Traces each bit of the result to a constant, an input bit or an opaque operation.
 pub fn map_bits(expr: Expr) -> BitMap fails Refusal {
@@ -60,6 +66,12 @@ pub fn map_bits(expr: Expr) -> BitMap fails Refusal {
 // Returns a compact expression with the same width and value. Expressions that only move, flip or
 // fix bits get the same one whenever they're equal.
 pub fn simplify(expr: Expr) -> Expr fails Refusal {
+  claim if succeeds {
+    is_well_formed(expr) and is_well_formed(result) and is_equivalent(result, expr)
+  }
+
+  claim if fails refusal { is_justified(refusal, expr) }
+
   _ = widths.check(expr)
   tracer.trace(expr).form().expr
 }

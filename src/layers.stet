@@ -12,7 +12,7 @@ data Layer { tap: Tap, low: Int, high: Int }
 // Returns none if a run has several taps or a flipped one, or if the form is unlikely to be smaller
 // than `limit`.
 pub fn as_layers(wiring: Wiring, limit: Int) -> Form? {
-  claim if result is some(form) { wiring.is_written_by(form) }
+  claim if result is some(form) { wiring.describes(form.expr) }
 
   proof is_covered(wiring)
   layers = try find_layers(wiring, limit)

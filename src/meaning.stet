@@ -15,6 +15,12 @@ pub spec fn is_equivalent(a: Expr, b: Expr) -> Bool {
   }
 }
 
+// Whether `a`, in one world, has the width and value that `b` has in another.
+pub spec fn has_same_value(a: Expr, here: World, b: Expr, there: World) -> Bool {
+  width_of(a) == width_of(b)
+    and every i in 0..width_of(a) { bit_of(a, i, here) == bit_of(b, i, there) }
+}
+
 pub spec fn width_of(expr: Expr) -> Int {
   match expr {
     :word(_, width) | :constant(_, width) | :slice(_, _, width) => width
@@ -140,6 +146,22 @@ pub spec fn suits_operands(expr: Expr) -> Bool {
     :shift(_, _, amount) => amount >= 0
     :slice(operand, low, width) => low >= 0 and low + width <= width_of(operand)
     :extend(_, operand, width) => width >= width_of(operand)
+  }
+}
+
+// Whether each word that's called `name` has this width.
+pub spec fn has_word_width(expr: Expr, name: Text, width: Int) -> Bool {
+  match expr {
+    :word(found, its_width) => found != name or its_width == width
+    :constant(_, _) => true
+    :invert(operand) | :shift(_, operand, _) | :slice(operand, _, _) | :extend(_, operand, _) => {
+      has_word_width(operand, name, width)
+    }
+    :bitwise(_, left, right) =>
+      has_word_width(left, name, width) and has_word_width(right, name, width)
+    :concat(operands) | :opaque(_, operands, _) => {
+      every operand in operands { has_word_width(operand, name, width) }
+    }
   }
 }
 

@@ -15,7 +15,7 @@ const longest_spelled_run = 64
 // allow(may-not-terminate): each inner call has fewer runs, or no flipped taps left.
 pub fn rebuild(wiring: Wiring) -> Form {
   require wiring.width >= 1
-  claim wiring.is_written_by(result)
+  claim wiring.describes(result.expr)
 
   var best = as_slices(wiring)
   best = smaller(best, as_extension(wiring))
@@ -31,7 +31,7 @@ pub fn smaller(take best: Form, take candidate: Form?) -> Form {
 
 // Concatenates a slice for each run, and a constant for each stretch of fixed bits.
 fn as_slices(wiring: Wiring) -> Form {
-  claim wiring.is_written_by(result)
+  claim wiring.describes(result.expr)
 
   var parts = List<Form>(), fixed_bits = List<Bool>()
   for at, run in wiring.runs {
@@ -93,7 +93,7 @@ fn xor_form(taps: [Tap], low: Int, high: Int) -> Form {
 
 // Fits if the top run is zeros, or copies of the bit below it.
 fn as_extension(wiring: Wiring) -> Form? {
-  claim if result is some(form) { wiring.is_written_by(form) }
+  claim if result is some(form) { wiring.describes(form.expr) }
 
   if wiring.runs.size < 2 { return none }
   rest = wiring.sliced(0, wiring.runs[wiring.runs.size - 1].low)
@@ -108,7 +108,7 @@ fn as_extension(wiring: Wiring) -> Form? {
 
 // Fits if it's one shift or rotation of a whole source.
 fn as_shift(wiring: Wiring) -> Form? {
-  claim if result is some(form) { wiring.is_written_by(form) }
+  claim if result is some(form) { wiring.describes(form.expr) }
 
   [lower, upper] = wiring.runs else return none
   tap = try (lower.signal.taps.first() else upper.signal.taps.first())
@@ -128,7 +128,7 @@ fn as_shift(wiring: Wiring) -> Form? {
 
 // Fits if some taps are flipped. It flips them all at once, at the end.
 fn as_flipped(wiring: Wiring, limit: Int) -> Form? {
-  claim if result is some(form) { wiring.is_written_by(form) }
+  claim if result is some(form) { wiring.describes(form.expr) }
 
   if not wiring.runs.any(run => has_flipped_taps(run.signal)) { return none }
   if wiring.runs.all(run => run.signal.is_fixed() or run.signal.is_flipped) {

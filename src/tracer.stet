@@ -2,18 +2,30 @@
 
 import ./expr { Bitwise, Expr, Extension, Shift }
 import ./form { Form }
+import ./lemmas { equivalent_parts }
+import ./meaning {
+  ResultBit, World, applied, bit_from, is_well_formed, shifted_index, values_from, width_from,
+  width_of,
+}
 import ./rebuild { rebuild, smaller }
 import ./signal { Signal }
-import ./wiring { Wiring }
+import ./wiring { Wiring, end_of }
 
 // A plain wiring has no `kept` form, since it always gets the rebuilt one, and only if that's
 // asked for. Any other may be smaller as it was written, so its form is chosen at each node.
 pub type Traced { pub readonly wiring: Wiring, kept: Form? }
+  claim if @kept is some(form) { @wiring.describes(form.expr) }
 
-pub fn Traced.form(self) -> Form { @kept else rebuild(@wiring) }
+pub spec fn Traced.bit(self, i: Int, world: World) -> Bool { @wiring.bit(i, world) }
+
+pub fn Traced.form(self) -> Form {
+  claim @wiring.describes(result.expr)
+
+  @kept else rebuild(@wiring)
+}
 
 // `as_written` makes the node again, from its simplified operands.
-fn settle(take wiring: Wiring, as_written: fn() -> Form) -> Traced {
+inline fn settle(take wiring: Wiring, as_written: fn() -> Form) -> Traced {
   if wiring.is_plain() { return Traced { wiring, kept: none } }
   kept = smaller(rebuild(wiring), as_written())
   Traced { wiring, kept }
@@ -22,14 +34,19 @@ fn settle(take wiring: Wiring, as_written: fn() -> Form) -> Traced {
 // An opaque operation that taps may read, and what it reads in turn.
 pub data Operation { form: Form, operands: List<Wiring> }
 
-// The expression's widths have to have been checked.
 pub fn trace(expr: Expr) -> Traced {
+  proved require is_well_formed(expr)
+  claim result.wiring.describes(expr)
+
   var operations = List<Operation>()
   trace_noting(expr, edit operations)
 }
 
 // Also adds each opaque operation to the list, after those that are inside it.
 pub fn trace_noting(expr: Expr, edit operations: List<Operation>) -> Traced {
+  proved require is_well_formed(expr)
+  claim result.wiring.describes(expr)
+
   match expr {
     :word(name, width) => Traced { wiring: Wiring.of(Form.word(name, width)), kept: none }
     :constant(value, width) => Traced { wiring: Wiring.constant(value, width), kept: none }
@@ -41,32 +58,75 @@ pub fn trace_noting(expr: Expr, edit operations: List<Operation>) -> Traced {
     }
     :shift(kind, operand, amount) => trace_noting(operand, edit operations).shifted(kind, amount)
     :slice(operand, low, width) => trace_noting(operand, edit operations).sliced(low, width)
-    :concat(parts) => concat(trace_each(parts, edit operations))
+    :concat(parts) => {
+      traced = trace_each(parts, edit operations)
+      concat(traced, proof_only(parts.value))
+    }
     :extend(kind, operand, width) => trace_noting(operand, edit operations).extended(kind, width)
     :opaque(name, operands, width) => {
       traced = trace_each(operands, edit operations)
-      opaque(name, traced, width, edit operations)
+      opaque(name, traced, width, edit operations, proof_only(operands.value))
     }
   }
 }
 
+spec fn describe_each(traced: [Traced], exprs: [Expr]) -> Bool {
+  traced.size == exprs.size and every at in 0..exprs.size { traced[at].wiring.describes(exprs[at]) }
+}
+
 fn trace_each(exprs: [Expr], edit operations: List<Operation>) -> List<Traced> {
+  proved require every expr in exprs { is_well_formed(expr) }
+  claim describe_each(result, exprs)
+
   var traced = List<Traced>()
-  for expr in exprs { traced.push(trace_noting(expr, edit operations)) }
+  for at, expr in exprs {
+    invariant describe_each(traced, exprs[..at])
+
+    traced.push(trace_noting(expr, edit operations))
+  }
+
   traced
 }
 
-fn Traced.inverted(self) -> Traced { settle(@wiring.inverted(), () => @form().inverted()) }
+fn Traced.inverted(self) -> Traced {
+  claim result.wiring.width == @wiring.width
+  claim every world: World {
+    every i in 0..@wiring.width { result.bit(i, world) != @bit(i, world) }
+  }
+
+  settle(@wiring.inverted(), () => @form().inverted())
+}
 
 fn Traced.shifted(self, kind: Shift, amount: Int) -> Traced {
+  claim result.wiring.width == @wiring.width
+  claim every world: World {
+    every i in 0..@wiring.width {
+      index = shifted_index(kind, amount, @wiring.width, i)
+      result.bit(i, world) == (0 <= index < @wiring.width and @bit(index, world))
+    }
+  }
+
   settle(@wiring.shifted(kind, amount), () => @form().shifted(kind, amount))
 }
 
 fn Traced.sliced(self, low: Int, width: Int) -> Traced {
+  claim result.wiring.width == width
+  claim every world: World {
+    every i in 0..width { result.bit(i, world) == @bit(low + i, world) }
+  }
+
   settle(@wiring.sliced(low, width), () => @form().sliced(low, width))
 }
 
 fn Traced.extended(self, kind: Extension, width: Int) -> Traced {
+  claim result.wiring.width == width
+  claim every world: World {
+    every i in 0..width {
+      result.bit(i, world)
+        == ((i < @wiring.width or kind is :sign) and @bit(min(i, @wiring.width - 1), world))
+    }
+  }
+
   settle(@wiring.extended(kind, width), () => @form().extended(kind, width))
 }
 
@@ -77,32 +137,100 @@ fn Traced.combined(
   other: Traced,
   edit operations: List<Operation>,
 ) -> Traced {
+  claim result.wiring.width == @wiring.width
+  claim every world: World {
+    every i in 0..@wiring.width {
+      result.bit(i, world) == applied(operator, @bit(i, world), other.bit(i, world))
+    }
+  }
+
   var wiring = Wiring.empty(), itself: Signal? = none
-  for overlap in @wiring.overlaps(other.wiring) {
-    if overlap.left.combined(operator, overlap.right) is some(signal) {
-      wiring.fill_to(overlap.high, signal)
-    } else if itself is some(signal) {
-      wiring.fill_to(overlap.high, signal)
-    } else {
+  overlaps = @wiring.overlaps(other.wiring)
+  for at, overlap in overlaps {
+    invariant wiring.width == end_of(overlaps, at)
+    invariant every world: World {
+      every i in 0..wiring.width {
+        wiring.bit(i, world) == applied(operator, @bit(i, world), other.bit(i, world))
+      }
+    }
+
+    invariant if itself is some(signal) {
+      every world: World {
+        every i in 0..@wiring.width {
+          signal.bit(i, world) == applied(operator, @bit(i, world), other.bit(i, world))
+        }
+      }
+    }
+
+    signal = overlap.left.combined(operator, overlap.right) else itself else {
       form = @form().combined(operator, other.form())
       operations.push(Operation { form, operands: [@wiring, other.wiring] })
-      signal = Signal.of(form)
-      wiring.fill_to(overlap.high, signal)
-      itself = signal
+      itself = Signal.of(form)
+      Signal.of(form)
     }
+
+    prove overlap.low == wiring.width
+      and overlap.high <= @wiring.width
+      and overlap.is_of(@wiring, other.wiring)
+    prove every world: World {
+      every i in overlap.low..overlap.high {
+        signal.bit(i, world) == applied(operator, @bit(i, world), other.bit(i, world))
+      }
+    }
+
+    wiring.fill_to(overlap.high, signal)
   }
 
   settle(wiring, () => @form().combined(operator, other.form()))
 }
 
-fn concat(parts: [Traced]) -> Traced {
+fn concat(parts: [Traced], exprs: ProofOnly<List<Expr>>) -> Traced {
+  proved require describe_each(parts, exprs)
+  claim result.wiring.width == width_from(exprs, 0)
+  claim every world: World {
+    every i in 0..result.wiring.width { result.bit(i, world) == bit_from(exprs, 0, i, world) }
+  }
+
   var wiring = Wiring.empty()
-  for part in reverse parts { wiring.append(part.wiring, 0, part.wiring.width) }
-  settle(wiring, () => Form.concat(parts.map(part => part.form())))
+  for at, part in reverse parts {
+    invariant wiring.width == width_from(exprs, at)
+    invariant every world: World {
+      every i in 0..wiring.width { wiring.bit(i, world) == bit_from(exprs, at, i, world) }
+    }
+
+    wiring.append(part.wiring, 0, part.wiring.width)
+  }
+
+  settle(wiring, () => {
+    forms = parts.map(part => part.form())
+    proof equivalent_parts(forms.map(form => form.expr), exprs)
+    Form.concat(forms)
+  })
 }
 
-fn opaque(name: Str, operands: [Traced], width: Int, edit operations: List<Operation>) -> Traced {
-  form = Form.opaque(name, operands.map(operand => operand.form()), width)
+fn opaque(
+  name: Str,
+  operands: [Traced],
+  width: Int,
+  edit operations: List<Operation>,
+  exprs: ProofOnly<List<Expr>>,
+) -> Traced {
+  proved require describe_each(operands, exprs)
+  claim result.wiring.width == width
+  claim every world: World {
+    every i in 0..width {
+      result.bit(i, world) == world.results.has(ResultBit {
+        name,
+        operands: values_from(exprs, 0, world),
+        width,
+        index: i,
+      })
+    }
+  }
+
+  forms = operands.map(operand => operand.form())
+  proof equivalent_parts(forms.map(form => form.expr), exprs)
+  form = Form.opaque(name, forms, width)
   operations.push(Operation { form, operands: operands.map(operand => operand.wiring) })
   Traced { wiring: Wiring.of(form), kept: form }
 }

@@ -1,6 +1,8 @@
 // Decides whether one expression gives back the input that another was applied to.
 
 import ./expr { Expr }
+import ./lemmas { same_widths }
+import ./meaning { has_word_width, is_equivalent, is_well_formed, width_from, width_of }
 import ./signal { Signal }
 import ./tracer
 import ./unused
@@ -60,6 +62,12 @@ pub fn undoes(backward: Expr, forward: Expr, input: Str, output: Str) -> Verdict
 
 // Its word `output` has to be as wide as the forward result, and its others as they are there.
 fn check_backward(backward: Expr, forward: Widths, output: Str) -> Widths {
+  claim if succeeds {
+    is_well_formed(backward)
+      and result.width == width_of(backward)
+      and has_word_width(backward, output, forward.width)
+  }
+
   var words = copy forward.words
   words[output] = forward.width
   widths.collect_words(backward, edit words)
@@ -69,12 +77,20 @@ fn check_backward(backward: Expr, forward: Widths, output: Str) -> Widths {
 // The forward expression is traced once for each place that reads it, so a short one saves time.
 // One with opaque operations is left alone, so that they still match those in the backward one.
 fn shortened(forward: Expr) -> Expr {
+  proved require is_well_formed(forward)
+  claim is_well_formed(result) and is_equivalent(result, forward)
+
   traced = tracer.trace(forward)
   if traced.wiring.is_plain() { traced.form().expr } else { forward }
 }
 
 // Puts `value` in place of each word that's called `name`.
 fn substituted(expr: Expr, name: Str, value: Expr) -> Expr {
+  proved require is_well_formed(expr)
+    and is_well_formed(value)
+    and has_word_width(expr, name, width_of(value))
+  claim is_well_formed(result) and width_of(result) == width_of(expr)
+
   match expr {
     :word(found, _) => if found == name { copy value } else { expr }
     :constant(_, _) => expr
@@ -86,17 +102,27 @@ fn substituted(expr: Expr, name: Str, value: Expr) -> Expr {
     :shift(kind, operand, amount) =>
       :shift(kind, Frozen.of(substituted(operand, name, value)), amount)
     :slice(operand, low, width) => substituted(operand, name, value).bits(low, width)
-    :concat(parts) => :concat(Frozen.of(parts.map(part => substituted(part, name, value))))
+    :concat(parts) => :concat(Frozen.of(substituted_each(parts, name, value)))
     :extend(kind, operand, width) =>
       :extend(kind, Frozen.of(substituted(operand, name, value)), width)
     :opaque(operation, operands, width) => {
-      :opaque(
-        operation,
-        Frozen.of(operands.map(operand => substituted(operand, name, value))),
-        width,
-      )
+      :opaque(operation, Frozen.of(substituted_each(operands, name, value)), width)
     }
   }
+}
+
+fn substituted_each(exprs: [Expr], name: Str, value: Expr) -> List<Expr> {
+  proved require is_well_formed(value)
+  proved require every expr in exprs {
+    is_well_formed(expr) and has_word_width(expr, name, width_of(value))
+  }
+
+  claim result.size == exprs.size and width_from(result, 0) == width_from(exprs, 0)
+  claim every expr in result { is_well_formed(expr) }
+
+  results = exprs.map(expr => substituted(expr, name, value))
+  proof same_widths(results, exprs, 0)
+  results
 }
 
 // `difference` has a one wherever the round trip differs from the input.

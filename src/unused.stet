@@ -2,6 +2,7 @@
 
 import ./expr { Expr, bit_range }
 import ./form { Form }
+import ./meaning { is_well_formed }
 import ./tracer { Operation }
 import ./wiring { Wiring }
 
@@ -19,6 +20,8 @@ type Reads = Map<Form, List<Span>>
 
 // `words` has the width of each word in the expression.
 pub fn find(expr: Expr, words: Map<Text, Int>) -> List<UnusedBits> {
+  proved require is_well_formed(expr)
+
   var operations = List<Operation>(), reads = Reads()
   note_reads(tracer.trace_noting(expr, edit operations).wiring, edit reads)
 

@@ -3,8 +3,8 @@
 import big { Nat }
 import ./expr { Expr, is_set }
 import ./meaning {
-  has_one, has_well_formed_operands, is_well_formed, operands_of, suits_operands, width_from,
-  width_of,
+  has_one, has_well_formed_operands, has_word_width, is_well_formed, operands_of, suits_operands,
+  width_from, width_of,
 }
 
 pub type Problem =
@@ -68,13 +68,24 @@ pub fn check(expr: Expr) -> Widths {
 // Adds each word's width to `found`, and refuses a word that's already there with another.
 pub fn collect_words(expr: Expr, edit found: Map<Text, Int>) {
   claim if fails refusal { blames_a_word(refusal, expr) }
+  claim if succeeds {
+    every known, width in old found {
+      found.get(known) == width and has_word_width(expr, known, width)
+    }
+  }
 
   if expr is :word(name, width) {
     known = found.get_or_insert(name, width)
     if known != width { fail refusal(expr, :word_width_differs(name, known, width)) }
   }
 
-  for position, operand in expr.operands() {
+  operands = expr.operands()
+  for position, operand in operands {
+    invariant every known, width in old found {
+      found.get(known) == width
+        and every at in 0..position { has_word_width(operands[at], known, width) }
+    }
+
     collect_words(operand, edit found) catch inner { fail inner.under(position) }
   }
 }

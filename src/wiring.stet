@@ -2,9 +2,9 @@
 // operation takes depends on how many runs there are, and not on the width.
 
 import big { Nat }
-import ./expr { Extension, Shift, is_set }
+import ./expr { Expr, Extension, Shift, is_set }
 import ./form { Form }
-import ./meaning { World, has_one, shifted_index }
+import ./meaning { World, bit_of, has_one, shifted_index, width_of }
 import ./signal { Signal }
 
 // Covers the positions from `low` up to, but not including, `high`.
@@ -45,10 +45,10 @@ pub spec fn Wiring.signal_at(self, i: Int) -> Signal {
 
 pub spec fn Wiring.bit(self, i: Int, world: World) -> Bool { @signal_at(i).bit(i, world) }
 
-// Whether a form has the same width and bits as this wiring, for every input.
-pub spec fn Wiring.is_written_by(self, form: Form) -> Bool {
-  form.width == @width and every world: World {
-    every i in 0..@width { form.bit(i, world) == @bit(i, world) }
+// Whether an expression has the same width and bits as this wiring, for every input.
+pub spec fn Wiring.describes(self, expr: Expr) -> Bool {
+  width_of(expr) == @width and every world: World {
+    every i in 0..@width { bit_of(expr, i, world) == @bit(i, world) }
   }
 }
 
@@ -324,7 +324,9 @@ pub spec fn end_of(overlaps: [Overlap], count: Int) -> Int {
 pub fn Wiring.overlaps(self, other: Wiring) -> List<Overlap> {
   require @width == other.width
   claim end_of(result, result.size) == @width
-  claim every at, part in result { part.low == end_of(result, at) and part.is_of(self, other) }
+  claim every at, part in result {
+    part.low == end_of(result, at) and part.high <= @width and part.is_of(self, other)
+  }
 
   var overlaps = List<Overlap>(), low = 0, left_at = 0, right_at = 0
   while low < @width {
@@ -338,7 +340,7 @@ pub fn Wiring.overlaps(self, other: Wiring) -> List<Overlap> {
       or (right_at < other.runs.size
         and other.runs[right_at].low <= low < other.runs[right_at].high)
     invariant every at, part in overlaps {
-      part.low == end_of(overlaps, at) and part.is_of(self, other)
+      part.low == end_of(overlaps, at) and part.high <= @width and part.is_of(self, other)
     }
 
     proof {

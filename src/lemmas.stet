@@ -1,0 +1,50 @@
+// Facts about meanings that the proofs of several modules need.
+
+import ./expr { Expr }
+import ./meaning {
+  World, bit_from, has_same_value, is_equivalent, low_bits, values_from, width_from, width_of,
+}
+
+// Equivalent operands make equivalent concatenations, and equivalent opaque operations.
+pub proof fn equivalent_parts(a: [Expr], b: [Expr]) {
+  require a.size == b.size, every j in 0..a.size { is_equivalent(a[j], b[j]) }
+  claim width_from(a, 0) == width_from(b, 0)
+  claim every world: World { have_same_values(a, world, b, world, 0) } by {
+    same_parts(a, world, b, world, 0)
+  }
+
+  same_widths(a, b, 0)
+}
+
+pub spec fn have_same_values(a: [Expr], here: World, b: [Expr], there: World, at: Int) -> Bool {
+  values_from(a, at, here) == values_from(b, at, there)
+    and every i in 0..width_from(a, at) { bit_from(a, at, i, here) == bit_from(b, at, i, there) }
+}
+
+pub proof fn same_parts(a: [Expr], here: World, b: [Expr], there: World, at: Int) {
+  require a.size == b.size, at >= 0
+  require every j in 0..a.size { has_same_value(a[j], here, b[j], there) }
+  decreases a.size - at
+  claim have_same_values(a, here, b, there, at)
+
+  if at < a.size {
+    same_widths(a, b, at + 1)
+    same_parts(a, here, b, there, at + 1)
+    same_low_bits(a[at], here, b[at], there, width_of(a[at]))
+  }
+}
+
+pub proof fn same_widths(a: [Expr], b: [Expr], at: Int) {
+  require a.size == b.size, at >= 0, every j in 0..a.size { width_of(a[j]) == width_of(b[j]) }
+  decreases a.size - at
+  claim width_from(a, at) == width_from(b, at)
+
+  if at < a.size { same_widths(a, b, at + 1) }
+}
+
+proof fn same_low_bits(a: Expr, here: World, b: Expr, there: World, count: Int) {
+  require has_same_value(a, here, b, there), count <= width_of(a)
+  claim low_bits(a, count, here) == low_bits(b, count, there)
+
+  if count > 0 { same_low_bits(a, here, b, there, count - 1) }
+}
