@@ -8,7 +8,7 @@ import ./src/bit_map
 import ./src/expr as tree
 import ./src/meaning { is_equivalent, is_well_formed, width_of }
 import ./src/tracer
-import ./src/undo
+import ./src/undo { always_restores }
 import ./src/unused
 import ./src/widths { is_justified }
 
@@ -28,9 +28,15 @@ pub type Field = bit_map.Field
 pub type Origin = bit_map.Origin
 pub type Bits = bit_map.Bits
 
+// What `unused_bits` and `undoes` report.
 pub type UnusedBits = unused.UnusedBits
 pub type Verdict = undo.Verdict
 pub type UndoRefusal = undo.UndoRefusal
+
+// Only claims use these.
+pub type World = meaning.World
+pub type WordBit = meaning.WordBit
+pub type ResultBit = meaning.ResultBit
 
 // An input. Every word with this name is the same input.
 pub fn word(name: Str, width: Int) -> Expr { :word(name, width) }
@@ -59,6 +65,9 @@ pub fn check(expr: Expr) -> Int fails Refusal {
 
 // Traces each bit of the result to a constant, an input bit or an opaque operation.
 pub fn map_bits(expr: Expr) -> BitMap fails Refusal {
+  claim if succeeds { result.describes(expr) }
+  claim if fails refusal { is_justified(refusal, expr) }
+
   _ = widths.check(expr)
   bit_map.of_wiring(tracer.trace(expr).wiring)
 }
@@ -87,5 +96,7 @@ pub fn unused_bits(expr: Expr) -> List<UnusedBits> fails Refusal {
 // `output` holds the result of `forward`. The two names may be the same. Any other word, such as a
 // key, has one value in both expressions.
 pub fn undoes(backward: Expr, forward: Expr, input: Str, output: Str) -> Verdict fails UndoRefusal {
+  claim if succeeds and result is :yes { always_restores(backward, forward, input, output) }
+
   undo.undoes(backward, forward, input, output)
 }

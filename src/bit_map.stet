@@ -1,8 +1,9 @@
 // A wiring, as the package's users see it.
 
 import ./expr { Expr, bit_range }
+import ./meaning { WordBit, World, bit_of, width_of }
 import ./rebuild { run_form }
-import ./wiring { Run, Wiring }
+import ./wiring { Run, Wiring, read_run }
 
 // Which of its source's bits a field has. They go up from bit `low`, unless that one is repeated.
 pub data Bits { low: Int, is_flipped: Bool = false, is_repeated: Bool = false }
@@ -17,7 +18,53 @@ pub data Field { low: Int, width: Int, origin: Origin }
 // The fields cover the result, from its lowest bit up.
 pub type BitMap { pub readonly width: Int, pub readonly fields: List<Field> }
 
+// Whether the fields cover an expression's bits in order, and each bit is what its field says.
+pub spec fn BitMap.describes(self, expr: Expr) -> Bool {
+  @width == width_of(expr) and covers(@fields, @width) and every field in @fields {
+    every world: World {
+      every i in 0..field.width {
+        field.origin.bit(i, world) == bit_of(expr, field.low + i, world)
+      }
+    }
+  }
+}
+
+pub spec fn covers(fields: [Field], width: Int) -> Bool {
+  fields.size > 0 and fields[0].low == 0 and every at, field in fields {
+    field.width > 0
+      and field.low + field.width == if at + 1 < fields.size { fields[at + 1].low } else { width }
+  }
+}
+
+// The value of the bit that's `n` places into a field with this origin.
+pub spec fn Origin.bit(self, n: Int, world: World) -> Bool {
+  match self {
+    :constant(bit) => bit
+    :input(name, bits) => world.words.has(WordBit { name, index: bits.index(n) }) != bits.is_flipped
+    :opaque(operation, bits) => bit_of(operation, bits.index(n), world) != bits.is_flipped
+  }
+}
+
+pub spec fn Bits.index(self, n: Int) -> Int {
+  if @is_repeated { @low } else { @low + n }
+}
+
 pub fn of_wiring(wiring: Wiring) -> BitMap {
+  require wiring.width > 0
+  claim every expr: Expr {
+    if wiring.describes(expr) { result.describes(expr) }
+  }
+
+  prove every at in 0..wiring.runs.size {
+    every world: World {
+      every i in wiring.runs[at].low..wiring.runs[at].high {
+        wiring.bit(i, world) == wiring.runs[at].signal.bit(i, world)
+      }
+    }
+  } by {
+    read_run(wiring, at)
+  }
+
   BitMap { width: wiring.width, fields: wiring.runs.map(run => field(run)) }
 }
 
@@ -26,6 +73,10 @@ fn field(run: Run) -> Field {
 }
 
 fn origin(run: Run) -> Origin {
+  claim every world: World {
+    every i in 0..run.high - run.low { result.bit(i, world) == run.signal.bit(run.low + i, world) }
+  }
+
   signal = run.signal
   if signal.is_fixed() { return :constant(signal.is_flipped) }
   [tap] = signal.taps else return :opaque(run_form(run).expr, Bits { low: 0 })

@@ -1,8 +1,11 @@
 // Decides whether one expression gives back the input that another was applied to.
 
 import ./expr { Expr }
-import ./lemmas { same_widths }
-import ./meaning { has_word_width, is_equivalent, is_well_formed, width_from, width_of }
+import ./lemmas { have_same_values, same_parts, same_widths }
+import ./meaning {
+  WordBit, World, bit_of, has_same_value, has_word_width, is_equivalent, is_well_formed, width_from,
+  width_of,
+}
 import ./signal { Signal }
 import ./tracer
 import ./unused
@@ -36,7 +39,33 @@ pub UndoRefusal is Shown {
   }
 }
 
+// Whether `after` is `before`, except that the word `name` holds what `value` was there.
+pub spec fn is_assignment(before: World, name: Text, value: Expr, after: World) -> Bool {
+  after.results == before.results
+    and (every i in 0..width_of(value) {
+      after.words.has(WordBit { name, index: i }) == bit_of(value, i, before)
+    })
+    and every bit: WordBit {
+      bit.name == name or after.words.has(bit) == before.words.has(bit)
+    }
+}
+
+// Whether working out `forward` and then `backward` always gives the word `input`.
+pub spec fn always_restores(backward: Expr, forward: Expr, input: Text, output: Text) -> Bool {
+  every before: World {
+    every after: World {
+      if is_assignment(before, output, forward, after) {
+        every i in 0..width_of(backward) {
+          bit_of(backward, i, after) == before.words.has(WordBit { name: input, index: i })
+        }
+      }
+    }
+  }
+}
+
 pub fn undoes(backward: Expr, forward: Expr, input: Str, output: Str) -> Verdict fails UndoRefusal {
+  claim if succeeds and result is :yes { always_restores(backward, forward, input, output) }
+
   forward_widths = widths.check(forward) catch refusal { fail :in_forward(refusal) }
   backward_widths = check_backward(backward, forward_widths, output) catch refusal {
     fail :in_backward(refusal)
@@ -90,6 +119,11 @@ fn substituted(expr: Expr, name: Str, value: Expr) -> Expr {
     and is_well_formed(value)
     and has_word_width(expr, name, width_of(value))
   claim is_well_formed(result) and width_of(result) == width_of(expr)
+  claim every before: World {
+    every after: World {
+      if is_assignment(before, name, value, after) { has_same_value(result, before, expr, after) }
+    }
+  }
 
   match expr {
     :word(found, _) => if found == name { copy value } else { expr }
@@ -119,16 +153,42 @@ fn substituted_each(exprs: [Expr], name: Str, value: Expr) -> List<Expr> {
 
   claim result.size == exprs.size and width_from(result, 0) == width_from(exprs, 0)
   claim every expr in result { is_well_formed(expr) }
+  claim every before: World {
+    every after: World {
+      if is_assignment(before, name, value, after) {
+        have_same_values(result, before, exprs, after, 0)
+      }
+    }
+  }
 
   results = exprs.map(expr => substituted(expr, name, value))
   proof same_widths(results, exprs, 0)
+  prove every before: World {
+    every after: World {
+      if is_assignment(before, name, value, after) {
+        have_same_values(results, before, exprs, after, 0)
+      }
+    }
+  } by {
+    same_parts(results, before, exprs, after, 0)
+  }
+
   results
 }
 
 // `difference` has a one wherever the round trip differs from the input.
 fn judge(difference: Wiring) -> Verdict {
+  claim if result is :yes {
+    every world: World {
+      every i in 0..difference.width { not difference.bit(i, world) }
+    }
+  }
+
   var verdict: Verdict = :yes
-  for run in difference.runs {
+  for at, run in difference.runs {
+    invariant verdict is not :yes
+      or every done in 0..at { difference.runs[done].signal == Signal.fixed(false) }
+
     if run.signal == Signal.fixed(false) { continue }
 
     // Taps that are left haven't canceled, so if they all read words, some input makes this a one.
