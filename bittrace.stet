@@ -9,7 +9,7 @@ import ./src/expr as tree
 import ./src/meaning { is_equivalent, is_well_formed, width_of }
 import ./src/tracer
 import ./src/undo { always_restores }
-import ./src/unused
+import ./src/unused { ignores }
 import ./src/widths { is_justified }
 
 // Build one with the functions below and with its methods, such as `shift_right` and `bit_and`.
@@ -89,6 +89,9 @@ pub fn simplify(expr: Expr) -> Expr fails Refusal {
 // appear, and each one's bits from the lowest up. An opaque node counts as reading all its
 // operands.
 pub fn unused_bits(expr: Expr) -> List<UnusedBits> fails Refusal {
+  claim if succeeds { ignores(expr, result) }
+  claim if fails refusal { is_justified(refusal, expr) }
+
   unused.find(expr, widths.check(expr).words)
 }
 

@@ -106,7 +106,7 @@ pub fn Form.inverted(self) -> Form {
 
 pub fn Form.combined(take self, operator: Bitwise, other: Form) -> Form {
   require @width == other.width
-  claim result.width == other.width
+  claim result.width == other.width and result.expr is :bitwise(_, _, _)
   claim every world: World {
     every i in 0..other.width {
       result.bit(i, world) == applied(operator, (old self).bit(i, world), other.bit(i, world))

@@ -237,3 +237,10 @@ proof fn parity_without(taps: [Tap], at: Int, i: Int, world: World) {
     prove taps.without(at) == taps[..at]
   }
 }
+
+pub proof fn parity_agrees(taps: [Tap], i: Int, here: World, there: World) {
+  require every tap in taps { tap.bit(i, here) == tap.bit(i, there) }
+  claim parity(taps, i, here) == parity(taps, i, there)
+
+  if taps.size > 0 { parity_agrees(taps[..taps.size - 1], i, here, there) }
+}

@@ -2,10 +2,10 @@
 
 import ./expr { Bitwise, Expr, Extension, Shift }
 import ./form { Form }
-import ./lemmas { equivalent_parts }
+import ./lemmas { equivalent_parts, same_parts }
 import ./meaning {
-  ResultBit, World, applied, bit_from, is_well_formed, shifted_index, values_from, width_from,
-  width_of,
+  ResultBit, World, applied, bit_from, has_same_value, is_well_formed, shifted_index, values_from,
+  width_from, width_of,
 }
 import ./rebuild { rebuild, smaller }
 import ./signal { Signal }
@@ -32,7 +32,26 @@ inline fn settle(take wiring: Wiring, as_written: fn() -> Form) -> Traced {
 }
 
 // An opaque operation that taps may read, and what it reads in turn.
-pub data Operation { form: Form, operands: List<Wiring> }
+pub type Operation { pub readonly form: Form, pub readonly operands: List<Wiring> }
+  claim every here: World {
+    every there: World {
+      if here.results == there.results { is_decided_by(@form, @operands, here, there) }
+    }
+  }
+
+// Whether the form's bits agree in two worlds wherever the operands' bits that they read do.
+pub spec fn is_decided_by(form: Form, operands: [Wiring], here: World, there: World) -> Bool {
+  if form.expr is :bitwise(_, _, _) {
+    every i in 0..form.width {
+      if every operand in operands { operand.bit(i, here) == operand.bit(i, there) } {
+        form.bit(i, here) == form.bit(i, there)
+      }
+    }
+  } else {
+    not (every operand in operands { operand.agrees(here, there) })
+      or every i in 0..form.width { form.bit(i, here) == form.bit(i, there) }
+  }
+}
 
 pub fn trace(expr: Expr) -> Traced {
   proved require is_well_formed(expr)
@@ -231,6 +250,21 @@ fn opaque(
   forms = operands.map(operand => operand.form())
   proof equivalent_parts(forms.map(form => form.expr), exprs)
   form = Form.opaque(name, forms, width)
-  operations.push(Operation { form, operands: operands.map(operand => operand.wiring) })
+  wirings = operands.map(operand => operand.wiring)
+  prove every here: World {
+    every there: World {
+      if every wiring in wirings { wiring.agrees(here, there) } {
+        values_from(exprs, 0, here) == values_from(exprs, 0, there)
+      }
+    }
+  } by {
+    prove every j in 0..exprs.size {
+      wirings[j].agrees(here, there) and has_same_value(exprs[j], here, exprs[j], there)
+    }
+
+    same_parts(exprs, here, exprs, there, 0)
+  }
+
+  operations.push(Operation { form, operands: wirings })
   Traced { wiring: Wiring.of(form), kept: form }
 }

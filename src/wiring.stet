@@ -52,6 +52,11 @@ pub spec fn Wiring.describes(self, expr: Expr) -> Bool {
   }
 }
 
+// Whether it has the same bits in both worlds.
+pub spec fn Wiring.agrees(self, here: World, there: World) -> Bool {
+  every i in 0..@width { @bit(i, here) == @bit(i, there) }
+}
+
 // How many bits the first `count` runs have.
 pub spec fn Wiring.width_below(self, count: Int) -> Int {
   if 0 <= count < @runs.size { @runs[count].low } else { @width }
