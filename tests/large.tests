@@ -1,4 +1,7 @@
-import bittrace { concat, constant, map_bits, simplify, undoes, unused_bits, word }
+import bittrace {
+  Bitwise, Expr, Shift, check, concat, constant, map_bits, opaque, simplify, undoes, unused_bits,
+  word,
+}
 
 test "a word of 20,000 bits is reversed a bit at a time" {
   x = word("x", 20_000)
@@ -24,4 +27,55 @@ test "500 fields that are combined with `|` become one concatenation" {
   }
 
   expect simplify(packed) == concat(fields.reversed())
+}
+
+type Distance = nothing | one | half | nearly_all | all
+
+type Step =
+  | shift(Shift, Distance)
+  | swap_at(Distance)
+  | spread_from(Distance)
+  | mix(Bitwise, Shift, Distance)
+  | mask(Bitwise, u64)
+  | invert
+  | call
+
+const widest = Int.max_value()
+
+table amount(distance: Distance) -> Int {
+  :nothing    => 0
+  :one        => 1
+  :half       => widest / 2
+  :nearly_all => widest - 1
+  :all        => widest
+}
+
+fn after(step: Step, expr: Expr) -> Expr {
+  match step {
+    :shift(kind, distance) => :shift(kind, Frozen.of(expr), amount(distance))
+    :swap_at(distance) => {
+      cut = amount(distance).clamp(1, widest - 1)
+      concat([expr.bits(0, cut), word("x", widest).bits(cut, widest - cut)])
+    }
+    :spread_from(distance) => expr.bits(0, max(amount(distance), 1)).sign_extend(widest)
+    :mix(operator, kind, distance) => {
+      other: Expr = :shift(kind, Frozen.of(word("x", widest)), amount(distance))
+      :bitwise(operator, Frozen.of(expr), Frozen.of(other))
+    }
+    :mask(operator, value) =>
+      :bitwise(operator, Frozen.of(expr), Frozen.of(constant(value, widest)))
+    :invert => expr.bit_not()
+    :call => opaque("f", [expr], widest)
+  }
+}
+
+// The values are proved, so this looks for what the proofs leave out: an overflow, or work that
+// grows with the width.
+test "the widest word that an Int allows is no trouble" (steps: List<Step>) {
+  var expr = word("x", widest)
+  for step in steps { expr = after(step, expr) }
+  expect check(simplify(expr)) == widest
+  expect map_bits(expr).origin_of(widest - 1) is not none
+  expect unused_bits(expr).all(bits => bits.low <= widest - bits.width)
+  expect undoes(word("x", widest), expr, "x", "x") succeeds
 }

@@ -60,3 +60,19 @@ test "a refusal says where and why" {
   expect "{at_root}" == "at the root: the operands' widths differ: 8 and 4"
   expect "{inside}" == "at operand [1, 0]: the operands' widths differ: 8 and 4"
 }
+
+test "the other problems have messages too" {
+  problems: List<Problem> = [
+    :no_bits(0),
+    :constant_too_large(8),
+    :slice_out_of_range(1, 8, 8),
+    :too_wide,
+  ]
+
+  expect problems.map(problem => "{problem}") == [
+    "a width has to be at least 1, not 0",
+    "the constant doesn't fit in a width of 8",
+    "a slice of width 8 from bit 1 isn't inside an operand of width 8",
+    "the parts' total width doesn't fit in an Int",
+  ]
+}
