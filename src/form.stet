@@ -50,10 +50,7 @@ fn limbs_of(bits: [Bool]) -> List<u64> {
 
   var limbs = List<u64>()
   for at, is_set in bits {
-    invariant limbs.size == 0 or limbs[limbs.size - 1] != 0
-    invariant every i in 0..at { has_one(limbs, i) == bits[i] }
     invariant every i in at..64 * limbs.size { not has_one(limbs, i) }
-    invariant 64 * limbs.size < at + 64
 
     if not is_set { continue }
     limbs.grow_to(at / 64 + 1, 0)

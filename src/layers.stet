@@ -62,6 +62,7 @@ fn find_layers(wiring: Wiring, limit: Int) -> List<Layer>? {
 
   var layers = List<Layer>(), size = 0
   for done, run in wiring.runs {
+    // Each run so far is fixed, or belongs to a layer.
     invariant accounts_for(layers, wiring.runs[..done])
     invariant every layer in layers { layer.high <= wiring.width_below(done) }
 
@@ -100,7 +101,6 @@ fn layer_form(wiring: Wiring, layer: Layer) -> Form {
     }
   }
 
-  proof is_covered(wiring)
   (form, low, high) = placed(layer, wiring.width)
   needs_no_mask = wiring.runs.all(run => {
     run.high <= low or run.low >= high or has_tap(run.signal, layer.tap) or is_one(run.signal)

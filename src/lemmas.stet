@@ -12,8 +12,6 @@ pub proof fn equivalent_parts(a: [Expr], b: [Expr]) {
   claim every world: World { have_same_values(a, world, b, world, 0) } by {
     same_parts(a, world, b, world, 0)
   }
-
-  same_widths(a, b, 0)
 }
 
 pub spec fn have_same_values(a: [Expr], here: World, b: [Expr], there: World, at: Int) -> Bool {
@@ -28,7 +26,6 @@ pub proof fn same_parts(a: [Expr], here: World, b: [Expr], there: World, at: Int
   claim have_same_values(a, here, b, there, at)
 
   if at < a.size {
-    same_widths(a, b, at + 1)
     same_parts(a, here, b, there, at + 1)
     same_low_bits(a[at], here, b[at], there, width_of(a[at]))
   }

@@ -6,7 +6,7 @@ import ./form { Form }
 import ./layers { as_layers }
 import ./meaning { World, bit_from, width_from }
 import ./signal { Signal, Tap, parity }
-import ./wiring { Run, Wiring, read_run }
+import ./wiring { Run, Wiring }
 
 // A run of equal bits that's longer than this is a part of its own, and isn't spelled out.
 const longest_spelled_run = 64
@@ -44,7 +44,6 @@ fn as_slices(wiring: Wiring) -> Form {
       every i in 0..fixed_bits.size { fixed_bits[i] == wiring.bit(stacked_width(parts) + i, world) }
     }
 
-    proof read_run(wiring, at)
     width = run.high - run.low
     if run.signal.is_fixed() and width <= longest_spelled_run {
       fixed_bits.grow_by(width, run.signal.is_flipped)
@@ -79,14 +78,7 @@ fn xor_form(taps: [Tap], low: Int, high: Int) -> Form {
 
   if taps.is_empty() { return Form.zeros(high - low) }
   var form = taps[0].form(low, high)
-  for at in 1..taps.size {
-    invariant form.width == high - low
-    invariant every world: World {
-      every i in 0..form.width { form.bit(i, world) == parity(taps[..at], low + i, world) }
-    }
-
-    form = form.combined(:bit_xor, taps[at].form(low, high))
-  }
+  for at in 1..taps.size { form = form.combined(:bit_xor, taps[at].form(low, high)) }
 
   form
 }

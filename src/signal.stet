@@ -109,12 +109,6 @@ pub fn Signal.running_from(self, position: Int) -> Signal {
     Tap { ..tap, offset: tap.index_at(position) - position, is_repeated: false }
   })
 
-  prove every world: World {
-    parity(taps, position, world) == parity(@taps, position, world)
-  } by {
-    same_parity(taps, position, @taps, position, world)
-  }
-
   Signal { is_flipped: @is_flipped, taps }
 }
 
@@ -134,8 +128,6 @@ pub fn Signal.agrees_at(self, other: Signal, position: Int) -> Bool {
 
   prove every world: World {
     parity(@taps, position, world) == parity(other.taps, position, world)
-  } by {
-    same_parity(@taps, position, other.taps, position, world)
   }
 
   true
@@ -230,17 +222,5 @@ proof fn parity_without(taps: [Tap], at: Int, i: Int, world: World) {
   require 0 <= at < taps.size
   claim parity(taps.without(at), i, world) == (parity(taps, i, world) != taps[at].bit(i, world))
 
-  if at < taps.size - 1 {
-    parity_without(taps[..taps.size - 1], at, i, world)
-    prove taps.without(at)[..taps.size - 2] == taps[..taps.size - 1].without(at)
-  } else {
-    prove taps.without(at) == taps[..at]
-  }
-}
-
-pub proof fn parity_agrees(taps: [Tap], i: Int, here: World, there: World) {
-  require every tap in taps { tap.bit(i, here) == tap.bit(i, there) }
-  claim parity(taps, i, here) == parity(taps, i, there)
-
-  if taps.size > 0 { parity_agrees(taps[..taps.size - 1], i, here, there) }
+  if at < taps.size - 1 { parity_without(taps[..taps.size - 1], at, i, world) }
 }

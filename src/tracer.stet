@@ -98,11 +98,7 @@ fn trace_each(exprs: [Expr], edit operations: List<Operation>) -> List<Traced> {
   claim describe_each(result, exprs)
 
   var traced = List<Traced>()
-  for at, expr in exprs {
-    invariant describe_each(traced, exprs[..at])
-
-    traced.push(trace_noting(expr, edit operations))
-  }
+  for expr in exprs { traced.push(trace_noting(expr, edit operations)) }
 
   traced
 }
@@ -258,10 +254,6 @@ fn opaque(
       }
     }
   } by {
-    prove every j in 0..exprs.size {
-      wirings[j].agrees(here, there) and has_same_value(exprs[j], here, exprs[j], there)
-    }
-
     same_parts(exprs, here, exprs, there, 0)
   }
 

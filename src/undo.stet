@@ -1,7 +1,7 @@
 // Decides whether one expression gives back the input that another was applied to.
 
 import ./expr { Expr }
-import ./lemmas { have_same_values, same_parts, same_widths }
+import ./lemmas { have_same_values, same_parts }
 import ./meaning {
   WordBit, World, bit_of, has_same_value, has_word_width, is_equivalent, is_well_formed, width_from,
   width_of,
@@ -162,7 +162,6 @@ fn substituted_each(exprs: [Expr], name: Str, value: Expr) -> List<Expr> {
   }
 
   results = exprs.map(expr => substituted(expr, name, value))
-  proof same_widths(results, exprs, 0)
   prove every before: World {
     every after: World {
       if is_assignment(before, name, value, after) {

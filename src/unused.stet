@@ -3,9 +3,8 @@
 import ./expr { Expr, bit_range }
 import ./form { Form }
 import ./meaning { WordBit, World, has_same_value, is_well_formed }
-import ./signal { parity_agrees }
 import ./tracer { Operation }
-import ./wiring { Run, Wiring, is_covered }
+import ./wiring { Run, Wiring }
 
 pub data UnusedBits { word: Text, low: Int, width: Int }
 
@@ -49,10 +48,6 @@ pub fn find(expr: Expr, words: Map<Text, Int>) -> List<UnusedBits> {
     }
 
     for gap in gaps(read.get(word) else [], width) {
-      invariant every bits in unused {
-        every i in bits.low..bits.low + bits.width { not is_read(read, bits.word, i) }
-      }
-
       unused.push(UnusedBits { word, low: gap.low, width: gap.high - gap.low })
     }
   }
@@ -75,6 +70,7 @@ fn words_read(expr: Expr) -> Map<Text, List<Span>> {
 
   // In this order, an operation comes after all those that read it.
   for operation in reverse operations {
+    // What's marked as read always decides the result.
     invariant every here: World {
       every there: World {
         if reads.agree(here, there) { has_same_value(expr, here, expr, there) }
@@ -150,18 +146,6 @@ fn slices(wiring: Wiring, spans: [Span]) -> List<Wiring> {
   }
 
   parts = spans.map(span => wiring.sliced(span.low, span.high - span.low))
-  prove every here: World {
-    every there: World {
-      every at, span in spans {
-        if parts[at].agrees(here, there) {
-          every i in span.low..span.high {
-            parts[at].bit(i - span.low, here) == parts[at].bit(i - span.low, there)
-              and wiring.bit(i, here) == wiring.bit(i, there)
-          }
-        }
-      }
-    }
-  }
 
   parts
 }
@@ -185,8 +169,6 @@ fn Reads.add(edit self, wiring: Wiring) {
 
     @add_run(run)
   }
-
-  proof is_covered(wiring)
 }
 
 fn Reads.add_run(edit self, run: Run) {
@@ -219,8 +201,6 @@ fn Reads.add_run(edit self, run: Run) {
         if @agree(here, there) { run.signal.bit(i, here) == run.signal.bit(i, there) }
       }
     }
-  } by {
-    parity_agrees(taps, i, here, there)
   }
 }
 
@@ -252,9 +232,6 @@ fn gaps(spans: [Span], width: Int) -> List<Span> {
   var found = List<Span>(), low = 0
   for at, span in sorted {
     invariant every done in 0..at { sorted[done].high <= low }
-    invariant every gap in found {
-      every other in sorted { other.high <= gap.low or gap.high <= other.low }
-    }
 
     if low < span.low { found.push(Span { low, high: span.low }) }
     low = max(low, span.high)

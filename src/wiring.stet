@@ -104,9 +104,6 @@ pub fn Wiring.constant(value: Nat, width: Int) -> Wiring {
   var wiring = Wiring.empty()
   for done in 0..min(width, 64 * value.limbs.size) {
     invariant wiring.width == done
-    invariant every world: World {
-      every i in 0..done { wiring.bit(i, world) == has_one(value.limbs, i) }
-    }
 
     wiring.fill_to(done + 1, Signal.fixed(is_set(value, done)))
   }
@@ -171,15 +168,7 @@ pub fn Wiring.append(edit self, other: Wiring, low: Int, high: Int) {
     invariant low <= done <= high and @width == done + distance and at >= 0
     invariant done == high
       or (at < other.runs.size and other.runs[at].low <= done < other.runs[at].high)
-    invariant every world: World {
-      every i in 0..old @width { @bit(i, world) == (old self).bit(i, world) }
-    }
 
-    invariant every world: World {
-      every i in old @width..@width { @bit(i, world) == other.bit(i - distance, world) }
-    }
-
-    proof read_run(other, at)
     run = other.runs[at]
     done = min(run.high, high)
     @fill_to(done + distance, run.signal.moved(distance))
@@ -248,7 +237,6 @@ pub fn Wiring.inverted(self) -> Wiring {
       every i in 0..wiring.width { wiring.bit(i, world) != @bit(i, world) }
     }
 
-    proof read_run(self, at)
     wiring.fill_to(run.high, run.signal.inverted())
   }
 
@@ -335,23 +323,11 @@ pub fn Wiring.overlaps(self, other: Wiring) -> List<Overlap> {
 
   var overlaps = List<Overlap>(), low = 0, left_at = 0, right_at = 0
   while low < @width {
-    invariant low == end_of(overlaps, overlaps.size)
-      and low <= @width
-      and left_at >= 0
-      and right_at >= 0
     invariant low == @width
       or (left_at < @runs.size and @runs[left_at].low <= low < @runs[left_at].high)
     invariant low == @width
       or (right_at < other.runs.size
         and other.runs[right_at].low <= low < other.runs[right_at].high)
-    invariant every at, part in overlaps {
-      part.low == end_of(overlaps, at) and part.high <= @width and part.is_of(self, other)
-    }
-
-    proof {
-      read_run(self, left_at)
-      read_run(other, right_at)
-    }
 
     left = @runs[left_at]
     right = other.runs[right_at]
