@@ -16,3 +16,18 @@
 5. Changing a bit that's reported as unused never changes my result.
 6. If I'm told that one expression undoes another, it does so for every input. If I'm told that it
    doesn't, some input shows that.
+
+## Other rules that a user would notice
+- Nothing is zero bits wide, so an empty concatenation or slice is refused.
+- A mismatch is refused even where it couldn't affect the result.
+- Of several faults, the one that's reported is the first to be finished when operands are checked
+  from left to right before their node. A name with two widths is blamed on its later use, and only
+  if nothing else is wrong.
+- An expression that only moves, flips or fixes bits always gets its one form, even if it was
+  written more briefly. With opaque operations, equal expressions may get different forms.
+- Two opaque operations only cancel if they simplify to the same tree, so `a & b` and `b & a` don't.
+- An opaque node counts as reading every bit of its operands, and an opaque `&` or `|` just the bits
+  at the positions that are read of it.
+- `undoes` refuses a `backward` that lacks the word `output`, reads `input` directly or isn't as wide
+  as `input`, and a `forward` that lacks `input`. Any other word has the same value in both.
+- `undoes` says `no`, and not `unknown`, if any one bit is certainly wrong or `forward` drops one.
