@@ -65,7 +65,7 @@ pub fn check(expr: Expr) -> Int fails Refusal {
 
 // Traces each bit of the result to a constant, an input bit or an opaque operation.
 pub fn map_bits(expr: Expr) -> BitMap fails Refusal {
-  claim if succeeds { result.describes(expr) }
+  claim if succeeds { is_well_formed(expr) and result.describes(expr) }
   claim if fails refusal { is_justified(refusal, expr) }
 
   _ = widths.check(expr)
@@ -89,7 +89,7 @@ pub fn simplify(expr: Expr) -> Expr fails Refusal {
 // appear, and each one's bits from the lowest up. An opaque node counts as reading all its
 // operands.
 pub fn unused_bits(expr: Expr) -> List<UnusedBits> fails Refusal {
-  claim if succeeds { ignores(expr, result) }
+  claim if succeeds { is_well_formed(expr) and ignores(expr, result) }
   claim if fails refusal { is_justified(refusal, expr) }
 
   unused.find(expr, widths.check(expr).words)

@@ -50,9 +50,9 @@ pub spec fn is_assignment(before: World, name: Text, value: Expr, after: World) 
     }
 }
 
-// Whether working out `forward` and then `backward` always gives the word `input`.
+// Whether working out `forward` and then `backward` always gives all of the word `input`.
 pub spec fn always_restores(backward: Expr, forward: Expr, input: Text, output: Text) -> Bool {
-  every before: World {
+  has_word_width(forward, input, width_of(backward)) and every before: World {
     every after: World {
       if is_assignment(before, output, forward, after) {
         every i in 0..width_of(backward) {

@@ -57,6 +57,7 @@ pub data Widths { width: Int, words: Map<Text, Int> }
 // inside it is wrong. Words are compared with each other last.
 pub fn check(expr: Expr) -> Widths {
   claim if succeeds { is_well_formed(expr) and result.width == width_of(expr) }
+  claim if succeeds { lists_words(result.words, expr) }
   claim if fails refusal { is_justified(refusal, expr) }
 
   width = checked_width(expr)
@@ -68,6 +69,7 @@ pub fn check(expr: Expr) -> Widths {
 // Adds each word's width to `found`, and refuses a word that's already there with another.
 pub fn collect_words(expr: Expr, edit found: Map<Text, Int>) {
   claim if fails refusal { blames_a_word(refusal, expr) }
+  claim if succeeds { lists_words(found, expr) }
   claim if succeeds {
     every known, width in old found {
       found.get(known) == width and has_word_width(expr, known, width)
@@ -81,6 +83,8 @@ pub fn collect_words(expr: Expr, edit found: Map<Text, Int>) {
 
   operands = expr.operands()
   for position, operand in operands {
+    invariant every at in 0..position { lists_words(found, operands[at]) }
+    invariant if expr is :word(name, width) { found.get(name) == width }
     invariant every known, width in old found {
       found.get(known) == width
         and every at in 0..position { has_word_width(operands[at], known, width) }
@@ -183,6 +187,15 @@ proof fn total_width(parts: [Expr], widths: [Int], at: Int) {
   claim width_from(parts, at) == widths[at..].sum()
 
   if at < parts.size { total_width(parts, widths, at + 1) }
+}
+
+// Whether the map has each of the expression's words, with the width that it has everywhere.
+pub spec fn lists_words(words: Map<Text, Int>, expr: Expr) -> Bool {
+  every name: Text {
+    every width: Int {
+      (words.has(name) and words.get(name) != width) or has_word_width(expr, name, width)
+    }
+  }
 }
 
 // Whether following `path` from `expr` arrives at `node`.
