@@ -6,7 +6,7 @@ pub module
 import big { Nat }
 import ./src/bit_map
 import ./src/expr as tree
-import ./src/meaning { is_equivalent, is_well_formed, width_of }
+import ./src/meaning { is_equivalent, is_valid, is_well_formed, width_of }
 import ./src/tracer
 import ./src/undo { always_restores }
 import ./src/unused { ignores }
@@ -57,7 +57,8 @@ pub fn opaque(name: Str, take operands: List<Expr>, width: Int) -> Expr {
 
 // Checks that all the widths in an expression match, and returns the width of its result.
 pub fn check(expr: Expr) -> Int fails Refusal {
-  claim if succeeds { is_well_formed(expr) and result == width_of(expr) }
+  claim succeeds == is_valid(expr)
+  claim if succeeds { result == width_of(expr) }
   claim if fails refusal { is_justified(refusal, expr) }
 
   widths.check(expr).width
@@ -65,7 +66,8 @@ pub fn check(expr: Expr) -> Int fails Refusal {
 
 // Traces each bit of the result to a constant, an input bit or an opaque operation.
 pub fn map_bits(expr: Expr) -> BitMap fails Refusal {
-  claim if succeeds { is_well_formed(expr) and result.describes(expr) }
+  claim succeeds == is_valid(expr)
+  claim if succeeds { result.describes(expr) }
   claim if fails refusal { is_justified(refusal, expr) }
 
   _ = widths.check(expr)
@@ -75,10 +77,8 @@ pub fn map_bits(expr: Expr) -> BitMap fails Refusal {
 // Returns a compact expression with the same width and value. Expressions that only move, flip or
 // fix bits get the same one whenever they're equal.
 pub fn simplify(expr: Expr) -> Expr fails Refusal {
-  claim if succeeds {
-    is_well_formed(expr) and is_well_formed(result) and is_equivalent(result, expr)
-  }
-
+  claim succeeds == is_valid(expr)
+  claim if succeeds { is_well_formed(result) and is_equivalent(result, expr) }
   claim if fails refusal { is_justified(refusal, expr) }
 
   _ = widths.check(expr)
@@ -89,7 +89,8 @@ pub fn simplify(expr: Expr) -> Expr fails Refusal {
 // appear, and each one's bits from the lowest up. An opaque node counts as reading all its
 // operands.
 pub fn unused_bits(expr: Expr) -> List<UnusedBits> fails Refusal {
-  claim if succeeds { is_well_formed(expr) and ignores(expr, result) }
+  claim succeeds == is_valid(expr)
+  claim if succeeds { ignores(expr, result) }
   claim if fails refusal { is_justified(refusal, expr) }
 
   unused.find(expr, widths.check(expr).words)

@@ -149,18 +149,34 @@ pub spec fn suits_operands(expr: Expr) -> Bool {
   }
 }
 
+// Whether every node's widths match, and each name has one width.
+pub spec fn is_valid(expr: Expr) -> Bool { is_well_formed(expr) and words_match(expr, expr) }
+
+// Whether no name has one width in `a` and another in `b`.
+pub spec fn words_match(a: Expr, b: Expr) -> Bool {
+  every name: Text {
+    every width: Int {
+      not has_word(a, name, width) or has_word_width(b, name, width)
+    }
+  }
+}
+
 // Whether each word that's called `name` has this width.
 pub spec fn has_word_width(expr: Expr, name: Text, width: Int) -> Bool {
+  every other: Int { not has_word(expr, name, other) or other == width }
+}
+
+// Whether this word is anywhere in the expression.
+pub spec fn has_word(expr: Expr, name: Text, width: Int) -> Bool {
   match expr {
-    :word(found, its_width) => found != name or its_width == width
-    :constant(_, _) => true
+    :word(found, its_width) => found == name and its_width == width
+    :constant(_, _) => false
     :invert(operand) | :shift(_, operand, _) | :slice(operand, _, _) | :extend(_, operand, _) => {
-      has_word_width(operand, name, width)
+      has_word(operand, name, width)
     }
-    :bitwise(_, left, right) =>
-      has_word_width(left, name, width) and has_word_width(right, name, width)
+    :bitwise(_, left, right) => has_word(left, name, width) or has_word(right, name, width)
     :concat(operands) | :opaque(_, operands, _) => {
-      every operand in operands { has_word_width(operand, name, width) }
+      any operand in operands { has_word(operand, name, width) }
     }
   }
 }

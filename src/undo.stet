@@ -169,6 +169,8 @@ fn substituted_each(exprs: [Expr], name: Str, value: Expr) -> List<Expr> {
       }
     }
   } by {
+    // Without this step, the search takes a long time.
+    prove every at in 0..exprs.size { has_same_value(results[at], before, exprs[at], after) }
     same_parts(results, before, exprs, after, 0)
   }
 

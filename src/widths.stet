@@ -3,8 +3,8 @@
 import big { Nat }
 import ./expr { Expr, is_set }
 import ./meaning {
-  has_one, has_well_formed_operands, has_word_width, is_well_formed, operands_of, suits_operands,
-  width_from, width_of,
+  has_one, has_well_formed_operands, has_word, is_valid, is_well_formed, operands_of,
+  suits_operands, width_from, width_of,
 }
 
 pub type Problem =
@@ -56,8 +56,11 @@ pub data Widths { width: Int, words: Map<Text, Int> }
 // Operands are checked before their node, from left to right, so a node is only blamed if nothing
 // inside it is wrong. Words are compared with each other last.
 pub fn check(expr: Expr) -> Widths {
-  claim if succeeds { is_well_formed(expr) and result.width == width_of(expr) }
-  claim if succeeds { lists_words(result.words, expr) }
+  claim succeeds == is_valid(expr)
+  claim if succeeds {
+    result.width == width_of(expr) and lists_words(result.words, expr)
+  }
+
   claim if fails refusal { is_justified(refusal, expr) }
 
   width = checked_width(expr)
@@ -68,26 +71,35 @@ pub fn check(expr: Expr) -> Widths {
 
 // Adds each word's width to `found`, and refuses a word that's already there with another.
 pub fn collect_words(expr: Expr, edit found: Map<Text, Int>) {
-  claim if fails refusal { blames_a_word(refusal, expr) }
-  claim if succeeds { lists_words(found, expr) }
+  claim if fails refusal {
+    blames_a_word(refusal, expr)
+      and refusal.problem is :word_width_differs(name, elsewhere, _)
+      and ((old found).get(name) == elsewhere or has_word(expr, name, elsewhere))
+  }
+
   claim if succeeds {
-    every known, width in old found {
-      found.get(known) == width and has_word_width(expr, known, width)
+    every name: Text {
+      every width: Int {
+        (found.get(name) == width)
+          == ((old found).get(name) == width or has_word(expr, name, width))
+      }
     }
   }
 
   if expr is :word(name, width) {
     known = found.get_or_insert(name, width)
     if known != width { fail refusal(expr, :word_width_differs(name, known, width)) }
+    return
   }
 
   operands = expr.operands()
   for position, operand in operands {
-    invariant every at in 0..position { lists_words(found, operands[at]) }
-    invariant if expr is :word(name, width) { found.get(name) == width }
-    invariant every known, width in old found {
-      found.get(known) == width
-        and every at in 0..position { has_word_width(operands[at], known, width) }
+    invariant every name: Text {
+      every width: Int {
+        (found.get(name) == width)
+          == ((old found).get(name) == width
+            or any at in 0..position { has_word(operands[at], name, width) })
+      }
     }
 
     collect_words(operand, edit found) catch inner { fail inner.under(position) }
@@ -121,6 +133,7 @@ fn node_width(expr: Expr, widths: [Int]) -> Int fails Problem {
   proved require widths.size == operands.size
   proved require every i in 0..widths.size { widths[i] == width_of(operands[i]) and widths[i] >= 1 }
   claim succeeds == suits_operands(expr)
+  claim if fails problem { is_problem_of(problem, expr) }
   claim if succeeds { result == width_of(expr) }
 
   match expr {
@@ -163,6 +176,7 @@ fn total(widths: [Int]) -> Int fails Problem {
   proved require every width in widths { width >= 1 }
   claim succeeds == (widths.sum() <= Int.max_value())
   claim if succeeds { result == widths.sum() }
+  claim if fails problem { problem is :too_wide }
 
   var sum = 0
   for width in widths { sum = sum.checked_add(width) else fail :too_wide }
@@ -189,12 +203,10 @@ proof fn total_width(parts: [Expr], widths: [Int], at: Int) {
   if at < parts.size { total_width(parts, widths, at + 1) }
 }
 
-// Whether the map has each of the expression's words, with the width that it has everywhere.
+// Whether the map has just the expression's words.
 pub spec fn lists_words(words: Map<Text, Int>, expr: Expr) -> Bool {
   every name: Text {
-    every width: Int {
-      (words.has(name) and words.get(name) != width) or has_word_width(expr, name, width)
-    }
+    every width: Int { (words.get(name) == width) == has_word(expr, name, width) }
   }
 }
 
@@ -207,21 +219,52 @@ pub spec fn leads_to(expr: Expr, path: [Int], node: Expr) -> Bool {
   0 <= path[0] < operands.size and leads_to(operands[path[0]], path[1..], node)
 }
 
+// Whether the node has this problem, with these very numbers.
+pub spec fn is_problem_of(problem: Problem, node: Expr) -> Bool {
+  match problem {
+    :no_bits(width) => width == width_of(node) and width < 1
+    :too_wide => width_of(node) > Int.max_value()
+    :constant_too_large(width) => node is :constant(_, _) and width == width_of(node) and width >= 1
+    :operands_differ(left, right) => {
+      node is :bitwise(_, a, b) and left == width_of(a) and right == width_of(b) and left != right
+    }
+    :negative_shift(amount) => node is :shift(_, _, by_how_much) and amount == by_how_much < 0
+    :slice_out_of_range(low, width, available) => {
+      node is :slice(operand, its_low, its_width)
+        and (low, width, available) == (its_low, its_width, width_of(operand))
+        and (low < 0 or low + width > available)
+    }
+    :extension_narrows(from, to) => {
+      node is :extend(_, operand, width) and from == width_of(operand) and to == width and to < from
+    }
+    :word_width_differs(name, elsewhere, here) => {
+      node is :word(its_name, width) and name == its_name and here == width and here != elsewhere
+    }
+  }
+}
+
 // The node that's named is wrong itself, and nothing inside it is.
 pub spec fn blames_a_mismatch(refusal: Refusal, expr: Expr) -> Bool {
   node = refusal.node
-  leads_to(expr, refusal.path, node) and has_well_formed_operands(node) and not suits_operands(node)
+  leads_to(expr, refusal.path, node)
+    and has_well_formed_operands(node)
+    and not suits_operands(node)
+    and is_problem_of(refusal.problem, node)
+    and refusal.problem is not :word_width_differs(_, _, _)
 }
 
 pub spec fn blames_a_word(refusal: Refusal, expr: Expr) -> Bool {
   leads_to(expr, refusal.path, refusal.node)
-    and refusal.problem is :word_width_differs(name, elsewhere, here)
-    and refusal.node is :word(node_name, width)
-    and node_name == name
-    and width == here
-    and here != elsewhere
+    and is_problem_of(refusal.problem, refusal.node)
+    and refusal.problem is :word_width_differs(name, _, here)
+    and has_word(expr, name, here)
 }
 
+// A word is only blamed if nothing else is wrong, and if it does have the other width somewhere.
 pub spec fn is_justified(refusal: Refusal, expr: Expr) -> Bool {
-  if is_well_formed(expr) { blames_a_word(refusal, expr) } else { blames_a_mismatch(refusal, expr) }
+  if refusal.problem is :word_width_differs(name, elsewhere, _) {
+    is_well_formed(expr) and blames_a_word(refusal, expr) and has_word(expr, name, elsewhere)
+  } else {
+    blames_a_mismatch(refusal, expr)
+  }
 }

@@ -1,5 +1,6 @@
 import big { Nat }
 import bittrace { Expr, Problem, Refusal, check, concat, constant, opaque, wide_constant, word }
+import random
 
 fn refusal_of(expr: Expr) -> Refusal? {
   _ = check(expr) catch refusal { return refusal }
@@ -40,6 +41,68 @@ test "of several faults, the innermost and leftmost is reported" {
   x = word("x", 8)
   tree = x.bits(7, 2).bit_and(x.shift_left(-1)).zero_extend(1)
   expect check(tree) fails Refusal { path: [0, 0], .. }
+}
+
+test "a name with two widths is blamed on its later use, and only if nothing else is wrong" {
+  (x, narrow) = (word("x", 8), word("x", 4))
+  expect refusal_of(concat([x, narrow, word("x", 2)]))
+    == Refusal { path: [1], node: narrow, problem: :word_width_differs("x", 8, 4) }
+  expect check(concat([x, narrow, x.bits(8, 1)])) fails Refusal { path: [2], .. }
+}
+
+// A tree whose numbers are drawn blindly, so that it often has several faults.
+fn careless_tree(edit rng: random.Rng, depth: Int) -> Expr {
+  width = [2, 2, 2, 2, 2, 2, 3, 3, 1, 0][rng.below(10)]
+  offset = [0, 0, 0, 1, 1, -1][rng.below(6)]
+  var operands = List<Expr>()
+  for _ in 0..if depth > 0 { 2 } else { 0 } { operands.push(careless_tree(edit rng, depth - 1)) }
+  [a, b] = operands else {
+    return match rng.below(4) {
+      0 => constant(u64(rng.below(5)), width)
+      1 => word("y", width)
+      else => word("x", width)
+    }
+  }
+
+  match rng.below(7) {
+    0 => a.bit_not()
+    1 => a.bit_xor(b)
+    2 => a.rotate_left(offset)
+    3 => a.bits(offset, width)
+    4 => a.sign_extend(width)
+    5 => concat(operands)
+    else => opaque("f", operands, width)
+  }
+}
+
+// Lists the path to each node and the node, with operands before their node and from left to right.
+fn nodes_in_order(expr: Expr, path: [Int]) -> List<(List<Int>, Expr)> {
+  var nodes = List<(List<Int>, Expr)>()
+  for position, operand in expr.operands() {
+    nodes.append(nodes_in_order(operand, path + [position]))
+  }
+
+  nodes.push((copy path, expr))
+  nodes
+}
+
+// That a refusal names some innermost fault is proved, but not which of them it is.
+test "the fault that's reported is always the first" (seed: u64) {
+  var rng = random.new(seed)
+  depth = 1 + rng.below(3)
+  tree = careless_tree(edit rng, depth)
+  refusal = refusal_of(tree) else return
+  nodes = nodes_in_order(tree, [])
+  at = nodes.find_where(((path, _)) => path == refusal.path) else panic("the path leads nowhere")
+  earlier = nodes[..at].map(((_, node)) => node)
+
+  if refusal.problem is :word_width_differs(_, _, _) {
+    expect check(concat(earlier.filter(node => node is :word(_, _)))) succeeds
+  } else {
+    expect earlier.all(node => {
+      refusal_of(node) is not some(inner) or inner.problem is :word_width_differs(_, _, _)
+    })
+  }
 }
 
 test "widths that only just fit are accepted" {
