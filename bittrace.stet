@@ -8,7 +8,7 @@ import ./src/bit_map
 import ./src/expr as tree
 import ./src/meaning { is_equivalent, is_valid, is_well_formed, width_of }
 import ./src/tracer
-import ./src/undo { always_restores }
+import ./src/undo { always_restores, fit_together }
 import ./src/unused { ignores }
 import ./src/widths { is_justified }
 
@@ -100,6 +100,8 @@ pub fn unused_bits(expr: Expr) -> List<UnusedBits> fails Refusal {
 // `output` holds the result of `forward`. The two names may be the same. Any other word, such as a
 // key, has one value in both expressions.
 pub fn undoes(backward: Expr, forward: Expr, input: Str, output: Str) -> Verdict fails UndoRefusal {
+  claim succeeds == fit_together(backward, forward, input, output)
+  claim if fails refusal { refusal.is_true_of(backward, forward, input, output) }
   claim if succeeds and result is :yes { always_restores(backward, forward, input, output) }
 
   undo.undoes(backward, forward, input, output)

@@ -3,13 +3,13 @@
 import ./expr { Expr }
 import ./lemmas { have_same_values, same_parts }
 import ./meaning {
-  WordBit, World, bit_of, has_same_value, has_word_width, is_equivalent, is_well_formed, width_from,
-  width_of,
+  WordBit, World, bit_of, has_same_value, has_word, has_word_width, is_equivalent, is_valid,
+  is_well_formed, width_from, width_of,
 }
 import ./signal { Signal }
 import ./tracer
 import ./unused
-import ./widths { Refusal, Widths }
+import ./widths { Refusal, Widths, blames_a_mismatch, blames_a_word, is_justified, lists_words }
 import ./wiring { Wiring }
 
 // `no` has a bit of the input that comes back wrong for some value. `unknown` has one that comes
@@ -39,6 +39,69 @@ pub UndoRefusal is Shown {
   }
 }
 
+// Whether `backward` can be run on the result of `forward`, and compared with its input.
+pub spec fn fit_together(backward: Expr, forward: Expr, input: Text, output: Text) -> Bool {
+  is_valid(forward)
+    and can_follow(backward, forward, output)
+    and has_word(forward, input, width_of(backward))
+    and has_name(backward, output)
+    and (input == output or not has_name(backward, input))
+}
+
+// Whether `backward` is valid, and each of its words is as wide as what `forward` leaves in it.
+pub spec fn can_follow(backward: Expr, forward: Expr, output: Text) -> Bool {
+  is_valid(backward) and every name: Text {
+    every width: Int {
+      not leaves(forward, output, name, width) or has_word_width(backward, name, width)
+    }
+  }
+}
+
+// Whether there's such a word once the result of `forward` has been put in `output`.
+pub spec fn leaves(forward: Expr, output: Text, name: Text, width: Int) -> Bool {
+  if name == output { width == width_of(forward) } else { has_word(forward, name, width) }
+}
+
+pub spec fn has_name(expr: Expr, name: Text) -> Bool {
+  any width: Int { has_word(expr, name, width) }
+}
+
+// Whether what the refusal says is so.
+pub spec fn UndoRefusal.is_true_of(
+  self,
+  backward: Expr,
+  forward: Expr,
+  input: Text,
+  output: Text,
+) -> Bool {
+  match self {
+    :in_forward(refusal) => is_justified(refusal, forward)
+    :in_backward(refusal) => is_justified_after(refusal, backward, forward, output)
+    :input_not_in_forward(name) => name == input and not has_name(forward, input)
+    :output_not_in_backward(name) => name == output and not has_name(backward, output)
+    :input_in_backward(name) => name == input and input != output and has_name(backward, input)
+    :result_width_differs(wanted, found) => {
+      has_word(forward, input, wanted) and found == width_of(backward) and found != wanted
+    }
+  }
+}
+
+// This is `is_justified`, except that a word's other width may come from `forward`.
+pub spec fn is_justified_after(
+  refusal: Refusal,
+  backward: Expr,
+  forward: Expr,
+  output: Text,
+) -> Bool {
+  if refusal.problem is :word_width_differs(name, elsewhere, _) {
+    is_well_formed(backward)
+      and blames_a_word(refusal, backward)
+      and (has_word(backward, name, elsewhere) or leaves(forward, output, name, elsewhere))
+  } else {
+    blames_a_mismatch(refusal, backward)
+  }
+}
+
 // Whether `after` is `before`, except that the word `name` holds what `value` was there.
 pub spec fn is_assignment(before: World, name: Text, value: Expr, after: World) -> Bool {
   after.results == before.results
@@ -64,15 +127,24 @@ pub spec fn always_restores(backward: Expr, forward: Expr, input: Text, output: 
 }
 
 pub fn undoes(backward: Expr, forward: Expr, input: Str, output: Str) -> Verdict fails UndoRefusal {
+  claim succeeds == fit_together(backward, forward, input, output)
+  claim if fails refusal { refusal.is_true_of(backward, forward, input, output) }
   claim if succeeds and result is :yes { always_restores(backward, forward, input, output) }
 
   forward_widths = widths.check(forward) catch refusal { fail :in_forward(refusal) }
-  backward_widths = check_backward(backward, forward_widths, output) catch refusal {
+  backward_widths = check_backward(
+    backward,
+    forward_widths,
+    output,
+    proof_only(forward),
+  ) catch refusal {
     fail :in_backward(refusal)
   }
 
   width = forward_widths.words.get(input) else fail :input_not_in_forward(input)
   if not backward_widths.words.has(output) { fail :output_not_in_backward(output) }
+  prove if backward_widths.words.get(input) is some(found) { has_word(backward, input, found) }
+  prove if backward_widths.words.get(output) is some(found) { has_word(backward, output, found) }
   if input != output and backward_widths.words.has(input) { fail :input_in_backward(input) }
   if backward_widths.width != width { fail :result_width_differs(width, backward_widths.width) }
 
@@ -90,16 +162,33 @@ pub fn undoes(backward: Expr, forward: Expr, input: Str, output: Str) -> Verdict
 }
 
 // Its word `output` has to be as wide as the forward result, and its others as they are there.
-fn check_backward(backward: Expr, forward: Widths, output: Str) -> Widths {
+fn check_backward(backward: Expr, known: Widths, output: Str, forward: ProofOnly<Expr>) -> Widths {
+  proved require known.width == width_of(forward) and lists_words(known.words, forward)
+  claim succeeds == can_follow(backward, forward, output)
   claim if succeeds {
-    is_well_formed(backward)
-      and result.width == width_of(backward)
-      and has_word_width(backward, output, forward.width)
+    result.width == width_of(backward) and lists_words(result.words, backward)
   }
 
-  var words = copy forward.words
-  words[output] = forward.width
-  widths.collect_words(backward, edit words)
+  claim if fails refusal { is_justified_after(refusal, backward, forward, output) }
+
+  // A word is only blamed if nothing else is wrong.
+  _ = widths.checked_width(backward)
+  var words = copy known.words
+  words[output] = known.width
+  prove every name: Text {
+    every width: Int {
+      (words.get(name) == width) == leaves(forward, output, name, width)
+    }
+  }
+
+  widths.collect_words(backward, edit words) catch refusal {
+    prove refusal.problem is :word_width_differs(name, elsewhere, here)
+      and has_word(backward, name, here)
+      and not has_word_width(backward, name, elsewhere)
+      and (has_word(backward, name, elsewhere) or leaves(forward, output, name, elsewhere))
+    fail refusal
+  }
+
   widths.check(backward)
 }
 

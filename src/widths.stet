@@ -53,8 +53,7 @@ pub fn Refusal.under(take self, position: Int) -> Refusal {
 // An expression's width, and those of its words in the order that they first appear.
 pub data Widths { width: Int, words: Map<Text, Int> }
 
-// Operands are checked before their node, from left to right, so a node is only blamed if nothing
-// inside it is wrong. Words are compared with each other last.
+// Words are compared with each other last, so that one is only blamed if nothing else is wrong.
 pub fn check(expr: Expr) -> Widths {
   claim succeeds == is_valid(expr)
   claim if succeeds {
@@ -106,7 +105,9 @@ pub fn collect_words(expr: Expr, edit found: Map<Text, Int>) {
   }
 }
 
-fn checked_width(expr: Expr) -> Int {
+// Operands are checked before their node, from left to right, so a node is only blamed if nothing
+// inside it is wrong.
+pub fn checked_width(expr: Expr) -> Int {
   claim succeeds == is_well_formed(expr)
   claim if succeeds { result == width_of(expr) }
   claim if fails refusal { blames_a_mismatch(refusal, expr) }

@@ -76,6 +76,20 @@ test "expressions that don't fit together are refused" {
   )
 }
 
+test "a name with two widths is only blamed if nothing else in that expression is wrong" {
+  backward = concat([word("y", 16), word("y", 32).bits(30, 16)])
+  expect undoes(backward, x(), "x", "y") fails :in_backward(Refusal {
+    path: [1],
+    problem: :slice_out_of_range(30, 16, 32),
+    ..,
+  })
+
+  expect undoes(word("y", 0), x(), "x", "y") fails :in_backward(Refusal {
+    problem: :no_bits(0),
+    ..,
+  })
+}
+
 // Two random trees seldom undo each other, so this also makes pairs that often do.
 fn random_pair(edit maker: Maker, is_related: Bool) -> (Expr, Expr) {
   a = word("a", 4)
