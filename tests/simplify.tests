@@ -137,3 +137,69 @@ test "equal expressions that only move, flip or fix bits get one form" (seed: u6
     }
   }
 }
+
+// Rebuilding spells out runs of up to 64 fixed bits, and counts a constant's size in 64s.
+type Stretch = one | few | just_under | limb | just_over | two_limbs | over_two_limbs
+
+table length(stretch: Stretch) -> Int {
+  :one            => 1
+  :few            => 3
+  :just_under     => 63
+  :limb           => 64
+  :just_over      => 65
+  :two_limbs      => 128
+  :over_two_limbs => 129
+}
+
+type Filling = zeros | ones | in_place | flipped | from_bottom | repeated
+data Part { stretch: Stretch, filling: Filling, is_from_y: Bool }
+type Parts = List<Part> where 1 <= it.size <= 6
+
+// Writes one value in three ways: as a concatenation, with shifts and masks, and a bit at a time.
+fn spellings(parts: [Part]) -> List<Expr> {
+  total = parts.sum(part => length(part.stretch))
+  var pieces = List<Expr>(), masked = constant(0, total), single_bits = List<Expr>()
+  for part in parts {
+    (low, width) = (single_bits.size, length(part.stretch))
+    source = word(if part.is_from_y { "y" } else { "x" }, total)
+    whole = match part.filling {
+      :zeros => constant(0, total)
+      :ones => constant(0, total).bit_not()
+      :in_place => source
+      :flipped => source.bit_not()
+      :from_bottom => source.shift_left(low)
+      :repeated => source.shift_right_signed(total)
+    }
+
+    window = constant(0, width).bit_not().zero_extend(total).shift_left(low)
+    pieces.push(whole.bits(low, width))
+    masked = whole.bit_and(window).bit_or(masked)
+    for i in low..low + width { single_bits.push(whole.bits(i, 1)) }
+  }
+
+  [concat(pieces.reversed()), masked, concat(single_bits.reversed())]
+}
+
+test "there's one form where runs and constants are about 64 bits long" (parts: Parts) {
+  written = spellings(parts)
+  simple = simplify(written[0])
+  expect written.all(expr => simplify(expr) == simple)
+  expect simplify(simple) == simple
+}
+
+test "random trees of wide words get one form too" (seed: u64) {
+  words: List<(Text, Int)> = [("x", 64), ("y", 65)]
+  var maker = Maker.new(seed, words, :moves)
+  width = [63, 64, 65, 128, 129][maker.rng.below(5)]
+  expr = maker.tree(width, 2)
+  simple = simplify(expr)
+  expect simplify(spelled_out(expr, words) else panic("it only moves bits")) == simple
+  expect simplify(simple) == simple
+}
+
+test "neighboring fixed bits are one constant, up to a run of 64" {
+  b = word("b", 1)
+  expect tidy(concat([b, constant(0, 64), constant(1, 1)])) == "\{b, 65'h1}"
+  expect tidy(concat([b, constant(0, 65), constant(1, 1)])) == "\{b, 65'h0, 1'h1}"
+  expect tidy(concat([constant(0, 65).bit_not(), b])) == "\{~65'h0, b}"
+}

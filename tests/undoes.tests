@@ -107,19 +107,103 @@ fn random_pair(edit maker: Maker, is_related: Bool) -> (Expr, Expr) {
 test "a verdict agrees with trying every input" (seed: u64, level: Level, is_related: Bool) {
   var maker = Maker.new(seed, narrow_words, level)
   (backward, forward) = random_pair(edit maker, is_related)
+  expect_true_verdict(backward, forward, "a", level)
+}
 
+fn expect_true_verdict(backward: Expr, forward: Expr, output: Str, level: Level) {
   var wrong_bits = Set<Int>()
   for inputs in all_inputs(narrow_words) {
     var after = copy inputs
-    after["a"] = evaluate(forward, inputs)
+    after[output] = evaluate(forward, inputs)
     for i, bit in evaluate(backward, after) {
       if bit != inputs["a"][i] { wrong_bits.add(i) }
     }
   }
 
-  match undoes(backward, forward, "a", "a") {
+  match undoes(backward, forward, "a", output) {
     :yes => expect wrong_bits.is_empty()
     :no(bit) => expect wrong_bits.has(bit)
     :unknown(_) => expect level is :gates | :calls
   }
+}
+
+// Each of these has an exact inverse.
+type Step = rotate(u8) | flip(u64) | swap_halves | add_key | xor_shift(u8)
+
+fn applied(step: Step, expr: Expr, width: Int, is_inverse: Bool) -> Expr {
+  half = width / 2
+  match step {
+    :rotate(amount) => if is_inverse { expr.rotate_right(amount) } else { expr.rotate_left(amount) }
+    :flip(mask) =>
+      expr.bit_xor(constant(mask, 64).zero_extend(64 + width).rotate_left(1).bits(0, width))
+    :swap_halves => {
+      cut = if is_inverse { width - half } else { half }
+      concat([expr.bits(0, cut), expr.bits(cut, width - cut)])
+    }
+    :add_key => expr.bit_xor(word("key", 3).sign_extend(width))
+    // It shifts by at least half, so doing it twice leaves nothing over.
+    :xor_shift(extra) => expr.bit_xor(expr.shift_right(width - half + Int(extra) % half))
+  }
+}
+
+type Steps = List<Step> where it.size <= 4
+type Width = Int where 3 <= it <= 130
+
+// Packs the input beside another word, so the output has its own name and width.
+fn packed(steps: [Step], width: Int) -> Expr {
+  var expr = word("plain", width)
+  for step in steps { expr = applied(step, expr, width, false) }
+  concat([expr, word("tag", 2)])
+}
+
+fn unpacked(steps: [Step], width: Int) -> Expr {
+  var expr = word("packet", width + 2).bits(2, width)
+  for step in steps.reversed() { expr = applied(step, expr, width, true) }
+  expr
+}
+
+test "wide steps are undone by their inverses, and a bit that's spoiled is named" (
+  steps: Steps,
+  width: Width,
+  position: u8,
+) {
+  (backward, forward) = (unpacked(steps, width), packed(steps, width))
+  expect undoes(backward, forward, "plain", "packet") == :yes
+
+  bit = Int(position) % width
+  one = constant(1, width).shift_left(bit)
+  tag = word("tag", 2).bits(0, 1).sign_extend(width)
+  call = opaque("f", [word("packet", width + 2)], width)
+  for spoiled in [backward.bit_xor(one), backward.bit_or(one), backward.bit_xor(tag.bit_and(one))] {
+    expect undoes(spoiled, forward, "plain", "packet") == :no(bit)
+  }
+
+  expect undoes(backward.bit_xor(call.bit_and(one)), forward, "plain", "packet") == :unknown(bit)
+}
+
+test "a verdict agrees with trying every input, when the output has its own name and width" (
+  seed: u64,
+  level: Level,
+  is_related: Bool,
+) {
+  var maker = Maker.new(seed, narrow_words, level)
+  width = 1 + maker.rng.below(7)
+  noise = maker.tree(width, 2)
+
+  // The output may even be called `b`, which then hides the word that `forward` read.
+  output = if maker.rng.below(2) == 0 { "out" } else { "b" }
+  forward = concat([word("a", 4), noise]).bits(0, if is_related { width + 4 } else { width })
+  result = word(output, bittrace.check(forward))
+  var words: List<(Text, Int)> = [(output, bittrace.check(forward))]
+  if output != "b" { words.push(("b", 2)) }
+
+  var back_maker = Maker.new(seed +% 1, words, level)
+  guess = back_maker.tree(4, 2)
+  backward = if is_related {
+    result.bits(width, 4).bit_xor(guess.shift_left(maker.rng.below(6)))
+  } else {
+    concat([result, guess]).bits(0, 4)
+  }
+
+  expect_true_verdict(backward, forward, output, level)
 }
