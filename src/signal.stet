@@ -43,6 +43,36 @@ pub spec fn parity(taps: [Tap], position: Int, world: World) -> Bool {
   parity(taps[..taps.size - 1], position, world) != last.bit(position, world)
 }
 
+// What a signal reads at one position. Values show that a wiring is true, and cells show that
+// there's only one way to write it.
+pub spec data Cell { is_flipped: Bool, pins: List<Pin> }
+pub spec data Pin { source: Form, index: Int }
+
+pub spec fn Tap.pin(self, position: Int) -> Pin {
+  Pin { source: @source, index: if @is_repeated { @offset } else { @offset + position } }
+}
+
+pub spec fn Signal.cell(self, position: Int) -> Cell {
+  Cell { is_flipped: @is_flipped, pins: @taps.map(tap => tap.pin(position)) }
+}
+
+pub spec fn Cell.fixed(bit: Bool) -> Cell { Cell { is_flipped: bit, pins: [] } }
+
+pub spec fn Cell.inverted(self) -> Cell { Cell { is_flipped: not @is_flipped, pins: @pins } }
+
+// Two neighboring cells decide a signal.
+pub proof fn same_signal(a: Signal, b: Signal, position: Int) {
+  require a.cell(position) == b.cell(position), a.cell(position + 1) == b.cell(position + 1)
+  claim a == b
+
+  prove every at in 0..a.taps.size {
+    a.cell(position).pins[at] == a.taps[at].pin(position)
+      and b.cell(position).pins[at] == b.taps[at].pin(position)
+      and a.cell(position + 1).pins[at] == a.taps[at].pin(position + 1)
+      and b.cell(position + 1).pins[at] == b.taps[at].pin(position + 1)
+  }
+}
+
 pub fn Signal.fixed(bit: Bool) -> Signal { Signal { is_flipped: bit, taps: [] } }
 
 // Each position gets the source's bit of the same number.
@@ -68,6 +98,7 @@ pub fn Signal.inverted(self) -> Signal { Signal { is_flipped: not @is_flipped, t
 
 // The same bits, `distance` positions higher.
 pub fn Signal.moved(self, distance: Int) -> Signal {
+  claim every i: Int { result.cell(i) == @cell(i - distance) }
   claim every world: World {
     every i: Int { result.bit(i, world) == @bit(i - distance, world) }
   }
@@ -87,6 +118,7 @@ pub fn Signal.moved(self, distance: Int) -> Signal {
 
 // Repeats the bit at `position` everywhere.
 pub fn Signal.held_at(self, position: Int) -> Signal {
+  claim every i: Int { result.cell(i) == @cell(position) }
   claim every world: World {
     every i: Int { result.bit(i, world) == @bit(position, world) }
   }
@@ -103,6 +135,8 @@ pub fn Signal.held_at(self, position: Int) -> Signal {
 
 // Has the same bit at `position`, and goes on from there through its sources' next bits.
 pub fn Signal.running_from(self, position: Int) -> Signal {
+  claim result.cell(position) == @cell(position)
+    and every tap in result.taps { not tap.is_repeated }
   claim every world: World { result.bit(position, world) == @bit(position, world) }
 
   taps = @taps.map(tap => {
@@ -114,6 +148,7 @@ pub fn Signal.running_from(self, position: Int) -> Signal {
 
 // Whether both read the same bits at this one position, in the same way.
 pub fn Signal.agrees_at(self, other: Signal, position: Int) -> Bool {
+  claim result == (@cell(position) == other.cell(position))
   claim if result {
     every world: World { @bit(position, world) == other.bit(position, world) }
   }

@@ -5,7 +5,7 @@ import big { Nat }
 import ./expr { Expr, Extension, Shift, is_set }
 import ./form { Form }
 import ./meaning { World, bit_of, has_one, shifted_index, width_of }
-import ./signal { Signal }
+import ./signal { Cell, Signal, same_signal }
 
 // Covers the positions from `low` up to, but not including, `high`.
 pub data Run { low: Int, high: Int, signal: Signal }
@@ -14,6 +14,7 @@ pub data Run { low: Int, high: Int, signal: Signal }
 // of one bit has no repeated taps. So two plain wirings with the same bits have the same runs.
 pub type Wiring { pub readonly width: Int, pub readonly runs: List<Run> }
   claim tiles(@runs, @width)
+  claim are_joined(@runs)
 
 // Whether the runs cover the positions from 0 up to `width`, in order, with no gap or overlap.
 pub spec fn tiles(runs: [Run], width: Int) -> Bool {
@@ -23,6 +24,20 @@ pub spec fn tiles(runs: [Run], width: Int) -> Bool {
     and every at in 0..runs.size {
       every earlier in 0..at { runs[earlier].high <= runs[at].low }
     }
+}
+
+pub spec fn are_joined(runs: [Run]) -> Bool {
+  (every run in runs {
+    run.high - run.low > 1 or every tap in run.signal.taps { not tap.is_repeated }
+  })
+    and every at in 1..runs.size {
+      not runs[at - 1].could_take(runs[at].signal.cell(runs[at].low))
+    }
+}
+
+// Whether the run could go on with this cell. A run of one bit could also repeat that bit.
+pub spec fn Run.could_take(self, next: Cell) -> Bool {
+  next == @signal.cell(@high) or (@high - @low == 1 and next == @signal.cell(@low))
 }
 
 // Which run covers position `i`.
@@ -44,6 +59,8 @@ pub spec fn Wiring.signal_at(self, i: Int) -> Signal {
 }
 
 pub spec fn Wiring.bit(self, i: Int, world: World) -> Bool { @signal_at(i).bit(i, world) }
+
+pub spec fn Wiring.cell(self, i: Int) -> Cell { @signal_at(i).cell(i) }
 
 // Whether an expression has the same width and bits as this wiring, for every input.
 pub spec fn Wiring.describes(self, expr: Expr) -> Bool {
@@ -120,6 +137,8 @@ pub fn Wiring.is_plain(self) -> Bool { @runs.all(run => run.signal.is_plain()) }
 pub fn Wiring.fill_to(edit self, high: Int, take signal: Signal) {
   require high >= @width
   claim @width == high
+  claim every i in 0..old @width { @cell(i) == (old self).cell(i) }
+  claim every i in old @width..high { @cell(i) == (old signal).cell(i) }
   claim every world: World {
     every i in 0..old @width { @bit(i, world) == (old self).bit(i, world) }
   }
@@ -136,6 +155,13 @@ pub fn Wiring.fill_to(edit self, high: Int, take signal: Signal) {
     if last.high - last.low == 1 and not last.signal.agrees_at(signal, low) {
       held = last.signal.held_at(last.low)
       if held.agrees_at(signal, low) { last.signal = held }
+    }
+
+    prove if last.signal.cell(low) == signal.cell(low)
+        and last.signal.cell(low + 1) == signal.cell(low + 1) {
+      last.signal == signal
+    } by {
+      same_signal(last.signal, signal, low)
     }
 
     if last.signal == signal { low = high } else if last.signal.agrees_at(signal, low) { low += 1 }
