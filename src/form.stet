@@ -3,7 +3,8 @@
 import big { Nat }
 import ./expr { Bitwise, Expr, Extension, Shift }
 import ./meaning {
-  World, applied, shifted_index, bit_from, bit_of, has_one, is_well_formed, width_from, width_of,
+  World, applied, shifted_index, bit_from, bit_of, has_one, is_well_formed, is_within, width_from,
+  width_of,
 }
 
 // `size` counts nodes, with one for each 64 bits of a constant. It comes first so that most forms
@@ -12,6 +13,8 @@ pub type Form { pub readonly size: Int, pub readonly width: Int, pub readonly ex
   claim is_well_formed(@expr) and @width == width_of(@expr)
 
 pub spec fn Form.bit(self, i: Int, world: World) -> Bool { bit_of(@expr, i, world) }
+
+pub spec fn Form.is_within(self, scope: Expr) -> Bool { is_within(@expr, scope) }
 
 pub fn Form.word(name: Str, width: Int) -> Form {
   require width >= 1
@@ -65,6 +68,10 @@ pub fn Form.concat(parts: [Form]) -> Form {
   require parts.size >= 1
   spec exprs = parts.map(part => part.expr)
   claim result.width == width_from(exprs, 0)
+  claim every scope: Expr {
+    if every part in parts { part.is_within(scope) } { result.is_within(scope) }
+  }
+
   claim every world: World {
     every i in 0..result.width { result.bit(i, world) == bit_from(exprs, 0, i, world) }
   }
@@ -81,6 +88,10 @@ pub fn Form.concat(parts: [Form]) -> Form {
 pub fn Form.opaque(name: Str, operands: [Form], width: Int) -> Form {
   require width >= 1
   claim result.width == width
+  claim every scope: Expr {
+    if every operand in operands { operand.is_within(scope) } { result.is_within(scope) }
+  }
+
   claim result.expr is :opaque(its_name, exprs, _)
     and its_name == name
     and exprs.value == operands.map(operand => operand.expr)

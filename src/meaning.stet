@@ -161,6 +161,15 @@ pub spec fn words_match(a: Expr, b: Expr) -> Bool {
   }
 }
 
+// Whether each of the expression's words is in `scope` too, with the same width.
+pub spec fn is_within(expr: Expr, scope: Expr) -> Bool {
+  every name: Text {
+    every width: Int {
+      not has_word(expr, name, width) or has_word(scope, name, width)
+    }
+  }
+}
+
 // Whether each word that's called `name` has this width.
 pub spec fn has_word_width(expr: Expr, name: Text, width: Int) -> Bool {
   every other: Int { not has_word(expr, name, other) or other == width }

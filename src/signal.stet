@@ -1,6 +1,6 @@
 // Says what the bits of a stretch are, as a function of their position in the result.
 
-import ./expr { Bitwise }
+import ./expr { Bitwise, Expr }
 import ./form { Form }
 import ./meaning { World, applied }
 
@@ -58,7 +58,21 @@ pub spec fn Signal.cell(self, position: Int) -> Cell {
 
 pub spec fn Cell.fixed(bit: Bool) -> Cell { Cell { is_flipped: bit, pins: [] } }
 
+pub spec fn Cell.of(source: Form, index: Int) -> Cell {
+  Cell { is_flipped: false, pins: [Pin { source, index }] }
+}
+
 pub spec fn Cell.inverted(self) -> Cell { Cell { is_flipped: not @is_flipped, pins: @pins } }
+
+pub spec fn Cell.is_within(self, scope: Expr) -> Bool {
+  every pin in @pins { pin.source.is_within(scope) }
+}
+
+pub spec fn Signal.is_within(self, scope: Expr) -> Bool {
+  claim every i: Int { result == @cell(i).is_within(scope) }
+
+  every tap in @taps { tap.source.is_within(scope) }
+}
 
 // Two neighboring cells decide a signal.
 pub proof fn same_signal(a: Signal, b: Signal, position: Int) {
@@ -169,6 +183,7 @@ pub fn Signal.agrees_at(self, other: Signal, position: Int) -> Bool {
 }
 
 pub fn Signal.xor(self, other: Signal) -> Signal {
+  claim every tap in result.taps { @taps.has(tap) or other.taps.has(tap) }
   claim every world: World {
     every i: Int {
       result.bit(i, world) == (@bit(i, world) != other.bit(i, world))
@@ -177,6 +192,7 @@ pub fn Signal.xor(self, other: Signal) -> Signal {
 
   var taps = copy @taps
   for done, tap in other.taps {
+    invariant every kept in taps { @taps.has(kept) or other.taps.has(kept) }
     invariant every world: World {
       every i: Int {
         parity(taps, i, world) == (parity(@taps, i, world) != parity(other.taps[..done], i, world))

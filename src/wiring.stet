@@ -62,6 +62,10 @@ pub spec fn Wiring.bit(self, i: Int, world: World) -> Bool { @signal_at(i).bit(i
 
 pub spec fn Wiring.cell(self, i: Int) -> Cell { @signal_at(i).cell(i) }
 
+pub spec fn Wiring.is_within(self, scope: Expr) -> Bool {
+  every i in 0..@width { @cell(i).is_within(scope) }
+}
+
 // Whether an expression has the same width and bits as this wiring, for every input.
 pub spec fn Wiring.describes(self, expr: Expr) -> Bool {
   width_of(expr) == @width and every world: World {
@@ -89,6 +93,17 @@ pub proof fn read_run(wiring: Wiring, at: Int) {
   }
 }
 
+// The runs read nothing that the cells don't.
+pub proof fn runs_are_within(wiring: Wiring) {
+  claim every scope: Expr {
+    if wiring.is_within(scope) {
+      every run in wiring.runs { run.signal.is_within(scope) }
+    }
+  }
+
+  prove every run in wiring.runs { run.signal.cell(run.low) == wiring.cell(run.low) }
+}
+
 // Every position is in the run that `run_at` names.
 pub proof fn is_covered(wiring: Wiring) {
   claim every i in 0..wiring.width {
@@ -102,6 +117,7 @@ pub fn Wiring.empty() -> Wiring { Wiring { width: 0, runs: [] } }
 // Has each of the source's bits in its own place.
 pub fn Wiring.of(take source: Form) -> Wiring {
   claim result.width == old source.width
+  claim every i in 0..result.width { result.cell(i) == Cell.of(old source, i) }
   claim every world: World {
     every i in 0..result.width { result.bit(i, world) == (old source).bit(i, world) }
   }
@@ -114,6 +130,7 @@ pub fn Wiring.of(take source: Form) -> Wiring {
 
 pub fn Wiring.constant(value: Nat, width: Int) -> Wiring {
   claim result.width == width
+  claim every i in 0..width { result.cell(i).pins.size == 0 }
   claim every world: World {
     every i in 0..width { result.bit(i, world) == has_one(value.limbs, i) }
   }
@@ -121,6 +138,7 @@ pub fn Wiring.constant(value: Nat, width: Int) -> Wiring {
   var wiring = Wiring.empty()
   for done in 0..min(width, 64 * value.limbs.size) {
     invariant wiring.width == done
+    invariant every i in 0..done { wiring.cell(i).pins.size == 0 }
 
     wiring.fill_to(done + 1, Signal.fixed(is_set(value, done)))
   }
@@ -180,6 +198,8 @@ pub fn Wiring.fill_to(edit self, high: Int, take signal: Signal) {
 pub fn Wiring.append(edit self, other: Wiring, low: Int, high: Int) {
   require 0 <= low <= high <= other.width
   claim @width == old @width + high - low
+  claim every i in 0..old @width { @cell(i) == (old self).cell(i) }
+  claim every i in old @width..@width { @cell(i) == other.cell(i - old @width + low) }
   claim every world: World {
     every i in 0..old @width { @bit(i, world) == (old self).bit(i, world) }
   }
@@ -214,6 +234,10 @@ fn Wiring.find_run(self, position: Int) -> Int {
 
 // Repeats the top bit, or a zero.
 fn Wiring.padding(self, kind: Extension) -> Signal {
+  claim every i: Int {
+    result.cell(i) == if kind is :sign { @cell(@width - 1) } else { Cell.fixed(false) }
+  }
+
   claim every world: World {
     every i: Int {
       result.bit(i, world) == (kind is :sign and @bit(@width - 1, world))
@@ -227,7 +251,8 @@ fn Wiring.padding(self, kind: Extension) -> Signal {
 }
 
 pub fn Wiring.sliced(self, low: Int, width: Int) -> Wiring {
-  claim result.width == width
+  claim result.width == width and 0 <= low and low + width <= @width
+  claim every i in 0..width { result.cell(i) == @cell(low + i) }
   claim every world: World {
     every i in 0..width { result.bit(i, world) == @bit(low + i, world) }
   }
@@ -239,6 +264,11 @@ pub fn Wiring.sliced(self, low: Int, width: Int) -> Wiring {
 
 pub fn Wiring.extended(self, kind: Extension, width: Int) -> Wiring {
   claim result.width == width
+  claim every i in 0..width {
+    result.cell(i)
+      == if i < @width or kind is :sign { @cell(min(i, @width - 1)) } else { Cell.fixed(false) }
+  }
+
   claim every world: World {
     every i in 0..width {
       result.bit(i, world) == ((i < @width or kind is :sign) and @bit(min(i, @width - 1), world))
@@ -252,6 +282,7 @@ pub fn Wiring.extended(self, kind: Extension, width: Int) -> Wiring {
 
 pub fn Wiring.inverted(self) -> Wiring {
   claim result.width == @width
+  claim every i in 0..@width { result.cell(i) == @cell(i).inverted() }
   claim every world: World {
     every i in 0..@width { result.bit(i, world) != @bit(i, world) }
   }
@@ -259,6 +290,7 @@ pub fn Wiring.inverted(self) -> Wiring {
   var wiring = Wiring.empty()
   for at, run in @runs {
     invariant wiring.width == @width_below(at)
+    invariant every i in 0..wiring.width { wiring.cell(i) == @cell(i).inverted() }
     invariant every world: World {
       every i in 0..wiring.width { wiring.bit(i, world) != @bit(i, world) }
     }
@@ -272,6 +304,11 @@ pub fn Wiring.inverted(self) -> Wiring {
 pub fn Wiring.shifted(self, kind: Shift, amount: Int) -> Wiring {
   require amount >= 0, @width >= 1
   claim result.width == @width
+  claim every i in 0..@width {
+    index = shifted_index(kind, amount, @width, i)
+    result.cell(i) == if 0 <= index < @width { @cell(index) } else { Cell.fixed(false) }
+  }
+
   claim every world: World {
     every i in 0..@width {
       index = shifted_index(kind, amount, @width, i)
@@ -327,11 +364,14 @@ pub data Overlap { low: Int, high: Int, left: Signal, right: Signal }
 
 // Whether an overlap's signals give these wirings' bits at its positions.
 pub spec fn Overlap.is_of(self, left: Wiring, right: Wiring) -> Bool {
-  every world: World {
-    every i in @low..@high {
-      @left.bit(i, world) == left.bit(i, world) and @right.bit(i, world) == right.bit(i, world)
+  (every i in @low..@high {
+    @left.cell(i) == left.cell(i) and @right.cell(i) == right.cell(i)
+  })
+    and every world: World {
+      every i in @low..@high {
+        @left.bit(i, world) == left.bit(i, world) and @right.bit(i, world) == right.bit(i, world)
+      }
     }
-  }
 }
 
 // Where the first `count` overlaps end.
@@ -344,7 +384,7 @@ pub fn Wiring.overlaps(self, other: Wiring) -> List<Overlap> {
   require @width == other.width
   claim end_of(result, result.size) == @width
   claim every at, part in result {
-    part.low == end_of(result, at) and part.high <= @width and part.is_of(self, other)
+    part.low == end_of(result, at) and part.low < part.high <= @width and part.is_of(self, other)
   }
 
   var overlaps = List<Overlap>(), low = 0, left_at = 0, right_at = 0
