@@ -6,7 +6,7 @@ pub module
 import big { Nat }
 import ./src/bit_map
 import ./src/expr as tree
-import ./src/meaning { is_equivalent, is_valid, is_well_formed, width_of }
+import ./src/meaning { is_equivalent, is_valid, is_within, width_of }
 import ./src/tracer
 import ./src/undo { always_restores, fit_together }
 import ./src/unused { ignores }
@@ -78,7 +78,10 @@ pub fn map_bits(expr: Expr) -> BitMap fails Refusal {
 // fix bits get the same one whenever they're equal.
 pub fn simplify(expr: Expr) -> Expr fails Refusal {
   claim succeeds == is_valid(expr)
-  claim if succeeds { is_well_formed(result) and is_equivalent(result, expr) }
+  claim if succeeds {
+    is_valid(result) and is_within(result, expr) and is_equivalent(result, expr)
+  }
+
   claim if fails refusal { is_justified(refusal, expr) }
 
   _ = widths.check(expr)

@@ -36,7 +36,7 @@ pub fn Form.zeros(width: Int) -> Form {
 // The lowest bit comes first.
 pub fn Form.constant(bits: [Bool]) -> Form {
   require bits.size >= 1
-  claim result.width == bits.size
+  claim result.width == bits.size and result.expr is :constant(_, _)
   claim every world: World {
     every i in 0..bits.size { result.bit(i, world) == bits[i] }
   }

@@ -1,10 +1,11 @@
 // Writes a wiring with masks, for those that would take too many slices, such as `x & 8'h55`. Runs
 // that have the same tap make one layer, which is its source, shifted into place and masked.
 
+import ./expr { Expr }
 import ./form { Form }
 import ./meaning { World }
 import ./signal { Signal, Tap }
-import ./wiring { Run, Wiring, is_covered }
+import ./wiring { Run, Wiring, is_covered, runs_are_within }
 
 // A tap, and the positions from `low` up to `high` that all of its runs are within.
 data Layer { tap: Tap, low: Int, high: Int }
@@ -12,13 +13,14 @@ data Layer { tap: Tap, low: Int, high: Int }
 // Returns none if a run has several taps or a flipped one, or if the form is unlikely to be smaller
 // than `limit`.
 pub fn as_layers(wiring: Wiring, limit: Int) -> Form? {
-  claim if result is some(form) { wiring.describes(form.expr) }
+  claim if result is some(form) { wiring.describes(form.expr) and wiring.has_words_of(form) }
 
   proof is_covered(wiring)
+  proof runs_are_within(wiring)
   layers = try find_layers(wiring, limit)
   var form = layer_form(wiring, try layers.first())
   for at in 1..layers.size {
-    invariant form.width == wiring.width
+    invariant form.width == wiring.width and wiring.has_words_of(form)
     invariant every world: World {
       every i in 0..wiring.width {
         is_one(wiring.signal_at(i))
@@ -59,12 +61,20 @@ spec fn accounts_for(layers: [Layer], runs: [Run]) -> Bool {
 // Each layer may need a mask as wide as the wiring, so giving up at `limit` also limits the work.
 fn find_layers(wiring: Wiring, limit: Int) -> List<Layer>? {
   claim if result is some(layers) { accounts_for(layers, wiring.runs) }
+  claim if result is some(layers) {
+    every layer in layers {
+      any run in wiring.runs { has_tap(run.signal, layer.tap) }
+    }
+  }
 
   var layers = List<Layer>(), size = 0
   for done, run in wiring.runs {
     // Each run so far is fixed, or belongs to a layer.
     invariant accounts_for(layers, wiring.runs[..done])
     invariant every layer in layers { layer.high <= wiring.width_below(done) }
+    invariant every layer in layers {
+      any used in wiring.runs { has_tap(used.signal, layer.tap) }
+    }
 
     if run.signal.is_fixed() { continue }
     [tap] = run.signal.taps else return none
@@ -93,6 +103,10 @@ fn layer_form(wiring: Wiring, layer: Layer) -> Form {
   }
 
   claim result.width == wiring.width
+  claim every scope: Expr {
+    not layer.tap.source.is_within(scope) or result.is_within(scope)
+  }
+
   claim every world: World {
     every i in 0..wiring.width {
       signal = wiring.signal_at(i)
@@ -116,6 +130,10 @@ fn placed(layer: Layer, width: Int) -> (Form, Int, Int) {
   require 0 <= layer.low < layer.high <= width
   require layer.tap.index_at(layer.low) >= 0,
     layer.tap.index_at(layer.high - 1) < layer.tap.source.width
+  claim every scope: Expr {
+    not layer.tap.source.is_within(scope) or result.0.is_within(scope)
+  }
+
   claim result.0.width == width and result.1 <= layer.low and layer.high <= result.2
   claim every world: World {
     every i in 0..width {

@@ -1,12 +1,12 @@
 // Writes an expression for a wiring. The result depends on nothing else, which is why equal wirings
 // get the same form.
 
-import ./expr { Extension, Shift }
+import ./expr { Expr, Extension, Shift }
 import ./form { Form }
 import ./layers { as_layers }
 import ./meaning { World, bit_from, width_from }
 import ./signal { Signal, Tap, parity }
-import ./wiring { Run, Wiring }
+import ./wiring { Run, Wiring, runs_are_within }
 
 // A run of equal bits that's longer than this is a part of its own, and isn't spelled out.
 const longest_spelled_run = 64
@@ -15,7 +15,7 @@ const longest_spelled_run = 64
 // allow(may-not-terminate): each inner call has fewer runs, or no flipped taps left.
 pub fn rebuild(wiring: Wiring) -> Form {
   require wiring.width >= 1
-  claim wiring.describes(result.expr)
+  claim wiring.describes(result.expr) and wiring.has_words_of(result)
 
   var best = as_slices(wiring)
   best = smaller(best, as_extension(wiring))
@@ -31,11 +31,13 @@ pub fn smaller(take best: Form, take candidate: Form?) -> Form {
 
 // Concatenates a slice for each run, and a constant for each stretch of fixed bits.
 fn as_slices(wiring: Wiring) -> Form {
-  claim wiring.describes(result.expr)
+  claim wiring.describes(result.expr) and wiring.has_words_of(result)
 
+  proof runs_are_within(wiring)
   var parts = List<Form>(), fixed_bits = List<Bool>()
   for at, run in wiring.runs {
     invariant stacked_width(parts) + fixed_bits.size == wiring.width_below(at)
+    invariant every part in parts { wiring.has_words_of(part) }
     invariant every world: World {
       every i in 0..stacked_width(parts) { stacked_bit(parts, i, world) == wiring.bit(i, world) }
     }
@@ -62,6 +64,7 @@ fn as_slices(wiring: Wiring) -> Form {
 
 pub fn run_form(run: Run) -> Form {
   claim result.width == run.high - run.low
+  claim every scope: Expr { not run.signal.is_within(scope) or result.is_within(scope) }
   claim every world: World {
     every i in 0..result.width { result.bit(i, world) == run.signal.bit(run.low + i, world) }
   }
@@ -72,6 +75,10 @@ pub fn run_form(run: Run) -> Form {
 
 fn xor_form(taps: [Tap], low: Int, high: Int) -> Form {
   claim result.width == high - low
+  claim every scope: Expr {
+    if every tap in taps { tap.source.is_within(scope) } { result.is_within(scope) }
+  }
+
   claim every world: World {
     every i in 0..high - low { result.bit(i, world) == parity(taps, low + i, world) }
   }
@@ -85,7 +92,7 @@ fn xor_form(taps: [Tap], low: Int, high: Int) -> Form {
 
 // Fits if the top run is zeros, or copies of the bit below it.
 fn as_extension(wiring: Wiring) -> Form? {
-  claim if result is some(form) { wiring.describes(form.expr) }
+  claim if result is some(form) { wiring.describes(form.expr) and wiring.has_words_of(form) }
 
   if wiring.runs.size < 2 { return none }
   rest = wiring.sliced(0, wiring.runs[wiring.runs.size - 1].low)
@@ -100,8 +107,9 @@ fn as_extension(wiring: Wiring) -> Form? {
 
 // Fits if it's one shift or rotation of a whole source.
 fn as_shift(wiring: Wiring) -> Form? {
-  claim if result is some(form) { wiring.describes(form.expr) }
+  claim if result is some(form) { wiring.describes(form.expr) and wiring.has_words_of(form) }
 
+  proof runs_are_within(wiring)
   [lower, upper] = wiring.runs else return none
   tap = try (lower.signal.taps.first() else upper.signal.taps.first())
   if tap.source.width != wiring.width { return none }
@@ -120,7 +128,7 @@ fn as_shift(wiring: Wiring) -> Form? {
 
 // Fits if some taps are flipped. It flips them all at once, at the end.
 fn as_flipped(wiring: Wiring, limit: Int) -> Form? {
-  claim if result is some(form) { wiring.describes(form.expr) }
+  claim if result is some(form) { wiring.describes(form.expr) and wiring.has_words_of(form) }
 
   if not wiring.runs.any(run => has_flipped_taps(run.signal)) { return none }
   if wiring.runs.all(run => run.signal.is_fixed() or run.signal.is_flipped) {
@@ -131,6 +139,7 @@ fn as_flipped(wiring: Wiring, limit: Int) -> Form? {
   var unflipped = Wiring.empty()
   for at, run in wiring.runs {
     invariant unflipped.width == wiring.width_below(at)
+    invariant every i in 0..unflipped.width { unflipped.cell(i).pins == wiring.cell(i).pins }
     invariant every world: World {
       every i in 0..unflipped.width {
         wiring.bit(i, world) == (unflipped.bit(i, world) != has_flipped_taps(wiring.signal_at(i)))

@@ -18,6 +18,7 @@ pub spec fn Tap.bit(self, position: Int, world: World) -> Bool {
 
 // What it reads at the positions from `low` up to `high`.
 pub fn Tap.form(self, low: Int, high: Int) -> Form {
+  claim every scope: Expr { not @source.is_within(scope) or result.is_within(scope) }
   claim result.width == high - low
   claim every world: World {
     every i in 0..high - low { result.bit(i, world) == @bit(low + i, world) }
@@ -219,6 +220,10 @@ pub fn Signal.xor(self, other: Signal) -> Signal {
 
 // Returns none if the result is a new opaque operation: an `&` or an `|` of unrelated bits.
 pub fn Signal.combined(self, operator: Bitwise, other: Signal) -> Signal? {
+  claim if result is some(signal) {
+    every tap in signal.taps { @taps.has(tap) or other.taps.has(tap) }
+  }
+
   claim if result is some(signal) {
     every world: World {
       every i: Int {

@@ -4,8 +4,8 @@ import ./expr { Bitwise, Expr, Extension, Shift }
 import ./form { Form }
 import ./lemmas { equivalent_parts, same_parts }
 import ./meaning {
-  ResultBit, World, applied, bit_from, has_same_value, is_well_formed, shifted_index, values_from,
-  width_from, width_of,
+  ResultBit, World, applied, bit_from, has_same_value, is_well_formed, is_within, shifted_index,
+  values_from, width_from, width_of,
 }
 import ./rebuild { rebuild, smaller }
 import ./signal { Signal }
@@ -18,7 +18,12 @@ pub type Traced { pub readonly wiring: Wiring, kept: Form? }
 
 pub spec fn Traced.bit(self, i: Int, world: World) -> Bool { @wiring.bit(i, world) }
 
+pub spec fn Traced.is_within(self, scope: Expr) -> Bool {
+  @wiring.is_within(scope) and (@kept is not some(form) or form.is_within(scope))
+}
+
 pub fn Traced.form(self) -> Form {
+  claim every scope: Expr { not @is_within(scope) or result.is_within(scope) }
   claim @wiring.describes(result.expr)
 
   @kept else rebuild(@wiring)
@@ -55,7 +60,7 @@ pub spec fn is_decided_by(form: Form, operands: [Wiring], here: World, there: Wo
 
 pub fn trace(expr: Expr) -> Traced {
   proved require is_well_formed(expr)
-  claim result.wiring.describes(expr)
+  claim result.wiring.describes(expr) and result.is_within(expr)
 
   var operations = List<Operation>()
   trace_noting(expr, edit operations)
@@ -65,6 +70,7 @@ pub fn trace(expr: Expr) -> Traced {
 pub fn trace_noting(expr: Expr, edit operations: List<Operation>) -> Traced {
   proved require is_well_formed(expr)
   claim result.wiring.describes(expr)
+  claim every scope: Expr { not is_within(expr, scope) or result.is_within(scope) }
 
   match expr {
     :word(name, width) => Traced { wiring: Wiring.of(Form.word(name, width)), kept: none }
@@ -96,6 +102,9 @@ spec fn describe_each(traced: [Traced], exprs: [Expr]) -> Bool {
 fn trace_each(exprs: [Expr], edit operations: List<Operation>) -> List<Traced> {
   proved require every expr in exprs { is_well_formed(expr) }
   claim describe_each(result, exprs)
+  claim every at, expr in exprs {
+    every scope: Expr { not is_within(expr, scope) or result[at].is_within(scope) }
+  }
 
   var traced = List<Traced>()
   for expr in exprs { traced.push(trace_noting(expr, edit operations)) }
@@ -104,6 +113,7 @@ fn trace_each(exprs: [Expr], edit operations: List<Operation>) -> List<Traced> {
 }
 
 fn Traced.inverted(self) -> Traced {
+  claim every scope: Expr { not @is_within(scope) or result.is_within(scope) }
   claim result.wiring.width == @wiring.width
   claim every world: World {
     every i in 0..@wiring.width { result.bit(i, world) != @bit(i, world) }
@@ -113,6 +123,7 @@ fn Traced.inverted(self) -> Traced {
 }
 
 fn Traced.shifted(self, kind: Shift, amount: Int) -> Traced {
+  claim every scope: Expr { not @is_within(scope) or result.is_within(scope) }
   claim result.wiring.width == @wiring.width
   claim every world: World {
     every i in 0..@wiring.width {
@@ -125,6 +136,7 @@ fn Traced.shifted(self, kind: Shift, amount: Int) -> Traced {
 }
 
 fn Traced.sliced(self, low: Int, width: Int) -> Traced {
+  claim every scope: Expr { not @is_within(scope) or result.is_within(scope) }
   claim result.wiring.width == width
   claim every world: World {
     every i in 0..width { result.bit(i, world) == @bit(low + i, world) }
@@ -134,6 +146,7 @@ fn Traced.sliced(self, low: Int, width: Int) -> Traced {
 }
 
 fn Traced.extended(self, kind: Extension, width: Int) -> Traced {
+  claim every scope: Expr { not @is_within(scope) or result.is_within(scope) }
   claim result.wiring.width == width
   claim every world: World {
     every i in 0..width {
@@ -152,6 +165,10 @@ fn Traced.combined(
   other: Traced,
   edit operations: List<Operation>,
 ) -> Traced {
+  claim every scope: Expr {
+    if @is_within(scope) and other.is_within(scope) { result.is_within(scope) }
+  }
+
   claim result.wiring.width == @wiring.width
   claim every world: World {
     every i in 0..@wiring.width {
@@ -163,6 +180,12 @@ fn Traced.combined(
   overlaps = @wiring.overlaps(other.wiring)
   for at, overlap in overlaps {
     invariant wiring.width == end_of(overlaps, at)
+    invariant every scope: Expr {
+      if @is_within(scope) and other.is_within(scope) {
+        wiring.is_within(scope) and (itself is not some(signal) or signal.is_within(scope))
+      }
+    }
+
     invariant every world: World {
       every i in 0..wiring.width {
         wiring.bit(i, world) == applied(operator, @bit(i, world), other.bit(i, world))
@@ -193,6 +216,12 @@ fn Traced.combined(
       }
     }
 
+    prove overlap.left.cell(overlap.low) == @wiring.cell(overlap.low)
+      and overlap.right.cell(overlap.low) == other.wiring.cell(overlap.low)
+    prove every scope: Expr {
+      if @is_within(scope) and other.is_within(scope) { signal.is_within(scope) }
+    }
+
     wiring.fill_to(overlap.high, signal)
   }
 
@@ -202,6 +231,10 @@ fn Traced.combined(
 fn concat(parts: [Traced], exprs: ProofOnly<List<Expr>>) -> Traced {
   proved require describe_each(parts, exprs)
   claim result.wiring.width == width_from(exprs, 0)
+  claim every scope: Expr {
+    if every part in parts { part.is_within(scope) } { result.is_within(scope) }
+  }
+
   claim every world: World {
     every i in 0..result.wiring.width { result.bit(i, world) == bit_from(exprs, 0, i, world) }
   }
@@ -209,6 +242,10 @@ fn concat(parts: [Traced], exprs: ProofOnly<List<Expr>>) -> Traced {
   var wiring = Wiring.empty()
   for at, part in reverse parts {
     invariant wiring.width == width_from(exprs, at)
+    invariant every scope: Expr {
+      if every done in parts { done.is_within(scope) } { wiring.is_within(scope) }
+    }
+
     invariant every world: World {
       every i in 0..wiring.width { wiring.bit(i, world) == bit_from(exprs, at, i, world) }
     }
@@ -231,6 +268,10 @@ fn opaque(
   exprs: ProofOnly<List<Expr>>,
 ) -> Traced {
   proved require describe_each(operands, exprs)
+  claim every scope: Expr {
+    if every operand in operands { operand.is_within(scope) } { result.is_within(scope) }
+  }
+
   claim result.wiring.width == width
   claim every world: World {
     every i in 0..width {

@@ -66,6 +66,11 @@ pub spec fn Wiring.is_within(self, scope: Expr) -> Bool {
   every i in 0..@width { @cell(i).is_within(scope) }
 }
 
+// Whether it reads each word that's in the form.
+pub spec fn Wiring.has_words_of(self, form: Form) -> Bool {
+  every scope: Expr { not @is_within(scope) or form.is_within(scope) }
+}
+
 // Whether an expression has the same width and bits as this wiring, for every input.
 pub spec fn Wiring.describes(self, expr: Expr) -> Bool {
   width_of(expr) == @width and every world: World {
@@ -340,7 +345,7 @@ pub fn Wiring.shifted(self, kind: Shift, amount: Int) -> Wiring {
 // A constant with a one wherever the signal passes a test. It spells out each bit, so callers first
 // see whether `mask_size` is worth it.
 pub fn Wiring.mask(self, passes: fn(Signal) -> Bool) -> Form {
-  claim result.width == @width
+  claim result.width == @width and result.expr is :constant(_, _)
   claim every world: World {
     every i in 0..@width { result.bit(i, world) == passes(@signal_at(i)) }
   }
