@@ -11,6 +11,7 @@ import ./meaning {
 // that differ are told apart without walking their trees.
 pub type Form { pub readonly size: Int, pub readonly width: Int, pub readonly expr: Expr }
   claim is_well_formed(@expr) and @width == width_of(@expr)
+  claim @expr is not :word(_, _) or @size == 1
 
 pub spec fn Form.bit(self, i: Int, world: World) -> Bool { bit_of(@expr, i, world) }
 

@@ -65,6 +65,36 @@ pub spec fn Cell.of(source: Form, index: Int) -> Cell {
 
 pub spec fn Cell.inverted(self) -> Cell { Cell { is_flipped: not @is_flipped, pins: @pins } }
 
+// Whether each pin is a bit that its source has, and all that could cancel have done so.
+pub spec fn Cell.is_reduced(self) -> Bool {
+  every at, pin in @pins {
+    0 <= pin.index < pin.source.width and every earlier in 0..at { @pins[earlier] != pin }
+  }
+}
+
+// The same, in terms of the taps.
+pub spec fn Signal.is_reduced_at(self, position: Int) -> Bool {
+  claim result == @cell(position).is_reduced()
+
+  every at, tap in @taps {
+    0 <= tap.pin(position).index < tap.source.width
+      and every earlier in 0..at { @taps[earlier].pin(position) != tap.pin(position) }
+  }
+}
+
+// Whether taps that read the same bit at this position are equal, so that they'd cancel.
+pub spec fn Signal.lines_up_with(self, other: Signal, position: Int) -> Bool {
+  every a in @taps {
+    every b in other.taps { a.pin(position) != b.pin(position) or a == b }
+  }
+}
+
+pub spec fn has_no_twins(taps: [Tap]) -> Bool {
+  every at in 0..taps.size {
+    every earlier in 0..at { taps[earlier] != taps[at] }
+  }
+}
+
 pub spec fn Cell.is_within(self, scope: Expr) -> Bool {
   every pin in @pins { pin.source.is_within(scope) }
 }
@@ -185,6 +215,11 @@ pub fn Signal.agrees_at(self, other: Signal, position: Int) -> Bool {
 
 pub fn Signal.xor(self, other: Signal) -> Signal {
   claim every tap in result.taps { @taps.has(tap) or other.taps.has(tap) }
+  claim if has_no_twins(@taps) and has_no_twins(other.taps) {
+    has_no_twins(result.taps)
+      and every tap in result.taps { not (@taps.has(tap) and other.taps.has(tap)) }
+  }
+
   claim every world: World {
     every i: Int {
       result.bit(i, world) == (@bit(i, world) != other.bit(i, world))
@@ -193,7 +228,13 @@ pub fn Signal.xor(self, other: Signal) -> Signal {
 
   var taps = copy @taps
   for done, tap in other.taps {
-    invariant every kept in taps { @taps.has(kept) or other.taps.has(kept) }
+    invariant every kept in taps { @taps.has(kept) or other.taps[..done].has(kept) }
+    invariant if has_no_twins(@taps) and has_no_twins(other.taps) {
+      has_no_twins(taps)
+        and (every kept in taps { not (@taps.has(kept) and other.taps[..done].has(kept)) })
+        and every own in @taps { taps.has(own) or other.taps[..done].has(own) }
+    }
+
     invariant every world: World {
       every i: Int {
         parity(taps, i, world) == (parity(@taps, i, world) != parity(other.taps[..done], i, world))
@@ -220,6 +261,14 @@ pub fn Signal.xor(self, other: Signal) -> Signal {
 
 // Returns none if the result is a new opaque operation: an `&` or an `|` of unrelated bits.
 pub fn Signal.combined(self, operator: Bitwise, other: Signal) -> Signal? {
+  claim if result is some(signal) {
+    every i: Int {
+      if @is_reduced_at(i) and other.is_reduced_at(i) and @lines_up_with(other, i) {
+        signal.is_reduced_at(i)
+      }
+    }
+  }
+
   claim if result is some(signal) {
     every tap in signal.taps { @taps.has(tap) or other.taps.has(tap) }
   }
@@ -253,10 +302,23 @@ pub fn Signal.combined(self, operator: Bitwise, other: Signal) -> Signal? {
 // there. This is the most positions, from `low` up, that can be combined without missing that.
 pub fn Signal.clear_width(self, other: Signal, low: Int, limit: Int) -> Int {
   claim min(1, limit) <= result <= limit
+  claim result <= 1 or every i in low..low + result { @lines_up_with(other, i) }
 
   var width = limit
-  for a in @taps {
-    for b in other.taps {
+  for done, a in @taps {
+    invariant min(1, limit) <= width <= limit
+    invariant every earlier in @taps[..done] {
+      every b in other.taps { stay_apart(earlier, b, low, width) }
+    }
+
+    for at, b in other.taps {
+      invariant min(1, limit) <= width <= limit
+      invariant every earlier in @taps[..done] {
+        every c in other.taps { stay_apart(earlier, c, low, width) }
+      }
+
+      invariant every c in other.taps[..at] { stay_apart(a, c, low, width) }
+
       if a.is_repeated == b.is_repeated or a.source != b.source { continue }
       gap = a.index_at(low) - b.index_at(low)
       distance = if a.is_repeated { gap } else { -gap }
@@ -265,6 +327,10 @@ pub fn Signal.clear_width(self, other: Signal, low: Int, limit: Int) -> Int {
   }
 
   width
+}
+
+spec fn stay_apart(a: Tap, b: Tap, low: Int, width: Int) -> Bool {
+  width <= 1 or a == b or every i in low..low + width { a.pin(i) != b.pin(i) }
 }
 
 proof fn same_parity(a: [Tap], i: Int, b: [Tap], j: Int, world: World) {

@@ -15,6 +15,7 @@ import ./wiring { Wiring, end_of }
 // asked for. Any other may be smaller as it was written, so its form is chosen at each node.
 pub type Traced { pub readonly wiring: Wiring, kept: Form? }
   claim if @kept is some(form) { @wiring.describes(form.expr) }
+  claim @wiring.is_reduced()
 
 pub spec fn Traced.bit(self, i: Int, world: World) -> Bool { @wiring.bit(i, world) }
 
@@ -179,7 +180,11 @@ fn Traced.combined(
   var wiring = Wiring.empty(), itself: Signal? = none
   overlaps = @wiring.overlaps(other.wiring)
   for at, overlap in overlaps {
-    invariant wiring.width == end_of(overlaps, at)
+    invariant wiring.width == end_of(overlaps, at) and wiring.is_reduced()
+    invariant if itself is some(signal) {
+      every i in 0..@wiring.width { signal.is_reduced_at(i) }
+    }
+
     invariant every scope: Expr {
       if @is_within(scope) and other.is_within(scope) {
         wiring.is_within(scope) and (itself is not some(signal) or signal.is_within(scope))
@@ -222,6 +227,11 @@ fn Traced.combined(
       if @is_within(scope) and other.is_within(scope) { signal.is_within(scope) }
     }
 
+    prove every i in overlap.low..overlap.high {
+      overlap.left.is_reduced_at(i) and overlap.right.is_reduced_at(i)
+    }
+
+    prove every i in overlap.low..overlap.high { signal.is_reduced_at(i) }
     wiring.fill_to(overlap.high, signal)
   }
 
@@ -241,7 +251,7 @@ fn concat(parts: [Traced], exprs: ProofOnly<List<Expr>>) -> Traced {
 
   var wiring = Wiring.empty()
   for at, part in reverse parts {
-    invariant wiring.width == width_from(exprs, at)
+    invariant wiring.width == width_from(exprs, at) and wiring.is_reduced()
     invariant every scope: Expr {
       if every done in parts { done.is_within(scope) } { wiring.is_within(scope) }
     }

@@ -66,6 +66,10 @@ pub spec fn Wiring.is_within(self, scope: Expr) -> Bool {
   every i in 0..@width { @cell(i).is_within(scope) }
 }
 
+pub spec fn Wiring.is_reduced(self) -> Bool {
+  every i in 0..@width { @cell(i).is_reduced() }
+}
+
 // Whether it reads each word that's in the form.
 pub spec fn Wiring.has_words_of(self, form: Form) -> Bool {
   every scope: Expr { not @is_within(scope) or form.is_within(scope) }
@@ -390,6 +394,10 @@ pub fn Wiring.overlaps(self, other: Wiring) -> List<Overlap> {
   claim end_of(result, result.size) == @width
   claim every at, part in result {
     part.low == end_of(result, at) and part.low < part.high <= @width and part.is_of(self, other)
+  }
+
+  claim every part in result {
+    every i in part.low..part.high { part.left.lines_up_with(part.right, i) }
   }
 
   var overlaps = List<Overlap>(), low = 0, left_at = 0, right_at = 0
