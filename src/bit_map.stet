@@ -29,6 +29,10 @@ pub spec fn BitMap.describes(self, expr: Expr) -> Bool {
   }
 }
 
+pub spec fn BitMap.has_no_opaque_field(self) -> Bool {
+  every field in @fields { field.origin is not :opaque(_, _) }
+}
+
 pub spec fn covers(fields: [Field], width: Int) -> Bool {
   fields.size > 0 and fields[0].low == 0 and every at, field in fields {
     field.width > 0
@@ -51,6 +55,7 @@ pub spec fn Bits.index(self, n: Int) -> Int {
 
 pub fn of_wiring(wiring: Wiring) -> BitMap {
   require wiring.width > 0
+  claim result.has_no_opaque_field() == wiring.is_plain()
   claim every expr: Expr {
     if wiring.describes(expr) { result.describes(expr) }
   }
@@ -73,6 +78,7 @@ fn field(run: Run) -> Field {
 }
 
 fn origin(run: Run) -> Origin {
+  claim (result is not :opaque(_, _)) == run.signal.is_plain()
   claim every world: World {
     every i in 0..run.high - run.low { result.bit(i, world) == run.signal.bit(run.low + i, world) }
   }

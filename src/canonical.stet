@@ -1,20 +1,53 @@
 // Proves that there's only one way to write a plain wiring, which is why equal expressions get the
 // same form. Nothing here is compiled.
 
+import ./expr { Expr }
+import ./meaning { World, words_match }
+import ./probing { can_probe, same_pins }
 import ./signal { Signal, same_signal }
 import ./wiring { Wiring, is_covered }
 
+// Plain wirings that are equal for every input are the same wiring.
+pub proof fn one_wiring(a: Wiring, b: Wiring, scope: Expr) {
+  require a.is_plain(), a.is_reduced(), a.is_within(scope), words_match(scope, scope)
+  require b.is_plain(), b.is_reduced(), b.is_within(scope), a.width == b.width
+  require every world: World {
+    every i in 0..a.width { a.bit(i, world) == b.bit(i, world) }
+  }
+
+  claim a == b
+
+  is_covered(a)
+  is_covered(b)
+  prove every i in 0..a.width { a.cell(i) == b.cell(i) } by {
+    same_cell(a.signal_at(i), b.signal_at(i), i, scope)
+  }
+
+  same_wiring(a, b)
+}
+
+proof fn same_cell(a: Signal, b: Signal, i: Int, scope: Expr) {
+  require can_probe(a, i, scope), can_probe(b, i, scope), a.taps.size <= 1, b.taps.size <= 1
+  require every world: World { a.bit(i, world) == b.bit(i, world) }
+  claim a.cell(i) == b.cell(i)
+
+  same_pins(a, b, i, scope, false)
+  same_pins(b, a, i, scope, false)
+  prove if a.taps.size == 1 { b.taps.size == 1 and a.taps[0].pin(i) == b.taps[0].pin(i) }
+  prove if b.taps.size == 1 { a.taps.size == 1 and a.taps[0].pin(i) == b.taps[0].pin(i) }
+}
+
 // Whether no bit is an exclusive or of several.
-pub spec fn has_single_taps(wiring: Wiring) -> Bool {
+spec fn has_single_taps(wiring: Wiring) -> Bool {
   every run in wiring.runs { run.signal.taps.size <= 1 }
 }
 
-pub spec fn have_same_cells(a: Wiring, b: Wiring) -> Bool {
+spec fn have_same_cells(a: Wiring, b: Wiring) -> Bool {
   a.width == b.width and every i in 0..a.width { a.cell(i) == b.cell(i) }
 }
 
 // The cells decide the runs.
-pub proof fn same_wiring(a: Wiring, b: Wiring) {
+proof fn same_wiring(a: Wiring, b: Wiring) {
   require have_same_cells(a, b), has_single_taps(a), has_single_taps(b)
   claim a == b
 

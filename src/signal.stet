@@ -89,6 +89,24 @@ pub spec fn Signal.lines_up_with(self, other: Signal, position: Int) -> Bool {
   }
 }
 
+// Whether no tap reads an opaque operation.
+pub spec fn Signal.reads_words(self) -> Bool {
+  claim every i: Int { result == @cell(i).reads_words() }
+
+  every tap in @taps { tap.source.expr is :word(_, _) }
+}
+
+pub spec fn Cell.reads_words(self) -> Bool {
+  every pin in @pins { pin.source.expr is :word(_, _) }
+}
+
+// Whether it reads each bit that the other does, at this position.
+pub spec fn Signal.has_pins_of(self, other: Signal, position: Int) -> Bool {
+  every tap in other.taps {
+    any twin in @taps { twin.pin(position) == tap.pin(position) }
+  }
+}
+
 pub spec fn has_no_twins(taps: [Tap]) -> Bool {
   every at in 0..taps.size {
     every earlier in 0..at { taps[earlier] != taps[at] }

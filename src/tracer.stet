@@ -16,6 +16,7 @@ import ./wiring { Wiring, end_of }
 pub type Traced { pub readonly wiring: Wiring, kept: Form? }
   claim if @kept is some(form) { @wiring.describes(form.expr) }
   claim @wiring.is_reduced()
+  claim @kept is none or not @wiring.is_plain()
 
 pub spec fn Traced.bit(self, i: Int, world: World) -> Bool { @wiring.bit(i, world) }
 

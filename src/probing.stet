@@ -1,0 +1,125 @@
+// Proves that a signal's value gives its taps away, if they only read words. Setting one input bit
+// at a time shows which bits it reads. Nothing here is compiled.
+
+import ./expr { Expr }
+import ./form { Form }
+import ./meaning { WordBit, World, has_word, words_match }
+import ./signal { Pin, Signal, Tap, parity }
+
+// All the inputs are zeros. The opaque operations do what they did.
+pub spec fn cleared(world: World) -> World { World { words: [], results: world.results } }
+
+// All the inputs are zeros, but for one bit.
+pub spec fn with_only(bit: WordBit, world: World) -> World {
+  World { words: [bit], results: world.results }
+}
+
+pub spec fn some_world() -> World { World { words: [], results: [] } }
+
+// Whether the signal is a reduced sum of bits of the words in `scope`, which each have one width.
+pub spec fn can_probe(signal: Signal, i: Int, scope: Expr) -> Bool {
+  signal.is_reduced_at(i)
+    and signal.reads_words()
+    and signal.is_within(scope)
+    and words_match(scope, scope)
+}
+
+// Which input bit a tap of a word reads.
+pub spec fn input_of(tap: Tap, i: Int) -> WordBit {
+  WordBit {
+    name: if tap.source.expr is :word(name, _) { name } else { "" },
+    index: tap.pin(i).index,
+  }
+}
+
+pub spec fn reads_input(taps: [Tap], i: Int, bit: WordBit) -> Bool {
+  any tap in taps { input_of(tap, i) == bit }
+}
+
+// The signal changes with just those input bits that it has a tap for.
+pub proof fn probe(signal: Signal, i: Int, scope: Expr, world: World) {
+  require can_probe(signal, i, scope)
+  claim signal.bit(i, cleared(world)) == signal.is_flipped
+  claim every bit: WordBit {
+    signal.bit(i, with_only(bit, world)) == (signal.is_flipped != reads_input(signal.taps, i, bit))
+  } by {
+    probe_taps(signal.taps, i, bit, world)
+  }
+
+  prove every at in 0..signal.taps.size {
+    every earlier in 0..at {
+      input_of(signal.taps[earlier], i) != input_of(signal.taps[at], i)
+    }
+  } by {
+    same_input(signal.taps[earlier], signal.taps[at], i, scope)
+  }
+
+  probe_taps(signal.taps, i, WordBit { name: "", index: 0 }, world)
+}
+
+proof fn probe_taps(taps: [Tap], i: Int, bit: WordBit, world: World) {
+  require every at in 0..taps.size {
+    taps[at].source.expr is :word(_, _)
+      and every earlier in 0..at { input_of(taps[earlier], i) != input_of(taps[at], i) }
+  }
+
+  claim not parity(taps, i, cleared(world))
+  claim parity(taps, i, with_only(bit, world)) == reads_input(taps, i, bit)
+
+  if taps.size > 0 { probe_taps(taps[..taps.size - 1], i, bit, world) }
+}
+
+// A name has one width, so it stands for one source.
+pub proof fn same_word(a: Form, b: Form, scope: Expr) {
+  require a.is_within(scope), b.is_within(scope), words_match(scope, scope)
+  claim if a.expr is :word(name, _) and b.expr is :word(other, _) and name == other { a == b }
+
+  prove if a.expr is :word(name, width) {
+    has_word(a.expr, name, width) and has_word(scope, name, width)
+  }
+
+  prove if b.expr is :word(name, width) {
+    has_word(b.expr, name, width) and has_word(scope, name, width)
+  }
+}
+
+proof fn same_input(a: Tap, b: Tap, i: Int, scope: Expr) {
+  require a.source.expr is :word(_, _), b.source.expr is :word(_, _)
+  require a.source.is_within(scope), b.source.is_within(scope), words_match(scope, scope)
+  claim input_of(a, i) != input_of(b, i) or a.pin(i) == b.pin(i)
+
+  same_word(a.source, b.source, scope)
+}
+
+// A signal that's the same for every input has no taps.
+pub proof fn is_fixed_at(signal: Signal, i: Int, scope: Expr, bit: Bool) {
+  require can_probe(signal, i, scope), every world: World { signal.bit(i, world) == bit }
+  claim signal.taps.size == 0 and signal.is_flipped == bit
+
+  probe(signal, i, scope, some_world())
+  if signal.taps.first() is some(tap) {
+    prove signal.bit(i, with_only(input_of(tap, i), some_world())) != signal.is_flipped
+  }
+}
+
+// Signals that are always equal, or always opposite, read the same bits.
+pub proof fn same_pins(a: Signal, b: Signal, i: Int, scope: Expr, differ: Bool) {
+  require can_probe(a, i, scope), can_probe(b, i, scope)
+  require every world: World { (a.bit(i, world) != b.bit(i, world)) == differ }
+  claim (a.is_flipped != b.is_flipped) == differ
+  claim a.has_pins_of(b, i)
+
+  probe(a, i, scope, some_world())
+  probe(b, i, scope, some_world())
+  prove every tap in b.taps {
+    any twin in a.taps { twin.pin(i) == tap.pin(i) }
+  } by {
+    prove b.bit(i, with_only(input_of(tap, i), some_world())) != b.is_flipped
+    prove reads_input(a.taps, i, input_of(tap, i))
+    prove every twin in a.taps {
+      input_of(twin, i) != input_of(tap, i) or twin.pin(i) == tap.pin(i)
+    } by {
+      same_input(twin, tap, i, scope)
+    }
+  }
+}
