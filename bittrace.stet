@@ -5,6 +5,7 @@ pub module
 
 import big { Nat }
 import ./src/bit_map
+import ./src/direct { only_moves_bits }
 import ./src/expr as tree
 import ./src/meaning { is_equivalent, is_valid, is_within, width_of }
 import ./src/tracer
@@ -68,6 +69,7 @@ pub fn check(expr: Expr) -> Int fails Refusal {
 pub fn map_bits(expr: Expr) -> BitMap fails Refusal {
   claim succeeds == is_valid(expr)
   claim if succeeds { result.describes(expr) }
+  claim if succeeds and only_moves_bits(expr) { result.has_no_opaque_field() }
   claim if fails refusal { is_justified(refusal, expr) }
 
   _ = widths.check(expr)

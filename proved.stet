@@ -1,11 +1,22 @@
 // The rules that compare two calls. Nothing here is compiled.
 
+import big { Nat }
 import ./bittrace { Expr, map_bits, simplify }
 import ./src/canonical { one_wiring }
-import ./src/meaning { has_word, is_equivalent, is_valid, is_within, words_match }
+import ./src/direct { follows, is_always, only_moves_bits }
+import ./src/meaning { WordBit, has_one, is_equivalent, is_valid, is_within, words_match }
 import ./src/tracer { trace }
 
-// Equal expressions get one form, if their maps have no opaque fields.
+// Expressions that only move, flip or fix bits get the same form whenever they're equal.
+pub proof fn equal_moves_get_one_form(a: Expr, b: Expr) {
+  require is_valid(a), is_valid(b), words_match(a, b), is_equivalent(a, b)
+  require only_moves_bits(a), only_moves_bits(b)
+  claim if simplify(a) returns form_a and simplify(b) returns form_b { form_a == form_b }
+
+  one_trace(a, b)
+}
+
+// So do any others, if their maps have no opaque fields.
 pub proof fn plain_maps_get_one_form(a: Expr, b: Expr) {
   require is_valid(a), is_valid(b), words_match(a, b), is_equivalent(a, b)
   claim if map_bits(a) returns map_a
@@ -13,6 +24,48 @@ pub proof fn plain_maps_get_one_form(a: Expr, b: Expr) {
       and simplify(a) returns form_a
       and simplify(b) returns form_b {
     not (map_a.has_no_opaque_field() and map_b.has_no_opaque_field()) or form_a == form_b
+  }
+
+  one_trace(a, b)
+}
+
+// These two show that `only_moves_bits` takes in the usual idioms, at any width.
+pub proof fn masking_only_moves_bits(name: Text, width: Int, amount: Int, mask: Nat) {
+  require width >= 1, amount >= 0
+
+  spec field = bittrace.word(name, width).shift_right(amount).bit_and(:constant(mask, width))
+  claim only_moves_bits(field)
+
+  prove every i in 0..width {
+    if i + amount < width and has_one(mask.limbs, i) {
+      follows(field, i, WordBit { name, index: i + amount }, false)
+    } else {
+      is_always(field, i, false)
+    }
+  }
+}
+
+pub proof fn rotating_by_hand_only_moves_bits(name: Text, width: Int, amount: Int) {
+  require 0 <= amount <= width
+
+  spec x = bittrace.word(name, width)
+  spec rotated = x.shift_left(amount).bit_or(x.shift_right(width - amount))
+  claim only_moves_bits(rotated)
+
+  prove every i in 0..width {
+    follows(
+      rotated,
+      i,
+      WordBit { name, index: if i < amount { i + width - amount } else { i - amount } },
+      false,
+    )
+  }
+}
+
+proof fn one_trace(a: Expr, b: Expr) {
+  require is_valid(a), is_valid(b), words_match(a, b), is_equivalent(a, b)
+  claim if trace(a) returns first and trace(b) returns second {
+    not (first.wiring.is_plain() and second.wiring.is_plain()) or first.wiring == second.wiring
   }
 
   if trace(a) returns first

@@ -1,10 +1,12 @@
 // Proves that a signal's value gives its taps away, if they only read words. Setting one input bit
 // at a time shows which bits it reads. Nothing here is compiled.
 
-import ./expr { Expr }
+import ./direct { are_tied, follows, is_always, is_direct_step, only_moves_bits }
+import ./expr { Bitwise, Expr }
 import ./form { Form }
 import ./meaning { WordBit, World, has_word, words_match }
-import ./signal { Pin, Signal, Tap, parity }
+import ./signal { Cell, Signal, Tap, parity }
+import ./wiring { Wiring, is_covered }
 
 // All the inputs are zeros. The opaque operations do what they did.
 pub spec fn cleared(world: World) -> World { World { words: [], results: world.results } }
@@ -92,7 +94,7 @@ proof fn same_input(a: Tap, b: Tap, i: Int, scope: Expr) {
 }
 
 // A signal that's the same for every input has no taps.
-pub proof fn is_fixed_at(signal: Signal, i: Int, scope: Expr, bit: Bool) {
+proof fn is_fixed_at(signal: Signal, i: Int, scope: Expr, bit: Bool) {
   require can_probe(signal, i, scope), every world: World { signal.bit(i, world) == bit }
   claim signal.taps.size == 0 and signal.is_flipped == bit
 
@@ -122,4 +124,72 @@ pub proof fn same_pins(a: Signal, b: Signal, i: Int, scope: Expr, differ: Bool) 
       same_input(twin, tap, i, scope)
     }
   }
+}
+
+// Where the values allow two bits to be combined directly, so do their cells.
+pub proof fn direct_cells(operator: Bitwise, left: Expr, a: Wiring, right: Expr, b: Wiring) {
+  require a.describes(left), a.is_reduced(), b.describes(right), b.is_reduced(), a.width == b.width
+  claim every scope: Expr {
+    every i in 0..a.width {
+      if a.is_within(scope)
+          and b.is_within(scope)
+          and words_match(scope, scope)
+          and is_direct_step(operator, left, a.reads_words_at(i), right, b.reads_words_at(i), i) {
+        a.cell(i).combines_directly(operator, b.cell(i))
+      }
+    }
+  } by {
+    fixed_cell(a, left, i, scope)
+    fixed_cell(b, right, i, scope)
+    spec differ = are_tied(left, right, i, true)
+    if a.reads_words_at(i) and b.reads_words_at(i) and are_tied(left, right, i, differ) {
+      same_pins(a.signal_at(i), b.signal_at(i), i, scope, differ)
+      same_pins(b.signal_at(i), a.signal_at(i), i, scope, differ)
+    }
+  }
+}
+
+proof fn fixed_cell(wiring: Wiring, expr: Expr, i: Int, scope: Expr) {
+  require wiring.describes(expr), wiring.is_reduced(), wiring.is_within(scope)
+  require words_match(scope, scope), 0 <= i < wiring.width
+  claim every bit: Bool {
+    if wiring.reads_words_at(i) and is_always(expr, i, bit) { wiring.cell(i) == Cell.fixed(bit) }
+  } by {
+    is_fixed_at(wiring.signal_at(i), i, scope, bit)
+  }
+}
+
+// A sum of several input bits isn't any one of them.
+pub proof fn moved_bits_are_plain(wiring: Wiring, expr: Expr) {
+  require wiring.describes(expr),
+    wiring.is_reduced(),
+    wiring.is_within(expr),
+    words_match(expr, expr)
+  require only_moves_bits(expr), every i in 0..wiring.width { wiring.reads_words_at(i) }
+  claim wiring.is_plain()
+
+  prove every run in wiring.runs { run.signal.is_plain() } by {
+    prove wiring.signal_at(run.low) == run.signal and can_probe(run.signal, run.low, expr)
+    fixed_cell(wiring, expr, run.low, expr)
+    prove every bit: WordBit {
+      every is_flipped: Bool {
+        if follows(expr, run.low, bit, is_flipped) { run.signal.taps.size <= 1 }
+      }
+    } by {
+      has_one_tap(run.signal, run.low, expr, bit, is_flipped)
+    }
+  }
+}
+
+proof fn has_one_tap(signal: Signal, i: Int, scope: Expr, bit: WordBit, is_flipped: Bool) {
+  require can_probe(signal, i, scope)
+  require every world: World { signal.bit(i, world) == (world.words.has(bit) != is_flipped) }
+  claim signal.taps.size <= 1
+
+  probe(signal, i, scope, some_world())
+  prove every tap in signal.taps { input_of(tap, i) == bit } by {
+    prove signal.bit(i, with_only(input_of(tap, i), some_world())) != signal.is_flipped
+  }
+
+  if signal.taps.size > 1 { same_input(signal.taps[0], signal.taps[1], i, scope) }
 }

@@ -102,9 +102,27 @@ pub spec fn Cell.reads_words(self) -> Bool {
 
 // Whether it reads each bit that the other does, at this position.
 pub spec fn Signal.has_pins_of(self, other: Signal, position: Int) -> Bool {
+  claim result == @cell(position).has_pins_of(other.cell(position))
+
   every tap in other.taps {
     any twin in @taps { twin.pin(position) == tap.pin(position) }
   }
+}
+
+pub spec fn Cell.has_pins_of(self, other: Cell) -> Bool {
+  every pin in other.pins { @pins.has(pin) }
+}
+
+// Whether the operator makes a cell that only reads words out of these two.
+pub spec fn Cell.combines_directly(self, operator: Bitwise, other: Cell) -> Bool {
+  decisive = Cell.fixed(operator is :bit_or)
+  (operator is not :bit_xor and (self == decisive or other == decisive))
+    or (@reads_words()
+      and other.reads_words()
+      and (operator is :bit_xor
+        or @pins.size == 0
+        or other.pins.size == 0
+        or (@has_pins_of(other) and other.has_pins_of(self))))
 }
 
 pub spec fn has_no_twins(taps: [Tap]) -> Bool {
@@ -279,6 +297,15 @@ pub fn Signal.xor(self, other: Signal) -> Signal {
 
 // Returns none if the result is a new opaque operation: an `&` or an `|` of unrelated bits.
 pub fn Signal.combined(self, operator: Bitwise, other: Signal) -> Signal? {
+  claim every i: Int {
+    if @is_reduced_at(i)
+        and other.is_reduced_at(i)
+        and @lines_up_with(other, i)
+        and @cell(i).combines_directly(operator, other.cell(i)) {
+      result is some(signal) and signal.reads_words()
+    }
+  }
+
   claim if result is some(signal) {
     every i: Int {
       if @is_reduced_at(i) and other.is_reduced_at(i) and @lines_up_with(other, i) {
@@ -312,6 +339,18 @@ pub fn Signal.combined(self, operator: Bitwise, other: Signal) -> Signal? {
   }
 
   difference = @xor(other)
+  prove every i: Int {
+    if @is_reduced_at(i)
+        and other.is_reduced_at(i)
+        and @lines_up_with(other, i)
+        and @has_pins_of(other, i)
+        and other.has_pins_of(self, i) {
+      difference.taps.size == 0
+    }
+  } by {
+    same_taps(self, other, i)
+  }
+
   if not difference.is_fixed() { return none }
   if difference.is_flipped { Signal.fixed(decisive) } else { self }
 }
@@ -349,6 +388,13 @@ pub fn Signal.clear_width(self, other: Signal, low: Int, limit: Int) -> Int {
 
 spec fn stay_apart(a: Tap, b: Tap, low: Int, width: Int) -> Bool {
   width <= 1 or a == b or every i in low..low + width { a.pin(i) != b.pin(i) }
+}
+
+proof fn same_taps(a: Signal, b: Signal, i: Int) {
+  require a.is_reduced_at(i), b.is_reduced_at(i), a.lines_up_with(b, i)
+  require a.has_pins_of(b, i), b.has_pins_of(a, i)
+  claim has_no_twins(a.taps) and has_no_twins(b.taps)
+  claim (every tap in a.taps { b.taps.has(tap) }) and every tap in b.taps { a.taps.has(tap) }
 }
 
 proof fn same_parity(a: [Tap], i: Int, b: [Tap], j: Int, world: World) {

@@ -1,12 +1,14 @@
 // Traces an expression from its leaves up.
 
+import ./direct { is_direct_at, is_direct_from, only_moves_bits }
 import ./expr { Bitwise, Expr, Extension, Shift }
 import ./form { Form }
 import ./lemmas { equivalent_parts, same_parts }
 import ./meaning {
   ResultBit, World, applied, bit_from, has_same_value, is_well_formed, is_within, shifted_index,
-  values_from, width_from, width_of,
+  values_from, width_from, width_of, words_match,
 }
+import ./probing { direct_cells, moved_bits_are_plain }
 import ./rebuild { rebuild, smaller }
 import ./signal { Signal }
 import ./wiring { Wiring, end_of }
@@ -60,9 +62,18 @@ pub spec fn is_decided_by(form: Form, operands: [Wiring], here: World, there: Wo
   }
 }
 
+// Whether the tracer has seen through each bit that needs no opaque operation.
+pub spec fn sees_through(wiring: Wiring, expr: Expr) -> Bool {
+  every i in 0..wiring.width { not is_direct_at(expr, i) or wiring.reads_words_at(i) }
+}
+
 pub fn trace(expr: Expr) -> Traced {
   proved require is_well_formed(expr)
   claim result.wiring.describes(expr) and result.is_within(expr)
+  claim not words_match(expr, expr) or sees_through(result.wiring, expr)
+  claim if words_match(expr, expr) and only_moves_bits(expr) { result.wiring.is_plain() } by {
+    moved_bits_are_plain(result.wiring, expr)
+  }
 
   var operations = List<Operation>()
   trace_noting(expr, edit operations)
@@ -73,6 +84,9 @@ pub fn trace_noting(expr: Expr, edit operations: List<Operation>) -> Traced {
   proved require is_well_formed(expr)
   claim result.wiring.describes(expr)
   claim every scope: Expr { not is_within(expr, scope) or result.is_within(scope) }
+  claim every scope: Expr {
+    if is_within(expr, scope) and words_match(scope, scope) { sees_through(result.wiring, expr) }
+  }
 
   match expr {
     :word(name, width) => Traced { wiring: Wiring.of(Form.word(name, width)), kept: none }
@@ -81,6 +95,7 @@ pub fn trace_noting(expr: Expr, edit operations: List<Operation>) -> Traced {
     :bitwise(operator, left, right) => {
       first = trace_noting(left, edit operations)
       second = trace_noting(right, edit operations)
+      proof direct_cells(operator, left, first.wiring, right, second.wiring)
       first.combined(operator, second, edit operations)
     }
     :shift(kind, operand, amount) => trace_noting(operand, edit operations).shifted(kind, amount)
@@ -104,6 +119,14 @@ spec fn describe_each(traced: [Traced], exprs: [Expr]) -> Bool {
 fn trace_each(exprs: [Expr], edit operations: List<Operation>) -> List<Traced> {
   proved require every expr in exprs { is_well_formed(expr) }
   claim describe_each(result, exprs)
+  claim every at, expr in exprs {
+    every scope: Expr {
+      if is_within(expr, scope) and words_match(scope, scope) {
+        sees_through(result[at].wiring, expr)
+      }
+    }
+  }
+
   claim every at, expr in exprs {
     every scope: Expr { not is_within(expr, scope) or result[at].is_within(scope) }
   }
@@ -167,6 +190,11 @@ fn Traced.combined(
   other: Traced,
   edit operations: List<Operation>,
 ) -> Traced {
+  claim every i in 0..@wiring.width {
+    not @wiring.cell(i).combines_directly(operator, other.wiring.cell(i))
+      or result.wiring.reads_words_at(i)
+  }
+
   claim every scope: Expr {
     if @is_within(scope) and other.is_within(scope) { result.is_within(scope) }
   }
@@ -182,6 +210,11 @@ fn Traced.combined(
   overlaps = @wiring.overlaps(other.wiring)
   for at, overlap in overlaps {
     invariant wiring.width == end_of(overlaps, at) and wiring.is_reduced()
+    invariant every i in 0..wiring.width {
+      not @wiring.cell(i).combines_directly(operator, other.wiring.cell(i))
+        or wiring.reads_words_at(i)
+    }
+
     invariant if itself is some(signal) {
       every i in 0..@wiring.width { signal.is_reduced_at(i) }
     }
@@ -233,6 +266,11 @@ fn Traced.combined(
     }
 
     prove every i in overlap.low..overlap.high { signal.is_reduced_at(i) }
+    prove every i in overlap.low..overlap.high {
+      not overlap.left.cell(i).combines_directly(operator, overlap.right.cell(i))
+        or signal.reads_words()
+    }
+
     wiring.fill_to(overlap.high, signal)
   }
 
@@ -242,6 +280,12 @@ fn Traced.combined(
 fn concat(parts: [Traced], exprs: ProofOnly<List<Expr>>) -> Traced {
   proved require describe_each(parts, exprs)
   claim result.wiring.width == width_from(exprs, 0)
+  claim if every at, part in parts { sees_through(part.wiring, exprs[at]) } {
+    every i in 0..result.wiring.width {
+      not is_direct_from(exprs, 0, i) or result.wiring.reads_words_at(i)
+    }
+  }
+
   claim every scope: Expr {
     if every part in parts { part.is_within(scope) } { result.is_within(scope) }
   }
@@ -253,6 +297,12 @@ fn concat(parts: [Traced], exprs: ProofOnly<List<Expr>>) -> Traced {
   var wiring = Wiring.empty()
   for at, part in reverse parts {
     invariant wiring.width == width_from(exprs, at) and wiring.is_reduced()
+    invariant if every each_at, each_part in parts {
+      sees_through(each_part.wiring, exprs[each_at])
+    } {
+      every i in 0..wiring.width { not is_direct_from(exprs, at, i) or wiring.reads_words_at(i) }
+    }
+
     invariant every scope: Expr {
       if every done in parts { done.is_within(scope) } { wiring.is_within(scope) }
     }

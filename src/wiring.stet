@@ -70,6 +70,9 @@ pub spec fn Wiring.is_reduced(self) -> Bool {
   every i in 0..@width { @cell(i).is_reduced() }
 }
 
+// Whether bit `i` doesn't come from an opaque operation.
+pub spec fn Wiring.reads_words_at(self, i: Int) -> Bool { @cell(i).reads_words() }
+
 // Whether it reads each word that's in the form.
 pub spec fn Wiring.has_words_of(self, form: Form) -> Bool {
   every scope: Expr { not @is_within(scope) or form.is_within(scope) }
