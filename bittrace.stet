@@ -68,7 +68,11 @@ pub fn check(expr: Expr) -> Int fails Refusal {
 // Traces each bit of the result to a constant, an input bit or an opaque operation.
 pub fn map_bits(expr: Expr) -> BitMap fails Refusal {
   claim succeeds == is_valid(expr)
-  claim if succeeds { result.describes(expr) }
+  claim if succeeds {
+    result.describes(expr) and result.names_bits_of(expr) and result.is_joined()
+  }
+
+  claim if succeeds { result.traces_moved_bits(expr) }
   claim if succeeds and only_moves_bits(expr) { result.has_no_opaque_field() }
   claim if fails refusal { is_justified(refusal, expr) }
 

@@ -1,9 +1,11 @@
 // A wiring, as the package's users see it.
 
+import ./direct { is_moved_at }
 import ./expr { Expr, bit_range }
-import ./meaning { WordBit, World, bit_of, width_of }
+import ./meaning { WordBit, World, bit_of, has_word, width_of, words_match }
+import ./probing { same_word, shows_moved_bits }
 import ./rebuild { run_form }
-import ./wiring { Run, Wiring, read_run }
+import ./wiring { Run, Wiring, read_run, runs_are_within }
 
 // Which of its source's bits a field has. They go up from bit `low`, unless that one is repeated.
 pub data Bits { low: Int, is_flipped: Bool = false, is_repeated: Bool = false }
@@ -17,6 +19,10 @@ pub data Field { low: Int, width: Int, origin: Origin }
 
 // The fields cover the result, from its lowest bit up.
 pub type BitMap { pub readonly width: Int, pub readonly fields: List<Field> }
+  claim covers(@fields, @width)
+  claim every at, field in @fields {
+    every earlier in 0..at { @fields[earlier].low < field.low }
+  }
 
 // Whether the fields cover an expression's bits in order, and each bit is what its field says.
 pub spec fn BitMap.describes(self, expr: Expr) -> Bool {
@@ -31,6 +37,45 @@ pub spec fn BitMap.describes(self, expr: Expr) -> Bool {
 
 pub spec fn BitMap.has_no_opaque_field(self) -> Bool {
   every field in @fields { field.origin is not :opaque(_, _) }
+}
+
+// Whether no opaque field has a bit that's only moved, flipped or fixed.
+pub spec fn BitMap.traces_moved_bits(self, expr: Expr) -> Bool {
+  every field in @fields {
+    every i in field.low..field.low + field.width {
+      field.origin is not :opaque(_, _) or not is_moved_at(expr, i)
+    }
+  }
+}
+
+// Whether each field of constant or input bits is as long as it can be, given those below it.
+pub spec fn BitMap.is_joined(self) -> Bool {
+  every at in 1..@fields.size { not @fields[at - 1].could_take(@fields[at].origin) }
+}
+
+// Whether the field could go on with the first bit of `next`. A field of one bit could repeat it.
+pub spec fn Field.could_take(self, next: Origin) -> Bool {
+  match @origin {
+    :constant(bit) => next is :constant(other) and other == bit
+    :input(name, bits) => {
+      next is :input(other, others)
+        and other == name
+        and others.is_flipped == bits.is_flipped
+        and (others.low == bits.index(@width) or (@width == 1 and others.low == bits.low))
+    }
+    :opaque(_, _) => false
+  }
+}
+
+// Whether each input field names bits that one of the expression's words has.
+pub spec fn BitMap.names_bits_of(self, expr: Expr) -> Bool {
+  every field in @fields { field.names_bits_of(expr) }
+}
+
+pub spec fn Field.names_bits_of(self, expr: Expr) -> Bool {
+  @origin is not :input(name, bits) or any width: Int {
+    has_word(expr, name, width) and 0 <= bits.low and bits.index(@width - 1) < width
+  }
 }
 
 pub spec fn covers(fields: [Field], width: Int) -> Bool {
@@ -57,7 +102,34 @@ pub fn of_wiring(wiring: Wiring) -> BitMap {
   require wiring.width > 0
   claim result.has_no_opaque_field() == wiring.is_plain()
   claim every expr: Expr {
+    not shows_moved_bits(wiring, expr) or result.traces_moved_bits(expr)
+  }
+
+  claim every expr: Expr {
     if wiring.describes(expr) { result.describes(expr) }
+  }
+
+  claim every expr: Expr {
+    if wiring.is_within(expr) and wiring.is_reduced() and words_match(expr, expr) {
+      result.is_joined() and result.names_bits_of(expr)
+    }
+  } by {
+    runs_are_within(wiring)
+    prove every at in 1..result.fields.size {
+      not result.fields[at - 1].could_take(result.fields[at].origin)
+    } by {
+      stay_apart(
+        wiring.runs[at - 1],
+        result.fields[at - 1],
+        wiring.runs[at],
+        result.fields[at],
+        expr,
+      )
+    }
+
+    prove every at, made in result.fields { made.names_bits_of(expr) } by {
+      names_real_bits(wiring, at, made, expr)
+    }
   }
 
   prove every at in 0..wiring.runs.size {
@@ -74,6 +146,8 @@ pub fn of_wiring(wiring: Wiring) -> BitMap {
 }
 
 fn field(run: Run) -> Field {
+  claim is_field_of(result, run)
+
   Field { low: run.low, width: run.high - run.low, origin: origin(run) }
 }
 
@@ -102,6 +176,15 @@ fn origin(run: Run) -> Origin {
 
 // Returns where one bit of the result comes from, or none if the result has no such bit.
 pub fn BitMap.origin_of(self, position: Int) -> Origin? {
+  claim (result is not none) == (0 <= position < @width)
+  claim if result is some(origin) {
+    every expr: Expr {
+      every world: World {
+        not @describes(expr) or origin.bit(0, world) == bit_of(expr, position, world)
+      }
+    }
+  }
+
   if not 0 <= position < @width { return none }
   found = @fields[@fields.partition_point(field => field.low <= position) - 1]
   match found.origin {
@@ -138,5 +221,45 @@ fn describe(source: Str, bits: Bits, width: Int) -> Text {
     "{flipped}[{bits.low}] repeated"
   } else {
     flipped + bit_range(bits.low, width)
+  }
+}
+
+// Whether a field that isn't opaque says just what the run does.
+spec fn is_field_of(made: Field, run: Run) -> Bool {
+  made.width == run.high - run.low and match made.origin {
+    :constant(bit) => run.signal.taps.size == 0 and run.signal.is_flipped == bit
+    :input(name, bits) => {
+      run.signal.taps is [tap]
+        and tap.source.expr is :word(its_name, _)
+        and name == its_name
+        and bits.low == tap.pin(run.low).index
+        and bits.is_flipped == run.signal.is_flipped
+        and bits.is_repeated == tap.is_repeated
+    }
+    :opaque(_, _) => true
+  }
+}
+
+// Fields that could be joined would come from runs that could.
+proof fn stay_apart(lower: Run, lower_field: Field, upper: Run, upper_field: Field, scope: Expr) {
+  require is_field_of(lower_field, lower), is_field_of(upper_field, upper), lower.high == upper.low
+  require lower.signal.is_within(scope), upper.signal.is_within(scope), words_match(scope, scope)
+  require not lower.could_take(upper.signal.cell(upper.low))
+  claim not lower_field.could_take(upper_field.origin)
+
+  if lower.signal.taps is [a] and upper.signal.taps is [b] { same_word(a.source, b.source, scope) }
+}
+
+proof fn names_real_bits(wiring: Wiring, at: Int, made: Field, scope: Expr) {
+  require 0 <= at < wiring.runs.size, is_field_of(made, wiring.runs[at])
+  require wiring.is_reduced(), wiring.runs[at].signal.is_within(scope)
+  claim made.names_bits_of(scope)
+
+  spec run = wiring.runs[at]
+  prove wiring.cell(run.low) == run.signal.cell(run.low) and run.signal.is_reduced_at(run.low)
+  prove wiring.cell(run.high - 1) == run.signal.cell(run.high - 1)
+    and run.signal.is_reduced_at(run.high - 1)
+  if run.signal.taps is [tap] and tap.source.expr is :word(name, width) {
+    prove has_word(tap.source.expr, name, width) and has_word(scope, name, width)
   }
 }

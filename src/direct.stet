@@ -6,12 +6,16 @@ import ./meaning {
   WordBit, World, bit_of, count_from, node_count, shifted_index, width_from, width_of,
 }
 
-// Whether it has no opaque step that counts, and each bit ends up as a constant or one input bit.
+// Whether it only moves, flips or fixes bits.
 pub spec fn only_moves_bits(expr: Expr) -> Bool {
-  is_direct(expr) and every i in 0..width_of(expr) {
-    is_fixed(expr, i)
-      or any bit: WordBit { follows(expr, i, bit, false) or follows(expr, i, bit, true) }
-  }
+  every i in 0..width_of(expr) { is_moved_at(expr, i) }
+}
+
+// Whether bit `i` takes no opaque step, and ends up as a constant, or one input bit or its inverse.
+pub spec fn is_moved_at(expr: Expr, i: Int) -> Bool {
+  is_direct_at(expr, i)
+    and (is_fixed(expr, i)
+      or any bit: WordBit { follows(expr, i, bit, false) or follows(expr, i, bit, true) })
 }
 
 // Whether it has no opaque step that counts. Each bit is then an exclusive or of some input bits.

@@ -1,7 +1,9 @@
 // Proves that a signal's value gives its taps away, if they only read words. Setting one input bit
 // at a time shows which bits it reads. Nothing here is compiled.
 
-import ./direct { are_tied, follows, is_always, is_direct_step, only_moves_bits }
+import ./direct {
+  are_tied, follows, is_always, is_direct_at, is_direct_step, is_moved_at, only_moves_bits,
+}
 import ./expr { Bitwise, Expr }
 import ./form { Form }
 import ./meaning { WordBit, World, has_word, words_match }
@@ -159,26 +161,40 @@ proof fn fixed_cell(wiring: Wiring, expr: Expr, i: Int, scope: Expr) {
   }
 }
 
+// Whether each run that has a bit that's only moved, flipped or fixed is plain.
+pub spec fn shows_moved_bits(wiring: Wiring, expr: Expr) -> Bool {
+  every run in wiring.runs {
+    every i in run.low..run.high { not is_moved_at(expr, i) or run.signal.is_plain() }
+  }
+}
+
 // A sum of several input bits isn't any one of them.
 pub proof fn moved_bits_are_plain(wiring: Wiring, expr: Expr) {
   require wiring.describes(expr),
     wiring.is_reduced(),
     wiring.is_within(expr),
     words_match(expr, expr)
-  require only_moves_bits(expr), every i in 0..wiring.width { wiring.reads_words_at(i) }
-  claim wiring.is_plain()
+  require every i in 0..wiring.width { not is_direct_at(expr, i) or wiring.reads_words_at(i) }
+  claim shows_moved_bits(wiring, expr)
+  claim not only_moves_bits(expr) or wiring.is_plain()
 
-  prove every run in wiring.runs { run.signal.is_plain() } by {
-    prove wiring.signal_at(run.low) == run.signal and can_probe(run.signal, run.low, expr)
-    fixed_cell(wiring, expr, run.low, expr)
+  prove every run in wiring.runs {
+    every i in run.low..run.high {
+      if is_moved_at(expr, i) { run.signal.is_plain() }
+    }
+  } by {
+    prove wiring.signal_at(i) == run.signal and can_probe(run.signal, i, expr)
+    fixed_cell(wiring, expr, i, expr)
     prove every bit: WordBit {
       every is_flipped: Bool {
-        if follows(expr, run.low, bit, is_flipped) { run.signal.taps.size <= 1 }
+        if follows(expr, i, bit, is_flipped) { run.signal.taps.size <= 1 }
       }
     } by {
-      has_one_tap(run.signal, run.low, expr, bit, is_flipped)
+      has_one_tap(run.signal, i, expr, bit, is_flipped)
     }
   }
+
+  prove every run in wiring.runs { not is_moved_at(expr, run.low) or run.signal.is_plain() }
 }
 
 proof fn has_one_tap(signal: Signal, i: Int, scope: Expr, bit: WordBit, is_flipped: Bool) {

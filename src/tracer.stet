@@ -8,7 +8,7 @@ import ./meaning {
   ResultBit, World, applied, bit_from, has_same_value, is_well_formed, is_within, shifted_index,
   values_from, width_from, width_of, words_match,
 }
-import ./probing { direct_cells, moved_bits_are_plain }
+import ./probing { direct_cells, moved_bits_are_plain, shows_moved_bits }
 import ./rebuild { rebuild, smaller }
 import ./signal { Signal }
 import ./wiring { Wiring, end_of }
@@ -71,7 +71,10 @@ pub fn trace(expr: Expr) -> Traced {
   proved require is_well_formed(expr)
   claim result.wiring.describes(expr) and result.is_within(expr)
   claim not words_match(expr, expr) or sees_through(result.wiring, expr)
-  claim if words_match(expr, expr) and only_moves_bits(expr) { result.wiring.is_plain() } by {
+  claim if words_match(expr, expr) {
+    shows_moved_bits(result.wiring, expr)
+      and (not only_moves_bits(expr) or result.wiring.is_plain())
+  } by {
     moved_bits_are_plain(result.wiring, expr)
   }
 

@@ -43,6 +43,14 @@ test "only the bits where two fields collide are opaque" {
     """
 }
 
+test "neighboring bits of one opaque operation are a field too" {
+  (x, y) = (word("x", 8), word("y", 8))
+  operation = each(opaque("f", [x], 8), x.bit_and(y), x.bit_xor(y))
+  in_pieces = concat([operation.bits(5, 3), operation.bits(4, 1), operation.bits(0, 4)])
+  expect map_bits(in_pieces).fields
+    == [Field { low: 0, width: 8, origin: :opaque(operation, Bits { low: 0 }) }]
+}
+
 test "a mismatch has no map" {
   expect map_bits(word("x", 8).bits(8, 1)) fails Refusal { path: [], .. }
 }
