@@ -5,12 +5,12 @@ pub module
 
 import big { Nat }
 import ./src/bit_map
-import ./src/direct { only_moves_bits }
+import ./src/direct { is_direct, only_moves_bits }
 import ./src/expr as tree
 import ./src/meaning { is_equivalent, is_valid, is_within, width_of }
 import ./src/tracer
 import ./src/undo { always_restores, fit_together }
-import ./src/unused { ignores }
+import ./src/unused { are_ranges_of, ignores, misses_none }
 import ./src/widths { is_justified }
 
 // Build one with the functions below and with its methods, such as `shift_right` and `bit_and`.
@@ -99,7 +99,8 @@ pub fn simplify(expr: Expr) -> Expr fails Refusal {
 // operands.
 pub fn unused_bits(expr: Expr) -> List<UnusedBits> fails Refusal {
   claim succeeds == is_valid(expr)
-  claim if succeeds { ignores(expr, result) }
+  claim if succeeds { ignores(expr, result) and are_ranges_of(result, expr) }
+  claim if succeeds and is_direct(expr) { misses_none(result, expr) }
   claim if fails refusal { is_justified(refusal, expr) }
 
   unused.find(expr, widths.check(expr).words)

@@ -48,6 +48,12 @@ pub type Operation { pub readonly form: Form, pub readonly operands: List<Wiring
     }
   }
 
+pub spec fn are_within(operations: [Operation], scope: Expr) -> Bool {
+  every operation in operations {
+    every operand in operation.operands { operand.is_within(scope) }
+  }
+}
+
 // Whether the form's bits agree in two worlds wherever the operands' bits that they read do.
 pub spec fn is_decided_by(form: Form, operands: [Wiring], here: World, there: World) -> Bool {
   if form.expr is :bitwise(_, _, _) {
@@ -86,6 +92,12 @@ pub fn trace(expr: Expr) -> Traced {
 pub fn trace_noting(expr: Expr, edit operations: List<Operation>) -> Traced {
   proved require is_well_formed(expr)
   claim result.wiring.describes(expr)
+  claim every scope: Expr {
+    if is_within(expr, scope) and are_within(old operations, scope) {
+      are_within(operations, scope)
+    }
+  }
+
   claim every scope: Expr { not is_within(expr, scope) or result.is_within(scope) }
   claim every scope: Expr {
     if is_within(expr, scope) and words_match(scope, scope) { sees_through(result.wiring, expr) }
@@ -122,6 +134,12 @@ spec fn describe_each(traced: [Traced], exprs: [Expr]) -> Bool {
 fn trace_each(exprs: [Expr], edit operations: List<Operation>) -> List<Traced> {
   proved require every expr in exprs { is_well_formed(expr) }
   claim describe_each(result, exprs)
+  claim every scope: Expr {
+    if (every expr in exprs { is_within(expr, scope) }) and are_within(old operations, scope) {
+      are_within(operations, scope)
+    }
+  }
+
   claim every at, expr in exprs {
     every scope: Expr {
       if is_within(expr, scope) and words_match(scope, scope) {
@@ -193,6 +211,12 @@ fn Traced.combined(
   other: Traced,
   edit operations: List<Operation>,
 ) -> Traced {
+  claim every scope: Expr {
+    if @is_within(scope) and other.is_within(scope) and are_within(old operations, scope) {
+      are_within(operations, scope)
+    }
+  }
+
   claim every i in 0..@wiring.width {
     not @wiring.cell(i).combines_directly(operator, other.wiring.cell(i))
       or result.wiring.reads_words_at(i)
@@ -332,6 +356,13 @@ fn opaque(
   exprs: ProofOnly<List<Expr>>,
 ) -> Traced {
   proved require describe_each(operands, exprs)
+  claim every scope: Expr {
+    if (every operand in operands { operand.is_within(scope) })
+        and are_within(old operations, scope) {
+      are_within(operations, scope)
+    }
+  }
+
   claim every scope: Expr {
     if every operand in operands { operand.is_within(scope) } { result.is_within(scope) }
   }

@@ -1,10 +1,14 @@
 // Finds the input bits that a result never reads, by following its taps back to the words.
 
+import ./direct { is_direct }
 import ./expr { Expr, bit_range }
 import ./form { Form }
-import ./meaning { WordBit, World, has_same_value, is_well_formed }
-import ./tracer { Operation }
-import ./wiring { Run, Wiring }
+import ./meaning { WordBit, World, has_same_value, has_word, is_valid, is_well_formed, words_match }
+import ./probing { can_probe, input_of, probe, some_world, with_only }
+import ./signal { Tap }
+import ./tracer { Operation, are_within }
+import ./widths { lists_words }
+import ./wiring { Run, Wiring, runs_are_within }
 
 pub data UnusedBits { word: Text, low: Int, width: Int }
 
@@ -23,10 +27,41 @@ pub spec fn ignores(expr: Expr, unused: [UnusedBits]) -> Bool {
 
 pub spec fn differ_only_in(unused: [UnusedBits], here: World, there: World) -> Bool {
   here.results == there.results and every bit: WordBit {
-    here.words.has(bit) == there.words.has(bit) or any bits in unused {
-      bits.word == bit.name and bits.low <= bit.index < bits.low + bits.width
+    here.words.has(bit) == there.words.has(bit) or lists(unused, bit)
+  }
+}
+
+pub spec fn lists(unused: [UnusedBits], bit: WordBit) -> Bool {
+  any bits in unused {
+    bits.word == bit.name and bits.low <= bit.index < bits.low + bits.width
+  }
+}
+
+// Whether each range has some bits, and is inside one of the expression's words.
+pub spec fn are_ranges_of(unused: [UnusedBits], expr: Expr) -> Bool {
+  every bits in unused {
+    bits.low >= 0 and bits.width >= 1 and any width: Int {
+      has_word(expr, bits.word, width) and bits.low + bits.width <= width
     }
   }
+}
+
+// Whether each bit of the expression's words is either listed, or can change the result.
+pub spec fn misses_none(unused: [UnusedBits], expr: Expr) -> Bool {
+  every name: Text {
+    every width: Int {
+      not has_word(expr, name, width) or every index in 0..width {
+        lists(unused, WordBit { name, index }) or matters(expr, WordBit { name, index })
+      }
+    }
+  }
+}
+
+// Whether setting this bit changes the result, when the other inputs are zeros.
+pub spec fn matters(expr: Expr, bit: WordBit) -> Bool {
+  opaque
+
+  not has_same_value(expr, some_world(), expr, with_only(bit, some_world()))
 }
 
 // The bits from `low` up to, but not including, `high`.
@@ -37,8 +72,9 @@ type Reads { words: Map<Text, List<Span>> = Map(), operations: Map<Form, List<Sp
 
 // `words` has the width of each word in the expression.
 pub fn find(expr: Expr, words: Map<Text, Int>) -> List<UnusedBits> {
-  proved require is_well_formed(expr)
-  claim ignores(expr, result)
+  proved require is_valid(expr) and lists_words(words, expr)
+  claim ignores(expr, result) and are_ranges_of(result, expr)
+  claim not is_direct(expr) or misses_none(result, expr)
 
   read = words_read(expr)
   var unused = List<UnusedBits>()
@@ -47,16 +83,48 @@ pub fn find(expr: Expr, words: Map<Text, Int>) -> List<UnusedBits> {
       every i in bits.low..bits.low + bits.width { not is_read(read, bits.word, i) }
     }
 
-    for gap in gaps(read.get(word) else [], width) {
-      unused.push(UnusedBits { word, low: gap.low, width: gap.high - gap.low })
+    invariant are_ranges_of(unused, expr)
+    invariant every bit: WordBit {
+      _rest.has(bit.name)
+        or words.get(bit.name) is not some(its_width)
+        or not 0 <= bit.index < its_width
+        or is_read(read, bit.name, bit.index)
+        or lists(unused, bit)
     }
+
+    prove has_word(expr, word, width)
+    unused.append(unread(word, read.get(word) else [], width))
   }
 
   unused
 }
 
+fn unread(word: Str, spans: [Span], width: Int) -> List<UnusedBits> {
+  proved require every span in spans { span.low < width }
+  claim every bits in result {
+    bits.word == word and bits.low >= 0 and bits.width >= 1 and bits.low + bits.width <= width
+  }
+
+  claim every bits in result {
+    every i in bits.low..bits.low + bits.width { not covers(spans, i) }
+  }
+
+  claim every bit: WordBit {
+    bit.name != word or not 0 <= bit.index < width or covers(spans, bit.index) or lists(result, bit)
+  }
+
+  gaps(spans, width).map(gap => UnusedBits { word, low: gap.low, width: gap.high - gap.low })
+}
+
 fn words_read(expr: Expr) -> Map<Text, List<Span>> {
-  proved require is_well_formed(expr)
+  proved require is_valid(expr)
+  claim spans_are_within(result, expr)
+  claim if is_direct(expr) {
+    every bit: WordBit {
+      not is_read(result, bit.name, bit.index) or matters(expr, bit)
+    }
+  }
+
   claim every here: World {
     every there: World {
       if here.results == there.results and words_agree(result, here, there) {
@@ -66,10 +134,22 @@ fn words_read(expr: Expr) -> Map<Text, List<Span>> {
   }
 
   var operations = List<Operation>(), reads = Reads {}
-  reads.add(tracer.trace_noting(expr, edit operations).wiring)
+  wiring = tracer.trace_noting(expr, edit operations).wiring
+  reads.add(wiring)
+  spec by_taps = reads
+  prove if is_direct(expr) {
+    reads.operations.is_empty() and every bit: WordBit {
+      not is_read(reads.words, bit.name, bit.index) or matters(expr, bit)
+    }
+  } by {
+    taps_matter(wiring, expr)
+  }
 
   // In this order, an operation comes after all those that read it.
   for operation in reverse operations {
+    invariant spans_are_within(reads.words, expr)
+    invariant not is_direct(expr) or identical(reads, by_taps)
+
     // What's marked as read always decides the result.
     invariant every here: World {
       every there: World {
@@ -86,6 +166,14 @@ fn words_read(expr: Expr) -> Map<Text, List<Span>> {
 
 // Replaces what's read of an operation with what that reads of its operands.
 fn Reads.look_inside(edit self, operation: Operation) {
+  claim not (old @operations).is_empty() or identical(self, old self)
+  claim every scope: Expr {
+    if (every operand in operation.operands { operand.is_within(scope) })
+        and spans_are_within(old @words, scope) {
+      spans_are_within(@words, scope)
+    }
+  }
+
   claim every here: World {
     every there: World {
       if @agree(here, there) { (old self).agree(here, there) }
@@ -96,6 +184,13 @@ fn Reads.look_inside(edit self, operation: Operation) {
   spec rest = self
   parts = wanted_parts(operation, spans)
   for at, part in parts {
+    invariant every scope: Expr {
+      if (every operand in operation.operands { operand.is_within(scope) })
+          and spans_are_within(old @words, scope) {
+        spans_are_within(@words, scope)
+      }
+    }
+
     invariant every here: World {
       every there: World {
         if @agree(here, there) {
@@ -110,6 +205,12 @@ fn Reads.look_inside(edit self, operation: Operation) {
 
 // An `&` or an `|` only reads its operands where it's read itself.
 fn wanted_parts(operation: Operation, spans: [Span]) -> List<Wiring> {
+  claim every scope: Expr {
+    if every operand in operation.operands { operand.is_within(scope) } {
+      every part in result { part.is_within(scope) }
+    }
+  }
+
   claim every here: World {
     every there: World {
       if here.results == there.results and (every part in result { part.agrees(here, there) }) {
@@ -122,6 +223,12 @@ fn wanted_parts(operation: Operation, spans: [Span]) -> List<Wiring> {
   wanted = merged(spans)
   var parts = List<Wiring>()
   for at, operand in operation.operands {
+    invariant every scope: Expr {
+      if every whole in operation.operands { whole.is_within(scope) } {
+        every part in parts { part.is_within(scope) }
+      }
+    }
+
     invariant every here: World {
       every there: World {
         if every part in parts { part.agrees(here, there) } {
@@ -137,6 +244,10 @@ fn wanted_parts(operation: Operation, spans: [Span]) -> List<Wiring> {
 }
 
 fn slices(wiring: Wiring, spans: [Span]) -> List<Wiring> {
+  claim every scope: Expr {
+    not wiring.is_within(scope) or every part in result { part.is_within(scope) }
+  }
+
   claim every here: World {
     every there: World {
       if every part in result { part.agrees(here, there) } {
@@ -151,13 +262,28 @@ fn slices(wiring: Wiring, spans: [Span]) -> List<Wiring> {
 }
 
 fn Reads.add(edit self, wiring: Wiring) {
+  claim @has_added(old self, wiring.runs)
+  claim every scope: Expr {
+    if wiring.is_within(scope) and spans_are_within(old @words, scope) {
+      spans_are_within(@words, scope)
+    }
+  }
+
   claim every here: World {
     every there: World {
       if @agree(here, there) { (old self).agree(here, there) and wiring.agrees(here, there) }
     }
   }
 
+  proof runs_are_within(wiring)
   for at, run in wiring.runs {
+    invariant @has_added(old self, wiring.runs)
+    invariant every scope: Expr {
+      if wiring.is_within(scope) and spans_are_within(old @words, scope) {
+        spans_are_within(@words, scope)
+      }
+    }
+
     invariant every here: World {
       every there: World {
         if @agree(here, there) {
@@ -172,6 +298,14 @@ fn Reads.add(edit self, wiring: Wiring) {
 }
 
 fn Reads.add_run(edit self, run: Run) {
+  proved require run.low < run.high
+  claim @has_added_run(old self, run)
+  claim every scope: Expr {
+    if run.signal.is_within(scope) and spans_are_within(old @words, scope) {
+      spans_are_within(@words, scope)
+    }
+  }
+
   claim every here: World {
     every there: World {
       if @agree(here, there) {
@@ -182,6 +316,13 @@ fn Reads.add_run(edit self, run: Run) {
 
   taps = run.signal.taps
   for at, tap in taps {
+    invariant @has_added_run(old self, run)
+    invariant every scope: Expr {
+      if run.signal.is_within(scope) and spans_are_within(old @words, scope) {
+        spans_are_within(@words, scope)
+      }
+    }
+
     invariant every here: World {
       every there: World {
         if @agree(here, there) {
@@ -206,6 +347,20 @@ fn Reads.add_run(edit self, run: Run) {
 
 fn Reads.add_span(edit self, source: Form, span: Span) {
   require 0 <= span.low, span.high <= source.width
+  proved require span.low < span.high
+  claim source.expr is not :word(_, _) or identical(@operations, old @operations)
+  claim every bit: WordBit {
+    not is_read(@words, bit.name, bit.index)
+      or is_read(old @words, bit.name, bit.index)
+      or (source.expr is :word(name, _) and name == bit.name and span.low <= bit.index < span.high)
+  }
+
+  claim every scope: Expr {
+    if source.is_within(scope) and spans_are_within(old @words, scope) {
+      spans_are_within(@words, scope)
+    }
+  }
+
   claim every here: World {
     every there: World {
       if @agree(here, there) {
@@ -216,6 +371,7 @@ fn Reads.add_span(edit self, source: Form, span: Span) {
   }
 
   if source.expr is :word(name, _) {
+    prove has_word(source.expr, name, source.width)
     @words.get_or_insert(name, []).push(span)
   } else {
     @operations.get_or_insert(source, []).push(span)
@@ -224,6 +380,9 @@ fn Reads.add_span(edit self, source: Form, span: Span) {
 
 // The stretches of a word that none of the spans is in.
 fn gaps(spans: [Span], width: Int) -> List<Span> {
+  proved require every span in spans { span.low < width }
+  claim every gap in result { 0 <= gap.low < gap.high <= width }
+  claim every i in 0..width { covers(spans, i) or covers(result, i) }
   claim every gap in result {
     every i in gap.low..gap.high { not covers(spans, i) }
   }
@@ -232,6 +391,8 @@ fn gaps(spans: [Span], width: Int) -> List<Span> {
   var found = List<Span>(), low = 0
   for at, span in sorted {
     invariant every done in 0..at { sorted[done].high <= low }
+    invariant low >= 0 and every gap in found { 0 <= gap.low < gap.high <= width }
+    invariant every i in 0..low { covers(spans, i) or covers(found, i) }
 
     if low < span.low { found.push(Span { low, high: span.low }) }
     low = max(low, span.high)
@@ -306,4 +467,69 @@ spec fn wiring_agrees(wiring: Wiring, spans: [Span], here: World, there: World) 
 
 spec fn run_agrees(run: Run, here: World, there: World) -> Bool {
   every i in run.low..run.high { run.signal.bit(i, here) == run.signal.bit(i, there) }
+}
+
+// The rest show that nothing is marked as read without a reason.
+
+// Whether each span starts inside a word of `scope`.
+spec fn spans_are_within(words: Map<Text, List<Span>>, scope: Expr) -> Bool {
+  every name, spans in words {
+    every span in spans {
+      any width: Int { has_word(scope, name, width) and span.low < width }
+    }
+  }
+}
+
+// Whether all that's new since `before` is read by the runs.
+spec fn Reads.has_added(self, before: Reads, runs: [Run]) -> Bool {
+  ((any run in runs { not run.signal.reads_words() }) or identical(@operations, before.operations))
+    and every bit: WordBit {
+      not is_read(@words, bit.name, bit.index)
+        or is_read(before.words, bit.name, bit.index)
+        or any run in runs { run_reads(run, bit) }
+    }
+}
+
+spec fn Reads.has_added_run(self, before: Reads, run: Run) -> Bool {
+  (not run.signal.reads_words() or identical(@operations, before.operations))
+    and every bit: WordBit {
+      not is_read(@words, bit.name, bit.index)
+        or is_read(before.words, bit.name, bit.index)
+        or run_reads(run, bit)
+    }
+}
+
+spec fn run_reads(run: Run, bit: WordBit) -> Bool {
+  any tap in run.signal.taps { tap_reads(tap, run, bit) }
+}
+
+spec fn tap_reads(tap: Tap, run: Run, bit: WordBit) -> Bool {
+  tap.source.expr is :word(name, _)
+    and name == bit.name
+    and tap.pin(run.low).index <= bit.index <= tap.pin(run.high - 1).index
+}
+
+// With no opaque operations, each bit that a tap reads can change the result.
+proof fn taps_matter(wiring: Wiring, expr: Expr) {
+  require wiring.describes(expr),
+    wiring.is_reduced(),
+    wiring.is_within(expr),
+    words_match(expr, expr)
+  require every i in 0..wiring.width { wiring.reads_words_at(i) }
+  claim every run in wiring.runs { run.signal.reads_words() } by {
+    prove wiring.cell(run.low) == run.signal.cell(run.low)
+  }
+
+  claim every run in wiring.runs {
+    every tap in run.signal.taps {
+      every bit: WordBit {
+        if tap_reads(tap, run, bit) { matters(expr, bit) }
+      }
+    }
+  } by {
+    spec i = if tap.is_repeated { run.low } else { bit.index - tap.offset }
+    prove run.low <= i < run.high and wiring.signal_at(i) == run.signal and input_of(tap, i) == bit
+    probe(run.signal, i, expr, some_world())
+    prove wiring.bit(i, some_world()) != wiring.bit(i, with_only(bit, some_world()))
+  }
 }

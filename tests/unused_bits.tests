@@ -1,6 +1,6 @@
 import bittrace { Expr, Refusal, concat, constant, opaque, unused_bits, word }
 import ./model { all_inputs, evaluate }
-import ./trees { Level, Maker, narrow_words }
+import ./trees { Level, Maker, narrow_words, wide_words }
 
 fn listed(expr: Expr) -> Text { unused_bits(expr).map(bits => "{bits}").join(" ") }
 
@@ -34,6 +34,24 @@ test "an operation that appears twice is read through both" {
 
 test "a mismatch is refused" {
   expect unused_bits(concat([x(), word("x", 8)])) fails Refusal { path: [1], .. }
+}
+
+// Which bits are listed is proved, but not how they're grouped and ordered.
+test "words come in the order that they appear, with ranges that rise and don't touch" (
+  seed: u64,
+  level: Level,
+) {
+  var maker = Maker.new(seed, wide_words, level)
+  tree = maker.any_tree()
+
+  // These read nothing, but decide which word appears first.
+  expr = concat([word("z", 7), word("x", 64), word("y", 130), tree]).bits(0, bittrace.check(tree))
+  unused = unused_bits(expr)
+  expect unused.map(bits => ["z", "x", "y"].find(bits.word) else panic("no such word")).is_sorted()
+  for at in 1..unused.size {
+    (lower, upper) = (unused[at - 1], unused[at])
+    expect lower.word != upper.word or lower.low + lower.width < upper.low
+  }
 }
 
 test "no unused bit matters, and without opaque operations all the others do" (
