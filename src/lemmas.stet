@@ -2,7 +2,8 @@
 
 import ./expr { Expr }
 import ./meaning {
-  World, bit_from, has_same_value, is_equivalent, low_bits, values_from, width_from, width_of,
+  WordBit, World, bit_from, has_name, has_same_value, has_word, is_equivalent, is_well_formed,
+  low_bits, values_from, width_from, width_of,
 }
 
 // Equivalent operands make equivalent concatenations, and equivalent opaque operations.
@@ -37,6 +38,35 @@ pub proof fn same_widths(a: [Expr], b: [Expr], at: Int) {
   claim width_from(a, at) == width_from(b, at)
 
   if at < a.size { same_widths(a, b, at + 1) }
+}
+
+// Changing a word that isn't in an expression leaves its value alone.
+pub proof fn ignores_other_words(expr: Expr, name: Text, here: World, there: World) {
+  require is_well_formed(expr), here.results == there.results
+  require every bit: WordBit {
+    here.words.has(bit) == there.words.has(bit) or (bit.name == name and not has_name(expr, name))
+  }
+
+  claim has_same_value(expr, here, expr, there)
+
+  match expr {
+    :word(found, width) => prove has_word(expr, found, width)
+    :constant(_, _) => {}
+    :invert(operand) | :shift(_, operand, _) | :slice(operand, _, _) | :extend(_, operand, _) => {
+      ignores_other_words(operand, name, here, there)
+    }
+    :bitwise(_, left, right) => {
+      ignores_other_words(left, name, here, there)
+      ignores_other_words(right, name, here, there)
+    }
+    :concat(operands) | :opaque(_, operands, _) => {
+      prove every operand in operands { has_same_value(operand, here, operand, there) } by {
+        ignores_other_words(operand, name, here, there)
+      }
+
+      same_parts(operands, here, operands, there, 0)
+    }
+  }
 }
 
 proof fn same_low_bits(a: Expr, here: World, b: Expr, there: World, count: Int) {

@@ -175,6 +175,10 @@ pub spec fn has_word_width(expr: Expr, name: Text, width: Int) -> Bool {
   every other: Int { not has_word(expr, name, other) or other == width }
 }
 
+pub spec fn has_name(expr: Expr, name: Text) -> Bool {
+  any width: Int { has_word(expr, name, width) }
+}
+
 // Whether this word is anywhere in the expression.
 pub spec fn has_word(expr: Expr, name: Text, width: Int) -> Bool {
   match expr {

@@ -1,14 +1,15 @@
 // Decides whether one expression gives back the input that another was applied to.
 
 import ./expr { Expr }
-import ./lemmas { have_same_values, same_parts }
+import ./lemmas { have_same_values, ignores_other_words, same_parts }
 import ./meaning {
-  WordBit, World, bit_of, has_same_value, has_word, has_word_width, is_equivalent, is_valid,
-  is_well_formed, width_from, width_of,
+  WordBit, World, bit_of, has_same_value, has_name, has_word, has_word_width, is_within,
+  words_match, is_equivalent, is_valid, is_well_formed, width_from, width_of,
 }
-import ./signal { Signal }
+import ./probing { can_probe, cleared, input_of, probe, with_only }
+import ./signal { Cell, Signal }
 import ./tracer
-import ./unused
+import ./unused { UnusedBits, differ_only_in, ignores }
 import ./widths { Refusal, Widths, blames_a_mismatch, blames_a_word, is_justified, lists_words }
 import ./wiring { Wiring }
 
@@ -60,10 +61,6 @@ pub spec fn can_follow(backward: Expr, forward: Expr, output: Text) -> Bool {
 // Whether there's such a word once the result of `forward` has been put in `output`.
 pub spec fn leaves(forward: Expr, output: Text, name: Text, width: Int) -> Bool {
   if name == output { width == width_of(forward) } else { has_word(forward, name, width) }
-}
-
-pub spec fn has_name(expr: Expr, name: Text) -> Bool {
-  any width: Int { has_word(expr, name, width) }
 }
 
 // Whether what the refusal says is so.
@@ -126,10 +123,57 @@ pub spec fn always_restores(backward: Expr, forward: Expr, input: Text, output: 
   }
 }
 
+// Whether some input comes back with this bit wrong, whatever the opaque operations do.
+pub spec fn can_lose(backward: Expr, forward: Expr, input: Text, output: Text, bit: Int) -> Bool {
+  0 <= bit < width_of(backward) and every world: World {
+    any before: World {
+      before.results == world.results and is_lost_in(before, backward, forward, input, output, bit)
+    }
+  }
+}
+
+pub spec fn is_lost_in(
+  before: World,
+  backward: Expr,
+  forward: Expr,
+  input: Text,
+  output: Text,
+  bit: Int,
+) -> Bool {
+  bit_of(backward, bit, assigned(before, output, forward))
+    != before.words.has(WordBit { name: input, index: bit })
+}
+
+// The world in which the word `name` has been given a value.
+pub spec fn assigned(before: World, name: Text, value: Expr) -> World {
+  opaque
+
+  claim is_assignment(before, name, value, result)
+  claim every bit in result.words { bit.name != name or 0 <= bit.index < width_of(value) }
+
+  others = before.words.filter(bit => bit.name != name)
+  World {
+    words: others + ones_below(width_of(value), before, name, value),
+    results: before.results,
+  }
+}
+
+pub spec fn ones_below(count: Int, world: World, name: Text, value: Expr) -> List<WordBit> {
+  claim every bit: WordBit {
+    result.has(bit)
+      == (bit.name == name and 0 <= bit.index < count and bit_of(value, bit.index, world))
+  }
+
+  if count <= 0 { return [] }
+  lower = ones_below(count - 1, world, name, value)
+  if bit_of(value, count - 1, world) { lower + [WordBit { name, index: count - 1 }] } else { lower }
+}
+
 pub fn undoes(backward: Expr, forward: Expr, input: Str, output: Str) -> Verdict fails UndoRefusal {
   claim succeeds == fit_together(backward, forward, input, output)
   claim if fails refusal { refusal.is_true_of(backward, forward, input, output) }
   claim if succeeds and result is :yes { always_restores(backward, forward, input, output) }
+  claim if succeeds and result is :no(bit) { can_lose(backward, forward, input, output, bit) }
 
   forward_widths = widths.check(forward) catch refusal { fail :in_forward(refusal) }
   backward_widths = check_backward(
@@ -148,17 +192,53 @@ pub fn undoes(backward: Expr, forward: Expr, input: Str, output: Str) -> Verdict
   if input != output and backward_widths.words.has(input) { fail :input_in_backward(input) }
   if backward_widths.width != width { fail :result_width_differs(width, backward_widths.width) }
 
-  round_trip = substituted(backward, output, shortened(forward))
-  verdict = judge(tracer.trace(round_trip.bit_xor(:word(input, width))).wiring)
+  compare(backward, forward, input, output, forward_widths.words, width)
+}
+
+fn compare(
+  backward: Expr,
+  forward: Expr,
+  input: Str,
+  output: Str,
+  words: Map<Text, Int>,
+  width: Int,
+) -> Verdict {
+  proved require fit_together(backward, forward, input, output)
+  proved require lists_words(words, forward) and width == width_of(backward)
+  claim if result is :yes { always_restores(backward, forward, input, output) }
+  claim if result is :no(bit) { can_lose(backward, forward, input, output, bit) }
+
+  difference = substituted(backward, output, shortened(forward)).bit_xor(:word(input, width))
+  prove words_match(difference, difference)
+  prove every before: World {
+    every i in 0..width {
+      bit_of(difference, i, before) == is_lost_in(before, backward, forward, input, output, i)
+    }
+  }
+
+  wiring = tracer.trace(difference).wiring
+  verdict = judge(wiring)
+  prove every bit in 0..width {
+    if verdict == :no(bit) { can_lose(backward, forward, input, output, bit) }
+  } by {
+    can_be_one(wiring, bit, difference)
+  }
+
   if verdict is not :unknown(_) { return verdict }
 
   // No operation can bring back a bit that was dropped, however opaque it is.
-  dropped = unused.find(forward, forward_widths.words)
-  if dropped.first_where(bits => bits.word == input) is some(bits) {
-    :no(bits.low)
-  } else {
-    verdict
+  dropped = unused.find(forward, words)
+  bits = dropped.first_where(bits => bits.word == input) else return verdict
+  prove every world: World {
+    differ_only_in(
+      dropped,
+      cleared(world),
+      with_only(WordBit { name: input, index: bits.low }, world),
+    )
   }
+
+  proof dropped_bit_is_lost(backward, forward, input, output, bits.low)
+  :no(bits.low)
 }
 
 // Its word `output` has to be as wide as the forward result, and its others as they are there.
@@ -196,7 +276,7 @@ fn check_backward(backward: Expr, known: Widths, output: Str, forward: ProofOnly
 // One with opaque operations is left alone, so that they still match those in the backward one.
 fn shortened(forward: Expr) -> Expr {
   proved require is_well_formed(forward)
-  claim is_well_formed(result) and is_equivalent(result, forward)
+  claim is_well_formed(result) and is_equivalent(result, forward) and is_within(result, forward)
 
   traced = tracer.trace(forward)
   if traced.wiring.is_plain() { traced.form().expr } else { forward }
@@ -208,6 +288,7 @@ fn substituted(expr: Expr, name: Str, value: Expr) -> Expr {
     and is_well_formed(value)
     and has_word_width(expr, name, width_of(value))
   claim is_well_formed(result) and width_of(result) == width_of(expr)
+  claim has_words_from(result, expr, name, value)
   claim every before: World {
     every after: World {
       if is_assignment(before, name, value, after) { has_same_value(result, before, expr, after) }
@@ -242,6 +323,7 @@ fn substituted_each(exprs: [Expr], name: Str, value: Expr) -> List<Expr> {
 
   claim result.size == exprs.size and width_from(result, 0) == width_from(exprs, 0)
   claim every expr in result { is_well_formed(expr) }
+  claim every at, expr in exprs { has_words_from(result[at], expr, name, value) }
   claim every before: World {
     every after: World {
       if is_assignment(before, name, value, after) {
@@ -268,6 +350,12 @@ fn substituted_each(exprs: [Expr], name: Str, value: Expr) -> List<Expr> {
 
 // `difference` has a one wherever the round trip differs from the input.
 fn judge(difference: Wiring) -> Verdict {
+  claim if result is :no(bit) {
+    0 <= bit < difference.width
+      and difference.reads_words_at(bit)
+      and difference.signal_at(bit) != Signal.fixed(false)
+  }
+
   claim if result is :yes {
     every world: World {
       every i in 0..difference.width { not difference.bit(i, world) }
@@ -279,6 +367,8 @@ fn judge(difference: Wiring) -> Verdict {
     invariant verdict is not :yes
       or every done in 0..at { difference.runs[done].signal == Signal.fixed(false) }
 
+    invariant verdict is not :no(_)
+
     if run.signal == Signal.fixed(false) { continue }
 
     // Taps that are left haven't canceled, so if they all read words, some input makes this a one.
@@ -287,4 +377,56 @@ fn judge(difference: Wiring) -> Verdict {
   }
 
   verdict
+}
+
+// Whether each word of `made` is in `value`, or is in `expr` and isn't the one that was replaced.
+spec fn has_words_from(made: Expr, expr: Expr, name: Text, value: Expr) -> Bool {
+  every other: Text {
+    every width: Int {
+      not has_word(made, other, width)
+        or has_word(value, other, width)
+        or (other != name and has_word(expr, other, width))
+    }
+  }
+}
+
+// A bit that's flipped is a one when all the inputs are zeros. Any other is when one tap's is set.
+proof fn can_be_one(wiring: Wiring, i: Int, scope: Expr) {
+  require wiring.is_reduced(), wiring.is_within(scope), words_match(scope, scope)
+  require 0 <= i < wiring.width,
+    wiring.reads_words_at(i),
+    wiring.signal_at(i) != Signal.fixed(false)
+  claim every world: World {
+    any before: World { before.results == world.results and wiring.bit(i, before) }
+  } by {
+    spec signal = wiring.signal_at(i)
+    probe(signal, i, scope, world)
+    if signal.is_flipped {
+      prove wiring.bit(i, cleared(world))
+    } else {
+      prove wiring.bit(i, with_only(input_of(signal.taps[0], i), world))
+    }
+  }
+}
+
+// Two inputs that differ in the bit get the same answer, so it's wrong for one of them.
+proof fn dropped_bit_is_lost(backward: Expr, forward: Expr, input: Text, output: Text, index: Int) {
+  spec bit = WordBit { name: input, index }
+
+  require fit_together(backward, forward, input, output), 0 <= index < width_of(backward)
+  require every world: World {
+    has_same_value(forward, cleared(world), forward, with_only(bit, world))
+  }
+
+  claim can_lose(backward, forward, input, output, index)
+
+  prove every world: World {
+    is_lost_in(cleared(world), backward, forward, input, output, index)
+      or is_lost_in(with_only(bit, world), backward, forward, input, output, index)
+  } by {
+    spec here = assigned(cleared(world), output, forward)
+    spec there = assigned(with_only(bit, world), output, forward)
+    prove has_same_value(forward, cleared(world), forward, with_only(bit, world))
+    ignores_other_words(backward, input, here, there)
+  }
 }
