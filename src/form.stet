@@ -1,6 +1,7 @@
 // An expression that this package has written, with its width and size kept beside it.
 
 import big { Nat }
+import ./direct { is_direct, is_direct_at, is_direct_from }
 import ./expr { Bitwise, Expr, Extension, Shift }
 import ./meaning {
   World, applied, shifted_index, bit_from, bit_of, has_one, is_well_formed, is_within, width_from,
@@ -16,6 +17,8 @@ pub type Form { pub readonly size: Int, pub readonly width: Int, pub readonly ex
 pub spec fn Form.bit(self, i: Int, world: World) -> Bool { bit_of(@expr, i, world) }
 
 pub spec fn Form.is_within(self, scope: Expr) -> Bool { is_within(@expr, scope) }
+
+pub spec fn Form.is_direct(self) -> Bool { is_direct(@expr) }
 
 pub fn Form.word(name: Str, width: Int) -> Form {
   require width >= 1
@@ -69,6 +72,10 @@ pub fn Form.concat(parts: [Form]) -> Form {
   require parts.size >= 1
   spec exprs = parts.map(part => part.expr)
   claim result.width == width_from(exprs, 0)
+  claim if every part in parts { part.is_direct() } { result.is_direct() } by {
+    direct_parts(exprs, 0)
+  }
+
   claim every scope: Expr {
     if every part in parts { part.is_within(scope) } { result.is_within(scope) }
   }
@@ -105,6 +112,7 @@ pub fn Form.opaque(name: Str, operands: [Form], width: Int) -> Form {
 }
 
 pub fn Form.inverted(self) -> Form {
+  claim not @is_direct() or result.is_direct()
   claim result.width == @width
   claim every world: World {
     every i in 0..@width { result.bit(i, world) != @bit(i, world) }
@@ -132,6 +140,7 @@ pub fn Form.combined(take self, operator: Bitwise, other: Form) -> Form {
 // This and the methods below add no node where it would change nothing.
 pub fn Form.shifted(self, kind: Shift, amount: Int) -> Form {
   require amount >= 0
+  claim not @is_direct() or result.is_direct()
   claim result.width == @width
   claim every world: World {
     every i in 0..@width {
@@ -146,6 +155,7 @@ pub fn Form.shifted(self, kind: Shift, amount: Int) -> Form {
 
 pub fn Form.sliced(self, low: Int, width: Int) -> Form {
   require width >= 1, 0 <= low <= @width - width
+  claim not @is_direct() or result.is_direct()
   claim result.width == width
   claim every world: World {
     every i in 0..width { result.bit(i, world) == @bit(low + i, world) }
@@ -157,6 +167,7 @@ pub fn Form.sliced(self, low: Int, width: Int) -> Form {
 
 pub fn Form.extended(self, kind: Extension, width: Int) -> Form {
   require width >= @width
+  claim not @is_direct() or result.is_direct()
   claim result.width == width
   claim every world: World {
     every i in 0..width {
@@ -179,4 +190,12 @@ proof fn total_width(parts: [Form], at: Int) {
   claim parts[at..].sum(part => part.width) >= parts.size - at
 
   if at < parts.size { total_width(parts, at + 1) }
+}
+
+proof fn direct_parts(parts: [Expr], at: Int) {
+  require 0 <= at <= parts.size, every part in parts { is_direct(part) }
+  decreases parts.size - at
+  claim every i in 0..width_from(parts, at) { is_direct_from(parts, at, i) }
+
+  if at < parts.size { direct_parts(parts, at + 1) }
 }

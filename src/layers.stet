@@ -1,6 +1,7 @@
 // Writes a wiring with masks, for those that would take too many slices, such as `x & 8'h55`. Runs
 // that have the same tap make one layer, which is its source, shifted into place and masked.
 
+import ./direct { is_always, is_direct_at }
 import ./expr { Expr }
 import ./form { Form }
 import ./meaning { World }
@@ -14,6 +15,7 @@ data Layer { tap: Tap, low: Int, high: Int }
 // than `limit`.
 pub fn as_layers(wiring: Wiring, limit: Int) -> Form? {
   claim if result is some(form) { wiring.describes(form.expr) and wiring.has_words_of(form) }
+  claim if result is some(form) and wiring.reads_words() { form.is_direct() }
 
   proof is_covered(wiring)
   proof runs_are_within(wiring)
@@ -30,11 +32,27 @@ pub fn as_layers(wiring: Wiring, limit: Int) -> Form? {
       }
     }
 
-    form = form.combined(:bit_or, layer_form(wiring, layers[at]))
+    // Two layers may collide where a one is set later, and nowhere else.
+    invariant not wiring.reads_words()
+      or every i in 0..wiring.width { is_one(wiring.signal_at(i)) or is_direct_at(form.expr, i) }
+
+    next = layer_form(wiring, layers[at])
+    prove every i in 0..wiring.width {
+      is_one(wiring.signal_at(i))
+        or is_always(
+          if has_tap(wiring.signal_at(i), layers[at].tap) { form.expr } else { next.expr },
+          i,
+          false,
+        )
+    }
+
+    form = form.combined(:bit_or, next)
   }
 
   if wiring.runs.any(run => is_one(run.signal)) {
-    form = form.combined(:bit_or, wiring.mask(signal => is_one(signal)))
+    ones = wiring.mask(signal => is_one(signal))
+    prove every i in 0..wiring.width { is_always(ones.expr, i, is_one(wiring.signal_at(i))) }
+    form = form.combined(:bit_or, ones)
   }
 
   form
@@ -103,6 +121,7 @@ fn layer_form(wiring: Wiring, layer: Layer) -> Form {
   }
 
   claim result.width == wiring.width
+  claim layer.tap.source.expr is not :word(_, _) or result.is_direct()
   claim every scope: Expr {
     not layer.tap.source.is_within(scope) or result.is_within(scope)
   }
@@ -121,7 +140,12 @@ fn layer_form(wiring: Wiring, layer: Layer) -> Form {
   })
 
   if needs_no_mask { return form }
-  form.combined(:bit_and, wiring.mask(signal => has_tap(signal, layer.tap)))
+  mask = wiring.mask(signal => has_tap(signal, layer.tap))
+  prove every i in 0..wiring.width {
+    is_always(mask.expr, i, has_tap(wiring.signal_at(i), layer.tap))
+  }
+
+  form.combined(:bit_and, mask)
 }
 
 // Moves a layer's source into place. The two numbers are the positions from which, and up to which,
@@ -134,6 +158,7 @@ fn placed(layer: Layer, width: Int) -> (Form, Int, Int) {
     not layer.tap.source.is_within(scope) or result.0.is_within(scope)
   }
 
+  claim layer.tap.source.expr is not :word(_, _) or result.0.is_direct()
   claim result.0.width == width and result.1 <= layer.low and layer.high <= result.2
   claim every world: World {
     every i in 0..width {

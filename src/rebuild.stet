@@ -16,6 +16,7 @@ const longest_spelled_run = 64
 pub fn rebuild(wiring: Wiring) -> Form {
   require wiring.width >= 1
   claim wiring.describes(result.expr) and wiring.has_words_of(result)
+  claim not wiring.reads_words() or result.is_direct()
 
   var best = as_slices(wiring)
   best = smaller(best, as_extension(wiring))
@@ -32,12 +33,14 @@ pub fn smaller(take best: Form, take candidate: Form?) -> Form {
 // Concatenates a slice for each run, and a constant for each stretch of fixed bits.
 fn as_slices(wiring: Wiring) -> Form {
   claim wiring.describes(result.expr) and wiring.has_words_of(result)
+  claim not wiring.reads_words() or result.is_direct()
 
   proof runs_are_within(wiring)
   var parts = List<Form>(), fixed_bits = List<Bool>()
   for at, run in wiring.runs {
     invariant stacked_width(parts) + fixed_bits.size == wiring.width_below(at)
     invariant every part in parts { wiring.has_words_of(part) }
+    invariant not wiring.reads_words() or every part in parts { part.is_direct() }
     invariant every world: World {
       every i in 0..stacked_width(parts) { stacked_bit(parts, i, world) == wiring.bit(i, world) }
     }
@@ -64,6 +67,7 @@ fn as_slices(wiring: Wiring) -> Form {
 
 pub fn run_form(run: Run) -> Form {
   claim result.width == run.high - run.low
+  claim not run.signal.reads_words() or result.is_direct()
   claim every scope: Expr { not run.signal.is_within(scope) or result.is_within(scope) }
   claim every world: World {
     every i in 0..result.width { result.bit(i, world) == run.signal.bit(run.low + i, world) }
@@ -75,6 +79,7 @@ pub fn run_form(run: Run) -> Form {
 
 fn xor_form(taps: [Tap], low: Int, high: Int) -> Form {
   claim result.width == high - low
+  claim if every tap in taps { tap.source.expr is :word(_, _) } { result.is_direct() }
   claim every scope: Expr {
     if every tap in taps { tap.source.is_within(scope) } { result.is_within(scope) }
   }
@@ -93,6 +98,7 @@ fn xor_form(taps: [Tap], low: Int, high: Int) -> Form {
 // Fits if the top run is zeros, or copies of the bit below it.
 fn as_extension(wiring: Wiring) -> Form? {
   claim if result is some(form) { wiring.describes(form.expr) and wiring.has_words_of(form) }
+  claim if result is some(form) and wiring.reads_words() { form.is_direct() }
 
   if wiring.runs.size < 2 { return none }
   rest = wiring.sliced(0, wiring.runs[wiring.runs.size - 1].low)
@@ -108,6 +114,7 @@ fn as_extension(wiring: Wiring) -> Form? {
 // Fits if it's one shift or rotation of a whole source.
 fn as_shift(wiring: Wiring) -> Form? {
   claim if result is some(form) { wiring.describes(form.expr) and wiring.has_words_of(form) }
+  claim if result is some(form) and wiring.reads_words() { form.is_direct() }
 
   proof runs_are_within(wiring)
   [lower, upper] = wiring.runs else return none
@@ -129,6 +136,7 @@ fn as_shift(wiring: Wiring) -> Form? {
 // Fits if some taps are flipped. It flips them all at once, at the end.
 fn as_flipped(wiring: Wiring, limit: Int) -> Form? {
   claim if result is some(form) { wiring.describes(form.expr) and wiring.has_words_of(form) }
+  claim if result is some(form) and wiring.reads_words() { form.is_direct() }
 
   if not wiring.runs.any(run => has_flipped_taps(run.signal)) { return none }
   if wiring.runs.all(run => run.signal.is_fixed() or run.signal.is_flipped) {

@@ -11,7 +11,7 @@ import ./meaning {
 import ./probing { direct_cells, moved_bits_are_plain, shows_moved_bits }
 import ./rebuild { rebuild, smaller }
 import ./signal { Signal }
-import ./wiring { Wiring, end_of }
+import ./wiring { Wiring, end_of, is_covered }
 
 // A plain wiring has no `kept` form, since it always gets the rebuilt one, and only if that's
 // asked for. Any other may be smaller as it was written, so its form is chosen at each node.
@@ -27,6 +27,7 @@ pub spec fn Traced.is_within(self, scope: Expr) -> Bool {
 }
 
 pub fn Traced.form(self) -> Form {
+  claim not @wiring.is_plain() or result.is_direct() by { is_covered(@wiring) }
   claim every scope: Expr { not @is_within(scope) or result.is_within(scope) }
   claim @wiring.describes(result.expr)
 

@@ -73,6 +73,10 @@ pub spec fn Wiring.is_reduced(self) -> Bool {
 // Whether bit `i` doesn't come from an opaque operation.
 pub spec fn Wiring.reads_words_at(self, i: Int) -> Bool { @cell(i).reads_words() }
 
+pub spec fn Wiring.reads_words(self) -> Bool {
+  every i in 0..@width { @reads_words_at(i) }
+}
+
 // Whether it reads each word that's in the form.
 pub spec fn Wiring.has_words_of(self, form: Form) -> Bool {
   every scope: Expr { not @is_within(scope) or form.is_within(scope) }
@@ -107,6 +111,7 @@ pub proof fn read_run(wiring: Wiring, at: Int) {
 
 // The runs read nothing that the cells don't.
 pub proof fn runs_are_within(wiring: Wiring) {
+  claim not wiring.reads_words() or every run in wiring.runs { run.signal.reads_words() }
   claim every scope: Expr {
     if wiring.is_within(scope) {
       every run in wiring.runs { run.signal.is_within(scope) }
