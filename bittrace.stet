@@ -9,7 +9,7 @@ import ./src/direct { is_direct, only_moves_bits }
 import ./src/expr as tree
 import ./src/meaning { is_equivalent, is_valid, is_within, width_of }
 import ./src/tracer
-import ./src/undo { always_restores, can_lose, fit_together }
+import ./src/undo { always_restores, can_lose, fit_together, is_left_open }
 import ./src/unused { are_ranges_of, ignores, misses_none }
 import ./src/widths { is_justified }
 
@@ -114,6 +114,9 @@ pub fn undoes(backward: Expr, forward: Expr, input: Str, output: Str) -> Verdict
   claim if fails refusal { refusal.is_true_of(backward, forward, input, output) }
   claim if succeeds and result is :yes { always_restores(backward, forward, input, output) }
   claim if succeeds and result is :no(bit) { can_lose(backward, forward, input, output, bit) }
+  claim if succeeds and result is :unknown(bit) {
+    is_left_open(backward, forward, input, output, bit)
+  }
 
   undo.undoes(backward, forward, input, output)
 }

@@ -1,7 +1,8 @@
 // Decides whether one expression gives back the input that another was applied to.
 
-import ./expr { Expr }
-import ./lemmas { have_same_values, ignores_other_words, same_parts }
+import ./direct { are_tied, is_always, is_direct, is_direct_at, is_direct_from, is_direct_step }
+import ./expr { Bitwise, Expr }
+import ./lemmas { have_same_values, ignores_other_words, same_parts, same_widths }
 import ./meaning {
   WordBit, World, bit_of, has_same_value, has_name, has_word, has_word_width, is_within,
   words_match, is_equivalent, is_valid, is_well_formed, width_from, width_of,
@@ -140,8 +141,28 @@ pub spec fn is_lost_in(
   output: Text,
   bit: Int,
 ) -> Bool {
+  opaque
+
   bit_of(backward, bit, assigned(before, output, forward))
     != before.words.has(WordBit { name: input, index: bit })
+}
+
+// Whether the bit takes an opaque step, and each bit that takes none always comes back.
+pub spec fn is_left_open(
+  backward: Expr,
+  forward: Expr,
+  input: Text,
+  output: Text,
+  bit: Int,
+) -> Bool {
+  0 <= bit < width_of(backward)
+    and (not is_direct(forward)
+      or (not is_direct_at(backward, bit) and every i in 0..width_of(backward) {
+        every before: World {
+          not is_direct_at(backward, i)
+            or not is_lost_in(before, backward, forward, input, output, i)
+        }
+      }))
 }
 
 // The world in which the word `name` has been given a value.
@@ -174,6 +195,9 @@ pub fn undoes(backward: Expr, forward: Expr, input: Str, output: Str) -> Verdict
   claim if fails refusal { refusal.is_true_of(backward, forward, input, output) }
   claim if succeeds and result is :yes { always_restores(backward, forward, input, output) }
   claim if succeeds and result is :no(bit) { can_lose(backward, forward, input, output, bit) }
+  claim if succeeds and result is :unknown(bit) {
+    is_left_open(backward, forward, input, output, bit)
+  }
 
   forward_widths = widths.check(forward) catch refusal { fail :in_forward(refusal) }
   backward_widths = check_backward(
@@ -207,6 +231,7 @@ fn compare(
   proved require lists_words(words, forward) and width == width_of(backward)
   claim if result is :yes { always_restores(backward, forward, input, output) }
   claim if result is :no(bit) { can_lose(backward, forward, input, output, bit) }
+  claim if result is :unknown(bit) { is_left_open(backward, forward, input, output, bit) }
 
   difference = substituted(backward, output, shortened(forward)).bit_xor(:word(input, width))
   prove words_match(difference, difference)
@@ -216,6 +241,8 @@ fn compare(
     }
   }
 
+  prove not is_direct(forward)
+    or every i in 0..width { not is_direct_at(backward, i) or is_direct_at(difference, i) }
   wiring = tracer.trace(difference).wiring
   verdict = judge(wiring)
   prove every bit in 0..width {
@@ -225,6 +252,11 @@ fn compare(
   }
 
   if verdict is not :unknown(_) { return verdict }
+  prove every before: World {
+    every i in 0..width {
+      not is_direct_at(difference, i) or not bit_of(difference, i, before)
+    }
+  }
 
   // No operation can bring back a bit that was dropped, however opaque it is.
   dropped = unused.find(forward, words)
@@ -277,6 +309,7 @@ fn check_backward(backward: Expr, known: Widths, output: Str, forward: ProofOnly
 fn shortened(forward: Expr) -> Expr {
   proved require is_well_formed(forward)
   claim is_well_formed(result) and is_equivalent(result, forward) and is_within(result, forward)
+  claim not is_direct(forward) or is_direct(result)
 
   traced = tracer.trace(forward)
   if traced.wiring.is_plain() { traced.form().expr } else { forward }
@@ -289,6 +322,7 @@ fn substituted(expr: Expr, name: Str, value: Expr) -> Expr {
     and has_word_width(expr, name, width_of(value))
   claim is_well_formed(result) and width_of(result) == width_of(expr)
   claim has_words_from(result, expr, name, value)
+  claim not is_direct(value) or stays_direct(result, expr)
   claim every before: World {
     every after: World {
       if is_assignment(before, name, value, after) { has_same_value(result, before, expr, after) }
@@ -301,7 +335,9 @@ fn substituted(expr: Expr, name: Str, value: Expr) -> Expr {
     :invert(operand) => substituted(operand, name, value).bit_not()
     :bitwise(operator, left, right) => {
       first = substituted(left, name, value)
-      :bitwise(operator, Frozen.of(first), Frozen.of(substituted(right, name, value)))
+      second = substituted(right, name, value)
+      proof same_relations(first, left, second, right, name, value)
+      :bitwise(operator, Frozen.of(first), Frozen.of(second))
     }
     :shift(kind, operand, amount) =>
       :shift(kind, Frozen.of(substituted(operand, name, value)), amount)
@@ -324,6 +360,14 @@ fn substituted_each(exprs: [Expr], name: Str, value: Expr) -> List<Expr> {
   claim result.size == exprs.size and width_from(result, 0) == width_from(exprs, 0)
   claim every expr in result { is_well_formed(expr) }
   claim every at, expr in exprs { has_words_from(result[at], expr, name, value) }
+  claim if is_direct(value) {
+    every i in 0..width_from(exprs, 0) {
+      not is_direct_from(exprs, 0, i) or is_direct_from(result, 0, i)
+    }
+  } by {
+    parts_stay_direct(result, exprs, 0)
+  }
+
   claim every before: World {
     every after: World {
       if is_assignment(before, name, value, after) {
@@ -350,6 +394,14 @@ fn substituted_each(exprs: [Expr], name: Str, value: Expr) -> List<Expr> {
 
 // `difference` has a one wherever the round trip differs from the input.
 fn judge(difference: Wiring) -> Verdict {
+  claim if result is :unknown(bit) {
+    0 <= bit < difference.width
+      and not difference.reads_words_at(bit)
+      and every i in 0..difference.width {
+        not difference.reads_words_at(i) or difference.signal_at(i) == Signal.fixed(false)
+      }
+  }
+
   claim if result is :no(bit) {
     0 <= bit < difference.width
       and difference.reads_words_at(bit)
@@ -368,6 +420,12 @@ fn judge(difference: Wiring) -> Verdict {
       or every done in 0..at { difference.runs[done].signal == Signal.fixed(false) }
 
     invariant verdict is not :no(_)
+    invariant verdict is not :unknown(bit)
+      or (0 <= bit < difference.width and not difference.reads_words_at(bit))
+    invariant every done in 0..at {
+      not difference.runs[done].signal.reads_words()
+        or difference.runs[done].signal == Signal.fixed(false)
+    }
 
     if run.signal == Signal.fixed(false) { continue }
 
@@ -428,5 +486,46 @@ proof fn dropped_bit_is_lost(backward: Expr, forward: Expr, input: Text, output:
     spec there = assigned(with_only(bit, world), output, forward)
     prove has_same_value(forward, cleared(world), forward, with_only(bit, world))
     ignores_other_words(backward, input, here, there)
+  }
+}
+
+spec fn stays_direct(made: Expr, expr: Expr) -> Bool {
+  every i in 0..width_of(expr) { not is_direct_at(expr, i) or is_direct_at(made, i) }
+}
+
+spec fn stands_for(made: Expr, expr: Expr, name: Text, value: Expr) -> Bool {
+  every before: World {
+    has_same_value(made, before, expr, assigned(before, name, value))
+  }
+}
+
+// Bits that are fixed or tied for every input still are when a word is given a value.
+proof fn same_relations(a: Expr, left: Expr, b: Expr, right: Expr, name: Text, value: Expr) {
+  require stands_for(a, left, name, value),
+    stands_for(b, right, name, value),
+    width_of(left) == width_of(right)
+  claim every i in 0..width_of(left) {
+    every bit: Bool {
+      (not is_always(left, i, bit) or is_always(a, i, bit))
+        and (not is_always(right, i, bit) or is_always(b, i, bit))
+        and (not are_tied(left, right, i, bit) or are_tied(a, b, i, bit))
+    }
+  }
+}
+
+proof fn parts_stay_direct(made: [Expr], exprs: [Expr], at: Int) {
+  require made.size == exprs.size, 0 <= at <= exprs.size
+  require every j in 0..exprs.size {
+    width_of(made[j]) == width_of(exprs[j]) and stays_direct(made[j], exprs[j])
+  }
+
+  decreases exprs.size - at
+  claim every i in 0..width_from(exprs, at) {
+    not is_direct_from(exprs, at, i) or is_direct_from(made, at, i)
+  }
+
+  if at < exprs.size {
+    same_widths(made, exprs, at + 1)
+    parts_stay_direct(made, exprs, at + 1)
   }
 }
