@@ -4,7 +4,7 @@ import big { Nat }
 import ./bittrace { Expr, map_bits, simplify }
 import ./src/canonical { one_wiring }
 import ./src/direct { follows, is_always, only_moves_bits }
-import ./src/meaning { WordBit, has_one, is_equivalent, is_valid, is_within, words_match }
+import ./src/meaning { WordBit, has_one, is_equivalent, is_valid, is_within, size_of, words_match }
 import ./src/tracer { trace }
 
 // Expressions that only move, flip or fix bits get the same form whenever they're equal.
@@ -27,6 +27,13 @@ pub proof fn plain_maps_get_one_form(a: Expr, b: Expr) {
   }
 
   one_trace(a, b)
+}
+
+// Such a form has at most four nodes for each field of the map, and one to join them.
+pub proof fn plain_maps_get_a_compact_form(expr: Expr) {
+  claim if map_bits(expr) returns map and simplify(expr) returns form {
+    not map.has_no_opaque_field() or size_of(form) <= 1 + 4 * map.fields.size
+  }
 }
 
 // These two show that `only_moves_bits` takes in the usual idioms, at any width.

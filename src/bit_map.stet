@@ -100,6 +100,7 @@ pub spec fn Bits.index(self, n: Int) -> Int {
 
 pub fn of_wiring(wiring: Wiring) -> BitMap {
   require wiring.width > 0
+  claim result.fields.size == wiring.runs.size
   claim result.has_no_opaque_field() == wiring.is_plain()
   claim every expr: Expr {
     not shows_moved_bits(wiring, expr) or result.traces_moved_bits(expr)

@@ -4,15 +4,15 @@ import big { Nat }
 import ./direct { is_direct, is_direct_at, is_direct_from }
 import ./expr { Bitwise, Expr, Extension, Shift }
 import ./meaning {
-  World, applied, shifted_index, bit_from, bit_of, has_one, is_well_formed, is_within, width_from,
-  width_of,
+  World, applied, shifted_index, bit_from, bit_of, has_one, is_well_formed, is_within, size_of,
+  width_from, width_of,
 }
 
 // `size` counts nodes, with one for each 64 bits of a constant. It comes first so that most forms
 // that differ are told apart without walking their trees.
 pub type Form { pub readonly size: Int, pub readonly width: Int, pub readonly expr: Expr }
   claim is_well_formed(@expr) and @width == width_of(@expr)
-  claim @expr is not :word(_, _) or @size == 1
+  claim @size >= size_of(@expr) and (@expr is not :word(_, _) or @size == 1)
 
 pub spec fn Form.bit(self, i: Int, world: World) -> Bool { bit_of(@expr, i, world) }
 
@@ -40,6 +40,7 @@ pub fn Form.zeros(width: Int) -> Form {
 // The lowest bit comes first.
 pub fn Form.constant(bits: [Bool]) -> Form {
   require bits.size >= 1
+  claim 64 * result.size < bits.size + 64
   claim result.width == bits.size and result.expr is :constant(_, _)
   claim every world: World {
     every i in 0..bits.size { result.bit(i, world) == bits[i] }
@@ -51,12 +52,14 @@ pub fn Form.constant(bits: [Bool]) -> Form {
 }
 
 fn limbs_of(bits: [Bool]) -> List<u64> {
+  claim 64 * result.size < bits.size + 64
   claim result.size == 0 or result[result.size - 1] != 0
   claim every i in 0..bits.size { has_one(result, i) == bits[i] }
   claim every i in bits.size..64 * result.size { not has_one(result, i) }
 
   var limbs = List<u64>()
   for at, is_set in bits {
+    invariant 64 * limbs.size < at + 64
     invariant every i in at..64 * limbs.size { not has_one(limbs, i) }
 
     if not is_set { continue }
@@ -71,7 +74,7 @@ fn limbs_of(bits: [Bool]) -> List<u64> {
 pub fn Form.concat(parts: [Form]) -> Form {
   require parts.size >= 1
   spec exprs = parts.map(part => part.expr)
-  claim result.width == width_from(exprs, 0)
+  claim result.width == width_from(exprs, 0) and result.size <= 1 + parts.sum(part => part.size)
   claim if every part in parts { part.is_direct() } { result.is_direct() } by {
     direct_parts(exprs, 0)
   }

@@ -205,6 +205,18 @@ pub spec fn operands_of(expr: Expr) -> List<Expr> {
   }
 }
 
+// How many nodes it has.
+pub spec fn size_of(expr: Expr) -> Int {
+  match expr {
+    :word(_, _) | :constant(_, _) => 1
+    :invert(operand) | :shift(_, operand, _) | :slice(operand, _, _) | :extend(_, operand, _) => {
+      1 + size_of(operand)
+    }
+    :bitwise(_, left, right) => 1 + size_of(left) + size_of(right)
+    :concat(operands) | :opaque(_, operands, _) => 1 + operands.sum(operand => size_of(operand))
+  }
+}
+
 // These two only show that the definitions above end.
 pub spec fn node_count(expr: Expr) -> Int {
   claim result >= 1

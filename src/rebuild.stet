@@ -15,6 +15,7 @@ const longest_spelled_run = 64
 // allow(may-not-terminate): each inner call has fewer runs, or no flipped taps left.
 pub fn rebuild(wiring: Wiring) -> Form {
   require wiring.width >= 1
+  claim not wiring.is_plain() or result.size <= 1 + 4 * wiring.runs.size
   claim wiring.describes(result.expr) and wiring.has_words_of(result)
   claim not wiring.reads_words() or result.is_direct()
 
@@ -32,6 +33,7 @@ pub fn smaller(take best: Form, take candidate: Form?) -> Form {
 
 // Concatenates a slice for each run, and a constant for each stretch of fixed bits.
 fn as_slices(wiring: Wiring) -> Form {
+  claim not wiring.is_plain() or result.size <= 1 + 4 * wiring.runs.size
   claim wiring.describes(result.expr) and wiring.has_words_of(result)
   claim not wiring.reads_words() or result.is_direct()
 
@@ -39,6 +41,8 @@ fn as_slices(wiring: Wiring) -> Form {
   var parts = List<Form>(), fixed_bits = List<Bool>()
   for at, run in wiring.runs {
     invariant stacked_width(parts) + fixed_bits.size == wiring.width_below(at)
+    invariant not wiring.is_plain()
+      or parts.sum(part => part.size) + fixed_bits.size.ceil_div(64) <= 4 * at
     invariant every part in parts { wiring.has_words_of(part) }
     invariant not wiring.reads_words() or every part in parts { part.is_direct() }
     invariant every world: World {
@@ -67,6 +71,7 @@ fn as_slices(wiring: Wiring) -> Form {
 
 pub fn run_form(run: Run) -> Form {
   claim result.width == run.high - run.low
+  claim not run.signal.is_plain() or result.size <= 4
   claim not run.signal.reads_words() or result.is_direct()
   claim every scope: Expr { not run.signal.is_within(scope) or result.is_within(scope) }
   claim every world: World {
@@ -79,6 +84,7 @@ pub fn run_form(run: Run) -> Form {
 
 fn xor_form(taps: [Tap], low: Int, high: Int) -> Form {
   claim result.width == high - low
+  claim if taps.size == 0 or (taps is [tap] and tap.source.expr is :word(_, _)) { result.size <= 3 }
   claim if every tap in taps { tap.source.expr is :word(_, _) } { result.is_direct() }
   claim every scope: Expr {
     if every tap in taps { tap.source.is_within(scope) } { result.is_within(scope) }

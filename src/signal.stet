@@ -18,7 +18,7 @@ pub spec fn Tap.bit(self, position: Int, world: World) -> Bool {
 
 // What it reads at the positions from `low` up to `high`.
 pub fn Tap.form(self, low: Int, high: Int) -> Form {
-  claim @source.expr is not :word(_, _) or result.is_direct()
+  claim @source.expr is not :word(_, _) or (result.is_direct() and result.size <= 3)
   claim every scope: Expr { not @source.is_within(scope) or result.is_within(scope) }
   claim result.width == high - low
   claim every world: World {
