@@ -3,8 +3,8 @@
 import big { Nat }
 import ./bittrace { Expr, map_bits, simplify }
 import ./src/canonical { one_wiring }
-import ./src/direct { follows, is_always, only_moves_bits }
-import ./src/meaning { WordBit, has_one, is_equivalent, is_valid, is_within, size_of, words_match }
+import ./src/direct { only_moves_bits }
+import ./src/meaning { is_equivalent, is_valid, is_within, size_of, words_match }
 import ./src/tracer { trace }
 
 // Expressions that only move, flip or fix bits get the same form whenever they're equal.
@@ -42,14 +42,6 @@ pub proof fn masking_only_moves_bits(name: Text, width: Int, amount: Int, mask: 
 
   spec field = bittrace.word(name, width).shift_right(amount).bit_and(:constant(mask, width))
   claim only_moves_bits(field)
-
-  prove every i in 0..width {
-    if i + amount < width and has_one(mask.limbs, i) {
-      follows(field, i, WordBit { name, index: i + amount }, false)
-    } else {
-      is_always(field, i, false)
-    }
-  }
 }
 
 pub proof fn rotating_by_hand_only_moves_bits(name: Text, width: Int, amount: Int) {
@@ -58,15 +50,6 @@ pub proof fn rotating_by_hand_only_moves_bits(name: Text, width: Int, amount: In
   spec x = bittrace.word(name, width)
   spec rotated = x.shift_left(amount).bit_or(x.shift_right(width - amount))
   claim only_moves_bits(rotated)
-
-  prove every i in 0..width {
-    follows(
-      rotated,
-      i,
-      WordBit { name, index: if i < amount { i + width - amount } else { i - amount } },
-      false,
-    )
-  }
 }
 
 proof fn one_trace(a: Expr, b: Expr) {

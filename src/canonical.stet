@@ -5,7 +5,7 @@ import ./expr { Expr }
 import ./meaning { World, words_match }
 import ./probing { can_probe, same_pins }
 import ./signal { Signal, same_signal }
-import ./wiring { Wiring, is_covered }
+import ./wiring { Wiring }
 
 // Plain wirings that are equal for every input are the same wiring.
 pub proof fn one_wiring(a: Wiring, b: Wiring, scope: Expr) {
@@ -17,8 +17,6 @@ pub proof fn one_wiring(a: Wiring, b: Wiring, scope: Expr) {
 
   claim a == b
 
-  is_covered(a)
-  is_covered(b)
   prove every i in 0..a.width { a.cell(i) == b.cell(i) } by {
     same_cell(a.signal_at(i), b.signal_at(i), i, scope)
   }
@@ -33,8 +31,6 @@ proof fn same_cell(a: Signal, b: Signal, i: Int, scope: Expr) {
 
   same_pins(a, b, i, scope, false)
   same_pins(b, a, i, scope, false)
-  prove if a.taps.size == 1 { b.taps.size == 1 and a.taps[0].pin(i) == b.taps[0].pin(i) }
-  prove if b.taps.size == 1 { a.taps.size == 1 and a.taps[0].pin(i) == b.taps[0].pin(i) }
 }
 
 // Whether no bit is an exclusive or of several.
@@ -52,7 +48,6 @@ proof fn same_wiring(a: Wiring, b: Wiring) {
   claim a == b
 
   same_runs(a, b, min(a.runs.size, b.runs.size))
-  prove a.runs.size == b.runs.size
 }
 
 proof fn same_runs(a: Wiring, b: Wiring, count: Int) {
@@ -63,10 +58,8 @@ proof fn same_runs(a: Wiring, b: Wiring, count: Int) {
   if count > 0 {
     same_runs(a, b, count - 1)
     spec (left, right) = (a.runs[count - 1], b.runs[count - 1])
-    prove left.low == right.low
     is_no_shorter(a, b, count - 1)
     is_no_shorter(b, a, count - 1)
-    prove left.signal.cell(left.low) == a.cell(left.low)
     prove right.signal.cell(left.low) == b.cell(left.low)
     if left.high - left.low > 1 {
       prove left.signal.cell(left.low + 1) == a.cell(left.low + 1)
@@ -110,9 +103,4 @@ proof fn same_next_cell(a: Signal, b: Signal, position: Int) {
   require a.cell(position) == b.cell(position)
   require every tap in a.taps { not tap.is_repeated }, every tap in b.taps { not tap.is_repeated }
   claim a.cell(position + 1) == b.cell(position + 1)
-
-  prove every at in 0..a.taps.size {
-    a.cell(position).pins[at] == a.taps[at].pin(position)
-      and b.cell(position).pins[at] == b.taps[at].pin(position)
-  }
 }

@@ -1,10 +1,10 @@
 // An expression that this package has written, with its width and size kept beside it.
 
 import big { Nat }
-import ./direct { is_direct, is_direct_at, is_direct_from }
+import ./direct { is_direct, is_direct_from }
 import ./expr { Bitwise, Expr, Extension, Shift }
 import ./meaning {
-  World, applied, shifted_index, bit_from, bit_of, has_one, is_well_formed, is_within, size_of,
+  World, applied, bit_from, bit_of, has_one, is_well_formed, is_within, shifted_index, size_of,
   width_from, width_of,
 }
 
@@ -59,7 +59,6 @@ fn limbs_of(bits: [Bool]) -> List<u64> {
 
   var limbs = List<u64>()
   for at, is_set in bits {
-    invariant 64 * limbs.size < at + 64
     invariant every i in at..64 * limbs.size { not has_one(limbs, i) }
 
     if not is_set { continue }

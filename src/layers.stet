@@ -90,9 +90,6 @@ fn find_layers(wiring: Wiring, limit: Int) -> List<Layer>? {
     // Each run so far is fixed, or belongs to a layer.
     invariant accounts_for(layers, wiring.runs[..done])
     invariant every layer in layers { layer.high <= wiring.width_below(done) }
-    invariant every layer in layers {
-      any used in wiring.runs { has_tap(used.signal, layer.tap) }
-    }
 
     if run.signal.is_fixed() { continue }
     [tap] = run.signal.taps else return none

@@ -8,7 +8,7 @@ import ./expr { Bitwise, Expr }
 import ./form { Form }
 import ./meaning { WordBit, World, has_word, words_match }
 import ./signal { Cell, Signal, Tap, parity }
-import ./wiring { Wiring, is_covered }
+import ./wiring { Wiring }
 
 // All the inputs are zeros. The opaque operations do what they did.
 pub spec fn cleared(world: World) -> World { World { words: [], results: world.results } }
@@ -57,8 +57,6 @@ pub proof fn probe(signal: Signal, i: Int, scope: Expr, world: World) {
   } by {
     same_input(signal.taps[earlier], signal.taps[at], i, scope)
   }
-
-  probe_taps(signal.taps, i, WordBit { name: "", index: 0 }, world)
 }
 
 proof fn probe_taps(taps: [Tap], i: Int, bit: WordBit, world: World) {
@@ -81,10 +79,6 @@ pub proof fn same_word(a: Form, b: Form, scope: Expr) {
   prove if a.expr is :word(name, width) {
     has_word(a.expr, name, width) and has_word(scope, name, width)
   }
-
-  prove if b.expr is :word(name, width) {
-    has_word(b.expr, name, width) and has_word(scope, name, width)
-  }
 }
 
 proof fn same_input(a: Tap, b: Tap, i: Int, scope: Expr) {
@@ -101,9 +95,6 @@ proof fn is_fixed_at(signal: Signal, i: Int, scope: Expr, bit: Bool) {
   claim signal.taps.size == 0 and signal.is_flipped == bit
 
   probe(signal, i, scope, some_world())
-  if signal.taps.first() is some(tap) {
-    prove signal.bit(i, with_only(input_of(tap, i), some_world())) != signal.is_flipped
-  }
 }
 
 // Signals that are always equal, or always opposite, read the same bits.
@@ -119,7 +110,6 @@ pub proof fn same_pins(a: Signal, b: Signal, i: Int, scope: Expr, differ: Bool) 
     any twin in a.taps { twin.pin(i) == tap.pin(i) }
   } by {
     prove b.bit(i, with_only(input_of(tap, i), some_world())) != b.is_flipped
-    prove reads_input(a.taps, i, input_of(tap, i))
     prove every twin in a.taps {
       input_of(twin, i) != input_of(tap, i) or twin.pin(i) == tap.pin(i)
     } by {
@@ -183,7 +173,6 @@ pub proof fn moved_bits_are_plain(wiring: Wiring, expr: Expr) {
       if is_moved_at(expr, i) { run.signal.is_plain() }
     }
   } by {
-    prove wiring.signal_at(i) == run.signal and can_probe(run.signal, i, expr)
     fixed_cell(wiring, expr, i, expr)
     prove every bit: WordBit {
       every is_flipped: Bool {
@@ -193,8 +182,6 @@ pub proof fn moved_bits_are_plain(wiring: Wiring, expr: Expr) {
       has_one_tap(run.signal, i, expr, bit, is_flipped)
     }
   }
-
-  prove every run in wiring.runs { not is_moved_at(expr, run.low) or run.signal.is_plain() }
 }
 
 proof fn has_one_tap(signal: Signal, i: Int, scope: Expr, bit: WordBit, is_flipped: Bool) {
@@ -203,9 +190,8 @@ proof fn has_one_tap(signal: Signal, i: Int, scope: Expr, bit: WordBit, is_flipp
   claim signal.taps.size <= 1
 
   probe(signal, i, scope, some_world())
-  prove every tap in signal.taps { input_of(tap, i) == bit } by {
-    prove signal.bit(i, with_only(input_of(tap, i), some_world())) != signal.is_flipped
-  }
 
+  // Each tap's bit changes the signal, and only one bit does.
+  prove every tap in signal.taps { input_of(tap, i) == bit }
   if signal.taps.size > 1 { same_input(signal.taps[0], signal.taps[1], i, scope) }
 }

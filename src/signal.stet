@@ -146,13 +146,6 @@ pub spec fn Signal.is_within(self, scope: Expr) -> Bool {
 pub proof fn same_signal(a: Signal, b: Signal, position: Int) {
   require a.cell(position) == b.cell(position), a.cell(position + 1) == b.cell(position + 1)
   claim a == b
-
-  prove every at in 0..a.taps.size {
-    a.cell(position).pins[at] == a.taps[at].pin(position)
-      and b.cell(position).pins[at] == b.taps[at].pin(position)
-      and a.cell(position + 1).pins[at] == a.taps[at].pin(position + 1)
-      and b.cell(position + 1).pins[at] == b.taps[at].pin(position + 1)
-  }
 }
 
 pub fn Signal.fixed(bit: Bool) -> Signal { Signal { is_flipped: bit, taps: [] } }
@@ -243,10 +236,6 @@ pub fn Signal.agrees_at(self, other: Signal, position: Int) -> Bool {
     }
   }
 
-  prove every world: World {
-    parity(@taps, position, world) == parity(other.taps, position, world)
-  }
-
   true
 }
 
@@ -265,7 +254,6 @@ pub fn Signal.xor(self, other: Signal) -> Signal {
 
   var taps = copy @taps
   for done, tap in other.taps {
-    invariant every kept in taps { @taps.has(kept) or other.taps[..done].has(kept) }
     invariant if has_no_twins(@taps) and has_no_twins(other.taps) {
       has_no_twins(taps)
         and (every kept in taps { not (@taps.has(kept) and other.taps[..done].has(kept)) })
@@ -364,19 +352,11 @@ pub fn Signal.clear_width(self, other: Signal, low: Int, limit: Int) -> Int {
 
   var width = limit
   for done, a in @taps {
-    invariant min(1, limit) <= width <= limit
     invariant every earlier in @taps[..done] {
       every b in other.taps { stay_apart(earlier, b, low, width) }
     }
 
-    for at, b in other.taps {
-      invariant min(1, limit) <= width <= limit
-      invariant every earlier in @taps[..done] {
-        every c in other.taps { stay_apart(earlier, c, low, width) }
-      }
-
-      invariant every c in other.taps[..at] { stay_apart(a, c, low, width) }
-
+    for b in other.taps {
       if a.is_repeated == b.is_repeated or a.source != b.source { continue }
       gap = a.index_at(low) - b.index_at(low)
       distance = if a.is_repeated { gap } else { -gap }

@@ -5,13 +5,13 @@ import ./expr { Bitwise, Expr, Extension, Shift }
 import ./form { Form }
 import ./lemmas { equivalent_parts, same_parts }
 import ./meaning {
-  ResultBit, World, applied, bit_from, has_same_value, is_well_formed, is_within, shifted_index,
-  values_from, width_from, width_of, words_match,
+  ResultBit, World, applied, bit_from, is_well_formed, is_within, shifted_index, values_from,
+  width_from, words_match,
 }
 import ./probing { direct_cells, moved_bits_are_plain, shows_moved_bits }
 import ./rebuild { rebuild, smaller }
 import ./signal { Signal }
-import ./wiring { Wiring, end_of, is_covered }
+import ./wiring { Wiring, end_of }
 
 // A plain wiring has no `kept` form, since it always gets the rebuilt one, and only if that's
 // asked for. Any other may be smaller as it was written, so its form is chosen at each node.
@@ -27,7 +27,7 @@ pub spec fn Traced.is_within(self, scope: Expr) -> Bool {
 }
 
 pub fn Traced.form(self) -> Form {
-  claim not @wiring.is_plain() or result.is_direct() by { is_covered(@wiring) }
+  claim not @wiring.is_plain() or result.is_direct()
   claim every scope: Expr { not @is_within(scope) or result.is_within(scope) }
   claim @wiring.describes(result.expr)
 

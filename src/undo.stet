@@ -1,16 +1,16 @@
 // Decides whether one expression gives back the input that another was applied to.
 
-import ./direct { are_tied, is_always, is_direct, is_direct_at, is_direct_from, is_direct_step }
-import ./expr { Bitwise, Expr }
-import ./lemmas { have_same_values, ignores_other_words, same_parts, same_widths }
+import ./direct { are_tied, is_always, is_direct, is_direct_at, is_direct_from }
+import ./expr { Expr }
+import ./lemmas { have_same_values, ignores_other_words, same_parts }
 import ./meaning {
-  WordBit, World, bit_of, has_same_value, has_name, has_word, has_word_width, is_within,
-  words_match, is_equivalent, is_valid, is_well_formed, width_from, width_of,
+  WordBit, World, bit_of, has_name, has_same_value, has_word, has_word_width, is_equivalent,
+  is_valid, is_well_formed, is_within, width_from, width_of, words_match,
 }
-import ./probing { can_probe, cleared, input_of, probe, with_only }
-import ./signal { Cell, Signal }
+import ./probing { cleared, input_of, probe, with_only }
+import ./signal { Signal }
 import ./tracer
-import ./unused { UnusedBits, differ_only_in, ignores }
+import ./unused
 import ./widths { Refusal, Widths, blames_a_mismatch, blames_a_word, is_justified, lists_words }
 import ./wiring { Wiring }
 
@@ -261,13 +261,6 @@ fn compare(
   // No operation can bring back a bit that was dropped, however opaque it is.
   dropped = unused.find(forward, words)
   bits = dropped.first_where(bits => bits.word == input) else return verdict
-  prove every world: World {
-    differ_only_in(
-      dropped,
-      cleared(world),
-      with_only(WordBit { name: input, index: bits.low }, world),
-    )
-  }
 
   proof dropped_bit_is_lost(backward, forward, input, output, bits.low)
   :no(bits.low)
@@ -287,11 +280,6 @@ fn check_backward(backward: Expr, known: Widths, output: Str, forward: ProofOnly
   _ = widths.checked_width(backward)
   var words = copy known.words
   words[output] = known.width
-  prove every name: Text {
-    every width: Int {
-      (words.get(name) == width) == leaves(forward, output, name, width)
-    }
-  }
 
   widths.collect_words(backward, edit words) catch refusal {
     prove refusal.problem is :word_width_differs(name, elsewhere, here)
@@ -459,6 +447,8 @@ proof fn can_be_one(wiring: Wiring, i: Int, scope: Expr) {
   } by {
     spec signal = wiring.signal_at(i)
     probe(signal, i, scope, world)
+
+    // These are the inputs that show it.
     if signal.is_flipped {
       prove wiring.bit(i, cleared(world))
     } else {
@@ -484,7 +474,6 @@ proof fn dropped_bit_is_lost(backward: Expr, forward: Expr, input: Text, output:
   } by {
     spec here = assigned(cleared(world), output, forward)
     spec there = assigned(with_only(bit, world), output, forward)
-    prove has_same_value(forward, cleared(world), forward, with_only(bit, world))
     ignores_other_words(backward, input, here, there)
   }
 }
@@ -524,8 +513,5 @@ proof fn parts_stay_direct(made: [Expr], exprs: [Expr], at: Int) {
     not is_direct_from(exprs, at, i) or is_direct_from(made, at, i)
   }
 
-  if at < exprs.size {
-    same_widths(made, exprs, at + 1)
-    parts_stay_direct(made, exprs, at + 1)
-  }
+  if at < exprs.size { parts_stay_direct(made, exprs, at + 1) }
 }

@@ -3,10 +3,10 @@
 import ./direct { is_direct }
 import ./expr { Expr, bit_range }
 import ./form { Form }
-import ./meaning { WordBit, World, has_same_value, has_word, is_valid, is_well_formed, words_match }
-import ./probing { can_probe, input_of, probe, some_world, with_only }
+import ./meaning { WordBit, World, has_same_value, has_word, is_valid, words_match }
+import ./probing { input_of, probe, some_world, with_only }
 import ./signal { Tap }
-import ./tracer { Operation, are_within }
+import ./tracer { Operation }
 import ./widths { lists_words }
 import ./wiring { Run, Wiring, runs_are_within }
 
@@ -83,7 +83,6 @@ pub fn find(expr: Expr, words: Map<Text, Int>) -> List<UnusedBits> {
       every i in bits.low..bits.low + bits.width { not is_read(read, bits.word, i) }
     }
 
-    invariant are_ranges_of(unused, expr)
     invariant every bit: WordBit {
       _rest.has(bit.name)
         or words.get(bit.name) is not some(its_width)
@@ -184,13 +183,6 @@ fn Reads.look_inside(edit self, operation: Operation) {
   spec rest = self
   parts = wanted_parts(operation, spans)
   for at, part in parts {
-    invariant every scope: Expr {
-      if (every operand in operation.operands { operand.is_within(scope) })
-          and spans_are_within(old @words, scope) {
-        spans_are_within(@words, scope)
-      }
-    }
-
     invariant every here: World {
       every there: World {
         if @agree(here, there) {
@@ -223,12 +215,6 @@ fn wanted_parts(operation: Operation, spans: [Span]) -> List<Wiring> {
   wanted = merged(spans)
   var parts = List<Wiring>()
   for at, operand in operation.operands {
-    invariant every scope: Expr {
-      if every whole in operation.operands { whole.is_within(scope) } {
-        every part in parts { part.is_within(scope) }
-      }
-    }
-
     invariant every here: World {
       every there: World {
         if every part in parts { part.agrees(here, there) } {
@@ -277,13 +263,6 @@ fn Reads.add(edit self, wiring: Wiring) {
 
   proof runs_are_within(wiring)
   for at, run in wiring.runs {
-    invariant @has_added(old self, wiring.runs)
-    invariant every scope: Expr {
-      if wiring.is_within(scope) and spans_are_within(old @words, scope) {
-        spans_are_within(@words, scope)
-      }
-    }
-
     invariant every here: World {
       every there: World {
         if @agree(here, there) {
@@ -371,7 +350,6 @@ fn Reads.add_span(edit self, source: Form, span: Span) {
   }
 
   if source.expr is :word(name, _) {
-    prove has_word(source.expr, name, source.width)
     @words.get_or_insert(name, []).push(span)
   } else {
     @operations.get_or_insert(source, []).push(span)

@@ -115,7 +115,6 @@ pub fn checked_width(expr: Expr) -> Int {
   operands = expr.operands()
   var widths = List<Int>()
   for position, operand in operands {
-    invariant widths.size == position
     invariant every i in 0..position {
       is_well_formed(operands[i]) and widths[i] == width_of(operands[i])
     }
