@@ -8,8 +8,9 @@ import ./src/bit_map
 import ./src/direct { is_direct, only_moves_bits }
 import ./src/expr as tree
 import ./src/meaning { is_equivalent, is_valid, is_within, width_of }
+import ./src/round_trip { always_restores, can_lose, fit_together, is_left_open }
 import ./src/tracer
-import ./src/undo { always_restores, can_lose, fit_together, is_left_open }
+import ./src/undo
 import ./src/unused { are_ranges_of, ignores, misses_none }
 import ./src/widths { is_justified }
 

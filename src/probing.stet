@@ -195,3 +195,24 @@ proof fn has_one_tap(signal: Signal, i: Int, scope: Expr, bit: WordBit, is_flipp
   prove every tap in signal.taps { input_of(tap, i) == bit }
   if signal.taps.size > 1 { same_input(signal.taps[0], signal.taps[1], i, scope) }
 }
+
+// A bit that's flipped is a one when all the inputs are zeros. Any other is when one tap's is set.
+pub proof fn can_be_one(wiring: Wiring, i: Int, scope: Expr) {
+  require wiring.is_reduced(), wiring.is_within(scope), words_match(scope, scope)
+  require 0 <= i < wiring.width,
+    wiring.reads_words_at(i),
+    wiring.signal_at(i) != Signal.fixed(false)
+  claim every world: World {
+    any before: World { before.results == world.results and wiring.bit(i, before) }
+  } by {
+    spec signal = wiring.signal_at(i)
+    probe(signal, i, scope, world)
+
+    // These are the inputs that show it.
+    if signal.is_flipped {
+      prove wiring.bit(i, cleared(world))
+    } else {
+      prove wiring.bit(i, with_only(input_of(signal.taps[0], i), world))
+    }
+  }
+}
