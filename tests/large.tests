@@ -79,3 +79,19 @@ test "the widest word that an Int allows is no trouble" (steps: List<Step>) {
   expect unused_bits(expr).all(bits => bits.low <= widest - bits.width)
   expect undoes(word("x", widest), expr, "x", "x") succeeds
 }
+
+// The proofs only cover calls that return. These trees have any numbers at all, and most are
+// refused.
+test "no tree makes a call panic" (expr: Expr) {
+  width = check(expr) catch refusal {
+    expect not "{refusal} in {expr}".is_empty()
+    return
+  }
+
+  expect check(simplify(expr)) == width and map_bits(expr).width == width
+  expect unused_bits(expr) succeeds
+
+  // This is longer than any name in the tree, so it can't clash with one.
+  input = "{expr}'"
+  expect undoes(word("", width), expr.bit_xor(word(input, width)), input, "") succeeds
+}

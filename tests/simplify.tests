@@ -56,6 +56,18 @@ test "opaque operations are kept, and what's inside and around them is simplifie
   expect tidy(x().bit_or(y()).bit_and(mask(0))) == "32'h0"
 }
 
+// With an opaque field, the claims would let `simplify` return its argument.
+test "an opaque operation's operands are simplified, and steps that cancel around it go" (
+  seed: u64,
+) {
+  var maker = Maker.new(seed, wide_words, :moves)
+  operands = [maker.any_tree(), maker.any_tree()]
+  call = opaque("f", operands, 70)
+  amount = maker.rng.below(70)
+  expect simplify(call.rotate_left(amount).bit_not().rotate_right(amount).bit_not())
+    == opaque("f", operands.map(operand => simplify(operand)), 70)
+}
+
 test "slicing up an opaque operation doesn't multiply it" {
   var rounds = x()
   for _ in 0..50 {
