@@ -3,8 +3,9 @@
 ## Open questions about the spec
 - **Which expressions "only move, flip or fix bits"?** We take it to mean that each step does: every
   `&` and `|` meets, at each bit, a constant, the same bit or its inverse. An `^` may meet anything,
-  as long as it cancels out in the end. Something like `(x & m) | (x & ~m)`, with `m` a word, equals
-  `x` only by Boolean algebra, and isn't recognized. Deciding that in general is as hard as SAT.
+  as long as it cancels out in the end. A step whose bits are shifted out or masked off doesn't
+  count. Something like `(x & m) | (x & ~m)`, with `m` a word, equals `x` only by Boolean algebra,
+  and isn't recognized. Deciding that in general is as hard as SAT.
 - **What if opaque operations decide whether one expression undoes another?** The spec asks for yes
   or no. We answer `unknown` there, and never guess.
 
@@ -25,9 +26,13 @@
   if nothing else is wrong.
 - An expression that only moves, flips or fixes bits always gets its one form, even if it was
   written more briefly. With opaque operations, equal expressions may get different forms.
+- Expressions only count as equal if each name has the same width in both. `x[3:0]` of an 8-bit `x`
+  and a 4-bit `x` keep their own forms.
 - Two opaque operations only cancel if they simplify to the same tree, so `a & b` and `b & a` don't.
 - An opaque node counts as reading every bit of its operands, and an opaque `&` or `|` just the bits
   at the positions that are read of it.
 - `undoes` refuses a `backward` that lacks the word `output`, reads `input` directly or isn't as wide
-  as `input`, and a `forward` that lacks `input`. Any other word has the same value in both.
-- `undoes` says `no`, and not `unknown`, if any one bit is certainly wrong or `forward` drops one.
+  as `input`, and a `forward` that lacks `input`. In `backward`, `output` has to be as wide as the
+  result of `forward`. Any other word has the same width and value in both.
+- `undoes` says `no`, and not `unknown`, if any one bit is wrong without an opaque operation having
+  a say in it, or if `forward` drops one.

@@ -71,23 +71,59 @@ The calls recurse: 100,000 levels of nesting have fit on a program's stack, and 
 which is a panic.
 
 ## What's proved
-These hold for every call that returns, for all inputs and whatever the opaque operations do.
-[src/meaning.stet](src/meaning.stet) defines each node's width and value.
-- A simplified expression has the original's width and value, and each of its nodes' widths match.
-- A map's fields cover the result, and each bit has the value that its field says.
-- Changing bits that are reported as unused never changes the result.
-- If `undoes` says `:yes`, the input always comes back.
-- `check`, `simplify`, `map_bits` and `unused_bits` refuse an expression if any node's widths don't
-  match, and the refusal leads to such a node that has none inside it. Otherwise they only ever
-  refuse at a word, for having two widths.
+These hold for every call that returns, for all inputs and whatever the opaque operations do. They
+rest on [src/meaning.stet](src/meaning.stet), which defines each node's width and value, and which
+is only checked by reading. The claims are in [bittrace.stet](bittrace.stet), and those that compare
+two calls are in [proved.stet](proved.stet).
+
+A bit takes an *opaque step* if it comes through an `opaque` node, or an `&` or an `|` of two bits
+that aren't constants, equal or opposite. A step that's shifted out or masked off doesn't count. An
+expression *only moves bits* if no bit takes an opaque step, and each ends up as a constant, an
+input bit or its inverse ([src/direct.stet](src/direct.stet)).
+
+**Simplifying**
+- The result has the original's width and value. It's valid, and has only the original's words.
+- Equal expressions that only move bits get the same form, provided that a name has the same width
+  in both. So do any other equal expressions whose maps have no opaque fields.
+- Such a form has at most four nodes for each field of the map, and one more.
+
+**The map**
+- Its fields cover the result, each bit has the value that its field says, and an input field names
+  bits that its word really has. `origin_of` is true too, for every bit of the result.
+- A bit that's only moved, flipped or fixed is never in an opaque field.
+- Neighboring bits are joined: no field of constant or input bits could take the next bit up.
+
+**Unused bits**
+- Each range is inside a word, and changing bits that are reported never changes the result.
+- If no bit takes an opaque step, none is missed: any other bit of a word can change the result.
+
+**Undoing**
+- After `:yes`, the input always comes back. After `:no(bit)`, some input gets that bit wrong.
+- If `forward` takes no opaque step, `:unknown(bit)` names a bit that takes one in `backward`, and
+  all the bits that take none come back. So with no opaque steps, the answer is never `:unknown`.
+
+**Refusals**
+- `check`, `simplify`, `map_bits` and `unused_bits` refuse an expression exactly when some node's
+  widths don't match, or a name has two widths.
+- The `path` leads to the `node`, which has that `problem`, with those numbers, and no mismatch
+  inside it. A word is only blamed if no node has a mismatch, and it really has the other width too.
+- `undoes` refuses exactly the pairs that are invalid or don't fit together, as
+  [NOTES.md](NOTES.md) lists them, and the reason that it gives is true.
 
 ## What's only tested
-These are tested by examples, and most of them on random trees against a plain evaluator.
-- Equal expressions that only move, flip or fix bits get the same form, and have no opaque fields.
-  Nothing says that a form is the shortest possible.
-- Without opaque operations, every unused bit is reported and `undoes` never says `:unknown`.
-- A verdict of `:no` is right, and `undoes` refuses expressions that don't fit together.
-- A name is refused exactly when it has two widths, and a refusal's `problem` is the right one.
-- `origin_of`, the functions that build expressions, and everything that's printed.
-- Calls end, and don't panic. Internal ranges are checked on every call, and only a bug in this
-  package could break one.
+These are tested by examples, and many of them on random trees.
+- How tidy a form is beyond that bound, such as when masks or a rotation replace slices. Nothing
+  says that a form is the shortest possible.
+- Where the map has opaque fields, that `simplify` tidies anything at all, and that neighboring
+  opaque bits are joined.
+- That equal opaque operations cancel, and that unused bits are found around and inside them.
+- That `undoes` ever gets beyond `:unknown` when `forward` takes an opaque step, and that it says
+  `:no` when `forward` drops a bit that an opaque `backward` would have to bring back.
+- Which of several faults is reported, and the order and grouping of unused ranges.
+- The functions that build expressions, and everything that's printed.
+- Calls end, and don't panic.
+
+## What's checked as it runs
+Internal ranges and sums are checked on every call, and so is the rule that `unused_bits` has looked
+inside every opaque operation that's read. Only a bug in this package could break one, and that
+would be a panic.

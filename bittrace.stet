@@ -82,7 +82,7 @@ pub fn map_bits(expr: Expr) -> BitMap fails Refusal {
 }
 
 // Returns a compact expression with the same width and value. Expressions that only move, flip or
-// fix bits get the same one whenever they're equal.
+// fix bits get the same one whenever they're equal, which proved.stet shows.
 pub fn simplify(expr: Expr) -> Expr fails Refusal {
   claim succeeds == is_valid(expr)
   claim if succeeds {
