@@ -32,6 +32,12 @@ test "scattered bits are written with masks, where that's shorter than slices" {
     == "zext(b[6:0] & 7'h55, 1099511627776)"
 }
 
+test "a small mask stays a mask on a wide word" {
+  wide = word("w", 8192)
+  expect tidy(wide.bit_xor(constant(0xdead_beef, 8192))) == "w ^ 8192'hdeadbeef"
+  expect tidy(wide.bit_and(constant(0x5555, 8192).bit_not())) == "w & ~8192'h5555"
+}
+
 test "a field that's packed and unpacked is the field" {
   packed = x().shift_left(6).bit_or(word("tag", 6).zero_extend(32))
   expect tidy(packed.bit_and(mask(0x3f)).bits(0, 6)) == "tag"
