@@ -1,5 +1,7 @@
 import big { Nat }
-import bittrace { Expr, Refusal, check, concat, constant, opaque, simplify, wide_constant, word }
+import bittrace {
+  Bitwise, Expr, Refusal, check, concat, constant, opaque, simplify, wide_constant, word,
+}
 import ./model { all_inputs, evaluate, random_inputs }
 import ./trees { Level, Maker, narrow_words, wide_words }
 
@@ -36,6 +38,20 @@ test "a small mask stays a mask on a wide word" {
   wide = word("w", 8192)
   expect tidy(wide.bit_xor(constant(0xdead_beef, 8192))) == "w ^ 8192'hdeadbeef"
   expect tidy(wide.bit_and(constant(0x5555, 8192).bit_not())) == "w & ~8192'h5555"
+}
+
+fn node_count(expr: Expr) -> Int { 1 + expr.operands().sum(operand => node_count(operand)) }
+
+test "a word and a mask of up to 64 bits take at most four nodes, at any width" (
+  operator: Bitwise,
+  value: u64,
+  is_inverted: Bool,
+) {
+  for width in [64, 65, 128, 129, 1024, 1 << 20, Int.max_value()] {
+    bits = if is_inverted { constant(value, width).bit_not() } else { constant(value, width) }
+    expect node_count(simplify(:bitwise(operator, Frozen.of(word("w", width)), Frozen.of(bits))))
+      <= 4
+  }
 }
 
 test "a field that's packed and unpacked is the field" {
