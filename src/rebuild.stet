@@ -8,9 +8,6 @@ import ./meaning { World, bit_from, width_from }
 import ./signal { Signal, Tap, parity }
 import ./wiring { Run, Wiring, runs_are_within }
 
-// A run of equal bits that's longer than this is a part of its own, and isn't spelled out.
-const longest_spelled_run = 64
-
 // Returns the smallest of the forms that fit. In a tie, the one that's tried first wins.
 // allow(may-not-terminate): each inner call has fewer runs, or no flipped taps left.
 pub fn rebuild(wiring: Wiring) -> Form {
@@ -53,9 +50,8 @@ fn as_slices(wiring: Wiring) -> Form {
       every i in 0..fixed_bits.size { fixed_bits[i] == wiring.bit(stacked_width(parts) + i, world) }
     }
 
-    width = run.high - run.low
-    if run.signal.is_fixed() and width <= longest_spelled_run {
-      fixed_bits.grow_by(width, run.signal.is_flipped)
+    if run.signal.is_fixed() and not run.is_long() {
+      fixed_bits.grow_by(run.high - run.low, run.signal.is_flipped)
       continue
     }
 

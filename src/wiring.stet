@@ -10,6 +10,9 @@ import ./signal { Cell, Signal, same_signal }
 // Covers the positions from `low` up to, but not including, `high`.
 pub data Run { low: Int, high: Int, signal: Signal }
 
+// A long run's bits aren't spelled out in a constant.
+pub fn Run.is_long(self) -> Bool { @high - @low > 64 }
+
 // The runs go from the lowest bit up. Each is as long as it can be, given those below it, and a run
 // of one bit has no repeated taps. So two plain wirings with the same bits have the same runs.
 pub type Wiring { pub readonly width: Int, pub readonly runs: List<Run> }
@@ -354,27 +357,37 @@ pub fn Wiring.shifted(self, kind: Shift, amount: Int) -> Wiring {
   wiring
 }
 
-// A constant with a one wherever the signal passes a test. It spells out each bit, so callers first
-// see whether `mask_size` is worth it.
+// Has a one wherever the signal passes a test. It spells out each bit but those of a long top run,
+// so callers first see whether `mask_size` is worth it.
 pub fn Wiring.mask(self, passes: fn(Signal) -> Bool) -> Form {
-  claim result.width == @width and result.expr is :constant(_, _)
+  claim result.width == @width and result.is_direct()
+  claim every scope: Expr { result.is_within(scope) }
   claim every world: World {
     every i in 0..@width { result.bit(i, world) == passes(@signal_at(i)) }
   }
 
-  var bits = List<Bool>()
-  for at, run in @runs {
-    invariant bits.size == @width_below(at)
-    invariant every i in 0..bits.size { bits[i] == passes(@signal_at(i)) }
+  // A constant's top zeros cost nothing, so a long run of ones there is written as their inverse.
+  is_inverted = @has_long_top() and passes(@runs[@runs.size - 1].signal)
+  spelled = if @has_long_top() { @runs.size - 1 } else { @runs.size }
 
-    bits.grow_by(run.high - run.low, passes(run.signal))
+  var bits = List<Bool>()
+  for at, run in @runs[..spelled] {
+    invariant bits.size == @width_below(at)
+    invariant every i in 0..bits.size { bits[i] == (passes(@signal_at(i)) != is_inverted) }
+
+    bits.grow_by(run.high - run.low, passes(run.signal) != is_inverted)
   }
 
-  Form.constant(bits)
+  form = Form.constant(bits).extended(:zero, @width)
+  if is_inverted { form.inverted() } else { form }
 }
 
 // The largest that a mask's size can be.
-pub fn Wiring.mask_size(self) -> Int { @width.ceil_div(64) }
+pub fn Wiring.mask_size(self) -> Int {
+  if @has_long_top() { @runs[@runs.size - 1].low.ceil_div(64) + 1 } else { @width.ceil_div(64) }
+}
+
+fn Wiring.has_long_top(self) -> Bool { @runs.size > 1 and @runs[@runs.size - 1].is_long() }
 
 // A stretch of positions over which two wirings each have one signal.
 pub data Overlap { low: Int, high: Int, left: Signal, right: Signal }
