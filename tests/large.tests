@@ -9,6 +9,22 @@ test "a word of 20,000 bits is reversed a bit at a time" {
   expect simplify(reversed) == reversed
   expect map_bits(reversed).fields.size == 20_000
   expect unused_bits(reversed).is_empty()
+  expect undoes(reversed, reversed, "x", "x") == :yes
+}
+
+// A Feistel cipher, which is undone by using the keys in the opposite order.
+fn cipher(keys: [Int]) -> Expr {
+  var left = word("x", 64).bits(32, 32), right = word("x", 64).bits(0, 32)
+  for key in keys {
+    left = replace(edit right, left.bit_xor(opaque("f", [right, word("k{key}", 32)], 32)))
+  }
+
+  concat([right, left])
+}
+
+test "a cipher of 16 rounds is undone" {
+  keys = List.filled_by(16, i => i)
+  expect undoes(cipher(keys.reversed()), cipher(keys), "x", "x") == :yes
 }
 
 test "a chain of 5,000 steps is traced" {
