@@ -27,6 +27,43 @@ test "a cipher of 16 rounds is undone" {
   expect undoes(cipher(keys.reversed()), cipher(keys), "x", "x") == :yes
 }
 
+type Bulk = many_fields | long_sum | long_call
+type Reading = as_is | in_a_sum | in_a_mask | in_a_call
+
+const many = 15_000
+
+// Has `x` in its lowest bit, and above that something that takes `many` nodes to write.
+fn bulky(bulk: Bulk) -> Expr {
+  key = word("key", many)
+  var chain = if bulk is :long_call {
+    opaque("f", [key], many)
+  } else {
+    key.bit_xor(word("y", many))
+  }
+
+  for _ in 0..many { chain = chain.bit_not() }
+  fields = concat(List.filled_by(many, i => key.bits(i, 1)))
+  concat([if bulk is :many_fields { fields } else { chain }, word("x", 1)])
+}
+
+// Doing the forward work again for each reading would take minutes.
+test "undoes takes as long as both expressions do, and not their product" {
+  (bulk, reading) = (each(Bulk.all), each(Reading.all))
+  result = word("out", many + 1)
+  readings = List.filled_by(many, i => {
+    bit = result.bits(i + 1, 1)
+    match reading {
+      :as_is => bit
+      :in_a_sum => bit.bit_xor(word("z", 1))
+      :in_a_mask => bit.bit_and(word("z", 1))
+      :in_a_call => opaque("g", [bit], 1)
+    }
+  })
+
+  backward = concat([concat(readings), result.bits(0, 1)]).bits(0, 1)
+  expect undoes(backward, bulky(bulk), "x", "out") == :yes
+}
+
 test "a chain of 5,000 steps is traced" {
   x = word("x", 64)
   var chain = copy x
