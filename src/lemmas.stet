@@ -3,7 +3,34 @@
 import ./expr { Expr }
 import ./meaning {
   WordBit, World, bit_from, has_name, has_same_value, has_word, is_equivalent, is_well_formed,
-  low_bits, values_from, width_from, width_of,
+  is_within, low_bits, operands_of, values_from, width_from, width_of,
+}
+
+// Whether two nodes differ in nothing but their operands.
+pub spec fn is_same_step(a: Expr, b: Expr) -> Bool {
+  match a {
+    :word(_, _) | :constant(_, _) => a == b
+    :invert(_) => b is :invert(_)
+    :bitwise(operator, _, _) => b is :bitwise(other, _, _) and other == operator
+    :shift(kind, _, amount) =>
+      b is :shift(other, _, by_how_much) and other == kind and by_how_much == amount
+    :slice(_, low, width) =>
+      b is :slice(_, its_low, its_width) and its_low == low and its_width == width
+    :concat(_) => b is :concat(_)
+    :extend(kind, _, width) =>
+      b is :extend(other, _, its_width) and other == kind and its_width == width
+    :opaque(name, _, width) =>
+      b is :opaque(other, _, its_width) and other == name and its_width == width
+  }
+}
+
+// An operand's words are its node's, and it's well formed if its node is.
+pub proof fn operands_inherit(expr: Expr) {
+  require is_well_formed(expr)
+  claim every operand in operands_of(expr) { is_well_formed(operand) }
+  claim every scope: Expr {
+    not is_within(expr, scope) or every operand in operands_of(expr) { is_within(operand, scope) }
+  }
 }
 
 // Equivalent operands make equivalent concatenations, and equivalent opaque operations.

@@ -1,88 +1,112 @@
-// Puts an expression in place of a word, and says what that means.
+// What it means to put an expression in place of a word. Nothing here is compiled.
 
 import ./direct { are_tied, is_always, is_direct, is_direct_at, is_direct_from }
 import ./expr { Expr }
-import ./lemmas { have_same_values, same_parts }
+import ./lemmas { have_same_values, same_parts, same_widths }
 import ./meaning {
   WordBit, World, bit_of, has_same_value, has_word, has_word_width, is_well_formed, width_from,
   width_of,
 }
 
 // Puts `value` in place of each word that's called `name`.
-pub fn substituted(expr: Expr, name: Str, value: Expr) -> Expr {
-  proved require is_well_formed(expr)
-    and is_well_formed(value)
-    and has_word_width(expr, name, width_of(value))
-  claim is_well_formed(result) and width_of(result) == width_of(expr)
-  claim has_words_from(result, expr, name, value)
-  claim not is_direct(value) or stays_direct(result, expr)
-  claim every before: World {
-    every after: World {
-      if is_assignment(before, name, value, after) { has_same_value(result, before, expr, after) }
-    }
-  }
-
+pub spec fn substituted(expr: Expr, name: Text, value: Expr) -> Expr {
   match expr {
-    :word(found, _) => if found == name { copy value } else { expr }
+    :word(found, _) => if found == name { value } else { expr }
     :constant(_, _) => expr
-    :invert(operand) => substituted(operand, name, value).bit_not()
+    :invert(operand) => :invert(Frozen.of(substituted(operand, name, value)))
     :bitwise(operator, left, right) => {
       first = substituted(left, name, value)
       second = substituted(right, name, value)
-      proof same_relations(first, left, second, right, name, value)
       :bitwise(operator, Frozen.of(first), Frozen.of(second))
     }
     :shift(kind, operand, amount) =>
       :shift(kind, Frozen.of(substituted(operand, name, value)), amount)
-    :slice(operand, low, width) => substituted(operand, name, value).bits(low, width)
-    :concat(parts) => :concat(Frozen.of(substituted_each(parts, name, value)))
+    :slice(operand, low, width) => :slice(Frozen.of(substituted(operand, name, value)), low, width)
+    :concat(parts) => :concat(Frozen.of(parts.map(part => substituted(part, name, value))))
     :extend(kind, operand, width) =>
       :extend(kind, Frozen.of(substituted(operand, name, value)), width)
     :opaque(operation, operands, width) => {
-      :opaque(operation, Frozen.of(substituted_each(operands, name, value)), width)
+      :opaque(operation, Frozen.of(operands.map(part => substituted(part, name, value))), width)
     }
   }
 }
 
-fn substituted_each(exprs: [Expr], name: Str, value: Expr) -> List<Expr> {
-  proved require is_well_formed(value)
-  proved require every expr in exprs {
+pub proof fn substitution_holds(expr: Expr, name: Text, value: Expr) {
+  require is_well_formed(expr), is_well_formed(value), has_word_width(expr, name, width_of(value))
+
+  spec made = substituted(expr, name, value)
+  claim is_well_formed(made) and width_of(made) == width_of(expr)
+  claim has_words_from(made, expr, name, value)
+  claim not is_direct(value) or stays_direct(made, expr)
+  claim every before: World {
+    every after: World {
+      if is_assignment(before, name, value, after) { has_same_value(made, before, expr, after) }
+    }
+  }
+
+  match expr {
+    :word(_, _) | :constant(_, _) => {}
+    :invert(operand) | :shift(_, operand, _) | :slice(operand, _, _) | :extend(_, operand, _) => {
+      substitution_holds(operand, name, value)
+    }
+    :bitwise(_, left, right) => {
+      substitution_holds(left, name, value)
+      substitution_holds(right, name, value)
+      spec first = substituted(left, name, value)
+      spec second = substituted(right, name, value)
+      same_relations(first, left, second, right, name, value)
+    }
+    :concat(operands) | :opaque(_, operands, _) => each_substitution_holds(operands, name, value)
+  }
+}
+
+proof fn each_substitution_holds(exprs: [Expr], name: Text, value: Expr) {
+  require is_well_formed(value)
+  require every expr in exprs {
     is_well_formed(expr) and has_word_width(expr, name, width_of(value))
   }
 
-  claim result.size == exprs.size and width_from(result, 0) == width_from(exprs, 0)
-  claim every expr in result { is_well_formed(expr) }
-  claim every at, expr in exprs { has_words_from(result[at], expr, name, value) }
+  spec made = exprs.map(expr => substituted(expr, name, value))
+  claim width_from(made, 0) == width_from(exprs, 0)
+  claim every expr in made { is_well_formed(expr) }
+  claim every at, expr in exprs { has_words_from(made[at], expr, name, value) }
   claim if is_direct(value) {
     every i in 0..width_from(exprs, 0) {
-      not is_direct_from(exprs, 0, i) or is_direct_from(result, 0, i)
+      not is_direct_from(exprs, 0, i) or is_direct_from(made, 0, i)
     }
   } by {
-    parts_stay_direct(result, exprs, 0)
+    parts_stay_direct(made, exprs, 0)
   }
 
   claim every before: World {
     every after: World {
       if is_assignment(before, name, value, after) {
-        have_same_values(result, before, exprs, after, 0)
-      }
-    }
-  }
-
-  results = exprs.map(expr => substituted(expr, name, value))
-  prove every before: World {
-    every after: World {
-      if is_assignment(before, name, value, after) {
-        have_same_values(results, before, exprs, after, 0)
+        have_same_values(made, before, exprs, after, 0)
       }
     }
   } by {
     // Without this step, the search takes a long time.
-    prove every at in 0..exprs.size { has_same_value(results[at], before, exprs[at], after) }
-    same_parts(results, before, exprs, after, 0)
+    prove every at in 0..exprs.size { has_same_value(made[at], before, exprs[at], after) }
+    same_parts(made, before, exprs, after, 0)
   }
 
-  results
+  prove every at, expr in exprs { holds(made[at], expr, name, value) } by {
+    substitution_holds(expr, name, value)
+  }
+
+  same_widths(made, exprs, 0)
+}
+
+spec fn holds(made: Expr, expr: Expr, name: Text, value: Expr) -> Bool {
+  is_well_formed(made)
+    and width_of(made) == width_of(expr)
+    and has_words_from(made, expr, name, value)
+    and (not is_direct(value) or stays_direct(made, expr))
+    and every before: World {
+      every after: World {
+        if is_assignment(before, name, value, after) { has_same_value(made, before, expr, after) }
+      }
+    }
 }
 
 // Whether `after` is `before`, except that the word `name` holds what `value` was there.

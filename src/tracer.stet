@@ -3,14 +3,15 @@
 import ./direct { is_direct_at, is_direct_from, only_moves_bits }
 import ./expr { Bitwise, Expr, Extension, Shift }
 import ./form { Form }
-import ./lemmas { equivalent_parts, same_parts }
+import ./lemmas { equivalent_parts, is_same_step, operands_inherit, same_parts }
 import ./meaning {
-  ResultBit, World, applied, bit_from, is_well_formed, is_within, shifted_index, values_from,
-  width_from, words_match,
+  ResultBit, World, applied, bit_from, is_well_formed, is_within, operands_of, shifted_index,
+  values_from, width_from, words_match,
 }
 import ./probing { direct_cells, moved_bits_are_plain, shows_moved_bits }
 import ./rebuild { rebuild, smaller }
 import ./signal { Signal }
+import ./substitution { substituted }
 import ./wiring { Wiring, end_of }
 
 // A plain wiring has no `kept` form, since it always gets the rebuilt one, and only if that's
@@ -74,6 +75,14 @@ pub spec fn sees_through(wiring: Wiring, expr: Expr) -> Bool {
   every i in 0..wiring.width { not is_direct_at(expr, i) or wiring.reads_words_at(i) }
 }
 
+// Whether it has the expression's bits, and only its words, and sees through all that it should.
+pub spec fn Traced.is_trace_of(self, expr: Expr) -> Bool {
+  @wiring.describes(expr) and every scope: Expr {
+    not is_within(expr, scope)
+      or (@is_within(scope) and (not words_match(scope, scope) or sees_through(@wiring, expr)))
+  }
+}
+
 pub fn trace(expr: Expr) -> Traced {
   proved require is_well_formed(expr)
   claim result.wiring.describes(expr) and result.is_within(expr)
@@ -86,77 +95,159 @@ pub fn trace(expr: Expr) -> Traced {
   }
 
   var operations = List<Operation>()
-  trace_noting(expr, edit operations)
+  trace_noting(expr, none, edit operations)
+}
+
+// Has a one wherever `expr`, with `value` in place of its word `name`, differs from `other`. It
+// traces `value` once, however often that word is read.
+pub fn trace_difference(expr: Expr, name: Str, value: Expr, other: Expr) -> Wiring {
+  spec filled = substituted(expr, name, value)
+  spec difference = difference_of(filled, other)
+  proved require is_well_formed(value) and is_well_formed(difference)
+  proved require words_match(difference, difference)
+  claim result.describes(difference) and result.is_reduced() and result.is_within(difference)
+  claim sees_through(result, difference)
+
+  var operations = List<Operation>()
+  binding = Binding {
+    name,
+    value: proof_only(value),
+    traced: trace_noting(value, none, edit operations),
+  }
+
+  first = trace_noting(expr, binding, edit operations)
+  second = trace_noting(other, none, edit operations)
+  proof direct_cells(:bit_xor, filled, first.wiring, other, second.wiring)
+  first.combined(:bit_xor, second, edit operations).wiring
+}
+
+pub spec fn difference_of(a: Expr, b: Expr) -> Expr {
+  :bitwise(:bit_xor, Frozen.of(a), Frozen.of(b))
+}
+
+// A word that stands for an expression, which has been traced already.
+pub type Binding { name: Text, value: ProofOnly<Expr>, traced: Traced }
+  claim @traced.is_trace_of(@value)
+
+// Returns none unless `expr` is the word, or a slice of it. Taking the slice here saves copying all
+// of the word's runs to keep a few.
+fn Binding.look_up(self, expr: Expr) -> Traced? {
+  spec whole = substituted(expr, @name, @value)
+  proved require is_well_formed(whole)
+  claim result is not none or expr is not :word(name, _) or name != @name
+  claim if result is some(traced) { traced.is_trace_of(whole) }
+
+  match expr {
+    :word(name, _) if name == @name => @traced
+    :slice(:word(name, _), low, width) if name == @name => {
+      prove operands_of(whole) == [@value]
+      @traced.sliced(low, width)
+    }
+    else => none
+  }
+}
+
+// What an expression stands for.
+pub spec fn expanded(expr: Expr, binding: Binding?) -> Expr {
+  if binding is some(bound) { substituted(expr, bound.name, bound.value) } else { expr }
 }
 
 // Also adds each opaque operation to the list, after those that are inside it.
-pub fn trace_noting(expr: Expr, edit operations: List<Operation>) -> Traced {
-  proved require is_well_formed(expr)
-  claim result.wiring.describes(expr)
+pub fn trace_noting(
+  expr: Expr,
+  binding: read Binding?,
+  edit operations: List<Operation>,
+) -> Traced {
+  spec whole = expanded(expr, binding)
+  proved require is_well_formed(whole)
+  claim result.wiring.describes(whole)
   claim every scope: Expr {
-    if is_within(expr, scope) and are_within(old operations, scope) {
+    if is_within(whole, scope) and are_within(old operations, scope) {
       are_within(operations, scope)
     }
   }
 
-  claim every scope: Expr { not is_within(expr, scope) or result.is_within(scope) }
+  claim every scope: Expr { not is_within(whole, scope) or result.is_within(scope) }
   claim every scope: Expr {
-    if is_within(expr, scope) and words_match(scope, scope) { sees_through(result.wiring, expr) }
+    if is_within(whole, scope) and words_match(scope, scope) { sees_through(result.wiring, whole) }
   }
 
-  match expr {
+  if binding is some(bound) and bound.look_up(expr) is some(traced) { return traced }
+
+  spec exprs = operands_of(whole)
+  spec before = operations
+  proof operands_inherit(whole)
+  prove exprs.size == operands_of(expr).size
+    and every at, operand in operands_of(expr) { exprs[at] == expanded(operand, binding) }
+
+  var operands = List<Traced>()
+  for done, operand in expr.operands() {
+    invariant operands.size == done
+      and every at in 0..done { operands[at].wiring.describes(exprs[at]) }
+    invariant every scope: Expr {
+      if is_within(whole, scope) {
+        (every at in 0..done { operands[at].is_within(scope) })
+          and (not are_within(before, scope) or are_within(operations, scope))
+      }
+    }
+
+    invariant every scope: Expr {
+      if is_within(whole, scope) and words_match(scope, scope) {
+        every at in 0..done { sees_through(operands[at].wiring, exprs[at]) }
+      }
+    }
+
+    operands.push(trace_noting(operand, binding, edit operations))
+  }
+
+  trace_node(expr, operands, edit operations, proof_only(whole))
+}
+
+// Traces one node, given its operands. `whole` is the same node, with what they stand for. Keeping
+// this apart from the recursion lets more levels fit on the stack.
+fn trace_node(
+  node: Expr,
+  operands: [Traced],
+  edit operations: List<Operation>,
+  whole: ProofOnly<Expr>,
+) -> Traced {
+  spec exprs = operands_of(whole)
+  proved require is_well_formed(whole) and is_same_step(node, whole)
+  proved require describe_each(operands, exprs)
+  claim result.wiring.describes(whole)
+  claim every scope: Expr {
+    if is_within(whole, scope) and (every operand in operands { operand.is_within(scope) }) {
+      result.is_within(scope)
+        and (not are_within(old operations, scope) or are_within(operations, scope))
+    }
+  }
+
+  claim every scope: Expr {
+    if words_match(scope, scope) and every at, operand in operands {
+      operand.is_within(scope) and sees_through(operand.wiring, exprs[at])
+    } {
+      sees_through(result.wiring, whole)
+    }
+  }
+
+  match node {
     :word(name, width) => Traced { wiring: Wiring.of(Form.word(name, width)), kept: none }
     :constant(value, width) => Traced { wiring: Wiring.constant(value, width), kept: none }
-    :invert(operand) => trace_noting(operand, edit operations).inverted()
-    :bitwise(operator, left, right) => {
-      first = trace_noting(left, edit operations)
-      second = trace_noting(right, edit operations)
-      proof direct_cells(operator, left, first.wiring, right, second.wiring)
-      first.combined(operator, second, edit operations)
+    :invert(_) => operands[0].inverted()
+    :bitwise(operator, _, _) => {
+      proof direct_cells(operator, exprs[0], operands[0].wiring, exprs[1], operands[1].wiring)
+      operands[0].combined(operator, operands[1], edit operations)
     }
-    :shift(kind, operand, amount) => trace_noting(operand, edit operations).shifted(kind, amount)
-    :slice(operand, low, width) => trace_noting(operand, edit operations).sliced(low, width)
-    :concat(parts) => {
-      traced = trace_each(parts, edit operations)
-      concat(traced, proof_only(parts.value))
-    }
-    :extend(kind, operand, width) => trace_noting(operand, edit operations).extended(kind, width)
-    :opaque(name, operands, width) => {
-      traced = trace_each(operands, edit operations)
-      opaque(name, traced, width, edit operations, proof_only(operands.value))
-    }
+    :shift(kind, _, amount) => operands[0].shifted(kind, amount)
+    :slice(_, low, width) => operands[0].sliced(low, width)
+    :concat(_) => concat(operands, proof_only(exprs))
+    :extend(kind, _, width) => operands[0].extended(kind, width)
+    :opaque(name, _, width) => opaque(name, operands, width, edit operations, proof_only(exprs))
   }
 }
 
 spec fn describe_each(traced: [Traced], exprs: [Expr]) -> Bool {
   traced.size == exprs.size and every at in 0..exprs.size { traced[at].wiring.describes(exprs[at]) }
-}
-
-fn trace_each(exprs: [Expr], edit operations: List<Operation>) -> List<Traced> {
-  proved require every expr in exprs { is_well_formed(expr) }
-  claim describe_each(result, exprs)
-  claim every scope: Expr {
-    if (every expr in exprs { is_within(expr, scope) }) and are_within(old operations, scope) {
-      are_within(operations, scope)
-    }
-  }
-
-  claim every at, expr in exprs {
-    every scope: Expr {
-      if is_within(expr, scope) and words_match(scope, scope) {
-        sees_through(result[at].wiring, expr)
-      }
-    }
-  }
-
-  claim every at, expr in exprs {
-    every scope: Expr { not is_within(expr, scope) or result[at].is_within(scope) }
-  }
-
-  var traced = List<Traced>()
-  for expr in exprs { traced.push(trace_noting(expr, edit operations)) }
-
-  traced
 }
 
 fn Traced.inverted(self) -> Traced {

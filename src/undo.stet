@@ -2,18 +2,15 @@
 
 import ./direct { is_direct, is_direct_at }
 import ./expr { Expr }
-import ./meaning {
-  World, bit_of, has_name, has_word, has_word_width, is_equivalent, is_well_formed, is_within,
-  width_of, words_match,
-}
+import ./meaning { World, bit_of, has_name, has_word, has_word_width, width_of, words_match }
 import ./probing { can_be_one }
 import ./round_trip {
   always_restores, can_follow, can_lose, dropped_bit_is_lost, fit_together, is_justified_after,
   is_left_open, is_lost_in, leaves,
 }
 import ./signal { Signal }
-import ./substitution { substituted }
-import ./tracer
+import ./substitution { substituted, substitution_holds }
+import ./tracer { difference_of }
 import ./unused
 import ./widths { Refusal, Widths, is_justified, lists_words }
 import ./wiring { Wiring }
@@ -109,7 +106,9 @@ fn compare(
   claim if result is :no(bit) { can_lose(backward, forward, input, output, bit) }
   claim if result is :unknown(bit) { is_left_open(backward, forward, input, output, bit) }
 
-  difference = substituted(backward, output, shortened(forward)).bit_xor(:word(input, width))
+  original: Expr = :word(input, width)
+  spec difference = difference_of(substituted(backward, output, forward), original)
+  proof substitution_holds(backward, output, forward)
   prove words_match(difference, difference)
   prove every before: World {
     every i in 0..width {
@@ -119,7 +118,7 @@ fn compare(
 
   prove not is_direct(forward)
     or every i in 0..width { not is_direct_at(backward, i) or is_direct_at(difference, i) }
-  wiring = tracer.trace(difference).wiring
+  wiring = tracer.trace_difference(backward, output, forward, original)
   verdict = judge(wiring)
   prove every bit in 0..width {
     if verdict == :no(bit) { can_lose(backward, forward, input, output, bit) }
@@ -164,17 +163,6 @@ fn check_backward(backward: Expr, known: Widths, output: Str, forward: ProofOnly
   }
 
   widths.check(backward)
-}
-
-// The forward expression is traced once for each place that reads it, so a short one saves time.
-// One with opaque operations is left alone, so that they still match those in the backward one.
-fn shortened(forward: Expr) -> Expr {
-  proved require is_well_formed(forward)
-  claim is_well_formed(result) and is_equivalent(result, forward) and is_within(result, forward)
-  claim not is_direct(forward) or is_direct(result)
-
-  traced = tracer.trace(forward)
-  if traced.wiring.is_plain() { traced.form().expr } else { forward }
 }
 
 // `difference` has a one wherever the round trip differs from the input.

@@ -133,7 +133,7 @@ fn words_read(expr: Expr) -> Map<Text, List<Span>> {
   }
 
   var operations = List<Operation>(), reads = Reads {}
-  wiring = tracer.trace_noting(expr, edit operations).wiring
+  wiring = tracer.trace_noting(expr, none, edit operations).wiring
   reads.add(wiring)
   spec by_taps = reads
   prove if is_direct(expr) {
