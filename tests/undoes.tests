@@ -43,6 +43,21 @@ test "opaque operations cancel, as they do in a Feistel cipher" {
   expect undoes(concat([round(high, restored, "k2"), restored]), encrypt, "x", "x") == :unknown(16)
 }
 
+// As in GOST, each round rotates what `f` returns.
+fn rotating_cipher(keys: [Str]) -> Expr {
+  var left = x().bits(16, 16), right = x().bits(0, 16)
+  for key in keys {
+    mixed = opaque("f", [right.bit_xor(word(key, 16))], 16).rotate_left(11)
+    left = replace(edit right, left.bit_xor(mixed))
+  }
+
+  concat([right, left])
+}
+
+test "opaque operations cancel when a cipher's rounds also move bits" {
+  expect undoes(rotating_cipher(["k2", "k1"]), rotating_cipher(["k1", "k2"]), "x", "x") == :yes
+}
+
 test "what depends on an opaque operation is unknown, unless something else is wrong" {
   decrypt = opaque("decrypt", [x()], 32)
   expect undoes(decrypt, opaque("encrypt", [x()], 32), "x", "x") == :unknown(0)
