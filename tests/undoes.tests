@@ -58,6 +58,40 @@ test "opaque operations cancel when a cipher's rounds also move bits" {
   expect undoes(rotating_cipher(["k2", "k1"]), rotating_cipher(["k1", "k2"]), "x", "x") == :yes
 }
 
+// A round's function. It's a random tree over the word `a`, with `half` put in that word's place.
+fn with_half(tree: Expr, half: Expr) -> Expr {
+  inner = tree.operands().map(operand => with_half(operand, half))
+  match tree {
+    :word("a", _) => half
+    :word(_, _) | :constant(_, _) => tree
+    :invert(_) => inner[0].bit_not()
+    :bitwise(operator, _, _) => :bitwise(operator, Frozen.of(inner[0]), Frozen.of(inner[1]))
+    :shift(kind, _, amount) => :shift(kind, Frozen.of(inner[0]), amount)
+    :slice(_, low, width) => inner[0].bits(low, width)
+    :concat(_) => concat(inner)
+    :extend(kind, _, width) => :extend(kind, Frozen.of(inner[0]), width)
+    :opaque(name, _, width) => opaque(name, inner, width)
+  }
+}
+
+fn feistel(rounds: [Expr]) -> Expr {
+  var left = word("block", 8).bits(4, 4), right = word("block", 8).bits(0, 4)
+  for tree in rounds {
+    left = replace(edit right, left.bit_xor(with_half(tree, right)))
+  }
+
+  concat([right, left])
+}
+
+test "a Feistel cipher is undone, whatever its rounds do" (seed: u64, level: Level) {
+  var maker = Maker.new(seed, narrow_words, level)
+  for _ in 0..10 {
+    var rounds = List<Expr>()
+    for _ in 0..3 { rounds.push(maker.tree(4, 2)) }
+    expect undoes(feistel(rounds.reversed()), feistel(rounds), "block", "block") == :yes
+  }
+}
+
 test "what depends on an opaque operation is unknown, unless something else is wrong" {
   decrypt = opaque("decrypt", [x()], 32)
   expect undoes(decrypt, opaque("encrypt", [x()], 32), "x", "x") == :unknown(0)
