@@ -28,7 +28,8 @@
   written more briefly. With opaque operations, equal expressions may get different forms.
 - Expressions only count as equal if each name has the same width in both. `x[3:0]` of an 8-bit `x`
   and a 4-bit `x` keep their own forms.
-- Two opaque operations only cancel if they simplify to the same tree, so `a & b` and `b & a` don't.
+- Two opaque operations cancel if they have the same name and width, and their operands, in order,
+  trace to the same bits. So `f(a ^ b)` and `f(b ^ a)` do, and `a & b` and `b & a` don't.
 - An opaque node counts as reading every bit of its operands, and an opaque `&` or `|` just the bits
   at the positions that are read of it.
 - `undoes` refuses a `backward` that lacks the word `output`, reads `input` directly or isn't as wide

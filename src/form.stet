@@ -8,11 +8,17 @@ import ./meaning {
   width_from, width_of,
 }
 
-// `size` counts nodes, with one for each 64 bits of a constant. It comes first so that most forms
-// that differ are told apart without walking their trees.
-pub type Form { pub readonly size: Int, pub readonly width: Int, pub readonly expr: Expr }
+// `size` counts nodes, with one for each 64 bits of a constant. `number` says which of a trace's
+// opaque operations it is, or else is 0. They come first so that most forms that differ are told
+// apart without walking their trees.
+pub type Form {
+  pub readonly size: Int,
+  pub readonly number: Int = 0,
+  pub readonly width: Int,
+  pub readonly expr: Expr,
+}
   claim is_well_formed(@expr) and @width == width_of(@expr)
-  claim @size >= size_of(@expr) and (@expr is not :word(_, _) or @size == 1)
+  claim @size >= size_of(@expr) and (@expr is not :word(_, _) or (@size == 1 and @number == 0))
 
 pub spec fn Form.bit(self, i: Int, world: World) -> Bool { bit_of(@expr, i, world) }
 
@@ -111,6 +117,12 @@ pub fn Form.opaque(name: Str, operands: [Form], width: Int) -> Form {
     width,
     expr: :opaque(name, Frozen.of(operands.map(operand => operand.expr)), width),
   }
+}
+
+pub fn Form.numbered(self, number: Int) -> Form {
+  proved require @expr is not :word(_, _)
+
+  Form { ..self, number }
 }
 
 pub fn Form.inverted(self) -> Form {

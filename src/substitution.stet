@@ -4,8 +4,8 @@ import ./direct { are_tied, is_always, is_direct, is_direct_at, is_direct_from }
 import ./expr { Expr }
 import ./lemmas { have_same_values, same_parts, same_widths }
 import ./meaning {
-  WordBit, World, bit_of, has_same_value, has_word, has_word_width, is_well_formed, width_from,
-  width_of,
+  WordBit, World, bit_of, has_name, has_same_value, has_word, has_word_width, is_well_formed,
+  is_within, width_from, width_of,
 }
 
 // Puts `value` in place of each word that's called `name`.
@@ -37,6 +37,7 @@ pub proof fn substitution_holds(expr: Expr, name: Text, value: Expr) {
   spec made = substituted(expr, name, value)
   claim is_well_formed(made) and width_of(made) == width_of(expr)
   claim has_words_from(made, expr, name, value)
+  claim not has_name(expr, name) or is_within(value, made)
   claim not is_direct(value) or stays_direct(made, expr)
   claim every before: World {
     every after: World {
@@ -69,7 +70,11 @@ proof fn each_substitution_holds(exprs: [Expr], name: Text, value: Expr) {
   spec made = exprs.map(expr => substituted(expr, name, value))
   claim width_from(made, 0) == width_from(exprs, 0)
   claim every expr in made { is_well_formed(expr) }
-  claim every at, expr in exprs { has_words_from(made[at], expr, name, value) }
+  claim every at, expr in exprs {
+    has_words_from(made[at], expr, name, value)
+      and (not has_name(expr, name) or is_within(value, made[at]))
+  }
+
   claim if is_direct(value) {
     every i in 0..width_from(exprs, 0) {
       not is_direct_from(exprs, 0, i) or is_direct_from(made, 0, i)
@@ -101,6 +106,7 @@ spec fn holds(made: Expr, expr: Expr, name: Text, value: Expr) -> Bool {
   is_well_formed(made)
     and width_of(made) == width_of(expr)
     and has_words_from(made, expr, name, value)
+    and (not has_name(expr, name) or is_within(value, made))
     and (not is_direct(value) or stays_direct(made, expr))
     and every before: World {
       every after: World {

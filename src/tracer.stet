@@ -3,11 +3,12 @@
 import ./direct { is_direct_at, is_direct_from, only_moves_bits }
 import ./expr { Bitwise, Expr, Extension, Shift }
 import ./form { Form }
-import ./lemmas { equivalent_parts, is_same_step, operands_inherit, same_parts }
+import ./lemmas { equivalent_parts, is_same_step, operands_inherit }
 import ./meaning {
   ResultBit, World, applied, bit_from, is_well_formed, is_within, operands_of, shifted_index,
   values_from, width_from, words_match,
 }
+import ./operations { Operations }
 import ./probing { direct_cells, moved_bits_are_plain, shows_moved_bits }
 import ./rebuild { rebuild, smaller }
 import ./signal { Signal }
@@ -42,34 +43,6 @@ inline fn settle(take wiring: Wiring, as_written: fn() -> Form) -> Traced {
   Traced { wiring, kept }
 }
 
-// An opaque operation that taps may read, and what it reads in turn.
-pub type Operation { pub readonly form: Form, pub readonly operands: List<Wiring> }
-  claim every here: World {
-    every there: World {
-      if here.results == there.results { is_decided_by(@form, @operands, here, there) }
-    }
-  }
-
-pub spec fn are_within(operations: [Operation], scope: Expr) -> Bool {
-  every operation in operations {
-    every operand in operation.operands { operand.is_within(scope) }
-  }
-}
-
-// Whether the form's bits agree in two worlds wherever the operands' bits that they read do.
-pub spec fn is_decided_by(form: Form, operands: [Wiring], here: World, there: World) -> Bool {
-  if form.expr is :bitwise(_, _, _) {
-    every i in 0..form.width {
-      if every operand in operands { operand.bit(i, here) == operand.bit(i, there) } {
-        form.bit(i, here) == form.bit(i, there)
-      }
-    }
-  } else {
-    not (every operand in operands { operand.agrees(here, there) })
-      or every i in 0..form.width { form.bit(i, here) == form.bit(i, there) }
-  }
-}
-
 // Whether the tracer has seen through each bit that needs no opaque operation.
 pub spec fn sees_through(wiring: Wiring, expr: Expr) -> Bool {
   every i in 0..wiring.width { not is_direct_at(expr, i) or wiring.reads_words_at(i) }
@@ -94,7 +67,7 @@ pub fn trace(expr: Expr) -> Traced {
     moved_bits_are_plain(result.wiring, expr)
   }
 
-  var operations = List<Operation>()
+  var operations = Operations()
   trace_noting(expr, none, edit operations)
 }
 
@@ -104,11 +77,11 @@ pub fn trace_difference(expr: Expr, name: Str, value: Expr, other: Expr) -> Wiri
   spec filled = substituted(expr, name, value)
   spec difference = difference_of(filled, other)
   proved require is_well_formed(value) and is_well_formed(difference)
-  proved require words_match(difference, difference)
+  proved require is_within(value, difference) and words_match(difference, difference)
   claim result.describes(difference) and result.is_reduced() and result.is_within(difference)
   claim sees_through(result, difference)
 
-  var operations = List<Operation>()
+  var operations = Operations()
   binding = Binding {
     name,
     value: proof_only(value),
@@ -152,24 +125,17 @@ pub spec fn expanded(expr: Expr, binding: Binding?) -> Expr {
   if binding is some(bound) { substituted(expr, bound.name, bound.value) } else { expr }
 }
 
-// Also adds each opaque operation to the list, after those that are inside it.
-pub fn trace_noting(
-  expr: Expr,
-  binding: read Binding?,
-  edit operations: List<Operation>,
-) -> Traced {
+// Also notes each opaque operation.
+pub fn trace_noting(expr: Expr, binding: read Binding?, edit operations: Operations) -> Traced {
   spec whole = expanded(expr, binding)
   proved require is_well_formed(whole)
   claim result.wiring.describes(whole)
   claim every scope: Expr {
-    if is_within(whole, scope) and are_within(old operations, scope) {
-      are_within(operations, scope)
+    if is_within(whole, scope) and (old operations).are_within(scope) {
+      operations.are_within(scope)
+        and result.is_within(scope)
+        and (not words_match(scope, scope) or sees_through(result.wiring, whole))
     }
-  }
-
-  claim every scope: Expr { not is_within(whole, scope) or result.is_within(scope) }
-  claim every scope: Expr {
-    if is_within(whole, scope) and words_match(scope, scope) { sees_through(result.wiring, whole) }
   }
 
   if binding is some(bound) and bound.look_up(expr) is some(traced) { return traced }
@@ -185,14 +151,13 @@ pub fn trace_noting(
     invariant operands.size == done
       and every at in 0..done { operands[at].wiring.describes(exprs[at]) }
     invariant every scope: Expr {
-      if is_within(whole, scope) {
-        (every at in 0..done { operands[at].is_within(scope) })
-          and (not are_within(before, scope) or are_within(operations, scope))
+      if is_within(whole, scope) and before.are_within(scope) {
+        operations.are_within(scope) and every at in 0..done { operands[at].is_within(scope) }
       }
     }
 
     invariant every scope: Expr {
-      if is_within(whole, scope) and words_match(scope, scope) {
+      if is_within(whole, scope) and before.are_within(scope) and words_match(scope, scope) {
         every at in 0..done { sees_through(operands[at].wiring, exprs[at]) }
       }
     }
@@ -208,7 +173,7 @@ pub fn trace_noting(
 fn trace_node(
   node: Expr,
   operands: [Traced],
-  edit operations: List<Operation>,
+  edit operations: Operations,
   whole: ProofOnly<Expr>,
 ) -> Traced {
   spec exprs = operands_of(whole)
@@ -216,9 +181,10 @@ fn trace_node(
   proved require describe_each(operands, exprs)
   claim result.wiring.describes(whole)
   claim every scope: Expr {
-    if is_within(whole, scope) and (every operand in operands { operand.is_within(scope) }) {
-      result.is_within(scope)
-        and (not are_within(old operations, scope) or are_within(operations, scope))
+    if is_within(whole, scope)
+        and (old operations).are_within(scope)
+        and (every operand in operands { operand.is_within(scope) }) {
+      operations.are_within(scope) and result.is_within(scope)
     }
   }
 
@@ -297,25 +263,16 @@ fn Traced.extended(self, kind: Extension, width: Int) -> Traced {
 }
 
 // Where unrelated bits meet, the result's bits come from this very operation, which is opaque.
-fn Traced.combined(
-  self,
-  operator: Bitwise,
-  other: Traced,
-  edit operations: List<Operation>,
-) -> Traced {
+fn Traced.combined(self, operator: Bitwise, other: Traced, edit operations: Operations) -> Traced {
   claim every scope: Expr {
-    if @is_within(scope) and other.is_within(scope) and are_within(old operations, scope) {
-      are_within(operations, scope)
+    if @is_within(scope) and other.is_within(scope) and (old operations).are_within(scope) {
+      operations.are_within(scope) and result.is_within(scope)
     }
   }
 
   claim every i in 0..@wiring.width {
     not @wiring.cell(i).combines_directly(operator, other.wiring.cell(i))
       or result.wiring.reads_words_at(i)
-  }
-
-  claim every scope: Expr {
-    if @is_within(scope) and other.is_within(scope) { result.is_within(scope) }
   }
 
   claim result.wiring.width == @wiring.width
@@ -339,8 +296,10 @@ fn Traced.combined(
     }
 
     invariant every scope: Expr {
-      if @is_within(scope) and other.is_within(scope) {
-        wiring.is_within(scope) and (itself is not some(signal) or signal.is_within(scope))
+      if @is_within(scope) and other.is_within(scope) and (old operations).are_within(scope) {
+        operations.are_within(scope)
+          and wiring.is_within(scope)
+          and (itself is not some(signal) or signal.is_within(scope))
       }
     }
 
@@ -359,8 +318,7 @@ fn Traced.combined(
     }
 
     signal = overlap.left.combined(operator, overlap.right) else itself else {
-      form = @form().combined(operator, other.form())
-      operations.push(Operation { form, operands: [@wiring, other.wiring] })
+      form = operations.note(@form().combined(operator, other.form()), [@wiring, other.wiring])
       itself = Signal.of(form)
       Signal.of(form)
     }
@@ -377,7 +335,9 @@ fn Traced.combined(
     prove overlap.left.cell(overlap.low) == @wiring.cell(overlap.low)
       and overlap.right.cell(overlap.low) == other.wiring.cell(overlap.low)
     prove every scope: Expr {
-      if @is_within(scope) and other.is_within(scope) { signal.is_within(scope) }
+      if @is_within(scope) and other.is_within(scope) and (old operations).are_within(scope) {
+        operations.are_within(scope) and signal.is_within(scope)
+      }
     }
 
     prove every i in overlap.low..overlap.high {
@@ -444,19 +404,15 @@ fn opaque(
   name: Str,
   operands: [Traced],
   width: Int,
-  edit operations: List<Operation>,
+  edit operations: Operations,
   exprs: ProofOnly<List<Expr>>,
 ) -> Traced {
   proved require describe_each(operands, exprs)
   claim every scope: Expr {
     if (every operand in operands { operand.is_within(scope) })
-        and are_within(old operations, scope) {
-      are_within(operations, scope)
+        and (old operations).are_within(scope) {
+      operations.are_within(scope) and result.is_within(scope)
     }
-  }
-
-  claim every scope: Expr {
-    if every operand in operands { operand.is_within(scope) } { result.is_within(scope) }
   }
 
   claim result.wiring.width == width
@@ -474,17 +430,6 @@ fn opaque(
   forms = operands.map(operand => operand.form())
   proof equivalent_parts(forms.map(form => form.expr), exprs)
   form = Form.opaque(name, forms, width)
-  wirings = operands.map(operand => operand.wiring)
-  prove every here: World {
-    every there: World {
-      if every wiring in wirings { wiring.agrees(here, there) } {
-        values_from(exprs, 0, here) == values_from(exprs, 0, there)
-      }
-    }
-  } by {
-    same_parts(exprs, here, exprs, there, 0)
-  }
-
-  operations.push(Operation { form, operands: wirings })
-  Traced { wiring: Wiring.of(form), kept: form }
+  source = operations.note(form, operands.map(operand => operand.wiring))
+  Traced { wiring: Wiring.of(source), kept: smaller(source, form) }
 }

@@ -4,9 +4,10 @@ import ./direct { is_direct }
 import ./expr { Expr, bit_range }
 import ./form { Form }
 import ./meaning { WordBit, World, has_same_value, has_word, is_valid, words_match }
+import ./operations { Operation, Operations }
 import ./probing { input_of, probe, some_world, with_only }
 import ./signal { Tap }
-import ./tracer { Operation }
+import ./tracer
 import ./widths { lists_words }
 import ./wiring { Run, Wiring, runs_are_within }
 
@@ -132,7 +133,7 @@ fn words_read(expr: Expr) -> Map<Text, List<Span>> {
     }
   }
 
-  var operations = List<Operation>(), reads = Reads {}
+  var operations = Operations(), reads = Reads {}
   wiring = tracer.trace_noting(expr, none, edit operations).wiring
   reads.add(wiring)
   spec by_taps = reads
@@ -145,7 +146,7 @@ fn words_read(expr: Expr) -> Map<Text, List<Span>> {
   }
 
   // In this order, an operation comes after all those that read it.
-  for operation in reverse operations {
+  for operation in reverse operations.list {
     invariant spans_are_within(reads.words, expr)
     invariant not is_direct(expr) or identical(reads, by_taps)
 

@@ -442,6 +442,29 @@ pub fn Wiring.overlaps(self, other: Wiring) -> List<Overlap> {
   overlaps
 }
 
+// Whether each bit has the same taps in both, in any order.
+pub fn Wiring.reads_same_bits(self, other: Wiring) -> Bool {
+  claim if result {
+    @width == other.width and every world: World {
+      every i in 0..@width { @bit(i, world) == other.bit(i, world) }
+    }
+  }
+
+  if self == other { return true }
+  if @width != other.width { return false }
+
+  overlaps = @overlaps(other)
+  for at, part in overlaps {
+    invariant every world: World {
+      every i in 0..end_of(overlaps, at) { @bit(i, world) == other.bit(i, world) }
+    }
+
+    if part.left.xor(part.right) != Signal.fixed(false) { return false }
+  }
+
+  true
+}
+
 fn overlap(low: Int, high: Int, left: Signal, right: Signal) -> Overlap {
   if high - low > 1 { return Overlap { low, high, left, right } }
   Overlap { low, high, left: left.running_from(low), right: right.running_from(low) }

@@ -64,6 +64,23 @@ test "undoes takes as long as both expressions do, and not their product" {
   expect undoes(backward, bulky(bulk), "x", "out") == :yes
 }
 
+// Comparing each call with all those before it would take minutes.
+test "15,000 calls of one operation are told apart" {
+  x = word("x", many)
+  kind = each(0..4)
+  calls = List.filled_by(many, i => {
+    operands = [
+      x.rotate_left(i),
+      x.bits(i, 1),
+      constant(u64(i), 64),
+      opaque("g", [word("k{i}", 8)], 8),
+    ]
+    opaque("f", [operands[kind]], 1)
+  })
+
+  expect map_bits(concat(calls)).fields.size == many
+}
+
 test "a chain of 5,000 steps is traced" {
   x = word("x", 64)
   var chain = copy x

@@ -78,6 +78,14 @@ test "opaque operations are kept, and what's inside and around them is simplifie
   expect tidy(x().bit_or(y()).bit_and(mask(0))) == "32'h0"
 }
 
+test "opaque operations cancel if their operands have the same bits, and not otherwise" {
+  call = opaque("f", [x().bit_xor(y())], 32)
+  expect tidy(call.bit_xor(opaque("f", [y().bit_xor(x())], 32))) == "32'h0"
+  expect tidy(call.bit_xor(opaque("g", [y().bit_xor(x())], 32))) == "f(x ^ y) ^ g(y ^ x)"
+  expect tidy(call.bit_xor(opaque("f", [y().bit_or(x())], 32))) == "f(x ^ y) ^ f(y | x)"
+  expect tidy(x().bit_and(y()).bit_xor(x().bit_or(y()))) == "(x & y) ^ (x | y)"
+}
+
 // With an opaque field, the claims would let `simplify` return its argument.
 test "an opaque operation's operands are simplified, and steps that cancel around it go" (
   seed: u64,
