@@ -81,6 +81,12 @@ test "15,000 calls of one operation are told apart" {
   expect map_bits(concat(calls)).fields.size == many
 }
 
+test "unused bits are found through twelve long chains of calls" {
+  var lanes = List.filled_by(12, i => word("lane{i}", 8).bits(0, 7))
+  for _ in 0..many { lanes = lanes.map(lane => opaque("f", [lane], 8)) }
+  expect unused_bits(concat(lanes)).size == 12
+}
+
 test "a chain of 5,000 steps is traced" {
   x = word("x", 64)
   var chain = copy x
