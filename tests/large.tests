@@ -87,6 +87,34 @@ test "unused bits are found through twelve long chains of calls" {
   expect unused_bits(concat(lanes)).size == 12
 }
 
+type Link = call | and_key | or_key | round
+type Question = form | map | unused | round_trip
+
+// Walking an operation's whole tree at each level above it would take minutes.
+test "no call's work grows with the square of an opaque operation's depth" {
+  (link, question) = (each(Link.all), each(Question.all))
+  key = word("key", 8)
+  var chain = word("x", 8)
+  for _ in 0..2 * many {
+    chain = match link {
+      :call => opaque("f", [chain, key], 8)
+      :and_key => chain.bit_and(key)
+      :or_key => key.bit_or(chain)
+      :round => opaque("f", [chain], 8).bit_xor(key)
+    }
+  }
+
+  // These come first, and so are still waiting to be looked into while the chain is.
+  others = List.filled_by(20, i => opaque("g{i}", [key], 1))
+  expr = concat([concat(others), chain])
+  match question {
+    :form => expect check(simplify(expr)) == 28
+    :map => expect map_bits(expr).fields.size == 21
+    :unused => expect unused_bits(expr).is_empty()
+    :round_trip => expect undoes(word("out", 28).bits(0, 8), expr, "x", "out") == :unknown(0)
+  }
+}
+
 test "a chain of 5,000 steps is traced" {
   x = word("x", 64)
   var chain = copy x
