@@ -68,8 +68,11 @@ pub spec fn matters(expr: Expr, bit: WordBit) -> Bool {
 // The bits from `low` up to, but not including, `high`.
 data Span { low: Int, high: Int }
 
-// Which bits of each word and opaque operation are read. The spans may overlap.
-type Reads { words: Map<Text, List<Span>> = Map(), operations: Map<Form, List<Span>> = Map() }
+// Which bits of each word and opaque operation are read. The spans may overlap. An operation is
+// found by its number, since hashing its form would walk its whole tree.
+type Reads { words: Map<Text, List<Span>> = Map(), operations: Map<Int, OperationRead> = Map() }
+
+data OperationRead { form: Form, spans: List<Span> = [] }
 
 // `words` has the width of each word in the expression.
 pub fn find(expr: Expr, words: Map<Text, Int>) -> List<UnusedBits> {
@@ -180,9 +183,10 @@ fn Reads.look_inside(edit self, operation: Operation) {
     }
   }
 
-  spans = @operations.swap_remove(operation.form) else return
+  wanted = @operations.swap_remove(operation.form.number) else return
+  if wanted.form != operation.form { panic("a number stands for one operation") }
   spec rest = self
-  parts = wanted_parts(operation, spans)
+  parts = wanted_parts(operation, wanted.spans)
   for at, part in parts {
     invariant every here: World {
       every there: World {
@@ -353,7 +357,9 @@ fn Reads.add_span(edit self, source: Form, span: Span) {
   if source.expr is :word(name, _) {
     @words.get_or_insert(name, []).push(span)
   } else {
-    @operations.get_or_insert(source, []).push(span)
+    edit wanted = @operations.get_or_insert(source.number, OperationRead { form: source })
+    if wanted.form != source { panic("a number stands for one operation") }
+    wanted.spans.push(span)
   }
 }
 
@@ -423,7 +429,7 @@ spec fn is_read(words: Map<Text, List<Span>>, name: Text, i: Int) -> Bool {
 spec fn Reads.agree(self, here: World, there: World) -> Bool {
   here.results == there.results
     and words_agree(@words, here, there)
-    and every form, spans in @operations { form_agrees(form, spans, here, there) }
+    and every _, wanted in @operations { form_agrees(wanted.form, wanted.spans, here, there) }
 }
 
 spec fn words_agree(words: Map<Text, List<Span>>, here: World, there: World) -> Bool {
