@@ -70,6 +70,17 @@ test "tricks with exclusive or are seen through" {
   expect tidy(x().bits(0, 2).bit_xor(parity.sign_extend(2))) == "\{x[0], x[1]}"
 }
 
+test "steps that pile up on an exclusive or are tidied" {
+  sum = x().bit_xor(y())
+  expect tidy(sum.rotate_left(3).rotate_left(4).rotate_left(1)) == "rotl(x ^ y, 8)"
+  expect tidy(sum.shift_left(7).bit_or(sum.shift_right(25))) == "rotl(x ^ y, 7)"
+
+  mixed = x().bit_xor(y().rotate_left(3))
+  key = word("key", 32)
+  expect tidy(mixed.bit_not().bit_not().bit_and(mask(0xffff_ffff))) == "x ^ rotl(y, 3)"
+  expect tidy(mixed.bit_xor(key).bit_xor(key)) == "x ^ rotl(y, 3)"
+}
+
 test "opaque operations are kept, and what's inside and around them is simplified" {
   sum = opaque("add", [x().bit_not().bit_not(), y().shift_left(4).shift_left(4)], 32)
   expect tidy(sum.shift_right(8).bits(0, 8)) == "add(x, y << 8)[15:8]"
