@@ -1,6 +1,7 @@
 import big { Nat }
 import bittrace {
-  Bitwise, Expr, Refusal, check, concat, constant, opaque, simplify, wide_constant, word,
+  Bitwise, Expr, Extension, Refusal, Shift, check, concat, constant, opaque, simplify,
+  wide_constant, word,
 }
 import ./model { all_inputs, evaluate, random_inputs }
 import ./trees { Level, Maker, narrow_words, wide_words }
@@ -79,6 +80,45 @@ test "steps that pile up on an exclusive or are tidied" {
   key = word("key", 32)
   expect tidy(mixed.bit_not().bit_not().bit_and(mask(0xffff_ffff))) == "x ^ rotl(y, 3)"
   expect tidy(mixed.bit_xor(key).bit_xor(key)) == "x ^ rotl(y, 3)"
+}
+
+type Move = invert | shift(Shift, u8) | mask(Bitwise, u32) | narrow(Extension, u8) | swap_at(u8)
+type Moves = List<Move> where it.size <= 6
+
+fn moved(start: Expr, moves: [Move]) -> Expr {
+  var expr = copy start
+  for move in moves {
+    expr = match move {
+      :invert => expr.bit_not()
+      :shift(kind, amount) => :shift(kind, Frozen.of(expr), amount % 33)
+      :mask(operator, value) => :bitwise(operator, Frozen.of(expr), Frozen.of(mask(value)))
+      :narrow(kind, width) => :extend(kind, Frozen.of(expr.bits(0, 1 + width % 32)), 32)
+      :swap_at(low) => concat([expr.bits(0, 1 + low % 31), expr.bits(1 + low % 31, 31 - low % 31)])
+    }
+  }
+
+  expr
+}
+
+const short_words: List<(Text, Int)> = [("x", 32), ("z", 7)]
+
+test "moves are tidied as well around an exclusive or as around an opaque call" (
+  seed: u64,
+  level: Level,
+  moves: Moves,
+) {
+  var maker = Maker.new(seed, short_words, level)
+  a = word("a", 32).bit_xor(maker.tree(32, 2)).bit_and(word("m", 32))
+  b = word("b", 32).bit_xor(maker.tree(32, 2))
+  around_call = simplify(moved(opaque("f", [a, b], 32), moves))
+  expect node_count(simplify(moved(a.bit_xor(b), moves))) <= node_count(around_call)
+}
+
+test "a key that's applied twice leaves no trace" (seed: u64, level: Level, amount: u8) {
+  var maker = Maker.new(seed, short_words, level)
+  expr = maker.tree(32, 3)
+  key = word("key", 32).rotate_left(amount)
+  expect node_count(simplify(expr.bit_xor(key).bit_xor(key))) <= node_count(simplify(expr))
 }
 
 test "opaque operations are kept, and what's inside and around them is simplified" {
