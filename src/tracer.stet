@@ -1,6 +1,7 @@
 // Traces an expression from its leaves up.
 
 import ./direct { is_direct_at, is_direct_from, only_moves_bits }
+import ./draft { Draft }
 import ./expr { Bitwise, Expr, Extension, Shift }
 import ./form { Form }
 import ./lemmas { equivalent_parts, is_same_step, operands_inherit }
@@ -15,17 +16,17 @@ import ./signal { Signal }
 import ./substitution { substituted }
 import ./wiring { Wiring, end_of }
 
-// A plain wiring has no `kept` form, since it always gets the rebuilt one, and only if that's
+// A plain wiring has no `kept` draft, since it always gets the rebuilt form, and only if that's
 // asked for. Any other may be smaller as it was written, so its form is chosen at each node.
-pub type Traced { pub readonly wiring: Wiring, kept: Form? }
-  claim if @kept is some(form) { @wiring.describes(form.expr) }
+pub type Traced { pub readonly wiring: Wiring, kept: Draft? }
+  claim if @kept is some(draft) { @wiring.describes(draft.form.expr) }
   claim @wiring.is_reduced()
   claim @kept is none or not @wiring.is_plain()
 
 pub spec fn Traced.bit(self, i: Int, world: World) -> Bool { @wiring.bit(i, world) }
 
 pub spec fn Traced.is_within(self, scope: Expr) -> Bool {
-  @wiring.is_within(scope) and (@kept is not some(form) or form.is_within(scope))
+  @wiring.is_within(scope) and (@kept is not some(draft) or draft.is_within(scope))
 }
 
 pub fn Traced.form(self) -> Form {
@@ -33,13 +34,20 @@ pub fn Traced.form(self) -> Form {
   claim every scope: Expr { not @is_within(scope) or result.is_within(scope) }
   claim @wiring.describes(result.expr)
 
-  @kept else rebuild(@wiring)
+  if @kept is some(draft) { draft.form } else { rebuild(@wiring) }
 }
 
-// `as_written` makes the node again, from its simplified operands.
-inline fn settle(take wiring: Wiring, as_written: fn() -> Form) -> Traced {
+fn Traced.draft(self) -> Draft {
+  claim every scope: Expr { not @is_within(scope) or result.is_within(scope) }
+  claim @wiring.describes(result.form.expr)
+
+  @kept else Draft.of_wiring(@wiring)
+}
+
+// `draft` makes the node again, from its operands' drafts.
+inline fn settle(take wiring: Wiring, draft: fn() -> Draft) -> Traced {
   if wiring.is_plain() { return Traced { wiring, kept: none } }
-  kept = smaller(rebuild(wiring), as_written())
+  kept = draft().or_rebuilt(wiring)
   Traced { wiring, kept }
 }
 
@@ -223,7 +231,7 @@ fn Traced.inverted(self) -> Traced {
     every i in 0..@wiring.width { result.bit(i, world) != @bit(i, world) }
   }
 
-  settle(@wiring.inverted(), () => @form().inverted())
+  settle(@wiring.inverted(), () => @draft().inverted())
 }
 
 fn Traced.shifted(self, kind: Shift, amount: Int) -> Traced {
@@ -236,7 +244,7 @@ fn Traced.shifted(self, kind: Shift, amount: Int) -> Traced {
     }
   }
 
-  settle(@wiring.shifted(kind, amount), () => @form().shifted(kind, amount))
+  settle(@wiring.shifted(kind, amount), () => @draft().shifted(kind, amount))
 }
 
 fn Traced.sliced(self, low: Int, width: Int) -> Traced {
@@ -246,7 +254,7 @@ fn Traced.sliced(self, low: Int, width: Int) -> Traced {
     every i in 0..width { result.bit(i, world) == @bit(low + i, world) }
   }
 
-  settle(@wiring.sliced(low, width), () => @form().sliced(low, width))
+  settle(@wiring.sliced(low, width), () => @draft().sliced(low, width))
 }
 
 fn Traced.extended(self, kind: Extension, width: Int) -> Traced {
@@ -259,7 +267,7 @@ fn Traced.extended(self, kind: Extension, width: Int) -> Traced {
     }
   }
 
-  settle(@wiring.extended(kind, width), () => @form().extended(kind, width))
+  settle(@wiring.extended(kind, width), () => @draft().extended(kind, width))
 }
 
 // Where unrelated bits meet, the result's bits come from this very operation, which is opaque.
@@ -353,7 +361,7 @@ fn Traced.combined(self, operator: Bitwise, other: Traced, edit operations: Oper
     wiring.fill_to(overlap.high, signal)
   }
 
-  settle(wiring, () => @form().combined(operator, other.form()))
+  settle(wiring, () => @draft().combined(operator, other.draft()))
 }
 
 fn concat(parts: [Traced], exprs: ProofOnly<List<Expr>>) -> Traced {
@@ -394,9 +402,9 @@ fn concat(parts: [Traced], exprs: ProofOnly<List<Expr>>) -> Traced {
   }
 
   settle(wiring, () => {
-    forms = parts.map(part => part.form())
-    proof equivalent_parts(forms.map(form => form.expr), exprs)
-    Form.concat(forms)
+    drafts = parts.map(part => part.draft())
+    proof equivalent_parts(drafts.map(draft => draft.form.expr), exprs)
+    Draft.concat(drafts)
   })
 }
 
@@ -431,5 +439,5 @@ fn opaque(
   proof equivalent_parts(forms.map(form => form.expr), exprs)
   form = Form.opaque(name, forms, width)
   source = operations.note(form, operands.map(operand => operand.wiring))
-  Traced { wiring: Wiring.of(source), kept: smaller(source, form) }
+  Traced { wiring: Wiring.of(source), kept: Draft.of(smaller(source, form)) }
 }

@@ -2,9 +2,9 @@
 // operation takes depends on how many runs there are, and not on the width.
 
 import big { Nat }
-import ./expr { Expr, Extension, Shift, is_set }
+import ./expr { Bitwise, Expr, Extension, Shift, is_set }
 import ./form { Form }
-import ./meaning { World, bit_of, has_one, shifted_index, width_of }
+import ./meaning { World, applied, bit_of, has_one, shifted_index, width_of }
 import ./signal { Cell, Signal, same_signal }
 
 // Covers the positions from `low` up to, but not including, `high`.
@@ -440,6 +440,49 @@ pub fn Wiring.overlaps(self, other: Wiring) -> List<Overlap> {
   }
 
   overlaps
+}
+
+// Returns none if an `&` or an `|` meets unrelated bits anywhere.
+pub fn Wiring.combined(self, operator: Bitwise, other: Wiring) -> Wiring? {
+  claim if result is some(wiring) {
+    wiring.width == @width and every world: World {
+      every i in 0..@width {
+        wiring.bit(i, world) == applied(operator, @bit(i, world), other.bit(i, world))
+      }
+    }
+  }
+
+  claim every scope: Expr {
+    if result is some(wiring) and @is_within(scope) and other.is_within(scope) {
+      wiring.is_within(scope)
+    }
+  }
+
+  var wiring = Wiring.empty()
+  overlaps = @overlaps(other)
+  for at, part in overlaps {
+    invariant wiring.width == end_of(overlaps, at)
+    invariant every scope: Expr {
+      if @is_within(scope) and other.is_within(scope) { wiring.is_within(scope) }
+    }
+
+    invariant every world: World {
+      every i in 0..wiring.width {
+        wiring.bit(i, world) == applied(operator, @bit(i, world), other.bit(i, world))
+      }
+    }
+
+    signal = try part.left.combined(operator, part.right)
+    prove part.left.cell(part.low) == @cell(part.low)
+      and part.right.cell(part.low) == other.cell(part.low)
+    prove every scope: Expr {
+      if @is_within(scope) and other.is_within(scope) { signal.is_within(scope) }
+    }
+
+    wiring.fill_to(part.high, signal)
+  }
+
+  wiring
 }
 
 // Whether each bit has the same taps in both, in any order.
