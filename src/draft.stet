@@ -42,7 +42,11 @@ pub fn Draft.or_rebuilt(take self, wiring: Wiring) -> Draft {
 
   // It has been tried already.
   if @outline == wiring { return self }
-  Draft { form: smaller(rebuild(wiring), @form), outline: @outline }
+  rebuilt = rebuild(wiring)
+
+  // An `^` that's shorter than its terms becomes one term itself.
+  if rebuilt.size < @form.size and has_sums(@outline) { return Draft.of(rebuilt) }
+  Draft { form: smaller(rebuilt, @form), outline: @outline }
 }
 
 // `as_written` is the node itself, over its simplified operands.
@@ -67,12 +71,12 @@ fn Draft.movable(self) -> Wiring {
   if has_sums(@outline) { Wiring.of(@form) } else { @outline }
 }
 
-// An outline of one run. An `^` of these lists its terms, so that one that comes twice cancels.
+// The whole forms that it's an `^` of. Listing them lets one that comes twice cancel.
 fn Draft.terms(self) -> Wiring {
   claim result.describes(@form.expr)
   claim every scope: Expr { not @is_within(scope) or result.is_within(scope) }
 
-  if @outline.runs.size == 1 { @outline } else { Wiring.of(@form) }
+  if has_sums(@outline) { @outline } else { Wiring.of(@form) }
 }
 
 fn has_sums(outline: Wiring) -> Bool { outline.runs.any(run => run.signal.taps.size > 1) }

@@ -80,6 +80,7 @@ test "steps that pile up on an exclusive or are tidied" {
   key = word("key", 32)
   expect tidy(mixed.bit_not().bit_not().bit_and(mask(0xffff_ffff))) == "x ^ rotl(y, 3)"
   expect tidy(mixed.bit_xor(key).bit_xor(key)) == "x ^ rotl(y, 3)"
+  expect tidy(opaque("f", [], 32).shift_right_signed(31).bit_xor(key).bit_xor(key)) == "f() >>> 31"
 }
 
 type Move = invert | shift(Shift, u8) | mask(Bitwise, u32) | narrow(Extension, u8) | swap_at(u8)
@@ -115,6 +116,14 @@ test "moves are tidied as well around an exclusive or as around an opaque call" 
 }
 
 test "a key that's applied twice leaves no trace" (seed: u64, level: Level, amount: u8) {
+  expect_no_trace_of_key(seed, level, amount)
+}
+
+test "nor does it where the tree's own terms had partly canceled" {
+  expect_no_trace_of_key(12945284709913970263, :xors, 0)
+}
+
+fn expect_no_trace_of_key(seed: u64, level: Level, amount: u8) {
   var maker = Maker.new(seed, short_words, level)
   expr = maker.tree(32, 3)
   key = word("key", 32).rotate_left(amount)
