@@ -55,6 +55,11 @@ test "a word and a mask of up to 64 bits take at most four nodes, at any width" 
   }
 }
 
+test "a bit that's spread over a mask, as in a CRC, stays that way" {
+  step = x().bits(0, 1).sign_extend(32).bit_and(mask(0xedb8_8320))
+  expect tidy(step) == "sext(x[0], 32) & 32'hedb88320"
+}
+
 test "a field that's packed and unpacked is the field" {
   packed = x().shift_left(6).bit_or(word("tag", 6).zero_extend(32))
   expect tidy(packed.bit_and(mask(0x3f)).bits(0, 6)) == "tag"
