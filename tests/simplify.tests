@@ -60,6 +60,20 @@ test "a bit that's spread over a mask, as in a CRC, stays that way" {
   expect tidy(step) == "sext(x[0], 32) & 32'hedb88320"
 }
 
+test "any one field under a mask gets no longer than it was written" (
+  operator: Bitwise,
+  value: u32,
+  bit: u8,
+  is_flipped: Bool,
+) {
+  index = Int(bit) % 32
+  for field in [x(), y().shift_right(index), x().bits(index, 1).sign_extend(32)] {
+    operand = if is_flipped { field.bit_not() } else { field }
+    written: Expr = :bitwise(operator, Frozen.of(operand), Frozen.of(mask(value)))
+    expect node_count(simplify(written)) <= node_count(written)
+  }
+}
+
 test "a field that's packed and unpacked is the field" {
   packed = x().shift_left(6).bit_or(word("tag", 6).zero_extend(32))
   expect tidy(packed.bit_and(mask(0x3f)).bits(0, 6)) == "tag"
