@@ -5,6 +5,7 @@ import ./direct { is_always, is_direct_at }
 import ./expr { Expr }
 import ./form { Form }
 import ./meaning { World }
+import ./rebuild { run_form }
 import ./signal { Signal, Tap }
 import ./wiring { Run, Wiring, is_covered, runs_are_within }
 
@@ -49,13 +50,68 @@ pub fn as_layers(wiring: Wiring, limit: Int) -> Form? {
     form = form.combined(:bit_or, next)
   }
 
-  if wiring.runs.any(run => is_one(run.signal)) {
-    ones = wiring.mask(signal => is_one(signal))
-    prove every i in 0..wiring.width { is_always(ones.expr, i, is_one(wiring.signal_at(i))) }
-    form = form.combined(:bit_or, ones)
+  with_ones(form, wiring)
+}
+
+// Fits if each bit that isn't fixed is a copy of the same one. Layers would take a copy that stands
+// alone for a shift of its word, and give it a mask of its own.
+pub fn as_spread(wiring: Wiring, limit: Int) -> Form? {
+  claim if result is some(form) { wiring.describes(form.expr) and wiring.has_words_of(form) }
+  claim if result is some(form) and wiring.reads_words() { form.is_direct() }
+
+  if wiring.mask_size() >= limit { return none }
+  proof is_covered(wiring)
+  proof runs_are_within(wiring)
+  first = try wiring.runs.first_where(run => not run.signal.is_fixed())
+  spread = first.signal.held_at(first.low)
+  if not wiring.runs.all(run => run.signal.is_fixed() or repeats(run, spread)) { return none }
+  prove every world: World {
+    every i in 0..wiring.width {
+      wiring.signal_at(i).is_fixed() or wiring.bit(i, world) == spread.bit(i, world)
+    }
   }
 
-  form
+  var form = run_form(Run { low: 0, high: wiring.width, signal: spread })
+  if wiring.runs.any(run => is_zero(run.signal)) {
+    kept = wiring.mask(signal => not is_zero(signal))
+    prove every i in 0..wiring.width { is_always(kept.expr, i, not is_zero(wiring.signal_at(i))) }
+    form = form.combined(:bit_and, kept)
+  }
+
+  with_ones(form, wiring)
+}
+
+// Whether each of the run's bits is what the signal has there.
+fn repeats(run: Run, signal: Signal) -> Bool {
+  claim not result or every world: World {
+    every i in run.low..run.high { run.signal.bit(i, world) == signal.bit(i, world) }
+  }
+
+  run.signal == signal or (run.high - run.low == 1 and run.signal.agrees_at(signal, run.low))
+}
+
+// Sets the bits that are always ones in the wiring.
+fn with_ones(take form: Form, wiring: Wiring) -> Form {
+  proved require form.width == wiring.width
+  claim result.width == wiring.width
+  claim every scope: Expr { not (old form).is_within(scope) or result.is_within(scope) }
+  claim every world: World {
+    every i in 0..wiring.width {
+      result.bit(i, world) == (is_one(wiring.signal_at(i)) or (old form).bit(i, world))
+    }
+  }
+
+  claim if every i in 0..wiring.width {
+    is_one(wiring.signal_at(i)) or is_direct_at(old form.expr, i)
+  } {
+    result.is_direct()
+  }
+
+  proof is_covered(wiring)
+  if not wiring.runs.any(run => is_one(run.signal)) { return form }
+  ones = wiring.mask(signal => is_one(signal))
+  prove every i in 0..wiring.width { is_always(ones.expr, i, is_one(wiring.signal_at(i))) }
+  form.combined(:bit_or, ones)
 }
 
 // Whether each run is fixed, or is just the tap of a layer, and is within that layer's positions.
@@ -179,3 +235,5 @@ fn placed(layer: Layer, width: Int) -> (Form, Int, Int) {
 fn has_tap(signal: Signal, tap: Tap) -> Bool { signal.taps.has(tap) }
 
 fn is_one(signal: Signal) -> Bool { signal.is_fixed() and signal.is_flipped }
+
+fn is_zero(signal: Signal) -> Bool { signal.is_fixed() and not signal.is_flipped }

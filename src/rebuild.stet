@@ -3,7 +3,7 @@
 
 import ./expr { Expr, Extension, Shift }
 import ./form { Form }
-import ./layers { as_layers }
+import ./layers { as_layers, as_spread }
 import ./meaning { World, bit_from, width_from }
 import ./signal { Signal, Tap, parity }
 import ./wiring { Run, Wiring, runs_are_within }
@@ -20,8 +20,10 @@ pub fn rebuild(wiring: Wiring) -> Form {
   best = smaller(best, as_extension(wiring))
   best = smaller(best, as_shift(wiring))
   limit = best.size
+  best = smaller(best, as_inverse(wiring))
   best = smaller(best, as_flipped(wiring, limit))
-  smaller(best, as_layers(wiring, limit))
+  best = smaller(best, as_layers(wiring, limit))
+  smaller(best, as_spread(wiring, limit))
 }
 
 pub fn smaller(take best: Form, take candidate: Form?) -> Form {
@@ -135,16 +137,22 @@ fn as_shift(wiring: Wiring) -> Form? {
   none
 }
 
-// Fits if some taps are flipped. It flips them all at once, at the end.
+// Fits if every tap is flipped.
+fn as_inverse(wiring: Wiring) -> Form? {
+  claim if result is some(form) { wiring.describes(form.expr) and wiring.has_words_of(form) }
+  claim if result is some(form) and wiring.reads_words() { form.is_direct() }
+
+  if not wiring.runs.any(run => has_flipped_taps(run.signal)) { return none }
+  if not wiring.runs.all(run => run.signal.is_fixed() or run.signal.is_flipped) { return none }
+  rebuild(wiring.inverted()).inverted()
+}
+
+// Fits if some taps are flipped. One `^` at the end flips them all, and sets the fixed ones too.
 fn as_flipped(wiring: Wiring, limit: Int) -> Form? {
   claim if result is some(form) { wiring.describes(form.expr) and wiring.has_words_of(form) }
   claim if result is some(form) and wiring.reads_words() { form.is_direct() }
 
   if not wiring.runs.any(run => has_flipped_taps(run.signal)) { return none }
-  if wiring.runs.all(run => run.signal.is_fixed() or run.signal.is_flipped) {
-    return rebuild(wiring.inverted()).inverted()
-  }
-
   if wiring.mask_size() >= limit { return none }
   var unflipped = Wiring.empty()
   for at, run in wiring.runs {
@@ -152,15 +160,15 @@ fn as_flipped(wiring: Wiring, limit: Int) -> Form? {
     invariant every i in 0..unflipped.width { unflipped.cell(i).pins == wiring.cell(i).pins }
     invariant every world: World {
       every i in 0..unflipped.width {
-        wiring.bit(i, world) == (unflipped.bit(i, world) != has_flipped_taps(wiring.signal_at(i)))
+        wiring.bit(i, world) == (unflipped.bit(i, world) != wiring.signal_at(i).is_flipped)
       }
     }
 
     signal = run.signal
-    unflipped.fill_to(run.high, if has_flipped_taps(signal) { signal.inverted() } else { signal })
+    unflipped.fill_to(run.high, if signal.is_flipped { signal.inverted() } else { signal })
   }
 
-  rebuild(unflipped).combined(:bit_xor, wiring.mask(signal => has_flipped_taps(signal)))
+  rebuild(unflipped).combined(:bit_xor, wiring.mask(signal => signal.is_flipped))
 }
 
 fn has_flipped_taps(signal: Signal) -> Bool { signal.is_flipped and not signal.is_fixed() }
