@@ -7,7 +7,12 @@
   count. Something like `(x & m) | (x & ~m)`, with `m` a word, equals `x` only by Boolean algebra,
   and isn't recognized. Deciding that in general is as hard as SAT.
 - **What if opaque operations decide whether one expression undoes another?** The spec asks for yes
-  or no. We answer `unknown` there, and never guess.
+  or no. We answer `unknown` there, and never guess. That includes cases whose true answer is no,
+  such as fields that overlap in an `|`, or an opaque result that's narrower than the input. Trying
+  some inputs, or counting bits, would settle many of those. Should we?
+- **Are expressions only trees?** The spec says trees, so a subtree is traced again for each use, and
+  a loop that reuses its value takes exponential time. Sharing that work would need `Expr` to carry
+  an identity or a hash, so it would no longer be a plain variant.
 
 ## Rules that must always hold
 1. My simplified expression has the same width as the original, and the same value for every input.
@@ -25,7 +30,9 @@
   from left to right before their node. A name with two widths is blamed on its later use, and only
   if nothing else is wrong.
 - An expression that only moves, flips or fixes bits always gets its one form, even if it was
-  written more briefly. With opaque operations, equal expressions may get different forms.
+  written more briefly. With opaque operations, equal expressions may get different forms, and a
+  step that does nothing may be kept where the only form without it would repeat an operation.
+- The terms of an `^` keep their order, so bits of `a ^ b` and of `b ^ a` are separate fields.
 - Expressions only count as equal if each name has the same width in both. `x[3:0]` of an 8-bit `x`
   and a 4-bit `x` keep their own forms.
 - Two opaque operations cancel if they have the same name and width, and their operands, in order,

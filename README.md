@@ -61,13 +61,20 @@ expression it was in.
 An `&` or an `|` of two unrelated bits counts as an opaque operation too. So does an `^`, unless it
 cancels later, which is how delta swaps, masked merges, and zigzag and Gray codes are seen through.
 Where the map has no opaque fields, equal expressions simplify to the same form. `:unknown` means
-that the answer depends on an opaque operation.
+that an opaque operation was in the way, and the true answer may be either. For example, fields that
+overlap in an `|` give `:unknown`, and not `:no`.
 
 ## Size
-The work depends on the number of nodes and fields, and not on the width. Reversing a million bits
-one at a time, or combining 5,000 fields with `|`, takes about a second. A subtree is traced once
-for each place where it's used, so simplify between steps that each use their input several times.
-The calls recurse: 100,000 levels of nesting have fit on a program's stack, and 200,000 overflow it,
+Each node takes time for each field of its result, and for each term of an `^`, whatever the width.
+Reversing a million bits one at a time takes about a second, and so does a chain of 5,000 fields
+joined by `|` or `^`. Such a chain takes four times as long when it's twice as long. `undoes` traces
+each of its expressions once or twice.
+
+A subtree is traced once for each place where it's used, so a loop whose steps use their input twice
+doubles the time with each step. Twenty steps of a CRC take 15 seconds, unless you simplify after
+each one. That doesn't help where opaque operations remain, as in a cipher of 32 rounds.
+
+The calls recurse: 100,000 levels of nesting fit on a program's stack, and 400,000 overflow it,
 which is a panic.
 
 ## What's proved
@@ -115,15 +122,16 @@ These are tested by examples, and many of them on random trees.
 - How tidy a form is beyond that bound, such as when masks or a rotation replace slices. Nothing
   says that a form is the shortest possible.
 - Where the map has opaque fields, that `simplify` tidies anything at all, and that neighboring
-  opaque bits are joined.
-- That equal opaque operations cancel, and that unused bits are found around and inside them.
+  bits of one opaque operation are joined.
+- That opaque operations on the same bits cancel, and that unused bits are found around and inside
+  them.
 - That `undoes` ever gets beyond `:unknown` when `forward` takes an opaque step, and that it says
   `:no` when `forward` drops a bit that an opaque `backward` would have to bring back.
 - Which of several faults is reported, and the order and grouping of unused ranges.
 - The functions that build expressions, and everything that's printed.
-- Calls end, and don't panic.
+- Calls end, don't panic, and take no longer than the section on size says.
 
 ## What's checked as it runs
-Internal ranges and sums are checked on every call, and so is the rule that `unused_bits` has looked
-inside every opaque operation that's read. Only a bug in this package could break one, and that
-would be a panic.
+Internal ranges and sums are checked on every call, and so are the rules that `unused_bits` has
+looked inside every opaque operation that's read, and hasn't taken one for another. Only a bug in
+this package could break one, and that would be a panic.
