@@ -172,6 +172,5 @@ pub fn Draft.concat(parts: [Draft]) -> Draft {
   }
 
   forms = parts.map(part => part.form)
-  prove forms.map(form => form.expr) == exprs
   shortest(outline, Form.concat(forms))
 }

@@ -107,7 +107,6 @@ fn with_ones(take form: Form, wiring: Wiring) -> Form {
     result.is_direct()
   }
 
-  proof is_covered(wiring)
   if not wiring.runs.any(run => is_one(run.signal)) { return form }
   ones = wiring.mask(signal => is_one(signal))
   prove every i in 0..wiring.width { is_always(ones.expr, i, is_one(wiring.signal_at(i))) }

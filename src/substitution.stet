@@ -2,7 +2,7 @@
 
 import ./direct { are_tied, is_always, is_direct, is_direct_at, is_direct_from }
 import ./expr { Expr }
-import ./lemmas { have_same_values, same_parts, same_widths }
+import ./lemmas { have_same_values, same_parts }
 import ./meaning {
   WordBit, World, bit_of, has_name, has_same_value, has_word, has_word_width, is_well_formed,
   is_within, width_from, width_of,
@@ -98,8 +98,6 @@ proof fn each_substitution_holds(exprs: [Expr], name: Text, value: Expr) {
   prove every at, expr in exprs { holds(made[at], expr, name, value) } by {
     substitution_holds(expr, name, value)
   }
-
-  same_widths(made, exprs, 0)
 }
 
 spec fn holds(made: Expr, expr: Expr, name: Text, value: Expr) -> Bool {

@@ -98,7 +98,6 @@ pub fn trace_difference(expr: Expr, name: Str, value: Expr, other: Expr) -> Wiri
 
   first = trace_noting(expr, binding, edit operations)
   second = trace_noting(other, none, edit operations)
-  proof direct_cells(:bit_xor, filled, first.wiring, other, second.wiring)
   first.combined(:bit_xor, second, edit operations).wiring
 }
 

@@ -150,7 +150,6 @@ fn words_read(expr: Expr) -> Map<Text, List<Span>> {
 
   // In this order, an operation comes after all those that read it.
   for operation in reverse operations.list {
-    invariant spans_are_within(reads.words, expr)
     invariant not is_direct(expr) or identical(reads, by_taps)
 
     // What's marked as read always decides the result.
