@@ -1,6 +1,8 @@
 // Round trips whose bits meet in an `&` or an `|`, which `undoes` settles by trying every input.
 
 import bittrace { Expr, concat, constant, opaque, undoes, word }
+import random
+import ./reach { reach_of_round_trip }
 
 fn x() -> Expr { word("x", 32) }
 
@@ -57,4 +59,63 @@ test "opaque operations still leave it unknown, even if one's result is too narr
   m = word("m", 32)
   expect undoes(opaque("sub", [x(), m], 32), opaque("add", [x(), m], 32), "x", "x") == :unknown(0)
   expect undoes(opaque("g", [word("p", 16)], 32), opaque("f", [x()], 16), "x", "p") == :unknown(0)
+}
+
+type Width = Int where 1 <= it <= 1_024
+type KeyBits = Int where 1 <= it <= 12
+
+// Is a one for just one value of these bits, which is drawn, as is the way that it's written.
+fn needle(bits: [Expr], edit rng: random.Rng) -> Expr {
+  if bits is [bit] {
+    return if rng.below(2) == 0 { bit } else { bit.bit_not() }
+  }
+
+  cut = 1 + rng.below(bits.size - 1)
+  left = needle(bits[..cut], edit rng)
+  right = needle(bits[cut..], edit rng)
+  if rng.below(2) == 0 {
+    left.bit_and(right)
+  } else {
+    left.bit_not().bit_or(right.bit_not()).bit_not()
+  }
+}
+
+// The input's own bit is one of the twelve, unless the spoiled bit is put in its place.
+test "one wrong input is found at any bit, right up to the limits" (
+  seed: u64,
+  drawn_width: Width,
+  drawn_count: KeyBits,
+  is_at_limits: Bool,
+) {
+  var rng = random.new(seed)
+  (width, count) = if is_at_limits { (1_024, 12) } else { (drawn_width, drawn_count) }
+  bit = rng.below(width)
+  input = word("x", width)
+  key = List.filled_by(count, i => word("k{i % 2}", 200).bits(16 * i + rng.below(16), 1))
+  only = constant(1, width).shift_left(bit)
+  others = opaque("f", [input], width).bit_and(only.bit_not())
+
+  flip = needle(key[1..] + [input.bits(bit, 1)], edit rng).sign_extend(width)
+  stand_in = needle(key, edit rng).sign_extend(width)
+  for spoiled in [input.bit_xor(flip), stand_in] {
+    forward = spoiled.bit_and(only).bit_or(others)
+    expect reach_of_round_trip(input, forward, "x")[bit].is_small()
+    expect undoes(input, forward, "x", "x") == :no(bit)
+  }
+}
+
+// `(a & b) | (a & ~b)` is `a`, and `b` may have up to eleven other bits in it.
+test "small bits that are right, beside opaque ones that cancel, come back" (
+  seed: u64,
+  width: Width,
+  count: KeyBits,
+) {
+  var rng = random.new(seed)
+  input = word("x", width + 1)
+  (high, low) = (input.bits(width, 1), input.bits(0, width))
+  key = List.filled_by(count, i => word("k", width + 12).bits(i, width))
+  choice = needle(key[1..] + [low], edit rng)
+  rejoined = low.bit_and(choice).bit_or(low.bit_and(choice.bit_not()))
+  masked = high.bit_xor(opaque("f", [key[0]], 1))
+  expect undoes(concat([masked, low]), concat([masked, rejoined]), "x", "x") == :yes
 }

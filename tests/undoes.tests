@@ -1,5 +1,6 @@
 import bittrace { Expr, Refusal, concat, constant, opaque, undoes, word }
 import ./model { all_inputs, evaluate }
+import ./reach { reach_of_round_trip }
 import ./trees { Level, Maker, narrow_words }
 
 fn x() -> Expr { word("x", 32) }
@@ -172,7 +173,11 @@ fn expect_true_verdict(backward: Expr, forward: Expr, output: Str, level: Level)
   match undoes(backward, forward, "a", output) {
     :yes => expect wrong_bits.is_empty()
     :no(bit) => expect wrong_bits.has(bit)
-    :unknown(_) => expect level is :gates | :calls
+    :unknown(bit) => {
+      reach = reach_of_round_trip(backward, forward, output)
+      expect level is :calls and not reach[bit].is_small()
+      for wrong in wrong_bits { expect not reach[wrong].is_small() }
+    }
   }
 }
 
