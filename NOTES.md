@@ -6,10 +6,6 @@
   as long as it cancels out in the end. A step whose bits are shifted out or masked off doesn't
   count. Something like `(x & m) | (x & ~m)`, with `m` a word, equals `x` only by Boolean algebra,
   and isn't recognized. Deciding that in general is as hard as SAT.
-- **What if opaque operations decide whether one expression undoes another?** The spec asks for yes
-  or no. We answer `unknown` there, and never guess. That includes cases whose true answer is no,
-  such as fields that overlap in an `|`, or an opaque result that's narrower than the input. Trying
-  some inputs, or counting bits, would settle many of those. Should we?
 - **Are expressions only trees?** The spec says trees, so a subtree is traced again for each use, and
   a loop that reuses its value takes exponential time. Sharing that work would need `Expr` to carry
   an identity or a hash, so it would no longer be a plain variant.
@@ -21,7 +17,9 @@
 4. The map never lies about where a bit comes from.
 5. Changing a bit that's reported as unused never changes my result.
 6. If I'm told that one expression undoes another, it does so for every input. If I'm told that it
-   doesn't, some input shows that.
+   doesn't, some input gets that bit wrong, whatever the opaque operations do.
+7. For an `input` of up to 1,024 bits, I never get `unknown` for a small bit, as README.md defines
+   it. If any small bit can come back wrong, I'm told `no`, whatever the other bits do.
 
 ## Other rules that a user would notice
 - Nothing is zero bits wide, so an empty concatenation or slice is refused.
@@ -42,5 +40,6 @@
 - `undoes` refuses a `backward` that lacks the word `output`, reads `input` directly or isn't as wide
   as `input`, and a `forward` that lacks `input`. In `backward`, `output` has to be as wide as the
   result of `forward`. Any other word has the same width and value in both.
-- `undoes` says `no`, and not `unknown`, if any one bit is wrong without an opaque operation having
-  a say in it, or if `forward` drops one.
+- At any width, `undoes` says `no`, and not `unknown`, if any one bit is wrong without an opaque
+  operation having a say in it, or if `forward` drops one.
+- `undoes` doesn't count bits. An opaque result that's narrower than the input gives `unknown`.

@@ -60,15 +60,29 @@ expression it was in.
 
 An `&` or an `|` of two unrelated bits counts as an opaque operation too. So does an `^`, unless it
 cancels later, which is how delta swaps, masked merges, and zigzag and Gray codes are seen through.
-Where the map has no opaque fields, equal expressions simplify to the same form. `:unknown` means
-that an opaque operation was in the way, and the true answer may be either. For example, fields that
-overlap in an `|` give `:unknown`, and not `:no`.
+Where the map has no opaque fields, equal expressions simplify to the same form.
+
+### When `undoes` says `:unknown`
+Follow a bit of the round trip back through `backward` and then `forward`, leaving out what's
+shifted out, sliced off or masked off by a constant. It's *small* if it comes through no `opaque`
+node, and at most 12 different bits of words reach it, keys included. For an `input` of up to 1,024
+bits, `undoes` tries every value of the bits that reach a small one. So:
+- If any small bit can come back wrong, as when fields collide in an `|`, the answer is `:no`.
+- If each bit is small and always right, or is right because its operations cancel, it's `:yes`.
+- `:unknown` never names a small bit.
+
+Beyond those limits, an `opaque` node, or an `&` or an `|` of unrelated bits, may give `:unknown`.
+The true answer may then be either.
 
 ## Size
 Each node takes time for each field of its result, and for each term of an `^`, whatever the width.
 Reversing a million bits one at a time takes about a second, and so does a chain of 5,000 fields
 joined by `|` or `^`. Such a chain takes four times as long when it's twice as long. `undoes` traces
 each of its expressions once or twice.
+
+To try a small bit, `undoes` also visits each `&` and `|` that the bit comes through. Neighboring
+bits that take the same route share that work. A round trip of several hundred nodes on 64-bit words
+takes about a tenth of a second when every bit comes through all of them.
 
 A subtree is traced once for each place where it's used, so a loop whose steps use their input twice
 doubles the time with each step. Twenty steps of a CRC take 15 seconds, unless you simplify after
@@ -125,6 +139,7 @@ These are tested by examples, and many of them on random trees.
   bits of one opaque operation are joined.
 - That opaque operations on the same bits cancel, and that unused bits are found around and inside
   them.
+- That every small bit gets an answer. The answers themselves are proved.
 - That `undoes` ever gets beyond `:unknown` when `forward` takes an opaque step, and that it says
   `:no` when `forward` drops a bit that an opaque `backward` would have to bring back.
 - Which of several faults is reported, and the order and grouping of unused ranges.
@@ -133,5 +148,6 @@ These are tested by examples, and many of them on random trees.
 
 ## What's checked as it runs
 Internal ranges and sums are checked on every call, and so are the rules that `unused_bits` has
-looked inside every opaque operation that's read, and hasn't taken one for another. Only a bug in
-this package could break one, and that would be a panic.
+looked inside every opaque operation that's read, that `undoes` has found all that a bit reads
+before it tries the inputs, and that neither has taken one operation for another. Only a bug in this
+package could break one, and that would be a panic.

@@ -80,14 +80,14 @@ pub fn trace(expr: Expr) -> Traced {
 }
 
 // Has a one wherever `expr`, with `value` in place of its word `name`, differs from `other`. It
-// traces `value` once, however often that word is read.
-pub fn trace_difference(expr: Expr, name: Str, value: Expr, other: Expr) -> Wiring {
+// traces `value` once, however often that word is read. The operations are those that it met.
+pub fn trace_difference(expr: Expr, name: Str, value: Expr, other: Expr) -> (Wiring, Operations) {
   spec filled = substituted(expr, name, value)
   spec difference = difference_of(filled, other)
   proved require is_well_formed(value) and is_well_formed(difference)
   proved require is_within(value, difference) and words_match(difference, difference)
-  claim result.describes(difference) and result.is_reduced() and result.is_within(difference)
-  claim sees_through(result, difference)
+  claim result.0.describes(difference) and result.0.is_reduced() and result.0.is_within(difference)
+  claim sees_through(result.0, difference)
 
   var operations = Operations()
   binding = Binding {
@@ -98,7 +98,8 @@ pub fn trace_difference(expr: Expr, name: Str, value: Expr, other: Expr) -> Wiri
 
   first = trace_noting(expr, binding, edit operations)
   second = trace_noting(other, none, edit operations)
-  first.combined(:bit_xor, second, edit operations).wiring
+  wiring = first.combined(:bit_xor, second, edit operations).wiring
+  (wiring, operations)
 }
 
 pub spec fn difference_of(a: Expr, b: Expr) -> Expr {

@@ -23,10 +23,10 @@ pub spec fn is_high(row: Int, at: Int) -> Bool {
   0 <= row < 1 << most_inputs and has_bit(u64(row), at)
 }
 
-// Whether the inputs have the values in this world that they have in the row.
-pub spec fn is_row_of(row: Int, inputs: [InputBit], world: World) -> Bool {
+// Whether the row has this world's values, for the bits that are `step` places above the inputs.
+pub spec fn is_row_of(row: Int, inputs: [InputBit], step: Int, world: World) -> Bool {
   every at, input in inputs {
-    world.words.has(WordBit { name: input.word, index: input.index }) == is_high(row, at)
+    world.words.has(WordBit { name: input.word, index: input.index + step }) == is_high(row, at)
   }
 }
 
@@ -95,13 +95,13 @@ pub fn Table.find_one(self) -> Int? {
 }
 
 // No setting of the inputs is left out.
-pub spec fn row_of(inputs: [InputBit], world: World) -> Int {
+pub spec fn row_of(inputs: [InputBit], step: Int, world: World) -> Int {
   require inputs.size <= most_inputs
-  claim 0 <= result < 1 << inputs.size and is_row_of(result, inputs, world)
+  claim 0 <= result < 1 << inputs.size and is_row_of(result, inputs, step, world)
 
   last = inputs.last() else return 0
-  rest = row_of(inputs[..inputs.size - 1], world)
-  is_one = world.words.has(WordBit { name: last.word, index: last.index })
+  rest = row_of(inputs[..inputs.size - 1], step, world)
+  is_one = world.words.has(WordBit { name: last.word, index: last.index + step })
   if is_one { rest + (1 << (inputs.size - 1)) } else { rest }
 }
 

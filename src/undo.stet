@@ -1,8 +1,10 @@
 // Decides whether one expression gives back the input that another was applied to.
 
+import ./cone { try_inputs }
 import ./direct { is_direct, is_direct_at }
 import ./expr { Expr }
 import ./meaning { World, bit_of, has_name, has_word, has_word_width, width_of, words_match }
+import ./operations { Operations }
 import ./probing { can_be_one }
 import ./round_trip {
   always_restores, can_follow, can_lose, dropped_bit_is_lost, fit_together, is_justified_after,
@@ -15,9 +17,12 @@ import ./unused
 import ./widths { Refusal, Widths, is_justified, lists_words }
 import ./wiring { Wiring }
 
-// `no` has a bit of the input that comes back wrong for some value. `unknown` has one that comes
-// back through an opaque operation, so that it may or may not be right.
+// `no` has a bit of the input that comes back wrong for some value. `unknown` has one that may or
+// may not be right, since it comes through an `opaque` node, or there's too much to try.
 pub type Verdict = yes | no(Int) | unknown(Int)
+
+// Each bit may need its own inputs tried, so that's only done for words of up to this width.
+const widest_tried = 1_024
 
 pub type UndoRefusal =
   | in_forward(Refusal)
@@ -118,8 +123,8 @@ fn compare(
 
   prove not is_direct(forward)
     or every i in 0..width { not is_direct_at(backward, i) or is_direct_at(difference, i) }
-  wiring = tracer.trace_difference(backward, output, forward, original)
-  verdict = judge(wiring)
+  (wiring, operations) = tracer.trace_difference(backward, output, forward, original)
+  var verdict = judge(wiring)
   prove every bit in 0..width {
     if verdict == :no(bit) { can_lose(backward, forward, input, output, bit) }
   } by {
@@ -132,6 +137,9 @@ fn compare(
       not is_direct_at(difference, i) or not bit_of(difference, i, before)
     }
   }
+
+  if width <= widest_tried { verdict = judge_by_trying(wiring, operations) }
+  if verdict is not :unknown(_) { return verdict }
 
   // No operation can bring back a bit that was dropped, however opaque it is.
   dropped = unused.find(forward, words)
@@ -205,6 +213,49 @@ fn judge(difference: Wiring) -> Verdict {
     // Taps that are left haven't canceled, so if they all read words, some input makes this a one.
     if run.signal.taps.all(tap => tap.source.expr is :word(_, _)) { return :no(run.low) }
     if verdict is :yes { verdict = :unknown(run.low) }
+  }
+
+  verdict
+}
+
+// Settles what `judge` has left open, by trying every input of each bit that few enough reach.
+fn judge_by_trying(difference: Wiring, operations: Operations) -> Verdict {
+  proved require every i in 0..difference.width {
+    not difference.reads_words_at(i) or difference.signal_at(i) == Signal.fixed(false)
+  }
+
+  claim if result is :unknown(bit) {
+    0 <= bit < difference.width and not difference.reads_words_at(bit)
+  }
+
+  claim if result is :no(bit) {
+    0 <= bit < difference.width and every world: World {
+      any before: World {
+        before.results == world.results and difference.bit(bit, before)
+      }
+    }
+  }
+
+  claim if result is :yes {
+    every world: World {
+      every i in 0..difference.width { not difference.bit(i, world) }
+    }
+  }
+
+  var verdict: Verdict = :yes, bit = 0
+  while bit < difference.width {
+    invariant verdict is not :yes or every world: World {
+      every i in 0..bit { not difference.bit(i, world) }
+    }
+
+    trial = try_inputs(difference, bit, operations)
+    match trial.outcome {
+      :always_zero => {}
+      :can_be_one => return :no(bit)
+      :untried => if verdict is :yes { verdict = :unknown(bit) }
+    }
+
+    bit += trial.width
   }
 
   verdict

@@ -252,6 +252,15 @@ fn Wiring.find_run(self, position: Int) -> Int {
   @runs.partition_point(run => run.high <= position)
 }
 
+// The run that covers a position.
+pub fn Wiring.run_of(self, position: Int) -> read Run {
+  require 0 <= position < @width
+  claim result.low <= position < result.high <= @width
+  claim every i in result.low..result.high { result.signal == @signal_at(i) }
+
+  @runs[@find_run(position)]
+}
+
 // Repeats the top bit, or a zero.
 fn Wiring.padding(self, kind: Extension) -> Signal {
   claim every i: Int {

@@ -111,8 +111,35 @@ test "no call's work grows with the square of an opaque operation's depth" {
     :form => expect check(simplify(expr)) == 28
     :map => expect map_bits(expr).fields.size == 21
     :unused => expect unused_bits(expr).is_empty()
-    :round_trip => expect undoes(word("out", 28).bits(0, 8), expr, "x", "out") == :unknown(0)
+    :round_trip => {
+      verdict = undoes(word("out", 28).bits(0, 8), expr, "x", "out")
+      expect verdict == if link is :and_key | :or_key { :no(0) } else { :unknown(0) }
+    }
   }
+}
+
+// Following each of the bits down the chain by itself would take minutes.
+test "neighboring bits of a deep chain have their inputs tried together" {
+  (x, key) = (word("x", 1_024), word("key", 1_024))
+  is_opaque = each(false, true)
+  var chain = if is_opaque { opaque("f", [x], 1_024) } else { x.bit_or(key) }
+  for _ in 0..4 * many { chain = chain.bit_and(x) }
+  expect undoes(x, chain, "x", "x") == if is_opaque { :unknown(0) } else { :yes }
+}
+
+// Each of the 64 bits goes through all the steps of all the copies of `noise`, and comes back.
+test "a few hundred nodes on 64-bit words have all their inputs tried" {
+  key = List.filled_by(11, i => word("key", 11).bits(i, 1).sign_extend(64))
+  var noise = key[0]
+  for i in 1..100 {
+    noise = if i % 2 == 0 { noise.bit_and(key[i % 11]) } else { noise.bit_or(key[i % 11]) }
+  }
+
+  out = word("out", 128)
+  var zero = key[0]
+  for i in 0..64 { zero = zero.bit_and(out.bits(0, 64).rotate_left(i)) }
+  backward = out.bits(64, 64).bit_or(zero.bit_and(key[0].bit_not()))
+  expect undoes(backward, concat([word("x", 64), noise]), "x", "out") == :yes
 }
 
 test "a chain of 5,000 steps is traced" {

@@ -2,7 +2,9 @@
 
 import bittrace { Expr, concat, constant, opaque, undoes, word }
 import random
+import ./model { evaluate, random_inputs }
 import ./reach { reach_of_round_trip }
+import ./trees { Level, Maker }
 
 fn x() -> Expr { word("x", 32) }
 
@@ -62,6 +64,7 @@ test "opaque operations still leave it unknown, even if one's result is too narr
 }
 
 type Width = Int where 1 <= it <= 1_024
+type LowWidth = Int where 1 <= it <= 1_023  // It leaves room for one more bit.
 type KeyBits = Int where 1 <= it <= 12
 
 // Is a one for just one value of these bits, which is drawn, as is the way that it's written.
@@ -107,7 +110,7 @@ test "one wrong input is found at any bit, right up to the limits" (
 // `(a & b) | (a & ~b)` is `a`, and `b` may have up to eleven other bits in it.
 test "small bits that are right, beside opaque ones that cancel, come back" (
   seed: u64,
-  width: Width,
+  width: LowWidth,
   count: KeyBits,
 ) {
   var rng = random.new(seed)
@@ -118,4 +121,33 @@ test "small bits that are right, beside opaque ones that cancel, come back" (
   rejoined = low.bit_and(choice).bit_or(low.bit_and(choice.bit_not()))
   masked = high.bit_xor(opaque("f", [key[0]], 1))
   expect undoes(concat([masked, low]), concat([masked, rejoined]), "x", "x") == :yes
+}
+
+// Neighboring bits are often settled together, so this needs words with long runs. `choice` cancels
+// only by Boolean algebra, and `spoiler` may make some bits wrong.
+test "a verdict on wider words agrees with trying some inputs" (seed: u64, level: Level) {
+  words: List<(Text, Int)> = [("x", 20), ("k", 20)]
+  var maker = Maker.new(seed, words, level)
+  input = word("x", 20)
+  choice = maker.tree(20, 2)
+  spoiler = maker.tree(20, 2).bit_and(maker.tree(20, 1)).shift_left(maker.rng.below(24))
+  forward = input.bit_and(choice).bit_or(input.bit_and(choice.bit_not())).bit_xor(spoiler)
+
+  var wrong_bits = Set<Int>()
+  for _ in 0..30 {
+    inputs = random_inputs(words, edit maker.rng)
+    for i, bit in evaluate(forward, inputs) {
+      if bit != inputs["x"][i] { wrong_bits.add(i) }
+    }
+  }
+
+  reach = reach_of_round_trip(input, forward, "x")
+  match undoes(input, forward, "x", "x") {
+    :yes => expect wrong_bits.is_empty()
+    :no(_) => {}  // A few inputs needn't show it, but it's proved.
+    :unknown(bit) => {
+      expect not reach[bit].is_small()
+      for wrong in wrong_bits { expect not reach[wrong].is_small() }
+    }
+  }
 }
