@@ -1,6 +1,8 @@
 // The two sides of an `&` or an `|` may come in either order.
 
-import bittrace { Expr, concat, opaque, simplify, undoes, unused_bits, word }
+import bittrace { Expr, concat, map_bits, opaque, simplify, undoes, unused_bits, word }
+import random
+import ./trees { Level, Maker, with_operands }
 
 fn x() -> Expr { word("x", 32) }
 
@@ -38,4 +40,37 @@ fn simon(keys: [Str], is_swapped: Bool) -> Expr {
 test "Simon is undone by a decryption that swaps the sides of its `&`" {
   keys: List<Str> = ["k1", "k2", "k3", "k4"]
   expect undoes(simon(keys.reversed(), true), simon(keys, false), "x", "x") == :yes
+}
+
+// Swaps the sides of about half of the tree's `&` and `|` nodes, at any depth.
+fn shuffled(tree: Expr, edit rng: random.Rng) -> Expr {
+  var operands = List<Expr>()
+  for operand in tree.operands() { operands.push(shuffled(operand, edit rng)) }
+  if tree is :bitwise(:bit_and | :bit_or, _, _) and rng.below(2) == 0 { operands.reverse() }
+  with_operands(tree, operands)
+}
+
+const words: List<(Text, Int)> = [("a", 32), ("b", 32), ("c", 7)]
+
+test "a tree cancels itself in every call, whichever of its sides are swapped" (
+  seed: u64,
+  level: Level,
+) {
+  var maker = Maker.new(seed, words, level)
+  tree = maker.tree(32, 4)
+  twin = shuffled(tree, edit maker.rng)
+  both = tree.bit_xor(twin)
+  expect "{simplify(both)}" == "32'h0" and "{map_bits(both)}" == "[31:0] = 0"
+  expect unused_bits(both) == unused_bits(tree.bit_xor(tree))
+  expect undoes(x().bit_xor(twin), x().bit_xor(tree), "x", "x") == :yes
+}
+
+// The long sum in the middle is shorter as it's written than as its map would have it.
+test "swapping sides in a second copy of a tree doesn't change the form" (seed: u64, level: Level) {
+  var maker = Maker.new(seed, words, level)
+  tree = maker.tree(32, 3)
+  twin = shuffled(tree, edit maker.rng)
+  var sum = copy tree
+  for i in 1..8 { sum = sum.bit_xor(x().rotate_left(3 * i)) }
+  expect simplify(sum.bit_xor(twin)) == simplify(sum.bit_xor(tree))
 }

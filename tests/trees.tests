@@ -123,6 +123,20 @@ fn Maker.constant(edit self, width: Int) -> Expr {
   wide_constant(value, width)
 }
 
+// The same node, over other operands.
+pub fn with_operands(node: Expr, operands: [Expr]) -> Expr {
+  match node {
+    :word(_, _) | :constant(_, _) => node
+    :invert(_) => operands[0].bit_not()
+    :bitwise(operator, _, _) => :bitwise(operator, Frozen.of(operands[0]), Frozen.of(operands[1]))
+    :shift(kind, _, amount) => :shift(kind, Frozen.of(operands[0]), amount)
+    :slice(_, low, width) => operands[0].bits(low, width)
+    :concat(_) => concat(operands)
+    :extend(kind, _, width) => :extend(kind, Frozen.of(operands[0]), width)
+    :opaque(name, _, width) => opaque(name, operands, width)
+  }
+}
+
 test "a valid tree is accepted, with the width that the model gives it" (seed: u64) {
   var maker = Maker.new(seed, wide_words, :calls)
   expr = maker.any_tree()

@@ -1,7 +1,7 @@
 import bittrace { Expr, Refusal, concat, constant, opaque, undoes, word }
 import ./model { all_inputs, evaluate }
 import ./reach { reach_of_round_trip }
-import ./trees { Level, Maker, narrow_words }
+import ./trees { Level, Maker, narrow_words, with_operands }
 
 fn x() -> Expr { word("x", 32) }
 
@@ -61,18 +61,8 @@ test "opaque operations cancel when a cipher's rounds also move bits" {
 
 // A round's function. It's a random tree over the word `a`, with `half` put in that word's place.
 fn with_half(tree: Expr, half: Expr) -> Expr {
-  inner = tree.operands().map(operand => with_half(operand, half))
-  match tree {
-    :word("a", _) => half
-    :word(_, _) | :constant(_, _) => tree
-    :invert(_) => inner[0].bit_not()
-    :bitwise(operator, _, _) => :bitwise(operator, Frozen.of(inner[0]), Frozen.of(inner[1]))
-    :shift(kind, _, amount) => :shift(kind, Frozen.of(inner[0]), amount)
-    :slice(_, low, width) => inner[0].bits(low, width)
-    :concat(_) => concat(inner)
-    :extend(kind, _, width) => :extend(kind, Frozen.of(inner[0]), width)
-    :opaque(name, _, width) => opaque(name, inner, width)
-  }
+  if tree is :word("a", _) { return half }
+  with_operands(tree, tree.operands().map(operand => with_half(operand, half)))
 }
 
 fn feistel(rounds: [Expr]) -> Expr {
