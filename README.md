@@ -58,9 +58,10 @@ A mismatch fails with a `Refusal`, which has the `node` at fault, the `path` of 
 that leads to it, and the `problem`. `undoes` fails with an `UndoRefusal`, which also says which
 expression it was in.
 
-An `&` or an `|` of two unrelated bits counts as an opaque operation too. So does an `^`, unless it
-cancels later, which is how delta swaps, masked merges, and zigzag and Gray codes are seen through.
-Where the map has no opaque fields, equal expressions simplify to the same form.
+An `&` or an `|` of two unrelated bits counts as an opaque operation too, and as the same one
+whichever side comes first. An `^` is opaque unless it cancels later, which is how delta swaps,
+masked merges, and zigzag and Gray codes are seen through. Where the map has no opaque fields, equal
+expressions simplify to the same form.
 
 ### When `undoes` says `:unknown`
 Follow a bit of the round trip back through `backward` and then `forward`, leaving out what's
@@ -137,8 +138,8 @@ These are tested by examples, and many of them on random trees.
   says that a form is the shortest possible.
 - Where the map has opaque fields, that `simplify` tidies anything at all, and that neighboring
   bits of one opaque operation are joined.
-- That opaque operations on the same bits cancel, and that unused bits are found around and inside
-  them.
+- That opaque operations on the same bits cancel, with the sides of an `&` or an `|` in either
+  order, and that unused bits are found around and inside them.
 - That every small bit gets an answer. The answers themselves are proved.
 - That `undoes` ever gets beyond `:unknown` when `forward` takes an opaque step, and that it says
   `:no` when `forward` drops a bit that an opaque `backward` would have to bring back.

@@ -1,7 +1,8 @@
 // The opaque operations that a trace has met. Those that do the same thing to the same bits are one
-// operation, however their operands were written, which lets them cancel.
+// operation, however their operands were written, which lets them cancel. The two sides of an `&`
+// or an `|` may come in either order.
 
-import ./expr { Expr }
+import ./expr { Bitwise, Expr }
 import ./form { Form }
 import ./lemmas { equivalent_parts, same_parts }
 import ./meaning { World, is_equivalent, operands_of }
@@ -17,7 +18,12 @@ pub type Operation { pub readonly form: Form, pub readonly operands: List<Wiring
   }
 
 // Each one in the list comes after those that are inside it. `by_digest` has their positions.
-pub type Operations { pub readonly list: List<Operation>, by_digest: Map<Digest, List<Int>> }
+// `orders` has a number for each side of an `&` or an `|`, in the order that they first came.
+pub type Operations {
+  pub readonly list: List<Operation>,
+  by_digest: Map<Digest, List<Int>>,
+  orders: Set<(Bitwise, u64, u64)>,
+}
 
 // An operation's name, and a number for each operand.
 type Digest = (Text, List<u64>)
@@ -50,7 +56,7 @@ pub spec fn Operations.are_within(self, scope: Expr) -> Bool {
   }
 }
 
-pub fn Operations.new() -> Operations { Operations { list: [], by_digest: Map() } }
+pub fn Operations.new() -> Operations { Operations { list: [], by_digest: Map(), orders: Set() } }
 
 // Returns the source that taps read this operation by, which is an earlier one's if it's the same.
 pub fn Operations.note(edit self, form: Form, take operands: List<Wiring>) -> Form {
@@ -74,6 +80,19 @@ pub fn Operations.note(edit self, form: Form, take operands: List<Wiring>) -> Fo
   similar.push(@list.size)
   @list.push(operation)
   source
+}
+
+// Whether an `&` or an `|` first came with its sides the other way round. Writing each one in its
+// first order lets the forms cancel too, even of a mask, which no tap reads. The numbers may
+// collide, which does no harm, since either order has the same value.
+pub fn Operations.came_swapped(edit self, operator: Bitwise, left: Wiring, right: Wiring) -> Bool {
+  claim identical(@list, old @list)
+
+  if operator is :bit_xor { return false }
+  (first, second) = (digest(left), digest(right))
+  if first != second and @orders.has((operator, second, first)) { return true }
+  @orders.add((operator, first, second))
+  false
 }
 
 fn Operation.new(take form: Form, take operands: List<Wiring>) -> Operation {
@@ -104,6 +123,12 @@ fn Operation.is_same_as(self, other: Operation) -> Bool {
   }
 
   if not is_alike or @operands.size != other.operands.size { return false }
+  if @form.expr is :bitwise(_, _, _)
+      and @operands[0].reads_same_bits(other.operands[1])
+      and @operands[1].reads_same_bits(other.operands[0]) {
+    return true
+  }
+
   for at, operand in @operands {
     invariant every done in 0..at {
       is_equivalent(operands_of(@form.expr)[done], operands_of(other.form.expr)[done])
@@ -117,8 +142,8 @@ fn Operation.is_same_as(self, other: Operation) -> Bool {
 }
 
 fn Operation.digest(self) -> Digest {
-  name = if @form.expr is :opaque(name, _, _) { name } else { "" }
-  (name, @operands.map(operand => digest(operand)))
+  numbers = @operands.map(operand => digest(operand))
+  if @form.expr is :opaque(name, _, _) { (name, numbers) } else { ("", numbers.sorted()) }
 }
 
 // Wirings that read the same bits get the same number, and others seldom do. It adds up a term for

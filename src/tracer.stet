@@ -361,7 +361,13 @@ fn Traced.combined(self, operator: Bitwise, other: Traced, edit operations: Oper
     wiring.fill_to(overlap.high, signal)
   }
 
-  settle(wiring, () => @draft().combined(operator, other.draft()))
+  settle(wiring, () => {
+    if operations.came_swapped(operator, @wiring, other.wiring) {
+      other.draft().combined(operator, @draft())
+    } else {
+      @draft().combined(operator, other.draft())
+    }
+  })
 }
 
 fn concat(parts: [Traced], exprs: ProofOnly<List<Expr>>) -> Traced {

@@ -19,6 +19,13 @@ test "so does an `|` of opaque results" {
   expect undoes(x().bit_xor(g.bit_or(f)), x().bit_xor(f.bit_or(g)), "x", "x") == :yes
 }
 
+// The numbers that operations are looked up by can't tell these two sides apart.
+test "so does one whose sides move bits by the same distances" {
+  a = concat([x().bits(1, 1), x().bits(1, 1)])
+  b = concat([x().bits(2, 1), x().bits(0, 1)])
+  expect "{simplify(a.bit_and(b).bit_xor(b.bit_and(a)))}" == "2'h0"
+}
+
 test "an opaque node's operands keep their order" {
   both = opaque("h", [x(), y()], 32).bit_xor(opaque("h", [y(), x()], 32))
   expect "{simplify(both)}" == "h(x, y) ^ h(y, x)"
