@@ -9,6 +9,7 @@ import ./src/direct { is_direct, only_moves_bits }
 import ./src/expr as tree
 import ./src/meaning { is_equivalent, is_valid, is_within, width_of }
 import ./src/round_trip { always_restores, can_lose, fit_together, is_left_open }
+import ./src/tidy { is_tidy }
 import ./src/tracer
 import ./src/undo
 import ./src/unused { are_ranges_of, ignores, misses_none }
@@ -89,6 +90,7 @@ pub fn simplify(expr: Expr) -> Expr fails Refusal {
     is_valid(result) and is_within(result, expr) and is_equivalent(result, expr)
   }
 
+  claim if succeeds { is_tidy(result) }
   claim if fails refusal { is_justified(refusal, expr) }
 
   _ = widths.check(expr)

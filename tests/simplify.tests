@@ -4,7 +4,7 @@ import bittrace {
   wide_constant, word,
 }
 import ./model { all_inputs, evaluate, random_inputs }
-import ./trees { Level, Maker, narrow_words, wide_words }
+import ./trees { Level, Maker, narrow_words, node_count, wide_words }
 
 fn tidy(expr: Expr) -> Text { "{simplify(expr)}" }
 
@@ -40,8 +40,6 @@ test "a small mask stays a mask on a wide word" {
   expect tidy(wide.bit_xor(constant(0xdead_beef, 8192))) == "w ^ 8192'hdeadbeef"
   expect tidy(wide.bit_and(constant(0x5555, 8192).bit_not())) == "w & ~8192'h5555"
 }
-
-fn node_count(expr: Expr) -> Int { 1 + expr.operands().sum(operand => node_count(operand)) }
 
 test "a word and a mask of up to 64 bits take at most four nodes, at any width" (
   operator: Bitwise,

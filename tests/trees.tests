@@ -123,6 +123,8 @@ fn Maker.constant(edit self, width: Int) -> Expr {
   wide_constant(value, width)
 }
 
+pub fn node_count(expr: Expr) -> Int { 1 + expr.operands().sum(operand => node_count(operand)) }
+
 // The same node, over other operands.
 pub fn with_operands(node: Expr, operands: [Expr]) -> Expr {
   match node {
