@@ -20,6 +20,7 @@
    doesn't, some input gets that bit wrong, whatever the opaque operations do.
 7. For an `input` of up to 1,024 bits, I never get `unknown` for a small bit, as README.md defines
    it. If any small bit can come back wrong, I'm told `no`, whatever the other bits do.
+8. No idle step, as README.md lists them, is left anywhere in my simplified expression.
 
 ## Other rules that a user would notice
 - Nothing is zero bits wide, so an empty concatenation or slice is refused.
@@ -28,8 +29,8 @@
   from left to right before their node. A name with two widths is blamed on its later use, and only
   if nothing else is wrong.
 - An expression that only moves, flips or fixes bits always gets its one form, even if it was
-  written more briefly. With opaque operations, equal expressions may get different forms, and a
-  step that does nothing may be kept where the only form without it would repeat an operation.
+  written more briefly. With opaque operations, equal expressions may get different forms.
+- Rotations that are merged go in the nearer direction, or left in a tie.
 - The terms of an `^` keep their order, so bits of `a ^ b` and of `b ^ a` are separate fields.
 - Expressions only count as equal if each name has the same width in both. `x[3:0]` of an 8-bit `x`
   and a 4-bit `x` keep their own forms.

@@ -63,6 +63,12 @@ whichever side comes first. An `^` is opaque unless it cancels later, which is h
 masked merges, and zigzag and Gray codes are seen through. Where the map has no opaque fields, equal
 expressions simplify to the same form.
 
+### Idle steps
+Nowhere in a simplified expression, opaque operands included, is there:
+- a `~` of a `~`, a slice of a slice, a rotation of a rotation, or a shift of a shift of the same kind
+- an `&` with a constant of all ones, or an `|` or `^` with a constant zero
+- a shift by nothing, a rotation by whole turns, or a slice or extension that keeps the width
+
 ### When `undoes` says `:unknown`
 Follow a bit of the round trip back through `backward` and then `forward`, leaving out what's
 shifted out, sliced off or masked off by a constant. It's *small* if it comes through no `opaque`
@@ -105,6 +111,7 @@ input bit or its inverse ([src/direct.stet](src/direct.stet)).
 
 **Simplifying**
 - The result has the original's width and value. It's valid, and has only the original's words.
+- It has none of the idle steps that are listed above ([src/tidy.stet](src/tidy.stet)).
 - Equal expressions that only move bits get the same form, provided that a name has the same width
   in both. So do any other equal expressions whose maps have no opaque fields.
 - Such a form has at most four nodes for each field of the map, and one more.
@@ -136,8 +143,8 @@ input bit or its inverse ([src/direct.stet](src/direct.stet)).
 These are tested by examples, and many of them on random trees.
 - How tidy a form is beyond that bound, such as when masks or a rotation replace slices. Nothing
   says that a form is the shortest possible.
-- Where the map has opaque fields, that `simplify` tidies anything at all, and that neighboring
-  bits of one opaque operation are joined.
+- Where the map has opaque fields, that `simplify` does more than remove idle steps, that it doesn't
+  repeat an operation to do so, and that neighboring bits of one opaque operation are joined.
 - That opaque operations on the same bits cancel, with the sides of an `&` or an `|` in either
   order, and that unused bits are found around and inside them.
 - That every small bit gets an answer. The answers themselves are proved.
@@ -150,5 +157,6 @@ These are tested by examples, and many of them on random trees.
 ## What's checked as it runs
 Internal ranges and sums are checked on every call, and so are the rules that `unused_bits` has
 looked inside every opaque operation that's read, that `undoes` has found all that a bit reads
-before it tries the inputs, and that neither has taken one operation for another. Only a bug in this
-package could break one, and that would be a panic.
+before it tries the inputs, and that neither has taken one operation for another. So is the rule
+that an `&` or an `|` of unrelated bits has no constant for a side, which the proof that there are no
+idle steps relies on. Only a bug in this package could break one, and that would be a panic.

@@ -1,12 +1,14 @@
-// An expression that this package has written, with its width and size kept beside it.
+// An expression that this package has written, with its width and size kept beside it. Its methods
+// leave out a step that would do nothing, and merge one with a like step below it.
 
 import big { Nat }
-import ./direct { is_direct, is_direct_from }
-import ./expr { Bitwise, Expr, Extension, Shift }
+import ./direct { is_direct, is_direct_at, is_direct_from, is_direct_step }
+import ./expr { Bitwise, Expr, Extension, Shift, is_set }
 import ./meaning {
-  World, applied, bit_from, bit_of, has_one, is_well_formed, is_within, shifted_index, size_of,
-  width_from, width_of,
+  World, applied, bit_from, bit_of, has_one, is_well_formed, is_within, operands_of, shifted_index,
+  size_of, width_from, width_of,
 }
+import ./tidy { is_constant_of, is_neutral, is_tidy }
 
 // `size` counts nodes, with one for each 64 bits of a constant. `number` says which of a trace's
 // opaque operations it is, or else is 0. They come first so that most forms that differ are told
@@ -17,7 +19,7 @@ pub type Form {
   pub readonly width: Int,
   pub readonly expr: Expr,
 }
-  claim is_well_formed(@expr) and @width == width_of(@expr)
+  claim is_well_formed(@expr) and @width == width_of(@expr) and is_tidy(@expr)
   claim @size >= size_of(@expr) and (@expr is not :word(_, _) or (@size == 1 and @number == 0))
 
 pub spec fn Form.bit(self, i: Int, world: World) -> Bool { bit_of(@expr, i, world) }
@@ -132,29 +134,85 @@ pub fn Form.inverted(self) -> Form {
     every i in 0..@width { result.bit(i, world) != @bit(i, world) }
   }
 
+  if @expr is :invert(_) { return @operand() }
   Form { size: @size + 1, width: @width, expr: @expr.bit_not() }
+}
+
+// What's under a `~` or a shift.
+fn Form.operand(self) -> Form {
+  proved require @expr is :invert(_) | :shift(_, _, _)
+  claim operands_of(@expr) == [result.expr] and result.width == @width and result.size < @size
+
+  expr = @expr.operands()[0]
+  Form { size: if expr is :word(_, _) { 1 } else { @size - 1 }, width: @width, expr }
 }
 
 pub fn Form.combined(take self, operator: Bitwise, other: Form) -> Form {
   require @width == other.width
-  claim result.width == other.width and result.expr is :bitwise(_, _, _)
+  claim result.width == other.width
+  claim every scope: Expr {
+    if (old self).is_within(scope) and other.is_within(scope) { result.is_within(scope) }
+  }
+
+  claim every i in 0..other.width {
+    (left, right) = (old @expr, other.expr)
+    not is_direct_step(operator, left, is_direct_at(left, i), right, is_direct_at(right, i), i)
+      or is_direct_at(result.expr, i)
+  }
+
   claim every world: World {
     every i in 0..other.width {
       result.bit(i, world) == applied(operator, (old self).bit(i, world), other.bit(i, world))
     }
   }
 
+  if other.is_neutral(operator) { return self }
+  if @is_neutral(operator) { return other }
+  Form.bitwise(operator, self, other)
+}
+
+// This always adds the node, so it has to do something.
+pub fn Form.bitwise(operator: Bitwise, take left: Form, right: Form) -> Form {
+  require left.width == right.width, not left.is_neutral(operator), not right.is_neutral(operator)
+
   Form {
-    size: @size + other.size + 1,
-    width: @width,
-    expr: :bitwise(operator, Frozen.of(@expr), Frozen.of(other.expr)),
+    size: left.size + right.size + 1,
+    width: left.width,
+    expr: :bitwise(operator, Frozen.of(left.expr), Frozen.of(right.expr)),
   }
 }
 
-// This and the methods below add no node where it would change nothing.
+// Whether it's a constant that leaves the operator's other side as it is.
+pub fn Form.is_neutral(self, operator: Bitwise) -> Bool {
+  claim result == is_neutral(@expr, operator)
+
+  bit = operator is :bit_and
+  if @expr is :invert(operand) { has_only(operand, not bit) } else { has_only(@expr, bit) }
+}
+
+fn has_only(expr: Expr, bit: Bool) -> Bool {
+  claim result == is_constant_of(expr, bit)
+
+  :constant(value, width) = expr else return false
+  spelled = min(width, 64 * value.limbs.size)
+  for i in 0..spelled {
+    if is_set(value, i) != bit { return false }
+  }
+
+  prove not has_one(value.limbs, 64 * value.limbs.size)
+  spelled == width or not bit
+}
+
 pub fn Form.shifted(self, kind: Shift, amount: Int) -> Form {
   require amount >= 0
-  claim not @is_direct() or result.is_direct()
+  claim every scope: Expr { not @is_within(scope) or result.is_within(scope) }
+  claim not @is_direct() or result.is_direct() by {
+    prove every i in 0..@width {
+      index = shifted_index(kind, amount, @width, i)
+      is_direct_at(result.expr, i) == (not 0 <= index < @width or is_direct_at(@expr, index))
+    }
+  }
+
   claim result.width == @width
   claim every world: World {
     every i in 0..@width {
@@ -163,8 +221,47 @@ pub fn Form.shifted(self, kind: Shift, amount: Int) -> Form {
     }
   }
 
-  if amount == 0 { return self }
+  if @expr is :shift(inner, _, earlier) {
+    if inner.is_rotation and kind.is_rotation {
+      up = added_turns(left_turn(inner, earlier, @width), left_turn(kind, amount, @width), @width)
+      (direction, distance) = shortest_rotation(up, @width)
+      return @operand().under_shift(direction, distance)
+    }
+
+    if inner == kind {
+      // Shifting by more than the width does no more, and the sum may not fit in an Int.
+      total = if amount < @width - earlier { earlier + amount } else { @width }
+      return @operand().under_shift(kind, total)
+    }
+  }
+
+  @under_shift(kind, amount)
+}
+
+// Adds a shift that can't be merged with the step below it.
+fn Form.under_shift(self, kind: Shift, amount: Int) -> Form {
+  proved require amount >= 0
+  proved require @expr is not :shift(inner, _, _)
+    or (inner != kind and not (inner.is_rotation and kind.is_rotation))
+
+  if amount == 0 or (kind.is_rotation and amount % @width == 0) { return self }
   Form { size: @size + 1, width: @width, expr: :shift(kind, Frozen.of(@expr), amount) }
+}
+
+// The rotation to the left that does the same, by less than a whole turn.
+fn left_turn(kind: Shift, amount: Int, width: Int) -> Int {
+  turn = amount % width
+  if kind is :rotate_left or turn == 0 { turn } else { width - turn }
+}
+
+// It subtracts first, since the sum may not fit in an Int.
+fn added_turns(a: Int, b: Int, width: Int) -> Int {
+  if a < width - b { a + b } else { a - (width - b) }
+}
+
+// Writes a rotation to the left, by `up` places, in whichever direction is nearer.
+pub fn shortest_rotation(up: Int, width: Int) -> (Shift, Int) {
+  if up <= width - up { (:rotate_left, up) } else { (:rotate_right, width - up) }
 }
 
 pub fn Form.sliced(self, low: Int, width: Int) -> Form {
@@ -176,6 +273,10 @@ pub fn Form.sliced(self, low: Int, width: Int) -> Form {
   }
 
   if width == @width { return self }
+  if @expr is :slice(operand, earlier, _) {
+    return Form { size: @size, width, expr: :slice(operand, earlier + low, width) }
+  }
+
   Form { size: @size + 1, width, expr: @expr.bits(low, width) }
 }
 

@@ -2,7 +2,7 @@
 // get the same form.
 
 import ./expr { Expr, Extension, Shift }
-import ./form { Form }
+import ./form { Form, shortest_rotation }
 import ./layers { as_layers, as_spread }
 import ./meaning { World, bit_from, width_from }
 import ./signal { Signal, Tap, parity }
@@ -127,7 +127,7 @@ fn as_shift(wiring: Wiring) -> Form? {
 
   up = lower.high
   down = wiring.width - up
-  rotation: (Shift, Int) = if up <= down { (:rotate_left, up) } else { (:rotate_right, down) }
+  rotation = shortest_rotation(up, wiring.width)
   guesses: List<(Shift, Int)> = [(:left, up), (:right, down), (:right_signed, down), rotation]
   whole = Wiring.of(tap.source)
   for (kind, amount) in guesses {

@@ -326,7 +326,8 @@ fn Traced.combined(self, operator: Bitwise, other: Traced, edit operations: Oper
     }
 
     signal = overlap.left.combined(operator, overlap.right) else itself else {
-      form = operations.note(@form().combined(operator, other.form()), [@wiring, other.wiring])
+      written = Form.bitwise(operator, @form(), other.form())
+      form = operations.note(written, [@wiring, other.wiring])
       itself = Signal.of(form)
       Signal.of(form)
     }

@@ -55,7 +55,7 @@ fn piled(start: Expr, pile: Pile, amounts: [u8]) -> Expr {
 }
 
 // The claim would also be met by a long form that cuts the lookups into slices.
-test "a pile of like steps on joined lookups is no longer than one step" (
+test "a pile of like steps on joined lookups stays short, and repeats no lookup" (
   pile: Pile,
   amounts: Amounts,
   is_wide: Bool,
@@ -63,8 +63,17 @@ test "a pile of like steps on joined lookups is no longer than one step" (
   width = if is_wide { 100 } else { 8 }
   joined = concat(List.filled_by(3, i => opaque("f", [word("a{i}", 8), word("k", 8)], width)))
   start = joined.rotate_left(3)
-  extra = if pile is :neutral_masks | :rotations { 0 } else { 1 }
-  expect node_count(simplify(piled(start, pile, amounts))) <= node_count(start) + extra
+  simple = simplify(piled(start, pile, amounts))
+  expect "{simple}".count("f(") <= 3
+
+  // A slice or a shift that cuts at the rotation's seam is written out, and the next goes on top.
+  extra = match pile {
+    :neutral_masks | :rotations | :shifts(:rotate_left | :rotate_right) => 0
+    :inversions => 1
+    :slices | :shifts(_) => 2
+  }
+
+  expect node_count(simple) <= node_count(start) + extra
 }
 
 test "amounts that add up to more than an Int holds are no trouble" {

@@ -163,7 +163,7 @@ test "opaque operations cancel if their operands have the same bits, and not oth
   expect tidy(x().bit_and(y()).bit_xor(x().bit_or(y()))) == "(x & y) ^ (x | y)"
 }
 
-// With an opaque field, the claims would let `simplify` return its argument.
+// With an opaque field, the claims only make `simplify` remove idle steps.
 test "an opaque operation's operands are simplified, and steps that cancel around it go" (
   seed: u64,
 ) {
