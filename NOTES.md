@@ -1,14 +1,7 @@
 # Notes
 
 ## Open questions about the spec
-- **Which expressions "only move, flip or fix bits"?** We take it to mean that each step does: every
-  `&` and `|` meets, at each bit, a constant, the same bit or its inverse. An `^` may meet anything,
-  as long as it cancels out in the end. A step whose bits are shifted out or masked off doesn't
-  count. Something like `(x & m) | (x & ~m)`, with `m` a word, equals `x` only by Boolean algebra,
-  and isn't recognized. Deciding that in general is as hard as SAT.
-- **Are expressions only trees?** The spec says trees, so a subtree is traced again for each use, and
-  a loop that reuses its value takes exponential time. Sharing that work would need `Expr` to carry
-  an identity or a hash, so it would no longer be a plain variant.
+None.
 
 ## Rules that must always hold
 1. My simplified expression has the same width as the original, and the same value for every input.
@@ -23,6 +16,12 @@
 8. No idle step, as README.md lists them, is left anywhere in my simplified expression.
 
 ## Other rules that a user would notice
+- An expression "only moves, flips or fixes bits" if each of its steps does: every `&` and `|` meets,
+  at each bit, a constant, the same bit or its inverse. An `^` may meet anything, as long as it
+  cancels out in the end. A step whose bits are shifted out or masked off doesn't count.
+- `simplify` does no Boolean algebra, so `(x & m) | (x & ~m)`, with `m` a word, doesn't become `x`.
+- Expressions are trees. A subtree that's reused is traced again for each use, and that, long chains
+  and deep nesting cost what README.md says.
 - Nothing is zero bits wide, so an empty concatenation or slice is refused.
 - A mismatch is refused even where it couldn't affect the result.
 - Of several faults, the one that's reported is the first to be finished when operands are checked
