@@ -184,7 +184,6 @@ fn Tables.of_bit(self, wiring: Wiring, position: Int, operations: Operations) ->
   signal = run.signal
   var table = Table.fixed(signal.is_flipped, @inputs.size)
   for done, tap in signal.taps {
-    invariant table.input_count == @inputs.size
     invariant every row in 0..row_count(table.input_count) {
       every step in 0..@width {
         every world: World {

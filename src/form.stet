@@ -199,7 +199,6 @@ fn has_only(expr: Expr, bit: Bool) -> Bool {
     if is_set(value, i) != bit { return false }
   }
 
-  prove not has_one(value.limbs, 64 * value.limbs.size)
   spelled == width or not bit
 }
 

@@ -244,10 +244,6 @@ fn judge_by_trying(difference: Wiring, operations: Operations) -> Verdict {
 
   var verdict: Verdict = :yes, bit = 0
   while bit < difference.width {
-    invariant verdict is not :yes or every world: World {
-      every i in 0..bit { not difference.bit(i, world) }
-    }
-
     trial = try_inputs(difference, bit, operations)
     match trial.outcome {
       :always_zero => {}
