@@ -16,9 +16,9 @@ None.
 8. No idle step, as README.md lists them, is left anywhere in my simplified expression.
 
 ## Other rules that a user would notice
-- An expression "only moves, flips or fixes bits" if each of its steps does: every `&` and `|` meets,
-  at each bit, a constant, the same bit or its inverse. An `^` may meet anything, as long as it
-  cancels out in the end. A step whose bits are shifted out or masked off doesn't count.
+- An expression "only moves, flips or fixes bits" if each of its steps does: every `&` and `|`
+  meets, at each bit, a constant, the same bit or its inverse. An `^` may meet anything, as long as
+  it cancels out in the end. A step whose bits are shifted out or masked off doesn't count.
 - `simplify` does no Boolean algebra, so `(x & m) | (x & ~m)`, with `m` a word, doesn't become `x`.
 - Expressions are trees. A subtree that's reused is traced again for each use, and that, long chains
   and deep nesting cost what README.md says.

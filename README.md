@@ -65,7 +65,8 @@ expressions simplify to the same form.
 
 ### Idle steps
 Nowhere in a simplified expression, opaque operands included, is there:
-- a `~` of a `~`, a slice of a slice, a rotation of a rotation, or a shift of a shift of the same kind
+- a `~` of a `~`, a slice of a slice, a rotation of a rotation, or a shift of a shift of the same
+  kind
 - an `&` with a constant of all ones, or an `|` or `^` with a constant zero
 - a shift by nothing, a rotation by whole turns, or a slice or extension that keeps the width
 
@@ -85,7 +86,8 @@ The true answer may then be either.
 Each node takes time for each field of its result, and for each term of an `^`, whatever the width.
 Reversing a million bits one at a time takes about a second, and so does a chain of 5,000 fields
 joined by `|` or `^`. Such a chain takes four times as long when it's twice as long. `undoes` traces
-each of its expressions once or twice.
+each of its expressions once or twice. Its time can also grow with the square of the number of
+fields, if they're scattered bits of a large opaque operation: 80,000 of them take 8 seconds.
 
 To try a small bit, `undoes` also visits each `&` and `|` that the bit comes through. Neighboring
 bits that take the same route share that work. A round trip of several hundred nodes on 64-bit words
@@ -158,5 +160,6 @@ These are tested by examples, and many of them on random trees.
 Internal ranges and sums are checked on every call, and so are the rules that `unused_bits` has
 looked inside every opaque operation that's read, that `undoes` has found all that a bit reads
 before it tries the inputs, and that neither has taken one operation for another. So is the rule
-that an `&` or an `|` of unrelated bits has no constant for a side, which the proof that there are no
-idle steps relies on. Only a bug in this package could break one, and that would be a panic.
+that neither side of an opaque `&` or `|` is written as a constant that does nothing, which the
+proof about idle steps relies on. Only a bug in this package could break one, and that would be a
+panic.
