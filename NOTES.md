@@ -36,8 +36,8 @@ None.
 - Two opaque operations cancel if they have the same name and width, and their operands, in order,
   trace to the same bits. So `f(a ^ b)` and `f(b ^ a)` do, and `h(a, b)` and `h(b, a)` don't.
 - `a & b` and `b & a` are one operation in every call, and so are `a | b` and `b | a`. If an
-  expression has both, they're written in the order that came first. Longer chains aren't regrouped,
-  so `(a & b) & c` doesn't cancel `a & (b & c)`.
+  expression has both, they're written in the order that came first. Longer chains aren't
+  regrouped, so `(a & b) & c` doesn't cancel `a & (b & c)`.
 - An opaque node counts as reading every bit of its operands, and an opaque `&` or `|` just the bits
   at the positions that are read of it.
 - `undoes` refuses a `backward` that lacks the word `output`, reads `input` directly or isn't as wide
