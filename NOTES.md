@@ -1,7 +1,11 @@
 # Notes
 
 ## Open questions about the spec
-None.
+- Which name did I "first give" a value that has several? I take the first assignment that traces to
+  its bits, even one that nothing needs. So after `t = f(x)` and `v = f(x)`, `h(v, v)` keeps `t`.
+  After `x = f(x)` and `t = x`, `h(t, t)` keeps `x_1`, and not `t`.
+- May a value that I never named be kept? I take it that it may, so once a routine has any
+  assignment, `h(f(x), f(x))` becomes `t_1 = f(x)` and `h(t_1, t_1)`.
 
 ## Rules that must always hold
 1. My simplified expression has the same width as the original, and the same value for every input.
@@ -14,6 +18,11 @@ None.
 7. For an `input` of up to 1,024 bits, I never get `unknown` for a small bit, as README.md defines
    it. If any small bit can come back wrong, I'm told `no`, whatever the other bits do.
 8. No idle step, as README.md lists them, is left anywhere in my simplified expression.
+9. My simplified routine has my routine's width, and its value for every input, whatever names I
+   chose.
+10. Every rule that holds for an expression holds for a routine, as it's written out.
+11. An assignment is worked out once, however often it's read. Neither the time nor the size of an
+    answer doubles with each round.
 
 ## Other rules that a user would notice
 - An expression "only moves, flips or fixes bits" if each of its steps does: every `&` and `|`
@@ -21,7 +30,7 @@ None.
   it cancels out in the end. A step whose bits are shifted out or masked off doesn't count.
 - `simplify` does no Boolean algebra, so `(x & m) | (x & ~m)`, with `m` a word, doesn't become `x`.
 - Expressions are trees. A subtree that's reused is traced again for each use, and that, long chains
-  and deep nesting cost what README.md says.
+  and deep nesting cost what README.md says. A routine's assignments are the way to share one.
 - Nothing is zero bits wide, so an empty concatenation or slice is refused.
 - A mismatch is refused even where it couldn't affect the result.
 - Of several faults, the one that's reported is the first to be finished when operands are checked
@@ -46,3 +55,12 @@ None.
 - At any width, `undoes` says `no`, and not `unknown`, if any one bit is wrong without an opaque
   operation having a say in it, or if `forward` drops one.
 - `undoes` doesn't count bits. An opaque result that's narrower than the input gives `unknown`.
+- A routine's unused bits come in the order that its inputs are first read, from its first line on.
+- In a routine, a mismatch in any part is reported before a name with two widths. A word inside an
+  assignment is blamed before the name that's assigned.
+- A new name is mine, or else `t`, with `_1`, `_2` and so on after it. It's none that the routine has.
+- A slice that I didn't name is written wherever it's read, and gets no assignment. Nor does the `~`
+  of a constant, which is how a wide one is written.
+- A map's assignments are chosen and named as a simplified routine's are.
+- `undoes` goes by a routine's inputs, needed or not. So a `forward` that reads `input` only in an
+  unneeded assignment gets `no`, and a `backward` that reads it there is refused.
