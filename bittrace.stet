@@ -9,11 +9,14 @@ import ./src/direct { is_direct, only_moves_bits }
 import ./src/expr as tree
 import ./src/meaning { is_equivalent, is_valid, is_within, width_of }
 import ./src/round_trip { always_restores, can_lose, fit_together, is_left_open }
+import ./src/routine as code
+import ./src/routine_widths { is_justified_in }
 import ./src/tidy { is_tidy }
 import ./src/tracer
 import ./src/undo
 import ./src/unused { are_ranges_of, ignores, misses_none }
 import ./src/widths { is_justified }
+import ./src/writing_out { is_valid_routine }
 
 // Build one with the functions below and with its methods, such as `shift_right` and `bit_and`.
 pub type Expr = tree.Expr
@@ -21,9 +24,17 @@ pub type Bitwise = tree.Bitwise
 pub type Shift = tree.Shift
 pub type Extension = tree.Extension
 
+// Assignments, and then a result. Build one with `routine` and `assign`.
+pub type Routine = code.Routine
+pub type Assignment = code.Assignment
+
 // Why an expression was refused, and at which node.
 pub type Refusal = widths.Refusal
 pub type Problem = widths.Problem
+
+// The same for a routine, with the part that it's in.
+pub type RoutineRefusal = routine_widths.RoutineRefusal
+pub type Part = routine_widths.Part
 
 // Where each bit of a result comes from.
 pub type BitMap = bit_map.BitMap
@@ -122,4 +133,21 @@ pub fn undoes(backward: Expr, forward: Expr, input: Str, output: Str) -> Verdict
   }
 
   undo.undoes(backward, forward, input, output)
+}
+
+// Gives a name to a value. Any name may be assigned again, even an input's.
+pub fn assign(name: Str, take value: Expr) -> Assignment { Assignment { name, value } }
+
+// In a routine, a word means the latest earlier assignment to its name, or else is an input.
+pub fn routine(take assignments: List<Assignment>, take outcome: Expr) -> Routine {
+  Routine { assignments, result: outcome }
+}
+
+// Checks the widths in every part of a routine, needed or not, and returns that of its result.
+pub fn check_routine(routine: Routine) -> Int fails RoutineRefusal {
+  claim succeeds == is_valid_routine(routine)
+  claim if succeeds { result == width_of(routine.result) }
+  claim if fails refusal { is_justified_in(refusal, routine) }
+
+  routine_widths.check(routine).width
 }

@@ -1,0 +1,69 @@
+import bittrace {
+  Assignment, Expr, Part, Refusal, Routine, RoutineRefusal, assign, check, check_routine, concat,
+  routine, word,
+}
+
+fn x() -> Expr { word("x", 32) }
+
+fn t() -> Expr { word("t", 32) }
+
+fn refusal_of(assignments: [Assignment], outcome: Expr) -> RoutineRefusal? {
+  _ = check_routine(routine(copy assignments, outcome)) catch refused { return refused }
+  none
+}
+
+fn blame(assignments: [Assignment], outcome: Expr) -> Text {
+  "{refusal_of(assignments, outcome) else return "accepted"}"
+}
+
+test "a routine prints an assignment on each line, and then its result" {
+  code = routine([assign("t", x().shift_right(11)), assign("x", x().bit_xor(t()))], x().bits(0, 8))
+  expect "{code}" == "t = x >> 11\nx = x ^ t\nx[7:0]"
+  expect check_routine(code) == 8
+  expect "{routine([], x())}" == "x"
+}
+
+test "a mismatch is refused in an assignment that nothing needs" {
+  node = t().bit_or(word("b", 8))
+  expect refusal_of([assign("t", x()), assign("u", node.bit_not())], t()) == RoutineRefusal {
+    part: :assignment(1),
+    refusal: Refusal { path: [0], node, problem: :operands_differ(32, 8) },
+  }
+}
+
+test "assigning a name a second width blames the whole expression" {
+  low = x().bits(0, 8)
+  expect refusal_of([assign("t", x()), assign("t", low)], x()) == RoutineRefusal {
+    part: :assignment(1),
+    refusal: Refusal { path: [], node: low, problem: :word_width_differs("t", 32, 8) },
+  }
+
+  expect blame([assign("x", low)], word("x", 8))
+    == "in assignment 0, at the root: the word x has width 8 here, but 32 elsewhere"
+}
+
+test "reading a name at a second width blames the word" {
+  expect blame([assign("t", x())], word("t", 8).bit_not())
+    == "in the result, at operand [0]: the word t has width 8 here, but 32 elsewhere"
+  expect blame([assign("t", x()), assign("t", word("x", 8).bit_not())], t())
+    == "in assignment 1, at operand [0]: the word x has width 8 here, but 32 elsewhere"
+}
+
+test "the first faulty part is reported, and a name only if nothing else is wrong" {
+  (mismatch, narrow) = (x().shift_left(-1), word("x", 8))
+  expect blame([assign("a", x()), assign("b", mismatch), assign("c", mismatch)], mismatch)
+    .starts_with("in assignment 1,")
+  expect blame([assign("a", x()), assign("b", narrow), assign("c", narrow)], narrow)
+    .starts_with("in assignment 1,")
+  expect blame([assign("a", x()), assign("b", narrow)], mismatch)
+    == "in the result, at the root: a shift or rotation can't be by -1"
+}
+
+test "a routine with no assignments is checked as its result is" (expr: Expr) {
+  width = check(expr) catch refusal {
+    expect refusal_of([], expr) == RoutineRefusal { part: :result, refusal }
+    return
+  }
+
+  expect check_routine(routine([], expr)) == width
+}
