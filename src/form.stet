@@ -4,23 +4,26 @@
 import big { Nat }
 import ./direct { is_direct, is_direct_at, is_direct_from, is_direct_step }
 import ./expr { Bitwise, Expr, Extension, Shift, is_set }
+import ./labels { Labels }
 import ./meaning {
   World, applied, bit_from, bit_of, has_one, is_well_formed, is_within, operands_of, shifted_index,
   size_of, width_from, width_of,
 }
 import ./tidy { is_constant_of, is_neutral, is_tidy }
 
-// `size` counts nodes, with one for each 64 bits of a constant. `number` says which of a trace's
-// opaque operations it is, or else is 0. They come first so that most forms that differ are told
-// apart without walking their trees.
+// `size` counts nodes, with one for each 64 bits of a constant, or estimates them if it has
+// `labels`. `number` says which of a trace's opaque operations it is, or else is 0. They come first
+// so that most forms that differ are told apart without walking their trees.
 pub type Form {
   pub readonly size: Int,
   pub readonly number: Int = 0,
   pub readonly width: Int,
+  pub readonly labels: Labels = Labels.empty(),
   pub readonly expr: Expr,
 }
   claim is_well_formed(@expr) and @width == width_of(@expr) and is_tidy(@expr)
-  claim @size >= size_of(@expr) and (@expr is not :word(_, _) or (@size == 1 and @number == 0))
+  claim not @labels.is_empty() or @size >= size_of(@expr)
+  claim @expr is not :word(_, _) or (@size == 1 and @number == 0 and @labels.is_empty())
 
 pub spec fn Form.bit(self, i: Int, world: World) -> Bool { bit_of(@expr, i, world) }
 
@@ -96,9 +99,11 @@ pub fn Form.concat(parts: [Form]) -> Form {
 
   if parts.size == 1 { return parts[0] }
   proof total_width(parts, 0)
+  labels = labels_over(parts)
   Form {
-    size: 1 + parts.sum(part => part.size),
+    size: 1 + parts.sum(part => part.size) - labels.overlap(),
     width: parts.sum(part => part.width),
+    labels,
     expr: :concat(Frozen.of(parts.map(part => part.expr))),
   }
 }
@@ -114,11 +119,28 @@ pub fn Form.opaque(name: Str, operands: [Form], width: Int) -> Form {
     and its_name == name
     and exprs.value == operands.map(operand => operand.expr)
 
+  labels = labels_over(operands)
   Form {
-    size: 1 + operands.sum(operand => operand.size),
+    size: 1 + operands.sum(operand => operand.size) - labels.overlap(),
     width,
+    labels,
     expr: :opaque(name, Frozen.of(operands.map(operand => operand.expr)), width),
   }
+}
+
+fn labels_over(operands: [Form]) -> Labels {
+  claim result.is_empty() == every operand in operands { operand.labels.is_empty() }
+
+  if operands.all(operand => operand.labels.is_empty()) { return Labels.empty() }
+  Labels.over(operands.map(operand => operand.labels))
+}
+
+// Marks it as one value, wherever it's read from now on.
+pub fn Form.labeled(self, label: Int) -> Form {
+  claim result.expr == @expr and result.number == @number
+
+  if @expr is :word(_, _) or @labels.label() != 0 { return self }
+  Form { ..self, labels: @labels.with_label(label, @size) }
 }
 
 pub fn Form.numbered(self, number: Int) -> Form {
@@ -135,16 +157,18 @@ pub fn Form.inverted(self) -> Form {
   }
 
   if @expr is :invert(_) { return @operand() }
-  Form { size: @size + 1, width: @width, expr: @expr.bit_not() }
+  Form { size: @size + 1, width: @width, labels: Labels.over([@labels]), expr: @expr.bit_not() }
 }
 
 // What's under a `~` or a shift.
 fn Form.operand(self) -> Form {
   proved require @expr is :invert(_) | :shift(_, _, _)
-  claim operands_of(@expr) == [result.expr] and result.width == @width and result.size < @size
+  claim operands_of(@expr) == [result.expr] and result.width == @width
+  claim not @labels.is_empty() or (result.labels.is_empty() and result.size < @size)
 
   expr = @expr.operands()[0]
-  Form { size: if expr is :word(_, _) { 1 } else { @size - 1 }, width: @width, expr }
+  if expr is :word(_, _) { return Form { size: 1, width: @width, expr } }
+  Form { size: @size - 1, width: @width, labels: @labels.of_operand(0), expr }
 }
 
 pub fn Form.combined(take self, operator: Bitwise, other: Form) -> Form {
@@ -175,9 +199,11 @@ pub fn Form.combined(take self, operator: Bitwise, other: Form) -> Form {
 pub fn Form.bitwise(operator: Bitwise, take left: Form, right: Form) -> Form {
   require left.width == right.width, not left.is_neutral(operator), not right.is_neutral(operator)
 
+  labels = Labels.over([left.labels, right.labels])
   Form {
-    size: left.size + right.size + 1,
+    size: left.size + right.size + 1 - labels.overlap(),
     width: left.width,
+    labels,
     expr: :bitwise(operator, Frozen.of(left.expr), Frozen.of(right.expr)),
   }
 }
@@ -244,7 +270,8 @@ fn Form.under_shift(self, kind: Shift, amount: Int) -> Form {
     or (inner != kind and not (inner.is_rotation and kind.is_rotation))
 
   if amount == 0 or (kind.is_rotation and amount % @width == 0) { return self }
-  Form { size: @size + 1, width: @width, expr: :shift(kind, Frozen.of(@expr), amount) }
+  labels = Labels.over([@labels])
+  Form { size: @size + 1, width: @width, labels, expr: :shift(kind, Frozen.of(@expr), amount) }
 }
 
 // The rotation to the left that does the same, by less than a whole turn.
@@ -273,10 +300,11 @@ pub fn Form.sliced(self, low: Int, width: Int) -> Form {
 
   if width == @width { return self }
   if @expr is :slice(operand, earlier, _) {
-    return Form { size: @size, width, expr: :slice(operand, earlier + low, width) }
+    labels = Labels.over([@labels.of_operand(0)])
+    return Form { size: @size, width, labels, expr: :slice(operand, earlier + low, width) }
   }
 
-  Form { size: @size + 1, width, expr: @expr.bits(low, width) }
+  Form { size: @size + 1, width, labels: Labels.over([@labels]), expr: @expr.bits(low, width) }
 }
 
 pub fn Form.extended(self, kind: Extension, width: Int) -> Form {
@@ -291,10 +319,11 @@ pub fn Form.extended(self, kind: Extension, width: Int) -> Form {
 
   if width == @width { return self }
   if kind is :zero and @expr is :constant(value, _) {
-    return Form { size: @size, width, expr: :constant(value, width) }
+    return Form { size: @size, width, labels: @labels, expr: :constant(value, width) }
   }
 
-  Form { size: @size + 1, width, expr: :extend(kind, Frozen.of(@expr), width) }
+  labels = Labels.over([@labels])
+  Form { size: @size + 1, width, labels, expr: :extend(kind, Frozen.of(@expr), width) }
 }
 
 proof fn total_width(parts: [Form], at: Int) {

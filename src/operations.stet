@@ -17,12 +17,19 @@ pub type Operation { pub readonly form: Form, pub readonly operands: List<Wiring
     }
   }
 
+// Which forms a trace writes for the nodes whose maps have opaque fields. An expression gets
+// `trees`. A routine's forms have labels, and with `only_operations` it writes no more than taps
+// need.
+pub type Writing = trees | only_operations
+
 // Each one in the list comes after those that are inside it. `by_digest` has their positions.
 // `orders` has a number for each side of an `&` or an `|`, in the order that they first came.
 pub type Operations {
+  pub readonly writing: Writing,
   pub readonly list: List<Operation>,
   by_digest: Map<Digest, List<Int>>,
   orders: Set<(Bitwise, u64, u64)>,
+  last_label: Int = 0,
 }
 
 // An operation's name, and a number for each operand.
@@ -56,7 +63,17 @@ pub spec fn Operations.are_within(self, scope: Expr) -> Bool {
   }
 }
 
-pub fn Operations.new() -> Operations { Operations { list: [], by_digest: Map(), orders: Set() } }
+pub fn Operations.new(writing: Writing = :trees) -> Operations {
+  Operations { writing, list: [], by_digest: Map(), orders: Set() }
+}
+
+pub fn Operations.wants_drafts(self) -> Bool { @writing is not :only_operations }
+
+fn Operations.label(edit self, form: Form) -> Form {
+  if @writing is :trees { return form }
+  @last_label += 1
+  form.labeled(@last_label)
+}
 
 // Returns the source that taps read this operation by, which is an earlier one's if it's the same.
 pub fn Operations.note(edit self, form: Form, take operands: List<Wiring>) -> Form {
@@ -70,7 +87,8 @@ pub fn Operations.note(edit self, form: Form, take operands: List<Wiring>) -> Fo
     }
   }
 
-  operation = Operation.new(form.numbered(@list.size + 1), operands)
+  labeled = @label(form)
+  operation = Operation.new(labeled.numbered(@list.size + 1), operands)
   edit similar = @by_digest.get_or_insert(operation.digest(), [])
   for at in similar {
     if @list[at].is_same_as(operation) { return @list[at].form }

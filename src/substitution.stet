@@ -61,6 +61,20 @@ pub proof fn substitution_holds(expr: Expr, name: Text, value: Expr) {
   }
 }
 
+// The other words stay, and any new one comes from the value.
+pub proof fn words_after_substitution(
+  expr: Expr,
+  name: Text,
+  value: Expr,
+  other: Text,
+  width: Int,
+) {
+  spec stays = other != name and has_word(expr, other, width)
+  spec is_there = has_word(substituted(expr, name, value), other, width)
+  claim not stays or is_there
+  claim not is_there or stays or has_word(value, other, width)
+}
+
 proof fn each_substitution_holds(exprs: [Expr], name: Text, value: Expr) {
   require is_well_formed(value)
   require every expr in exprs {

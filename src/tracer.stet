@@ -12,12 +12,15 @@ import ./meaning {
 import ./operations { Operations }
 import ./probing { direct_cells, moved_bits_are_plain, shows_moved_bits }
 import ./rebuild { rebuild, smaller }
+import ./routine { Assignment }
 import ./signal { Signal }
 import ./substitution { substituted }
 import ./wiring { Wiring, end_of }
+import ./writing_out { operands_written_out, written_out }
 
 // A plain wiring has no `kept` draft, since it always gets the rebuilt form, and only if that's
-// asked for. Any other may be smaller as it was written, so its form is chosen at each node.
+// asked for. Any other may be smaller as it was written, so its form is chosen at each node,
+// unless the trace wants no drafts.
 pub type Traced { pub readonly wiring: Wiring, kept: Draft? }
   claim if @kept is some(draft) { @wiring.describes(draft.form.expr) }
   claim @wiring.is_reduced()
@@ -45,8 +48,8 @@ fn Traced.draft(self) -> Draft {
 }
 
 // `draft` makes the node again, from its operands' drafts.
-inline fn settle(take wiring: Wiring, draft: fn() -> Draft) -> Traced {
-  if wiring.is_plain() { return Traced { wiring, kept: none } }
+inline fn settle(take wiring: Wiring, wants_draft: Bool, draft: fn() -> Draft) -> Traced {
+  if not wants_draft or wiring.is_plain() { return Traced { wiring, kept: none } }
   kept = draft().or_rebuilt(wiring)
   Traced { wiring, kept }
 }
@@ -56,12 +59,9 @@ pub spec fn sees_through(wiring: Wiring, expr: Expr) -> Bool {
   every i in 0..wiring.width { not is_direct_at(expr, i) or wiring.reads_words_at(i) }
 }
 
-// Whether it has the expression's bits, and only its words, and sees through all that it should.
-pub spec fn Traced.is_trace_of(self, expr: Expr) -> Bool {
-  @wiring.describes(expr) and every scope: Expr {
-    not is_within(expr, scope)
-      or (@is_within(scope) and (not words_match(scope, scope) or sees_through(@wiring, expr)))
-  }
+// Whether it has only the words of `scope`, and sees through all that it should of the expression.
+pub spec fn Traced.is_trace_in(self, expr: Expr, scope: Expr) -> Bool {
+  @is_within(scope) and (not words_match(scope, scope) or sees_through(@wiring, expr))
 }
 
 pub fn trace(expr: Expr) -> Traced {
@@ -76,7 +76,7 @@ pub fn trace(expr: Expr) -> Traced {
   }
 
   var operations = Operations()
-  trace_noting(expr, none, edit operations)
+  trace_noting(expr, Bindings(), edit operations)
 }
 
 // Has a one wherever `expr`, with `value` in place of its word `name`, differs from `other`. It
@@ -90,14 +90,10 @@ pub fn trace_difference(expr: Expr, name: Str, value: Expr, other: Expr) -> (Wir
   claim sees_through(result.0, difference)
 
   var operations = Operations()
-  binding = Binding {
-    name,
-    value: proof_only(value),
-    traced: trace_noting(value, none, edit operations),
-  }
-
-  first = trace_noting(expr, binding, edit operations)
-  second = trace_noting(other, none, edit operations)
+  var bindings = Bindings()
+  bindings.bind(name, trace_noting(value, Bindings(), edit operations), proof_only(value))
+  first = trace_noting(expr, bindings, edit operations)
+  second = trace_noting(other, Bindings(), edit operations)
   wiring = first.combined(:bit_xor, second, edit operations).wiring
   (wiring, operations)
 }
@@ -106,71 +102,116 @@ pub spec fn difference_of(a: Expr, b: Expr) -> Expr {
   :bitwise(:bit_xor, Frozen.of(a), Frozen.of(b))
 }
 
-// A word that stands for an expression, which has been traced already.
-pub type Binding { name: Text, value: ProofOnly<Expr>, traced: Traced }
-  claim @traced.is_trace_of(@value)
+// An expression that has been traced already.
+pub type Binding { value: ProofOnly<Expr>, traced: Traced }
+  claim @traced.wiring.describes(@value)
 
-// Returns none unless `expr` is the word, or a slice of it. Taking the slice here saves copying all
-// of the word's runs to keep a few.
-fn Binding.look_up(self, expr: Expr) -> Traced? {
-  spec whole = substituted(expr, @name, @value)
+// The words that stand for such expressions, after these assignments.
+pub type Bindings {
+  pub readonly assignments: ProofOnly<List<Assignment>>,
+  by_name: Map<Text, Binding>,
+}
+  claim every name: Text {
+    every width: Int {
+      written_out(:word(name, width), @assignments)
+        == if @by_name.get(name) is some(bound) { bound.value } else { Expr.word(name, width) }
+    }
+  }
+
+pub spec fn Bindings.are_within(self, scope: Expr) -> Bool {
+  every _, bound in @by_name { bound.traced.is_trace_in(bound.value, scope) }
+}
+
+pub fn Bindings.new() -> Bindings {
+  claim result.assignments.size == 0 and every scope: Expr { result.are_within(scope) }
+
+  Bindings { assignments: proof_only([]), by_name: Map() }
+}
+
+// From now on, the word stands for `value`, which is given as it was written.
+pub fn Bindings.bind(edit self, name: Str, take traced: Traced, value: ProofOnly<Expr>) {
+  spec whole = written_out(value, old @assignments)
+  proved require traced.wiring.describes(written_out(value, @assignments))
+  claim every expr: Expr {
+    written_out(expr, @assignments) == written_out(substituted(expr, name, value), old @assignments)
+  }
+
+  claim every scope: Expr {
+    if (old self).are_within(scope) and (old traced).is_trace_in(whole, scope) {
+      @are_within(scope)
+    }
+  }
+
+  @by_name[name] = Binding { value: proof_only(written_out(value, @assignments)), traced }
+  @assignments = proof_only(@assignments + [Assignment { name, value }])
+}
+
+// Returns none unless `expr` is a bound word, or a slice of one. Taking the slice here saves
+// copying all of the word's runs to keep a few.
+fn Bindings.look_up(self, expr: Expr) -> Traced? {
+  spec whole = written_out(expr, @assignments)
   proved require is_well_formed(whole)
-  claim result is not none or expr is not :word(name, _) or name != @name
-  claim if result is some(traced) { traced.is_trace_of(whole) }
+  claim result is not none or expr is not :word(_, _) or whole == expr
+  claim if result is some(traced) {
+    traced.wiring.describes(whole)
+      and every scope: Expr { not @are_within(scope) or traced.is_trace_in(whole, scope) }
+  }
 
   match expr {
-    :word(name, _) if name == @name => @traced
-    :slice(:word(name, _), low, width) if name == @name => {
-      prove operands_of(whole) == [@value]
-      @traced.sliced(low, width)
+    :word(name, _) => (try @by_name.get(name)).traced
+    :slice(:word(name, _), low, width) => {
+      bound = try @by_name.get(name)
+      proof operands_written_out(expr, @assignments)
+      prove operands_of(whole) == [bound.value]
+      bound.traced.sliced(low, width)
     }
     else => none
   }
 }
 
-// What an expression stands for.
-pub spec fn expanded(expr: Expr, binding: Binding?) -> Expr {
-  if binding is some(bound) { substituted(expr, bound.name, bound.value) } else { expr }
-}
-
 // Also notes each opaque operation.
-pub fn trace_noting(expr: Expr, binding: read Binding?, edit operations: Operations) -> Traced {
-  spec whole = expanded(expr, binding)
+pub fn trace_noting(expr: Expr, bindings: Bindings, edit operations: Operations) -> Traced {
+  spec whole = written_out(expr, bindings.assignments)
   proved require is_well_formed(whole)
   claim result.wiring.describes(whole)
   claim every scope: Expr {
-    if is_within(whole, scope) and (old operations).are_within(scope) {
-      operations.are_within(scope)
-        and result.is_within(scope)
-        and (not words_match(scope, scope) or sees_through(result.wiring, whole))
+    if is_within(whole, scope)
+        and bindings.are_within(scope)
+        and (old operations).are_within(scope) {
+      operations.are_within(scope) and result.is_trace_in(whole, scope)
     }
   }
 
-  if binding is some(bound) and bound.look_up(expr) is some(traced) { return traced }
+  if bindings.look_up(expr) is some(traced) { return traced }
 
   spec exprs = operands_of(whole)
   spec before = operations
   proof operands_inherit(whole)
-  prove exprs.size == operands_of(expr).size
-    and every at, operand in operands_of(expr) { exprs[at] == expanded(operand, binding) }
+  proof operands_written_out(expr, bindings.assignments)
+  prove exprs.size == operands_of(expr).size and every at, operand in operands_of(expr) {
+    exprs[at] == written_out(operand, bindings.assignments)
+  }
 
   var operands = List<Traced>()
   for done, operand in expr.operands() {
     invariant operands.size == done
       and every at in 0..done { operands[at].wiring.describes(exprs[at]) }
     invariant every scope: Expr {
-      if is_within(whole, scope) and before.are_within(scope) {
+      if is_within(whole, scope) and bindings.are_within(scope) and before.are_within(scope) {
         operations.are_within(scope) and every at in 0..done { operands[at].is_within(scope) }
       }
     }
 
     invariant every scope: Expr {
-      if is_within(whole, scope) and before.are_within(scope) and words_match(scope, scope) {
+      if is_within(whole, scope)
+          and bindings.are_within(scope)
+          and before.are_within(scope)
+          and words_match(scope, scope) {
         every at in 0..done { sees_through(operands[at].wiring, exprs[at]) }
       }
     }
 
-    operands.push(trace_noting(operand, binding, edit operations))
+    operands.push(trace_noting(operand, bindings, edit operations))
   }
 
   trace_node(expr, operands, edit operations, proof_only(whole))
@@ -231,7 +272,7 @@ fn Traced.inverted(self) -> Traced {
     every i in 0..@wiring.width { result.bit(i, world) != @bit(i, world) }
   }
 
-  settle(@wiring.inverted(), () => @draft().inverted())
+  settle(@wiring.inverted(), @kept is not none, () => @draft().inverted())
 }
 
 fn Traced.shifted(self, kind: Shift, amount: Int) -> Traced {
@@ -244,7 +285,7 @@ fn Traced.shifted(self, kind: Shift, amount: Int) -> Traced {
     }
   }
 
-  settle(@wiring.shifted(kind, amount), () => @draft().shifted(kind, amount))
+  settle(@wiring.shifted(kind, amount), @kept is not none, () => @draft().shifted(kind, amount))
 }
 
 fn Traced.sliced(self, low: Int, width: Int) -> Traced {
@@ -254,7 +295,7 @@ fn Traced.sliced(self, low: Int, width: Int) -> Traced {
     every i in 0..width { result.bit(i, world) == @bit(low + i, world) }
   }
 
-  settle(@wiring.sliced(low, width), () => @draft().sliced(low, width))
+  settle(@wiring.sliced(low, width), @kept is not none, () => @draft().sliced(low, width))
 }
 
 fn Traced.extended(self, kind: Extension, width: Int) -> Traced {
@@ -267,7 +308,7 @@ fn Traced.extended(self, kind: Extension, width: Int) -> Traced {
     }
   }
 
-  settle(@wiring.extended(kind, width), () => @draft().extended(kind, width))
+  settle(@wiring.extended(kind, width), @kept is not none, () => @draft().extended(kind, width))
 }
 
 // Where unrelated bits meet, the result's bits come from this very operation, which is opaque.
@@ -362,7 +403,7 @@ fn Traced.combined(self, operator: Bitwise, other: Traced, edit operations: Oper
     wiring.fill_to(overlap.high, signal)
   }
 
-  settle(wiring, () => {
+  settle(wiring, operations.wants_drafts(), () => {
     if operations.came_swapped(operator, @wiring, other.wiring) {
       other.draft().combined(operator, @draft())
     } else {
@@ -408,7 +449,7 @@ fn concat(parts: [Traced], exprs: ProofOnly<List<Expr>>) -> Traced {
     wiring.append(part.wiring, 0, part.wiring.width)
   }
 
-  settle(wiring, () => {
+  settle(wiring, parts.any(part => part.kept is not none), () => {
     drafts = parts.map(part => part.draft())
     proof equivalent_parts(drafts.map(draft => draft.form.expr), exprs)
     Draft.concat(drafts)
@@ -446,5 +487,6 @@ fn opaque(
   proof equivalent_parts(forms.map(form => form.expr), exprs)
   form = Form.opaque(name, forms, width)
   source = operations.note(form, operands.map(operand => operand.wiring))
+  if not operations.wants_drafts() { return Traced { wiring: Wiring.of(source), kept: none } }
   Traced { wiring: Wiring.of(source), kept: Draft.of(smaller(source, form)) }
 }

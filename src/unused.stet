@@ -137,7 +137,7 @@ fn words_read(expr: Expr) -> Map<Text, List<Span>> {
   }
 
   var operations = Operations(), reads = Reads {}
-  wiring = tracer.trace_noting(expr, none, edit operations).wiring
+  wiring = tracer.trace_noting(expr, tracer.Bindings(), edit operations).wiring
   reads.add(wiring)
   spec by_taps = reads
   prove if is_direct(expr) {

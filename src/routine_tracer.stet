@@ -1,0 +1,63 @@
+// Traces a routine an assignment at a time, so that each is worked out once.
+
+import ./expr { Expr }
+import ./meaning { is_well_formed, is_within }
+import ./operations { Operations }
+import ./routine { Routine }
+import ./tracer { Bindings, Traced, trace_noting }
+import ./writing_out { inputs_of, is_valid_routine, whole, whole_part, writes_out, written_out }
+
+// Its wiring has the same taps as that of the written-out expression.
+pub fn trace_routine(routine: Routine, edit operations: Operations) -> Traced {
+  spec inputs = inputs_of(routine)
+  proved require is_valid_routine(routine) and operations.are_within(inputs)
+  claim result.wiring.describes(whole(routine)) and result.is_trace_in(whole(routine), inputs)
+  claim operations.are_within(inputs)
+
+  proof writes_out(routine)
+  run(routine, Bindings(), edit operations)
+}
+
+// `given` has the words that stand for something before the first assignment.
+fn run(routine: Routine, given: Bindings, edit operations: Operations) -> Traced {
+  spec count = routine.assignments.size
+  spec made = written_out(whole(routine), given.assignments)
+  proved require every at in 0..count + 1 {
+    is_well_formed(written_out(whole_part(routine, at), given.assignments))
+  }
+
+  claim result.wiring.describes(made)
+  claim every scope: Expr {
+    if reads_within(routine, given, scope) and (old operations).are_within(scope) {
+      operations.are_within(scope) and result.is_trace_in(made, scope)
+    }
+  }
+
+  var bindings = copy given
+  for done, assignment in routine.assignments {
+    invariant every expr: Expr {
+      written_out(expr, bindings.assignments)
+        == written_out(written_out(expr, routine.assignments[..done]), given.assignments)
+    }
+
+    invariant every scope: Expr {
+      if reads_within(routine, given, scope) and (old operations).are_within(scope) {
+        operations.are_within(scope) and bindings.are_within(scope)
+      }
+    }
+
+    prove whole_part(routine, done) == written_out(assignment.value, routine.assignments[..done])
+    traced = trace_noting(assignment.value, bindings, edit operations)
+    bindings.bind(assignment.name, traced, proof_only(assignment.value))
+  }
+
+  prove whole_part(routine, count) == whole(routine)
+  trace_noting(routine.result, bindings, edit operations)
+}
+
+// Whether all the words that it reads, or that the given ones stand for, are in `scope`.
+spec fn reads_within(routine: Routine, given: Bindings, scope: Expr) -> Bool {
+  given.are_within(scope) and every at in 0..routine.assignments.size + 1 {
+    is_within(written_out(whole_part(routine, at), given.assignments), scope)
+  }
+}
