@@ -16,7 +16,7 @@ import ./src/tracer
 import ./src/undo
 import ./src/unused { are_ranges_of, ignores, misses_none }
 import ./src/widths { is_justified }
-import ./src/writing_out { is_valid_routine }
+import ./src/writing_out { inputs_of, is_valid_routine, whole }
 
 // Build one with the functions below and with its methods, such as `shift_right` and `bit_and`.
 pub type Expr = tree.Expr
@@ -114,7 +114,7 @@ pub fn simplify(expr: Expr) -> Expr fails Refusal {
 pub fn unused_bits(expr: Expr) -> List<UnusedBits> fails Refusal {
   claim succeeds == is_valid(expr)
   claim if succeeds { ignores(expr, result) and are_ranges_of(result, expr) }
-  claim if succeeds and is_direct(expr) { misses_none(result, expr) }
+  claim if succeeds and is_direct(expr) { misses_none(result, expr, expr) }
   claim if fails refusal { is_justified(refusal, expr) }
 
   unused.find(expr, widths.check(expr).words)
@@ -150,4 +150,21 @@ pub fn check_routine(routine: Routine) -> Int fails RoutineRefusal {
   claim if fails refusal { is_justified_in(refusal, routine) }
 
   routine_widths.check(routine).width
+}
+
+// Returns the bits of a routine's inputs that its result never reads, as `unused_bits` does. That
+// takes in all of an input that only unneeded assignments read.
+pub fn unused_routine_bits(routine: Routine) -> List<UnusedBits> fails RoutineRefusal {
+  claim succeeds == is_valid_routine(routine)
+  claim if succeeds {
+    ignores(whole(routine), result) and are_ranges_of(result, inputs_of(routine))
+  }
+
+  claim if succeeds and is_direct(whole(routine)) {
+    misses_none(result, whole(routine), inputs_of(routine))
+  }
+
+  claim if fails refusal { is_justified_in(refusal, routine) }
+
+  unused.find_in_routine(routine, routine_widths.check(routine).words)
 }

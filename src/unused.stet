@@ -6,10 +6,14 @@ import ./form { Form }
 import ./meaning { WordBit, World, has_same_value, has_word, is_valid, words_match }
 import ./operations { Operation, Operations }
 import ./probing { input_of, probe, some_world, with_only }
+import ./routine { Routine }
+import ./routine_tracer { trace_routine }
+import ./routine_widths { lists_inputs }
 import ./signal { Tap }
-import ./tracer
+import ./tracer { Bindings, sees_through, trace_noting }
 import ./widths { lists_words }
 import ./wiring { Run, Wiring, runs_are_within }
+import ./writing_out { inputs_of, is_valid_routine, whole, writes_out }
 
 pub data UnusedBits { word: Text, low: Int, width: Int }
 
@@ -47,11 +51,11 @@ pub spec fn are_ranges_of(unused: [UnusedBits], expr: Expr) -> Bool {
   }
 }
 
-// Whether each bit of the expression's words is either listed, or can change the result.
-pub spec fn misses_none(unused: [UnusedBits], expr: Expr) -> Bool {
+// Whether each bit of the words in `scope` is either listed, or can change the expression's result.
+pub spec fn misses_none(unused: [UnusedBits], expr: Expr, scope: Expr) -> Bool {
   every name: Text {
     every width: Int {
-      not has_word(expr, name, width) or every index in 0..width {
+      not has_word(scope, name, width) or every index in 0..width {
         lists(unused, WordBit { name, index }) or matters(expr, WordBit { name, index })
       }
     }
@@ -78,9 +82,53 @@ data OperationRead { form: Form, spans: List<Span> = [] }
 pub fn find(expr: Expr, words: Map<Text, Int>) -> List<UnusedBits> {
   proved require is_valid(expr) and lists_words(words, expr)
   claim ignores(expr, result) and are_ranges_of(result, expr)
-  claim not is_direct(expr) or misses_none(result, expr)
+  claim not is_direct(expr) or misses_none(result, expr, expr)
 
-  read = words_read(expr)
+  var operations = Operations()
+  wiring = trace_noting(expr, Bindings(), edit operations).wiring
+  not_read_by(wiring, operations, words, proof_only(expr), proof_only(expr))
+}
+
+// `inputs` has the width of each of the routine's inputs.
+pub fn find_in_routine(routine: Routine, inputs: Map<Text, Int>) -> List<UnusedBits> {
+  proved require is_valid_routine(routine) and lists_inputs(inputs, routine)
+  claim ignores(whole(routine), result) and are_ranges_of(result, inputs_of(routine))
+  claim not is_direct(whole(routine)) or misses_none(result, whole(routine), inputs_of(routine))
+
+  proof writes_out(routine)
+  var operations = Operations(:only_operations)
+  wiring = trace_routine(routine, edit operations).wiring
+  not_read_by(
+    wiring,
+    operations,
+    inputs,
+    proof_only(whole(routine)),
+    proof_only(inputs_of(routine)),
+  )
+}
+
+// Whether the wiring and the operations are what tracing `expr` gives, with the words of `scope`.
+spec fn is_trace(wiring: Wiring, operations: Operations, expr: Expr, scope: Expr) -> Bool {
+  wiring.describes(expr)
+    and wiring.is_reduced()
+    and sees_through(wiring, expr)
+    and wiring.is_within(scope)
+    and operations.are_within(scope)
+    and words_match(scope, scope)
+}
+
+fn not_read_by(
+  wiring: Wiring,
+  operations: Operations,
+  words: Map<Text, Int>,
+  expr: ProofOnly<Expr>,
+  scope: ProofOnly<Expr>,
+) -> List<UnusedBits> {
+  proved require is_trace(wiring, operations, expr, scope) and lists_words(words, scope)
+  claim ignores(expr, result) and are_ranges_of(result, scope)
+  claim not is_direct(expr) or misses_none(result, expr, scope)
+
+  read = words_read(wiring, operations, expr, scope)
   var unused = List<UnusedBits>()
   for word, width in words {
     invariant every bits in unused {
@@ -95,7 +143,7 @@ pub fn find(expr: Expr, words: Map<Text, Int>) -> List<UnusedBits> {
         or lists(unused, bit)
     }
 
-    prove has_word(expr, word, width)
+    prove has_word(scope, word, width)
     unused.append(unread(word, read.get(word) else [], width))
   }
 
@@ -119,9 +167,14 @@ fn unread(word: Str, spans: [Span], width: Int) -> List<UnusedBits> {
   gaps(spans, width).map(gap => UnusedBits { word, low: gap.low, width: gap.high - gap.low })
 }
 
-fn words_read(expr: Expr) -> Map<Text, List<Span>> {
-  proved require is_valid(expr)
-  claim spans_are_within(result, expr)
+fn words_read(
+  wiring: Wiring,
+  operations: Operations,
+  expr: ProofOnly<Expr>,
+  scope: ProofOnly<Expr>,
+) -> Map<Text, List<Span>> {
+  proved require is_trace(wiring, operations, expr, scope)
+  claim spans_are_within(result, scope)
   claim if is_direct(expr) {
     every bit: WordBit {
       not is_read(result, bit.name, bit.index) or matters(expr, bit)
@@ -136,8 +189,7 @@ fn words_read(expr: Expr) -> Map<Text, List<Span>> {
     }
   }
 
-  var operations = Operations(), reads = Reads {}
-  wiring = tracer.trace_noting(expr, tracer.Bindings(), edit operations).wiring
+  var reads = Reads {}
   reads.add(wiring)
   spec by_taps = reads
   prove if is_direct(expr) {
@@ -145,7 +197,7 @@ fn words_read(expr: Expr) -> Map<Text, List<Span>> {
       not is_read(reads.words, bit.name, bit.index) or matters(expr, bit)
     }
   } by {
-    taps_matter(wiring, expr)
+    taps_matter(wiring, expr, scope)
   }
 
   // In this order, an operation comes after all those that read it.
@@ -494,11 +546,11 @@ spec fn tap_reads(tap: Tap, run: Run, bit: WordBit) -> Bool {
 }
 
 // With no opaque operations, each bit that a tap reads can change the result.
-proof fn taps_matter(wiring: Wiring, expr: Expr) {
+proof fn taps_matter(wiring: Wiring, expr: Expr, scope: Expr) {
   require wiring.describes(expr),
     wiring.is_reduced(),
-    wiring.is_within(expr),
-    words_match(expr, expr)
+    wiring.is_within(scope),
+    words_match(scope, scope)
   require every i in 0..wiring.width { wiring.reads_words_at(i) }
   claim every run in wiring.runs { run.signal.reads_words() } by {
     prove wiring.cell(run.low) == run.signal.cell(run.low)
@@ -513,7 +565,7 @@ proof fn taps_matter(wiring: Wiring, expr: Expr) {
   } by {
     spec i = if tap.is_repeated { run.low } else { bit.index - tap.offset }
     prove run.low <= i < run.high and wiring.signal_at(i) == run.signal and input_of(tap, i) == bit
-    probe(run.signal, i, expr, some_world())
+    probe(run.signal, i, scope, some_world())
     prove wiring.bit(i, some_world()) != wiring.bit(i, with_only(bit, some_world()))
   }
 }
