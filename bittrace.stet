@@ -8,7 +8,7 @@ import ./src/bit_map
 import ./src/direct { is_direct, only_moves_bits }
 import ./src/expr as tree
 import ./src/meaning { is_equivalent, is_valid, is_within, width_of }
-import ./src/round_trip { always_restores, can_lose, fit_together, is_left_open }
+import ./src/round_trip { always_restores, can_lose, fit_together, is_left_open, routines_fit }
 import ./src/routine as code
 import ./src/routine_widths { is_justified_in }
 import ./src/tidy { is_tidy }
@@ -46,6 +46,7 @@ pub type Bits = bit_map.Bits
 pub type UnusedBits = unused.UnusedBits
 pub type Verdict = undo.Verdict
 pub type UndoRefusal = undo.UndoRefusal
+pub type RoutineUndoRefusal = undo.RoutineUndoRefusal
 
 // Only claims use these.
 pub type World = meaning.World
@@ -166,5 +167,19 @@ pub fn unused_routine_bits(routine: Routine) -> List<UnusedBits> fails RoutineRe
 
   claim if fails refusal { is_justified_in(refusal, routine) }
 
-  unused.find_in_routine(routine, routine_widths.check(routine).words)
+  unused.find_in_routine(routine, routine_widths.check(routine).words, :only_operations)
+}
+
+// Says whether `backward` always gives back the input `input` of `forward`, as `undoes` does. The
+// words that are named, and any that the two share, are inputs. Neither sees the other's
+// assignments.
+pub fn routine_undoes(backward: Routine, forward: Routine, input: Str, output: Str) -> Verdict
+    fails RoutineUndoRefusal {
+  claim succeeds == routines_fit(backward, forward, input, output)
+  claim if fails refusal { refusal.is_true_of(backward, forward, input, output) }
+  claim if succeeds {
+    result.is_true_of(whole(backward), whole(forward), input, output)
+  }
+
+  undo.routine_undoes(backward, forward, input, output)
 }

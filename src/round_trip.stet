@@ -5,11 +5,18 @@ import ./expr { Expr }
 import ./lemmas { ignores_other_words }
 import ./meaning {
   WordBit, World, bit_of, has_name, has_same_value, has_word, has_word_width, is_valid,
-  is_well_formed, width_of,
+  is_well_formed, is_within, width_of, words_match,
 }
 import ./probing { cleared, with_only }
-import ./substitution { assigned, is_assignment }
+import ./routine { Routine }
+import ./routine_widths { RoutineRefusal, blames_its_part }
+import ./substitution {
+  assigned, is_assignment, substituted, substitution_holds, words_after_substitution,
+}
 import ./widths { Refusal, blames_a_mismatch, blames_a_word }
+import ./writing_out {
+  both, has_input, inputs_of, is_valid_routine, uses, whole, whole_part, writes_out,
+}
 
 // Whether `backward` can be run on the result of `forward`, and compared with its input.
 pub spec fn fit_together(backward: Expr, forward: Expr, input: Text, output: Text) -> Bool {
@@ -48,6 +55,43 @@ pub spec fn is_justified_after(
   } else {
     blames_a_mismatch(refusal, backward)
   }
+}
+
+// These three say the same of routines, and go by their inputs.
+pub spec fn routines_fit(backward: Routine, forward: Routine, input: Text, output: Text) -> Bool {
+  is_valid_routine(forward)
+    and is_valid_routine(backward)
+    and (every name: Text {
+      every width: Int {
+        every other: Int {
+          not (has_input(backward, name, width) and routine_leaves(forward, output, name, other))
+            or width == other
+        }
+      }
+    })
+    and has_input(forward, input, width_of(backward.result))
+    and has_input_named(backward, output)
+    and (input == output or not has_input_named(backward, input))
+}
+
+pub spec fn routine_leaves(forward: Routine, output: Text, name: Text, width: Int) -> Bool {
+  if name == output { width == width_of(forward.result) } else { has_input(forward, name, width) }
+}
+
+pub spec fn is_justified_after_routine(
+  refused: RoutineRefusal,
+  backward: Routine,
+  forward: Routine,
+  output: Text,
+) -> Bool {
+  blames_its_part(refused, backward)
+    and (refused.refusal.problem is not :word_width_differs(name, elsewhere, here)
+      or uses(backward, name, elsewhere)
+      or (has_input(backward, name, here) and routine_leaves(forward, output, name, elsewhere)))
+}
+
+pub spec fn has_input_named(routine: Routine, name: Text) -> Bool {
+  any width: Int { has_input(routine, name, width) }
 }
 
 // Whether working out `forward` and then `backward` always gives all of the word `input`.
@@ -114,7 +158,8 @@ pub proof fn dropped_bit_is_lost(
 ) {
   spec bit = WordBit { name: input, index }
 
-  require fit_together(backward, forward, input, output), 0 <= index < width_of(backward)
+  require is_well_formed(backward), has_word_width(backward, output, width_of(forward))
+  require input == output or not has_name(backward, input), 0 <= index < width_of(backward)
   require every world: World {
     has_same_value(forward, cleared(world), forward, with_only(bit, world))
   }
@@ -129,4 +174,59 @@ pub proof fn dropped_bit_is_lost(
     spec there = assigned(with_only(bit, world), output, forward)
     ignores_other_words(backward, input, here, there)
   }
+}
+
+pub spec fn difference_of(a: Expr, b: Expr) -> Expr {
+  :bitwise(:bit_xor, Frozen.of(a), Frozen.of(b))
+}
+
+// An expression with the words that a round trip reads: the inputs of both, apart from `output`.
+pub spec fn words_of_trip(backward: Routine, forward: Routine, output: Text) -> Expr {
+  both(inputs_of(forward), substituted(inputs_of(backward), output, whole(forward)))
+}
+
+// Routines that fit together still do when they're written out, but for inputs that aren't needed.
+pub proof fn round_trip_writes_out(backward: Routine, forward: Routine, input: Text, output: Text) {
+  require routines_fit(backward, forward, input, output)
+
+  spec scope = words_of_trip(backward, forward, output)
+  spec value = whole(forward)
+  spec width = width_of(backward.result)
+  claim words_match(scope, scope)
+    and has_word(scope, input, width)
+    and 1 <= width <= Int.max_value()
+  claim is_well_formed(value) and has_word_width(value, input, width)
+  claim is_well_formed(whole(backward)) and width_of(whole(backward)) == width
+  claim width_of(substituted(whole(backward), output, value)) == width
+  claim has_word_width(whole(backward), output, width_of(value))
+  claim input == output or not has_name(whole(backward), input)
+  claim every at in 0..forward.assignments.size + 1 {
+    is_well_formed(whole_part(forward, at)) and is_within(whole_part(forward, at), scope)
+  }
+
+  claim every at in 0..backward.assignments.size + 1 {
+    is_well_formed(substituted(whole_part(backward, at), output, value))
+      and is_within(substituted(whole_part(backward, at), output, value), scope)
+  } by {
+    substitution_holds(whole_part(backward, at), output, value)
+  }
+
+  writes_out(forward)
+  writes_out(backward)
+  prove is_within(value, inputs_of(forward)) and is_within(whole(backward), inputs_of(backward))
+  prove is_well_formed(value)
+    and is_well_formed(whole(backward))
+    and is_well_formed(backward.result)
+  prove has_word_width(inputs_of(backward), output, width_of(value))
+  prove every name: Text {
+    every its_width: Int {
+      has_word(scope, name, its_width)
+        == (has_input(forward, name, its_width)
+          or (name != output and has_input(backward, name, its_width)))
+    }
+  } by {
+    words_after_substitution(inputs_of(backward), output, value, name, its_width)
+  }
+
+  substitution_holds(whole(backward), output, value)
 }

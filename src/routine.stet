@@ -9,6 +9,8 @@ pub data Assignment { name: Text, value: Expr }
 // routine can be built, and its widths are checked when it's used.
 pub data Routine { assignments: List<Assignment>, result: Expr }
 
+pub fn Routine.of(take expr: Expr) -> Routine { Routine { assignments: [], result: expr } }
+
 // The expression of the assignment at this position, or the result, which comes after them all.
 pub fn Routine.part(self, at: Int) -> read Expr {
   require 0 <= at <= @assignments.size

@@ -1,10 +1,13 @@
 // Traces a routine an assignment at a time, so that each is worked out once.
 
 import ./expr { Expr }
-import ./meaning { is_well_formed, is_within }
+import ./meaning { is_well_formed, is_within, width_of, words_match }
 import ./operations { Operations }
+import ./round_trip { difference_of, round_trip_writes_out, routines_fit, words_of_trip }
 import ./routine { Routine }
-import ./tracer { Bindings, Traced, trace_noting }
+import ./substitution { substituted }
+import ./tracer { Bindings, Traced, sees_through, trace_noting }
+import ./wiring { Wiring }
 import ./writing_out { inputs_of, is_valid_routine, whole, whole_part, writes_out, written_out }
 
 // Its wiring has the same taps as that of the written-out expression.
@@ -16,6 +19,32 @@ pub fn trace_routine(routine: Routine, edit operations: Operations) -> Traced {
 
   proof writes_out(routine)
   run(routine, Bindings(), edit operations)
+}
+
+// Has a one wherever `backward`, with the result of `forward` in its input `output`, differs from
+// the word `input`. Neither routine sees the other's assignments.
+pub fn trace_difference(
+  backward: Routine,
+  forward: Routine,
+  input: Str,
+  output: Str,
+  width: Int,
+  edit operations: Operations,
+) -> Wiring {
+  spec scope = words_of_trip(backward, forward, output)
+  spec filled = substituted(whole(backward), output, whole(forward))
+  spec difference = difference_of(filled, :word(input, width))
+  proved require routines_fit(backward, forward, input, output) and operations.list.size == 0
+  proved require width == width_of(backward.result)
+  claim result.describes(difference) and result.is_reduced() and result.is_within(scope)
+  claim sees_through(result, difference)
+
+  proof round_trip_writes_out(backward, forward, input, output)
+  var given = Bindings()
+  given.bind(output, run(forward, Bindings(), edit operations), proof_only(whole(forward)))
+  first = run(backward, given, edit operations)
+  second = trace_noting(:word(input, width), Bindings(), edit operations)
+  first.combined(:bit_xor, second, edit operations).wiring
 }
 
 // `given` has the words that stand for something before the first assignment.

@@ -79,29 +79,6 @@ pub fn trace(expr: Expr) -> Traced {
   trace_noting(expr, Bindings(), edit operations)
 }
 
-// Has a one wherever `expr`, with `value` in place of its word `name`, differs from `other`. It
-// traces `value` once, however often that word is read. The operations are those that it met.
-pub fn trace_difference(expr: Expr, name: Str, value: Expr, other: Expr) -> (Wiring, Operations) {
-  spec filled = substituted(expr, name, value)
-  spec difference = difference_of(filled, other)
-  proved require is_well_formed(value) and is_well_formed(difference)
-  proved require is_within(value, difference) and words_match(difference, difference)
-  claim result.0.describes(difference) and result.0.is_reduced() and result.0.is_within(difference)
-  claim sees_through(result.0, difference)
-
-  var operations = Operations()
-  var bindings = Bindings()
-  bindings.bind(name, trace_noting(value, Bindings(), edit operations), proof_only(value))
-  first = trace_noting(expr, bindings, edit operations)
-  second = trace_noting(other, Bindings(), edit operations)
-  wiring = first.combined(:bit_xor, second, edit operations).wiring
-  (wiring, operations)
-}
-
-pub spec fn difference_of(a: Expr, b: Expr) -> Expr {
-  :bitwise(:bit_xor, Frozen.of(a), Frozen.of(b))
-}
-
 // An expression that has been traced already.
 pub type Binding { value: ProofOnly<Expr>, traced: Traced }
   claim @traced.wiring.describes(@value)
@@ -312,7 +289,12 @@ fn Traced.extended(self, kind: Extension, width: Int) -> Traced {
 }
 
 // Where unrelated bits meet, the result's bits come from this very operation, which is opaque.
-fn Traced.combined(self, operator: Bitwise, other: Traced, edit operations: Operations) -> Traced {
+pub fn Traced.combined(
+  self,
+  operator: Bitwise,
+  other: Traced,
+  edit operations: Operations,
+) -> Traced {
   claim every scope: Expr {
     if @is_within(scope) and other.is_within(scope) and (old operations).are_within(scope) {
       operations.are_within(scope) and result.is_within(scope)

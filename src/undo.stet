@@ -1,21 +1,25 @@
-// Decides whether one expression gives back the input that another was applied to.
+// Decides whether one expression or routine gives back the input that another was applied to.
 
 import ./cone { try_inputs }
 import ./direct { is_direct, is_direct_at }
 import ./expr { Expr }
 import ./meaning { World, bit_of, has_name, has_word, has_word_width, width_of, words_match }
-import ./operations { Operations }
+import ./operations { Operations, Writing }
 import ./probing { can_be_one }
 import ./round_trip {
-  always_restores, can_follow, can_lose, dropped_bit_is_lost, fit_together, is_justified_after,
-  is_left_open, is_lost_in, leaves,
+  always_restores, can_follow, can_lose, difference_of, dropped_bit_is_lost, fit_together,
+  has_input_named, is_justified_after, is_justified_after_routine, is_left_open, is_lost_in, leaves,
+  round_trip_writes_out, routines_fit, words_of_trip,
 }
+import ./routine { Routine }
+import ./routine_tracer { trace_difference }
+import ./routine_widths { RoutineRefusal, is_justified_in, lists_inputs }
 import ./signal { Signal }
 import ./substitution { substituted, substitution_holds }
-import ./tracer { difference_of }
 import ./unused
 import ./widths { Refusal, Widths, is_justified, lists_words }
 import ./wiring { Wiring }
+import ./writing_out { has_input, is_its_result, whole, writes_out }
 
 // `no` has a bit of the input that comes back wrong for some value. `unknown` has one that may or
 // may not be right, since it comes through an `opaque` node, or there's too much to try.
@@ -67,6 +71,65 @@ pub spec fn UndoRefusal.is_true_of(
   }
 }
 
+// The same, except that a mismatch also says which part of its routine it's in.
+pub type RoutineUndoRefusal =
+  | in_forward(RoutineRefusal)
+  | in_backward(RoutineRefusal)
+  | input_not_in_forward(Text)
+  | output_not_in_backward(Text)
+  | input_in_backward(Text)
+  | result_width_differs(Int, Int)
+
+pub RoutineUndoRefusal is Shown {
+  fn text(self) -> Text {
+    match self {
+      :in_forward(refusal) => "in the forward routine, {refusal}"
+      :in_backward(refusal) => "in the backward routine, {refusal}"
+      :input_not_in_forward(name) => "the forward routine has no input {name}"
+      :output_not_in_backward(name) => "the backward routine has no input {name}"
+      :input_in_backward(name) => "the backward routine reads the input {name} directly"
+      :result_width_differs(input, result) => {
+        "the input has width {input}, but the backward routine has width {result}"
+      }
+    }
+  }
+}
+
+pub spec fn RoutineUndoRefusal.is_true_of(
+  self,
+  backward: Routine,
+  forward: Routine,
+  input: Text,
+  output: Text,
+) -> Bool {
+  match self {
+    :in_forward(refusal) => is_justified_in(refusal, forward)
+    :in_backward(refusal) => is_justified_after_routine(refusal, backward, forward, output)
+    :input_not_in_forward(name) => name == input and not has_input_named(forward, input)
+    :output_not_in_backward(name) => name == output and not has_input_named(backward, output)
+    :input_in_backward(name) =>
+      name == input and input != output and has_input_named(backward, input)
+    :result_width_differs(wanted, found) => {
+      has_input(forward, input, wanted) and found == width_of(backward.result) and found != wanted
+    }
+  }
+}
+
+// Whether what the verdict says is so.
+pub spec fn Verdict.is_true_of(
+  self,
+  backward: Expr,
+  forward: Expr,
+  input: Text,
+  output: Text,
+) -> Bool {
+  match self {
+    :yes => always_restores(backward, forward, input, output)
+    :no(bit) => can_lose(backward, forward, input, output, bit)
+    :unknown(bit) => is_left_open(backward, forward, input, output, bit)
+  }
+}
+
 pub fn undoes(backward: Expr, forward: Expr, input: Str, output: Str) -> Verdict fails UndoRefusal {
   claim succeeds == fit_together(backward, forward, input, output)
   claim if fails refusal { refusal.is_true_of(backward, forward, input, output) }
@@ -93,28 +156,58 @@ pub fn undoes(backward: Expr, forward: Expr, input: Str, output: Str) -> Verdict
   if input != output and backward_widths.words.has(input) { fail :input_in_backward(input) }
   if backward_widths.width != width { fail :result_width_differs(width, backward_widths.width) }
 
-  compare(backward, forward, input, output, forward_widths.words, width)
+  (first, second) = (Routine.of(forward), Routine.of(backward))
+  proof is_its_result(first)
+  proof is_its_result(second)
+  compare(second, first, input, output, forward_widths.words, width, :trees)
 }
 
-// Finds the verdict, given the words of `forward` and the width of `input`.
+pub fn routine_undoes(backward: Routine, forward: Routine, input: Str, output: Str) -> Verdict
+    fails RoutineUndoRefusal {
+  claim succeeds == routines_fit(backward, forward, input, output)
+  claim if fails refusal { refusal.is_true_of(backward, forward, input, output) }
+  claim if succeeds {
+    result.is_true_of(whole(backward), whole(forward), input, output)
+  }
+
+  forward_widths = routine_widths.check(forward) catch refusal { fail :in_forward(refusal) }
+  var given = copy forward_widths.words
+  given[output] = forward_widths.width
+  backward_widths = routine_widths.check_given(backward, given) catch refusal {
+    fail :in_backward(refusal)
+  }
+
+  width = forward_widths.words.get(input) else fail :input_not_in_forward(input)
+  if not backward_widths.words.has(output) { fail :output_not_in_backward(output) }
+  prove if backward_widths.words.get(input) is some(found) { has_input(backward, input, found) }
+  prove if backward_widths.words.get(output) is some(found) { has_input(backward, output, found) }
+  if input != output and backward_widths.words.has(input) { fail :input_in_backward(input) }
+  if backward_widths.width != width { fail :result_width_differs(width, backward_widths.width) }
+
+  compare(backward, forward, input, output, forward_widths.words, width, :only_operations)
+}
+
+// Finds the verdict, given the inputs of `first`, which goes forward, and the width of `input`.
 fn compare(
-  backward: Expr,
-  forward: Expr,
+  second: Routine,
+  first: Routine,
   input: Str,
   output: Str,
-  words: Map<Text, Int>,
+  inputs: Map<Text, Int>,
   width: Int,
+  writing: Writing,
 ) -> Verdict {
-  proved require fit_together(backward, forward, input, output)
-  proved require lists_words(words, forward) and width == width_of(backward)
+  spec backward = whole(second)
+  spec forward = whole(first)
+  proved require routines_fit(second, first, input, output)
+  proved require lists_inputs(inputs, first) and width == width_of(second.result)
   claim if result is :yes { always_restores(backward, forward, input, output) }
   claim if result is :no(bit) { can_lose(backward, forward, input, output, bit) }
   claim if result is :unknown(bit) { is_left_open(backward, forward, input, output, bit) }
 
-  original: Expr = :word(input, width)
-  spec difference = difference_of(substituted(backward, output, forward), original)
+  spec difference = difference_of(substituted(backward, output, forward), :word(input, width))
+  proof round_trip_writes_out(second, first, input, output)
   proof substitution_holds(backward, output, forward)
-  prove words_match(difference, difference)
   prove every before: World {
     every i in 0..width {
       bit_of(difference, i, before) == is_lost_in(before, backward, forward, input, output, i)
@@ -123,12 +216,13 @@ fn compare(
 
   prove not is_direct(forward)
     or every i in 0..width { not is_direct_at(backward, i) or is_direct_at(difference, i) }
-  (wiring, operations) = tracer.trace_difference(backward, output, forward, original)
+  var operations = Operations(writing)
+  wiring = trace_difference(second, first, input, output, width, edit operations)
   var verdict = judge(wiring)
   prove every bit in 0..width {
     if verdict == :no(bit) { can_lose(backward, forward, input, output, bit) }
   } by {
-    can_be_one(wiring, bit, difference)
+    can_be_one(wiring, bit, words_of_trip(second, first, output))
   }
 
   if verdict is not :unknown(_) { return verdict }
@@ -142,8 +236,9 @@ fn compare(
   if verdict is not :unknown(_) { return verdict }
 
   // No operation can bring back a bit that was dropped, however opaque it is.
-  dropped = unused.find(forward, words)
+  dropped = unused.find_in_routine(first, inputs, writing)
   bits = dropped.first_where(bits => bits.word == input) else return verdict
+  proof writes_out(first)
   proof dropped_bit_is_lost(backward, forward, input, output, bits.low)
   :no(bits.low)
 }

@@ -2,7 +2,9 @@
 
 import ./expr { Expr }
 import ./lemmas { is_same_step }
-import ./meaning { has_word, is_well_formed, is_within, operands_of, width_of, words_match }
+import ./meaning {
+  has_word, is_valid, is_well_formed, is_within, operands_of, width_of, words_match,
+}
 import ./routine { Assignment, Routine }
 import ./substitution { substituted, substitution_holds, words_after_substitution }
 
@@ -80,6 +82,20 @@ pub spec fn has_input(routine: Routine, name: Text, width: Int) -> Bool {
 pub spec fn has_input_at(routine: Routine, at: Int, name: Text, width: Int) -> Bool {
   has_word(part_of(routine, at), name, width)
     and every earlier in 0..at { not assigns_at(routine, earlier, name) }
+}
+
+// A routine with no assignments is no more than its result.
+pub proof fn is_its_result(routine: Routine) {
+  require routine.assignments.size == 0
+  claim whole(routine) == routine.result and is_valid_routine(routine) == is_valid(routine.result)
+  claim every name: Text {
+    every width: Int {
+      has_input(routine, name, width) == has_word(routine.result, name, width)
+        and has_input_at(routine, 0, name, width) == has_word(routine.result, name, width)
+        and uses(routine, name, width) == has_word(routine.result, name, width)
+        and uses_at(routine, 0, name, width) == has_word(routine.result, name, width)
+    }
+  }
 }
 
 // Writing out any node but a word only changes its operands.
