@@ -1,6 +1,7 @@
 // Expressions over fixed-width words, and how they're written.
 
 import big { Nat }
+import ./lemmas { is_same_step }
 import ./meaning { has_one, operands_of }
 
 // Bit 0 is the lowest. Any tree can be built, and its widths are checked when it's used.
@@ -87,6 +88,23 @@ pub fn Expr.operands(self) -> List<Expr> {
     }
     :bitwise(_, left, right) => [left.value, right.value]
     :concat(operands) | :opaque(_, operands, _) => operands.value
+  }
+}
+
+// The same node, over as many other operands.
+internal fn Expr.with_operands(self, take operands: List<Expr>) -> Expr {
+  proved require operands.size == operands_of(self).size
+  claim is_same_step(result, self) and operands_of(result) == old operands
+
+  match self {
+    :word(_, _) | :constant(_, _) => self
+    :invert(_) => operands[0].bit_not()
+    :bitwise(operator, _, _) => :bitwise(operator, Frozen.of(operands[0]), Frozen.of(operands[1]))
+    :shift(kind, _, amount) => :shift(kind, Frozen.of(operands[0]), amount)
+    :slice(_, low, width) => operands[0].bits(low, width)
+    :concat(_) => :concat(Frozen.of(operands))
+    :extend(kind, _, width) => :extend(kind, Frozen.of(operands[0]), width)
+    :opaque(name, _, width) => :opaque(name, Frozen.of(operands), width)
   }
 }
 

@@ -36,6 +36,7 @@ pub fn Labels.overlap(self) -> Size {
   max(node.operands.sum(operand => operand.shared_size()) - node.shared_size, 0)
 }
 
+// They aren't empty unless these are, since the operand's size is then an estimate too.
 pub fn Labels.of_operand(self, position: Int) -> Labels {
   claim result.is_empty() == @is_empty()
 

@@ -128,7 +128,7 @@ pub fn checked_width(expr: Expr) -> Int {
 fn refusal(node: Expr, take problem: Problem) -> Refusal { Refusal { path: [], node, problem } }
 
 // Checks one node, given the widths of its operands.
-fn node_width(expr: Expr, widths: [Int]) -> Int fails Problem {
+pub fn node_width(expr: Expr, widths: [Int]) -> Int fails Problem {
   spec operands = operands_of(expr)
   proved require widths.size == operands.size
   proved require every i in 0..widths.size { widths[i] == width_of(operands[i]) and widths[i] >= 1 }
