@@ -61,6 +61,29 @@ pub proof fn substitution_holds(expr: Expr, name: Text, value: Expr) {
   }
 }
 
+pub proof fn leaves_alone(expr: Expr, name: Text, value: Expr) {
+  claim has_name(expr, name) or substituted(expr, name, value) == expr
+
+  match expr {
+    :word(found, width) => prove has_word(expr, found, width)
+    :constant(_, _) => {}
+    :invert(operand) | :shift(_, operand, _) | :slice(operand, _, _) | :extend(_, operand, _) => {
+      leaves_alone(operand, name, value)
+    }
+    :bitwise(_, left, right) => {
+      leaves_alone(left, name, value)
+      leaves_alone(right, name, value)
+    }
+    :concat(operands) | :opaque(_, operands, _) => {
+      prove every operand in operands {
+        has_name(expr, name) or substituted(operand, name, value) == operand
+      } by {
+        leaves_alone(operand, name, value)
+      }
+    }
+  }
+}
+
 // The other words stay, and any new one comes from the value.
 pub proof fn words_after_substitution(
   expr: Expr,

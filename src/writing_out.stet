@@ -98,6 +98,16 @@ pub proof fn is_its_result(routine: Routine) {
   }
 }
 
+pub proof fn stays_unassigned(name: Text, width: Int, assignments: [Assignment]) {
+  require every assignment in assignments { assignment.name != name }
+  require Int.min_value() <= width <= Int.max_value()
+  claim written_out(:word(name, width), assignments) == :word(name, width)
+
+  if assignments.size > 0 {
+    stays_unassigned(name, width, assignments[..assignments.size - 1])
+  }
+}
+
 // Writing out any node but a word only changes its operands.
 pub proof fn operands_written_out(expr: Expr, assignments: [Assignment]) {
   spec made = written_out(expr, assignments)

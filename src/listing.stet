@@ -1,0 +1,116 @@
+// The assignments of an answer, and the names that they get.
+
+import ./expr { Expr }
+import ./meaning { has_name, has_word, is_valid, is_well_formed, is_within, width_of, words_match }
+import ./routine { Assignment, Routine }
+import ./routine_widths { lists_inputs }
+import ./substitution { leaves_alone, substituted }
+import ./writing_out { inputs_of, is_valid_routine, part_of, uses, writes_out, written_out }
+
+// `taken` has the inputs, which are the words of `scope`, and the names that have been given.
+// `counts` says how often the caller's routine assigns each name, and `suffixes` has the last
+// number that was tried after each.
+pub type Listing {
+  pub readonly assignments: List<Assignment> = [],
+  pub readonly scope: ProofOnly<Expr>,
+  taken: Set<Text>,
+  counts: Map<Text, Int>,
+  suffixes: Map<Text, Int> = Map(),
+}
+  claim has_new_names(@assignments, @scope) and words_match(@scope, @scope)
+  claim every name: Text { not has_name(@scope, name) or @taken.has(name) }
+  claim every assignment in @assignments {
+    @taken.has(assignment.name) and can_read(assignment.value, @assignments, @scope)
+  }
+
+// Whether no name is assigned twice, or is a word of `scope`.
+pub spec fn has_new_names(assignments: [Assignment], scope: Expr) -> Bool {
+  every at, assignment in assignments {
+    not has_name(scope, assignment.name)
+      and every earlier in 0..at { assignments[earlier].name != assignment.name }
+  }
+}
+
+// Whether it's well formed, and each of its words is assigned or is in `scope`, with that width.
+pub spec fn can_read(expr: Expr, assignments: [Assignment], scope: Expr) -> Bool {
+  is_well_formed(expr) and every name: Text {
+    every width: Int {
+      not has_word(expr, name, width) or is_known(name, width, assignments, scope)
+    }
+  }
+}
+
+pub spec fn is_known(name: Text, width: Int, assignments: [Assignment], scope: Expr) -> Bool {
+  has_word(scope, name, width) or any assignment in assignments {
+    assignment.name == name and width_of(assignment.value) == width
+  }
+}
+
+// Whether `text` is a way to write `expr`, after the assignments.
+pub spec fn Listing.spells(self, text: Expr, expr: Expr) -> Bool {
+  can_read(text, @assignments, @scope)
+    and width_of(text) == width_of(expr)
+    and written_out(text, @assignments) == expr
+}
+
+// `inputs` has the width of each of the routine's inputs.
+pub fn Listing.new(routine: Routine, inputs: Map<Text, Int>) -> Listing {
+  proved require is_valid_routine(routine) and lists_inputs(inputs, routine)
+  claim result.scope == inputs_of(routine)
+
+  proof writes_out(routine)
+  var counts = Map<Text, Int>()
+  for assignment in routine.assignments { counts.increment(assignment.name) }
+  Listing { scope: proof_only(inputs_of(routine)), taken: Set.of(inputs.keys()), counts }
+}
+
+// Adds an assignment, and returns the word that reads it. `first_name` is the caller's for it.
+pub fn Listing.keep(edit self, value: Expr, width: Int, first_name: read Text?) -> Expr {
+  proved require can_read(value, @assignments, @scope) and width == width_of(value)
+  claim @scope == old @scope
+  claim every expr: Expr { not (old self).spells(value, expr) or @spells(result, expr) }
+  claim every text: Expr {
+    every expr: Expr { not (old self).spells(text, expr) or @spells(text, expr) }
+  }
+
+  name = @unused_name(first_name)
+  prove every text: Expr {
+    not can_read(text, @assignments, @scope) or substituted(text, name, value) == text
+  } by {
+    leaves_alone(text, name, value)
+  }
+
+  @taken.add(name)
+  @assignments.push(Assignment { name, value })
+  :word(name, width)
+}
+
+// A new name isn't one of the caller's, since that may yet be wanted for its own value.
+fn Listing.unused_name(edit self, first_name: read Text?) -> Text {
+  claim not @taken.has(result) and identical(self, Listing { ..old self, suffixes: @suffixes })
+
+  if first_name is some(name) and @counts.get(name) == 1 and not @taken.has(name) { return name }
+  stem: Text = first_name else "t"
+  loop {
+    @suffixes.increment(stem)
+    name = "{stem}_{@suffixes[stem]}"
+    if not @counts.has(name) and not @taken.has(name) { return name }
+  }
+}
+
+// The assignments and any result that can read them are a valid routine.
+pub proof fn makes_a_routine(listing: Listing, routine: Routine) {
+  require routine.assignments == listing.assignments
+  require can_read(routine.result, listing.assignments, listing.scope)
+  claim is_valid_routine(routine)
+
+  prove every at in 0..routine.assignments.size + 1 {
+    can_read(part_of(routine, at), listing.assignments, listing.scope)
+  }
+
+  prove every name: Text {
+    every width: Int {
+      not uses(routine, name, width) or is_known(name, width, listing.assignments, listing.scope)
+    }
+  }
+}
