@@ -7,9 +7,11 @@ import big { Nat }
 import ./src/bit_map
 import ./src/direct { is_direct, only_moves_bits }
 import ./src/expr as tree
+import ./src/listing { has_new_names }
 import ./src/meaning { is_equivalent, is_valid, is_within, width_of }
 import ./src/round_trip { always_restores, can_lose, fit_together, is_left_open, routines_fit }
 import ./src/routine as code
+import ./src/routine_forms
 import ./src/routine_widths { is_justified_in }
 import ./src/tidy { is_tidy }
 import ./src/tracer
@@ -151,6 +153,23 @@ pub fn check_routine(routine: Routine) -> Int fails RoutineRefusal {
   claim if fails refusal { is_justified_in(refusal, routine) }
 
   routine_widths.check(routine).width
+}
+
+// Returns a compact routine with the same width and value. It only assigns what it reads twice.
+pub fn simplify_routine(routine: Routine) -> Routine fails RoutineRefusal {
+  claim succeeds == is_valid_routine(routine)
+  claim if succeeds {
+    is_valid_routine(result) and is_equivalent(whole(result), whole(routine))
+  }
+
+  claim if succeeds {
+    is_tidy(whole(result)) and is_within(whole(result), inputs_of(routine))
+  }
+
+  claim if succeeds { has_new_names(result.assignments, inputs_of(routine)) }
+  claim if fails refusal { is_justified_in(refusal, routine) }
+
+  routine_forms.simplify(routine, routine_widths.check(routine).words)
 }
 
 // Returns the bits of a routine's inputs that its result never reads, as `unused_bits` does. That

@@ -5,6 +5,7 @@
 
 import ./expr { Bitwise, Expr, Extension, Shift }
 import ./form { Form }
+import ./labels { largest_unshared }
 import ./meaning { World, applied, bit_from, is_equivalent, shifted_index, width_from }
 import ./rebuild { rebuild, smaller }
 import ./wiring { Wiring }
@@ -32,8 +33,16 @@ pub fn Draft.of_wiring(wiring: Wiring) -> Draft {
   Draft { form: rebuild(wiring), outline: wiring }
 }
 
+pub fn Draft.labeled(self, label: Int) -> Draft {
+  claim result.form.expr == @form.expr
+  claim every scope: Expr { not @is_within(scope) or result.is_within(scope) }
+
+  form = @form.labeled(label)
+  if @outline == Wiring.of(@form) { Draft.of(form) } else { Draft { form, outline: @outline } }
+}
+
 // Takes the form that's rebuilt from the node's map, unless that's larger.
-pub fn Draft.or_rebuilt(take self, wiring: Wiring) -> Draft {
+pub fn Draft.or_rebuilt(take self, wiring: Wiring, is_cautious: Bool) -> Draft {
   proved require wiring.describes(@form.expr)
   claim wiring.describes(result.form.expr)
   claim every scope: Expr {
@@ -43,10 +52,23 @@ pub fn Draft.or_rebuilt(take self, wiring: Wiring) -> Draft {
   // It has been tried already.
   if @outline == wiring { return self }
   rebuilt = rebuild(wiring)
+  if is_cautious and not is_sure_to_help(rebuilt, @form) { return self }
+  (new_cost, old_cost) = (cost(rebuilt), cost(@form))
 
   // An `^` that's shorter than its terms becomes one term itself.
-  if rebuilt.size < @form.size and has_sums(@outline) { return Draft.of(rebuilt) }
-  Draft { form: smaller(rebuilt, @form), outline: @outline }
+  if new_cost < old_cost and has_sums(@outline) { return Draft.of(rebuilt) }
+  Draft { form: if old_cost < new_cost { @form } else { rebuilt }, outline: @outline }
+}
+
+// A size only counts the largest shared value that's read. This allows as much again for the
+// others.
+fn cost(form: Form) -> Int { form.size + form.labels.shared_size() }
+
+// Dropping a shared value saves nothing if something else reads it too, and one node can't tell.
+// So this only counts on that for a short form.
+fn is_sure_to_help(rebuilt: Form, as_written: Form) -> Bool {
+  rebuilt.size < as_written.size
+    and rebuilt.own_size() <= max(as_written.own_size(), largest_unshared)
 }
 
 // `as_written` is the node itself, over its simplified operands.
@@ -80,6 +102,8 @@ fn Draft.terms(self) -> Wiring {
 }
 
 fn has_sums(outline: Wiring) -> Bool { outline.runs.any(run => run.signal.taps.size > 1) }
+
+fn term_count(terms: Wiring) -> Int { terms.runs[0].signal.taps.size }
 
 pub fn Draft.inverted(self) -> Draft {
   claim every scope: Expr { not @is_within(scope) or result.is_within(scope) }
@@ -141,7 +165,23 @@ pub fn Draft.combined(self, operator: Bitwise, other: Draft) -> Draft {
 
   as_written = @form.combined(operator, other.form)
   var outline = @movable().combined(operator, other.movable())
-  if outline is some(sum) and has_sums(sum) { outline = @terms().combined(operator, other.terms()) }
+  if outline is some(sum) and has_sums(sum) {
+    (left, right) = (@terms(), other.terms())
+    outline = left.combined(operator, right)
+
+    // In a routine, a long sum may be shared, and so seem shorter than what's left of its terms.
+    if outline is some(terms) and not as_written.labels.is_empty() {
+      counts = (term_count(left), term_count(right))
+      if term_count(terms) == counts.0 + counts.1 {
+        return Draft { form: as_written, outline: terms }
+      }
+
+      if min(counts.0, counts.1) <= largest_unshared {
+        return Draft { form: rebuild(terms), outline: terms }
+      }
+    }
+  }
+
   shortest(outline else return Draft.of(as_written), as_written)
 }
 

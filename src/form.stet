@@ -143,6 +143,9 @@ pub fn Form.labeled(self, label: Int) -> Form {
   Form { ..self, labels: @labels.with_label(label, @size) }
 }
 
+// Its size, apart from the shared values that it reads.
+pub fn Form.own_size(self) -> Int { @size - @labels.shared_size() }
+
 pub fn Form.numbered(self, number: Int) -> Form {
   proved require @expr is not :word(_, _)
 

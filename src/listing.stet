@@ -98,19 +98,22 @@ fn Listing.unused_name(edit self, first_name: read Text?) -> Text {
   }
 }
 
-// The assignments and any result that can read them are a valid routine.
-pub proof fn makes_a_routine(listing: Listing, routine: Routine) {
-  require routine.assignments == listing.assignments
-  require can_read(routine.result, listing.assignments, listing.scope)
-  claim is_valid_routine(routine)
+pub fn Listing.into_routine(take self, take outcome: Expr) -> Routine {
+  proved require can_read(outcome, @assignments, @scope)
+  claim result.assignments == old @assignments and result.result == old outcome
+  claim is_valid_routine(result)
 
+  spec before = self
+  routine = Routine { assignments: @assignments, result: outcome }
   prove every at in 0..routine.assignments.size + 1 {
-    can_read(part_of(routine, at), listing.assignments, listing.scope)
+    can_read(part_of(routine, at), before.assignments, before.scope)
   }
 
   prove every name: Text {
     every width: Int {
-      not uses(routine, name, width) or is_known(name, width, listing.assignments, listing.scope)
+      not uses(routine, name, width) or is_known(name, width, before.assignments, before.scope)
     }
   }
+
+  routine
 }

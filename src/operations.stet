@@ -2,6 +2,7 @@
 // operation, however their operands were written, which lets them cancel. The two sides of an `&`
 // or an `|` may come in either order.
 
+import ./draft { Draft }
 import ./expr { Bitwise, Expr }
 import ./form { Form }
 import ./lemmas { equivalent_parts, same_parts }
@@ -17,18 +18,30 @@ pub type Operation { pub readonly form: Form, pub readonly operands: List<Wiring
     }
   }
 
-// Which forms a trace writes for the nodes whose maps have opaque fields. An expression gets
-// `trees`. A routine's forms have labels, and with `only_operations` it writes no more than taps
-// need.
-pub type Writing = trees | only_operations
+// Which forms a trace writes for the nodes whose maps have opaque fields. An expression's are
+// `trees`. A routine's are shared, and are rebuilt from their maps as an expression's are if it's
+// `eager`, or else only where that's sure to help. If no form is wanted, it writes
+// `only_operations`, since taps read those.
+pub table Writing | is_shared: Bool {
+  trees           | false
+  eager           | true
+  cautious        | true
+  only_operations | false
+}
+
+// The first draft that was written for some bits.
+type Value { wiring: Wiring, draft: Draft }
+  claim @wiring.describes(@draft.form.expr)
 
 // Each one in the list comes after those that are inside it. `by_digest` has their positions.
 // `orders` has a number for each side of an `&` or an `|`, in the order that they first came.
+// `values` has the nodes of a routine whose forms are shared, by their digests.
 pub type Operations {
   pub readonly writing: Writing,
   pub readonly list: List<Operation>,
   by_digest: Map<Digest, List<Int>>,
   orders: Set<(Bitwise, u64, u64)>,
+  values: Map<u64, List<Value>> = Map(),
   last_label: Int = 0,
 }
 
@@ -57,22 +70,43 @@ pub spec fn is_decided_by(form: Form, operands: [Wiring], here: World, there: Wo
 }
 
 pub spec fn Operations.are_within(self, scope: Expr) -> Bool {
-  every operation in @list {
+  (every operation in @list {
     operation.form.is_within(scope)
       and every operand in operation.operands { operand.is_within(scope) }
-  }
+  })
+    and every _, similar in @values {
+      every value in similar { value.draft.is_within(scope) }
+    }
 }
 
 pub fn Operations.new(writing: Writing = :trees) -> Operations {
   Operations { writing, list: [], by_digest: Map(), orders: Set() }
 }
 
-pub fn Operations.wants_drafts(self) -> Bool { @writing is not :only_operations }
-
-fn Operations.label(edit self, form: Form) -> Form {
-  if @writing is :trees { return form }
+fn Operations.next_label(edit self) -> Int {
   @last_label += 1
-  form.labeled(@last_label)
+  @last_label
+}
+
+// Gives the same bits the same draft, wherever a routine works them out, so that they're one value.
+pub fn Operations.first_draft(edit self, wiring: Wiring, draft: Draft) -> Draft {
+  proved require wiring.describes(draft.form.expr)
+  claim wiring.describes(result.form.expr)
+  claim every scope: Expr {
+    if (old self).are_within(scope) and draft.is_within(scope) {
+      @are_within(scope) and result.is_within(scope)
+    }
+  }
+
+  label = @next_label()
+  edit similar = @values.get_or_insert(digest(wiring), [])
+  for value in similar {
+    if value.wiring.reads_same_bits(wiring) { return value.draft }
+  }
+
+  first = draft.labeled(label)
+  similar.push(Value { wiring, draft: first })
+  first
 }
 
 // Returns the source that taps read this operation by, which is an earlier one's if it's the same.
@@ -87,7 +121,7 @@ pub fn Operations.note(edit self, form: Form, take operands: List<Wiring>) -> Fo
     }
   }
 
-  labeled = @label(form)
+  labeled = if @writing is :trees { form } else { form.labeled(@next_label()) }
   operation = Operation.new(labeled.numbered(@list.size + 1), operands)
   edit similar = @by_digest.get_or_insert(operation.digest(), [])
   for at in similar {
@@ -104,7 +138,7 @@ pub fn Operations.note(edit self, form: Form, take operands: List<Wiring>) -> Fo
 // first order lets the forms cancel too, even of a mask, which no tap reads. The numbers may
 // collide, which does no harm, since either order has the same value.
 pub fn Operations.came_swapped(edit self, operator: Bitwise, left: Wiring, right: Wiring) -> Bool {
-  claim identical(@list, old @list)
+  claim identical(@list, old @list) and identical(@values, old @values)
 
   if operator is :bit_xor { return false }
   (first, second) = (digest(left), digest(right))

@@ -1,6 +1,7 @@
 // Traces a routine an assignment at a time, so that each is worked out once.
 
 import ./expr { Expr }
+import ./form { Form }
 import ./meaning { is_well_formed, is_within, width_of, words_match }
 import ./operations { Operations }
 import ./round_trip { difference_of, round_trip_writes_out, routines_fit, words_of_trip }
@@ -10,12 +11,24 @@ import ./tracer { Bindings, Traced, sees_through, trace_noting }
 import ./wiring { Wiring }
 import ./writing_out { inputs_of, is_valid_routine, whole, whole_part, writes_out, written_out }
 
+// What a routine assigns to a name.
+pub data NamedForm { name: Text, form: Form }
+
+// `named` has an item for each assignment if the trace's forms are shared, and else has none.
+pub data RoutineTrace { traced: Traced, named: List<NamedForm> }
+
+pub spec fn RoutineTrace.is_in(self, expr: Expr, scope: Expr) -> Bool {
+  @traced.is_trace_in(expr, scope) and every value in @named { value.form.is_within(scope) }
+}
+
+pub spec fn RoutineTrace.is_of(self, routine: Routine) -> Bool {
+  @traced.wiring.describes(whole(routine)) and @is_in(whole(routine), inputs_of(routine))
+}
+
 // Its wiring has the same taps as that of the written-out expression.
-pub fn trace_routine(routine: Routine, edit operations: Operations) -> Traced {
-  spec inputs = inputs_of(routine)
-  proved require is_valid_routine(routine) and operations.are_within(inputs)
-  claim result.wiring.describes(whole(routine)) and result.is_trace_in(whole(routine), inputs)
-  claim operations.are_within(inputs)
+pub fn trace_routine(routine: Routine, edit operations: Operations) -> RoutineTrace {
+  proved require is_valid_routine(routine) and operations.are_within(inputs_of(routine))
+  claim result.is_of(routine) and operations.are_within(inputs_of(routine))
 
   proof writes_out(routine)
   run(routine, Bindings(), edit operations)
@@ -34,35 +47,36 @@ pub fn trace_difference(
   spec scope = words_of_trip(backward, forward, output)
   spec filled = substituted(whole(backward), output, whole(forward))
   spec difference = difference_of(filled, :word(input, width))
-  proved require routines_fit(backward, forward, input, output) and operations.list.size == 0
+  proved require routines_fit(backward, forward, input, output)
+    and operations.are_within(words_of_trip(backward, forward, output))
   proved require width == width_of(backward.result)
   claim result.describes(difference) and result.is_reduced() and result.is_within(scope)
   claim sees_through(result, difference)
 
   proof round_trip_writes_out(backward, forward, input, output)
   var given = Bindings()
-  given.bind(output, run(forward, Bindings(), edit operations), proof_only(whole(forward)))
-  first = run(backward, given, edit operations)
+  given.bind(output, run(forward, Bindings(), edit operations).traced, proof_only(whole(forward)))
+  first = run(backward, given, edit operations).traced
   second = trace_noting(:word(input, width), Bindings(), edit operations)
   first.combined(:bit_xor, second, edit operations).wiring
 }
 
 // `given` has the words that stand for something before the first assignment.
-fn run(routine: Routine, given: Bindings, edit operations: Operations) -> Traced {
+fn run(routine: Routine, given: Bindings, edit operations: Operations) -> RoutineTrace {
   spec count = routine.assignments.size
   spec made = written_out(whole(routine), given.assignments)
   proved require every at in 0..count + 1 {
     is_well_formed(written_out(whole_part(routine, at), given.assignments))
   }
 
-  claim result.wiring.describes(made)
+  claim result.traced.wiring.describes(made)
   claim every scope: Expr {
     if reads_within(routine, given, scope) and (old operations).are_within(scope) {
-      operations.are_within(scope) and result.is_trace_in(made, scope)
+      operations.are_within(scope) and result.is_in(made, scope)
     }
   }
 
-  var bindings = copy given
+  var bindings = copy given, named = List<NamedForm>()
   for done, assignment in routine.assignments {
     invariant every expr: Expr {
       written_out(expr, bindings.assignments)
@@ -71,17 +85,23 @@ fn run(routine: Routine, given: Bindings, edit operations: Operations) -> Traced
 
     invariant every scope: Expr {
       if reads_within(routine, given, scope) and (old operations).are_within(scope) {
-        operations.are_within(scope) and bindings.are_within(scope)
+        operations.are_within(scope)
+          and bindings.are_within(scope)
+          and every value in named { value.form.is_within(scope) }
       }
     }
 
     prove whole_part(routine, done) == written_out(assignment.value, routine.assignments[..done])
     traced = trace_noting(assignment.value, bindings, edit operations)
+    if operations.writing.is_shared {
+      named.push(NamedForm { name: assignment.name, form: traced.form() })
+    }
+
     bindings.bind(assignment.name, traced, proof_only(assignment.value))
   }
 
   prove whole_part(routine, count) == whole(routine)
-  trace_noting(routine.result, bindings, edit operations)
+  RoutineTrace { traced: trace_noting(routine.result, bindings, edit operations), named }
 }
 
 // Whether all the words that it reads, or that the given ones stand for, are in `scope`.

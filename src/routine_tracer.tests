@@ -10,11 +10,13 @@ fn repeated(value: Expr, count: Int) -> Routine {
 test "a word means the latest assignment to its name" {
   var operations = Operations(:only_operations)
   rotations = repeated(x().shift_left(3).bit_or(x().shift_right(29)), 1_000)
-  expect trace_routine(rotations, edit operations).wiring == trace(x().rotate_right(8)).wiring
+  expect trace_routine(rotations, edit operations).traced.wiring
+    == trace(x().rotate_right(8)).wiring
 }
 
 test "an operation that's read twice in each round is traced and counted once" {
   var operations = Operations(:only_operations)
-  traced = trace_routine(repeated(:opaque("h", Frozen.of([x(), x()]), 32), 1_000), edit operations)
+  traced =
+    trace_routine(repeated(:opaque("h", Frozen.of([x(), x()]), 32), 1_000), edit operations).traced
   expect operations.list.size == 1_000 and traced.form().size < 10_000
 }

@@ -6,10 +6,8 @@ import ./graph { Graph, Node }
 import ./lemmas { is_same_step, operands_inherit, same_node, same_widths }
 import ./listing { Listing, can_read }
 import ./meaning { has_word, is_well_formed, is_within, operands_of, width_of }
+import ./routine_tracer { NamedForm }
 import ./writing_out { operands_written_out, stays_unassigned, written_out }
-
-// What the caller assigned to a name.
-pub data NamedForm { name: Text, form: Form }
 
 // Adds the assignments to the listing, and returns an expression for each form. `named` is in the
 // order that the caller wrote.

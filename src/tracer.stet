@@ -9,7 +9,7 @@ import ./meaning {
   ResultBit, World, applied, bit_from, is_well_formed, is_within, operands_of, shifted_index,
   values_from, width_from, words_match,
 }
-import ./operations { Operations }
+import ./operations { Operations, Writing }
 import ./probing { direct_cells, moved_bits_are_plain, shows_moved_bits }
 import ./rebuild { rebuild, smaller }
 import ./routine { Assignment }
@@ -48,9 +48,9 @@ fn Traced.draft(self) -> Draft {
 }
 
 // `draft` makes the node again, from its operands' drafts.
-inline fn settle(take wiring: Wiring, wants_draft: Bool, draft: fn() -> Draft) -> Traced {
-  if not wants_draft or wiring.is_plain() { return Traced { wiring, kept: none } }
-  kept = draft().or_rebuilt(wiring)
+inline fn settle(take wiring: Wiring, writing: Writing, draft: fn() -> Draft) -> Traced {
+  if writing is :only_operations or wiring.is_plain() { return Traced { wiring, kept: none } }
+  kept = draft().or_rebuilt(wiring, writing is :cautious)
   Traced { wiring, kept }
 }
 
@@ -125,7 +125,7 @@ pub fn Bindings.bind(edit self, name: Str, take traced: Traced, value: ProofOnly
 
 // Returns none unless `expr` is a bound word, or a slice of one. Taking the slice here saves
 // copying all of the word's runs to keep a few.
-fn Bindings.look_up(self, expr: Expr) -> Traced? {
+fn Bindings.look_up(self, expr: Expr, writing: Writing) -> Traced? {
   spec whole = written_out(expr, @assignments)
   proved require is_well_formed(whole)
   claim result is not none or expr is not :word(_, _) or whole == expr
@@ -140,7 +140,7 @@ fn Bindings.look_up(self, expr: Expr) -> Traced? {
       bound = try @by_name.get(name)
       proof operands_written_out(expr, @assignments)
       prove operands_of(whole) == [bound.value]
-      bound.traced.sliced(low, width)
+      bound.traced.sliced(low, width, writing)
     }
     else => none
   }
@@ -159,7 +159,9 @@ pub fn trace_noting(expr: Expr, bindings: Bindings, edit operations: Operations)
     }
   }
 
-  if bindings.look_up(expr) is some(traced) { return traced }
+  if bindings.look_up(expr, operations.writing) is some(traced) {
+    return traced.shared(edit operations)
+  }
 
   spec exprs = operands_of(whole)
   spec before = operations
@@ -222,37 +224,55 @@ fn trace_node(
     }
   }
 
-  match node {
+  writing = operations.writing
+  traced = match node {
     :word(name, width) => Traced { wiring: Wiring.of(Form.word(name, width)), kept: none }
     :constant(value, width) => Traced { wiring: Wiring.constant(value, width), kept: none }
-    :invert(_) => operands[0].inverted()
+    :invert(_) => operands[0].inverted(writing)
     :bitwise(operator, _, _) => {
       proof direct_cells(operator, exprs[0], operands[0].wiring, exprs[1], operands[1].wiring)
       operands[0].combined(operator, operands[1], edit operations)
     }
-    :shift(kind, _, amount) => operands[0].shifted(kind, amount)
-    :slice(_, low, width) => operands[0].sliced(low, width)
-    :concat(_) => concat(operands, proof_only(exprs))
-    :extend(kind, _, width) => operands[0].extended(kind, width)
+    :shift(kind, _, amount) => operands[0].shifted(kind, amount, writing)
+    :slice(_, low, width) => operands[0].sliced(low, width, writing)
+    :concat(_) => concat(operands, writing, proof_only(exprs))
+    :extend(kind, _, width) => operands[0].extended(kind, width, writing)
     :opaque(name, _, width) => opaque(name, operands, width, edit operations, proof_only(exprs))
   }
+
+  traced.shared(edit operations)
+}
+
+fn Traced.shared(take self, edit operations: Operations) -> Traced {
+  claim result.wiring == old @wiring
+  claim every scope: Expr {
+    if (old self).is_within(scope) and (old operations).are_within(scope) {
+      operations.are_within(scope) and result.is_within(scope)
+    }
+  }
+
+  if operations.writing.is_shared and @kept is some(draft) {
+    @kept = operations.first_draft(@wiring, draft)
+  }
+
+  self
 }
 
 spec fn describe_each(traced: [Traced], exprs: [Expr]) -> Bool {
   traced.size == exprs.size and every at in 0..exprs.size { traced[at].wiring.describes(exprs[at]) }
 }
 
-fn Traced.inverted(self) -> Traced {
+fn Traced.inverted(self, writing: Writing) -> Traced {
   claim every scope: Expr { not @is_within(scope) or result.is_within(scope) }
   claim result.wiring.width == @wiring.width
   claim every world: World {
     every i in 0..@wiring.width { result.bit(i, world) != @bit(i, world) }
   }
 
-  settle(@wiring.inverted(), @kept is not none, () => @draft().inverted())
+  settle(@wiring.inverted(), writing, () => @draft().inverted())
 }
 
-fn Traced.shifted(self, kind: Shift, amount: Int) -> Traced {
+fn Traced.shifted(self, kind: Shift, amount: Int, writing: Writing) -> Traced {
   claim every scope: Expr { not @is_within(scope) or result.is_within(scope) }
   claim result.wiring.width == @wiring.width
   claim every world: World {
@@ -262,20 +282,20 @@ fn Traced.shifted(self, kind: Shift, amount: Int) -> Traced {
     }
   }
 
-  settle(@wiring.shifted(kind, amount), @kept is not none, () => @draft().shifted(kind, amount))
+  settle(@wiring.shifted(kind, amount), writing, () => @draft().shifted(kind, amount))
 }
 
-fn Traced.sliced(self, low: Int, width: Int) -> Traced {
+fn Traced.sliced(self, low: Int, width: Int, writing: Writing) -> Traced {
   claim every scope: Expr { not @is_within(scope) or result.is_within(scope) }
   claim result.wiring.width == width
   claim every world: World {
     every i in 0..width { result.bit(i, world) == @bit(low + i, world) }
   }
 
-  settle(@wiring.sliced(low, width), @kept is not none, () => @draft().sliced(low, width))
+  settle(@wiring.sliced(low, width), writing, () => @draft().sliced(low, width))
 }
 
-fn Traced.extended(self, kind: Extension, width: Int) -> Traced {
+fn Traced.extended(self, kind: Extension, width: Int, writing: Writing) -> Traced {
   claim every scope: Expr { not @is_within(scope) or result.is_within(scope) }
   claim result.wiring.width == width
   claim every world: World {
@@ -285,7 +305,7 @@ fn Traced.extended(self, kind: Extension, width: Int) -> Traced {
     }
   }
 
-  settle(@wiring.extended(kind, width), @kept is not none, () => @draft().extended(kind, width))
+  settle(@wiring.extended(kind, width), writing, () => @draft().extended(kind, width))
 }
 
 // Where unrelated bits meet, the result's bits come from this very operation, which is opaque.
@@ -385,7 +405,7 @@ pub fn Traced.combined(
     wiring.fill_to(overlap.high, signal)
   }
 
-  settle(wiring, operations.wants_drafts(), () => {
+  settle(wiring, operations.writing, () => {
     if operations.came_swapped(operator, @wiring, other.wiring) {
       other.draft().combined(operator, @draft())
     } else {
@@ -394,7 +414,7 @@ pub fn Traced.combined(
   })
 }
 
-fn concat(parts: [Traced], exprs: ProofOnly<List<Expr>>) -> Traced {
+fn concat(parts: [Traced], writing: Writing, exprs: ProofOnly<List<Expr>>) -> Traced {
   proved require describe_each(parts, exprs)
   claim result.wiring.width == width_from(exprs, 0)
   claim if every at, part in parts { sees_through(part.wiring, exprs[at]) } {
@@ -431,7 +451,7 @@ fn concat(parts: [Traced], exprs: ProofOnly<List<Expr>>) -> Traced {
     wiring.append(part.wiring, 0, part.wiring.width)
   }
 
-  settle(wiring, parts.any(part => part.kept is not none), () => {
+  settle(wiring, writing, () => {
     drafts = parts.map(part => part.draft())
     proof equivalent_parts(drafts.map(draft => draft.form.expr), exprs)
     Draft.concat(drafts)
@@ -469,6 +489,9 @@ fn opaque(
   proof equivalent_parts(forms.map(form => form.expr), exprs)
   form = Form.opaque(name, forms, width)
   source = operations.note(form, operands.map(operand => operand.wiring))
-  if not operations.wants_drafts() { return Traced { wiring: Wiring.of(source), kept: none } }
+  if operations.writing is :only_operations {
+    return Traced { wiring: Wiring.of(source), kept: none }
+  }
+
   Traced { wiring: Wiring.of(source), kept: Draft.of(smaller(source, form)) }
 }

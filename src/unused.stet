@@ -101,7 +101,7 @@ pub fn find_in_routine(
 
   proof writes_out(routine)
   var operations = Operations(writing)
-  wiring = trace_routine(routine, edit operations).wiring
+  wiring = trace_routine(routine, edit operations).traced.wiring
   not_read_by(
     wiring,
     operations,

@@ -3,7 +3,7 @@
 import bittrace { Assignment, Expr, Routine, assign, concat, constant, routine, word }
 import random
 import ./model { Inputs, Value, evaluate }
-import ./trees { Level, Maker, with_operands }
+import ./trees { Level, Maker, node_count, with_operands }
 
 pub fn repeated(round: [Assignment], count: Int) -> List<Assignment> {
   List.filled(count, copy round).flat_map(steps => steps)
@@ -103,6 +103,8 @@ pub fn parts(code: Routine) -> List<Expr> {
 pub fn nodes(expr: Expr) -> List<Expr> {
   [expr] + expr.operands().flat_map(operand => nodes(operand))
 }
+
+pub fn size(code: Routine) -> Int { parts(code).sum(part => node_count(part)) }
 
 // The names and widths, in the order that they're first read.
 pub fn inputs_of(code: Routine) -> Map<Text, Int> {

@@ -1,0 +1,165 @@
+import bittrace {
+  Assignment, Expr, Routine, RoutineRefusal, assign, check_routine, constant, map_bits, opaque,
+  routine, simplify, simplify_routine, word,
+}
+import random
+import ./model { random_inputs }
+import ./routines {
+  after, crc, delta_swap, inputs_of, inverse_crc, names, nodes, parts, random_routine, repeated,
+  run, simon, size, write_out,
+}
+import ./trees { Level, Maker, narrow_words }
+
+fn tidy(assignments: [Assignment], outcome: Expr) -> Text {
+  "{simplify_routine(routine(copy assignments, outcome))}".replace("\n", "; ")
+}
+
+fn w(name: Str) -> Expr { word(name, 32) }
+
+fn f(operand: Expr) -> Expr { opaque("f", [operand], 32) }
+
+fn h(operands: [Expr]) -> Expr { opaque("h", copy operands, 32) }
+
+test "a thousand rotations are one" {
+  x = w("x")
+  rotations = repeated([assign("x", x.shift_left(3).bit_or(x.shift_right(29)))], 1_000)
+  expect tidy(rotations, x) == "rotr(x, 8)"
+  expect tidy([assign("x", f(x))] + rotations, x) == "rotr(f(x), 8)"
+}
+
+test "delta swaps cancel in pairs" {
+  swap = delta_swap(32, 8, 0xff00)
+  expect tidy(repeated(swap, 101), w("x")) == "\{x[31:24], x[15:8], x[23:16], x[7:0]}"
+  expect tidy(repeated(swap, 100), w("x")) == "x"
+}
+
+test "a CRC and Simon simplify to at most twice as many nodes as were written" {
+  code = each(crc(64), simon(32))
+  expect size(simplify_routine(code)) <= 2 * size(code)
+}
+
+test "assignments that aren't needed go, and so do those that cancel" {
+  steps = [assign("t", f(w("y"))), assign("u", w("x").shift_right(8))]
+  expect tidy(steps, w("u").bit_and(constant(0xff, 32))) == "zext(x[15:8], 32)"
+  expect tidy([assign("t", f(w("x"))), assign("v", f(w("x")))], w("t").bit_xor(w("v"))) == "32'h0"
+}
+
+test "a value that's read twice keeps its first name" {
+  expect tidy([assign("t", f(w("x"))), assign("u", w("t"))], h([w("u"), w("t")]))
+    == "t = f(x); h(t, t)"
+  expect tidy([assign("t", f(w("x"))), assign("v", f(w("x")))], h([w("v"), w("v")]))
+    == "t = f(x); h(t, t)"
+  expect tidy([assign("t", w("x").shift_right(8))], h([w("t"), w("t")])) == "t = x >> 8; h(t, t)"
+}
+
+test "a value that was given an input's name gets a new one" {
+  x = w("x")
+  expect tidy([assign("x", f(x))], h([x, x])) == "x_1 = f(x); h(x_1, x_1)"
+  expect tidy([assign("x", f(x))], h([x, x, w("x_1")])) == "x_2 = f(x); h(x_2, x_2, x_1)"
+}
+
+test "the same bits are one value, however they were written" {
+  (sum, swapped) = (w("x").bit_xor(w("y")), w("y").bit_xor(w("x")))
+  expect tidy([assign("t", sum), assign("u", swapped)], h([w("u"), w("t")])) == "t = x ^ y; h(t, t)"
+}
+
+test "steps merge through a value that's kept" {
+  (t, u) = (w("t"), w("u"))
+  steps = [assign("t", f(w("x"))), assign("u", t.rotate_left(3))]
+  expect tidy(steps, h([u, u, u.rotate_left(2)])) == "t = f(x); u = rotl(t, 3); h(u, u, rotl(t, 5))"
+  expect tidy([assign("u", f(w("x")).bit_not())], h([u, u.bit_not()])) == "t_1 = f(x); h(~t_1, t_1)"
+}
+
+test "many rounds that cancel leave the one that doesn't" {
+  expect tidy(crc(64).assignments + inverse_crc(63).assignments, w("c"))
+    == "(c >> 1) ^ (sext(c[0], 32) & 32'hedb88320)"
+}
+
+test "many moves of an opaque result become one" {
+  swaps = delta_swap(32, 1, 0x1105_4410) + delta_swap(32, 8, 0x5a_00c3) + delta_swap(32, 4, 0x903)
+  code = routine([assign("x", f(w("x")))] + repeated(swaps, 101), w("x"))
+  expect size(simplify_routine(code)) < 100
+}
+
+test "a term cancels out of a sum that's many rounds long" {
+  (l, noise) = (word("l", 16), opaque("g", [w("y")], 16))
+  for count in 0..12 {
+    steps = simon(32).assignments
+      + [assign("l", l.bit_xor(noise))]
+      + List.filled_by(count, i => assign("l", l.bit_xor(word("q{i}", 16))))
+    expect not tidy(steps, l.bit_xor(noise)).contains("g(")
+  }
+}
+
+test "a CRC whose every step is read isn't spelled out for each" {
+  round = crc(1).assignments + [assign("y", h([w("y"), w("c")]))]
+  code = routine(repeated(round, 300), w("y"))
+  expect size(simplify_routine(code)) <= 2 * size(code)
+}
+
+test "a mismatch is refused" {
+  expect simplify_routine(
+    routine([assign("t", w("x")), assign("t", w("x").bits(0, 8))], w("x"))
+  ) fails RoutineRefusal { part: :assignment(1), .. }
+}
+
+test "a routine with no assignments gets its result's form" (seed: u64, level: Level) {
+  var maker = Maker.new(seed, narrow_words, level)
+  tree = maker.any_tree()
+  expr = h([tree, tree])
+  expect simplify_routine(routine([], expr)) == routine([], simplify(expr))
+}
+
+test "the value is the same, whatever names were chosen" (seed: u64, level: Level) {
+  code = random_routine(seed, level)
+  simple = simplify_routine(code)
+  expect check_routine(simple) == check_routine(code)
+  var rng = random.new(seed)
+  for _ in 0..20 {
+    inputs = random_inputs(names, edit rng)
+    expect run(simple, inputs) == run(code, inputs)
+  }
+}
+
+test "with no opaque field, it's the written-out expression's form" (seed: u64, level: Level) {
+  code = random_routine(seed, level)
+  expr = write_out(code)
+  if map_bits(expr).fields.all(field => field.origin is not :opaque(_, _)) {
+    expect simplify_routine(code) == routine([], simplify(expr))
+  }
+}
+
+fn count_nodes(code: Routine, passes: fn(Expr) -> Bool) -> Int {
+  parts(code).sum(part => nodes(part).count(node => passes(node)))
+}
+
+test "each assignment that's left is worth keeping, and no opaque node is added" (
+  seed: u64,
+  level: Level,
+) {
+  code = random_routine(seed, level)
+  simple = simplify_routine(code)
+  expect count_nodes(simple, node => node is :opaque(_, _, _))
+    <= count_nodes(code, node => node is :opaque(_, _, _))
+
+  for step in simple.assignments {
+    expect step.value is not :word(_, _) | :constant(_, _)
+    expect count_nodes(simple, node => node is :word(name, _) and name == step.name) >= 2
+    expect simple.assignments.count(other => other.name == step.name) == 1
+    expect not inputs_of(code).has(step.name)
+  }
+}
+
+test "a name that the caller chose still has its own value" (seed: u64, level: Level) {
+  code = random_routine(seed, level)
+  simple = simplify_routine(code)
+  var rng = random.new(seed)
+  inputs = random_inputs(names, edit rng)
+  for step in simple.assignments {
+    count = code.assignments.count(mine => mine.name == step.name)
+    expect count == 0
+      or (count == 1
+        and after(simple.assignments, inputs)[step.name]
+          == after(code.assignments, inputs)[step.name])
+  }
+}
