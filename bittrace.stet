@@ -88,7 +88,10 @@ pub fn map_bits(expr: Expr) -> BitMap fails Refusal {
     result.describes(expr) and result.names_bits_of(expr) and result.is_joined()
   }
 
-  claim if succeeds { result.traces_moved_bits(expr) }
+  claim if succeeds {
+    result.traces_moved_bits(expr) and result.assignments.is_empty()
+  }
+
   claim if succeeds and only_moves_bits(expr) { result.has_no_opaque_field() }
   claim if fails refusal { is_justified(refusal, expr) }
 
@@ -153,6 +156,24 @@ pub fn check_routine(routine: Routine) -> Int fails RoutineRefusal {
   claim if fails refusal { is_justified_in(refusal, routine) }
 
   routine_widths.check(routine).width
+}
+
+// Traces each bit of a routine's result, as `map_bits` does. Opaque fields may read the map's own
+// `assignments`.
+pub fn map_routine_bits(routine: Routine) -> BitMap fails RoutineRefusal {
+  claim succeeds == is_valid_routine(routine)
+  claim if succeeds {
+    result.describes(whole(routine))
+      and result.names_bits_of(inputs_of(routine))
+      and result.is_joined()
+  }
+
+  claim if succeeds { result.traces_moved_bits(whole(routine)) }
+  claim if succeeds and only_moves_bits(whole(routine)) { result.has_no_opaque_field() }
+  claim if succeeds { has_new_names(result.assignments, inputs_of(routine)) }
+  claim if fails refusal { is_justified_in(refusal, routine) }
+
+  routine_forms.map_bits(routine, routine_widths.check(routine).words)
 }
 
 // Returns a compact routine with the same width and value. It only assigns what it reads twice.

@@ -2,10 +2,16 @@
 
 import ./direct { is_moved_at }
 import ./expr { Expr, bit_range }
+import ./form { Form }
+import ./listing { Listing, has_new_names }
 import ./meaning { WordBit, World, bit_of, has_word, width_of, words_match }
 import ./probing { same_word, shows_moved_bits }
 import ./rebuild { run_form }
+import ./routine { Assignment, lines }
+import ./routine_tracer { NamedForm }
+import ./sharing { share }
 import ./wiring { Run, Wiring, read_run, runs_are_within }
+import ./writing_out { written_out }
 
 // Which of its source's bits a field has. They go up from bit `low`, unless that one is repeated.
 pub data Bits { low: Int, is_flipped: Bool = false, is_repeated: Bool = false }
@@ -17,8 +23,13 @@ pub type Origin = constant(Bool) | input(Text, Bits) | opaque(Expr, Bits)
 // Neighboring bits of the result, from bit `low` up, that have one origin.
 pub data Field { low: Int, width: Int, origin: Origin }
 
-// The fields cover the result, from its lowest bit up.
-pub type BitMap { pub readonly width: Int, pub readonly fields: List<Field> }
+// The fields cover the result, from its lowest bit up. In a routine's map, opaque origins may read
+// the `assignments`. An expression's has none.
+pub type BitMap {
+  pub readonly width: Int,
+  pub readonly assignments: List<Assignment> = [],
+  pub readonly fields: List<Field>,
+}
   claim covers(@fields, @width)
   claim every at, field in @fields {
     every earlier in 0..at { @fields[earlier].low < field.low }
@@ -29,7 +40,7 @@ pub spec fn BitMap.describes(self, expr: Expr) -> Bool {
   @width == width_of(expr) and covers(@fields, @width) and every field in @fields {
     every world: World {
       every i in 0..field.width {
-        field.origin.bit(i, world) == bit_of(expr, field.low + i, world)
+        field.origin.bit(i, @assignments, world) == bit_of(expr, field.low + i, world)
       }
     }
   }
@@ -86,11 +97,13 @@ pub spec fn covers(fields: [Field], width: Int) -> Bool {
 }
 
 // The value of the bit that's `n` places into a field with this origin.
-pub spec fn Origin.bit(self, n: Int, world: World) -> Bool {
+pub spec fn Origin.bit(self, n: Int, assignments: [Assignment], world: World) -> Bool {
   match self {
     :constant(bit) => bit
     :input(name, bits) => world.words.has(WordBit { name, index: bits.index(n) }) != bits.is_flipped
-    :opaque(operation, bits) => bit_of(operation, bits.index(n), world) != bits.is_flipped
+    :opaque(operation, bits) => {
+      bit_of(written_out(operation, assignments), bits.index(n), world) != bits.is_flipped
+    }
   }
 }
 
@@ -100,7 +113,8 @@ pub spec fn Bits.index(self, n: Int) -> Int {
 
 pub fn of_wiring(wiring: Wiring) -> BitMap {
   require wiring.width > 0
-  claim result.fields.size == wiring.runs.size
+  claim result.fields.size == wiring.runs.size and result.assignments.size == 0
+  claim has_sources_of(result, wiring)
   claim result.has_no_opaque_field() == wiring.is_plain()
   claim every expr: Expr {
     not shows_moved_bits(wiring, expr) or result.traces_moved_bits(expr)
@@ -146,6 +160,39 @@ pub fn of_wiring(wiring: Wiring) -> BitMap {
   BitMap { width: wiring.width, fields: wiring.runs.map(run => field(run)) }
 }
 
+// The same map, with the values that its opaque fields read twice as assignments.
+pub fn shared(map: BitMap, wiring: Wiring, named: [NamedForm], take listing: Listing) -> BitMap {
+  proved require map.assignments.size == 0 and has_sources_of(map, wiring)
+  proved require wiring.is_within(listing.scope)
+  proved require every value in named { value.form.is_within(listing.scope) }
+  claim has_new_names(result.assignments, old listing.scope)
+  claim result.has_no_opaque_field() == map.has_no_opaque_field()
+    and result.is_joined() == map.is_joined()
+  claim every expr: Expr {
+    (not map.describes(expr) or result.describes(expr))
+      and (not map.names_bits_of(expr) or result.names_bits_of(expr))
+      and (not map.traces_moved_bits(expr) or result.traces_moved_bits(expr))
+  }
+
+  proof runs_are_within(wiring)
+  texts = share(wiring.runs.map(run => source_of(run)), named, edit listing)
+  fields = List.filled_by(map.fields.size, at => {
+    made = map.fields[at]
+    if made.origin is :opaque(_, bits) {
+      Field { ..made, origin: :opaque(texts[at], bits) }
+    } else {
+      made
+    }
+  })
+
+  BitMap { width: map.width, assignments: listing.assignments, fields }
+}
+
+// What a run's field takes its bits from.
+fn source_of(run: Run) -> Form {
+  if run.signal.taps is [tap] { tap.source } else { run_form(run) }
+}
+
 fn field(run: Run) -> Field {
   claim is_field_of(result, run)
 
@@ -155,7 +202,9 @@ fn field(run: Run) -> Field {
 fn origin(run: Run) -> Origin {
   claim (result is not :opaque(_, _)) == run.signal.is_plain()
   claim every world: World {
-    every i in 0..run.high - run.low { result.bit(i, world) == run.signal.bit(run.low + i, world) }
+    every i in 0..run.high - run.low {
+      result.bit(i, [], world) == run.signal.bit(run.low + i, world)
+    }
   }
 
   signal = run.signal
@@ -181,7 +230,7 @@ pub fn BitMap.origin_of(self, position: Int) -> Origin? {
   claim if result is some(origin) {
     every expr: Expr {
       every world: World {
-        not @describes(expr) or origin.bit(0, world) == bit_of(expr, position, world)
+        not @describes(expr) or origin.bit(0, @assignments, world) == bit_of(expr, position, world)
       }
     }
   }
@@ -199,9 +248,11 @@ fn Bits.nth(self, n: Int) -> Bits {
   Bits { low: if @is_repeated { @low } else { @low + n }, is_flipped: @is_flipped }
 }
 
-// A line for each field, from the highest down.
+// A line for each assignment, and then for each field, from the highest down.
 pub BitMap is Shown {
-  fn text(self) -> Text { @fields.reversed().map(field => "{field}").join("\n") }
+  fn text(self) -> Text {
+    lines(@assignments) + @fields.reversed().map(field => "{field}").join("\n")
+  }
 }
 
 pub Field is Shown {
@@ -222,6 +273,13 @@ fn describe(source: Str, bits: Bits, width: Int) -> Text {
     "{flipped}[{bits.low}] repeated"
   } else {
     flipped + bit_range(bits.low, width)
+  }
+}
+
+// Whether each opaque field has its run's whole operation.
+pub spec fn has_sources_of(map: BitMap, wiring: Wiring) -> Bool {
+  map.fields.size == wiring.runs.size and every at, made in map.fields {
+    made.origin is not :opaque(operation, _) or operation == source_of(wiring.runs[at]).expr
   }
 }
 

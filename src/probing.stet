@@ -159,11 +159,11 @@ pub spec fn shows_moved_bits(wiring: Wiring, expr: Expr) -> Bool {
 }
 
 // A sum of several input bits isn't any one of them.
-pub proof fn moved_bits_are_plain(wiring: Wiring, expr: Expr) {
+pub proof fn moved_bits_are_plain(wiring: Wiring, expr: Expr, scope: Expr) {
   require wiring.describes(expr),
     wiring.is_reduced(),
-    wiring.is_within(expr),
-    words_match(expr, expr)
+    wiring.is_within(scope),
+    words_match(scope, scope)
   require every i in 0..wiring.width { not is_direct_at(expr, i) or wiring.reads_words_at(i) }
   claim shows_moved_bits(wiring, expr)
   claim not only_moves_bits(expr) or wiring.is_plain()
@@ -173,13 +173,13 @@ pub proof fn moved_bits_are_plain(wiring: Wiring, expr: Expr) {
       if is_moved_at(expr, i) { run.signal.is_plain() }
     }
   } by {
-    fixed_cell(wiring, expr, i, expr)
+    fixed_cell(wiring, expr, i, scope)
     prove every bit: WordBit {
       every is_flipped: Bool {
         if follows(expr, i, bit, is_flipped) { run.signal.taps.size <= 1 }
       }
     } by {
-      has_one_tap(run.signal, i, expr, bit, is_flipped)
+      has_one_tap(run.signal, i, scope, bit, is_flipped)
     }
   }
 }

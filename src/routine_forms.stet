@@ -1,14 +1,18 @@
-// Simplifies a routine, by tracing it and then writing each of the result's values once.
+// Writes a routine's form and its map, with each value that they read worked out once.
 
+import ./bit_map { BitMap }
+import ./direct { only_moves_bits }
 import ./expr { Expr }
 import ./listing { Listing, has_new_names }
 import ./meaning { is_equivalent, is_within }
 import ./operations { Operations, Writing }
+import ./probing { shows_moved_bits }
 import ./routine { Routine }
 import ./routine_tracer { trace_routine }
 import ./routine_widths { lists_inputs }
 import ./sharing { share }
 import ./tidy { is_tidy }
+import ./tracer { Traced }
 import ./writing_out { inputs_of, is_its_result, is_valid_routine, whole, writes_out }
 
 // Whether it's valid, has the routine's value and no idle step, reads only the routine's inputs,
@@ -21,16 +25,35 @@ pub spec fn is_form_of(simple: Routine, routine: Routine) -> Bool {
     and has_new_names(simple.assignments, inputs_of(routine))
 }
 
-// `inputs` has the width of each of the routine's inputs.
+// Whether it's true of the routine, names only its inputs, and traces each bit that's only moved.
+pub spec fn is_map_of(map: BitMap, routine: Routine) -> Bool {
+  map.describes(whole(routine))
+    and map.names_bits_of(inputs_of(routine))
+    and map.is_joined()
+    and map.traces_moved_bits(whole(routine))
+    and (not only_moves_bits(whole(routine)) or map.has_no_opaque_field())
+    and has_new_names(map.assignments, inputs_of(routine))
+}
+
+// Here and below, `inputs` has the width of each of the routine's inputs.
+pub fn map_bits(routine: Routine, inputs: Map<Text, Int>) -> BitMap {
+  proved require is_valid_routine(routine) and lists_inputs(inputs, routine)
+  claim is_map_of(result, routine)
+
+  proof writes_out(routine)
+  if trace_unshared(routine) is some(traced) { return bit_map.of_wiring(traced.wiring) }
+
+  var operations = Operations(:cautious)
+  traces = trace_routine(routine, edit operations)
+  wiring = traces.traced.wiring
+  bit_map.shared(bit_map.of_wiring(wiring), wiring, traces.named, Listing(routine, inputs))
+}
+
 pub fn simplify(routine: Routine, inputs: Map<Text, Int>) -> Routine {
   proved require is_valid_routine(routine) and lists_inputs(inputs, routine)
   claim is_form_of(result, routine)
 
-  // Drafts take most of a trace's time, so this first finds out whether the result needs any.
-  has_assignments = not routine.assignments.is_empty()
-  var operations = Operations(if has_assignments { :only_operations } else { :trees })
-  traced = trace_routine(routine, edit operations).traced
-  if not has_assignments or traced.wiring.is_plain() {
+  if trace_unshared(routine) is some(traced) {
     bare = Routine.of(traced.form().expr)
     proof writes_out(routine)
     proof is_its_result(bare)
@@ -42,6 +65,24 @@ pub fn simplify(routine: Routine, inputs: Map<Text, Int>) -> Routine {
   if size(eager) < size(routine) { return eager }
   cautious = shared_form(routine, inputs, :cautious)
   if size(cautious) < size(eager) { cautious } else { eager }
+}
+
+// Returns none if an answer may need assignments. Drafts take most of a trace's time, so it finds
+// that out without any.
+fn trace_unshared(routine: Routine) -> Traced? {
+  proved require is_valid_routine(routine)
+  claim result is not none or not only_moves_bits(whole(routine))
+  claim if result is some(traced) {
+    traced.wiring.describes(whole(routine))
+      and traced.is_within(inputs_of(routine))
+      and shows_moved_bits(traced.wiring, whole(routine))
+      and (not only_moves_bits(whole(routine)) or traced.wiring.is_plain())
+  }
+
+  is_bare = routine.assignments.is_empty()
+  var operations = Operations(if is_bare { :trees } else { :only_operations })
+  traced = trace_routine(routine, edit operations).traced
+  if is_bare or traced.wiring.is_plain() { traced } else { none }
 }
 
 fn shared_form(routine: Routine, inputs: Map<Text, Int>, writing: Writing) -> Routine {

@@ -1,9 +1,11 @@
 // Traces a routine an assignment at a time, so that each is worked out once.
 
+import ./direct { only_moves_bits }
 import ./expr { Expr }
 import ./form { Form }
 import ./meaning { is_well_formed, is_within, width_of, words_match }
 import ./operations { Operations }
+import ./probing { moved_bits_are_plain, shows_moved_bits }
 import ./round_trip { difference_of, round_trip_writes_out, routines_fit, words_of_trip }
 import ./routine { Routine }
 import ./substitution { substituted }
@@ -29,6 +31,10 @@ pub spec fn RoutineTrace.is_of(self, routine: Routine) -> Bool {
 pub fn trace_routine(routine: Routine, edit operations: Operations) -> RoutineTrace {
   proved require is_valid_routine(routine) and operations.are_within(inputs_of(routine))
   claim result.is_of(routine) and operations.are_within(inputs_of(routine))
+  claim shows_moved_bits(result.traced.wiring, whole(routine))
+      and (not only_moves_bits(whole(routine)) or result.traced.wiring.is_plain()) by {
+    moved_bits_are_plain(result.traced.wiring, whole(routine), inputs_of(routine))
+  }
 
   proof writes_out(routine)
   run(routine, Bindings(), edit operations)

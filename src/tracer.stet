@@ -72,7 +72,7 @@ pub fn trace(expr: Expr) -> Traced {
     shows_moved_bits(result.wiring, expr)
       and (not only_moves_bits(expr) or result.wiring.is_plain())
   } by {
-    moved_bits_are_plain(result.wiring, expr)
+    moved_bits_are_plain(result.wiring, expr, expr)
   }
 
   var operations = Operations()

@@ -56,7 +56,7 @@ test "a mismatch has no map" {
 }
 
 // The value of the bit that's `n` places into a field.
-fn read(origin: Origin, n: Int, inputs: Inputs) -> Bool {
+pub fn read(origin: Origin, n: Int, inputs: Inputs) -> Bool {
   (source, bits) = match origin {
     :constant(bit) => return bit
     :input(name, bits) => (copy inputs[name], bits)
