@@ -41,6 +41,14 @@ pub fn Draft.labeled(self, label: Int) -> Draft {
   if @outline == Wiring.of(@form) { Draft.of(form) } else { Draft { form, outline: @outline } }
 }
 
+// Storing the terms of each step of a long sum would take memory for the square of its length.
+pub fn Draft.without_long_sum(self) -> Draft {
+  claim result.form == @form
+  claim every scope: Expr { not @is_within(scope) or result.is_within(scope) }
+
+  if term_count(@outline) > largest_unshared { Draft.of(@form) } else { self }
+}
+
 // Takes the form that's rebuilt from the node's map, unless that's larger.
 pub fn Draft.or_rebuilt(take self, wiring: Wiring, is_cautious: Bool) -> Draft {
   proved require wiring.describes(@form.expr)

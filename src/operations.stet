@@ -101,11 +101,12 @@ pub fn Operations.first_draft(edit self, wiring: Wiring, draft: Draft) -> Draft 
   label = @next_label()
   edit similar = @values.get_or_insert(digest(wiring), [])
   for value in similar {
-    if value.wiring.reads_same_bits(wiring) { return value.draft }
+    if not value.wiring.reads_same_bits(wiring) { continue }
+    return if value.draft.form == draft.form { draft } else { value.draft }
   }
 
   first = draft.labeled(label)
-  similar.push(Value { wiring, draft: first })
+  similar.push(Value { wiring, draft: first.without_long_sum() })
   first
 }
 
