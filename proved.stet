@@ -1,11 +1,13 @@
 // The rules that compare two calls. Nothing here is compiled.
 
 import big { Nat }
-import ./bittrace { Expr, map_bits, simplify }
+import ./bittrace { Expr, Routine, map_bits, simplify, simplify_routine }
 import ./src/canonical { one_wiring }
 import ./src/direct { only_moves_bits }
 import ./src/meaning { is_equivalent, is_valid, is_within, size_of, words_match }
+import ./src/routine_forms { trace_unshared }
 import ./src/tracer { trace }
+import ./src/writing_out { both, inputs_of, is_valid_routine, whole, writes_out }
 
 // Expressions that only move, flip or fix bits get the same form whenever they're equal.
 pub proof fn equal_moves_get_one_form(a: Expr, b: Expr) {
@@ -36,6 +38,26 @@ pub proof fn plain_maps_get_a_compact_form(expr: Expr) {
   }
 }
 
+// A routine that only moves bits gets that form too, with no assignments.
+pub proof fn a_routine_of_moves_gets_that_form(routine: Routine, expr: Expr) {
+  require is_valid_routine(routine), is_valid(expr), words_match(inputs_of(routine), expr)
+  require is_equivalent(whole(routine), expr),
+    only_moves_bits(whole(routine)),
+    only_moves_bits(expr)
+  claim if simplify_routine(routine) returns simple and simplify(expr) returns form {
+    simple.assignments.is_empty() and simple.result == form
+  }
+
+  writes_out(routine)
+  if trace_unshared(routine) returns found and found is some(first) and trace(expr) returns second {
+    spec scope = both(inputs_of(routine), expr)
+    prove is_within(inputs_of(routine), scope)
+      and is_within(expr, scope)
+      and words_match(scope, scope)
+    one_wiring(first.wiring, second.wiring, scope)
+  }
+}
+
 // These two show that `only_moves_bits` takes in the usual idioms, at any width.
 pub proof fn masking_only_moves_bits(name: Text, width: Int, amount: Int, mask: Nat) {
   require width >= 1, amount >= 0
@@ -62,8 +84,8 @@ proof fn one_trace(a: Expr, b: Expr) {
       and trace(b) returns second
       and first.wiring.is_plain()
       and second.wiring.is_plain() {
-    spec both: Expr = :bitwise(:bit_xor, Frozen.of(a), Frozen.of(b))
-    prove is_within(a, both) and is_within(b, both) and words_match(both, both)
-    one_wiring(first.wiring, second.wiring, both)
+    spec scope = both(a, b)
+    prove is_within(a, scope) and is_within(b, scope) and words_match(scope, scope)
+    one_wiring(first.wiring, second.wiring, scope)
   }
 }

@@ -114,7 +114,7 @@ pub spec fn Bits.index(self, n: Int) -> Int {
 pub fn of_wiring(wiring: Wiring) -> BitMap {
   require wiring.width > 0
   claim result.fields.size == wiring.runs.size and result.assignments.size == 0
-  claim has_sources_of(result, wiring)
+  claim has_fields_of(result, wiring)
   claim result.has_no_opaque_field() == wiring.is_plain()
   claim every expr: Expr {
     not shows_moved_bits(wiring, expr) or result.traces_moved_bits(expr)
@@ -162,7 +162,7 @@ pub fn of_wiring(wiring: Wiring) -> BitMap {
 
 // The same map, with the values that its opaque fields read twice as assignments.
 pub fn shared(map: BitMap, wiring: Wiring, named: [NamedForm], take listing: Listing) -> BitMap {
-  proved require map.assignments.size == 0 and has_sources_of(map, wiring)
+  proved require map.assignments.size == 0 and has_fields_of(map, wiring)
   proved require wiring.is_within(listing.scope)
   proved require every value in named { value.form.is_within(listing.scope) }
   claim has_new_names(result.assignments, old listing.scope)
@@ -190,6 +190,9 @@ pub fn shared(map: BitMap, wiring: Wiring, named: [NamedForm], take listing: Lis
 
 // What a run's field takes its bits from.
 fn source_of(run: Run) -> Form {
+  claim is_source_of(result.expr, run)
+  claim every scope: Expr { not run.signal.is_within(scope) or result.is_within(scope) }
+
   if run.signal.taps is [tap] { tap.source } else { run_form(run) }
 }
 
@@ -276,15 +279,24 @@ fn describe(source: Str, bits: Bits, width: Int) -> Text {
   }
 }
 
-// Whether each opaque field has its run's whole operation.
-pub spec fn has_sources_of(map: BitMap, wiring: Wiring) -> Bool {
-  map.fields.size == wiring.runs.size and every at, made in map.fields {
-    made.origin is not :opaque(operation, _) or operation == source_of(wiring.runs[at]).expr
+// Whether there's a field for each run.
+pub spec fn has_fields_of(map: BitMap, wiring: Wiring) -> Bool {
+  map.fields.size == wiring.runs.size
+    and every at, made in map.fields { is_field_of(made, wiring.runs[at]) }
+}
+
+// Whether it's what the run's one tap reads, or else has all of the run's bits.
+pub spec fn is_source_of(expr: Expr, run: Run) -> Bool {
+  if run.signal.taps is [tap] { return expr == tap.source.expr }
+  every world: World {
+    every i in 0..run.high - run.low {
+      bit_of(expr, i, world) == run.signal.bit(run.low + i, world)
+    }
   }
 }
 
-// Whether a field that isn't opaque says just what the run does.
-spec fn is_field_of(made: Field, run: Run) -> Bool {
+// Whether a field says just what the run does.
+pub spec fn is_field_of(made: Field, run: Run) -> Bool {
   made.width == run.high - run.low and match made.origin {
     :constant(bit) => run.signal.taps.size == 0 and run.signal.is_flipped == bit
     :input(name, bits) => {
@@ -295,7 +307,10 @@ spec fn is_field_of(made: Field, run: Run) -> Bool {
         and bits.is_flipped == run.signal.is_flipped
         and bits.is_repeated == tap.is_repeated
     }
-    :opaque(_, _) => true
+    :opaque(operation, bits) => {
+      is_source_of(operation, run)
+        and (run.signal.taps.size == 1 or (bits.low == 0 and not bits.is_repeated))
+    }
   }
 }
 

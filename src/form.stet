@@ -29,7 +29,8 @@ pub spec fn Form.bit(self, i: Int, world: World) -> Bool { bit_of(@expr, i, worl
 
 pub spec fn Form.is_within(self, scope: Expr) -> Bool { is_within(@expr, scope) }
 
-pub spec fn Form.is_direct(self) -> Bool { is_direct(@expr) }
+// Whether it takes no opaque step, and has no labels, so that its size isn't an estimate.
+pub spec fn Form.is_direct(self) -> Bool { is_direct(@expr) and @labels.is_empty() }
 
 pub fn Form.word(name: Str, width: Int) -> Form {
   require width >= 1
@@ -177,6 +178,7 @@ fn Form.operand(self) -> Form {
 pub fn Form.combined(take self, operator: Bitwise, other: Form) -> Form {
   require @width == other.width
   claim result.width == other.width
+  claim not (old @labels).is_empty() or not other.labels.is_empty() or result.labels.is_empty()
   claim every scope: Expr {
     if (old self).is_within(scope) and other.is_within(scope) { result.is_within(scope) }
   }

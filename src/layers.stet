@@ -33,6 +33,8 @@ pub fn as_layers(wiring: Wiring, limit: Int) -> Form? {
       }
     }
 
+    invariant not wiring.reads_words() or form.labels.is_empty()
+
     // Two layers may collide where a one is set later, and nowhere else.
     invariant not wiring.reads_words()
       or every i in 0..wiring.width { is_one(wiring.signal_at(i)) or is_direct_at(form.expr, i) }
@@ -101,7 +103,7 @@ fn with_ones(take form: Form, wiring: Wiring) -> Form {
     }
   }
 
-  claim if every i in 0..wiring.width {
+  claim if (old form.labels).is_empty() and every i in 0..wiring.width {
     is_one(wiring.signal_at(i)) or is_direct_at(old form.expr, i)
   } {
     result.is_direct()

@@ -15,7 +15,7 @@ import ./substitution {
 }
 import ./widths { Refusal, blames_a_mismatch, blames_a_word }
 import ./writing_out {
-  both, has_input, inputs_of, is_valid_routine, uses, whole, whole_part, writes_out,
+  both, has_input, inputs_of, is_valid_routine, part_of, uses, whole, whole_part, writes_out,
 }
 
 // Whether `backward` can be run on the result of `forward`, and compared with its input.
@@ -208,25 +208,75 @@ pub proof fn round_trip_writes_out(backward: Routine, forward: Routine, input: T
     is_well_formed(substituted(whole_part(backward, at), output, value))
       and is_within(substituted(whole_part(backward, at), output, value), scope)
   } by {
+    prove is_within(whole_part(backward, at), inputs_of(backward))
+    prove has_word_width(whole_part(backward, at), output, width_of(value))
     substitution_holds(whole_part(backward, at), output, value)
   }
 
   writes_out(forward)
   writes_out(backward)
+  inputs_fit(backward, forward, input, output)
   prove is_within(value, inputs_of(forward)) and is_within(whole(backward), inputs_of(backward))
-  prove is_well_formed(value)
-    and is_well_formed(whole(backward))
-    and is_well_formed(backward.result)
-  prove has_word_width(inputs_of(backward), output, width_of(value))
-  prove every name: Text {
+  prove is_well_formed(value) and is_well_formed(whole(backward))
+  joins_words(inputs_of(forward), inputs_of(backward), output, value)
+  substitution_holds(whole(backward), output, value)
+}
+
+proof fn inputs_fit(backward: Routine, forward: Routine, input: Text, output: Text) {
+  require routines_fit(backward, forward, input, output)
+
+  spec (first, second) = (inputs_of(forward), inputs_of(backward))
+  spec width = width_of(backward.result)
+  claim 1 <= width <= Int.max_value() and has_word(first, input, width)
+  claim has_word_width(second, output, width_of(forward.result))
+  claim input == output or not has_name(second, input)
+  claim every name: Text {
     every its_width: Int {
-      has_word(scope, name, its_width)
-        == (has_input(forward, name, its_width)
-          or (name != output and has_input(backward, name, its_width)))
+      name == output
+        or not has_word(first, name, its_width)
+        or has_word_width(second, name, its_width)
     }
-  } by {
-    words_after_substitution(inputs_of(backward), output, value, name, its_width)
   }
 
-  substitution_holds(whole(backward), output, value)
+  writes_out(forward)
+  writes_out(backward)
+  prove is_well_formed(part_of(forward, forward.assignments.size))
+    and is_well_formed(forward.result)
+  prove is_well_formed(part_of(backward, backward.assignments.size))
+    and is_well_formed(backward.result)
+  prove routine_leaves(forward, output, output, width_of(forward.result))
+  prove every name: Text {
+    every its_width: Int {
+      name == output
+        or not has_word(first, name, its_width)
+        or routine_leaves(forward, output, name, its_width)
+    }
+  }
+}
+
+// `first` and `second` have the inputs of the forward and the backward routine.
+proof fn joins_words(first: Expr, second: Expr, output: Text, value: Expr) {
+  require words_match(first, first), words_match(second, second), is_within(value, first)
+  require every name: Text {
+    every width: Int {
+      name == output or not has_word(first, name, width) or has_word_width(second, name, width)
+    }
+  }
+
+  spec scope = both(first, substituted(second, output, value))
+  claim words_match(scope, scope) and is_within(first, scope)
+  claim every name: Text {
+    every width: Int {
+      name == output or not has_word(second, name, width) or has_word(scope, name, width)
+    }
+  }
+
+  prove every name: Text {
+    every width: Int {
+      has_word(scope, name, width)
+        == (has_word(first, name, width) or (name != output and has_word(second, name, width)))
+    }
+  } by {
+    words_after_substitution(second, output, value, name, width)
+  }
 }

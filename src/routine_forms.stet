@@ -69,7 +69,7 @@ pub fn simplify(routine: Routine, inputs: Map<Text, Int>) -> Routine {
 
 // Returns none if an answer may need assignments. Drafts take most of a trace's time, so it finds
 // that out without any.
-fn trace_unshared(routine: Routine) -> Traced? {
+pub fn trace_unshared(routine: Routine) -> Traced? {
   proved require is_valid_routine(routine)
   claim result is not none or not only_moves_bits(whole(routine))
   claim if result is some(traced) {

@@ -61,10 +61,25 @@ pub fn trace_difference(
 
   proof round_trip_writes_out(backward, forward, input, output)
   var given = Bindings()
-  given.bind(output, run(forward, Bindings(), edit operations).traced, proof_only(whole(forward)))
-  first = run(backward, given, edit operations).traced
-  second = trace_noting(:word(input, width), Bindings(), edit operations)
-  first.combined(:bit_xor, second, edit operations).wiring
+  prove every expr: Expr { written_out(expr, given.assignments) == expr }
+  prove reads_within(forward, given, scope)
+  original = trace_noting(:word(input, width), given, edit operations)
+  prove is_within(:word(input, width), scope)
+  prove original.is_trace_in(:word(input, width), scope) and operations.are_within(scope)
+  value = run(forward, given, edit operations).traced
+  prove value.is_trace_in(whole(forward), scope) and operations.are_within(scope)
+  given.bind(output, value, proof_only(whole(forward)))
+  prove every expr: Expr {
+    written_out(expr, given.assignments) == substituted(expr, output, whole(forward))
+  }
+
+  prove reads_within(backward, given, scope)
+  returned = run(backward, given, edit operations).traced
+  prove returned.wiring.describes(filled)
+    and returned.is_trace_in(filled, scope)
+    and operations.are_within(scope)
+  prove original.wiring.describes(:word(input, width)) and width_of(filled) == width
+  returned.combined(:bit_xor, original, edit operations).wiring
 }
 
 // `given` has the words that stand for something before the first assignment.
