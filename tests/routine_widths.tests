@@ -1,6 +1,6 @@
 import bittrace {
-  Assignment, Expr, Part, Refusal, Routine, RoutineRefusal, assign, check, check_routine, concat,
-  routine, word,
+  Assignment, Expr, Part, Refusal, Routine, RoutineRefusal, assign, check, check_routine,
+  map_routine_bits, routine, routine_undoes, simplify_routine, unused_routine_bits, word,
 }
 
 fn x() -> Expr { word("x", 32) }
@@ -40,6 +40,17 @@ test "assigning a name a second width blames the whole expression" {
 
   expect blame([assign("x", low)], word("x", 8))
     == "in assignment 0, at the root: the word x has width 8 here, but 32 elsewhere"
+}
+
+test "every call gives the same refusal" {
+  second = each(assign("u", t().bit_or(word("b", 8)).bit_not()), assign("t", x().bits(0, 8)))
+  (faulty, sound) = (routine([assign("t", x()), second], x()), routine([], x()))
+  refused = refusal_of(faulty.assignments, x()) else panic("it has a fault")
+  expect simplify_routine(faulty) fails found and found == refused
+  expect map_routine_bits(faulty) fails found and found == refused
+  expect unused_routine_bits(faulty) fails found and found == refused
+  expect routine_undoes(sound, faulty, "x", "x") fails :in_forward(found) and found == refused
+  expect routine_undoes(faulty, sound, "x", "x") fails :in_backward(found) and found == refused
 }
 
 test "reading a name at a second width blames the word" {
