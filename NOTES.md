@@ -49,18 +49,23 @@
   regrouped, so `(a & b) & c` doesn't cancel `a & (b & c)`.
 - An opaque node counts as reading every bit of its operands, and an opaque `&` or `|` just the bits
   at the positions that are read of it.
-- `undoes` refuses a `backward` that lacks the word `output`, reads `input` directly or isn't as wide
-  as `input`, and a `forward` that lacks `input`. In `backward`, `output` has to be as wide as the
-  result of `forward`. Any other word has the same width and value in both.
+- `undoes` refuses a `backward` that lacks the word `output`, reads `input` directly or isn't as
+  wide as `input`, and a `forward` that lacks `input`. In `backward`, `output` has to be as wide as
+  the result of `forward`. Any other word has the same width and value in both.
 - At any width, `undoes` says `no`, and not `unknown`, if any one bit is wrong without an opaque
   operation having a say in it, or if `forward` drops one.
 - `undoes` doesn't count bits. An opaque result that's narrower than the input gives `unknown`.
 - A routine's unused bits come in the order that its inputs are first read, from its first line on.
 - In a routine, a mismatch in any part is reported before a name with two widths. A word inside an
   assignment is blamed before the name that's assigned.
-- A new name is mine, or else `t`, with `_1`, `_2` and so on after it. It's none that the routine has.
+- A new name is mine, or else `t`, with `_1`, `_2` and so on after it. It's none that the routine
+  has.
 - A slice that I didn't name is written wherever it's read, and gets no assignment. Nor does the `~`
   of a constant, which is how a wide one is written.
 - A map's assignments are chosen and named as a simplified routine's are.
 - `undoes` goes by a routine's inputs, needed or not. So a `forward` that reads `input` only in an
   unneeded assignment gets `no`, and a `backward` that reads it there is refused.
+- Values of a routine that trace to the same bits are written as the first of them was.
+- Where two `^` chains that each have over 16 terms meet in a routine, and writing what's left of
+  them would be longer, the terms that they share may stay in the form. They always cancel in the
+  map.

@@ -2,7 +2,8 @@
 A Stet package that works out what a pile of shifts, masks, slices and concatenations really does.
 It traces each result bit to a constant, an input bit or an opaque operation, joins neighboring bits
 into slices, and writes a compact equivalent. It also finds the input bits that are never used, and
-says whether one expression exactly undoes another.
+says whether one expression exactly undoes another. It takes one tree, or a [routine](#routines) of
+assignments.
 
 Add it with `stet add DIR bits/bittrace`, where DIR is this folder.
 
@@ -82,6 +83,42 @@ bits, `undoes` tries every value of the bits that reach a small one. So:
 Beyond those limits, an `opaque` node, or an `&` or an `|` of unrelated bits, may give `:unknown`.
 The true answer may then be either.
 
+## Routines
+A routine is a list of assignments, and then a result. A word means the latest earlier assignment to
+its name, and is an *input* if there's none, so any name may be assigned again. The routine's inputs
+are those that any part of it reads, needed or not. *Written out*, it's the result with every
+assigned word replaced by its expression.
+
+```stet
+import bits/bittrace { assign, opaque, routine, simplify_routine, word }
+
+fn main() {
+  (x, t, u) = (word("x", 32), word("t", 32), word("u", 32))
+  steps = [assign("t", opaque("f", [x], 32)), assign("u", t)]
+  code = routine(steps, opaque("h", [u, t], 32))
+  Console.print("{simplify_routine(code)}")  // t = f(x), and on the next line h(t, t)
+}
+```
+
+| Call | Returns |
+|-|-|
+| `simplify_routine(r)` | A `Routine` with the same width and value, whose `assignments` and `result` you can read |
+| `map_routine_bits(r)` | A `BitMap`. Its opaque fields may read its `assignments`, which print first |
+| `unused_routine_bits(r)` | The ranges of each input that the result never reads |
+| `routine_undoes(backward, forward, input, output)` | A verdict. The words that you name, and shared keys, are inputs, and neither routine sees the other's assignments |
+| `check_routine(r)` | The width |
+
+A routine with no assignments gets its result's answers. If the written-out map has no opaque field,
+the simplified routine is just the written-out expression's form. Otherwise:
+- Operations cancel and merge across assignments, and it has no more `opaque` nodes than you wrote.
+- Each assignment that's left is read at least twice, and is more than a word or a constant.
+- No name is assigned twice, or is an input's. A value keeps the name that you first gave it, if you
+  assigned that name only once and it's no input's. Any other gets a new one, such as `x_1`.
+
+A mismatch is refused even in an assignment that nothing needs, and so is a name with two widths. A
+`RoutineRefusal` has the `part`, which is `:assignment(n)`, counting from 0, or `:result`, and the
+`refusal` inside that part's expression. `routine_undoes` fails with a `RoutineUndoRefusal`.
+
 ## Size
 Each node takes time for each field of its result, and for each term of an `^`, whatever the width.
 Reversing a million bits one at a time takes about a second, and so does a chain of 5,000 fields
@@ -94,11 +131,20 @@ bits that take the same route share that work. A round trip of several hundred n
 takes about a tenth of a second when every bit comes through all of them.
 
 A subtree is traced once for each place where it's used, so a loop whose steps use their input twice
-doubles the time with each step. Twenty steps of a CRC take 15 seconds, unless you simplify after
-each one. That doesn't help where opaque operations remain, as in a cipher of 32 rounds.
+doubles the time with each step. Twenty steps of a CRC take 15 seconds that way, so write a routine.
+
+A routine's assignment is worked out once in each trace, however often it's read, and a call makes
+at most three traces of it. Any call on 64 steps of a CRC or 32 rounds of Simon takes under a tenth
+of a second, and on 10,000 assignments that only move the bits of a 64-bit word, under half a
+second. Where the map has opaque fields, simplifying and mapping also keep every value that they
+meet. For 10,000 such moves of an opaque result, they take 2 to 4 seconds. For 10,000 xorshift steps
+on 64 bits, where each bit has some 32 terms, simplifying takes 30 seconds and 10 GB. If each round
+adds a term to a sum, as `x = x ^ f(x)` does, time and memory grow with the square of the rounds:
+3,000 take up to 6 seconds and 4 GB.
 
 The calls recurse: 100,000 levels of nesting fit on a program's stack, and 400,000 overflow it,
-which is a panic.
+which is a panic. A routine may be any length, but a chain of values that are each read once
+simplifies to one nested expression.
 
 ## What's proved
 These hold for every call that returns, for all inputs and whatever the opaque operations do. They
@@ -141,6 +187,18 @@ input bit or its inverse ([src/direct.stet](src/direct.stet)).
 - `undoes` refuses exactly the pairs that are invalid or don't fit together, as
   [NOTES.md](NOTES.md) lists them, and the reason that it gives is true.
 
+**Routines,** as [src/writing_out.stet](src/writing_out.stet) writes them out
+- The simplified routine is valid. Written out, it has the original's width and value, no idle step,
+  and only the original's inputs. No name in it is assigned twice, or is one of those inputs.
+- A routine that only moves bits gets no assignments, and the form of any equal expression that
+  does.
+- All that's said above of the map, unused bits and undoing holds, with a routine's inputs for its
+  words. No name that a map assigns is assigned twice, or is an input's.
+- A routine is refused exactly when some part's widths don't match, or a name has two widths. The
+  part and the node that are named have that problem. For a mismatch, no earlier part has one.
+- `routine_undoes` refuses exactly the pairs that are invalid or whose inputs don't fit together,
+  and the reason that it gives is true.
+
 ## What's only tested
 These are tested by examples, and many of them on random trees.
 - How tidy a form is beyond that bound, such as when masks or a rotation replace slices. Nothing
@@ -152,6 +210,12 @@ These are tested by examples, and many of them on random trees.
 - That every small bit gets an answer. The answers themselves are proved.
 - That `undoes` ever gets beyond `:unknown` when `forward` takes an opaque step, and that it says
   `:no` when `forward` drops a bit that an opaque `backward` would have to bring back.
+- That a routine's plain fields, unused bits and verdict are the same as the written-out
+  expression's, beyond both being true, and so is its form wherever that map has no opaque field.
+  That one with no assignments gets its result's answers.
+- Which of a routine's values are kept, what they're called, that no `opaque` node is added, and how
+  large the answer is. It may be longer than what you wrote: 64 steps of a CRC go from 513 nodes to
+  592.
 - Which of several faults is reported, and the order and grouping of unused ranges.
 - The functions that build expressions, and everything that's printed.
 - Calls end, don't panic, and take no longer than the section on size says.
@@ -161,5 +225,5 @@ Internal ranges and sums are checked on every call, and so are the rules that `u
 looked inside every opaque operation that's read, that `undoes` has found all that a bit reads
 before it tries the inputs, and that neither has taken one operation for another. So is the rule
 that neither side of an opaque `&` or `|` is written as a constant that does nothing, which the
-proof about idle steps relies on. Only a bug in this package could break one, and that would be a
-panic.
+proof about idle steps relies on, and the rule that each value that a routine's answer reads has
+been written before it. Only a bug in this package could break one, and that would be a panic.
