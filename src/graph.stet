@@ -76,10 +76,6 @@ fn Graph.add_tree(edit self, expr: Expr, labels: Labels) -> Int {
       0 <= at < @nodes.size and @nodes[at].expr == operands_of(expr)[i]
     }
 
-    invariant every scope: Expr {
-      if (old self).is_within(scope) and is_within(expr, scope) { @is_within(scope) }
-    }
-
     operands.push(@add_tree(operand, labels.of_operand(done)))
   }
 
@@ -97,12 +93,8 @@ fn Graph.add_node(edit self, expr: Expr, take operands: List<Int>) -> Int {
 
   stand_ins = List.filled(operands.size, Expr.word("", 0))
   outline = Outline { step: expr.with_operands(stand_ins), operands }
-  if @by_outline.get(outline) is some(at) {
-    proof same_node(@nodes[at].expr, expr)
-    return at
-  }
+  if @by_outline.get(outline) is some(at) { return at }
 
-  proof operands_inherit(expr)
   widths = operands.map(operand => @nodes[operand].width)
   width = node_width(expr, widths) catch _ { panic("a form's widths match") }
   @by_outline[outline] = @nodes.size

@@ -29,8 +29,6 @@ pub proof fn same_node(a: Expr, b: Expr) {
   require is_same_step(a, b), operands_of(a).size == operands_of(b).size
   require every at, operand in operands_of(a) { operand == operands_of(b)[at] }
   claim a == b
-
-  prove operands_of(a) == operands_of(b)
 }
 
 // An operand's words are its node's, and it's well formed if its node is.

@@ -103,17 +103,7 @@ pub fn Listing.into_routine(take self, take outcome: Expr) -> Routine {
   claim result.assignments == old @assignments and result.result == old outcome
   claim is_valid_routine(result)
 
-  spec before = self
   routine = Routine { assignments: @assignments, result: outcome }
-  prove every at in 0..routine.assignments.size + 1 {
-    can_read(part_of(routine, at), before.assignments, before.scope)
-  }
-
-  prove every name: Text {
-    every width: Int {
-      not uses(routine, name, width) or is_known(name, width, before.assignments, before.scope)
-    }
-  }
 
   routine
 }

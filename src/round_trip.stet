@@ -208,16 +208,12 @@ pub proof fn round_trip_writes_out(backward: Routine, forward: Routine, input: T
     is_well_formed(substituted(whole_part(backward, at), output, value))
       and is_within(substituted(whole_part(backward, at), output, value), scope)
   } by {
-    prove is_within(whole_part(backward, at), inputs_of(backward))
-    prove has_word_width(whole_part(backward, at), output, width_of(value))
     substitution_holds(whole_part(backward, at), output, value)
   }
 
   writes_out(forward)
   writes_out(backward)
   inputs_fit(backward, forward, input, output)
-  prove is_within(value, inputs_of(forward)) and is_within(whole(backward), inputs_of(backward))
-  prove is_well_formed(value) and is_well_formed(whole(backward))
   joins_words(inputs_of(forward), inputs_of(backward), output, value)
   substitution_holds(whole(backward), output, value)
 }
@@ -240,18 +236,7 @@ proof fn inputs_fit(backward: Routine, forward: Routine, input: Text, output: Te
 
   writes_out(forward)
   writes_out(backward)
-  prove is_well_formed(part_of(forward, forward.assignments.size))
-    and is_well_formed(forward.result)
-  prove is_well_formed(part_of(backward, backward.assignments.size))
-    and is_well_formed(backward.result)
   prove routine_leaves(forward, output, output, width_of(forward.result))
-  prove every name: Text {
-    every its_width: Int {
-      name == output
-        or not has_word(first, name, its_width)
-        or routine_leaves(forward, output, name, its_width)
-    }
-  }
 }
 
 // `first` and `second` have the inputs of the forward and the backward routine.

@@ -56,7 +56,6 @@ pub fn simplify(routine: Routine, inputs: Map<Text, Int>) -> Routine {
   if trace_unshared(routine) is some(traced) {
     bare = Routine.of(traced.form().expr)
     proof writes_out(routine)
-    proof is_its_result(bare)
     return bare
   }
 

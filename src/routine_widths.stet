@@ -71,10 +71,6 @@ fn part_widths(routine: Routine) -> List<Int> fails RoutineRefusal {
 
   var widths = List<Int>()
   for at in 0..routine.assignments.size + 1 {
-    invariant widths.size == at and every done in 0..at {
-      is_well_formed(part_of(routine, done)) and widths[done] == width_of(part_of(routine, done))
-    }
-
     widths.push(checked_width(routine.part(at)) catch inner { fail refusal_in(routine, at, inner) })
   }
 
@@ -164,7 +160,6 @@ fn Names.read(edit self, expr: Expr) fails Refusal {
   // It's walked again since `expected` doesn't tell which of the given names it reads.
   var words = Map<Text, Int>()
   collect_words(expr, edit words)
-  prove lists_words(words, expr)
   prove every name: Text { words.has(name) == has_name(expr, name) } by {
     prove if words.get(name) is some(width) { has_word(expr, name, width) }
   }

@@ -85,9 +85,6 @@ fn write(
   var texts = List<Expr?>()
   for done, node in graph.nodes {
     invariant listing.scope == old listing.scope and texts.size == done
-    invariant every at in 0..done {
-      texts[at] is not some(text) or listing.spells(text, graph.nodes[at].expr)
-    }
 
     if placements[done] is :unread {
       texts.push(none)
@@ -117,7 +114,6 @@ proof fn spells_node(listing: Listing, text: Expr, expr: Expr) {
   same_widths(operands_of(text), operands_of(expr), 0)
   prove width_of(text) == width_of(expr) and is_well_formed(text)
   if text is :word(name, width) {
-    prove has_word(expr, name, width) and has_word(listing.scope, name, width)
     stays_unassigned(name, width, listing.assignments)
   } else {
     prove every name: Text {

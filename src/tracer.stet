@@ -167,9 +167,6 @@ pub fn trace_noting(expr: Expr, bindings: Bindings, edit operations: Operations)
   spec before = operations
   proof operands_inherit(whole)
   proof operands_written_out(expr, bindings.assignments)
-  prove exprs.size == operands_of(expr).size and every at, operand in operands_of(expr) {
-    exprs[at] == written_out(operand, bindings.assignments)
-  }
 
   var operands = List<Traced>()
   for done, operand in expr.operands() {

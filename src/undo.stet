@@ -238,7 +238,6 @@ fn compare(
   // No operation can bring back a bit that was dropped, however opaque it is.
   dropped = unused.find_in_routine(first, inputs, writing)
   bits = dropped.first_where(bits => bits.word == input) else return verdict
-  proof writes_out(first)
   proof dropped_bit_is_lost(backward, forward, input, output, bits.low)
   :no(bits.low)
 }

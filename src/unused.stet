@@ -556,9 +556,7 @@ proof fn taps_matter(wiring: Wiring, expr: Expr, scope: Expr) {
     wiring.is_within(scope),
     words_match(scope, scope)
   require every i in 0..wiring.width { wiring.reads_words_at(i) }
-  claim every run in wiring.runs { run.signal.reads_words() } by {
-    prove wiring.cell(run.low) == run.signal.cell(run.low)
-  }
+  claim every run in wiring.runs { run.signal.reads_words() }
 
   claim every run in wiring.runs {
     every tap in run.signal.taps {

@@ -150,12 +150,6 @@ pub proof fn writes_out(routine: Routine) {
     is_well_formed(whole_part(routine, at))
       and width_of(whole_part(routine, at)) == width_of(part_of(routine, at))
   } by {
-    prove every name: Text {
-      every width: Int {
-        not has_word(part_of(routine, at), name, width) or uses_at(routine, at, name, width)
-      }
-    }
-
     keeps_widths(part_of(routine, at), routine, at)
   }
 
@@ -193,13 +187,7 @@ proof fn keeps_widths(expr: Expr, routine: Routine, count: Int) {
 
   if count > 0 {
     spec last = routine.assignments[count - 1]
-    prove last.value == part_of(routine, count - 1) and is_well_formed(last.value)
     prove uses_at(routine, count - 1, last.name, width_of(last.value))
-    prove every name: Text {
-      every width: Int {
-        not has_word(last.value, name, width) or uses_at(routine, count - 1, name, width)
-      }
-    }
 
     substitution_holds(expr, last.name, last.value)
     keeps_widths(substituted(expr, last.name, last.value), routine, count - 1)
@@ -222,8 +210,5 @@ proof fn reads_inputs(expr: Expr, routine: Routine, count: Int, name: Text, widt
     spec last = routine.assignments[count - 1]
     words_after_substitution(expr, last.name, last.value, name, width)
     reads_inputs(substituted(expr, last.name, last.value), routine, count - 1, name, width)
-    prove has_input_at(routine, count - 1, name, width)
-      == (has_word(last.value, name, width)
-        and every earlier in 0..count - 1 { not assigns_at(routine, earlier, name) })
   }
 }
