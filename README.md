@@ -109,7 +109,8 @@ fn main() {
 | `check_routine(r)` | The width |
 
 A routine with no assignments gets its result's answers. If the written-out map has no opaque field,
-the simplified routine is just the written-out expression's form. Otherwise:
+the simplified routine is just the written-out expression's form. Otherwise, if you wrote any
+assignment:
 - Operations cancel and merge across assignments, and it has no more `opaque` nodes than you wrote.
 - Each assignment that's left is read at least twice, and is more than a word or a constant.
 - No name is assigned twice, or is an input's. A value keeps the name that you first gave it, if you

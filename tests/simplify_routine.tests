@@ -110,6 +110,13 @@ test "a routine with no assignments gets its result's form" (seed: u64, level: L
   expect simplify_routine(routine([], expr)) == routine([], simplify(expr))
 }
 
+test "an opaque node that's cut in two is only repeated if there's no assignment" {
+  g = opaque("g", [], 4)
+  merged = g.bit_and(constant(0xd, 4)).bit_or(word("a", 4).bit_and(constant(2, 4)))
+  expect tidy([], merged) == "{simplify(merged)}" and tidy([], merged).count("g()") == 2
+  expect tidy([assign("u", merged)], word("u", 4)).count("g()") == 1
+}
+
 test "the value is the same, whatever names were chosen" (seed: u64, level: Level) {
   code = random_routine(seed, level)
   simple = simplify_routine(code)
@@ -139,8 +146,9 @@ test "each assignment that's left is worth keeping, and no opaque node is added"
 ) {
   code = random_routine(seed, level)
   simple = simplify_routine(code)
-  expect count_nodes(simple, node => node is :opaque(_, _, _))
-    <= count_nodes(code, node => node is :opaque(_, _, _))
+  expect code.assignments.is_empty()
+    or count_nodes(simple, node => node is :opaque(_, _, _))
+      <= count_nodes(code, node => node is :opaque(_, _, _))
 
   for step in simple.assignments {
     expect step.value is not :word(_, _) | :constant(_, _)
