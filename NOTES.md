@@ -1,11 +1,11 @@
 # Notes
 
 ## Open questions about the spec
-- Which name did I "first give" a value that has several? I take the first assignment that traces to
-  its bits, even one that nothing needs. So after `t = f(x)` and `v = f(x)`, `h(v, v)` keeps `t`.
-  After `x = f(x)` and `t = x`, `h(t, t)` keeps `x_1`, and not `t`.
-- May a value that I never named be kept? I take it that it may, so once a routine has any
-  assignment, `h(f(x), f(x))` becomes `t_1 = f(x)` and `h(t_1, t_1)`.
+- What if a value can't have the name that I first gave it, because that would overwrite something
+  that's still read? After `t = x` and `x = f(x)`, `h(x, x, t)` reads both values of `x`, and the
+  copy `t` isn't kept. I take it that rule 9 wins, so it becomes `x_1 = f(x)` and `h(x_1, x_1, x)`.
+  An input always holds its name until its last read. Of two kept values that need one name at the
+  same time, the later has it. The other gets a new name.
 
 ## Rules that must always hold
 1. My simplified expression has the same width as the original, and the same value for every input.
@@ -23,6 +23,9 @@
 10. Every rule that holds for an expression holds for a routine, as it's written out.
 11. An assignment is worked out once, however often it's read. Neither the time nor the size of an
     answer doubles with each round.
+12. Giving my names back changes only names. The same values are kept as if each had a name to
+    itself, in the same order and with the same steps.
+13. The same routine always gets the same names.
 
 ## Other rules that a user would notice
 - An expression "only moves, flips or fixes bits" if each of its steps does: every `&` and `|`
@@ -58,11 +61,18 @@
 - A routine's unused bits come in the order that its inputs are first read, from its first line on.
 - In a routine, a mismatch in any part is reported before a name with two widths. A word inside an
   assignment is blamed before the name that's assigned.
+- In a simplified routine, a value that's kept has the name that I first gave it, even if I assigned
+  that name more than once or it's an input's, unless rule 9 forbids it.
+- The name that I first gave a value is that of the first assignment that traces to its bits, even
+  one that nothing needs. So after `t = f(x)` and `v = f(x)`, `h(v, v)` keeps `t`.
+- A value that I never named may be kept, and gets a new name. So once a routine has any assignment,
+  `h(f(x), f(x))` becomes `t_1 = f(x)` and `h(t_1, t_1)`.
 - A new name is mine, or else `t`, with `_1`, `_2` and so on after it. It's none that the routine
-  has.
+  has, and is assigned only once.
 - A slice that I didn't name is written wherever it's read, and gets no assignment. Nor does the `~`
   of a constant, which is how a wide one is written.
-- A map's assignments are chosen and named as a simplified routine's are.
+- A map's assignments are chosen as a simplified routine's are, but each has a name to itself. A
+  value has the name that I first gave it only if I assigned that name once and it's no input's.
 - `undoes` goes by a routine's inputs, needed or not. So a `forward` that reads `input` only in an
   unneeded assignment gets `no`, and a `backward` that reads it there is refused.
 - Values of a routine that trace to the same bits are written as the first of them was.
