@@ -176,7 +176,8 @@ pub fn map_routine_bits(routine: Routine) -> BitMap fails RoutineRefusal {
   routine_forms.map_bits(routine, routine_widths.check(routine).words)
 }
 
-// Returns a compact routine with the same width and value. It only assigns what it reads twice.
+// Returns a compact routine with the same width and value. It only assigns what it reads twice,
+// and to the name that you first gave it, unless that would overwrite a value that's still read.
 pub fn simplify_routine(routine: Routine) -> Routine fails RoutineRefusal {
   claim succeeds == is_valid_routine(routine)
   claim if succeeds {
@@ -187,7 +188,6 @@ pub fn simplify_routine(routine: Routine) -> Routine fails RoutineRefusal {
     is_tidy(whole(result)) and is_within(whole(result), inputs_of(routine))
   }
 
-  claim if succeeds { has_new_names(result.assignments, inputs_of(routine)) }
   claim if fails refusal { is_justified_in(refusal, routine) }
 
   routine_forms.simplify(routine, routine_widths.check(routine).words)

@@ -7,17 +7,23 @@ import ./routine_widths { lists_inputs }
 import ./substitution { leaves_alone, substituted }
 import ./writing_out { inputs_of, is_valid_routine, part_of, uses, writes_out, written_out }
 
+// A map's names are `distinct`, so each value has one to itself. A simplified routine's are
+// `reused`, as the caller's were.
+pub type Naming = distinct | reused
+
 // `taken` has the inputs, which are the words of `scope`, and the names that have been given.
 // `counts` says how often the caller's routine assigns each name, and `suffixes` has the last
 // number that was tried after each.
 pub type Listing {
+  pub readonly naming: Naming,
   pub readonly assignments: List<Assignment> = [],
   pub readonly scope: ProofOnly<Expr>,
   taken: Set<Text>,
   counts: Map<Text, Int>,
   suffixes: Map<Text, Int> = Map(),
 }
-  claim has_new_names(@assignments, @scope) and words_match(@scope, @scope)
+  claim @naming is :reused or has_new_names(@assignments, @scope)
+  claim words_match(@scope, @scope)
   claim every name: Text { not has_name(@scope, name) or @taken.has(name) }
   claim every assignment in @assignments {
     @taken.has(assignment.name) and can_read(assignment.value, @assignments, @scope)
@@ -54,18 +60,25 @@ pub spec fn Listing.spells(self, text: Expr, expr: Expr) -> Bool {
 }
 
 // `inputs` has the width of each of the routine's inputs.
-pub fn Listing.new(routine: Routine, inputs: Map<Text, Int>) -> Listing {
+pub fn Listing.new(routine: Routine, inputs: Map<Text, Int>, naming: Naming) -> Listing {
   proved require is_valid_routine(routine) and lists_inputs(inputs, routine)
   claim result.scope == inputs_of(routine)
 
   proof writes_out(routine)
   var counts = Map<Text, Int>()
   for assignment in routine.assignments { counts.increment(assignment.name) }
-  Listing { scope: proof_only(inputs_of(routine)), taken: Set.of(inputs.keys()), counts }
+  Listing { naming, scope: proof_only(inputs_of(routine)), taken: Set.of(inputs.keys()), counts }
 }
 
-// Adds an assignment, and returns the word that reads it. `first_name` is the caller's for it.
-pub fn Listing.keep(edit self, value: Expr, width: Int, first_name: read Text?) -> Expr {
+// Adds an assignment, and returns the word that reads it. `first_name` is the caller's for it, and
+// `can_reuse` says that nothing else needs that name while this value is read.
+pub fn Listing.keep(
+  edit self,
+  value: Expr,
+  width: Int,
+  first_name: read Text?,
+  can_reuse: Bool,
+) -> Expr {
   proved require can_read(value, @assignments, @scope) and width == width_of(value)
   claim @scope == old @scope
   claim every expr: Expr { not (old self).spells(value, expr) or @spells(result, expr) }
@@ -73,7 +86,7 @@ pub fn Listing.keep(edit self, value: Expr, width: Int, first_name: read Text?) 
     every expr: Expr { not (old self).spells(text, expr) or @spells(text, expr) }
   }
 
-  name = @unused_name(first_name)
+  name: Text = if can_reuse and first_name is some(own) { own } else { @unused_name(first_name) }
   prove every text: Expr {
     not can_read(text, @assignments, @scope) or substituted(text, name, value) == text
   } by {

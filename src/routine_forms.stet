@@ -15,14 +15,13 @@ import ./tidy { is_tidy }
 import ./tracer { Traced }
 import ./writing_out { inputs_of, is_its_result, is_valid_routine, whole, writes_out }
 
-// Whether it's valid, has the routine's value and no idle step, reads only the routine's inputs,
-// and assigns none of them, nor any name twice.
+// Whether it's valid, has the routine's value and no idle step, and reads only the routine's
+// inputs.
 pub spec fn is_form_of(simple: Routine, routine: Routine) -> Bool {
   is_valid_routine(simple)
     and is_equivalent(whole(simple), whole(routine))
     and is_tidy(whole(simple))
     and is_within(whole(simple), inputs_of(routine))
-    and has_new_names(simple.assignments, inputs_of(routine))
 }
 
 // Whether it's true of the routine, names only its inputs, and traces each bit that's only moved.
@@ -46,7 +45,12 @@ pub fn map_bits(routine: Routine, inputs: Map<Text, Int>) -> BitMap {
   var operations = Operations(:cautious)
   traces = trace_routine(routine, edit operations)
   wiring = traces.traced.wiring
-  bit_map.shared(bit_map.of_wiring(wiring), wiring, traces.named, Listing(routine, inputs))
+  bit_map.shared(
+    bit_map.of_wiring(wiring),
+    wiring,
+    traces.named,
+    Listing(routine, inputs, :distinct),
+  )
 }
 
 pub fn simplify(routine: Routine, inputs: Map<Text, Int>) -> Routine {
@@ -88,7 +92,7 @@ fn shared_form(routine: Routine, inputs: Map<Text, Int>, writing: Writing) -> Ro
   proved require is_valid_routine(routine) and lists_inputs(inputs, routine)
   claim is_form_of(result, routine)
 
-  var operations = Operations(writing), listing = Listing(routine, inputs)
+  var operations = Operations(writing), listing = Listing(routine, inputs, :reused)
   traces = trace_routine(routine, edit operations)
   texts = share([traces.traced.form()], traces.named, edit listing)
   listing.into_routine(texts[0])

@@ -4,6 +4,7 @@ import ./expr { Expr }
 import ./form { Form }
 import ./graph { Graph, Node }
 import ./lemmas { is_same_step, operands_inherit, same_node, same_widths }
+import ./lifetimes { Placement, last_reads, name_holders }
 import ./listing { Listing, can_read }
 import ./meaning { has_word, is_well_formed, is_within, operands_of, width_of }
 import ./routine_tracer { NamedForm }
@@ -35,12 +36,15 @@ pub fn share(forms: [Form], named: [NamedForm], edit listing: Listing) -> List<E
     roots.push(graph.add(form))
   }
 
-  texts = write(graph, plan(graph, roots, first_names), first_names, edit listing)
+  placements = plan(graph, roots, first_names)
+  holders = match listing.naming {
+    :distinct => Set<Int>()
+    :reused => name_holders(graph, placements, last_reads(graph, roots, placements), first_names)
+  }
+
+  texts = write(graph, placements, first_names, holders, edit listing)
   roots.map(root => texts[root] else panic("a root is read"))
 }
-
-// A node that's `inline` is written at each place where it's read.
-type Placement = unread | inline | assigned
 
 fn plan(graph: Graph, roots: [Int], first_names: Map<Int, Text>) -> List<Placement> {
   var reads = List.filled(graph.nodes.size, 0)
@@ -74,6 +78,7 @@ fn write(
   graph: Graph,
   placements: [Placement],
   first_names: Map<Int, Text>,
+  holders: Set<Int>,
   edit listing: Listing,
 ) -> List<Expr?> {
   proved require graph.is_within(listing.scope)
@@ -95,7 +100,7 @@ fn write(
     var text = node.expr.with_operands(operands)
     proof spells_node(listing, text, node.expr)
     if placements[done] is :assigned {
-      text = listing.keep(text, node.width, first_names.get(done))
+      text = listing.keep(text, node.width, first_names.get(done), holders.has(done))
     }
 
     texts.push(text)

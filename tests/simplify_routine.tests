@@ -3,22 +3,22 @@ import bittrace {
   routine, simplify, simplify_routine, word,
 }
 import random
-import ./model { random_inputs }
+import ./model { Inputs, Value, random_inputs }
 import ./routines {
   after, crc, delta_swap, inputs_of, inverse_crc, names, nodes, parts, random_routine, repeated,
   run, simon, size, write_out,
 }
 import ./trees { Level, Maker, narrow_words }
 
-fn tidy(assignments: [Assignment], outcome: Expr) -> Text {
+pub fn tidy(assignments: [Assignment], outcome: Expr) -> Text {
   "{simplify_routine(routine(copy assignments, outcome))}".replace("\n", "; ")
 }
 
-fn w(name: Str) -> Expr { word(name, 32) }
+pub fn w(name: Str) -> Expr { word(name, 32) }
 
-fn f(operand: Expr) -> Expr { opaque("f", [operand], 32) }
+pub fn f(operand: Expr) -> Expr { opaque("f", [operand], 32) }
 
-fn h(operands: [Expr]) -> Expr { opaque("h", copy operands, 32) }
+pub fn h(operands: [Expr]) -> Expr { opaque("h", copy operands, 32) }
 
 test "a thousand rotations are one" {
   x = w("x")
@@ -52,10 +52,10 @@ test "a value that's read twice keeps its first name" {
   expect tidy([assign("t", w("x").shift_right(8))], h([w("t"), w("t")])) == "t = x >> 8; h(t, t)"
 }
 
-test "a value that was given an input's name gets a new one" {
+test "a value that was given an input's name keeps it" {
   x = w("x")
-  expect tidy([assign("x", f(x))], h([x, x])) == "x_1 = f(x); h(x_1, x_1)"
-  expect tidy([assign("x", f(x))], h([x, x, w("x_1")])) == "x_2 = f(x); h(x_2, x_2, x_1)"
+  expect tidy([assign("x", f(x))], h([x, x])) == "x = f(x); h(x, x)"
+  expect tidy([assign("x", f(x))], h([x, x, w("x_1")])) == "x = f(x); h(x, x, x_1)"
 }
 
 test "the same bits are one value, however they were written" {
@@ -150,24 +150,49 @@ test "each assignment that's left is worth keeping, and no opaque node is added"
     or count_nodes(simple, node => node is :opaque(_, _, _))
       <= count_nodes(code, node => node is :opaque(_, _, _))
 
-  for step in simple.assignments {
+  for at, step in simple.assignments {
     expect step.value is not :word(_, _) | :constant(_, _)
-    expect count_nodes(simple, node => node is :word(name, _) and name == step.name) >= 2
-    expect simple.assignments.count(other => other.name == step.name) == 1
-    expect not inputs_of(code).has(step.name)
+    expect reads_of(simple, at) >= 2
   }
 }
 
-test "a name that the caller chose still has its own value" (seed: u64, level: Level) {
+// How often an assignment is read before its name is assigned again.
+fn reads_of(code: Routine, at: Int) -> Int {
+  name = code.assignments[at].name
+  var reads = 0
+  for later, part in parts(code) {
+    if later <= at { continue }
+    reads += nodes(part).count(node => node is :word(found, _) and found == name)
+    if code.assignments.get(later)?.name == name { break }
+  }
+
+  reads
+}
+
+test "a name that the caller chose only has values that the caller gave it" (
+  seed: u64,
+  level: Level,
+) {
   code = random_routine(seed, level)
   simple = simplify_routine(code)
   var rng = random.new(seed)
   inputs = random_inputs(names, edit rng)
-  for step in simple.assignments {
-    count = code.assignments.count(mine => mine.name == step.name)
-    expect count == 0
-      or (count == 1
-        and after(simple.assignments, inputs)[step.name]
-          == after(code.assignments, inputs)[step.name])
+  for at, step in simple.assignments {
+    given = values_of(code, step.name, inputs)
+    if given.is_empty() {
+      expect simple.assignments.count(other => other.name == step.name) == 1
+      expect not inputs_of(code).has(step.name)
+    } else {
+      expect given.has(after(simple.assignments[..=at], inputs)[step.name])
+    }
   }
+}
+
+fn values_of(code: Routine, name: Str, inputs: Inputs) -> List<Value> {
+  var values = List<Value>()
+  for at, step in code.assignments {
+    if step.name == name { values.push(after(code.assignments[..=at], inputs)[name]) }
+  }
+
+  values
 }
