@@ -1,8 +1,11 @@
 // A simplified routine has the caller's names.
 
-import bittrace { Assignment, assign, map_routine_bits, routine }
-import ./routines { repeated }
+import bittrace {
+  Assignment, Expr, Routine, assign, check, map_bits, map_routine_bits, routine, simplify_routine,
+}
+import ./routines { Shape, drawn_routine, numbered, renamed, repeated, write_out }
 import ./simplify_routine as simplified { f, h, tidy, w }
+import ./trees { Level }
 
 fn xorshift() -> List<Assignment> {
   x = w("x")
@@ -100,4 +103,45 @@ test "a slice that's written at each read holds its word's name until the last" 
   low = x.bits(0, 8)
   steps = [assign("t", h([low])), assign("y", h([low, y])), assign("x", h([y, y]))]
   expect tidy(steps, h([x, x, w("t")])) == "y = h(x[7:0], y); x_1 = h(y, y); h(x_1, x_1, h(x[7:0]))"
+}
+
+test "the values and steps are those that it has when no name is reused" (
+  seed: u64,
+  level: Level,
+  shape: Shape,
+) {
+  code = drawn_routine(seed, level, shape)
+  expect numbered(simplify_routine(code)) == numbered(simplify_routine(numbered(code)))
+}
+
+// Each assignment's value, written out.
+fn values(code: Routine) -> List<Expr> {
+  List.filled_by(code.assignments.size, at => {
+    write_out(routine(copy code.assignments[..at], code.assignments[at].value))
+  })
+}
+
+fn trace_to_same_bits(a: Expr, b: Expr) -> Bool {
+  check(a) == check(b) and map_bits(a.bit_xor(b)) == map_bits(bittrace.constant(0, check(a)))
+}
+
+test "a value only goes without its first name if having it would change what's read" (
+  seed: u64,
+  level: Level,
+  shape: Shape,
+) {
+  code = drawn_routine(seed, level, shape)
+  simple = simplify_routine(code)
+  given = values(code)
+  for at, value in values(simple) {
+    name = simple.assignments[at].name
+    first = given.find_where(mine => trace_to_same_bits(mine, value))
+    if first is some(position) and code.assignments[position].name == name { continue }
+    expect not code.assignments.any(step => step.name == name)
+    if first is some(position) {
+      var wanted = simple.assignments.map(step => step.name)
+      wanted[at] = code.assignments[position].name
+      expect numbered(renamed(simple, wanted)) != numbered(simple)
+    }
+  }
 }

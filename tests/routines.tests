@@ -1,6 +1,6 @@
 // The ticket's routines, random ones, and slow, plain models of what a routine means.
 
-import bittrace { Assignment, Expr, Routine, assign, concat, constant, routine, word }
+import bittrace { Assignment, Expr, Routine, assign, concat, constant, opaque, routine, word }
 import random
 import ./model { Inputs, Value, evaluate }
 import ./trees { Level, Maker, node_count, with_operands }
@@ -73,6 +73,36 @@ fn random_part(edit maker: Maker, recent: [(Text, Int)], level: Level, width: In
   part_maker.tree(width, maker.rng.below(3))
 }
 
+// It keeps many values, and often needs an earlier value of a name after that's assigned again.
+pub fn tangled_routine(seed: u64, level: Level) -> Routine {
+  words = names.filter(((_, width)) => width == 4)
+  var maker = Maker.new(seed, words, level), steps = List<Assignment>()
+  for _ in 0..1 + maker.rng.below(10) {
+    (name, _) = words[maker.rng.below(words.size)]
+    steps.push(assign(name, tangled_part(edit maker)))
+  }
+
+  routine(steps, opaque("h", List.filled_by(4, _ => tangled_part(edit maker)), 4))
+}
+
+fn tangled_part(edit maker: Maker) -> Expr {
+  (left, right) = (maker.tree(4, 0), maker.tree(4, 0))
+  match maker.rng.below(6) {
+    0 => left
+    1 => opaque("f", [left], 4)
+    2 => opaque("h", [left, right], 4)
+    3 => opaque("h", [left.bits(0, 2), right, right], 4)
+    4 => left.bit_xor(maker.tree(4, 1))
+    else => maker.tree(4, 2)
+  }
+}
+
+pub type Shape = any | tangled
+
+pub fn drawn_routine(seed: u64, level: Level, shape: Shape) -> Routine {
+  if shape is :tangled { tangled_routine(seed, level) } else { random_routine(seed, level) }
+}
+
 // Runs it a line at a time.
 pub fn run(code: Routine, inputs: Inputs) -> Value {
   evaluate(code.result, after(code.assignments, inputs))
@@ -88,6 +118,22 @@ pub fn write_out(code: Routine) -> Expr {
   var values = Map<Text, Expr>()
   for step in code.assignments { values[step.name] = replaced(step.value, values) }
   replaced(code.result, values)
+}
+
+// The same routine, with each assignment named for its position, as `v0`, `v1` and so on.
+pub fn numbered(code: Routine) -> Routine {
+  renamed(code, List.filled_by(code.assignments.size, at => "v{at}"))
+}
+
+// Gives each assignment the name at its position, wherever it's read. It doesn't look for clashes.
+pub fn renamed(code: Routine, new_names: [Text]) -> Routine {
+  var words = Map<Text, Expr>(), steps = List<Assignment>()
+  for at, step in code.assignments {
+    steps.push(assign(new_names[at], replaced(step.value, words)))
+    words[step.name] = word(new_names[at], bittrace.check(step.value))
+  }
+
+  routine(steps, replaced(code.result, words))
 }
 
 fn replaced(expr: Expr, values: Map<Text, Expr>) -> Expr {

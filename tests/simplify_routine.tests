@@ -5,8 +5,8 @@ import bittrace {
 import random
 import ./model { Inputs, Value, random_inputs }
 import ./routines {
-  after, crc, delta_swap, inputs_of, inverse_crc, names, nodes, parts, random_routine, repeated,
-  run, simon, size, write_out,
+  Shape, after, crc, delta_swap, drawn_routine, inputs_of, inverse_crc, names, nodes, parts,
+  random_routine, repeated, run, simon, size, write_out,
 }
 import ./trees { Level, Maker, narrow_words }
 
@@ -117,8 +117,8 @@ test "an opaque node that's cut in two is only repeated if there's no assignment
   expect tidy([assign("u", merged)], word("u", 4)).count("g()") == 1
 }
 
-test "the value is the same, whatever names were chosen" (seed: u64, level: Level) {
-  code = random_routine(seed, level)
+test "the value is the same, whatever names were chosen" (seed: u64, level: Level, shape: Shape) {
+  code = drawn_routine(seed, level, shape)
   simple = simplify_routine(code)
   expect check_routine(simple) == check_routine(code)
   var rng = random.new(seed)
@@ -143,8 +143,9 @@ fn count_nodes(code: Routine, passes: fn(Expr) -> Bool) -> Int {
 test "each assignment that's left is worth keeping, and no opaque node is added" (
   seed: u64,
   level: Level,
+  shape: Shape,
 ) {
-  code = random_routine(seed, level)
+  code = drawn_routine(seed, level, shape)
   simple = simplify_routine(code)
   expect code.assignments.is_empty()
     or count_nodes(simple, node => node is :opaque(_, _, _))
@@ -172,8 +173,9 @@ fn reads_of(code: Routine, at: Int) -> Int {
 test "a name that the caller chose only has values that the caller gave it" (
   seed: u64,
   level: Level,
+  shape: Shape,
 ) {
-  code = random_routine(seed, level)
+  code = drawn_routine(seed, level, shape)
   simple = simplify_routine(code)
   var rng = random.new(seed)
   inputs = random_inputs(names, edit rng)
