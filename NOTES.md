@@ -64,7 +64,8 @@
 - In a simplified routine, a value that's kept has the name that I first gave it, even if I assigned
   that name more than once or it's an input's, unless rule 9 forbids it.
 - The name that I first gave a value is that of the first assignment that traces to its bits, even
-  one that nothing needs. So after `t = f(x)` and `v = f(x)`, `h(v, v)` keeps `t`.
+  one that nothing needs. So after `t = f(x)` and `v = f(x)`, `h(v, v)` keeps `t`. If those
+  bits are kept twice, as `a ^ b` and as `b ^ a`, they're two values with one first name.
 - A value that I never named may be kept, and gets a new name. So once a routine has any assignment,
   `h(f(x), f(x))` becomes `t_1 = f(x)` and `h(t_1, t_1)`.
 - A new name is mine, or else `t`, with `_1`, `_2` and so on after it. It's none that the routine
@@ -72,7 +73,8 @@
 - A slice that I didn't name is written wherever it's read, and gets no assignment. Nor does the `~`
   of a constant, which is how a wide one is written.
 - A map's assignments are chosen as a simplified routine's are, but each has a name to itself. A
-  value has the name that I first gave it only if I assigned that name once and it's no input's.
+  value has the name that I first gave it only if I assigned that name once and it's no input's. One
+  that the map writes in another way than I did, as `b ^ a` for `a ^ b`, counts as never named.
 - `undoes` goes by a routine's inputs, needed or not. So a `forward` that reads `input` only in an
   unneeded assignment gets `no`, and a `backward` that reads it there is refused.
 - Values of a routine that trace to the same bits are written as the first of them was.

@@ -17,7 +17,7 @@ data Outline { step: Expr, operands: List<Int> }
 pub type Graph {
   pub readonly nodes: List<Node> = [],
   by_outline: Map<Outline, Int> = Map(),
-  by_label: Map<Int, (Expr, Int)> = Map(),
+  pub readonly by_label: Map<Int, (Expr, Int)> = Map(),
 }
   claim every at, node in @nodes {
     is_well_formed(node.expr)

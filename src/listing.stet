@@ -71,13 +71,13 @@ pub fn Listing.new(routine: Routine, inputs: Map<Text, Int>, naming: Naming) -> 
 }
 
 // Adds an assignment, and returns the word that reads it. `first_name` is the caller's for it, and
-// `can_reuse` says that nothing else needs that name while this value is read.
+// `is_free` says that nothing else needs that name while this value is read.
 pub fn Listing.keep(
   edit self,
   value: Expr,
   width: Int,
   first_name: read Text?,
-  can_reuse: Bool,
+  is_free: Bool,
 ) -> Expr {
   proved require can_read(value, @assignments, @scope) and width == width_of(value)
   claim @scope == old @scope
@@ -86,7 +86,12 @@ pub fn Listing.keep(
     every expr: Expr { not (old self).spells(text, expr) or @spells(text, expr) }
   }
 
-  name: Text = if can_reuse and first_name is some(own) { own } else { @unused_name(first_name) }
+  name: Text = if first_name is some(own) and @allows(own, is_free) {
+    own
+  } else {
+    @new_name(first_name else "t")
+  }
+
   prove every text: Expr {
     not can_read(text, @assignments, @scope) or substituted(text, name, value) == text
   } by {
@@ -98,12 +103,17 @@ pub fn Listing.keep(
   :word(name, width)
 }
 
+fn Listing.allows(self, name: Text, is_free: Bool) -> Bool {
+  match @naming {
+    :distinct => @counts.get(name) == 1 and not @taken.has(name)
+    :reused => is_free
+  }
+}
+
 // A new name isn't one of the caller's, since that may yet be wanted for its own value.
-fn Listing.unused_name(edit self, first_name: read Text?) -> Text {
+fn Listing.new_name(edit self, stem: Str) -> Text {
   claim not @taken.has(result) and identical(self, Listing { ..old self, suffixes: @suffixes })
 
-  if first_name is some(name) and @counts.get(name) == 1 and not @taken.has(name) { return name }
-  stem: Text = first_name else "t"
   loop {
     @suffixes.increment(stem)
     name = "{stem}_{@suffixes[stem]}"

@@ -35,13 +35,15 @@ type Value { wiring: Wiring, draft: Draft }
 
 // Each one in the list comes after those that are inside it. `by_digest` has their positions.
 // `orders` has a number for each side of an `&` or an `|`, in the order that they first came.
-// `values` has the nodes of a routine whose forms are shared, by their digests.
+// `values` has the nodes of a routine whose forms are shared, by their digests, and
+// `value_digests` has the digest for the label on each of those forms.
 pub type Operations {
   pub readonly writing: Writing,
   pub readonly list: List<Operation>,
   by_digest: Map<Digest, List<Int>>,
   orders: Set<(Bitwise, u64, u64)>,
   values: Map<u64, List<Value>> = Map(),
+  value_digests: Map<Int, u64> = Map(),
   last_label: Int = 0,
 }
 
@@ -99,7 +101,8 @@ pub fn Operations.first_draft(edit self, wiring: Wiring, draft: Draft) -> Draft 
   }
 
   label = @next_label()
-  edit similar = @values.get_or_insert(digest(wiring), [])
+  number = digest(wiring)
+  edit similar = @values.get_or_insert(number, [])
   for value in similar {
     if not value.wiring.reads_same_bits(wiring) { continue }
     return if value.draft.form == draft.form { draft } else { value.draft }
@@ -107,7 +110,30 @@ pub fn Operations.first_draft(edit self, wiring: Wiring, draft: Draft) -> Draft 
 
   first = draft.labeled(label)
   similar.push(Value { wiring, draft: first.without_long_sum() })
+  @value_digests[first.form.labels.label()] = number
   first
+}
+
+// The form that these bits were first given, if they're still kept.
+pub fn Operations.first_form(self, wiring: Wiring) -> Form? {
+  similar = try @values.get(digest(wiring))
+  (try similar.first_where(value => value.wiring.reads_same_bits(wiring))).draft.form
+}
+
+// The bits whose first form has this label and expression, if there are any.
+pub fn Operations.wiring_of(self, label: Int, expr: Expr) -> read Wiring? {
+  similar = try @values.get(try @value_digests.get(label))
+  (try similar.first_where(value => value.draft.form.expr == expr)).wiring
+}
+
+pub fn Operations.is_first_label(self, label: Int) -> Bool { @value_digests.has(label) }
+
+// Forgets each value whose form doesn't have one of these labels, since they take much memory.
+pub fn Operations.stop_drafting(edit self, labels: Set<Int>) {
+  @writing = :only_operations
+  for _, edit similar in @values {
+    similar.retain(value => labels.has(value.draft.form.labels.label()))
+  }
 }
 
 // Returns the source that taps read this operation by, which is an earlier one's if it's the same.

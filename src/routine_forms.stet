@@ -7,6 +7,7 @@ import ./listing { Listing, has_new_names }
 import ./meaning { is_equivalent, is_within }
 import ./operations { Operations, Writing }
 import ./probing { shows_moved_bits }
+import ./retracer { Retracer }
 import ./routine { Routine }
 import ./routine_tracer { trace_routine }
 import ./routine_widths { lists_inputs }
@@ -94,7 +95,8 @@ fn shared_form(routine: Routine, inputs: Map<Text, Int>, writing: Writing) -> Ro
 
   var operations = Operations(writing), listing = Listing(routine, inputs, :reused)
   traces = trace_routine(routine, edit operations)
-  texts = share([traces.traced.form()], traces.named, edit listing)
+  retracer = Retracer(operations, traces.named)
+  texts = share([traces.traced.form()], traces.named, edit listing, retracer)
   listing.into_routine(texts[0])
 }
 

@@ -7,12 +7,19 @@ import ./lemmas { is_same_step, operands_inherit, same_node, same_widths }
 import ./lifetimes { Placement, last_reads, name_holders }
 import ./listing { Listing, can_read }
 import ./meaning { has_word, is_well_formed, is_within, operands_of, width_of }
+import ./retracer { Retracer }
 import ./routine_tracer { NamedForm }
 import ./writing_out { operands_written_out, stays_unassigned, written_out }
 
 // Adds the assignments to the listing, and returns an expression for each form. `named` is in the
-// order that the caller wrote.
-pub fn share(forms: [Form], named: [NamedForm], edit listing: Listing) -> List<Expr> {
+// order that the caller wrote. Without a `retracer`, a value only has a name if it has that name's
+// form.
+pub fn share(
+  forms: [Form],
+  named: [NamedForm],
+  edit listing: Listing,
+  take retracer: Retracer? = none,
+) -> List<Expr> {
   spec scope = old listing.scope
   proved require every form in forms { form.is_within(listing.scope) }
   proved require every value in named { value.form.is_within(listing.scope) }
@@ -36,7 +43,15 @@ pub fn share(forms: [Form], named: [NamedForm], edit listing: Listing) -> List<E
     roots.push(graph.add(form))
   }
 
-  placements = plan(graph, roots, first_names)
+  var placements = plan(graph, roots, first_names)
+  if take retracer is some(given) {
+    for (at, form) in given.first_forms(graph, placements, first_names) {
+      if first_names.get(graph.add(form)) is some(name) { first_names[at] = name }
+    }
+
+    placements.grow_to(graph.nodes.size, :unread)
+  }
+
   holders = match listing.naming {
     :distinct => Set<Int>()
     :reused => name_holders(graph, placements, last_reads(graph, roots, placements), first_names)

@@ -32,6 +32,13 @@ pub spec fn Traced.is_within(self, scope: Expr) -> Bool {
   @wiring.is_within(scope) and (@kept is not some(draft) or draft.is_within(scope))
 }
 
+// For a trace that wants no drafts.
+pub fn Traced.of(take wiring: Wiring) -> Traced {
+  proved require wiring.is_reduced()
+
+  Traced { wiring, kept: none }
+}
+
 pub fn Traced.form(self) -> Form {
   claim not @wiring.is_plain() or result.is_direct()
   claim every scope: Expr { not @is_within(scope) or result.is_within(scope) }
@@ -195,7 +202,7 @@ pub fn trace_noting(expr: Expr, bindings: Bindings, edit operations: Operations)
 
 // Traces one node, given its operands. `whole` is the same node, with what they stand for. Keeping
 // this apart from the recursion lets more levels fit on the stack.
-fn trace_node(
+pub fn trace_node(
   node: Expr,
   operands: [Traced],
   edit operations: Operations,

@@ -1,7 +1,8 @@
 // A simplified routine has the caller's names.
 
 import bittrace {
-  Assignment, Expr, Routine, assign, check, map_bits, map_routine_bits, routine, simplify_routine,
+  Assignment, Expr, Routine, assign, check, constant, map_bits, map_routine_bits, routine,
+  simplify_routine,
 }
 import ./routines { Shape, drawn_routine, numbered, renamed, repeated, write_out }
 import ./simplify_routine as simplified { f, h, tidy, w }
@@ -53,6 +54,38 @@ test "the first name counts, even if nothing needs that assignment" {
   (x, t, v) = (w("x"), w("t"), w("v"))
   expect tidy([assign("x", f(x)), assign("t", x)], h([t, t])) == "x = f(x); h(x, x)"
   expect tidy([assign("t", f(x)), assign("v", f(x))], h([v, v])) == "t = f(x); h(t, t)"
+}
+
+test "a value has its name even if rebuilding a map wrote it in another way" {
+  (x, y, u, v) = (w("x"), w("y"), w("u"), w("v"))
+  (one, two) = (constant(1, 32), constant(2, 32))
+  sums = [assign("u", x.bit_xor(y)), assign("v", y.bit_xor(x.bit_xor(two)))]
+  code = routine(sums, h([v.bit_xor(one), v.bit_xor(constant(4, 32))]))
+  expect "{simplify_routine(code)}" == "u = y ^ x\nh(u ^ 32'h3, u ^ 32'h6)"
+  expect "{map_routine_bits(code)}".starts_with("t_1 = y ^ x\n")
+
+  masks = h([u.bit_or(constant(0x8351_4178, 32)), u.bit_or(constant(0x7376_e6ea, 32))])
+  expect tidy([assign("u", x.rotate_left(1))], masks)
+    == "u = (x >> 31) | (x << 1); h(u | 32'h83514178, u | 32'h7376e6ea)"
+}
+
+test "so does one in each of many rounds" {
+  (x, y, t) = (w("x"), w("y"), w("t"))
+  round = [
+    assign("u", f(x).bit_xor(y)),
+    assign("t", y.bit_xor(f(x).bit_xor(constant(2, 32)))),
+    assign("x", h([t.bit_xor(constant(1, 32)), t.bit_xor(constant(4, 32)), x])),
+  ]
+
+  step = "u = y ^ f(x); x = h(u ^ 32'h3, u ^ 32'h6, x); "
+  expect tidy(repeated(round, 100), h([x, x])) == step.repeat(100) + "h(x, x)"
+}
+
+test "two ways of writing one value don't have its name at once" {
+  (x, y, u, v) = (w("x"), w("y"), w("u"), w("v"))
+  sums = [assign("u", x.bit_xor(y)), assign("v", y.bit_xor(x.bit_xor(constant(2, 32))))]
+  expect tidy(sums, h([u, u, v.bit_xor(constant(1, 32)), v.bit_xor(constant(4, 32))]))
+    == "u_1 = x ^ y; u = y ^ x; h(u_1, u_1, u ^ 32'h3, u ^ 32'h6)"
 }
 
 test "a value that was never named gets a name that the routine doesn't have" {
@@ -122,7 +155,7 @@ fn values(code: Routine) -> List<Expr> {
 }
 
 fn trace_to_same_bits(a: Expr, b: Expr) -> Bool {
-  check(a) == check(b) and map_bits(a.bit_xor(b)) == map_bits(bittrace.constant(0, check(a)))
+  check(a) == check(b) and map_bits(a.bit_xor(b)) == map_bits(constant(0, check(a)))
 }
 
 test "a value only goes without its first name if having it would change what's read" (

@@ -1,0 +1,63 @@
+// Rebuilding a map can write a value's bits in a new way, such as `b ^ a` for `a ^ b`, so that it
+// isn't the node that the caller named. This traces such nodes, to find out which values they are.
+
+import ./expr { Expr }
+import ./form { Form }
+import ./graph { Graph }
+import ./lifetimes { Placement }
+import ./operations { Operations }
+import ./rebuild { rebuild }
+import ./routine_tracer { NamedForm }
+import ./tracer { Traced, trace_node }
+
+// `known` has the label and the tree of each node whose bits are in `operations`, so that tracing
+// can stop there. `traced` has the other assigned nodes that it has met.
+pub type Retracer {
+  operations: Operations,
+  known: Map<Int, (Int, Expr)> = Map(),
+  traced: Map<Int, Traced> = Map(),
+}
+
+// Carries on from the trace that wrote these forms.
+pub fn Retracer.new(take operations: Operations, named: [NamedForm]) -> Retracer {
+  operations.stop_drafting(Set.of(named.map(value => value.form.labels.label())))
+  Retracer { operations }
+}
+
+// For each assigned node that was rebuilt and has no name, the form that a name for it would have.
+pub fn Retracer.first_forms(
+  take self,
+  graph: Graph,
+  placements: [Placement],
+  first_names: Map<Int, Text>,
+) -> List<(Int, Form)> {
+  var drafted = Set<Int>()
+  for label, (expr, at) in graph.by_label {
+    if @operations.is_first_label(label) { drafted.add(at) }
+    if @operations.wiring_of(label, expr) is not none { @known[at] = (label, expr) }
+  }
+
+  var found = List<(Int, Form)>()
+  for at, placement in placements {
+    if placement is not :assigned or first_names.has(at) or drafted.has(at) { continue }
+    wiring = @trace(graph, placements, at).wiring
+    form: Form? = if wiring.is_plain() { rebuild(wiring) } else { @operations.first_form(wiring) }
+    if form is some(first) { found.push((at, first)) }
+  }
+
+  found
+}
+
+fn Retracer.trace(edit self, graph: Graph, placements: [Placement], at: Int) -> Traced {
+  if @traced.get(at) is some(traced) { return traced }
+  if @known.get(at) is some((label, expr)) {
+    return Traced.of(@operations.wiring_of(label, expr) else panic("it was there before"))
+  }
+
+  node = graph.nodes[at]
+  var operands = List<Traced>()
+  for operand in node.operands { operands.push(@trace(graph, placements, operand)) }
+  traced = trace_node(node.expr, operands, edit @operations, proof_only(node.expr))
+  if placements[at] is :assigned { @traced[at] = traced }
+  traced
+}
