@@ -7,7 +7,7 @@ import big { Nat }
 import ./src/bit_map
 import ./src/direct { is_direct, only_moves_bits }
 import ./src/expr as tree
-import ./src/listing { has_new_names }
+import ./src/listing { has_new_names, has_own_or_new_names }
 import ./src/meaning { is_equivalent, is_valid, is_within, width_of }
 import ./src/round_trip { always_restores, can_lose, fit_together, is_left_open, routines_fit }
 import ./src/routine as code
@@ -186,6 +186,10 @@ pub fn simplify_routine(routine: Routine) -> Routine fails RoutineRefusal {
 
   claim if succeeds {
     is_tidy(whole(result)) and is_within(whole(result), inputs_of(routine))
+  }
+
+  claim if succeeds {
+    has_own_or_new_names(result.assignments, routine.assignments, inputs_of(routine))
   }
 
   claim if fails refusal { is_justified_in(refusal, routine) }

@@ -11,7 +11,7 @@ import ./routine { Assignment, lines }
 import ./routine_tracer { NamedForm }
 import ./sharing { share }
 import ./wiring { Run, Wiring, read_run, runs_are_within }
-import ./writing_out { written_out }
+import ./writing_out { assigns, written_out }
 
 // Which of its source's bits a field has. They go up from bit `low`, unless that one is repeated.
 pub data Bits { low: Int, is_flipped: Bool = false, is_repeated: Bool = false }
@@ -165,6 +165,8 @@ pub fn shared(map: BitMap, wiring: Wiring, named: [NamedForm], take listing: Lis
   proved require map.assignments.size == 0 and has_fields_of(map, wiring)
   proved require wiring.is_within(listing.scope)
   proved require every value in named { value.form.is_within(listing.scope) }
+  proved require every value in named { assigns(listing.original, value.name, value.form.width) }
+  proved require listing.naming is :distinct and listing.assignments.size == 0
   claim has_new_names(result.assignments, old listing.scope)
   claim result.has_no_opaque_field() == map.has_no_opaque_field()
     and result.is_joined() == map.is_joined()

@@ -5,25 +5,30 @@ import ./meaning { has_name, has_word, is_valid, is_well_formed, is_within, widt
 import ./routine { Assignment, Routine }
 import ./routine_widths { lists_inputs }
 import ./substitution { leaves_alone, substituted }
-import ./writing_out { inputs_of, is_valid_routine, part_of, uses, writes_out, written_out }
+import ./writing_out {
+  assigns, inputs_of, is_valid_routine, part_of, uses, uses_at, writes_out, written_out,
+}
 
 // A map's names are `distinct`, so each value has one to itself. A simplified routine's are
 // `reused`, as the caller's were.
 pub type Naming = distinct | reused
 
 // `taken` has the inputs, which are the words of `scope`, and the names that have been given.
-// `counts` says how often the caller's routine assigns each name, and `suffixes` has the last
-// number that was tried after each.
+// `counts` says how often the caller's `original` assignments have each name, and `suffixes` has
+// the last number that was tried after each.
 pub type Listing {
   pub readonly naming: Naming,
   pub readonly assignments: List<Assignment> = [],
   pub readonly scope: ProofOnly<Expr>,
+  pub readonly original: ProofOnly<List<Assignment>>,
   taken: Set<Text>,
   counts: Map<Text, Int>,
   suffixes: Map<Text, Int> = Map(),
 }
   claim @naming is :reused or has_new_names(@assignments, @scope)
-  claim words_match(@scope, @scope)
+  claim has_own_or_new_names(@assignments, @original, @scope)
+  claim words_match(@scope, @scope) and has_one_width_each(@original, @scope)
+  claim every assignment in @original { @counts.has(assignment.name) }
   claim every name: Text { not has_name(@scope, name) or @taken.has(name) }
   claim every assignment in @assignments {
     @taken.has(assignment.name) and can_read(assignment.value, @assignments, @scope)
@@ -37,6 +42,30 @@ pub spec fn has_new_names(assignments: [Assignment], scope: Expr) -> Bool {
   }
 }
 
+// Whether each name is one that `original` assigns, with that width, or else is new: it's in
+// neither `original` nor `scope`, and is assigned once.
+pub spec fn has_own_or_new_names(
+  assignments: [Assignment],
+  original: [Assignment],
+  scope: Expr,
+) -> Bool {
+  every at, assignment in assignments {
+    assigns(original, assignment.name, width_of(assignment.value))
+      or (not has_name(scope, assignment.name)
+        and (every own in original { own.name != assignment.name })
+        and every earlier in 0..at { assignments[earlier].name != assignment.name })
+  }
+}
+
+spec fn has_one_width_each(assignments: [Assignment], scope: Expr) -> Bool {
+  every assignment in assignments {
+    every width: Int {
+      not is_known(assignment.name, width, assignments, scope)
+        or width == width_of(assignment.value)
+    }
+  }
+}
+
 // Whether it's well formed, and each of its words is assigned or is in `scope`, with that width.
 pub spec fn can_read(expr: Expr, assignments: [Assignment], scope: Expr) -> Bool {
   is_well_formed(expr) and every name: Text {
@@ -47,9 +76,7 @@ pub spec fn can_read(expr: Expr, assignments: [Assignment], scope: Expr) -> Bool
 }
 
 pub spec fn is_known(name: Text, width: Int, assignments: [Assignment], scope: Expr) -> Bool {
-  has_word(scope, name, width) or any assignment in assignments {
-    assignment.name == name and width_of(assignment.value) == width
-  }
+  has_word(scope, name, width) or assigns(assignments, name, width)
 }
 
 // Whether `text` is a way to write `expr`, after the assignments.
@@ -62,12 +89,23 @@ pub spec fn Listing.spells(self, text: Expr, expr: Expr) -> Bool {
 // `inputs` has the width of each of the routine's inputs.
 pub fn Listing.new(routine: Routine, inputs: Map<Text, Int>, naming: Naming) -> Listing {
   proved require is_valid_routine(routine) and lists_inputs(inputs, routine)
-  claim result.scope == inputs_of(routine)
+  claim result.scope == inputs_of(routine) and result.original == routine.assignments
+  claim result.naming == naming and result.assignments.size == 0
 
   proof writes_out(routine)
+  prove every at, assignment in routine.assignments {
+    uses_at(routine, at, assignment.name, width_of(assignment.value))
+  }
+
   var counts = Map<Text, Int>()
   for assignment in routine.assignments { counts.increment(assignment.name) }
-  Listing { naming, scope: proof_only(inputs_of(routine)), taken: Set.of(inputs.keys()), counts }
+  Listing {
+    naming,
+    scope: proof_only(inputs_of(routine)),
+    original: proof_only(routine.assignments),
+    taken: Set.of(inputs.keys()),
+    counts,
+  }
 }
 
 // Adds an assignment, and returns the word that reads it. `first_name` is the caller's for it, and
@@ -80,10 +118,19 @@ pub fn Listing.keep(
   is_free: Bool,
 ) -> Expr {
   proved require can_read(value, @assignments, @scope) and width == width_of(value)
-  claim @scope == old @scope
+  proved require first_name is not some(own) or assigns(@original, own, width)
+  claim @scope == old @scope and @original == old @original and @naming == old @naming
+  claim result is :word(name, _)
+    and (@naming is :distinct
+      or (is_free and first_name == name)
+      or every own in @original { own.name != name })
   claim every expr: Expr { not (old self).spells(value, expr) or @spells(result, expr) }
   claim every text: Expr {
-    every expr: Expr { not (old self).spells(text, expr) or @spells(text, expr) }
+    is_overwritten =
+      @naming is :reused and is_free and first_name is some(own) and has_name(text, own)
+    every expr: Expr {
+      not (old self).spells(text, expr) or is_overwritten or @spells(text, expr)
+    }
   }
 
   name: Text = if first_name is some(own) and @allows(own, is_free) {
@@ -93,7 +140,7 @@ pub fn Listing.keep(
   }
 
   prove every text: Expr {
-    not can_read(text, @assignments, @scope) or substituted(text, name, value) == text
+    has_name(text, name) or substituted(text, name, value) == text
   } by {
     leaves_alone(text, name, value)
   }
@@ -112,7 +159,8 @@ fn Listing.allows(self, name: Text, is_free: Bool) -> Bool {
 
 // A new name isn't one of the caller's, since that may yet be wanted for its own value.
 fn Listing.new_name(edit self, stem: Str) -> Text {
-  claim not @taken.has(result) and identical(self, Listing { ..old self, suffixes: @suffixes })
+  claim not @taken.has(result) and not @counts.has(result)
+  claim identical(self, Listing { ..old self, suffixes: @suffixes })
 
   loop {
     @suffixes.increment(stem)

@@ -31,7 +31,7 @@ pub table Writing | is_shared: Bool {
 
 // The first draft that was written for some bits.
 type Value { wiring: Wiring, draft: Draft }
-  claim @wiring.describes(@draft.form.expr)
+  claim @wiring.describes(@draft.form.expr) and @wiring.is_reduced()
 
 // Each one in the list comes after those that are inside it. `by_digest` has their positions.
 // `orders` has a number for each side of an `&` or an `|`, in the order that they first came.
@@ -92,7 +92,7 @@ fn Operations.next_label(edit self) -> Int {
 
 // Gives the same bits the same draft, wherever a routine works them out, so that they're one value.
 pub fn Operations.first_draft(edit self, wiring: Wiring, draft: Draft) -> Draft {
-  proved require wiring.describes(draft.form.expr)
+  proved require wiring.describes(draft.form.expr) and wiring.is_reduced()
   claim wiring.describes(result.form.expr)
   claim every scope: Expr {
     if (old self).are_within(scope) and draft.is_within(scope) {
@@ -116,12 +116,16 @@ pub fn Operations.first_draft(edit self, wiring: Wiring, draft: Draft) -> Draft 
 
 // The form that these bits were first given, if they're still kept.
 pub fn Operations.first_form(self, wiring: Wiring) -> Form? {
+  claim if result is some(form) { form.width == wiring.width }
+
   similar = try @values.get(digest(wiring))
   (try similar.first_where(value => value.wiring.reads_same_bits(wiring))).draft.form
 }
 
 // The bits whose first form has this label and expression, if there are any.
 pub fn Operations.wiring_of(self, label: Int, expr: Expr) -> read Wiring? {
+  claim if result is some(wiring) { wiring.describes(expr) and wiring.is_reduced() }
+
   similar = try @values.get(try @value_digests.get(label))
   (try similar.first_where(value => value.draft.form.expr == expr)).wiring
 }

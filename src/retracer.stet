@@ -5,6 +5,7 @@ import ./expr { Expr }
 import ./form { Form }
 import ./graph { Graph }
 import ./lifetimes { Placement }
+import ./meaning { operands_of }
 import ./operations { Operations }
 import ./rebuild { rebuild }
 import ./routine_tracer { NamedForm }
@@ -18,8 +19,19 @@ pub type Retracer {
   traced: Map<Int, Traced> = Map(),
 }
 
+pub spec fn Retracer.is_of(self, graph: Graph) -> Bool {
+  (every at, seen in @known {
+    0 <= at < graph.nodes.size and seen.1 == graph.nodes[at].expr
+  })
+    and every at, traced in @traced {
+      0 <= at < graph.nodes.size and traced.wiring.describes(graph.nodes[at].expr)
+    }
+}
+
 // Carries on from the trace that wrote these forms.
 pub fn Retracer.new(take operations: Operations, named: [NamedForm]) -> Retracer {
+  claim every graph: Graph { result.is_of(graph) }
+
   operations.stop_drafting(Set.of(named.map(value => value.form.labels.label())))
   Retracer { operations }
 }
@@ -31,14 +43,23 @@ pub fn Retracer.first_forms(
   placements: [Placement],
   first_names: Map<Int, Text>,
 ) -> List<(Int, Form)> {
+  proved require placements.size == graph.nodes.size and @is_of(graph)
+  claim every pair in result {
+    0 <= pair.0 < graph.nodes.size and pair.1.width == graph.nodes[pair.0].width
+  }
+
   var drafted = Set<Int>()
   for label, (expr, at) in graph.by_label {
+    invariant @is_of(graph)
+
     if @operations.is_first_label(label) { drafted.add(at) }
     if @operations.wiring_of(label, expr) is not none { @known[at] = (label, expr) }
   }
 
   var found = List<(Int, Form)>()
   for at, placement in placements {
+    invariant @is_of(graph)
+
     if placement is not :assigned or first_names.has(at) or drafted.has(at) { continue }
     wiring = @trace(graph, placements, at).wiring
     form: Form? = if wiring.is_plain() { rebuild(wiring) } else { @operations.first_form(wiring) }
@@ -48,7 +69,11 @@ pub fn Retracer.first_forms(
   found
 }
 
+// allow(may-not-terminate): a node's operands come before it in the graph.
 fn Retracer.trace(edit self, graph: Graph, placements: [Placement], at: Int) -> Traced {
+  proved require 0 <= at < graph.nodes.size and @is_of(graph)
+  claim result.wiring.describes(graph.nodes[at].expr) and @is_of(graph)
+
   if @traced.get(at) is some(traced) { return traced }
   if @known.get(at) is some((label, expr)) {
     return Traced.of(@operations.wiring_of(label, expr) else panic("it was there before"))
@@ -56,7 +81,13 @@ fn Retracer.trace(edit self, graph: Graph, placements: [Placement], at: Int) -> 
 
   node = graph.nodes[at]
   var operands = List<Traced>()
-  for operand in node.operands { operands.push(@trace(graph, placements, operand)) }
+  for done, operand in node.operands {
+    invariant @is_of(graph) and operands.size == done
+    invariant every i in 0..done { operands[i].wiring.describes(operands_of(node.expr)[i]) }
+
+    operands.push(@trace(graph, placements, operand))
+  }
+
   traced = trace_node(node.expr, operands, edit @operations, proof_only(node.expr))
   if placements[at] is :assigned { @traced[at] = traced }
   traced

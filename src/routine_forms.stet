@@ -3,7 +3,7 @@
 import ./bit_map { BitMap }
 import ./direct { only_moves_bits }
 import ./expr { Expr }
-import ./listing { Listing, has_new_names }
+import ./listing { Listing, has_new_names, has_own_or_new_names }
 import ./meaning { is_equivalent, is_within }
 import ./operations { Operations, Writing }
 import ./probing { shows_moved_bits }
@@ -23,6 +23,7 @@ pub spec fn is_form_of(simple: Routine, routine: Routine) -> Bool {
     and is_equivalent(whole(simple), whole(routine))
     and is_tidy(whole(simple))
     and is_within(whole(simple), inputs_of(routine))
+    and has_own_or_new_names(simple.assignments, routine.assignments, inputs_of(routine))
 }
 
 // Whether it's true of the routine, names only its inputs, and traces each bit that's only moved.

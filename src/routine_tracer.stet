@@ -11,7 +11,9 @@ import ./routine { Routine }
 import ./substitution { substituted }
 import ./tracer { Bindings, Traced, sees_through, trace_noting }
 import ./wiring { Wiring }
-import ./writing_out { inputs_of, is_valid_routine, whole, whole_part, writes_out, written_out }
+import ./writing_out {
+  assigns, inputs_of, is_valid_routine, whole, whole_part, writes_out, written_out,
+}
 
 // What a routine assigns to a name.
 pub data NamedForm { name: Text, form: Form }
@@ -31,6 +33,7 @@ pub spec fn RoutineTrace.is_of(self, routine: Routine) -> Bool {
 pub fn trace_routine(routine: Routine, edit operations: Operations) -> RoutineTrace {
   proved require is_valid_routine(routine) and operations.are_within(inputs_of(routine))
   claim result.is_of(routine) and operations.are_within(inputs_of(routine))
+  claim every value in result.named { assigns(routine.assignments, value.name, value.form.width) }
   claim shows_moved_bits(result.traced.wiring, whole(routine))
       and (not only_moves_bits(whole(routine)) or result.traced.wiring.is_plain()) by {
     moved_bits_are_plain(result.traced.wiring, whole(routine), inputs_of(routine))
@@ -91,6 +94,7 @@ fn run(routine: Routine, given: Bindings, edit operations: Operations) -> Routin
   }
 
   claim result.traced.wiring.describes(made)
+  claim every value in result.named { is_named_in(value, routine, given) }
   claim every scope: Expr {
     if reads_within(routine, given, scope) and (old operations).are_within(scope) {
       operations.are_within(scope) and result.is_in(made, scope)
@@ -99,6 +103,7 @@ fn run(routine: Routine, given: Bindings, edit operations: Operations) -> Routin
 
   var bindings = copy given, named = List<NamedForm>()
   for done, assignment in routine.assignments {
+    invariant every value in named { is_named_in(value, routine, given) }
     invariant every expr: Expr {
       written_out(expr, bindings.assignments)
         == written_out(written_out(expr, routine.assignments[..done]), given.assignments)
@@ -123,6 +128,14 @@ fn run(routine: Routine, given: Bindings, edit operations: Operations) -> Routin
 
   prove whole_part(routine, count) == whole(routine)
   RoutineTrace { traced: trace_noting(routine.result, bindings, edit operations), named }
+}
+
+// Whether one of the assignments has its name and its width.
+spec fn is_named_in(value: NamedForm, routine: Routine, given: Bindings) -> Bool {
+  any at, assignment in routine.assignments {
+    assignment.name == value.name
+      and value.form.width == width_of(written_out(whole_part(routine, at), given.assignments))
+  }
 }
 
 // Whether all the words that it reads, or that the given ones stand for, are in `scope`.

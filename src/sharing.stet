@@ -4,12 +4,12 @@ import ./expr { Expr }
 import ./form { Form }
 import ./graph { Graph, Node }
 import ./lemmas { is_same_step, operands_inherit, same_node, same_widths }
-import ./lifetimes { Placement, last_reads, name_holders }
+import ./lifetimes { Placement, are_last_reads, last_reads, name_holders, overwrite_nothing }
 import ./listing { Listing, can_read }
-import ./meaning { has_word, is_well_formed, is_within, operands_of, width_of }
+import ./meaning { has_name, has_word, is_well_formed, is_within, operands_of, width_of }
 import ./retracer { Retracer }
 import ./routine_tracer { NamedForm }
-import ./writing_out { operands_written_out, stays_unassigned, written_out }
+import ./writing_out { assigns, operands_written_out, written_out }
 
 // Adds the assignments to the listing, and returns an expression for each form. `named` is in the
 // order that the caller wrote. Without a `retracer`, a value only has a name if it has that name's
@@ -23,12 +23,16 @@ pub fn share(
   spec scope = old listing.scope
   proved require every form in forms { form.is_within(listing.scope) }
   proved require every value in named { value.form.is_within(listing.scope) }
+  proved require every value in named { assigns(listing.original, value.name, value.form.width) }
+  proved require listing.assignments.size == 0
+  proved require retracer is not some(given) or every graph: Graph { given.is_of(graph) }
   claim listing.scope == scope and result.size == forms.size
+  claim listing.original == old listing.original and listing.naming == old listing.naming
   claim every at, form in forms { listing.spells(result[at], form.expr) }
 
   var graph = Graph(), first_names = Map<Int, Text>()
   for value in named {
-    invariant graph.is_within(scope)
+    invariant graph.is_within(scope) and are_own_names(first_names, graph, listing)
 
     _ = first_names.get_or_insert(graph.add(value.form), value.name)
   }
@@ -36,6 +40,7 @@ pub fn share(
   var roots = List<Int>()
   for done, form in forms {
     invariant graph.is_within(scope) and roots.size == done
+    invariant are_own_names(first_names, graph, listing)
     invariant every at, root in roots {
       0 <= root < graph.nodes.size and graph.nodes[root].expr == forms[at].expr
     }
@@ -45,23 +50,36 @@ pub fn share(
 
   var placements = plan(graph, roots, first_names)
   if take retracer is some(given) {
+    spec planned = graph
     for (at, form) in given.first_forms(graph, placements, first_names) {
+      invariant graph.extends(planned) and are_own_names(first_names, graph, listing)
+
       if first_names.get(graph.add(form)) is some(name) { first_names[at] = name }
     }
 
     placements.grow_to(graph.nodes.size, :unread)
   }
 
+  last = last_reads(graph, roots, placements)
   holders = match listing.naming {
     :distinct => Set<Int>()
-    :reused => name_holders(graph, placements, last_reads(graph, roots, placements), first_names)
+    :reused => name_holders(graph, placements, last, first_names)
   }
 
-  texts = write(graph, placements, first_names, holders, edit listing)
+  texts = write(graph, placements, first_names, holders, edit listing, proof_only(last))
   roots.map(root => texts[root] else panic("a root is read"))
 }
 
+// Whether the caller assigned each of the names, with its node's width.
+spec fn are_own_names(first_names: Map<Int, Text>, graph: Graph, listing: Listing) -> Bool {
+  every at, name in first_names {
+    0 <= at < graph.nodes.size and assigns(listing.original, name, graph.nodes[at].width)
+  }
+}
+
 fn plan(graph: Graph, roots: [Int], first_names: Map<Int, Text>) -> List<Placement> {
+  claim result.size == graph.nodes.size
+
   var reads = List.filled(graph.nodes.size, 0)
   var placements = List.filled(graph.nodes.size, Placement.unread)
   for root in roots { reads[root] += 1 }
@@ -95,16 +113,45 @@ fn write(
   first_names: Map<Int, Text>,
   holders: Set<Int>,
   edit listing: Listing,
+  last: ProofOnly<List<Int>>,
 ) -> List<Expr?> {
-  proved require graph.is_within(listing.scope)
+  proved require listing.assignments.size == 0
+  proved require are_own_names(first_names, graph, listing)
+    and are_last_reads(last, graph, placements)
+  proved require every at, node in graph.nodes {
+    placements[at] is :unread or is_within(node.expr, listing.scope)
+  }
+
+  proved require overwrite_nothing(holders, graph, placements, last, first_names)
+  proved require listing.naming is :reused or holders.is_empty()
+  claim listing.original == old listing.original and listing.naming == old listing.naming
   claim listing.scope == old listing.scope and result.size == graph.nodes.size
   claim every at, node in graph.nodes {
-    result[at] is not some(text) or listing.spells(text, node.expr)
+    result[at] is not some(text) or last[at] < graph.nodes.size or listing.spells(text, node.expr)
   }
 
   var texts = List<Expr?>()
   for done, node in graph.nodes {
     invariant listing.scope == old listing.scope and texts.size == done
+    invariant listing.original == old listing.original and listing.naming == old listing.naming
+
+    // What will be read again still has its value, and no later holder overwrites it too soon.
+    invariant every at in 0..done {
+      texts[at] is not some(text) or last[at] < done or listing.spells(text, graph.nodes[at].expr)
+    }
+
+    invariant every at in done..graph.nodes.size {
+      input = graph.nodes[at].expr
+      placements[at] is :unread or input is not :word(_, _) or listing.spells(input, input)
+    }
+
+    invariant every at in 0..done {
+      every holder in holders {
+        if holder >= done and texts[at] is some(text) and first_names.get(holder) is some(name) {
+          not has_name(text, name) or last[at] <= holder
+        }
+      }
+    }
 
     if placements[done] is :unread {
       texts.push(none)
@@ -127,15 +174,14 @@ fn write(
 // A node is spelled by spelling its operands.
 proof fn spells_node(listing: Listing, text: Expr, expr: Expr) {
   require is_well_formed(expr), is_within(expr, listing.scope), is_same_step(text, expr)
+  require expr is not :word(_, _) or listing.spells(expr, expr)
   require operands_of(text).size == operands_of(expr).size
   require every at, operand in operands_of(text) { listing.spells(operand, operands_of(expr)[at]) }
   claim listing.spells(text, expr)
 
   same_widths(operands_of(text), operands_of(expr), 0)
   prove width_of(text) == width_of(expr) and is_well_formed(text)
-  if text is :word(name, width) {
-    stays_unassigned(name, width, listing.assignments)
-  } else {
+  if text is not :word(_, _) {
     prove every name: Text {
       every width: Int {
         not has_word(text, name, width)

@@ -262,7 +262,7 @@ fn Traced.shared(take self, edit operations: Operations) -> Traced {
   self
 }
 
-spec fn describe_each(traced: [Traced], exprs: [Expr]) -> Bool {
+pub spec fn describe_each(traced: [Traced], exprs: [Expr]) -> Bool {
   traced.size == exprs.size and every at in 0..exprs.size { traced[at].wiring.describes(exprs[at]) }
 }
 

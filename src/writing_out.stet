@@ -74,6 +74,12 @@ pub spec fn assigns_at(routine: Routine, at: Int, name: Text) -> Bool {
   0 <= at < routine.assignments.size and routine.assignments[at].name == name
 }
 
+pub spec fn assigns(assignments: [Assignment], name: Text, width: Int) -> Bool {
+  any assignment in assignments {
+    assignment.name == name and width_of(assignment.value) == width
+  }
+}
+
 // Whether any part, needed or not, reads this word before it's assigned.
 pub spec fn has_input(routine: Routine, name: Text, width: Int) -> Bool {
   any at in 0..routine.assignments.size + 1 { has_input_at(routine, at, name, width) }
@@ -95,16 +101,6 @@ pub proof fn is_its_result(routine: Routine) {
         and uses(routine, name, width) == has_word(routine.result, name, width)
         and uses_at(routine, 0, name, width) == has_word(routine.result, name, width)
     }
-  }
-}
-
-pub proof fn stays_unassigned(name: Text, width: Int, assignments: [Assignment]) {
-  require every assignment in assignments { assignment.name != name }
-  require Int.min_value() <= width <= Int.max_value()
-  claim written_out(:word(name, width), assignments) == :word(name, width)
-
-  if assignments.size > 0 {
-    stays_unassigned(name, width, assignments[..assignments.size - 1])
   }
 }
 
@@ -135,6 +131,10 @@ pub proof fn writes_out(routine: Routine) {
   spec count = routine.assignments.size
   claim every at in 0..count + 1 {
     is_well_formed(whole_part(routine, at)) and is_within(whole_part(routine, at), inputs)
+  }
+
+  claim every at in 0..count {
+    width_of(whole_part(routine, at)) == width_of(part_of(routine, at))
   }
 
   claim whole(routine) == whole_part(routine, count)

@@ -21,8 +21,7 @@ fn main() {
   }
 
   // The result reads every value of `x`, so only the last can have that name.
-  var saving = List<Assignment>()
-  for i in 0..3_000 { saving.extend([round, assign("saved{i}", x)]) }
+  saving = List.filled_by(6_000, i => if i % 2 == 0 { round } else { assign("saved{i / 2}", x) })
   lines = timed_lines(saving, h(List.filled_by(3_000, i => word("saved{i}", 32)) + [x]))
   if lines[0] != "x_1 = h(x, x)" or lines[2_999] != "x = h(x_2999, x_2999)" {
     panic("the others have new names")
