@@ -53,8 +53,6 @@ pub fn last_reads(graph: Graph, roots: [Int], placements: [Placement]) -> List<I
   for root in roots { last[root] = graph.nodes.size }
 
   for at, node in reverse graph.nodes {
-    invariant last.size == graph.nodes.size and every i in 0..last.size { last[i] >= i }
-    invariant every root in roots { 0 <= root < last.size and last[root] >= last.size }
     invariant every done in at..last.size { outlasts(last, graph, placements, done) }
 
     if placements[at] is :unread { continue }

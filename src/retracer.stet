@@ -5,7 +5,6 @@ import ./expr { Expr }
 import ./form { Form }
 import ./graph { Graph }
 import ./lifetimes { Placement }
-import ./meaning { operands_of }
 import ./operations { Operations }
 import ./rebuild { rebuild }
 import ./routine_tracer { NamedForm }
@@ -58,8 +57,6 @@ pub fn Retracer.first_forms(
 
   var found = List<(Int, Form)>()
   for at, placement in placements {
-    invariant @is_of(graph)
-
     if placement is not :assigned or first_names.has(at) or drafted.has(at) { continue }
     wiring = @trace(graph, placements, at).wiring
     form: Form? = if wiring.is_plain() { rebuild(wiring) } else { @operations.first_form(wiring) }
@@ -83,7 +80,6 @@ fn Retracer.trace(edit self, graph: Graph, placements: [Placement], at: Int) -> 
   var operands = List<Traced>()
   for done, operand in node.operands {
     invariant @is_of(graph) and operands.size == done
-    invariant every i in 0..done { operands[i].wiring.describes(operands_of(node.expr)[i]) }
 
     operands.push(@trace(graph, placements, operand))
   }

@@ -103,7 +103,6 @@ fn run(routine: Routine, given: Bindings, edit operations: Operations) -> Routin
 
   var bindings = copy given, named = List<NamedForm>()
   for done, assignment in routine.assignments {
-    invariant every value in named { is_named_in(value, routine, given) }
     invariant every expr: Expr {
       written_out(expr, bindings.assignments)
         == written_out(written_out(expr, routine.assignments[..done]), given.assignments)

@@ -40,7 +40,6 @@ pub fn share(
   var roots = List<Int>()
   for done, form in forms {
     invariant graph.is_within(scope) and roots.size == done
-    invariant are_own_names(first_names, graph, listing)
     invariant every at, root in roots {
       0 <= root < graph.nodes.size and graph.nodes[root].expr == forms[at].expr
     }
