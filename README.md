@@ -113,8 +113,14 @@ the simplified routine is just the written-out expression's form. Otherwise, if 
 assignment:
 - Operations cancel and merge across assignments, and it has no more `opaque` nodes than you wrote.
 - Each assignment that's left is read at least twice, and is more than a word or a constant.
-- No name is assigned twice, or is an input's. A value keeps the name that you first gave it, if you
-  assigned that name only once and it's no input's. Any other gets a new one, such as `x_1`.
+- A value that's kept has the name that you first gave it, so a name may be assigned several times,
+  or be an input's. One that you never named gets a new name, such as `t_1`.
+- A name can't hold two values at once. Where that's needed, an input has it, or else the later
+  value does, and the other gets a new one. So `t = x`, `x = f(x)` and `h(x, x, t)` become
+  `x_1 = f(x)` and `h(x_1, x_1, x)`.
+
+In a map, each value has a name to itself. It only has yours if you assigned that name once and it's
+no input's, and otherwise gets a new one, such as `x_1`.
 
 A mismatch is refused even in an assignment that nothing needs, and so is a name with two widths. A
 `RoutineRefusal` has the `part`, which is `:assignment(n)`, counting from 0, or `:result`, and the
@@ -135,13 +141,14 @@ A subtree is traced once for each place where it's used, so a loop whose steps u
 doubles the time with each step. Twenty steps of a CRC take 15 seconds that way, so write a routine.
 
 A routine's assignment is worked out once in each trace, however often it's read, and a call makes
-at most three traces of it. Any call on 64 steps of a CRC or 32 rounds of Simon takes under a tenth
-of a second, and on 10,000 assignments that only move the bits of a 64-bit word, under half a
-second. Where the map has opaque fields, simplifying and mapping also keep every value that they
-meet. For 10,000 such moves of an opaque result, they take 2 to 4 seconds. For 10,000 xorshift steps
-on 64 bits, where each bit has some 32 terms, simplifying takes 30 seconds and 10 GB. If each round
-adds a term to a sum, as `x = x ^ f(x)` does, time and memory grow with the square of the rounds:
-3,000 take up to 6 seconds and 4 GB.
+at most three traces of it. To find its name, simplifying also traces any kept value that it has
+written in a new way. Any call on 64 steps of a CRC or 32 rounds of Simon takes under a tenth of a
+second, and on 10,000 assignments that only move the bits of a 64-bit word, under half a second.
+Where the map has opaque fields, simplifying and mapping also keep every value that they meet. For
+10,000 such moves of an opaque result, they take 2 to 4 seconds. For 10,000 xorshift steps on 64
+bits, where each bit has some 32 terms, simplifying takes 30 seconds and 10 GB. If each round adds a
+term to a sum, as `x = x ^ f(x)` does, time and memory grow with the square of the rounds: 3,000
+take up to 6 seconds and 4 GB.
 
 The calls recurse: 100,000 levels of nesting fit on a program's stack, and 400,000 overflow it,
 which is a panic. A routine may be any length, but a chain of values that are each read once
@@ -190,7 +197,8 @@ input bit or its inverse ([src/direct.stet](src/direct.stet)).
 
 **Routines,** as [src/writing_out.stet](src/writing_out.stet) writes them out
 - The simplified routine is valid. Written out, it has the original's width and value, no idle step,
-  and only the original's inputs. No name in it is assigned twice, or is one of those inputs.
+  and only the original's inputs, whichever names it reuses. Each name that it assigns is one that
+  you assigned, or else is new: it's no input's, and is assigned once.
 - A routine that only moves bits gets no assignments, and the form of any equal expression that
   does.
 - All that's said above of the map, unused bits and undoing holds, with a routine's inputs for its
@@ -214,9 +222,10 @@ These are tested by examples, and many of them on random trees.
 - That a routine's plain fields, unused bits and verdict are the same as the written-out
   expression's, beyond both being true, and so is its form wherever that map has no opaque field.
   That one with no assignments gets its result's answers.
-- Which of a routine's values are kept, what they're called, that no `opaque` node is added, and how
-  large the answer is. It may be longer than what you wrote: 64 steps of a CRC go from 513 nodes to
-  592.
+- Which of a routine's values are kept, that no `opaque` node is added, and how large the answer is.
+  It may be longer than what you wrote: 64 steps of a CRC go from 513 nodes to 592.
+- That a kept value has its first name unless another needs it, and that reusing names changes
+  nothing else about the answer's values, their order or their steps.
 - Which of several faults is reported, and the order and grouping of unused ranges.
 - The functions that build expressions, and everything that's printed.
 - Calls end, don't panic, and take no longer than the section on size says.
