@@ -158,24 +158,28 @@ simplifies to one nested expression.
 These hold for every call that returns, for all inputs and whatever the opaque operations do. They
 rest on [src/meaning.stet](src/meaning.stet), which defines each node's width and value, and which
 is only checked by reading. The claims are in [bittrace.stet](bittrace.stet), and those that compare
-two calls are in [proved.stet](proved.stet).
+two calls are in [proved.stet](proved.stet). They're about the values that a call returns. How those
+are printed, and so any text that you paste, is only tested.
 
 A bit takes an *opaque step* if it comes through an `opaque` node, or an `&` or an `|` of two bits
 that aren't constants, equal or opposite. A step that's shifted out or masked off doesn't count. An
 expression *only moves bits* if no bit takes an opaque step, and each ends up as a constant, an
-input bit or its inverse ([src/direct.stet](src/direct.stet)).
+input bit or its inverse ([src/direct.stet](src/direct.stet)). So `(x & y) | (x & ~y)` doesn't only
+move bits, although it equals `x`.
 
 **Simplifying**
 - The result has the original's width and value. It's valid, and has only the original's words.
 - It has none of the idle steps that are listed above ([src/tidy.stet](src/tidy.stet)).
 - Equal expressions that only move bits get the same form, provided that a name has the same width
   in both. So do any other equal expressions whose maps have no opaque fields.
-- Such a form has at most four nodes for each field of the map, and one more.
+- If the map has no opaque fields, the result has at most four nodes for each field, and one more.
+  Nothing is proved about the size of any other answer.
 
 **The map**
 - Its fields cover the result, each bit has the value that its field says, and an input field names
-  bits that its word really has. `origin_of` is true too, for every bit of the result.
-- A bit that's only moved, flipped or fixed is never in an opaque field.
+  bits that its word really has. What `origin_of` says of a bit is true too.
+- A bit that takes no opaque step, and ends up as a constant, an input bit or its inverse, is never
+  in an opaque field.
 - Neighboring bits are joined: no field of constant or input bits could take the next bit up.
 
 **Unused bits**
@@ -184,8 +188,9 @@ input bit or its inverse ([src/direct.stet](src/direct.stet)).
 
 **Undoing**
 - After `:yes`, the input always comes back. After `:no(bit)`, some input gets that bit wrong.
-- If `forward` takes no opaque step, `:unknown(bit)` names a bit that takes one in `backward`, and
-  all the bits that take none come back. So with no opaque steps, the answer is never `:unknown`.
+- If neither expression takes an opaque step, the answer is never `:unknown`.
+- If only `backward` takes one, `:unknown(bit)` names a bit that does, and every bit that doesn't
+  comes back.
 
 **Refusals**
 - `check`, `simplify`, `map_bits` and `unused_bits` refuse an expression exactly when some node's
@@ -197,10 +202,11 @@ input bit or its inverse ([src/direct.stet](src/direct.stet)).
 
 **Routines,** as [src/writing_out.stet](src/writing_out.stet) writes them out
 - The simplified routine is valid. Written out, it has the original's width and value, no idle step,
-  and only the original's inputs, whichever names it reuses. Each name that it assigns is one that
-  you assigned, or else is new: it's no input's, and is assigned once.
-- A routine that only moves bits gets no assignments, and the form of any equal expression that
-  does.
+  and only the original's inputs, whichever names it reuses.
+- Each name that it assigns is one that you assigned, or else is new. A new name is no input's, and
+  is assigned once, but it may be an opaque operation's. Which name a value gets is only tested.
+- A routine that only moves bits gets no assignments. Its result has the same form as any equal
+  expression that only moves bits, provided that a name has the same width in both.
 - All that's said above of the map, unused bits and undoing holds, with a routine's inputs for its
   words. No name that a map assigns is assigned twice, or is an input's.
 - A routine is refused exactly when some part's widths don't match, or a name has two widths. The
