@@ -73,3 +73,64 @@ README.md or NOTES.md allows each of these, but each could hurt a user.
   `zext(f(x), 32) ^ zext(f(x), 32)` reads as zero, and isn't.
 - **A long enough chain can't be printed.** `x = f(x)`, a million times, simplifies to one nested
   expression, and printing that or its map overflows the stack. 300,000 are fine.
+
+## 2027-01-09, a second look, at 9454b66
+The code is the same as above, and so are the conventions. This review looked at what that one
+didn't: plain expressions, whether terms really cancel, and the order of operands. Again no value,
+map or verdict was wrong. There are two new bugs, one of form and one of time.
+
+### What I tried
+All of it went through an uncommitted package that added this one with `stet add`.
+- 18,000 random expressions and 18,000 routines, against a bit-by-bit tracer of my own. The unused
+  ranges were exactly right, each form traced to the same bits, and each kept value had its first
+  name or a new one.
+- 80,000 short `^` chains that have one term twice, as expressions and as routines. That's bug 1.
+- 20,000 round trips of up to 65 bits, against my own model of small bits. Rules 6 and 7 held.
+- Some 68,000 random rounds on words of up to 8 bits, each repeated 150 times. None was slow or
+  panicked. Two grew as in bug 3 above.
+- Real code. AES, PRESENT, SHA-1, GHASH, TEA, MT19937, a 64 by 64 transposition and a table-driven
+  CRC take under 0.2 s. Simon with its key schedule, and 256 steps of xoshiro, take 8 s.
+- Six kinds of nesting 100,000 levels deep, masks of a million bits, refusals at the limits of an
+  Int, and README.md's two examples.
+
+### Bugs
+**1. A term that comes twice in an `^` doesn't cancel if there's a constant or a `~` between.**
+- Input: `x ^ f(k) ^ 32'h1b ^ rotl(y, 8) ^ f(k)`, which is a mask that's put on and taken off again
+  around two other steps.
+- Right: `x ^ 32'h1b ^ rotl(y, 8)`, or any form without `f`. NOTES.md says that two such operations
+  cancel, and only makes an exception for chains of over 16 terms. README.md says that in a routine
+  "operations cancel and merge across assignments".
+- Seen: `simplify` returns it unchanged. So the form still calls `f(k)` twice, although
+  `unused_bits` reports all of `k` as unused and the map has no `f`. It does cancel without the
+  constant, or with `y` for `rotl(y, 8)`.
+- As the routine `x = x ^ f(k)`, `x = x ^ 32'h1b`, `x = x ^ rotl(y, 8)`, with the result `x ^ f(k)`,
+  it gives `t_1 = f(k)` and `x ^ t_1 ^ 32'h1b ^ rotl(y, 8) ^ t_1`.
+- These come back unchanged too: `~(x ^ f(k)) ^ rotl(y, 8) ^ f(k)`, `x ^ k ^ 32'h1b ^ rotl(y, 8) ^ k`
+  and `x ^ 32'h1b ^ rotl(y, 8) ^ 32'h1b`. Of 40,000 random chains with `f(k)` twice and no `~`, at
+  least 1,400 kept it.
+
+**2. A sum of 5,000 words takes over three minutes if each new term is written on the left.**
+- Input: a checksum of different words, built by `sum = w.bit_xor(sum)` for each word `w`. That's
+  `w4999 ^ (w4998 ^ (… ^ w0))`.
+- Right: about as long as with `sum = sum.bit_xor(w)`, which takes 2.3 s. README.md says that a chain
+  of 5,000 fields joined by `^` takes about a second, and four times as long when it's twice as long.
+- Seen: time grows with the cube. `simplify` takes 1.4 s for 1,000 words, 13 s for 2,000 and 200 s
+  for 5,000. `unused_bits` takes 13 s for 2,000, against 0.2 s the other way round.
+- A routine doesn't help. With 3,000 assignments `x = w ^ x`, `simplify_routine` takes 63 s, and with
+  `x = x ^ w` it takes 0.7 s.
+
+**More inputs like the first review's bug 1,** to try a fix on. To simplify, Trivium's 1,152 steps
+of setup take 151 s and 3.7 GB, Gimli's 24 rounds 96 s and 5.7 GB, and KeeLoq's 528 rounds 61 s and
+1.5 GB. Trivium and KeeLoq work out one new bit at a time, so it isn't only wide permutations.
+
+### For the owner to decide
+README.md or NOTES.md allows both of these.
+- **A mask over a signed value can come back ten times as long.** `sext(v, 32) & 32'h55555555`, with
+  a 16-bit `v`, goes from 4 nodes to 45, with a term such as `(zext(v[15], 32) << 16)` for each copy
+  of the sign. `(x >>> 8) & 32'h55555555` goes from 4 to 24. The one form may be longer than what
+  was written, but this is a single shift and mask, and SPEC.md promises a compact equivalent.
+- **A shift register that's written with shifts and masks gets `:unknown`.** Take eight steps of
+  `x = (x >> 1) | (((x ^ ((x >> 5) & (x >> 30)) ^ (x >> 16)) & 32'h1) << 31)`, and eight of its
+  inverse, `x = (x << 1) | (((x >> 31) ^ ((x >> 4) & (x >> 29)) ^ (x >> 15)) & 32'h1)`. That's
+  `:unknown(2)`. With slices, as in `x[5] & x[30]`, even 32 steps get `:yes`. So two `&`s that agree
+  on the one bit that's kept don't cancel, and README.md doesn't say to write slices.
