@@ -1,11 +1,7 @@
 # Notes
 
 ## Open questions about the spec
-- What if a value can't have the name that I first gave it, because that would overwrite something
-  that's still read? After `t = x` and `x = f(x)`, `h(x, x, t)` reads both values of `x`, and the
-  copy `t` isn't kept. I take it that rule 9 wins, so it becomes `x_1 = f(x)` and `h(x_1, x_1, x)`.
-  An input always holds its name until its last read. Of two kept values that need one name at the
-  same time, the later has it. The other gets a new name.
+None.
 
 ## Rules that must always hold
 1. My simplified expression has the same width as the original, and the same value for every input.
@@ -26,6 +22,8 @@
 12. Giving my names back changes only names. The same values are kept as if each had a name to
     itself, in the same order and with the same steps.
 13. The same routine always gets the same names.
+14. The same value comes before my names. An input holds its name until its last read, and of two
+    kept values that need one name at once, the later has it. The other gets a new name.
 
 ## Other rules that a user would notice
 - An expression "only moves, flips or fixes bits" if each of its steps does: every `&` and `|`
@@ -62,7 +60,7 @@
 - In a routine, a mismatch in any part is reported before a name with two widths. A word inside an
   assignment is blamed before the name that's assigned.
 - In a simplified routine, a value that's kept has the name that I first gave it, even if I assigned
-  that name more than once or it's an input's, unless rule 9 forbids it.
+  that name more than once or it's an input's, unless rule 14 forbids it.
 - The name that I first gave a value is that of the first assignment that traces to its bits, even
   one that nothing needs. So after `t = f(x)` and `v = f(x)`, `h(v, v)` keeps `t`. If those
   bits are kept twice, as `a ^ b` and as `b ^ a`, they're two values with one first name.
