@@ -1,7 +1,7 @@
 // A simplified routine has the caller's names.
 
 import bittrace {
-  Assignment, Expr, Routine, assign, check, constant, map_bits, map_routine_bits, routine,
+  Assignment, Expr, Routine, assign, check, constant, map_bits, map_routine_bits, opaque, routine,
   simplify_routine,
 }
 import ./routines { Shape, drawn_routine, numbered, renamed, repeated, write_out }
@@ -177,4 +177,28 @@ test "a value only goes without its first name if having it would change what's 
       expect numbered(renamed(simple, wanted)) != numbered(simple)
     }
   }
+}
+
+test "a new name doesn't hide an opaque operation" {
+  x = w("x")
+  code = routine([assign("x", f(x))], h([f(x), f(x), opaque("t_1", [x], 32)]))
+  expect "{simplify_routine(code)}" == "x = f(x)\nt_2 = f(x)\nh(t_2, t_2, t_1(x))"
+  expect "{map_routine_bits(code)}" == """
+    x_1 = f(x)
+    t_2 = f(x_1)
+    [31:0] = opaque (h(t_2, t_2, t_1(x_1)))[31:0]
+    """
+}
+
+test "nor one that nothing needs" {
+  x = w("x")
+  code = routine([assign("u", opaque("x_1", [w("y")], 32)), assign("x", f(x))], h([x, x]))
+  expect "{simplify_routine(code)}" == "x = f(x)\nh(x, x)"
+  expect "{map_routine_bits(code)}" == "x_2 = f(x)\n[31:0] = opaque (h(x_2, x_2))[31:0]"
+}
+
+test "the caller's own name is kept, even if an opaque operation has it too" {
+  code = routine([assign("f", f(w("x")))], h([w("f"), w("f")]))
+  expect "{simplify_routine(code)}" == "f = f(x)\nh(f, f)"
+  expect "{map_routine_bits(code)}" == "f = f(x)\n[31:0] = opaque (h(f, f))[31:0]"
 }
