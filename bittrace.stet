@@ -171,6 +171,7 @@ pub fn map_routine_bits(routine: Routine) -> BitMap fails RoutineRefusal {
   claim if succeeds { result.traces_moved_bits(whole(routine)) }
   claim if succeeds and only_moves_bits(whole(routine)) { result.has_no_opaque_field() }
   claim if succeeds { has_new_names(result.assignments, inputs_of(routine)) }
+  claim if succeeds { has_own_or_new_names(result.assignments, routine) }
   claim if fails refusal { is_justified_in(refusal, routine) }
 
   routine_forms.map_bits(routine, routine_widths.check(routine).words)
@@ -188,10 +189,7 @@ pub fn simplify_routine(routine: Routine) -> Routine fails RoutineRefusal {
     is_tidy(whole(result)) and is_within(whole(result), inputs_of(routine))
   }
 
-  claim if succeeds {
-    has_own_or_new_names(result.assignments, routine.assignments, inputs_of(routine))
-  }
-
+  claim if succeeds { has_own_or_new_names(result.assignments, routine) }
   claim if fails refusal { is_justified_in(refusal, routine) }
 
   routine_forms.simplify(routine, routine_widths.check(routine).words)

@@ -3,7 +3,7 @@
 import ./direct { is_moved_at }
 import ./expr { Expr, bit_range }
 import ./form { Form }
-import ./listing { Listing, has_new_names }
+import ./listing { Listing, has_new_names, has_own_or_new_names }
 import ./meaning { WordBit, World, bit_of, has_word, width_of, words_match }
 import ./probing { same_word, shows_moved_bits }
 import ./rebuild { run_form }
@@ -165,9 +165,13 @@ pub fn shared(map: BitMap, wiring: Wiring, named: [NamedForm], take listing: Lis
   proved require map.assignments.size == 0 and has_fields_of(map, wiring)
   proved require wiring.is_within(listing.scope)
   proved require every value in named { value.form.is_within(listing.scope) }
-  proved require every value in named { assigns(listing.original, value.name, value.form.width) }
+  proved require every value in named {
+    assigns(listing.original.assignments, value.name, value.form.width)
+  }
+
   proved require listing.naming is :distinct and listing.assignments.size == 0
   claim has_new_names(result.assignments, old listing.scope)
+  claim has_own_or_new_names(result.assignments, old listing.original)
   claim result.has_no_opaque_field() == map.has_no_opaque_field()
     and result.is_joined() == map.is_joined()
   claim every expr: Expr {

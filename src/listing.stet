@@ -6,7 +6,7 @@ import ./routine { Assignment, Routine }
 import ./routine_widths { lists_inputs }
 import ./substitution { leaves_alone, substituted }
 import ./writing_out {
-  assigns, inputs_of, is_valid_routine, part_of, uses, uses_at, writes_out, written_out,
+  assigns, calls, inputs_of, is_valid_routine, part_of, uses, uses_at, writes_out, written_out,
 }
 
 // A map's names are `distinct`, so each value has one to itself. A simplified routine's are
@@ -14,21 +14,22 @@ import ./writing_out {
 pub type Naming = distinct | reused
 
 // `taken` has the inputs, which are the words of `scope`, and the names that have been given.
-// `counts` says how often the caller's `original` assignments have each name, and `suffixes` has
+// `counts` says how often the caller's `original` routine assigns each name, and `suffixes` has
 // the last number that was tried after each.
 pub type Listing {
   pub readonly naming: Naming,
   pub readonly assignments: List<Assignment> = [],
   pub readonly scope: ProofOnly<Expr>,
-  pub readonly original: ProofOnly<List<Assignment>>,
+  pub readonly original: ProofOnly<Routine>,
   taken: Set<Text>,
   counts: Map<Text, Int>,
   suffixes: Map<Text, Int> = Map(),
 }
   claim @naming is :reused or has_new_names(@assignments, @scope)
-  claim has_own_or_new_names(@assignments, @original, @scope)
-  claim words_match(@scope, @scope) and has_one_width_each(@original, @scope)
-  claim every assignment in @original { @counts.has(assignment.name) }
+  claim has_own_or_new_names(@assignments, @original)
+  claim @scope == inputs_of(@original)
+  claim words_match(@scope, @scope) and has_one_width_each(@original.assignments, @scope)
+  claim every assignment in @original.assignments { @counts.has(assignment.name) }
   claim every name: Text { not has_name(@scope, name) or @taken.has(name) }
   claim every assignment in @assignments {
     @taken.has(assignment.name) and can_read(assignment.value, @assignments, @scope)
@@ -42,17 +43,14 @@ pub spec fn has_new_names(assignments: [Assignment], scope: Expr) -> Bool {
   }
 }
 
-// Whether each name is one that `original` assigns, with that width, or else is new: it's in
-// neither `original` nor `scope`, and is assigned once.
-pub spec fn has_own_or_new_names(
-  assignments: [Assignment],
-  original: [Assignment],
-  scope: Expr,
-) -> Bool {
+// Whether each name is one that `original` assigns, with that width, or else is new: no input,
+// assignment or opaque operation of `original` has it, and it's assigned once.
+pub spec fn has_own_or_new_names(assignments: [Assignment], original: Routine) -> Bool {
   every at, assignment in assignments {
-    assigns(original, assignment.name, width_of(assignment.value))
-      or (not has_name(scope, assignment.name)
-        and (every own in original { own.name != assignment.name })
+    assigns(original.assignments, assignment.name, width_of(assignment.value))
+      or (not has_name(inputs_of(original), assignment.name)
+        and not calls(original, assignment.name)
+        and (every own in original.assignments { own.name != assignment.name })
         and every earlier in 0..at { assignments[earlier].name != assignment.name })
   }
 }
@@ -89,7 +87,7 @@ pub spec fn Listing.spells(self, text: Expr, expr: Expr) -> Bool {
 // `inputs` has the width of each of the routine's inputs.
 pub fn Listing.new(routine: Routine, inputs: Map<Text, Int>, naming: Naming) -> Listing {
   proved require is_valid_routine(routine) and lists_inputs(inputs, routine)
-  claim result.scope == inputs_of(routine) and result.original == routine.assignments
+  claim result.scope == inputs_of(routine) and result.original == routine
   claim result.naming == naming and result.assignments.size == 0
 
   proof writes_out(routine)
@@ -102,7 +100,7 @@ pub fn Listing.new(routine: Routine, inputs: Map<Text, Int>, naming: Naming) -> 
   Listing {
     naming,
     scope: proof_only(inputs_of(routine)),
-    original: proof_only(routine.assignments),
+    original: proof_only(routine),
     taken: Set.of(inputs.keys()),
     counts,
   }
@@ -118,12 +116,12 @@ pub fn Listing.keep(
   is_free: Bool,
 ) -> Expr {
   proved require can_read(value, @assignments, @scope) and width == width_of(value)
-  proved require first_name is not some(own) or assigns(@original, own, width)
+  proved require first_name is not some(own) or assigns(@original.assignments, own, width)
   claim @scope == old @scope and @original == old @original and @naming == old @naming
   claim result is :word(name, _)
     and (@naming is :distinct
       or (is_free and first_name == name)
-      or every own in @original { own.name != name })
+      or every own in @original.assignments { own.name != name })
   claim every expr: Expr { not (old self).spells(value, expr) or @spells(result, expr) }
   claim every text: Expr {
     is_overwritten =

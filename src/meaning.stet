@@ -194,6 +194,20 @@ pub spec fn has_word(expr: Expr, name: Text, width: Int) -> Bool {
   }
 }
 
+// Whether an `opaque` node with this name is anywhere in the expression.
+pub spec fn has_call(expr: Expr, name: Text) -> Bool {
+  match expr {
+    :word(_, _) | :constant(_, _) => false
+    :invert(operand) | :shift(_, operand, _) | :slice(operand, _, _) | :extend(_, operand, _) => {
+      has_call(operand, name)
+    }
+    :bitwise(_, left, right) => has_call(left, name) or has_call(right, name)
+    :concat(parts) => any part in parts { has_call(part, name) }
+    :opaque(found, operands, _) => found == name
+      or any operand in operands { has_call(operand, name) }
+  }
+}
+
 pub spec fn operands_of(expr: Expr) -> List<Expr> {
   match expr {
     :word(_, _) | :constant(_, _) => []

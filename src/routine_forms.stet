@@ -23,7 +23,7 @@ pub spec fn is_form_of(simple: Routine, routine: Routine) -> Bool {
     and is_equivalent(whole(simple), whole(routine))
     and is_tidy(whole(simple))
     and is_within(whole(simple), inputs_of(routine))
-    and has_own_or_new_names(simple.assignments, routine.assignments, inputs_of(routine))
+    and has_own_or_new_names(simple.assignments, routine)
 }
 
 // Whether it's true of the routine, names only its inputs, and traces each bit that's only moved.
@@ -34,6 +34,7 @@ pub spec fn is_map_of(map: BitMap, routine: Routine) -> Bool {
     and map.traces_moved_bits(whole(routine))
     and (not only_moves_bits(whole(routine)) or map.has_no_opaque_field())
     and has_new_names(map.assignments, inputs_of(routine))
+    and has_own_or_new_names(map.assignments, routine)
 }
 
 // Here and below, `inputs` has the width of each of the routine's inputs.

@@ -23,7 +23,10 @@ pub fn share(
   spec scope = old listing.scope
   proved require every form in forms { form.is_within(listing.scope) }
   proved require every value in named { value.form.is_within(listing.scope) }
-  proved require every value in named { assigns(listing.original, value.name, value.form.width) }
+  proved require every value in named {
+    assigns(listing.original.assignments, value.name, value.form.width)
+  }
+
   proved require listing.assignments.size == 0
   proved require retracer is not some(given) or every graph: Graph { given.is_of(graph) }
   claim listing.scope == scope and result.size == forms.size
@@ -72,7 +75,8 @@ pub fn share(
 // Whether the caller assigned each of the names, with its node's width.
 spec fn are_own_names(first_names: Map<Int, Text>, graph: Graph, listing: Listing) -> Bool {
   every at, name in first_names {
-    0 <= at < graph.nodes.size and assigns(listing.original, name, graph.nodes[at].width)
+    0 <= at < graph.nodes.size
+      and assigns(listing.original.assignments, name, graph.nodes[at].width)
   }
 }
 

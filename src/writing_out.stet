@@ -3,7 +3,7 @@
 import ./expr { Expr }
 import ./lemmas { is_same_step }
 import ./meaning {
-  has_word, is_valid, is_well_formed, is_within, operands_of, width_of, words_match,
+  has_call, has_word, is_valid, is_well_formed, is_within, operands_of, width_of, words_match,
 }
 import ./routine { Assignment, Routine }
 import ./substitution { substituted, substitution_holds, words_after_substitution }
@@ -78,6 +78,11 @@ pub spec fn assigns(assignments: [Assignment], name: Text, width: Int) -> Bool {
   any assignment in assignments {
     assignment.name == name and width_of(assignment.value) == width
   }
+}
+
+// Whether any part, needed or not, has an opaque operation with this name.
+pub spec fn calls(routine: Routine, name: Text) -> Bool {
+  any at in 0..routine.assignments.size + 1 { has_call(part_of(routine, at), name) }
 }
 
 // Whether any part, needed or not, reads this word before it's assigned.
