@@ -24,6 +24,8 @@ None.
 13. The same routine always gets the same names.
 14. The same value comes before my names. An input holds its name until its last read, and of two
     kept values that need one name at once, the later has it. The other gets a new name.
+15. A new name is never that of an input, an assignment or an opaque operation of mine, needed or
+    not.
 
 ## Other rules that a user would notice
 - An expression "only moves, flips or fixes bits" if each of its steps does: every `&` and `|`
@@ -66,8 +68,8 @@ None.
   bits are kept twice, as `a ^ b` and as `b ^ a`, they're two values with one first name.
 - A value that I never named may be kept, and gets a new name. So once a routine has any assignment,
   `h(f(x), f(x))` becomes `t_1 = f(x)` and `h(t_1, t_1)`.
-- A new name is mine, or else `t`, with `_1`, `_2` and so on after it. It's none that the routine
-  has, and is assigned only once.
+- A new name is mine, or else `t`, with `_1`, `_2` and so on after it, and is assigned only
+  once. A name that I chose is kept even if an opaque operation has it too.
 - A slice that I didn't name is written wherever it's read, and gets no assignment. Nor does the `~`
   of a constant, which is how a wide one is written.
 - A map's assignments are chosen as a simplified routine's are, but each has a name to itself. A

@@ -14,8 +14,8 @@ import ./writing_out {
 pub type Naming = distinct | reused
 
 // `taken` has the inputs, which are the words of `scope`, and the names that have been given.
-// `counts` says how often the caller's `original` routine assigns each name, and `suffixes` has
-// the last number that was tried after each.
+// `counts` says how often the caller's `original` routine assigns each name, and `called` has the
+// names of its opaque operations. `suffixes` has the last number that was tried after each stem.
 pub type Listing {
   pub readonly naming: Naming,
   pub readonly assignments: List<Assignment> = [],
@@ -23,6 +23,7 @@ pub type Listing {
   pub readonly original: ProofOnly<Routine>,
   taken: Set<Text>,
   counts: Map<Text, Int>,
+  called: Set<Text>,
   suffixes: Map<Text, Int> = Map(),
 }
   claim @naming is :reused or has_new_names(@assignments, @scope)
@@ -30,6 +31,7 @@ pub type Listing {
   claim @scope == inputs_of(@original)
   claim words_match(@scope, @scope) and has_one_width_each(@original.assignments, @scope)
   claim every assignment in @original.assignments { @counts.has(assignment.name) }
+  claim every name: Text { not calls(@original, name) or @called.has(name) }
   claim every name: Text { not has_name(@scope, name) or @taken.has(name) }
   claim every assignment in @assignments {
     @taken.has(assignment.name) and can_read(assignment.value, @assignments, @scope)
@@ -103,6 +105,7 @@ pub fn Listing.new(routine: Routine, inputs: Map<Text, Int>, naming: Naming) -> 
     original: proof_only(routine),
     taken: Set.of(inputs.keys()),
     counts,
+    called: routine.operation_names(),
   }
 }
 
@@ -155,15 +158,16 @@ fn Listing.allows(self, name: Text, is_free: Bool) -> Bool {
   }
 }
 
-// A new name isn't one of the caller's, since that may yet be wanted for its own value.
+// A new name isn't one of the caller's, since that may yet be wanted for its own value. Nor
+// is it an operation's, which it would hide in code that's pasted.
 fn Listing.new_name(edit self, stem: Str) -> Text {
-  claim not @taken.has(result) and not @counts.has(result)
+  claim not @taken.has(result) and not @counts.has(result) and not @called.has(result)
   claim identical(self, Listing { ..old self, suffixes: @suffixes })
 
   loop {
     @suffixes.increment(stem)
     name = "{stem}_{@suffixes[stem]}"
-    if not @counts.has(name) and not @taken.has(name) { return name }
+    if not @counts.has(name) and not @taken.has(name) and not @called.has(name) { return name }
   }
 }
 

@@ -1,7 +1,8 @@
 // Code as it's written: a run of assignments, and then a result.
 
 import ./expr { Expr }
-import ./writing_out { part_of }
+import ./meaning { has_call, operands_of }
+import ./writing_out { calls, part_of }
 
 pub data Assignment { name: Text, value: Expr }
 
@@ -17,6 +18,39 @@ pub fn Routine.part(self, at: Int) -> read Expr {
   claim result == part_of(self, at)
 
   if at < @assignments.size { @assignments[at].value } else { @result }
+}
+
+// The names of its opaque operations, needed or not.
+pub fn Routine.operation_names(self) -> Set<Text> {
+  claim every name: Text { not calls(self, name) or result.has(name) }
+
+  var names = Set<Text>()
+  for at in 0..@assignments.size + 1 {
+    invariant every name: Text {
+      every done in 0..at { not has_call(part_of(self, done), name) or names.has(name) }
+    }
+
+    add_operation_names(@part(at), edit names)
+  }
+
+  names
+}
+
+fn add_operation_names(expr: Expr, edit names: Set<Text>) {
+  claim every name: Text {
+    names.has(name) == ((old names).has(name) or has_call(expr, name))
+  }
+
+  for at, operand in expr.operands() {
+    invariant every name: Text {
+      names.has(name)
+        == ((old names).has(name) or any done in 0..at { has_call(operands_of(expr)[done], name) })
+    }
+
+    add_operation_names(operand, edit names)
+  }
+
+  if expr is :opaque(name, _, _) { names.add(name) }
 }
 
 pub Assignment is Shown {
