@@ -26,6 +26,8 @@ None.
     kept values that need one name at once, the later has it. The other gets a new name.
 15. A new name is never that of an input, an assignment or an opaque operation of mine, needed or
     not.
+16. No chain of `^` in my simplified expression, routine or map has the same term twice. Brackets
+    and `~` don't end a chain, and an assigned name is one term.
 
 ## Other rules that a user would notice
 - An expression "only moves, flips or fixes bits" if each of its steps does: every `&` and `|`

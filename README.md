@@ -71,6 +71,10 @@ Nowhere in a simplified expression, opaque operands included, is there:
 - an `&` with a constant of all ones, or an `|` or `^` with a constant zero
 - a shift by nothing, a rotation by whole turns, or a slice or extension that keeps the width
 
+Nor does any chain of `^` have the same term twice, be it a word, a constant or anything else.
+Brackets and `~` don't end a chain, and in a routine an assigned name is one term. That goes for a
+map's opaque fields too.
+
 ### When `undoes` says `:unknown`
 Follow a bit of the round trip back through `backward` and then `forward`, leaving out what's
 shifted out, sliced off or masked off by a constant. It's *small* if it comes through no `opaque`
@@ -223,6 +227,7 @@ These are tested by examples, and many of them on random trees.
   repeat an operation to do so, and that neighboring bits of one opaque operation are joined.
 - That opaque operations on the same bits cancel, with the sides of an `&` or an `|` in either
   order, and that unused bits are found around and inside them.
+- That no chain of `^` has a term twice.
 - That every small bit gets an answer. The answers themselves are proved.
 - That `undoes` ever gets beyond `:unknown` when `forward` takes an opaque step, and that it says
   `:no` when `forward` drops a bit that an opaque `backward` would have to bring back.

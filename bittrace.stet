@@ -96,7 +96,7 @@ pub fn map_bits(expr: Expr) -> BitMap fails Refusal {
   claim if fails refusal { is_justified(refusal, expr) }
 
   _ = widths.check(expr)
-  bit_map.of_wiring(tracer.trace(expr).wiring)
+  bit_map.unshared(tracer.trace(expr).wiring)
 }
 
 // Returns a compact expression with the same width and value. Expressions that only move, flip or
@@ -111,7 +111,7 @@ pub fn simplify(expr: Expr) -> Expr fails Refusal {
   claim if fails refusal { is_justified(refusal, expr) }
 
   _ = widths.check(expr)
-  tracer.trace(expr).form().expr
+  tracer.trace(expr).simplified().expr
 }
 
 // Returns the input bits that the result never reads. The words come in the order that they first

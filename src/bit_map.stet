@@ -1,10 +1,11 @@
 // A wiring, as the package's users see it.
 
+import ./chains { without_twins }
 import ./direct { is_moved_at }
 import ./expr { Expr, bit_range }
 import ./form { Form }
 import ./listing { Listing, has_new_names, has_own_or_new_names }
-import ./meaning { WordBit, World, bit_of, has_word, width_of, words_match }
+import ./meaning { WordBit, World, bit_of, has_word, is_equivalent, width_of, words_match }
 import ./probing { same_word, shows_moved_bits }
 import ./rebuild { run_form }
 import ./routine { Assignment, lines }
@@ -160,10 +161,36 @@ pub fn of_wiring(wiring: Wiring) -> BitMap {
   BitMap { width: wiring.width, fields: wiring.runs.map(run => field(run)) }
 }
 
+// An expression's map, which has no assignments.
+pub fn unshared(wiring: Wiring) -> BitMap {
+  require wiring.width > 0
+  proved require wiring.is_reduced()
+  claim result.fields.size == wiring.runs.size and result.assignments.size == 0
+  claim result.has_no_opaque_field() == wiring.is_plain()
+  claim every expr: Expr {
+    (not shows_moved_bits(wiring, expr) or result.traces_moved_bits(expr))
+      and (not wiring.describes(expr) or result.describes(expr))
+  }
+
+  claim every expr: Expr {
+    if wiring.is_within(expr) and words_match(expr, expr) {
+      result.is_joined() and result.names_bits_of(expr)
+    }
+  }
+
+  map = of_wiring(wiring)
+  if wiring.runs.all(run => run.signal.taps.all(tap => tap.source.expr is :word(_, _))) {
+    return map
+  }
+
+  sources = wiring.runs.map(run => labeled_source_of(run))
+  map.with_sources(without_twins(sources).map(form => form.expr), [], proof_only(wiring))
+}
+
 // The same map, with the values that its opaque fields read twice as assignments.
 pub fn shared(map: BitMap, wiring: Wiring, named: [NamedForm], take listing: Listing) -> BitMap {
   proved require map.assignments.size == 0 and has_fields_of(map, wiring)
-  proved require wiring.is_within(listing.scope)
+  proved require wiring.is_within(listing.scope) and wiring.is_reduced()
   proved require every value in named { value.form.is_within(listing.scope) }
   proved require every value in named {
     assigns(listing.original.assignments, value.name, value.form.width)
@@ -172,18 +199,53 @@ pub fn shared(map: BitMap, wiring: Wiring, named: [NamedForm], take listing: Lis
   proved require listing.naming is :distinct and listing.assignments.size == 0
   claim has_new_names(result.assignments, old listing.scope)
   claim has_own_or_new_names(result.assignments, old listing.original)
-  claim result.has_no_opaque_field() == map.has_no_opaque_field()
-    and result.is_joined() == map.is_joined()
-  claim every expr: Expr {
-    (not map.describes(expr) or result.describes(expr))
-      and (not map.names_bits_of(expr) or result.names_bits_of(expr))
-      and (not map.traces_moved_bits(expr) or result.traces_moved_bits(expr))
-  }
+  claim result.says_as_much_as(map)
 
   proof runs_are_within(wiring)
   texts = share(wiring.runs.map(run => source_of(run)), named, edit listing)
-  fields = List.filled_by(map.fields.size, at => {
-    made = map.fields[at]
+  map.with_sources(texts, listing.assignments, proof_only(wiring))
+}
+
+pub spec fn BitMap.says_as_much_as(self, map: BitMap) -> Bool {
+  @has_no_opaque_field() == map.has_no_opaque_field()
+    and @is_joined() == map.is_joined()
+    and every expr: Expr {
+      (not map.describes(expr) or @describes(expr))
+        and (not map.names_bits_of(expr) or @names_bits_of(expr))
+        and (not map.traces_moved_bits(expr) or @traces_moved_bits(expr))
+    }
+}
+
+// Writes each opaque field's operation as the text at its position, which may read the assignments.
+fn BitMap.with_sources(
+  self,
+  texts: [Expr],
+  take assignments: List<Assignment>,
+  wiring: ProofOnly<Wiring>,
+) -> BitMap {
+  proved require @assignments.size == 0 and has_fields_of(self, wiring) and wiring.is_reduced()
+  proved require texts.size == wiring.runs.size and every at, text in texts {
+    is_source_of(written_out(text, assignments), wiring.runs[at])
+  }
+
+  claim result.says_as_much_as(self)
+  claim result.assignments == old assignments and result.fields.size == @fields.size
+
+  prove every at, made in @fields {
+    if made.origin is :opaque(operation, bits) {
+      every world: World {
+        every i in 0..made.width {
+          bit_of(written_out(texts[at], assignments), bits.index(i), world)
+            == bit_of(operation, bits.index(i), world)
+        }
+      }
+    }
+  } by {
+    same_source(wiring, at, made, written_out(texts[at], assignments))
+  }
+
+  fields = List.filled_by(@fields.size, at => {
+    made = @fields[at]
     if made.origin is :opaque(_, bits) {
       Field { ..made, origin: :opaque(texts[at], bits) }
     } else {
@@ -191,7 +253,7 @@ pub fn shared(map: BitMap, wiring: Wiring, named: [NamedForm], take listing: Lis
     }
   })
 
-  BitMap { width: map.width, assignments: listing.assignments, fields }
+  BitMap { width: @width, assignments, fields }
 }
 
 // What a run's field takes its bits from.
@@ -200,6 +262,12 @@ fn source_of(run: Run) -> Form {
   claim every scope: Expr { not run.signal.is_within(scope) or result.is_within(scope) }
 
   if run.signal.taps is [tap] { tap.source } else { run_form(run) }
+}
+
+fn labeled_source_of(run: Run) -> Form {
+  claim is_source_of(result.expr, run)
+
+  source_of(Run { ..run, signal: run.signal.labeled() })
 }
 
 fn field(run: Run) -> Field {
@@ -293,8 +361,8 @@ pub spec fn has_fields_of(map: BitMap, wiring: Wiring) -> Bool {
 
 // Whether it's what the run's one tap reads, or else has all of the run's bits.
 pub spec fn is_source_of(expr: Expr, run: Run) -> Bool {
-  if run.signal.taps is [tap] { return expr == tap.source.expr }
-  every world: World {
+  if run.signal.taps is [tap] { return is_equivalent(expr, tap.source.expr) }
+  width_of(expr) == run.high - run.low and every world: World {
     every i in 0..run.high - run.low {
       bit_of(expr, i, world) == run.signal.bit(run.low + i, world)
     }
@@ -316,6 +384,8 @@ pub spec fn is_field_of(made: Field, run: Run) -> Bool {
     :opaque(operation, bits) => {
       is_source_of(operation, run)
         and (run.signal.taps.size == 1 or (bits.low == 0 and not bits.is_repeated))
+        and (run.signal.taps is not [tap]
+          or (bits.low == tap.pin(run.low).index and bits.is_repeated == tap.is_repeated))
     }
   }
 }
@@ -328,6 +398,24 @@ proof fn stay_apart(lower: Run, lower_field: Field, upper: Run, upper_field: Fie
   claim not lower_field.could_take(upper_field.origin)
 
   if lower.signal.taps is [a] and upper.signal.taps is [b] { same_word(a.source, b.source, scope) }
+}
+
+// A field only reads bits that its source has, so any way of writing that will do.
+proof fn same_source(wiring: Wiring, at: Int, made: Field, text: Expr) {
+  require 0 <= at < wiring.runs.size, is_field_of(made, wiring.runs[at])
+  require wiring.is_reduced(), is_source_of(text, wiring.runs[at])
+  claim if made.origin is :opaque(operation, bits) {
+    every world: World {
+      every i in 0..made.width {
+        bit_of(text, bits.index(i), world) == bit_of(operation, bits.index(i), world)
+      }
+    }
+  }
+
+  spec run = wiring.runs[at]
+  prove wiring.cell(run.low) == run.signal.cell(run.low) and run.signal.is_reduced_at(run.low)
+  prove wiring.cell(run.high - 1) == run.signal.cell(run.high - 1)
+    and run.signal.is_reduced_at(run.high - 1)
 }
 
 proof fn names_real_bits(wiring: Wiring, at: Int, made: Field, scope: Expr) {

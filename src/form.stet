@@ -5,9 +5,10 @@ import big { Nat }
 import ./direct { is_direct, is_direct_at, is_direct_from, is_direct_step }
 import ./expr { Bitwise, Expr, Extension, Shift, is_set }
 import ./labels { Labels }
+import ./lemmas { equivalent_parts }
 import ./meaning {
-  World, applied, bit_from, bit_of, has_one, is_well_formed, is_within, operands_of, shifted_index,
-  size_of, width_from, width_of,
+  World, applied, bit_from, bit_of, has_one, is_equivalent, is_well_formed, is_within, operands_of,
+  shifted_index, size_of, width_from, width_of,
 }
 import ./tidy { is_constant_of, is_neutral, is_tidy }
 
@@ -126,6 +127,32 @@ pub fn Form.opaque(name: Str, operands: [Form], width: Int) -> Form {
     width,
     labels,
     expr: :opaque(name, Frozen.of(operands.map(operand => operand.expr)), width),
+  }
+}
+
+// The same step as `node`, over other forms of its operands.
+pub fn Form.of_step(node: Expr, operands: [Form]) -> Form {
+  spec exprs = operands_of(node)
+  proved require is_well_formed(node) and operands.size == exprs.size
+  proved require every at, operand in operands { is_equivalent(operand.expr, exprs[at]) }
+  claim is_equivalent(result.expr, node)
+  claim every scope: Expr {
+    if is_within(node, scope) and every operand in operands { operand.is_within(scope) } {
+      result.is_within(scope)
+    }
+  }
+
+  proof equivalent_parts(operands.map(operand => operand.expr), exprs)
+  match node {
+    :word(name, width) => Form.word(name, width)
+    :constant(value, width) => Form { size: max(value.limbs.size, 1), width, expr: node }
+    :invert(_) => operands[0].inverted()
+    :bitwise(operator, _, _) => operands[0].combined(operator, operands[1])
+    :shift(kind, _, amount) => operands[0].shifted(kind, amount)
+    :slice(_, low, width) => operands[0].sliced(low, width)
+    :concat(_) => Form.concat(operands)
+    :extend(kind, _, width) => operands[0].extended(kind, width)
+    :opaque(name, _, width) => Form.opaque(name, operands, width)
   }
 }
 

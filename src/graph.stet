@@ -47,6 +47,12 @@ pub spec fn Graph.extends(self, earlier: Graph) -> Bool {
   earlier.nodes.size <= @nodes.size and every at, node in earlier.nodes { @nodes[at] == node }
 }
 
+pub spec fn Graph.has_roots(self, roots: [Int], forms: [Form]) -> Bool {
+  roots.size == forms.size and every at, root in roots {
+    0 <= root < @nodes.size and @nodes[root].expr == forms[at].expr
+  }
+}
+
 pub fn Graph.new() -> Graph { Graph {} }
 
 // Returns the position of the form's top node.
@@ -57,6 +63,30 @@ pub fn Graph.add(edit self, form: Form) -> Int {
   }
 
   @add_tree(form.expr, form.labels)
+}
+
+// Returns the position of each form's top node.
+pub fn Graph.add_all(edit self, forms: [Form]) -> List<Int> {
+  claim @extends(old self) and @has_roots(result, forms)
+  claim every scope: Expr {
+    if (old self).is_within(scope) and every form in forms { form.is_within(scope) } {
+      @is_within(scope)
+    }
+  }
+
+  var roots = List<Int>()
+  for done, form in forms {
+    invariant @extends(old self) and @has_roots(roots, forms[..done])
+    invariant every scope: Expr {
+      if (old self).is_within(scope) and every each_form in forms { each_form.is_within(scope) } {
+        @is_within(scope)
+      }
+    }
+
+    roots.push(@add(form))
+  }
+
+  roots
 }
 
 fn Graph.add_tree(edit self, expr: Expr, labels: Labels) -> Int {

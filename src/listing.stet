@@ -1,10 +1,13 @@
 // The assignments of an answer, and the names that they get.
 
 import ./expr { Expr }
-import ./meaning { has_name, has_word, is_valid, is_well_formed, is_within, width_of, words_match }
+import ./meaning {
+  has_name, has_word, is_equivalent, is_valid, is_well_formed, is_within, width_of, words_match,
+}
 import ./routine { Assignment, Routine }
 import ./routine_widths { lists_inputs }
 import ./substitution { leaves_alone, substituted }
+import ./tidy { is_tidy }
 import ./writing_out {
   assigns, calls, inputs_of, is_valid_routine, part_of, uses, uses_at, writes_out, written_out,
 }
@@ -84,6 +87,12 @@ pub spec fn Listing.spells(self, text: Expr, expr: Expr) -> Bool {
   can_read(text, @assignments, @scope)
     and width_of(text) == width_of(expr)
     and written_out(text, @assignments) == expr
+}
+
+// Whether it's a way to write some tidy expression that has the same value.
+pub spec fn Listing.rewrites(self, text: Expr, expr: Expr) -> Bool {
+  made = written_out(text, @assignments)
+  @spells(text, made) and is_equivalent(made, expr) and is_tidy(made) and is_within(made, @scope)
 }
 
 // `inputs` has the width of each of the routine's inputs.

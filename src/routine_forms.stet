@@ -43,7 +43,7 @@ pub fn map_bits(routine: Routine, inputs: Map<Text, Int>) -> BitMap {
   claim is_map_of(result, routine)
 
   proof writes_out(routine)
-  if trace_unshared(routine) is some(traced) { return bit_map.of_wiring(traced.wiring) }
+  if trace_unshared(routine) is some(traced) { return bit_map.unshared(traced.wiring) }
 
   var operations = Operations(:cautious)
   traces = trace_routine(routine, edit operations)
@@ -61,7 +61,7 @@ pub fn simplify(routine: Routine, inputs: Map<Text, Int>) -> Routine {
   claim is_form_of(result, routine)
 
   if trace_unshared(routine) is some(traced) {
-    bare = Routine.of(traced.form().expr)
+    bare = Routine.of(traced.simplified().expr)
     proof writes_out(routine)
     return bare
   }

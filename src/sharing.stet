@@ -1,5 +1,6 @@
 // Writes some forms with an assignment for each value that they read more than once.
 
+import ./chains { cancel_twins, stands_for }
 import ./expr { Expr }
 import ./form { Form }
 import ./graph { Graph, Node }
@@ -31,7 +32,7 @@ pub fn share(
   proved require retracer is not some(given) or every graph: Graph { given.is_of(graph) }
   claim listing.scope == scope and result.size == forms.size
   claim listing.original == old listing.original and listing.naming == old listing.naming
-  claim every at, form in forms { listing.spells(result[at], form.expr) }
+  claim every at, form in forms { listing.rewrites(result[at], form.expr) }
 
   var graph = Graph(), first_names = Map<Int, Text>()
   for value in named {
@@ -40,16 +41,7 @@ pub fn share(
     _ = first_names.get_or_insert(graph.add(value.form), value.name)
   }
 
-  var roots = List<Int>()
-  for done, form in forms {
-    invariant graph.is_within(scope) and roots.size == done
-    invariant every at, root in roots {
-      0 <= root < graph.nodes.size and graph.nodes[root].expr == forms[at].expr
-    }
-
-    roots.push(graph.add(form))
-  }
-
+  var roots = graph.add_all(forms)
   var placements = plan(graph, roots, first_names)
   if take retracer is some(given) {
     spec planned = graph
@@ -62,6 +54,30 @@ pub fn share(
     placements.grow_to(graph.nodes.size, :unread)
   }
 
+  // A value that has canceled has fewer reads, so the plan is made again.
+  spec var written = forms
+  while cancel_twins(graph, roots, placements) is some(shorter) {
+    invariant placements.size == graph.nodes.size and graph.has_roots(roots, written)
+    invariant are_own_names(first_names, graph, listing)
+    invariant every at, node in graph.nodes {
+      placements[at] is :unread or is_within(node.expr, scope)
+    }
+
+    invariant written.size == forms.size
+      and every at, form in forms { stands_for(written[at], form.expr) }
+
+    prove are_read_within(shorter, placements, scope)
+    (graph, first_names) = graph_of_read(shorter, placements, first_names)
+    root_forms = roots.map(root => shorter[root])
+    spec written = root_forms
+    prove every at, form in root_forms {
+      stands_for(form, forms[at].expr) and form.is_within(scope)
+    }
+
+    roots = graph.add_all(root_forms)
+    placements = plan(graph, roots, first_names)
+  }
+
   last = last_reads(graph, roots, placements)
   holders = match listing.naming {
     :distinct => Set<Int>()
@@ -70,6 +86,54 @@ pub fn share(
 
   texts = write(graph, placements, first_names, holders, edit listing, proof_only(last))
   roots.map(root => texts[root] else panic("a root is read"))
+}
+
+// Given a new form for each node, returns a graph of those that are read, in the same order, and
+// their names. Two nodes may have become one, which then has the earlier name.
+fn graph_of_read(
+  forms: [Form],
+  placements: [Placement],
+  first_names: Map<Int, Text>,
+) -> (Graph, Map<Int, Text>) {
+  claim every scope: Expr {
+    not are_read_within(forms, placements, scope) or result.0.is_within(scope)
+  }
+
+  claim every at, name in result.1 {
+    0 <= at < result.0.nodes.size and any from in 0..forms.size {
+      first_names.get(from) == name and forms[from].width == result.0.nodes[at].width
+    }
+  }
+
+  var graph = Graph(), names = Map<Int, Text>()
+  for at, form in forms {
+    invariant every scope: Expr {
+      not are_read_within(forms, placements, scope) or graph.is_within(scope)
+    }
+
+    if placements[at] is not :unread { _ = graph.add(form) }
+  }
+
+  for at, name in first_names {
+    invariant every scope: Expr {
+      not are_read_within(forms, placements, scope) or graph.is_within(scope)
+    }
+
+    invariant every named_at, given in names {
+      0 <= named_at < graph.nodes.size and any from in 0..forms.size {
+        first_names.get(from) == given and forms[from].width == graph.nodes[named_at].width
+      }
+    }
+
+    if placements[at] is not :unread { _ = names.get_or_insert(graph.add(forms[at]), name) }
+  }
+
+  (graph, names)
+}
+
+spec fn are_read_within(forms: [Form], placements: [Placement], scope: Expr) -> Bool {
+  forms.size == placements.size
+    and every at, form in forms { placements[at] is :unread or form.is_within(scope) }
 }
 
 // Whether the caller assigned each of the names, with its node's width.

@@ -221,6 +221,24 @@ pub fn Signal.running_from(self, position: Int) -> Signal {
   Signal { is_flipped: @is_flipped, taps }
 }
 
+// The same bits, with each operation's number as its label, so that a graph only walks it once.
+pub fn Signal.labeled(self) -> Signal {
+  claim result.taps.size == @taps.size
+    and every at, tap in result.taps { tap.source.expr == @taps[at].source.expr }
+  claim every world: World {
+    every i: Int { result.bit(i, world) == @bit(i, world) }
+  }
+
+  taps = @taps.map(tap => Tap { ..tap, source: Frozen.of(tap.source.labeled(tap.source.number)) })
+  prove every world: World {
+    every i: Int { parity(taps, i, world) == parity(@taps, i, world) }
+  } by {
+    same_parity(taps, i, @taps, i, world)
+  }
+
+  Signal { is_flipped: @is_flipped, taps }
+}
+
 // Whether both read the same bits at this one position, in the same way.
 pub fn Signal.agrees_at(self, other: Signal, position: Int) -> Bool {
   claim result == (@cell(position) == other.cell(position))

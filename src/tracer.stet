@@ -1,5 +1,6 @@
 // Traces an expression from its leaves up.
 
+import ./chains { without_twins }
 import ./direct { is_direct_at, is_direct_from, only_moves_bits }
 import ./draft { Draft }
 import ./expr { Bitwise, Expr, Extension, Shift }
@@ -45,6 +46,14 @@ pub fn Traced.form(self) -> Form {
   claim @wiring.describes(result.expr)
 
   if @kept is some(draft) { draft.form } else { rebuild(@wiring) }
+}
+
+// The form that an expression simplifies to.
+pub fn Traced.simplified(self) -> Form {
+  claim every scope: Expr { not @is_within(scope) or result.is_within(scope) }
+  claim @wiring.describes(result.expr)
+
+  if @kept is some(draft) { without_twins([draft.form])[0] } else { rebuild(@wiring) }
 }
 
 fn Traced.draft(self) -> Draft {
