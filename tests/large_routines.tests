@@ -68,3 +68,18 @@ test "no routine makes a call panic" (code: Routine) {
   expect check_routine(simplify_routine(code)) == width and map_routine_bits(code).width == width
   expect unused_routine_bits(code) succeeds
 }
+
+// Each order of the three terms, bracketed both ways.
+fn sums_of(terms: [Expr]) -> List<Expr> {
+  [(0, 1, 2), (0, 2, 1), (1, 0, 2), (1, 2, 0), (2, 0, 1), (2, 1, 0)].flat_map(((i, j, k)) => {
+    (a, b, c) = (terms[i], terms[j], terms[k])
+    [a.bit_xor(b).bit_xor(c), a.bit_xor(b.bit_xor(c))]
+  })
+}
+
+test "a thousand rounds don't grow, however their `^` is ordered and bracketed" {
+  x = word("x", 32)
+  sums = sums_of([x, word("k", 32), opaque("f", [x], 32)])
+  code = routine(repeated([assign("x", sums[each(0..12)])], 1_000), x)
+  expect size(code) == 6_001 and size(simplify_routine(code)) <= 7_500
+}
