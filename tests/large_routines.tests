@@ -5,6 +5,7 @@ import bittrace {
   routine_undoes, simplify_routine, unused_routine_bits, word,
 }
 import random
+import ./chains { drawn_chain }
 import ./model { random_inputs }
 import ./routines { repeated, run, size }
 import ./trees { Level, Maker }
@@ -82,4 +83,36 @@ test "a thousand rounds don't grow, however their `^` is ordered and bracketed" 
   sums = sums_of([x, word("k", 32), opaque("f", [x], 32)])
   code = routine(repeated([assign("x", sums[each(0..12)])], 1_000), x)
   expect size(code) == 6_001 and size(simplify_routine(code)) <= 7_500
+}
+
+// Each round has the same sums, apart from a key of its own. They may cancel earlier rounds' terms.
+fn rounds_of_sums(seed: u64, count: Int) -> Routine {
+  (x, y, k) = (word("x", 8), word("y", 8), word("k", 8))
+  var assignments = List<Assignment>()
+  for round in 0..count {
+    var rng = random.new(seed)
+    pool = [
+      k,
+      k.rotate_left(3),
+      opaque("f", [k], 8),
+      constant(0x1b, 8),
+      word("k{round}", 8),
+      opaque("f", [x], 8),
+      x.bit_and(k),
+      y,
+      opaque("h", [x, y], 8),
+    ]
+    others = drawn_chain(pool, 1 + rng.below(3), edit rng)
+    sums = sums_of([x, pool[rng.below(pool.size)], others])
+    assignments.push(assign("x", sums[rng.below(12)]))
+    assignments.push(assign("y", opaque("h", [y, x], 8)))
+  }
+
+  routine(assignments, y)
+}
+
+test "twice the rounds of any sum give about twice the answer" (seed: u64) {
+  (short, long) = (rounds_of_sums(seed, 40), rounds_of_sums(seed, 80))
+  added = size(simplify_routine(long)) - size(simplify_routine(short))
+  expect 2 * added <= 3 * (size(long) - size(short))
 }
