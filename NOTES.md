@@ -28,6 +28,7 @@ None.
     not.
 16. No chain of `^` in my simplified expression, routine or map has the same term twice. Brackets
     and `~` don't end a chain, and an assigned name is one term.
+17. However I order or bracket a round's `^`, the answer grows in step with the rounds.
 
 ## Other rules that a user would notice
 - An expression "only moves, flips or fixes bits" if each of its steps does: every `&` and `|`
@@ -80,6 +81,5 @@ None.
 - `undoes` goes by a routine's inputs, needed or not. So a `forward` that reads `input` only in an
   unneeded assignment gets `no`, and a `backward` that reads it there is refused.
 - Values of a routine that trace to the same bits are written as the first of them was.
-- Where two `^` chains that each have over 16 terms meet in a routine, and writing what's left of
-  them would be longer, the terms that they share may stay in the form. They always cancel in the
-  map.
+- A term may not cancel one that's inside a kept value, if over 16 terms would then have to be
+  listed again. So `x = f(x) ^ (k ^ x)` may keep its `k` in every round.

@@ -159,7 +159,7 @@ pub fn Draft.extended(self, kind: Extension, width: Int) -> Draft {
   shortest(@movable().extended(kind, width), @form.extended(kind, width))
 }
 
-pub fn Draft.combined(self, operator: Bitwise, other: Draft) -> Draft {
+pub fn Draft.combined(self, operator: Bitwise, other: Draft, is_cautious: Bool) -> Draft {
   claim every scope: Expr {
     if @is_within(scope) and other.is_within(scope) { result.is_within(scope) }
   }
@@ -178,9 +178,11 @@ pub fn Draft.combined(self, operator: Bitwise, other: Draft) -> Draft {
     outline = left.combined(operator, right)
 
     // In a routine, a long sum may be shared, and so seem shorter than what's left of its terms.
+    // But listing many that are left isn't sure to help, since every round could list them again.
     if outline is some(terms) and not as_written.labels.is_empty() {
       counts = (term_count(left), term_count(right))
-      if term_count(terms) == counts.0 + counts.1 {
+      kept = term_count(terms)
+      if kept == counts.0 + counts.1 or (is_cautious and kept > largest_unshared) {
         return Draft { form: as_written, outline: terms }
       }
 

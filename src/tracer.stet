@@ -419,10 +419,11 @@ pub fn Traced.combined(
   }
 
   settle(wiring, operations.writing, () => {
+    is_cautious = operations.writing is :cautious
     if operations.came_swapped(operator, @wiring, other.wiring) {
-      other.draft().combined(operator, @draft())
+      other.draft().combined(operator, @draft(), is_cautious)
     } else {
-      @draft().combined(operator, other.draft())
+      @draft().combined(operator, other.draft(), is_cautious)
     }
   })
 }
