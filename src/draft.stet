@@ -109,7 +109,7 @@ fn Draft.terms(self) -> Wiring {
   if has_sums(@outline) { @outline } else { Wiring.of(@form) }
 }
 
-fn has_sums(outline: Wiring) -> Bool { outline.runs.any(run => run.signal.taps.size > 1) }
+fn has_sums(outline: Wiring) -> Bool { outline.runs.any(run => run.signal.is_sum()) }
 
 fn term_count(terms: Wiring) -> Int { terms.runs[0].signal.taps.size }
 

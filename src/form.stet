@@ -174,6 +174,20 @@ pub fn Form.labeled(self, label: Int) -> Form {
 // Its size, apart from the shared values that it reads.
 pub fn Form.own_size(self) -> Int { @size - @labels.shared_size() }
 
+// Equal forms get the same number, and different words, operations and labels seldom do.
+pub fn Form.digest(self) -> u64 {
+  :word(name, _) =
+    @expr else return scrambled(u64.wrap(if @number > 0 { @number } else { @labels.label() }))
+  var total: u64 = 0
+  for byte in name.bytes { total = (total ^ u64(byte)) *% 0x100_0000_01b3 }
+  scrambled(total)
+}
+
+pub fn scrambled(number: u64) -> u64 {
+  product = (number +% 1) *% 0x9e37_79b9_7f4a_7c15
+  (product ^ (product >> 32)) *% 0xbf58_476d_1ce4_e5b9
+}
+
 pub fn Form.numbered(self, number: Int) -> Form {
   proved require @expr is not :word(_, _)
 

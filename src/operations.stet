@@ -4,7 +4,7 @@
 
 import ./draft { Draft }
 import ./expr { Bitwise, Expr }
-import ./form { Form }
+import ./form { Form, scrambled }
 import ./lemmas { equivalent_parts, same_parts }
 import ./meaning { World, is_equivalent, operands_of }
 import ./wiring { Wiring }
@@ -244,7 +244,7 @@ fn digest(wiring: Wiring) -> u64 {
         terms(tap.offset, tap.offset + 1) *% u64(run.high - run.low)
       }
 
-      total = total +% source_digest(tap.source) *% (positions +% 3 *% distances)
+      total = total +% tap.source.digest() *% (positions +% 3 *% distances)
     }
   }
 
@@ -253,17 +253,3 @@ fn digest(wiring: Wiring) -> u64 {
 
 // The sum of a term for each number from `low` up to `high`. Neighboring ranges add up.
 fn terms(low: Int, high: Int) -> u64 { scrambled(u64.wrap(high)) -% scrambled(u64.wrap(low)) }
-
-fn source_digest(source: Form) -> u64 {
-  var total = scrambled(u64(source.number))
-  if source.expr is :word(name, _) {
-    for byte in name.bytes { total = scrambled(total ^ u64(byte)) }
-  }
-
-  total
-}
-
-fn scrambled(number: u64) -> u64 {
-  product = (number +% 1) *% 0x9e37_79b9_7f4a_7c15
-  (product ^ (product >> 32)) *% 0xbf58_476d_1ce4_e5b9
-}

@@ -34,7 +34,8 @@ pub fn Tap.form(self, low: Int, high: Int) -> Form {
 
 // The exclusive or of the taps, which is inverted if it's flipped. With no taps, it's a constant.
 // Having several lets a bit cancel out later, as it does when fields are swapped with `^`.
-pub data Signal { is_flipped: Bool, taps: List<Tap> }
+// There may be thousands, so signals share them wherever they can.
+pub data Signal { is_flipped: Bool, taps: Frozen<List<Tap>> }
 
 pub spec fn Signal.bit(self, position: Int, world: World) -> Bool {
   @is_flipped != parity(@taps, position, world)
@@ -148,7 +149,7 @@ pub proof fn same_signal(a: Signal, b: Signal, position: Int) {
   claim a == b
 }
 
-pub fn Signal.fixed(bit: Bool) -> Signal { Signal { is_flipped: bit, taps: [] } }
+pub fn Signal.fixed(bit: Bool) -> Signal { Signal { is_flipped: bit, taps: Frozen.of([]) } }
 
 // Each position gets the source's bit of the same number.
 pub fn Signal.of(take source: Form) -> Signal {
@@ -158,16 +159,21 @@ pub fn Signal.of(take source: Form) -> Signal {
 
   Signal {
     is_flipped: false,
-    taps: [Tap { offset: 0, is_repeated: false, source: Frozen.of(source) }],
+    taps: Frozen.of([Tap { offset: 0, is_repeated: false, source: Frozen.of(source) }]),
   }
 }
 
 pub fn Signal.is_fixed(self) -> Bool { @taps.is_empty() }
 
+pub fn Signal.is_sum(self) -> Bool { @taps.size > 1 }
+
 // Whether each bit is a constant or one bit of a word, which may be flipped.
 pub fn Signal.is_plain(self) -> Bool {
   @taps.is_empty() or (@taps.size == 1 and @taps[0].source.expr is :word(_, _))
 }
+
+// Whether it's the same at every position.
+fn Signal.is_held(self) -> Bool { @taps.all(tap => tap.is_repeated) }
 
 pub fn Signal.inverted(self) -> Signal { Signal { is_flipped: not @is_flipped, taps: @taps } }
 
@@ -178,6 +184,7 @@ pub fn Signal.moved(self, distance: Int) -> Signal {
     every i: Int { result.bit(i, world) == @bit(i - distance, world) }
   }
 
+  if distance == 0 or @is_held() { return self }
   taps = @taps.map(tap => {
     if tap.is_repeated { tap } else { Tap { ..tap, offset: tap.offset - distance } }
   })
@@ -188,16 +195,18 @@ pub fn Signal.moved(self, distance: Int) -> Signal {
     same_parity(taps, i, @taps, i - distance, world)
   }
 
-  Signal { is_flipped: @is_flipped, taps }
+  Signal { is_flipped: @is_flipped, taps: Frozen.of(taps) }
 }
 
 // Repeats the bit at `position` everywhere.
 pub fn Signal.held_at(self, position: Int) -> Signal {
   claim every i: Int { result.cell(i) == @cell(position) }
+  claim every tap in result.taps { tap.is_repeated }
   claim every world: World {
     every i: Int { result.bit(i, world) == @bit(position, world) }
   }
 
+  if @is_held() { return self }
   taps = @taps.map(tap => Tap { ..tap, offset: tap.index_at(position), is_repeated: true })
   prove every world: World {
     every i: Int { parity(taps, i, world) == parity(@taps, position, world) }
@@ -205,7 +214,7 @@ pub fn Signal.held_at(self, position: Int) -> Signal {
     same_parity(taps, i, @taps, position, world)
   }
 
-  Signal { is_flipped: @is_flipped, taps }
+  Signal { is_flipped: @is_flipped, taps: Frozen.of(taps) }
 }
 
 // Has the same bit at `position`, and goes on from there through its sources' next bits.
@@ -214,11 +223,12 @@ pub fn Signal.running_from(self, position: Int) -> Signal {
     and every tap in result.taps { not tap.is_repeated }
   claim every world: World { result.bit(position, world) == @bit(position, world) }
 
+  if @taps.all(tap => not tap.is_repeated) { return self }
   taps = @taps.map(tap => {
     Tap { ..tap, offset: tap.index_at(position) - position, is_repeated: false }
   })
 
-  Signal { is_flipped: @is_flipped, taps }
+  Signal { is_flipped: @is_flipped, taps: Frozen.of(taps) }
 }
 
 // The same bits, with each operation's number as its label, so that a graph only walks it once.
@@ -236,7 +246,7 @@ pub fn Signal.labeled(self) -> Signal {
     same_parity(taps, i, @taps, i, world)
   }
 
-  Signal { is_flipped: @is_flipped, taps }
+  Signal { is_flipped: @is_flipped, taps: Frozen.of(taps) }
 }
 
 // Whether both read the same bits at this one position, in the same way.
@@ -257,6 +267,20 @@ pub fn Signal.agrees_at(self, other: Signal, position: Int) -> Bool {
   true
 }
 
+// Whether each tap of `next`, at `low`, reads the bit that this one's does at `position`, or the
+// bit above it. Runs can't be joined otherwise.
+pub fn Signal.leads_to(self, position: Int, next: Signal, low: Int) -> Bool {
+  if @taps.size != next.taps.size { return false }
+  for at, tap in @taps {
+    twin = next.taps[at]
+    if not 0 <= twin.index_at(low) - tap.index_at(position) <= 1 or tap.source != twin.source {
+      return false
+    }
+  }
+
+  true
+}
+
 pub fn Signal.xor(self, other: Signal) -> Signal {
   claim every tap in result.taps { @taps.has(tap) or other.taps.has(tap) }
   claim if has_no_twins(@taps) and has_no_twins(other.taps) {
@@ -270,36 +294,124 @@ pub fn Signal.xor(self, other: Signal) -> Signal {
     }
   }
 
-  var taps = copy @taps
-  for done, tap in other.taps {
-    invariant if has_no_twins(@taps) and has_no_twins(other.taps) {
-      has_no_twins(taps)
-        and (every kept in taps { not (@taps.has(kept) and other.taps[..done].has(kept)) })
-        and every own in @taps { taps.has(own) or other.taps[..done].has(own) }
-    }
+  is_flipped = @is_flipped != other.is_flipped
+  if other.is_fixed() { return Signal { is_flipped, taps: @taps } }
+  if @is_fixed() { return Signal { is_flipped, taps: other.taps } }
 
-    invariant every world: World {
-      every i: Int {
-        parity(taps, i, world) == (parity(@taps, i, world) != parity(other.taps[..done], i, world))
-      }
+  (is_canceled, added) = match_up(@taps, other.taps)
+  var taps = not_canceled(@taps, is_canceled)
+  prove every world: World {
+    every i: Int {
+      parity(taps + added, i, world) == (parity(taps, i, world) != parity(added, i, world))
     }
+  } by {
+    joined_parity(taps, added, i, world)
+  }
 
-    if taps.find(tap) is some(at) {
+  taps.reserve(added.size)
+  taps.append(added)
+  Signal { is_flipped, taps: Frozen.of(taps) }
+}
+
+// Returns which taps on the left are canceled, and those on the right that cancel none.
+fn match_up(left: [Tap], right: [Tap]) -> (List<Bool>, List<Tap>) {
+  claim are_matched(left, right, result.0, result.1)
+
+  // Searching is quicker than hashing if either side is short.
+  positions = if min(left.size, right.size) > 8 { positions_of(left) } else { Map<u64, Int>() }
+  var is_canceled = List.filled(left.size, false), added = List<Tap>()
+  for done, tap in right {
+    invariant are_matched(left, right[..done], is_canceled, added)
+
+    if position_of(tap, left, positions) is some(at) {
+      spec before = is_canceled
+      is_canceled[at] = not is_canceled[at]
       prove every world: World {
         every i: Int {
-          parity(taps.without(at), i, world) == (parity(taps, i, world) != tap.bit(i, world))
+          parity_except(left, is_canceled, i, world)
+            == (parity_except(left, before, i, world) != tap.bit(i, world))
         }
       } by {
-        parity_without(taps, at, i, world)
+        toggled_parity(left, before, is_canceled, at, i, world)
       }
-
-      _ = taps.remove(at)
     } else {
-      taps.push(tap)
+      added.push(tap)
     }
   }
 
-  Signal { is_flipped: @is_flipped != other.is_flipped, taps }
+  (is_canceled, added)
+}
+
+spec fn are_matched(left: [Tap], right: [Tap], is_canceled: [Bool], added: [Tap]) -> Bool {
+  is_canceled.size == left.size
+    and (every tap in added { right.has(tap) and not left.has(tap) })
+    and (not (has_no_twins(left) and has_no_twins(right))
+      or (has_no_twins(added) and every at, tap in left { is_canceled[at] == right.has(tap) }))
+    and every world: World {
+      every i: Int {
+        (parity_except(left, is_canceled, i, world) != parity(added, i, world))
+          == (parity(left, i, world) != parity(right, i, world))
+      }
+    }
+}
+
+spec fn parity_except(taps: [Tap], is_canceled: [Bool], position: Int, world: World) -> Bool {
+  claim is_canceled.has(true) or result == parity(taps, position, world)
+
+  last = taps.last() else return false
+  parity_except(taps[..taps.size - 1], is_canceled, position, world)
+    != (is_canceled.get(taps.size - 1) != true and last.bit(position, world))
+}
+
+fn not_canceled(taps: [Tap], is_canceled: [Bool]) -> List<Tap> {
+  proved require is_canceled.size == taps.size
+  claim are_left_of(result, taps, is_canceled)
+
+  var kept = List<Tap>()
+  kept.reserve(is_canceled.count(is_gone => not is_gone))
+  for at, tap in taps {
+    invariant are_left_of(kept, taps[..at], is_canceled)
+
+    if not is_canceled[at] { kept.push(tap) }
+  }
+
+  kept
+}
+
+spec fn are_left_of(kept: [Tap], taps: [Tap], is_canceled: [Bool]) -> Bool {
+  (every tap in kept {
+    any at in 0..taps.size { taps[at] == tap and is_canceled.get(at) == false }
+  })
+    and (not has_no_twins(taps) or has_no_twins(kept))
+    and every world: World {
+      every i: Int {
+        parity(kept, i, world) == parity_except(taps, is_canceled, i, world)
+      }
+    }
+}
+
+// For each digest, the position of a tap that has it.
+fn positions_of(taps: [Tap]) -> Map<u64, Int> {
+  claim every tap in taps { result.has(tap.digest()) }
+
+  var positions = Map<u64, Int>()
+  positions.reserve(taps.size)
+  for at, tap in taps { positions[tap.digest()] = at }
+  positions
+}
+
+// It searches if there are no `positions`, or if digests collide.
+fn position_of(tap: Tap, taps: [Tap], positions: Map<u64, Int>) -> Int? {
+  proved require positions.is_empty() or every known in taps { positions.has(known.digest()) }
+  claim if result is some(at) { 0 <= at < taps.size and taps[at] == tap } else { not taps.has(tap) }
+
+  if positions.is_empty() { return taps.find(tap) }
+  at = try positions.get(tap.digest())
+  if taps[at] == tap { at } else { taps.find(tap) }
+}
+
+fn Tap.digest(self) -> u64 {
+  @source.digest() +% 2 *% u64.wrap(@offset) +% if @is_repeated { 1 } else { 0 }
 }
 
 // Returns none if the result is a new opaque operation: an `&` or an `|` of unrelated bits.
@@ -368,21 +480,45 @@ pub fn Signal.clear_width(self, other: Signal, low: Int, limit: Int) -> Int {
   claim min(1, limit) <= result <= limit
   claim result <= 1 or every i in low..low + result { @lines_up_with(other, i) }
 
+  if limit <= 1 or not may_cross(@taps, other.taps) { return limit }
+  by_source = other.taps.group_by(tap => tap.source.digest())
+  prove every b in other.taps {
+    by_source.get(b.source.digest()) is some(group) and group.has(b)
+  }
+
   var width = limit
   for done, a in @taps {
     invariant every earlier in @taps[..done] {
       every b in other.taps { stay_apart(earlier, b, low, width) }
     }
 
-    for b in other.taps {
-      if a.is_repeated == b.is_repeated or a.source != b.source { continue }
-      gap = a.index_at(low) - b.index_at(low)
-      distance = if a.is_repeated { gap } else { -gap }
-      if distance >= 0 { width = min(width, max(distance, 1)) }
+    if by_source.get(a.source.digest()) is some(similar) {
+      width = a.clear_width(similar, low, width)
     }
   }
 
   width
+}
+
+fn Tap.clear_width(self, others: [Tap], low: Int, limit: Int) -> Int {
+  claim min(1, limit) <= result <= limit
+  claim every other in others { stay_apart(self, other, low, result) }
+
+  var width = limit
+  for other in others {
+    if @is_repeated == other.is_repeated or @source != other.source { continue }
+    gap = @index_at(low) - other.index_at(low)
+    distance = if @is_repeated { gap } else { -gap }
+    if distance >= 0 { width = min(width, max(distance, 1)) }
+  }
+
+  width
+}
+
+// Whether one side has a repeated tap, and the other a running one.
+fn may_cross(left: [Tap], right: [Tap]) -> Bool {
+  (left.any(tap => tap.is_repeated) and right.any(tap => not tap.is_repeated))
+    or (right.any(tap => tap.is_repeated) and left.any(tap => not tap.is_repeated))
 }
 
 spec fn stay_apart(a: Tap, b: Tap, low: Int, width: Int) -> Bool {
@@ -403,9 +539,19 @@ proof fn same_parity(a: [Tap], i: Int, b: [Tap], j: Int, world: World) {
   if a.size > 0 { same_parity(a[..a.size - 1], i, b[..b.size - 1], j, world) }
 }
 
-proof fn parity_without(taps: [Tap], at: Int, i: Int, world: World) {
-  require 0 <= at < taps.size
-  claim parity(taps.without(at), i, world) == (parity(taps, i, world) != taps[at].bit(i, world))
+proof fn joined_parity(a: [Tap], b: [Tap], i: Int, world: World) {
+  claim parity(a + b, i, world) == (parity(a, i, world) != parity(b, i, world))
 
-  if at < taps.size - 1 { parity_without(taps[..taps.size - 1], at, i, world) }
+  if b.size > 0 { joined_parity(a, b[..b.size - 1], i, world) }
+}
+
+proof fn toggled_parity(taps: [Tap], before: [Bool], after: [Bool], at: Int, i: Int, world: World) {
+  require 0 <= at < before.size, taps.size <= before.size, after.size == before.size
+  require every other in 0..before.size { (after[other] != before[other]) == (other == at) }
+  claim (parity_except(taps, after, i, world) != parity_except(taps, before, i, world))
+    == (at < taps.size and taps[at].bit(i, world))
+
+  if taps.size > 0 {
+    toggled_parity(taps[..taps.size - 1], before, after, at, i, world)
+  }
 }

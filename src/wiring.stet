@@ -14,7 +14,8 @@ pub data Run { low: Int, high: Int, signal: Signal }
 pub fn Run.is_long(self) -> Bool { @high - @low > 64 }
 
 // The runs go from the lowest bit up. Each is as long as it can be, given those below it, and a run
-// of one bit has no repeated taps. So two plain wirings with the same bits have the same runs.
+// of one bit has repeated taps just if it's a sum. So two plain wirings with the same bits have
+// the same runs.
 pub type Wiring { pub readonly width: Int, pub readonly runs: List<Run> }
   claim tiles(@runs, @width)
   claim are_joined(@runs)
@@ -31,7 +32,8 @@ pub spec fn tiles(runs: [Run], width: Int) -> Bool {
 
 pub spec fn are_joined(runs: [Run]) -> Bool {
   (every run in runs {
-    run.high - run.low > 1 or every tap in run.signal.taps { not tap.is_repeated }
+    run.high - run.low > 1
+      or every tap in run.signal.taps { tap.is_repeated == run.signal.is_sum() }
   })
     and every at in 1..runs.size {
       not runs[at - 1].could_take(runs[at].signal.cell(runs[at].low))
@@ -54,11 +56,7 @@ pub spec fn run_at(runs: [Run], i: Int) -> Int {
 }
 
 pub spec fn Wiring.signal_at(self, i: Int) -> Signal {
-  if @runs.size > 0 {
-    @runs[run_at(@runs, i)].signal
-  } else {
-    Signal { is_flipped: false, taps: [] }
-  }
+  if @runs.size > 0 { @runs[run_at(@runs, i)].signal } else { Signal.fixed(false) }
 }
 
 pub spec fn Wiring.bit(self, i: Int, world: World) -> Bool { @signal_at(i).bit(i, world) }
@@ -190,9 +188,11 @@ pub fn Wiring.fill_to(edit self, high: Int, take signal: Signal) {
   @width = high
 
   if edit @runs.last() is some(last) {
-    if last.high - last.low == 1 and not last.signal.agrees_at(signal, low) {
-      held = last.signal.held_at(last.low)
-      if held.agrees_at(signal, low) { last.signal = held }
+    if last.high - last.low == 1
+        and not last.signal.agrees_at(signal, low)
+        and last.signal.leads_to(last.low, signal, low) {
+      other_way = one_bit(last.signal, last.low, not last.signal.is_sum())
+      if other_way.agrees_at(signal, low) { last.signal = other_way }
     }
 
     prove if last.signal.cell(low) == signal.cell(low)
@@ -208,7 +208,7 @@ pub fn Wiring.fill_to(edit self, high: Int, take signal: Signal) {
   }
 
   if high - low == 1 {
-    @runs.push(Run { low, high, signal: signal.running_from(low) })
+    @runs.push(Run { low, high, signal: one_bit(signal, low, signal.is_sum()) })
   } else if low < high {
     @runs.push(Run { low, high, signal })
   }
@@ -519,5 +519,12 @@ pub fn Wiring.reads_same_bits(self, other: Wiring) -> Bool {
 
 fn overlap(low: Int, high: Int, left: Signal, right: Signal) -> Overlap {
   if high - low > 1 { return Overlap { low, high, left, right } }
-  Overlap { low, high, left: left.running_from(low), right: right.running_from(low) }
+  is_held = left.is_sum() or right.is_sum()
+  Overlap { low, high, left: one_bit(left, low, is_held), right: one_bit(right, low, is_held) }
+}
+
+// One bit's taps may all be repeated or all run on. A sum's are held, since they then stay the same
+// when the bit is moved, and needn't be copied.
+fn one_bit(signal: Signal, position: Int, is_held: Bool) -> Signal {
+  if is_held { signal.held_at(position) } else { signal.running_from(position) }
 }
