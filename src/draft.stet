@@ -7,7 +7,7 @@ import ./expr { Bitwise, Expr, Extension, Shift }
 import ./form { Form }
 import ./labels { largest_unshared }
 import ./meaning { World, applied, bit_from, is_equivalent, shifted_index, width_from }
-import ./rebuild { rebuild, smaller }
+import ./rebuild { rebuild, size_of_sums, smaller }
 import ./wiring { Wiring }
 
 // The outline's sources may be any forms.
@@ -59,6 +59,10 @@ pub fn Draft.or_rebuilt(take self, wiring: Wiring, is_cautious: Bool) -> Draft {
 
   // It has been tried already.
   if @outline == wiring { return self }
+
+  // Spelling out long sums takes time, so that isn't done just to find that they're too long.
+  most = if is_cautious { sure_size(@form) } else { cost(@form) }
+  if size_of_sums(wiring) > most { return self }
   rebuilt = rebuild(wiring)
   if is_cautious and not is_sure_to_help(rebuilt, @form) { return self }
   (new_cost, old_cost) = (cost(rebuilt), cost(@form))
@@ -75,9 +79,10 @@ fn cost(form: Form) -> Int { form.size + form.labels.shared_size() }
 // Dropping a shared value saves nothing if something else reads it too, and one node can't tell.
 // So this only counts on that for a short form.
 fn is_sure_to_help(rebuilt: Form, as_written: Form) -> Bool {
-  rebuilt.size < as_written.size
-    and rebuilt.own_size() <= max(as_written.own_size(), largest_unshared)
+  rebuilt.size < as_written.size and rebuilt.own_size() <= sure_size(as_written)
 }
+
+fn sure_size(as_written: Form) -> Int { max(as_written.own_size(), largest_unshared) }
 
 // `as_written` is the node itself, over its simplified operands.
 fn shortest(take outline: Wiring, take as_written: Form) -> Draft {

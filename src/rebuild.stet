@@ -26,6 +26,20 @@ pub fn rebuild(wiring: Wiring) -> Form {
   smaller(best, as_spread(wiring, limit))
 }
 
+// At least how many nodes the rebuilt form takes for its sums, apart from the values that they
+// read. A sum isn't counted if it could be written as one with the last, under a mask.
+pub fn size_of_sums(wiring: Wiring) -> Int {
+  var size = 0, last: read Run? = none
+  for run in wiring.runs {
+    if not run.signal.is_sum() { continue }
+    is_joined = last is some(lower) and lower.signal.leads_to(lower.high - 1, run.signal, run.low)
+    if not is_joined { size += 2 * run.signal.taps.size - 1 }
+    last = run
+  }
+
+  size
+}
+
 pub fn smaller(take best: Form, take candidate: Form?) -> Form {
   if candidate is some(form) and form.size < best.size { form } else { best }
 }

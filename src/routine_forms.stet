@@ -98,7 +98,7 @@ fn shared_form(routine: Routine, inputs: Map<Text, Int>, writing: Writing) -> Ro
   var operations = Operations(writing), listing = Listing(routine, inputs, :reused)
   traces = trace_routine(routine, edit operations)
   retracer = Retracer(operations, traces.named)
-  texts = share([traces.traced.form()], traces.named, edit listing, retracer)
+  texts = share([traces.traced.result_form(writing)], traces.named, edit listing, retracer)
   listing.into_routine(texts[0])
 }
 

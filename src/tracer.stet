@@ -56,6 +56,14 @@ pub fn Traced.simplified(self) -> Form {
   if @kept is some(draft) { without_twins([draft.form])[0] } else { rebuild(@wiring) }
 }
 
+// The form of a routine's result.
+pub fn Traced.result_form(self, writing: Writing) -> Form {
+  claim every scope: Expr { not @is_within(scope) or result.is_within(scope) }
+  claim @wiring.describes(result.expr)
+
+  if is_put_off(@wiring, writing) { @draft().or_rebuilt(@wiring, false).form } else { @form() }
+}
+
 fn Traced.draft(self) -> Draft {
   claim every scope: Expr { not @is_within(scope) or result.is_within(scope) }
   claim @wiring.describes(result.form.expr)
@@ -66,8 +74,15 @@ fn Traced.draft(self) -> Draft {
 // `draft` makes the node again, from its operands' drafts.
 inline fn settle(take wiring: Wiring, writing: Writing, draft: fn() -> Draft) -> Traced {
   if writing is :only_operations or wiring.is_plain() { return Traced { wiring, kept: none } }
+  if is_put_off(wiring, writing) { return Traced { wiring, kept: draft() } }
   kept = draft().or_rebuilt(wiring, writing is :cautious)
   Traced { wiring, kept }
+}
+
+// Each of a CRC's rounds reads a bit that's shorter when it's spelled out, and no answer has them
+// all. So if a bit is a long sum, only a routine's result is rebuilt eagerly.
+fn is_put_off(wiring: Wiring, writing: Writing) -> Bool {
+  writing is :eager and wiring.runs.any(run => run.signal.is_long_sum())
 }
 
 // Whether the tracer has seen through each bit that needs no opaque operation.
@@ -176,7 +191,8 @@ pub fn trace_noting(expr: Expr, bindings: Bindings, edit operations: Operations)
   }
 
   if bindings.look_up(expr, operations.writing) is some(traced) {
-    return traced.shared(edit operations)
+    // A whole word's value was shared when it was assigned.
+    return if expr is :word(_, _) { traced } else { traced.shared(edit operations) }
   }
 
   spec exprs = operands_of(whole)

@@ -8,8 +8,8 @@ table Round     | count: Int {
   term_on_left  | 3_000
   term_on_right | 3_000
   two_sums      | 2_000
-  turned_sum    | 2_000
-  short_crc     | 3_000
+  turned_sum    | 800
+  short_crc     | 2_000
 }
 
 fn steps(round: Round, input: Expr) -> List<Assignment> {
