@@ -1,0 +1,99 @@
+// Each call on a whole cipher takes under ten seconds, and its answer is about as long as it is.
+
+import bittrace { Assignment, Expr, Routine, assign, concat, constant, routine, word }
+import ./measures { size, timed_answers, value }
+
+fn sum(terms: [Expr]) -> Expr {
+  var total = terms[0]
+  for term in terms[1..] { total = total.bit_xor(term) }
+  total
+}
+
+// Positions are taken modulo 5.
+fn lane(name: Str, x: Int) -> Expr { word("{name}{x % 5}", 64) }
+
+// By `x + 5 * y`.
+const rho: List<Int> = [
+  0, 1, 62, 28, 27, 36, 44, 6, 55, 20, 3, 10, 43, 25, 39, 41, 45, 15, 21, 8, 18, 2, 61, 56, 14,
+]
+
+fn keccak_constants() -> List<u64> {
+  var constants = List.filled(24, u64(0)), register = 1
+  for at in 0..24 * 7 {
+    if register % 2 == 1 { constants[at / 7] |= u64(1) << ((1 << (at % 7)) - 1) }
+    register = if register >= 128 { (register * 2) ^ 0x171 } else { register * 2 }
+  }
+
+  constants
+}
+
+// The row `y` comes first in a lane's name.
+fn keccak_round(round_constant: u64) -> List<Assignment> {
+  columns = List.filled_by(5, x => assign("c{x}", sum(List.filled_by(5, y => lane("a{y}", x)))))
+  theta = List.filled_by(5, x => {
+    assign("d{x}", lane("c", x + 4).bit_xor(lane("c", x + 1).rotate_left(1)))
+  })
+
+  moves = List.filled_by(25, at => {
+    (x, y) = (at % 5, at / 5)
+    assign("b{(2 * x + 3 * y) % 5}{y}", lane("a{y}", x).bit_xor(lane("d", x)).rotate_left(rho[at]))
+  })
+
+  chi = List.filled_by(25, at => {
+    (x, y) = (at % 5, at / 5)
+    mixed = lane("b{y}", x).bit_xor(lane("b{y}", x + 1).bit_not().bit_and(lane("b{y}", x + 2)))
+    assign("a{y}{x}", if at == 0 { mixed.bit_xor(constant(round_constant, 64)) } else { mixed })
+  })
+
+  columns + theta + moves + chi
+}
+
+fn keccak() -> Routine {
+  routine(keccak_constants().flat_map(bits => keccak_round(bits)), lane("a0", 0))
+}
+
+const ascon_turns: List<(Int, Int)> = [(19, 28), (61, 39), (1, 6), (10, 17), (7, 41)]
+
+fn ascon_round(round: Int) -> List<Assignment> {
+  x = List.filled_by(5, i => lane("x", i))
+  var steps: List<Assignment> = [assign("x2", x[2].bit_xor(constant(u64(0xf0 - 15 * round), 64)))]
+  for (to, from) in [(0, 4), (4, 3), (2, 1)] { steps.push(assign("x{to}", sum([x[to], x[from]]))) }
+  for i in 0..5 {
+    steps.push(assign("t{i}", lane("x", i).bit_not().bit_and(lane("x", i + 1))))
+  }
+
+  for i in 0..5 {
+    steps.push(assign("x{i}", lane("x", i).bit_xor(lane("t", i + 1))))
+  }
+
+  for (to, from) in [(1, 0), (0, 4), (3, 2)] { steps.push(assign("x{to}", sum([x[to], x[from]]))) }
+  steps.push(assign("x2", x[2].bit_not()))
+  for i, (p, q) in ascon_turns {
+    steps.push(assign("x{i}", sum([x[i], x[i].rotate_right(p), x[i].rotate_right(q)])))
+  }
+
+  steps
+}
+
+fn ascon() -> Routine {
+  routine(rounds(12, round => ascon_round(round)), concat(List.filled_by(5, i => lane("x", i))))
+}
+
+fn rounds(count: Int, round: fn(Int) -> List<Assignment>) -> List<Assignment> {
+  List.filled_by(count, at => round(at)).flat_map(steps => steps)
+}
+
+fn checked(name: Str, code: Routine, most_nodes: Int) -> Routine {
+  answers = timed_answers(name, code)
+  if size(answers.simple) > most_nodes { panic("{name} grew to {size(answers.simple)} nodes") }
+  if answers.unused_count > 0 { panic("{name} reads every bit") }
+  answers.simple
+}
+
+fn main() {
+  if size(keccak()) != 7_609 or size(ascon()) != 1_122 { panic("these aren't the real ciphers") }
+  zeros = List.filled_by(25, at => assign("a{at / 5}{at % 5}", constant(0, 64)))
+  first_lane = value(checked("Keccak", keccak(), 9_500), zeros)
+  if first_lane != "64'hf1258f7940e1dde7" { panic("Keccak gives {first_lane}") }
+  _ = checked("Ascon", ascon(), 1_400)
+}
