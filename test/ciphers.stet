@@ -79,6 +79,42 @@ fn ascon() -> Routine {
   routine(rounds(12, round => ascon_round(round)), concat(List.filled_by(5, i => lane("x", i))))
 }
 
+// It shifts where the others rotate, and has an `|`. Its swaps and constants are left out.
+fn gimli() -> Routine {
+  (x, y, z) = (word("x", 32), word("y", 32), word("z", 32))
+  (a, b, c) = (word("a", 32), word("b", 32), word("c", 32))
+  column = [
+    assign("x", a.rotate_left(24)),
+    assign("y", b.rotate_left(9)),
+    assign("z", c),
+    assign("c", sum([x, z.shift_left(1), y.bit_and(z).shift_left(2)])),
+    assign("b", sum([y, x, x.bit_or(z).shift_left(1)])),
+    assign("a", sum([z, y, x.bit_and(y).shift_left(3)])),
+  ]
+
+  routine(rounds(4 * 24, _ => column), concat([a, b, c]))
+}
+
+// Its setup works out three new bits at a time, and moves all the others.
+fn trivium() -> Routine {
+  (a, b, c) = (word("a", 93), word("b", 84), word("c", 111))
+  step = [
+    assign("t1", feedback(a, 65, 92).bit_xor(b.bits(77, 1))),
+    assign("t2", feedback(b, 68, 83).bit_xor(c.bits(86, 1))),
+    assign("t3", feedback(c, 65, 110).bit_xor(a.bits(68, 1))),
+    assign("a", concat([a.bits(0, 92), word("t3", 1)])),
+    assign("b", concat([b.bits(0, 83), word("t1", 1)])),
+    assign("c", concat([c.bits(0, 110), word("t2", 1)])),
+  ]
+
+  routine(rounds(1_152, _ => step), concat([a, b, c]))
+}
+
+fn feedback(register: Expr, tap: Int, top: Int) -> Expr {
+  gate = register.bits(top - 2, 1).bit_and(register.bits(top - 1, 1))
+  sum([register.bits(tap, 1), register.bits(top, 1), gate])
+}
+
 fn rounds(count: Int, round: fn(Int) -> List<Assignment>) -> List<Assignment> {
   List.filled_by(count, at => round(at)).flat_map(steps => steps)
 }
@@ -96,4 +132,6 @@ fn main() {
   first_lane = value(checked("Keccak", keccak(), 9_500), zeros)
   if first_lane != "64'hf1258f7940e1dde7" { panic("Keccak gives {first_lane}") }
   _ = checked("Ascon", ascon(), 1_400)
+  _ = checked("Gimli", gimli(), 5 * size(gimli()) / 4)
+  _ = checked("Trivium", trivium(), 5 * size(trivium()) / 4)
 }
