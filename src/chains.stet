@@ -58,7 +58,7 @@ pub fn cancel_twins(graph: Graph, roots: [Int], placements: [Placement]) -> List
     form = if faulty.has(at) {
       run_form(Run { low: 0, high: node.width, signal: sum_at(graph, placements, forms, at) })
     } else {
-      Form.of_step(node.expr, node.operands.map(operand => forms[operand]))
+      Form.of_step(node.expr, node.operands.map(operand => forms[operand]), proof_only(node.expr))
     }
 
     prove stands_for(form, node.expr)

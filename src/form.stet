@@ -5,7 +5,7 @@ import big { Nat }
 import ./direct { is_direct, is_direct_at, is_direct_from, is_direct_step }
 import ./expr { Bitwise, Expr, Extension, Shift, is_set }
 import ./labels { Labels }
-import ./lemmas { equivalent_parts }
+import ./lemmas { equivalent_parts, is_same_step }
 import ./meaning {
   World, applied, bit_from, bit_of, has_one, is_equivalent, is_well_formed, is_within, operands_of,
   shifted_index, size_of, width_from, width_of,
@@ -130,14 +130,15 @@ pub fn Form.opaque(name: Str, operands: [Form], width: Int) -> Form {
   }
 }
 
-// The same step as `node`, over other forms of its operands.
-pub fn Form.of_step(node: Expr, operands: [Form]) -> Form {
-  spec exprs = operands_of(node)
-  proved require is_well_formed(node) and operands.size == exprs.size
+// The same step as `node`, over forms of its operands. `whole` is the node with what they stand
+// for.
+pub fn Form.of_step(node: Expr, operands: [Form], whole: ProofOnly<Expr>) -> Form {
+  spec exprs = operands_of(whole)
+  proved require is_well_formed(whole) and is_same_step(node, whole) and operands.size == exprs.size
   proved require every at, operand in operands { is_equivalent(operand.expr, exprs[at]) }
-  claim is_equivalent(result.expr, node)
+  claim is_equivalent(result.expr, whole)
   claim every scope: Expr {
-    if is_within(node, scope) and every operand in operands { operand.is_within(scope) } {
+    if is_within(whole, scope) and every operand in operands { operand.is_within(scope) } {
       result.is_within(scope)
     }
   }

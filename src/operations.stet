@@ -30,7 +30,7 @@ pub table Writing | is_shared: Bool {
 }
 
 // The first draft that was written for some bits.
-type Value { wiring: Wiring, draft: Draft }
+pub type Value { pub readonly wiring: Wiring, pub readonly draft: Draft }
   claim @wiring.describes(@draft.form.expr) and @wiring.is_reduced()
 
 // Each one in the list comes after those that are inside it. `by_digest` has their positions.
@@ -90,6 +90,13 @@ fn Operations.next_label(edit self) -> Int {
   @last_label
 }
 
+pub fn Operations.labeled(edit self, form: Form) -> Form {
+  claim result.expr == form.expr
+    and identical(self, Operations { ..old self, last_label: @last_label })
+
+  form.labeled(@next_label())
+}
+
 // Gives the same bits the same draft, wherever a routine works them out, so that they're one value.
 pub fn Operations.first_draft(edit self, wiring: Wiring, draft: Draft) -> Draft {
   proved require wiring.describes(draft.form.expr) and wiring.is_reduced()
@@ -122,12 +129,12 @@ pub fn Operations.first_form(self, wiring: Wiring) -> Form? {
   (try similar.first_where(value => value.wiring.reads_same_bits(wiring))).draft.form
 }
 
-// The bits whose first form has this label and expression, if there are any.
-pub fn Operations.wiring_of(self, label: Int, expr: Expr) -> read Wiring? {
-  claim if result is some(wiring) { wiring.describes(expr) and wiring.is_reduced() }
+// The value whose first form has this label and expression, if there's one.
+pub fn Operations.value_of(self, label: Int, expr: Expr) -> read Value? {
+  claim if result is some(value) { value.draft.form.expr == expr }
 
   similar = try @values.get(try @value_digests.get(label))
-  (try similar.first_where(value => value.draft.form.expr == expr)).wiring
+  similar.first_where(value => value.draft.form.expr == expr)
 }
 
 pub fn Operations.is_first_label(self, label: Int) -> Bool { @value_digests.has(label) }
@@ -152,7 +159,7 @@ pub fn Operations.note(edit self, form: Form, take operands: List<Wiring>) -> Fo
     }
   }
 
-  labeled = if @writing is :trees { form } else { form.labeled(@next_label()) }
+  labeled = if @writing is :trees { form } else { @labeled(form) }
   operation = Operation.new(labeled.numbered(@list.size + 1), operands)
   edit similar = @by_digest.get_or_insert(operation.digest(), [])
   for at in similar {

@@ -52,7 +52,7 @@ pub fn Retracer.first_forms(
     invariant @is_of(graph)
 
     if @operations.is_first_label(label) { drafted.add(at) }
-    if @operations.wiring_of(label, expr) is not none { @known[at] = (label, expr) }
+    if @operations.value_of(label, expr) is not none { @known[at] = (label, expr) }
   }
 
   var found = List<(Int, Form)>()
@@ -73,7 +73,7 @@ fn Retracer.trace(edit self, graph: Graph, placements: [Placement], at: Int) -> 
 
   if @traced.get(at) is some(traced) { return traced }
   if @known.get(at) is some((label, expr)) {
-    return Traced.of(@operations.wiring_of(label, expr) else panic("it was there before"))
+    return Traced.of(@operations.value_of(label, expr) else panic("it was there before"))
   }
 
   node = graph.nodes[at]

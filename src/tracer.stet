@@ -10,7 +10,7 @@ import ./meaning {
   ResultBit, World, applied, bit_from, is_well_formed, is_within, operands_of, shifted_index,
   values_from, width_from, words_match,
 }
-import ./operations { Operations, Writing }
+import ./operations { Operations, Value, Writing }
 import ./probing { direct_cells, moved_bits_are_plain, shows_moved_bits }
 import ./rebuild { rebuild, smaller }
 import ./routine { Assignment }
@@ -21,8 +21,10 @@ import ./writing_out { operands_written_out, written_out }
 
 // A plain wiring has no `kept` draft, since it always gets the rebuilt form, and only if that's
 // asked for. Any other may be smaller as it was written, so its form is chosen at each node,
-// unless the trace wants no drafts.
-pub type Traced { pub readonly wiring: Wiring, kept: Draft? }
+// unless the trace wants no drafts. It then keeps each node as it was `written`, so that writing an
+// operation doesn't take rebuilding its operands.
+pub type Traced { pub readonly wiring: Wiring, kept: Draft?, written: Form? = none }
+  claim if @written is some(form) { @wiring.describes(form.expr) }
   claim if @kept is some(draft) { @wiring.describes(draft.form.expr) }
   claim @wiring.is_reduced()
   claim @kept is none or not @wiring.is_plain()
@@ -30,14 +32,14 @@ pub type Traced { pub readonly wiring: Wiring, kept: Draft? }
 pub spec fn Traced.bit(self, i: Int, world: World) -> Bool { @wiring.bit(i, world) }
 
 pub spec fn Traced.is_within(self, scope: Expr) -> Bool {
-  @wiring.is_within(scope) and (@kept is not some(draft) or draft.is_within(scope))
+  @wiring.is_within(scope)
+    and (@kept is not some(draft) or draft.is_within(scope))
+    and (@written is not some(form) or form.is_within(scope))
 }
 
 // For a trace that wants no drafts.
-pub fn Traced.of(take wiring: Wiring) -> Traced {
-  proved require wiring.is_reduced()
-
-  Traced { wiring, kept: none }
+pub fn Traced.of(value: Value) -> Traced {
+  Traced { wiring: value.wiring, kept: none, written: value.draft.form }
 }
 
 pub fn Traced.form(self) -> Form {
@@ -62,6 +64,13 @@ pub fn Traced.result_form(self, writing: Writing) -> Form {
   claim @wiring.describes(result.expr)
 
   if is_put_off(@wiring, writing) { @draft().or_rebuilt(@wiring, false).form } else { @form() }
+}
+
+fn Traced.operand_form(self) -> Form {
+  claim every scope: Expr { not @is_within(scope) or result.is_within(scope) }
+  claim @wiring.describes(result.expr)
+
+  @written else @form()
 }
 
 fn Traced.draft(self) -> Draft {
@@ -269,7 +278,33 @@ pub fn trace_node(
     :opaque(name, _, width) => opaque(name, operands, width, edit operations, proof_only(exprs))
   }
 
-  traced.shared(edit operations)
+  if writing is not :only_operations { return traced.shared(edit operations) }
+  traced.with_written(node, operands, edit operations, whole)
+}
+
+// The label keeps the form's size from doubling each time that it's read twice.
+fn Traced.with_written(
+  take self,
+  node: Expr,
+  operands: [Traced],
+  edit operations: Operations,
+  whole: ProofOnly<Expr>,
+) -> Traced {
+  proved require is_well_formed(whole) and is_same_step(node, whole)
+  proved require @wiring.describes(whole) and describe_each(operands, operands_of(whole))
+  claim result.wiring == old @wiring
+  claim every scope: Expr {
+    if is_within(whole, scope)
+        and (old self).is_within(scope)
+        and (old operations).are_within(scope)
+        and (every operand in operands { operand.is_within(scope) }) {
+      operations.are_within(scope) and result.is_within(scope)
+    }
+  }
+
+  form = Form.of_step(node, operands.map(operand => operand.operand_form()), whole)
+  @written = operations.labeled(form)
+  self
 }
 
 fn Traced.shared(take self, edit operations: Operations) -> Traced {
@@ -321,7 +356,8 @@ fn Traced.sliced(self, low: Int, width: Int, writing: Writing) -> Traced {
     every i in 0..width { result.bit(i, world) == @bit(low + i, world) }
   }
 
-  settle(@wiring.sliced(low, width), writing, () => @draft().sliced(low, width))
+  traced = settle(@wiring.sliced(low, width), writing, () => @draft().sliced(low, width))
+  Traced { ..traced, written: @written.map(form => form.sliced(low, width)) }
 }
 
 fn Traced.extended(self, kind: Extension, width: Int, writing: Writing) -> Traced {
@@ -398,7 +434,7 @@ pub fn Traced.combined(
     }
 
     signal = overlap.left.combined(operator, overlap.right) else itself else {
-      written = Form.bitwise(operator, @form(), other.form())
+      written = Form.bitwise(operator, @operand_form(), other.operand_form())
       form = operations.note(written, [@wiring, other.wiring])
       itself = Signal.of(form)
       Signal.of(form)
@@ -515,7 +551,7 @@ fn opaque(
     }
   }
 
-  forms = operands.map(operand => operand.form())
+  forms = operands.map(operand => operand.operand_form())
   proof equivalent_parts(forms.map(form => form.expr), exprs)
   form = Form.opaque(name, forms, width)
   source = operations.note(form, operands.map(operand => operand.wiring))
