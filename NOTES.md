@@ -29,6 +29,9 @@ None.
 16. No chain of `^` in my simplified expression, routine or map has the same term twice. Brackets
     and `~` don't end a chain, and an assigned name is one term.
 17. However I order or bracket a round's `^`, the answer grows in step with the rounds.
+18. The one limit on size, which README.md gives, never changes a verdict, or the map or the unused
+    bits of whatever takes no opaque step. Beyond it, bits that take one needn't cancel, so rule 16
+    needn't hold of them, and unused bits behind them may be missed.
 
 ## Other rules that a user would notice
 - An expression "only moves, flips or fixes bits" if each of its steps does: every `&` and `|`

@@ -131,6 +131,12 @@ A mismatch is refused even in an assignment that nothing needs, and so is a name
 `refusal` inside that part's expression. `routine_undoes` fails with a `RoutineUndoRefusal`.
 
 ## Size
+**There's one limit,** for expressions and routines alike. If a bit of an `^` would be the `^` of more
+than 256 other bits, and any of those comes from an opaque operation, then that `^` counts as an
+opaque operation itself, which reads that bit of both its sides. The answers are still true, but its
+terms may no longer cancel, and unused bits behind it may be missed. The limit doesn't apply to
+`undoes` and `routine_undoes`, or to a bit that takes no opaque step.
+
 Each node takes time for each field of its result, and for each term of an `^`, whatever the width.
 Reversing a million bits one at a time takes about a second, and so does a chain of 5,000 fields
 joined by `|` or `^`. Such a chain takes four times as long when it's twice as long. `undoes` traces

@@ -209,7 +209,7 @@ pub fn unused_routine_bits(routine: Routine) -> List<UnusedBits> fails RoutineRe
 
   claim if fails refusal { is_justified_in(refusal, routine) }
 
-  unused.find_in_routine(routine, routine_widths.check(routine).words, :only_operations)
+  unused.find_in_routine(routine, routine_widths.check(routine).words, :only_operations, :limited)
 }
 
 // Says whether `backward` always gives back the input `input` of `forward`, as `undoes` does. The

@@ -7,6 +7,7 @@ import ./expr { Bitwise, Expr }
 import ./form { Form, scrambled }
 import ./lemmas { equivalent_parts, same_parts }
 import ./meaning { World, is_equivalent, operands_of }
+import ./signal { Signal }
 import ./wiring { Wiring }
 
 // An opaque operation that taps may read, and what it reads in turn.
@@ -29,6 +30,11 @@ pub table Writing | is_shared: Bool {
   only_operations | false
 }
 
+// Each round of a cipher multiplies the terms of its bits. If sums are `limited`, an `^` that would
+// be a long one, with an opaque operation among its terms, is an opaque operation itself. Nothing
+// cancels through that, so a verdict needs them `unlimited`.
+pub type Sums = limited | unlimited
+
 // The first draft that was written for some bits.
 pub type Value { pub readonly wiring: Wiring, pub readonly draft: Draft }
   claim @wiring.describes(@draft.form.expr) and @wiring.is_reduced()
@@ -39,6 +45,7 @@ pub type Value { pub readonly wiring: Wiring, pub readonly draft: Draft }
 // `value_digests` has the digest for the label on each of those forms.
 pub type Operations {
   pub readonly writing: Writing,
+  sums: Sums,
   pub readonly list: List<Operation>,
   by_digest: Map<Digest, List<Int>>,
   orders: Set<(Bitwise, u64, u64)>,
@@ -81,8 +88,20 @@ pub spec fn Operations.are_within(self, scope: Expr) -> Bool {
     }
 }
 
-pub fn Operations.new(writing: Writing = :trees) -> Operations {
-  Operations { writing, list: [], by_digest: Map(), orders: Set() }
+pub fn Operations.new(writing: Writing = :trees, sums: Sums = :limited) -> Operations {
+  Operations { writing, sums, list: [], by_digest: Map(), orders: Set() }
+}
+
+// Passes on what an operator makes of two signals, unless that's over the limit.
+pub fn Operations.within_limit(self, take signal: Signal?) -> Signal? {
+  claim result is none or result == old signal
+  claim old signal is not some(sum) or not sum.reads_words() or result is not none
+
+  sum = try take signal
+  is_over = @sums is :limited
+    and sum.is_long_sum()
+    and sum.taps.any(tap => tap.source.expr is not :word(_, _))
+  if is_over { none } else { sum }
 }
 
 fn Operations.next_label(edit self) -> Int {

@@ -23,7 +23,7 @@ import ./writing_out { operands_written_out, written_out }
 // asked for. Any other may be smaller as it was written, so its form is chosen at each node,
 // unless the trace wants no drafts. It then keeps each node as it was `written`, so that writing an
 // operation doesn't take rebuilding its operands.
-pub type Traced { pub readonly wiring: Wiring, kept: Draft?, written: Form? = none }
+pub type Traced { pub readonly wiring: Wiring, kept: Draft?, written: Frozen<Form>? = none }
   claim if @written is some(form) { @wiring.describes(form.expr) }
   claim if @kept is some(draft) { @wiring.describes(draft.form.expr) }
   claim @wiring.is_reduced()
@@ -39,7 +39,7 @@ pub spec fn Traced.is_within(self, scope: Expr) -> Bool {
 
 // For a trace that wants no drafts.
 pub fn Traced.of(value: Value) -> Traced {
-  Traced { wiring: value.wiring, kept: none, written: value.draft.form }
+  Traced { wiring: value.wiring, kept: none, written: Frozen.of(value.draft.form) }
 }
 
 pub fn Traced.form(self) -> Form {
@@ -70,7 +70,7 @@ fn Traced.operand_form(self) -> Form {
   claim every scope: Expr { not @is_within(scope) or result.is_within(scope) }
   claim @wiring.describes(result.expr)
 
-  @written else @form()
+  if @written is some(form) { form.value } else { @form() }
 }
 
 fn Traced.draft(self) -> Draft {
@@ -303,7 +303,7 @@ fn Traced.with_written(
   }
 
   form = Form.of_step(node, operands.map(operand => operand.operand_form()), whole)
-  @written = operations.labeled(form)
+  @written = Frozen.of(operations.labeled(form))
   self
 }
 
@@ -357,7 +357,7 @@ fn Traced.sliced(self, low: Int, width: Int, writing: Writing) -> Traced {
   }
 
   traced = settle(@wiring.sliced(low, width), writing, () => @draft().sliced(low, width))
-  Traced { ..traced, written: @written.map(form => form.sliced(low, width)) }
+  Traced { ..traced, written: @written.map(form => Frozen.of(form.sliced(low, width))) }
 }
 
 fn Traced.extended(self, kind: Extension, width: Int, writing: Writing) -> Traced {
@@ -373,7 +373,8 @@ fn Traced.extended(self, kind: Extension, width: Int, writing: Writing) -> Trace
   settle(@wiring.extended(kind, width), writing, () => @draft().extended(kind, width))
 }
 
-// Where unrelated bits meet, the result's bits come from this very operation, which is opaque.
+// Where unrelated bits meet, or a sum is over the limit, the result's bits come from this very
+// operation, which is opaque.
 pub fn Traced.combined(
   self,
   operator: Bitwise,
@@ -433,7 +434,8 @@ pub fn Traced.combined(
       }
     }
 
-    signal = overlap.left.combined(operator, overlap.right) else itself else {
+    followed = operations.within_limit(overlap.left.combined(operator, overlap.right))
+    signal = followed else itself else {
       written = Form.bitwise(operator, @operand_form(), other.operand_form())
       form = operations.note(written, [@wiring, other.wiring])
       itself = Signal.of(form)

@@ -216,7 +216,7 @@ fn compare(
 
   prove not is_direct(forward)
     or every i in 0..width { not is_direct_at(backward, i) or is_direct_at(difference, i) }
-  var operations = Operations(writing)
+  var operations = Operations(writing, :unlimited)
   wiring = trace_difference(second, first, input, output, width, edit operations)
   var verdict = judge(wiring)
   prove every bit in 0..width {
@@ -236,7 +236,7 @@ fn compare(
   if verdict is not :unknown(_) { return verdict }
 
   // No operation can bring back a bit that was dropped, however opaque it is.
-  dropped = unused.find_in_routine(first, inputs, writing)
+  dropped = unused.find_in_routine(first, inputs, writing, :unlimited)
   bits = dropped.first_where(bits => bits.word == input) else return verdict
   proof dropped_bit_is_lost(backward, forward, input, output, bits.low)
   :no(bits.low)

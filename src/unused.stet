@@ -4,7 +4,7 @@ import ./direct { is_direct }
 import ./expr { Expr, bit_range }
 import ./form { Form }
 import ./meaning { WordBit, World, has_same_value, has_word, is_valid, words_match }
-import ./operations { Operation, Operations, Writing }
+import ./operations { Operation, Operations, Sums, Writing }
 import ./probing { input_of, probe, some_world, with_only }
 import ./routine { Routine }
 import ./routine_tracer { trace_routine }
@@ -94,13 +94,14 @@ pub fn find_in_routine(
   routine: Routine,
   inputs: Map<Text, Int>,
   writing: Writing,
+  sums: Sums,
 ) -> List<UnusedBits> {
   proved require is_valid_routine(routine) and lists_inputs(inputs, routine)
   claim ignores(whole(routine), result) and are_ranges_of(result, inputs_of(routine))
   claim not is_direct(whole(routine)) or misses_none(result, whole(routine), inputs_of(routine))
 
   proof writes_out(routine)
-  var operations = Operations(writing)
+  var operations = Operations(writing, sums)
   wiring = trace_routine(routine, edit operations).traced.wiring
   not_read_by(
     wiring,

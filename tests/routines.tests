@@ -51,6 +51,23 @@ fn feistel(mixed: Str, other: Str, keys: [Int]) -> Routine {
   routine(steps, concat([word("l", 16), word("r", 16)]))
 }
 
+// Each round adds a term to one half of `x`, so their sums get as long as they like.
+pub fn long_feistel(keys: [Int]) -> Routine {
+  x = word("x", 8)
+  var steps: List<Assignment> = [assign("h0", x.bits(0, 4)), assign("h1", x.bits(4, 4))]
+  for key in keys {
+    noise = opaque("f", [word("h{1 - key % 2}", 4), word("k{key}", 4)], 4)
+    steps.push(assign("h{key % 2}", word("h{key % 2}", 4).bit_xor(noise)))
+  }
+
+  routine(steps, concat([word("h1", 4), word("h0", 4)]))
+}
+
+// One routine, which gives the result of the first to the second as `x`.
+pub fn followed_by(first: Routine, second: Routine) -> Routine {
+  routine(first.assignments + [assign("x", first.result)] + second.assignments, second.result)
+}
+
 // Any of these may be an input, be assigned, or both. Some are what new names would be.
 pub const names: List<(Text, Int)> = [("a", 4), ("b", 2), ("t", 4), ("a_1", 4), ("t_1", 2)]
 
