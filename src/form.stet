@@ -20,10 +20,12 @@ pub type Form {
   pub readonly number: Int = 0,
   pub readonly width: Int,
   pub readonly labels: Labels = Labels.empty(),
+  name_digest: u64 = 0,
   pub readonly expr: Expr,
 }
   claim is_well_formed(@expr) and @width == width_of(@expr) and is_tidy(@expr)
   claim not @labels.is_empty() or @size >= size_of(@expr)
+  claim @expr is not :word(name, _) or @name_digest == digest_of(name)
   claim @expr is not :word(_, _) or (@size == 1 and @number == 0 and @labels.is_empty())
 
 pub spec fn Form.bit(self, i: Int, world: World) -> Bool { bit_of(@expr, i, world) }
@@ -37,7 +39,7 @@ pub fn Form.word(name: Str, width: Int) -> Form {
   require width >= 1
   claim result.expr is :word(its_name, _) and its_name == name and result.width == width
 
-  Form { size: 1, width, expr: :word(name, width) }
+  Form { size: 1, width, name_digest: digest_of(name), expr: :word(name, width) }
 }
 
 pub fn Form.zeros(width: Int) -> Form {
@@ -177,11 +179,14 @@ pub fn Form.own_size(self) -> Int { @size - @labels.shared_size() }
 
 // Equal forms get the same number, and different words, operations and labels seldom do.
 pub fn Form.digest(self) -> u64 {
-  :word(name, _) =
-    @expr else return scrambled(u64.wrap(if @number > 0 { @number } else { @labels.label() }))
+  if @expr is :word(_, _) { return @name_digest }
+  scrambled(u64.wrap(if @number > 0 { @number } else { @labels.label() }))
+}
+
+fn digest_of(name: Str) -> u64 {
   var total: u64 = 0
-  for byte in name.bytes { total = (total ^ u64(byte)) *% 0x100_0000_01b3 }
-  scrambled(total)
+  for byte in name.bytes { total = scrambled(total ^ u64(byte)) }
+  total
 }
 
 pub fn scrambled(number: u64) -> u64 {
@@ -213,7 +218,7 @@ fn Form.operand(self) -> Form {
   claim not @labels.is_empty() or (result.labels.is_empty() and result.size < @size)
 
   expr = @expr.operands()[0]
-  if expr is :word(_, _) { return Form { size: 1, width: @width, expr } }
+  if expr is :word(name, _) { return Form.word(name, @width) }
   Form { size: @size - 1, width: @width, labels: @labels.of_operand(0), expr }
 }
 
