@@ -3,69 +3,88 @@
 
 import ./expr { Expr }
 import ./form { Form }
-import ./graph { Graph }
-import ./lemmas { operands_inherit }
+import ./graph { Graph, Node }
 import ./lifetimes { Placement }
 import ./meaning { World, bit_of, is_equivalent, is_within }
 import ./rebuild { run_form }
 import ./signal { Signal }
 import ./wiring { Run }
 
-// Whether the form has the expression's value, and no other words.
-pub spec fn stands_for(form: Form, expr: Expr) -> Bool {
-  is_equivalent(form.expr, expr)
-    and every scope: Expr { not is_within(expr, scope) or form.is_within(scope) }
+// Whether each form that's there has the value of the node at its position.
+pub spec fn are_forms_of(forms: [Form?], graph: Graph) -> Bool {
+  forms.size <= graph.nodes.size and every at, made in forms {
+    made is not some(form) or is_equivalent(form.expr, graph.nodes[at].expr)
+  }
 }
 
-pub spec fn are_forms_of(forms: [Form], graph: Graph) -> Bool {
-  forms.size <= graph.nodes.size
-    and every at, form in forms { stands_for(form, graph.nodes[at].expr) }
+pub spec fn are_within(forms: [Form?], scope: Expr) -> Bool {
+  every made in forms { made is not some(form) or form.is_within(scope) }
+}
+
+pub spec fn reads_within(graph: Graph, placements: [Placement], scope: Expr) -> Bool {
+  placements.size == graph.nodes.size
+    and every at, node in graph.nodes { placements[at] is :unread or is_within(node.expr, scope) }
 }
 
 // For the forms of an expression, which keeps no values.
 // allow(may-not-terminate): each pass leaves fewer `^` nodes.
 pub fn without_twins(forms: [Form]) -> List<Form> {
-  claim result.size == forms.size and every at, form in forms { stands_for(result[at], form.expr) }
+  claim stand_for(result, forms)
 
   var current = copy forms
   loop {
-    invariant current.size == forms.size
-      and every at, form in forms { stands_for(current[at], form.expr) }
+    invariant stand_for(current, forms)
 
     var graph = Graph()
     roots = graph.add_all(current)
     placements = List.filled(graph.nodes.size, Placement.inline)
     shorter = cancel_twins(graph, roots, placements) else return current
-    current = roots.map(root => shorter[root])
+    current = roots.map(root => shorter[root] else panic("a root is read"))
   }
 }
 
-// Returns a form for each node, or none if no chain that's read has a term twice. Shorter chains
+// Whether they have the values of the `originals`, and no other words.
+pub spec fn stand_for(forms: [Form], originals: [Form]) -> Bool {
+  forms.size == originals.size
+    and (every at, form in forms { is_equivalent(form.expr, originals[at].expr) })
+    and every scope: Expr {
+      not (every original in originals { original.is_within(scope) })
+        or every form in forms { form.is_within(scope) }
+    }
+}
+
+// Returns a form for each node that's read, or none if no chain has a term twice. Shorter chains
 // may bring other terms together, so callers ask again.
-pub fn cancel_twins(graph: Graph, roots: [Int], placements: [Placement]) -> List<Form>? {
+pub fn cancel_twins(graph: Graph, roots: [Int], placements: [Placement]) -> List<Form?>? {
+  proved require placements.size == graph.nodes.size
   claim if result is some(forms) {
-    forms.size == graph.nodes.size and are_forms_of(forms, graph)
+    forms.size == graph.nodes.size and are_forms_of(forms, graph) and every scope: Expr {
+      not reads_within(graph, placements, scope) or are_within(forms, scope)
+    }
   }
 
-  faulty = chain_tops(graph, roots, placements).filter(at => has_twins(graph, placements, at))
-  if faulty.is_empty() { return none }
+  tops = chain_tops(graph, roots, placements)
+  if not tops.any(top => has_twins(terms_of(graph, placements, top))) { return none }
 
-  var forms = List<Form>()
-  for at, node in graph.nodes {
-    invariant forms.size == at and are_forms_of(forms, graph)
-
-    proof operands_inherit(node.expr)
-    form = if faulty.has(at) {
-      run_form(Run { low: 0, high: node.width, signal: sum_at(graph, placements, forms, at) })
-    } else {
-      Form.of_step(node.expr, node.operands.map(operand => forms[operand]), proof_only(node.expr))
+  var writer = Writer {}
+  for at in 0..graph.nodes.size {
+    invariant writer.forms.size == at and are_forms_of(writer.forms, graph)
+    invariant every scope: Expr {
+      not reads_within(graph, placements, scope) or writer.is_within(scope)
     }
 
-    prove stands_for(form, node.expr)
-    forms.push(form.labeled(at + 1))
+    form: Form? = if placements[at] is :unread {
+      none
+    } else if tops.has(at) {
+      writer.write_chain(graph, placements, at)
+    } else {
+      writer.first_like(writer.step(graph, at), at)
+    }
+
+    writer.forms.push(form)
   }
 
-  forms
+  writer.forms
 }
 
 fn is_link(expr: Expr) -> Bool { expr is :bitwise(:bit_xor, _, _) | :invert(_) }
@@ -88,45 +107,148 @@ fn chain_tops(graph: Graph, roots: [Int], placements: [Placement]) -> Set<Int> {
 }
 
 // allow(may-not-terminate): a node's operands come before it in the graph.
-fn has_twins(graph: Graph, placements: [Placement], top: Int) -> Bool {
-  var terms = Set<Int>(), waiting = copy graph.nodes[top].operands
+fn terms_of(graph: Graph, placements: [Placement], top: Int) -> List<Int> {
+  var terms = List<Int>(), waiting = copy graph.nodes[top].operands
   while waiting.pop() is some(at) {
     if is_inner_link(graph, placements, at) {
       waiting.extend(graph.nodes[at].operands)
-    } else if not terms.add(at) {
-      return true
+    } else {
+      terms.push(at)
     }
   }
 
-  false
+  terms
+}
+
+fn has_twins(terms: [Int]) -> Bool { Set.of(terms).size < terms.size }
+
+// Writes a graph's nodes again, in order. `firsts` has the first form for each node of `seen`, and
+// `openings` are by the label of the chain that they open.
+type Writer {
+  forms: List<Form?> = [],
+  seen: Graph = Graph(),
+  firsts: Map<Int, Form> = Map(),
+  openings: Map<Int, Opening> = Map(),
+}
+  claim every at, form in @firsts {
+    0 <= at < @seen.nodes.size and @seen.nodes[at].expr == form.expr
+  }
+
+// The `^` of a chain and all its terms. Adding that to a sum puts the terms in the chain's place.
+type Opening { width: Int, zero: Signal }
+  claim every world: World {
+    every i in 0..@width { not @zero.bit(i, world) }
+  }
+
+spec fn Writer.is_within(self, scope: Expr) -> Bool {
+  are_within(@forms, scope) and every _, opening in @openings { opening.zero.is_within(scope) }
+}
+
+// Nodes that have become the same get one form, so that they cancel in this same pass.
+fn Writer.first_like(edit self, form: Form, at: Int) -> Form {
+  claim result.expr == form.expr
+  claim identical(@forms, old @forms) and identical(@openings, old @openings)
+
+  labeled = form.labeled(at + 1)
+  @firsts.get_or_insert(@seen.add(labeled), labeled)
+}
+
+// The node as it was, over its operands' new forms.
+fn Writer.step(self, graph: Graph, at: Int) -> Form {
+  proved require at == @forms.size and at < graph.nodes.size and are_forms_of(@forms, graph)
+  claim is_equivalent(result.expr, graph.nodes[at].expr)
+  claim every scope: Expr {
+    if is_within(graph.nodes[at].expr, scope) and @is_within(scope) { result.is_within(scope) }
+  }
+
+  node = graph.nodes[at]
+  operands = node.operands.map(operand => @forms[operand] else panic("its operands are read too"))
+  Form.of_step(node.expr, operands, proof_only(node.expr))
+}
+
+// A chain keeps its brackets unless it can lose some terms.
+fn Writer.write_chain(edit self, graph: Graph, placements: [Placement], at: Int) -> Form {
+  proved require at == @forms.size and at < graph.nodes.size and are_forms_of(@forms, graph)
+  proved require is_link(graph.nodes[at].expr)
+  claim is_equivalent(result.expr, graph.nodes[at].expr) and identical(@forms, old @forms)
+  claim every scope: Expr {
+    if is_within(graph.nodes[at].expr, scope) and (old self).is_within(scope) {
+      result.is_within(scope) and @is_within(scope)
+    }
+  }
+
+  width = graph.nodes[at].width
+  sum = @opened(@sum_at(graph, placements, at), width)
+  is_shorter = sum.taps.size < terms_of(graph, placements, at).size
+  chain = if is_shorter {
+    run_form(Run { low: 0, high: width, signal: sum })
+  } else {
+    @step(graph, at)
+  }
+
+  form = @first_like(chain, at)
+  _ = @openings.get_or_insert(form.labels.label(), Opening {
+    width,
+    zero: sum.xor(Signal.of(form)),
+  })
+
+  form
+}
+
+// Opens each kept chain whose terms leave the sum shorter. Where rounds are undone, waiting for a
+// value to lose its other reads would take a pass for each round.
+fn Writer.opened(self, sum: Signal, width: Int) -> Signal {
+  claim every scope: Expr {
+    not (sum.is_within(scope) and @is_within(scope)) or result.is_within(scope)
+  }
+
+  claim every world: World {
+    every i in 0..width { result.bit(i, world) == sum.bit(i, world) }
+  }
+
+  var best = copy sum
+  for tap in sum.taps {
+    invariant every scope: Expr {
+      not (sum.is_within(scope) and @is_within(scope)) or best.is_within(scope)
+    }
+
+    invariant every world: World {
+      every i in 0..width { best.bit(i, world) == sum.bit(i, world) }
+    }
+
+    if @openings.get(tap.source.labels.label()) is some(opening) and opening.width == width {
+      other = best.xor(opening.zero)
+      if other.taps.size < best.taps.size { best = other }
+    }
+  }
+
+  best
 }
 
 // The terms that are left of the chain from this link down.
 // allow(may-not-terminate): a node's operands come before it in the graph.
-fn sum_at(graph: Graph, placements: [Placement], forms: [Form], at: Int) -> Signal {
+fn Writer.sum_at(self, graph: Graph, placements: [Placement], at: Int) -> Signal {
   proved require 0 <= at < graph.nodes.size and is_link(graph.nodes[at].expr)
-  proved require at <= forms.size and are_forms_of(forms, graph)
-  claim is_sum_of(result, graph.nodes[at].expr, graph.nodes[at].width)
+  proved require at <= @forms.size and are_forms_of(@forms, graph)
+  claim @has_sum(result, graph.nodes[at])
 
   node = graph.nodes[at]
-  proof operands_inherit(node.expr)
-  first = terms_at(graph, placements, forms, node.operands[0])
+  first = @terms_at(graph, placements, node.operands[0])
   if node.expr is :invert(_) { return first.inverted() }
-  first.xor(terms_at(graph, placements, forms, node.operands[1]))
+  first.xor(@terms_at(graph, placements, node.operands[1]))
 }
 
 // allow(may-not-terminate): a node's operands come before it in the graph.
-fn terms_at(graph: Graph, placements: [Placement], forms: [Form], at: Int) -> Signal {
-  proved require 0 <= at < forms.size and are_forms_of(forms, graph)
-  claim is_sum_of(result, graph.nodes[at].expr, graph.nodes[at].width)
+fn Writer.terms_at(self, graph: Graph, placements: [Placement], at: Int) -> Signal {
+  proved require 0 <= at < @forms.size and are_forms_of(@forms, graph)
+  claim @has_sum(result, graph.nodes[at])
 
-  if is_inner_link(graph, placements, at) { return sum_at(graph, placements, forms, at) }
-  Signal.of(forms[at])
+  if is_inner_link(graph, placements, at) { return @sum_at(graph, placements, at) }
+  Signal.of(@forms[at] else panic("a chain's terms are read too"))
 }
 
-spec fn is_sum_of(signal: Signal, expr: Expr, width: Int) -> Bool {
-  (every scope: Expr { not is_within(expr, scope) or signal.is_within(scope) })
-    and every world: World {
-      every i in 0..width { signal.bit(i, world) == bit_of(expr, i, world) }
-    }
+spec fn Writer.has_sum(self, signal: Signal, node: Node) -> Bool {
+  (every scope: Expr { not @is_within(scope) or signal.is_within(scope) }) and every world: World {
+    every i in 0..node.width { signal.bit(i, world) == bit_of(node.expr, i, world) }
+  }
 }

@@ -1,13 +1,15 @@
 // Writes some forms with an assignment for each value that they read more than once.
 
-import ./chains { cancel_twins, stands_for }
+import ./chains { are_within, cancel_twins, reads_within }
 import ./expr { Expr }
 import ./form { Form }
 import ./graph { Graph, Node }
 import ./lemmas { is_same_step, operands_inherit, same_node, same_widths }
 import ./lifetimes { Placement, are_last_reads, last_reads, name_holders, overwrite_nothing }
 import ./listing { Listing, can_read }
-import ./meaning { has_name, has_word, is_well_formed, is_within, operands_of, width_of }
+import ./meaning {
+  has_name, has_word, is_equivalent, is_well_formed, is_within, operands_of, width_of,
+}
 import ./retracer { Retracer }
 import ./routine_tracer { NamedForm }
 import ./writing_out { assigns, operands_written_out, written_out }
@@ -59,21 +61,14 @@ pub fn share(
   while cancel_twins(graph, roots, placements) is some(shorter) {
     invariant placements.size == graph.nodes.size and graph.has_roots(roots, written)
     invariant are_own_names(first_names, graph, listing)
-    invariant every at, node in graph.nodes {
-      placements[at] is :unread or is_within(node.expr, scope)
+    invariant reads_within(graph, placements, scope)
+    invariant written.size == forms.size and every at, form in written {
+      is_equivalent(form.expr, forms[at].expr) and form.is_within(scope)
     }
 
-    invariant written.size == forms.size
-      and every at, form in forms { stands_for(written[at], form.expr) }
-
-    prove are_read_within(shorter, placements, scope)
-    (graph, first_names) = graph_of_read(shorter, placements, first_names)
-    root_forms = roots.map(root => shorter[root])
+    (graph, first_names) = graph_of(shorter, first_names)
+    root_forms = roots.map(root => shorter[root] else panic("a root is read"))
     spec written = root_forms
-    prove every at, form in root_forms {
-      stands_for(form, forms[at].expr) and form.is_within(scope)
-    }
-
     roots = graph.add_all(root_forms)
     placements = plan(graph, roots, first_names)
   }
@@ -88,52 +83,43 @@ pub fn share(
   roots.map(root => texts[root] else panic("a root is read"))
 }
 
-// Given a new form for each node, returns a graph of those that are read, in the same order, and
-// their names. Two nodes may have become one, which then has the earlier name.
-fn graph_of_read(
-  forms: [Form],
-  placements: [Placement],
-  first_names: Map<Int, Text>,
-) -> (Graph, Map<Int, Text>) {
-  claim every scope: Expr {
-    not are_read_within(forms, placements, scope) or result.0.is_within(scope)
-  }
-
-  claim every at, name in result.1 {
-    0 <= at < result.0.nodes.size and any from in 0..forms.size {
-      first_names.get(from) == name and forms[from].width == result.0.nodes[at].width
-    }
-  }
+// Given new forms for a graph's nodes, returns a graph of them, in the same order, and their names.
+// Two nodes may have become one, which then has the earlier name.
+fn graph_of(forms: [Form?], first_names: Map<Int, Text>) -> (Graph, Map<Int, Text>) {
+  claim every scope: Expr { not are_within(forms, scope) or result.0.is_within(scope) }
+  claim are_moved_names(result.1, result.0, first_names, forms)
 
   var graph = Graph(), names = Map<Int, Text>()
-  for at, form in forms {
-    invariant every scope: Expr {
-      not are_read_within(forms, placements, scope) or graph.is_within(scope)
-    }
+  for made in forms {
+    invariant every scope: Expr { not are_within(forms, scope) or graph.is_within(scope) }
 
-    if placements[at] is not :unread { _ = graph.add(form) }
+    if made is some(form) { _ = graph.add(form) }
   }
 
   for at, name in first_names {
-    invariant every scope: Expr {
-      not are_read_within(forms, placements, scope) or graph.is_within(scope)
-    }
+    invariant every scope: Expr { not are_within(forms, scope) or graph.is_within(scope) }
+    invariant are_moved_names(names, graph, first_names, forms)
 
-    invariant every named_at, given in names {
-      0 <= named_at < graph.nodes.size and any from in 0..forms.size {
-        first_names.get(from) == given and forms[from].width == graph.nodes[named_at].width
-      }
-    }
-
-    if placements[at] is not :unread { _ = names.get_or_insert(graph.add(forms[at]), name) }
+    if forms[at] is some(form) { _ = names.get_or_insert(graph.add(form), name) }
   }
 
   (graph, names)
 }
 
-spec fn are_read_within(forms: [Form], placements: [Placement], scope: Expr) -> Bool {
-  forms.size == placements.size
-    and every at, form in forms { placements[at] is :unread or form.is_within(scope) }
+// Whether each name was that of a form that's as wide as its node.
+spec fn are_moved_names(
+  names: Map<Int, Text>,
+  graph: Graph,
+  first_names: Map<Int, Text>,
+  forms: [Form?],
+) -> Bool {
+  every at, name in names {
+    0 <= at < graph.nodes.size and any from in 0..forms.size {
+      first_names.get(from) == name
+        and forms[from] is some(form)
+        and form.width == graph.nodes[at].width
+    }
+  }
 }
 
 // Whether the caller assigned each of the names, with its node's width.

@@ -51,6 +51,13 @@ test "32 rounds of Simon and their inverse are within it" {
   expect "{simplify_routine(followed_by(simon(32), inverse_simon(32)))}" == "x"
 }
 
+// The maps can't cancel these, and a pass over the answer for each round would take minutes.
+test "thousands of rounds that are undone beyond it still go" {
+  keys = List.filled_by(3_000, i => i)
+  code = followed_by(long_feistel(keys), long_feistel(keys.reversed()))
+  expect "{simplify_routine(code)}" == "\{x[7:4], x[3:0]}"
+}
+
 const words: List<(Text, Int)> = [("x", 4), ("y", 4)]
 
 // The drawn rounds come once `x` is at the limit, and may go over it at some bits only.
