@@ -84,5 +84,8 @@ None.
 - `undoes` goes by a routine's inputs, needed or not. So a `forward` that reads `input` only in an
   unneeded assignment gets `no`, and a `backward` that reads it there is refused.
 - Values of a routine that trace to the same bits are written as the first of them was.
+- A chain of `^` that loses terms may lose its brackets too, and get one `~` around it all.
+- If a bit is the `^` of over 256 input bits, a simplified routine only spells that out for its
+  result, and works it out step by step anywhere else.
 - A term may not cancel one that's inside a kept value, if over 16 terms would then have to be
   listed again. So `x = f(x) ^ (k ^ x)` may keep its `k` in every round.

@@ -131,11 +131,12 @@ A mismatch is refused even in an assignment that nothing needs, and so is a name
 `refusal` inside that part's expression. `routine_undoes` fails with a `RoutineUndoRefusal`.
 
 ## Size
-**There's one limit,** for expressions and routines alike. If a bit of an `^` would be the `^` of more
-than 256 other bits, and any of those comes from an opaque operation, then that `^` counts as an
-opaque operation itself, which reads that bit of both its sides. The answers are still true, but its
-terms may no longer cancel, and unused bits behind it may be missed. The limit doesn't apply to
-`undoes` and `routine_undoes`, or to a bit that takes no opaque step.
+**There's one limit: 256 terms in a bit that takes an opaque step.** It's the same for expressions
+and routines. Where a bit would be the `^` of more bits than that, and any of them comes from an
+opaque operation, that `^` counts as an opaque operation itself, and reads that bit of both its
+sides. The answers are still true, but those terms may no longer cancel, and unused bits behind them
+may be missed. A bit that takes no opaque step has no limit, and nor do `undoes` and
+`routine_undoes`, which can therefore take minutes and many gigabytes on a cipher such as Keccak.
 
 Each node takes time for each field of its result, and for each term of an `^`, whatever the width.
 Reversing a million bits one at a time takes about a second, and so does a chain of 5,000 fields
@@ -156,9 +157,13 @@ written in a new way. Any call on 64 steps of a CRC or 32 rounds of Simon takes 
 second, and on 10,000 assignments that only move the bits of a 64-bit word, under half a second.
 Where the map has opaque fields, simplifying and mapping also keep every value that they meet. For
 10,000 such moves of an opaque result, they take 2 to 4 seconds. For 10,000 xorshift steps on 64
-bits, where each bit has some 32 terms, simplifying takes 30 seconds and 10 GB. If each round adds a
-term to a sum, as `x = x ^ f(x)` does, time and memory grow with the square of the rounds: 3,000
-take up to 6 seconds and 4 GB.
+bits, where each bit has some 32 terms, simplifying takes 30 seconds and 10 GB.
+
+If each round adds input bits to a sum, time and memory grow with the square of the rounds.
+Simplifying a CRC-32 of 256 bytes takes 3 to 4 seconds and 450 MB, and the other calls take less.
+The limit keeps a cipher's sums short, so simplifying, mapping and finding unused bits each take
+about a second and 300 MB for all 24 rounds of Keccak. However a round's `^` is ordered or
+bracketed, the simplified routine grows in step with the rounds.
 
 The calls recurse: 100,000 levels of nesting fit on a program's stack, and 400,000 overflow it,
 which is a panic. A routine may be any length, but a chain of values that are each read once
@@ -232,8 +237,10 @@ These are tested by examples, and many of them on random trees.
 - Where the map has opaque fields, that `simplify` does more than remove idle steps, that it doesn't
   repeat an operation to do so, and that neighboring bits of one opaque operation are joined.
 - That opaque operations on the same bits cancel, with the sides of an `&` or an `|` in either
-  order, and that unused bits are found around and inside them.
+  order, and that unused bits are found around and inside them, up to the limit on size.
 - That no chain of `^` has a term twice.
+- Where the limit on size begins, and that it changes no verdict. All that's proved above holds
+  beyond it too.
 - That every small bit gets an answer. The answers themselves are proved.
 - That `undoes` ever gets beyond `:unknown` when `forward` takes an opaque step, and that it says
   `:no` when `forward` drops a bit that an opaque `backward` would have to bring back.
@@ -253,5 +260,5 @@ Internal ranges and sums are checked on every call, and so are the rules that `u
 looked inside every opaque operation that's read, that `undoes` has found all that a bit reads
 before it tries the inputs, and that neither has taken one operation for another. So is the rule
 that neither side of an opaque `&` or `|` is written as a constant that does nothing, which the
-proof about idle steps relies on, and the rule that each value that a routine's answer reads has
-been written before it. Only a bug in this package could break one, and that would be a panic.
+proof about idle steps relies on, and the rule that each value that an answer reads has been
+written before it. Only a bug in this package could break one, and that would be a panic.
