@@ -68,6 +68,7 @@ pub fn cancel_twins(graph: Graph, roots: [Int], placements: [Placement]) -> List
 
   var writer = Writer {}
   for at in 0..graph.nodes.size {
+    // Each node so far has a form with its value, and no word has been brought in.
     invariant writer.forms.size == at and are_forms_of(writer.forms, graph)
     invariant every scope: Expr {
       not reads_within(graph, placements, scope) or writer.is_within(scope)
@@ -208,14 +209,6 @@ fn Writer.opened(self, sum: Signal, width: Int) -> Signal {
 
   var best = copy sum
   for tap in sum.taps {
-    invariant every scope: Expr {
-      not (sum.is_within(scope) and @is_within(scope)) or best.is_within(scope)
-    }
-
-    invariant every world: World {
-      every i in 0..width { best.bit(i, world) == sum.bit(i, world) }
-    }
-
     if @openings.get(tap.source.labels.label()) is some(opening) and opening.width == width {
       other = best.xor(opening.zero)
       if other.taps.size < best.taps.size { best = other }

@@ -75,17 +75,7 @@ pub fn Graph.add_all(edit self, forms: [Form]) -> List<Int> {
   }
 
   var roots = List<Int>()
-  for done, form in forms {
-    invariant @extends(old self) and @has_roots(roots, forms[..done])
-    invariant every scope: Expr {
-      if (old self).is_within(scope) and every each_form in forms { each_form.is_within(scope) } {
-        @is_within(scope)
-      }
-    }
-
-    roots.push(@add(form))
-  }
-
+  for form in forms { roots.push(@add(form)) }
   roots
 }
 

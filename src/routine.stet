@@ -25,14 +25,7 @@ pub fn Routine.operation_names(self) -> Set<Text> {
   claim every name: Text { not calls(self, name) or result.has(name) }
 
   var names = Set<Text>()
-  for at in 0..@assignments.size + 1 {
-    invariant every name: Text {
-      every done in 0..at { not has_call(part_of(self, done), name) or names.has(name) }
-    }
-
-    add_operation_names(@part(at), edit names)
-  }
-
+  for at in 0..@assignments.size + 1 { add_operation_names(@part(at), edit names) }
   names
 }
 

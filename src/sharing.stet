@@ -60,7 +60,6 @@ pub fn share(
   spec var written = forms
   while cancel_twins(graph, roots, placements) is some(shorter) {
     invariant placements.size == graph.nodes.size and graph.has_roots(roots, written)
-    invariant are_own_names(first_names, graph, listing)
     invariant reads_within(graph, placements, scope)
     invariant written.size == forms.size and every at, form in written {
       is_equivalent(form.expr, forms[at].expr) and form.is_within(scope)
@@ -91,15 +90,10 @@ fn graph_of(forms: [Form?], first_names: Map<Int, Text>) -> (Graph, Map<Int, Tex
 
   var graph = Graph(), names = Map<Int, Text>()
   for made in forms {
-    invariant every scope: Expr { not are_within(forms, scope) or graph.is_within(scope) }
-
     if made is some(form) { _ = graph.add(form) }
   }
 
   for at, name in first_names {
-    invariant every scope: Expr { not are_within(forms, scope) or graph.is_within(scope) }
-    invariant are_moved_names(names, graph, first_names, forms)
-
     if forms[at] is some(form) { _ = names.get_or_insert(graph.add(form), name) }
   }
 

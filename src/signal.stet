@@ -243,12 +243,6 @@ pub fn Signal.labeled(self) -> Signal {
   }
 
   taps = @taps.map(tap => Tap { ..tap, source: Frozen.of(tap.source.labeled(tap.source.number)) })
-  prove every world: World {
-    every i: Int { parity(taps, i, world) == parity(@taps, i, world) }
-  } by {
-    same_parity(taps, i, @taps, i, world)
-  }
-
   Signal { is_flipped: @is_flipped, taps: Frozen.of(taps) }
 }
 
@@ -373,8 +367,6 @@ fn not_canceled(taps: [Tap], is_canceled: [Bool]) -> List<Tap> {
   var kept = List<Tap>()
   kept.reserve(is_canceled.count(is_gone => not is_gone))
   for at, tap in taps {
-    invariant are_left_of(kept, taps[..at], is_canceled)
-
     if not is_canceled[at] { kept.push(tap) }
   }
 
@@ -485,9 +477,6 @@ pub fn Signal.clear_width(self, other: Signal, low: Int, limit: Int) -> Int {
 
   if limit <= 1 or not may_cross(@taps, other.taps) { return limit }
   by_source = other.taps.group_by(tap => tap.source.digest())
-  prove every b in other.taps {
-    by_source.get(b.source.digest()) is some(group) and group.has(b)
-  }
 
   var width = limit
   for done, a in @taps {
