@@ -278,12 +278,12 @@ pub fn trace_node(
     :opaque(name, _, width) => opaque(name, operands, width, edit operations, proof_only(exprs))
   }
 
-  if writing is not :only_operations { return traced.shared(edit operations) }
-  traced.with_written(node, operands, edit operations, whole)
+  traced.finished(node, operands, edit operations, whole)
 }
 
-// The label keeps the form's size from doubling each time that it's read twice.
-fn Traced.with_written(
+// Shares the node's draft, or if the trace wants none, keeps the node as it was written. Its label
+// then keeps sizes from doubling each time that it's read twice.
+fn Traced.finished(
   take self,
   node: Expr,
   operands: [Traced],
@@ -302,6 +302,7 @@ fn Traced.with_written(
     }
   }
 
+  if operations.writing is not :only_operations { return @shared(edit operations) }
   form = Form.of_step(node, operands.map(operand => operand.operand_form()), whole)
   @written = Frozen.of(operations.labeled(form))
   self
