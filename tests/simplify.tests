@@ -125,6 +125,14 @@ test "moves are tidied as well around an exclusive or as around an opaque call" 
   level: Level,
   moves: Moves,
 ) {
+  expect_as_tidy_as_a_call(seed, level, moves)
+}
+
+test "so are shifts that leave nothing but its sign" {
+  expect_as_tidy_as_a_call(8, :moves, [:shift(:right_signed, 11), :shift(:right_signed, 20)])
+}
+
+fn expect_as_tidy_as_a_call(seed: u64, level: Level, moves: [Move]) {
   var maker = Maker.new(seed, short_words, level)
   a = word("a", 32).bit_xor(maker.tree(32, 2)).bit_and(word("m", 32))
   b = word("b", 32).bit_xor(maker.tree(32, 2))
