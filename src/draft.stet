@@ -6,16 +6,21 @@
 import ./expr { Bitwise, Expr, Extension, Shift }
 import ./form { Form }
 import ./labels { largest_unshared }
+import ./lemmas { equivalent_parts }
 import ./meaning { World, applied, bit_from, is_equivalent, shifted_index, width_from }
 import ./rebuild { rebuild, size_of_sums, smaller }
 import ./wiring { Wiring }
 
-// The outline's sources may be any forms.
-pub type Draft { pub readonly form: Form, outline: Wiring }
+// The outline's sources may be any forms. Once the form has been rebuilt from a map, `unrebuilt` is
+// what it would have been otherwise, since a later move may merge with that.
+pub type Draft { pub readonly form: Form, outline: Wiring, unrebuilt: Frozen<Form>? = none }
+  claim if @unrebuilt is some(form) { @outline.describes(form.expr) }
   claim @outline.describes(@form.expr)
 
 pub spec fn Draft.is_within(self, scope: Expr) -> Bool {
-  @form.is_within(scope) and @outline.is_within(scope)
+  @form.is_within(scope)
+    and @outline.is_within(scope)
+    and (@unrebuilt is not some(form) or form.is_within(scope))
 }
 
 // A form that moves whole.
@@ -69,7 +74,15 @@ pub fn Draft.or_rebuilt(take self, wiring: Wiring, is_cautious: Bool) -> Draft {
 
   // An `^` that's shorter than its terms becomes one term itself.
   if new_cost < old_cost and has_sums(@outline) { return Draft.of(rebuilt) }
-  Draft { form: if old_cost < new_cost { @form } else { rebuilt }, outline: @outline }
+  if old_cost < new_cost { return self }
+  Draft { form: rebuilt, outline: @outline, unrebuilt: Frozen.of(@unrebuilt_form()) }
+}
+
+fn Draft.unrebuilt_form(self) -> Form {
+  claim is_equivalent(result.expr, @form.expr)
+  claim every scope: Expr { not @is_within(scope) or result.is_within(scope) }
+
+  if @unrebuilt is some(form) { form.value } else { @form }
 }
 
 // A size only counts the largest shared value that's read. This allows as much again for the
@@ -84,18 +97,23 @@ fn is_sure_to_help(rebuilt: Form, as_written: Form) -> Bool {
 
 fn sure_size(as_written: Form) -> Int { max(as_written.own_size(), largest_unshared) }
 
-// `as_written` is the node itself, over its simplified operands.
-fn shortest(take outline: Wiring, take as_written: Form) -> Draft {
+// `as_written` is the node itself, over its simplified operands, and `unrebuilt` is over theirs.
+fn shortest(take outline: Wiring, take as_written: Form, unrebuilt: Form?) -> Draft {
   proved require outline.describes(as_written.expr)
+  proved require unrebuilt is not some(other) or outline.describes(other.expr)
   claim is_equivalent(result.form.expr, (old as_written).expr)
   claim every scope: Expr {
-    if (old outline).is_within(scope) and (old as_written).is_within(scope) {
+    if (old outline).is_within(scope)
+        and (old as_written).is_within(scope)
+        and (unrebuilt is not some(other) or other.is_within(scope)) {
       result.is_within(scope)
     }
   }
 
-  form = smaller(rebuild(outline), as_written)
-  Draft { form, outline }
+  moved = rebuild(outline)
+  other = unrebuilt else return Draft { form: smaller(moved, as_written), outline }
+  form = smaller(smaller(moved, as_written), other)
+  Draft { form, outline, unrebuilt: Frozen.of(smaller(moved, other)) }
 }
 
 // An outline that has no `^` to cut up.
@@ -125,7 +143,7 @@ pub fn Draft.inverted(self) -> Draft {
     every i in 0..@form.width { result.form.bit(i, world) != @form.bit(i, world) }
   }
 
-  shortest(@movable().inverted(), @form.inverted())
+  shortest(@movable().inverted(), @form.inverted(), @unrebuilt.map(form => form.inverted()))
 }
 
 pub fn Draft.shifted(self, kind: Shift, amount: Int) -> Draft {
@@ -138,7 +156,11 @@ pub fn Draft.shifted(self, kind: Shift, amount: Int) -> Draft {
     }
   }
 
-  shortest(@movable().shifted(kind, amount), @form.shifted(kind, amount))
+  shortest(
+    @movable().shifted(kind, amount),
+    @form.shifted(kind, amount),
+    @unrebuilt.map(form => form.shifted(kind, amount)),
+  )
 }
 
 pub fn Draft.sliced(self, low: Int, width: Int) -> Draft {
@@ -148,7 +170,11 @@ pub fn Draft.sliced(self, low: Int, width: Int) -> Draft {
     every i in 0..width { result.form.bit(i, world) == @form.bit(low + i, world) }
   }
 
-  shortest(@movable().sliced(low, width), @form.sliced(low, width))
+  shortest(
+    @movable().sliced(low, width),
+    @form.sliced(low, width),
+    @unrebuilt.map(form => form.sliced(low, width)),
+  )
 }
 
 pub fn Draft.extended(self, kind: Extension, width: Int) -> Draft {
@@ -161,7 +187,11 @@ pub fn Draft.extended(self, kind: Extension, width: Int) -> Draft {
     }
   }
 
-  shortest(@movable().extended(kind, width), @form.extended(kind, width))
+  shortest(
+    @movable().extended(kind, width),
+    @form.extended(kind, width),
+    @unrebuilt.map(form => form.extended(kind, width)),
+  )
 }
 
 pub fn Draft.combined(self, operator: Bitwise, other: Draft, is_cautious: Bool) -> Draft {
@@ -197,7 +227,12 @@ pub fn Draft.combined(self, operator: Bitwise, other: Draft, is_cautious: Bool) 
     }
   }
 
-  shortest(outline else return Draft.of(as_written), as_written)
+  merged = outline else return Draft.of(as_written)
+  if has_sums(merged) or (@unrebuilt is none and other.unrebuilt is none) {
+    return shortest(merged, as_written, none)
+  }
+
+  shortest(merged, as_written, @unrebuilt_form().combined(operator, other.unrebuilt_form()))
 }
 
 // The highest part comes first.
@@ -227,5 +262,11 @@ pub fn Draft.concat(parts: [Draft]) -> Draft {
   }
 
   forms = parts.map(part => part.form)
-  shortest(outline, Form.concat(forms))
+  if parts.all(part => part.unrebuilt is none) {
+    return shortest(outline, Form.concat(forms), none)
+  }
+
+  others = parts.map(part => part.unrebuilt_form())
+  proof equivalent_parts(others.map(form => form.expr), exprs)
+  shortest(outline, Form.concat(forms), Form.concat(others))
 }

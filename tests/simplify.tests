@@ -132,6 +132,11 @@ test "so are shifts that leave nothing but its sign" {
   expect_as_tidy_as_a_call(8, :moves, [:shift(:right_signed, 11), :shift(:right_signed, 20)])
 }
 
+test "so are two `~` on a sum, although the first makes it shorter to rebuild" {
+  moves: List<Move> = [:shift(:right_signed, 1), :invert, :shift(:right, 1), :invert, :invert]
+  expect_as_tidy_as_a_call(0, :gates, moves)
+}
+
 fn expect_as_tidy_as_a_call(seed: u64, level: Level, moves: [Move]) {
   var maker = Maker.new(seed, short_words, level)
   a = word("a", 32).bit_xor(maker.tree(32, 2)).bit_and(word("m", 32))
