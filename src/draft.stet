@@ -3,6 +3,7 @@
 // follows the bits in an outline, where an `^` is one source that moves whole, as an opaque call
 // does.
 
+import ./chains { without_twins }
 import ./expr { Bitwise, Expr, Extension, Shift }
 import ./form { Form }
 import ./labels { largest_unshared }
@@ -71,11 +72,28 @@ pub fn Draft.or_rebuilt(take self, wiring: Wiring, is_cautious: Bool) -> Draft {
   rebuilt = rebuild(wiring)
   if is_cautious and not is_sure_to_help(rebuilt, @form) { return self }
   (new_cost, old_cost) = (cost(rebuilt), cost(@form))
+  if old_cost < new_cost { return self }
 
   // An `^` that's shorter than its terms becomes one term itself.
-  if new_cost < old_cost and has_sums(@outline) { return Draft.of(rebuilt) }
-  if old_cost < new_cost { return self }
-  Draft { form: rebuilt, outline: @outline, unrebuilt: Frozen.of(@unrebuilt_form()) }
+  outline = if new_cost < old_cost and has_sums(@outline) { Wiring.of(rebuilt) } else { @outline }
+  Draft { form: rebuilt, outline, unrebuilt: Frozen.of(@unrebuilt_form()) }
+}
+
+// The form for a whole expression. The one that was longer may be shorter once its terms cancel.
+pub fn Draft.finished(self) -> Form {
+  claim is_equivalent(result.expr, @form.expr)
+  claim every scope: Expr { not @is_within(scope) or result.is_within(scope) }
+
+  form = without_twins([@form])[0]
+  if @unrebuilt is none { return form }
+  other = without_twins([@unrebuilt_form()])[0]
+  if exact_size(other.expr) < exact_size(form.expr) { other } else { form }
+}
+
+// Canceling puts labels on a form, and so makes its own `size` an estimate.
+fn exact_size(expr: Expr) -> Int {
+  if expr is :constant(value, _) { return max(value.limbs.size, 1) }
+  1 + expr.operands().sum(operand => exact_size(operand))
 }
 
 fn Draft.unrebuilt_form(self) -> Form {

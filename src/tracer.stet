@@ -1,6 +1,5 @@
 // Traces an expression from its leaves up.
 
-import ./chains { without_twins }
 import ./direct { is_direct_at, is_direct_from, only_moves_bits }
 import ./draft { Draft }
 import ./expr { Bitwise, Expr, Extension, Shift }
@@ -55,7 +54,7 @@ pub fn Traced.simplified(self) -> Form {
   claim every scope: Expr { not @is_within(scope) or result.is_within(scope) }
   claim @wiring.describes(result.expr)
 
-  if @kept is some(draft) { without_twins([draft.form])[0] } else { rebuild(@wiring) }
+  if @kept is some(draft) { draft.finished() } else { rebuild(@wiring) }
 }
 
 // The form of a routine's result.

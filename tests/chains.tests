@@ -21,7 +21,7 @@ fn fixed() -> Expr { constant(0x1b, 32) }
 fn turned() -> Expr { w("y").rotate_left(8) }
 
 test "a mask that's taken off again goes, although a constant is between" {
-  mask = each(f(w("k")), w("k"))
+  mask = each(f(w("k")), w("k"), h([w("k"), w("y"), w("z")]))
   expect "{simplify(chain([w("x"), mask, fixed(), turned(), mask]))}" == "x ^ 32'h1b ^ rotl(y, 8)"
 }
 

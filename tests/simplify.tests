@@ -137,6 +137,11 @@ test "so are two `~` on a sum, although the first makes it shorter to rebuild" {
   expect_as_tidy_as_a_call(0, :gates, moves)
 }
 
+test "so is a constant that's applied twice, although rebuilding is as short until it cancels" {
+  moves: List<Move> = [:narrow(:sign, 1), :mask(:bit_or, 2), :mask(:bit_xor, 2), :mask(:bit_xor, 2)]
+  expect_as_tidy_as_a_call(2, :gates, moves)
+}
+
 fn expect_as_tidy_as_a_call(seed: u64, level: Level, moves: [Move]) {
   var maker = Maker.new(seed, short_words, level)
   a = word("a", 32).bit_xor(maker.tree(32, 2)).bit_and(word("m", 32))
