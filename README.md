@@ -218,9 +218,9 @@ move bits, although it equals `x`.
 **Routines,** as [src/writing_out.stet](src/writing_out.stet) writes them out
 - The simplified routine is valid. Written out, it has the original's width and value, no idle step,
   and only the original's inputs, whichever names it reuses.
-- Each name that it assigns is one that you assigned, or else is new. A new name is assigned once, and
-  no input, assignment or opaque operation of yours has it. That holds of a map's names too. Which
-  name a value gets is only tested.
+- Each name that it assigns is one that you assigned, or else is new. A new name is assigned once,
+  and no input, assignment or opaque operation of yours has it. That holds of a map's names too.
+  Which name a value gets is only tested.
 - A routine that only moves bits gets no assignments. Its result has the same form as any equal
   expression that only moves bits, provided that a name has the same width in both.
 - All that's said above of the map, unused bits and undoing holds, with a routine's inputs for its
