@@ -85,6 +85,13 @@ test "a thousand rounds don't grow, however their `^` is ordered and bracketed" 
   expect size(code) == 6_001 and size(simplify_routine(code)) <= 7_500
 }
 
+test "rounds of `x = f(x) ^ (k ^ x)` simplify to about six nodes each" {
+  (rounds, nodes) = each((8, 75), (100, 719), (1_000, 6_119))
+  x = word("x", 32)
+  round = assign("x", opaque("f", [x], 32).bit_xor(word("k", 32).bit_xor(x)))
+  expect size(simplify_routine(routine(repeated([round], rounds), x))) == nodes
+}
+
 // Each round has the same sums, apart from a key of its own. They may cancel earlier rounds' terms.
 fn rounds_of_sums(seed: u64, count: Int) -> Routine {
   (x, y, k) = (word("x", 8), word("y", 8), word("k", 8))

@@ -111,6 +111,12 @@ test "an input isn't overwritten while it's still read" {
     == "x_1 = f(x); h(x_1, x_1, h(x))"
 }
 
+test "an input isn't overwritten if simplifying has added a read of it" {
+  x = w("x")
+  expect tidy([assign("x", x.shift_right(8))], h([x, x, x.bit_and(constant(0xff, 32))]))
+    == "x_1 = x >> 8; h(x_1, x_1, zext(x[15:8], 32))"
+}
+
 test "an input's name is free from its last read on" {
   (x, t) = (w("x"), w("t"))
   steps = [assign("t", x), assign("x", f(x)), assign("x", h([x, x, t]))]

@@ -2,7 +2,7 @@ import bittrace {
   Expr, Routine, RoutineRefusal, assign, concat, constant, opaque, routine, routine_undoes, undoes,
   word,
 }
-import ./routines { crc, inverse_crc, inverse_simon, random_routine, simon, write_out }
+import ./routines { crc, inverse_crc, inverse_simon, random_routine, repeated, simon, write_out }
 import ./trees { Level }
 
 fn x() -> Expr { word("x", 32) }
@@ -23,6 +23,29 @@ test "a CRC of 64 steps is undone by 64 of its inverse, and not by 63" {
 
 test "all 32 rounds of Simon are undone" {
   expect routine_undoes(inverse_simon(32), simon(32), "x", "x") == :yes
+}
+
+fn steps_of_x(step: Expr, count: Int) -> Routine {
+  routine(repeated([assign("x", step)], count), x())
+}
+
+fn bit_of_x(index: Int) -> Expr { x().bits(index, 1) }
+
+test "32 steps of a shift register that's written with slices are undone" {
+  top = bit_of_x(0).bit_xor(bit_of_x(5).bit_and(bit_of_x(30))).bit_xor(bit_of_x(16))
+  bottom = bit_of_x(31).bit_xor(bit_of_x(4).bit_and(bit_of_x(29))).bit_xor(bit_of_x(15))
+  (forward, backward) = (concat([top, x().bits(1, 31)]), concat([x().bits(0, 31), bottom]))
+  expect routine_undoes(steps_of_x(backward, 32), steps_of_x(forward, 32), "x", "x") == :yes
+}
+
+test "eight steps of a shift register that's written with shifts and masks are unknown" {
+  one = constant(1, 32)
+  top = x().bit_xor(x().shift_right(5).bit_and(x().shift_right(30))).bit_xor(x().shift_right(16))
+  gate = x().shift_right(4).bit_and(x().shift_right(29))
+  bottom = x().shift_right(31).bit_xor(gate).bit_xor(x().shift_right(15))
+  forward = x().shift_right(1).bit_or(top.bit_and(one).shift_left(31))
+  backward = x().shift_left(1).bit_or(bottom.bit_and(one))
+  expect routine_undoes(steps_of_x(backward, 8), steps_of_x(forward, 8), "x", "x") == :unknown(2)
 }
 
 test "a routine may assign the names of the input and the output" {

@@ -1,6 +1,6 @@
 import big { Nat }
 import bittrace {
-  Bitwise, Expr, Extension, Refusal, Shift, check, concat, constant, opaque, simplify,
+  Bitwise, Expr, Extension, Refusal, Shift, check, concat, constant, opaque, simplify, unused_bits,
   wide_constant, word,
 }
 import ./model { all_inputs, evaluate, random_inputs }
@@ -56,6 +56,12 @@ test "a word and a mask of up to 64 bits take at most four nodes, at any width" 
 test "a bit that's spread over a mask, as in a CRC, stays that way" {
   step = x().bits(0, 1).sign_extend(32).bit_and(mask(0xedb8_8320))
   expect tidy(step) == "sext(x[0], 32) & 32'hedb88320"
+}
+
+test "a mask over copies of a sign may come back longer than it was written" {
+  expect tidy(x().shift_right_signed(8).bit_and(mask(0x5555_5555)))
+    == "((x >> 8) & 32'h555555) | ((x >> 7) & 32'h1000000) | ((x >> 5) & 32'h4000000)"
+      + " | ((x >> 3) & 32'h10000000) | ((x >> 1) & 32'h40000000)"
 }
 
 test "any one field under a mask gets no longer than it was written" (
@@ -179,6 +185,30 @@ test "opaque operations cancel if their operands have the same bits, and not oth
   expect tidy(call.bit_xor(opaque("g", [y().bit_xor(x())], 32))) == "f(x ^ y) ^ g(y ^ x)"
   expect tidy(call.bit_xor(opaque("f", [y().bit_or(x())], 32))) == "f(x ^ y) ^ f(y | x)"
   expect tidy(x().bit_and(y()).bit_xor(x().bit_or(y()))) == "(x & y) ^ (x | y)"
+}
+
+test "opaque operations of different widths don't cancel, although they print the same" {
+  (narrow, wide) = (opaque("f", [x()], 8), opaque("f", [x()], 16))
+  expr = narrow.zero_extend(32).bit_xor(wide.zero_extend(32))
+  expect tidy(expr) == "zext(f(x), 32) ^ zext(f(x), 32)" and unused_bits(expr).is_empty()
+}
+
+test "Boolean algebra isn't used, so a word that's split by another isn't joined again" {
+  expr = x().bit_and(y()).bit_or(x().bit_and(y().bit_not()))
+  expect simplify(expr) == expr and unused_bits(expr).is_empty()
+}
+
+test "a chain of `&` isn't regrouped, so it doesn't cancel one with other brackets" {
+  (a, b, d) = (word("a", 32), word("b", 32), word("d", 32))
+  expr = a.bit_and(b).bit_and(d).bit_xor(a.bit_and(b.bit_and(d)))
+  expect simplify(expr) == expr and unused_bits(expr).is_empty()
+  expect "{expr}" == "(a & b & d) ^ (a & (b & d))"
+}
+
+test "merged rotations go in the nearer direction, or left in a tie" {
+  call = opaque("f", [x()], 32)
+  expect tidy(call.rotate_right(10).rotate_right(6)) == "rotl(f(x), 16)"
+  expect tidy(call.rotate_left(10).rotate_left(7)) == "rotr(f(x), 15)"
 }
 
 // With an opaque field, the claims only make `simplify` remove idle steps.

@@ -51,6 +51,13 @@ test "a bit that's wrong for one input in 4,096 is found" {
   expect undoes(word("x", 1), set_by_whole_key(12), "x", "x") is :no(0) | :unknown(0)
 }
 
+test "bits that collide are found in an input of 1,024 bits, and are unknown in one of 1,025" {
+  width = each(1_024, 1_025)
+  input = word("x", width)
+  forward = concat([input.bits(1, width - 1), input.bits(0, 1).bit_or(input.bits(1, 1))])
+  expect undoes(input, forward, "x", "x") == if width == 1_024 { :no(0) } else { :unknown(0) }
+}
+
 test "a small bit that's wrong settles it, whatever the opaque ones do" {
   (high, low) = (word("x", 16).bits(8, 8), word("x", 16).bits(0, 8))
   forward = concat([opaque("f", [high], 8), low.bit_or(word("k", 8))])
