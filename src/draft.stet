@@ -10,6 +10,7 @@ import ./labels { largest_unshared }
 import ./lemmas { equivalent_parts }
 import ./meaning { World, applied, bit_from, is_equivalent, shifted_index, width_from }
 import ./rebuild { rebuild, size_of_sums, smaller }
+import ./trace_settings { Writing }
 import ./wiring { Wiring }
 
 // The outline's sources may be any forms. Once the form has been rebuilt from a map, `unrebuilt` is
@@ -56,7 +57,7 @@ pub fn Draft.without_long_sum(self) -> Draft {
 }
 
 // Takes the form that's rebuilt from the node's map, unless that's larger.
-pub fn Draft.or_rebuilt(take self, wiring: Wiring, is_cautious: Bool) -> Draft {
+pub fn Draft.or_rebuilt(take self, wiring: Wiring, writing: Writing) -> Draft {
   proved require wiring.describes(@form.expr)
   claim wiring.describes(result.form.expr)
   claim every scope: Expr {
@@ -67,10 +68,10 @@ pub fn Draft.or_rebuilt(take self, wiring: Wiring, is_cautious: Bool) -> Draft {
   if @outline == wiring { return self }
 
   // Spelling out long sums takes time, so that isn't done just to find that they're too long.
-  most = if is_cautious { sure_size(@form) } else { cost(@form) }
+  most = if writing is :cautious { sure_size(@form) } else { cost(@form) }
   if size_of_sums(wiring) > most { return self }
   rebuilt = rebuild(wiring)
-  if is_cautious and not is_sure_to_help(rebuilt, @form) { return self }
+  if writing is :cautious and not is_sure_to_help(rebuilt, @form) { return self }
   (new_cost, old_cost) = (cost(rebuilt), cost(@form))
   if old_cost < new_cost { return self }
 
@@ -80,7 +81,7 @@ pub fn Draft.or_rebuilt(take self, wiring: Wiring, is_cautious: Bool) -> Draft {
 }
 
 // The form for a whole expression. The one that was longer may be shorter once its terms cancel.
-pub fn Draft.finished(self) -> Form {
+pub fn Draft.canceled_form(self) -> Form {
   claim is_equivalent(result.expr, @form.expr)
   claim every scope: Expr { not @is_within(scope) or result.is_within(scope) }
 
@@ -134,6 +135,11 @@ fn shortest(take outline: Wiring, take as_written: Form, unrebuilt: Form?) -> Dr
   Draft { form, outline, unrebuilt: Frozen.of(smaller(moved, other)) }
 }
 
+// Makes one move, which `step` makes of a form. `outline` has been moved already.
+inline fn Draft.moved(self, take outline: Wiring, step: fn(Form) -> Form) -> Draft {
+  shortest(outline, step(@form), @unrebuilt.map(form => step(form)))
+}
+
 // An outline that has no `^` to cut up.
 fn Draft.movable(self) -> Wiring {
   claim result.describes(@form.expr)
@@ -161,7 +167,7 @@ pub fn Draft.inverted(self) -> Draft {
     every i in 0..@form.width { result.form.bit(i, world) != @form.bit(i, world) }
   }
 
-  shortest(@movable().inverted(), @form.inverted(), @unrebuilt.map(form => form.inverted()))
+  @moved(@movable().inverted(), form => form.inverted())
 }
 
 pub fn Draft.shifted(self, kind: Shift, amount: Int) -> Draft {
@@ -174,11 +180,7 @@ pub fn Draft.shifted(self, kind: Shift, amount: Int) -> Draft {
     }
   }
 
-  shortest(
-    @movable().shifted(kind, amount),
-    @form.shifted(kind, amount),
-    @unrebuilt.map(form => form.shifted(kind, amount)),
-  )
+  @moved(@movable().shifted(kind, amount), form => form.shifted(kind, amount))
 }
 
 pub fn Draft.sliced(self, low: Int, width: Int) -> Draft {
@@ -188,11 +190,7 @@ pub fn Draft.sliced(self, low: Int, width: Int) -> Draft {
     every i in 0..width { result.form.bit(i, world) == @form.bit(low + i, world) }
   }
 
-  shortest(
-    @movable().sliced(low, width),
-    @form.sliced(low, width),
-    @unrebuilt.map(form => form.sliced(low, width)),
-  )
+  @moved(@movable().sliced(low, width), form => form.sliced(low, width))
 }
 
 pub fn Draft.extended(self, kind: Extension, width: Int) -> Draft {
@@ -205,14 +203,10 @@ pub fn Draft.extended(self, kind: Extension, width: Int) -> Draft {
     }
   }
 
-  shortest(
-    @movable().extended(kind, width),
-    @form.extended(kind, width),
-    @unrebuilt.map(form => form.extended(kind, width)),
-  )
+  @moved(@movable().extended(kind, width), form => form.extended(kind, width))
 }
 
-pub fn Draft.combined(self, operator: Bitwise, other: Draft, is_cautious: Bool) -> Draft {
+pub fn Draft.combined(self, operator: Bitwise, other: Draft, writing: Writing) -> Draft {
   claim every scope: Expr {
     if @is_within(scope) and other.is_within(scope) { result.is_within(scope) }
   }
@@ -225,32 +219,70 @@ pub fn Draft.combined(self, operator: Bitwise, other: Draft, is_cautious: Bool) 
   }
 
   as_written = @form.combined(operator, other.form)
-  var outline = @movable().combined(operator, other.movable())
-  if outline is some(sum) and has_sums(sum) {
-    (left, right) = (@terms(), other.terms())
-    outline = left.combined(operator, right)
+  found = @combined_outline(operator, other, as_written, writing)
+  (outline, spelling) = found else return Draft.of(as_written)
+  match spelling {
+    :as_written => Draft { form: as_written, outline }
+    :term_by_term => Draft { form: rebuild(outline), outline }
+    :shortest => {
+      unrebuilt: Form? = if has_sums(outline) { none } else { @combined_unrebuilt(operator, other) }
+      shortest(outline, as_written, unrebuilt)
+    }
+  }
+}
 
-    // In a routine, a long sum may be shared, and so seem shorter than what's left of its terms.
-    // But listing many that are left isn't sure to help, since every round could list them again.
-    if outline is some(terms) and not as_written.labels.is_empty() {
-      counts = (term_count(left), term_count(right))
-      kept = term_count(terms)
-      if kept == counts.0 + counts.1 or (is_cautious and kept > largest_unshared) {
-        return Draft { form: as_written, outline: terms }
-      }
+// Returns none if neither side has been rebuilt.
+fn Draft.combined_unrebuilt(self, operator: Bitwise, other: Draft) -> Form? {
+  if @unrebuilt is none and other.unrebuilt is none { return none }
+  @unrebuilt_form().combined(operator, other.unrebuilt_form())
+}
 
-      if min(counts.0, counts.1) <= largest_unshared {
-        return Draft { form: rebuild(terms), outline: terms }
+// How a node with two operands is written: over their forms, from its outline, or whichever of
+// those is shorter.
+type Spelling = as_written | term_by_term | shortest
+
+// Returns none if an `&` or an `|` meets unrelated bits.
+fn Draft.combined_outline(
+  self,
+  operator: Bitwise,
+  other: Draft,
+  as_written: Form,
+  writing: Writing,
+) -> (Wiring, Spelling)? {
+  proved require @form.width == other.form.width
+  claim if result is some((outline, _)) {
+    outline.width == @form.width and every world: World {
+      every i in 0..@form.width {
+        outline.bit(i, world) == applied(operator, @form.bit(i, world), other.form.bit(i, world))
       }
     }
   }
 
-  merged = outline else return Draft.of(as_written)
-  if has_sums(merged) or (@unrebuilt is none and other.unrebuilt is none) {
-    return shortest(merged, as_written, none)
+  claim every scope: Expr {
+    if result is some((outline, _)) and @is_within(scope) and other.is_within(scope) {
+      outline.is_within(scope)
+    }
   }
 
-  shortest(merged, as_written, @unrebuilt_form().combined(operator, other.unrebuilt_form()))
+  moved = try @movable().combined(operator, other.movable())
+  if not has_sums(moved) { return (moved, :shortest) }
+  (left, right) = (@terms(), other.terms())
+  sum = try left.combined(operator, right)
+  if as_written.labels.is_empty() { return (sum, :shortest) }
+  spelling = spelling_of_shared_sum(term_count(left), term_count(right), term_count(sum), writing)
+  (sum, spelling)
+}
+
+// In a routine, a side with many terms may be shared, and so seem shorter than the terms that
+// `remain` of both. But listing many isn't sure to help, since every round could list them again.
+fn spelling_of_shared_sum(left: Int, right: Int, remain: Int, writing: Writing) -> Spelling {
+  if remain == left + right or (writing is :cautious and remain > largest_unshared) {
+    :as_written
+  } else if min(left, right) <= largest_unshared {
+    :term_by_term
+  } else {
+    :shortest
+  }
 }
 
 // The highest part comes first.

@@ -8,6 +8,7 @@ import ./form { Form, scrambled }
 import ./lemmas { equivalent_parts, same_parts }
 import ./meaning { World, is_equivalent, operands_of }
 import ./signal { Signal }
+import ./trace_settings { Writing }
 import ./wiring { Wiring }
 
 // An opaque operation that taps may read, and what it reads in turn.
@@ -18,17 +19,6 @@ pub type Operation { pub readonly form: Form, pub readonly operands: List<Wiring
       if here.results == there.results { is_decided_by(@form, @operands, here, there) }
     }
   }
-
-// Which forms a trace writes for the nodes whose maps have opaque fields. An expression's are
-// `trees`. A routine's are shared, and are rebuilt from their maps as an expression's are if it's
-// `eager`, or else only where that's sure to help. If no form is wanted, it writes
-// `only_operations`, since taps read those.
-pub table Writing | is_shared: Bool {
-  trees           | false
-  eager           | true
-  cautious        | true
-  only_operations | false
-}
 
 // Each round of a cipher multiplies the terms of its bits. If sums are `limited`, an `^` that would
 // be a long one, with an opaque operation among its terms, is an opaque operation itself. Nothing

@@ -5,7 +5,7 @@ import ./direct { only_moves_bits }
 import ./expr { Expr }
 import ./listing { Listing, has_new_names, has_own_or_new_names }
 import ./meaning { is_equivalent, is_within }
-import ./operations { Operations, Writing }
+import ./operations { Operations }
 import ./probing { shows_moved_bits }
 import ./retracer { Retracer }
 import ./routine { Routine }
@@ -13,6 +13,7 @@ import ./routine_tracer { trace_routine }
 import ./routine_widths { lists_inputs }
 import ./sharing { share }
 import ./tidy { is_tidy }
+import ./trace_settings { Writing }
 import ./tracer { Traced }
 import ./writing_out { inputs_of, is_its_result, is_valid_routine, whole, writes_out }
 

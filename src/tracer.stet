@@ -9,12 +9,13 @@ import ./meaning {
   ResultBit, World, applied, bit_from, is_well_formed, is_within, operands_of, shifted_index,
   values_from, width_from, words_match,
 }
-import ./operations { Operations, Value, Writing }
+import ./operations { Operations, Value }
 import ./probing { direct_cells, moved_bits_are_plain, shows_moved_bits }
 import ./rebuild { rebuild, smaller }
 import ./routine { Assignment }
 import ./signal { Signal }
 import ./substitution { substituted }
+import ./trace_settings { Writing }
 import ./wiring { Wiring, end_of }
 import ./writing_out { operands_written_out, written_out }
 
@@ -54,7 +55,7 @@ pub fn Traced.simplified(self) -> Form {
   claim every scope: Expr { not @is_within(scope) or result.is_within(scope) }
   claim @wiring.describes(result.expr)
 
-  if @kept is some(draft) { draft.finished() } else { rebuild(@wiring) }
+  if @kept is some(draft) { draft.canceled_form() } else { rebuild(@wiring) }
 }
 
 // The form of a routine's result.
@@ -62,7 +63,7 @@ pub fn Traced.result_form(self, writing: Writing) -> Form {
   claim every scope: Expr { not @is_within(scope) or result.is_within(scope) }
   claim @wiring.describes(result.expr)
 
-  if is_put_off(@wiring, writing) { @draft().or_rebuilt(@wiring, false).form } else { @form() }
+  if is_put_off(@wiring, writing) { @draft().or_rebuilt(@wiring, writing).form } else { @form() }
 }
 
 fn Traced.operand_form(self) -> Form {
@@ -83,7 +84,7 @@ fn Traced.draft(self) -> Draft {
 inline fn settle(take wiring: Wiring, writing: Writing, draft: fn() -> Draft) -> Traced {
   if writing is :only_operations or wiring.is_plain() { return Traced { wiring, kept: none } }
   if is_put_off(wiring, writing) { return Traced { wiring, kept: draft() } }
-  kept = draft().or_rebuilt(wiring, writing is :cautious)
+  kept = draft().or_rebuilt(wiring, writing)
   Traced { wiring, kept }
 }
 
@@ -473,11 +474,10 @@ pub fn Traced.combined(
   }
 
   settle(wiring, operations.writing, () => {
-    is_cautious = operations.writing is :cautious
     if operations.came_swapped(operator, @wiring, other.wiring) {
-      other.draft().combined(operator, @draft(), is_cautious)
+      other.draft().combined(operator, @draft(), operations.writing)
     } else {
-      @draft().combined(operator, other.draft(), is_cautious)
+      @draft().combined(operator, other.draft(), operations.writing)
     }
   })
 }

@@ -4,7 +4,7 @@ import ./cone { try_inputs }
 import ./direct { is_direct, is_direct_at }
 import ./expr { Expr }
 import ./meaning { World, bit_of, has_name, has_word, has_word_width, width_of, words_match }
-import ./operations { Operations, Writing }
+import ./operations { Operations }
 import ./probing { can_be_one }
 import ./round_trip {
   always_restores, can_follow, can_lose, difference_of, dropped_bit_is_lost, fit_together,
@@ -16,6 +16,7 @@ import ./routine_tracer { trace_difference }
 import ./routine_widths { RoutineRefusal, is_justified_in, lists_inputs }
 import ./signal { Signal }
 import ./substitution { substituted, substitution_holds }
+import ./trace_settings { Writing }
 import ./unused
 import ./widths { Refusal, Widths, is_justified, lists_words }
 import ./wiring { Wiring }

@@ -4,12 +4,13 @@ import ./direct { is_direct }
 import ./expr { Expr, bit_range }
 import ./form { Form }
 import ./meaning { WordBit, World, has_same_value, has_word, is_valid, words_match }
-import ./operations { Operation, Operations, Sums, Writing }
+import ./operations { Operation, Operations, Sums }
 import ./probing { input_of, probe, some_world, with_only }
 import ./routine { Routine }
 import ./routine_tracer { trace_routine }
 import ./routine_widths { lists_inputs }
 import ./signal { Tap }
+import ./trace_settings { Writing }
 import ./tracer { Bindings, sees_through, trace_noting }
 import ./widths { lists_words }
 import ./wiring { Run, Wiring, runs_are_within }
