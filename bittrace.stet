@@ -111,7 +111,7 @@ pub fn simplify(expr: Expr) -> Expr fails Refusal {
   claim if fails refusal { is_justified(refusal, expr) }
 
   _ = widths.check(expr)
-  tracer.trace(expr).simplified().expr
+  tracer.trace(expr).answer(:trees).expr
 }
 
 // Returns the input bits that the result never reads. The words come in the order that they first

@@ -62,7 +62,7 @@ pub fn simplify(routine: Routine, inputs: Map<Text, Int>) -> Routine {
   claim is_form_of(result, routine)
 
   if trace_unshared(routine) is some(traced) {
-    bare = Routine.of(traced.simplified().expr)
+    bare = Routine.of(traced.answer(:trees).expr)
     proof writes_out(routine)
     return bare
   }
@@ -99,7 +99,7 @@ fn shared_form(routine: Routine, inputs: Map<Text, Int>, writing: Writing) -> Ro
   var operations = Operations(writing), listing = Listing(routine, inputs, :reused)
   traces = trace_routine(routine, edit operations)
   retracer = Retracer(operations, traces.named)
-  texts = share([traces.traced.result_form(writing)], traces.named, edit listing, retracer)
+  texts = share([traces.traced.answer(writing)], traces.named, edit listing, retracer)
   listing.into_routine(texts[0])
 }
 

@@ -18,5 +18,5 @@ test "an operation that's read twice in each round is traced and counted once" {
   var operations = Operations(:only_operations)
   traced =
     trace_routine(repeated(:opaque("h", Frozen.of([x(), x()]), 32), 1_000), edit operations).traced
-  expect operations.list.size == 1_000 and traced.form().size < 10_000
+  expect operations.list.size == 1_000 and traced.answer(:only_operations).size < 10_000
 }

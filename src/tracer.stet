@@ -19,73 +19,69 @@ import ./trace_settings { Writing }
 import ./wiring { Wiring, end_of }
 import ./writing_out { operands_written_out, written_out }
 
-// A plain wiring has no `kept` draft, since it always gets the rebuilt form, and only if that's
-// asked for. Any other may be smaller as it was written, so its form is chosen at each node,
-// unless the trace wants no drafts. It then keeps each node as it was `written`, so that writing an
-// operation doesn't take rebuilding its operands.
-pub type Traced { pub readonly wiring: Wiring, kept: Draft?, written: Frozen<Form>? = none }
-  claim if @written is some(form) { @wiring.describes(form.expr) }
-  claim if @kept is some(draft) { @wiring.describes(draft.form.expr) }
+// A node's bits, and what's kept for writing them.
+pub type Traced { pub readonly wiring: Wiring, kept: Kept }
+  claim if @kept is :written(form) { @wiring.describes(form.expr) }
+  claim if @kept is :draft(draft) { @wiring.describes(draft.form.expr) }
   claim @wiring.is_reduced()
-  claim @kept is none or not @wiring.is_plain()
+  claim @kept is not :draft(_) or not @wiring.is_plain()
+
+// A plain wiring needs `nothing`, since it always gets the rebuilt form, and only if that's asked
+// for. Any other may be smaller as it was written, so a `draft` chooses its form at each node. A
+// trace that writes only operations keeps every node as it was `written` instead, so that writing
+// an operation doesn't take rebuilding its operands.
+type Kept = nothing | draft(Draft) | written(Frozen<Form>)
 
 pub spec fn Traced.bit(self, i: Int, world: World) -> Bool { @wiring.bit(i, world) }
 
 pub spec fn Traced.is_within(self, scope: Expr) -> Bool {
   @wiring.is_within(scope)
-    and (@kept is not some(draft) or draft.is_within(scope))
-    and (@written is not some(form) or form.is_within(scope))
+    and (@kept is not :draft(draft) or draft.is_within(scope))
+    and (@kept is not :written(form) or form.is_within(scope))
 }
 
-// For a trace that wants no drafts.
+// For a trace that writes only operations.
 pub fn Traced.of(value: Value) -> Traced {
-  Traced { wiring: value.wiring, kept: none, written: Frozen.of(value.draft.form) }
+  Traced { wiring: value.wiring, kept: :written(Frozen.of(value.draft.form)) }
 }
 
+// How the node is written where a later one reads it.
 pub fn Traced.form(self) -> Form {
-  claim not @wiring.is_plain() or result.is_direct()
+  claim @kept is :written(_) or not @wiring.is_plain() or result.is_direct()
   claim every scope: Expr { not @is_within(scope) or result.is_within(scope) }
   claim @wiring.describes(result.expr)
 
-  if @kept is some(draft) { draft.form } else { rebuild(@wiring) }
+  match @kept {
+    :nothing => rebuild(@wiring)
+    :draft(draft) => draft.form
+    :written(form) => form.value
+  }
 }
 
-// The form that an expression simplifies to.
-pub fn Traced.simplified(self) -> Form {
+// How it's written as a whole expression, or as a routine's result. Shared forms have their terms
+// canceled later, once it's known which values are kept.
+pub fn Traced.answer(self, writing: Writing) -> Form {
   claim every scope: Expr { not @is_within(scope) or result.is_within(scope) }
   claim @wiring.describes(result.expr)
 
-  if @kept is some(draft) { draft.canceled_form() } else { rebuild(@wiring) }
+  :draft(draft) = @kept else return rebuild(@wiring)
+  if not writing.is_shared { return draft.canceled_form() }
+  if is_put_off(@wiring, writing) { draft.or_rebuilt(@wiring, writing).form } else { draft.form }
 }
 
-// The form of a routine's result.
-pub fn Traced.result_form(self, writing: Writing) -> Form {
-  claim every scope: Expr { not @is_within(scope) or result.is_within(scope) }
-  claim @wiring.describes(result.expr)
-
-  if is_put_off(@wiring, writing) { @draft().or_rebuilt(@wiring, writing).form } else { @form() }
-}
-
-fn Traced.operand_form(self) -> Form {
-  claim every scope: Expr { not @is_within(scope) or result.is_within(scope) }
-  claim @wiring.describes(result.expr)
-
-  if @written is some(form) { form.value } else { @form() }
-}
-
-fn Traced.draft(self) -> Draft {
+fn Traced.to_draft(self) -> Draft {
   claim every scope: Expr { not @is_within(scope) or result.is_within(scope) }
   claim @wiring.describes(result.form.expr)
 
-  @kept else Draft.of_wiring(@wiring)
+  if @kept is :draft(draft) { draft } else { Draft.of_wiring(@wiring) }
 }
 
 // `draft` makes the node again, from its operands' drafts.
 inline fn settle(take wiring: Wiring, writing: Writing, draft: fn() -> Draft) -> Traced {
-  if writing is :only_operations or wiring.is_plain() { return Traced { wiring, kept: none } }
-  if is_put_off(wiring, writing) { return Traced { wiring, kept: draft() } }
-  kept = draft().or_rebuilt(wiring, writing)
-  Traced { wiring, kept }
+  if writing is :only_operations or wiring.is_plain() { return Traced { wiring, kept: :nothing } }
+  if is_put_off(wiring, writing) { return Traced { wiring, kept: :draft(draft()) } }
+  chosen = draft().or_rebuilt(wiring, writing)
+  Traced { wiring, kept: :draft(chosen) }
 }
 
 // Each of a CRC's rounds reads a bit that's shorter when it's spelled out, and no answer has them
@@ -165,22 +161,27 @@ pub fn Bindings.bind(edit self, name: Str, take traced: Traced, value: ProofOnly
 
 // Returns none unless `expr` is a bound word, or a slice of one. Taking the slice here saves
 // copying all of the word's runs to keep a few.
-fn Bindings.look_up(self, expr: Expr, writing: Writing) -> Traced? {
+fn Bindings.look_up(self, expr: Expr, edit operations: Operations) -> Traced? {
   spec whole = written_out(expr, @assignments)
   proved require is_well_formed(whole)
   claim result is not none or expr is not :word(_, _) or whole == expr
-  claim if result is some(traced) {
-    traced.wiring.describes(whole)
-      and every scope: Expr { not @are_within(scope) or traced.is_trace_in(whole, scope) }
+  claim result is not some(traced) or traced.wiring.describes(whole)
+  claim every scope: Expr {
+    if @are_within(scope) and (old operations).are_within(scope) {
+      operations.are_within(scope)
+        and (result is not some(traced) or traced.is_trace_in(whole, scope))
+    }
   }
 
   match expr {
+    // A whole word's value was recorded when it was assigned.
     :word(name, _) => (try @by_name.get(name)).traced
     :slice(:word(name, _), low, width) => {
       bound = try @by_name.get(name)
       proof operands_written_out(expr, @assignments)
       prove operands_of(whole) == [bound.value]
-      bound.traced.sliced(low, width, writing)
+      slice = bound.traced.sliced(low, width, operations.writing)
+      slice.recorded(edit operations, () => bound.traced.form().sliced(low, width))
     }
     else => none
   }
@@ -199,10 +200,7 @@ pub fn trace_noting(expr: Expr, bindings: Bindings, edit operations: Operations)
     }
   }
 
-  if bindings.look_up(expr, operations.writing) is some(traced) {
-    // A whole word's value was shared when it was assigned.
-    return if expr is :word(_, _) { traced } else { traced.shared(edit operations) }
-  }
+  if bindings.look_up(expr, edit operations) is some(traced) { return traced }
 
   spec exprs = operands_of(whole)
   spec before = operations
@@ -264,8 +262,8 @@ pub fn trace_node(
 
   writing = operations.writing
   traced = match node {
-    :word(name, width) => Traced { wiring: Wiring.of(Form.word(name, width)), kept: none }
-    :constant(value, width) => Traced { wiring: Wiring.constant(value, width), kept: none }
+    :word(name, width) => Traced { wiring: Wiring.of(Form.word(name, width)), kept: :nothing }
+    :constant(value, width) => Traced { wiring: Wiring.constant(value, width), kept: :nothing }
     :invert(_) => operands[0].inverted(writing)
     :bitwise(operator, _, _) => {
       proof direct_cells(operator, exprs[0], operands[0].wiring, exprs[1], operands[1].wiring)
@@ -278,46 +276,22 @@ pub fn trace_node(
     :opaque(name, _, width) => opaque(name, operands, width, edit operations, proof_only(exprs))
   }
 
-  traced.finished(node, operands, edit operations, whole)
+  traced.recorded(edit operations, () => {
+    Form.of_step(node, operands.map(operand => operand.form()), whole)
+  })
 }
 
-// Shares the node's draft, or if the trace wants none, keeps the node as it was written. Its label
-// then keeps sizes from doubling each time that it's read twice.
-fn Traced.finished(
+// Makes a new node one value, wherever it's read from now on, which keeps sizes from doubling each
+// time that it's read twice. `as_written` makes the node again, from its operands' forms.
+inline fn Traced.recorded(
   take self,
-  node: Expr,
-  operands: [Traced],
   edit operations: Operations,
-  whole: ProofOnly<Expr>,
+  as_written: fn() -> Form,
 ) -> Traced {
-  proved require is_well_formed(whole) and is_same_step(node, whole)
-  proved require @wiring.describes(whole) and describe_each(operands, operands_of(whole))
-  claim result.wiring == old @wiring
-  claim every scope: Expr {
-    if is_within(whole, scope)
-        and (old self).is_within(scope)
-        and (old operations).are_within(scope)
-        and (every operand in operands { operand.is_within(scope) }) {
-      operations.are_within(scope) and result.is_within(scope)
-    }
-  }
-
-  if operations.writing is not :only_operations { return @shared(edit operations) }
-  form = Form.of_step(node, operands.map(operand => operand.operand_form()), whole)
-  @written = Frozen.of(operations.labeled(form))
-  self
-}
-
-fn Traced.shared(take self, edit operations: Operations) -> Traced {
-  claim result.wiring == old @wiring
-  claim every scope: Expr {
-    if (old self).is_within(scope) and (old operations).are_within(scope) {
-      operations.are_within(scope) and result.is_within(scope)
-    }
-  }
-
-  if operations.writing.is_shared and @kept is some(draft) {
-    @kept = operations.first_draft(@wiring, draft)
+  if operations.writing is :only_operations {
+    @kept = :written(Frozen.of(operations.labeled(as_written())))
+  } else if operations.writing.is_shared and @kept is :draft(draft) {
+    @kept = :draft(operations.first_draft(@wiring, draft))
   }
 
   self
@@ -334,7 +308,7 @@ fn Traced.inverted(self, writing: Writing) -> Traced {
     every i in 0..@wiring.width { result.bit(i, world) != @bit(i, world) }
   }
 
-  settle(@wiring.inverted(), writing, () => @draft().inverted())
+  settle(@wiring.inverted(), writing, () => @to_draft().inverted())
 }
 
 fn Traced.shifted(self, kind: Shift, amount: Int, writing: Writing) -> Traced {
@@ -347,7 +321,7 @@ fn Traced.shifted(self, kind: Shift, amount: Int, writing: Writing) -> Traced {
     }
   }
 
-  settle(@wiring.shifted(kind, amount), writing, () => @draft().shifted(kind, amount))
+  settle(@wiring.shifted(kind, amount), writing, () => @to_draft().shifted(kind, amount))
 }
 
 fn Traced.sliced(self, low: Int, width: Int, writing: Writing) -> Traced {
@@ -357,8 +331,7 @@ fn Traced.sliced(self, low: Int, width: Int, writing: Writing) -> Traced {
     every i in 0..width { result.bit(i, world) == @bit(low + i, world) }
   }
 
-  traced = settle(@wiring.sliced(low, width), writing, () => @draft().sliced(low, width))
-  Traced { ..traced, written: @written.map(form => Frozen.of(form.sliced(low, width))) }
+  settle(@wiring.sliced(low, width), writing, () => @to_draft().sliced(low, width))
 }
 
 fn Traced.extended(self, kind: Extension, width: Int, writing: Writing) -> Traced {
@@ -371,7 +344,7 @@ fn Traced.extended(self, kind: Extension, width: Int, writing: Writing) -> Trace
     }
   }
 
-  settle(@wiring.extended(kind, width), writing, () => @draft().extended(kind, width))
+  settle(@wiring.extended(kind, width), writing, () => @to_draft().extended(kind, width))
 }
 
 // Where unrelated bits meet, or a sum is over the limit, the result's bits come from this very
@@ -437,7 +410,7 @@ pub fn Traced.combined(
 
     followed = operations.within_limit(overlap.left.combined(operator, overlap.right))
     signal = followed else itself else {
-      written = Form.bitwise(operator, @operand_form(), other.operand_form())
+      written = Form.bitwise(operator, @form(), other.form())
       form = operations.note(written, [@wiring, other.wiring])
       itself = Signal.of(form)
       Signal.of(form)
@@ -475,9 +448,9 @@ pub fn Traced.combined(
 
   settle(wiring, operations.writing, () => {
     if operations.came_swapped(operator, @wiring, other.wiring) {
-      other.draft().combined(operator, @draft(), operations.writing)
+      other.to_draft().combined(operator, @to_draft(), operations.writing)
     } else {
-      @draft().combined(operator, other.draft(), operations.writing)
+      @to_draft().combined(operator, other.to_draft(), operations.writing)
     }
   })
 }
@@ -520,7 +493,7 @@ fn concat(parts: [Traced], writing: Writing, exprs: ProofOnly<List<Expr>>) -> Tr
   }
 
   settle(wiring, writing, () => {
-    drafts = parts.map(part => part.draft())
+    drafts = parts.map(part => part.to_draft())
     proof equivalent_parts(drafts.map(draft => draft.form.expr), exprs)
     Draft.concat(drafts)
   })
@@ -553,13 +526,13 @@ fn opaque(
     }
   }
 
-  forms = operands.map(operand => operand.operand_form())
+  forms = operands.map(operand => operand.form())
   proof equivalent_parts(forms.map(form => form.expr), exprs)
   form = Form.opaque(name, forms, width)
   source = operations.note(form, operands.map(operand => operand.wiring))
   if operations.writing is :only_operations {
-    return Traced { wiring: Wiring.of(source), kept: none }
+    return Traced { wiring: Wiring.of(source), kept: :nothing }
   }
 
-  Traced { wiring: Wiring.of(source), kept: Draft.of(smaller(source, form)) }
+  Traced { wiring: Wiring.of(source), kept: :draft(Draft.of(smaller(source, form))) }
 }
