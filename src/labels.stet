@@ -57,3 +57,13 @@ pub fn Labels.with_label(self, label: Int, size: Int) -> Labels {
   operands = if @node is some(node) { copy node.operands } else { List<Labels>() }
   Labels { node: Frozen.of(Node { label, shared_size, operands }) }
 }
+
+// Hands out labels that differ, from 1 up.
+pub type Labeler { last: Int = 0 }
+
+pub fn Labeler.new() -> Labeler { Labeler {} }
+
+pub fn Labeler.next_label(edit self) -> Int {
+  @last += 1
+  @last
+}

@@ -5,15 +5,15 @@ import ./expr { Expr }
 import ./form { Form }
 import ./graph { Graph }
 import ./lifetimes { Placement }
-import ./operations { Operations }
 import ./rebuild { rebuild }
 import ./routine_tracer { NamedForm }
+import ./trace_state { TraceState }
 import ./tracer { Traced, trace_node }
 
-// `known` has the label and the tree of each node whose bits are in `operations`, so that tracing
-// can stop there. `traced` has the other assigned nodes that it has met.
+// `known` has the label and the tree of each node whose bits are among the values of `state`, so
+// that tracing can stop there. `traced` has the other assigned nodes that it has met.
 pub type Retracer {
-  operations: Operations,
+  state: TraceState,
   known: Map<Int, (Int, Expr)> = Map(),
   traced: Map<Int, Traced> = Map(),
 }
@@ -27,12 +27,13 @@ pub spec fn Retracer.is_of(self, graph: Graph) -> Bool {
     }
 }
 
-// Carries on from the trace that wrote these forms.
-pub fn Retracer.new(take operations: Operations, named: [NamedForm]) -> Retracer {
+// Carries on from the trace that wrote these forms. It only wants bits, so it writes no drafts.
+pub fn Retracer.new(take state: TraceState, named: [NamedForm]) -> Retracer {
   claim every graph: Graph { result.is_of(graph) }
 
-  operations.stop_drafting(Set.of(named.map(value => value.form.labels.label())))
-  Retracer { operations }
+  state.writing = :only_operations
+  state.values.forget_all_but(Set.of(named.map(value => value.form.labels.label())))
+  Retracer { state }
 }
 
 // For each assigned node that was rebuilt and has no name, the form that a name for it would have.
@@ -51,15 +52,15 @@ pub fn Retracer.first_forms(
   for label, (expr, at) in graph.by_label {
     invariant @is_of(graph)
 
-    if @operations.is_first_label(label) { drafted.add(at) }
-    if @operations.value_of(label, expr) is not none { @known[at] = (label, expr) }
+    if @state.values.is_first_label(label) { drafted.add(at) }
+    if @state.values.value_of(label, expr) is not none { @known[at] = (label, expr) }
   }
 
   var found = List<(Int, Form)>()
   for at, placement in placements {
     if placement is not :assigned or first_names.has(at) or drafted.has(at) { continue }
     wiring = @trace(graph, placements, at).wiring
-    form: Form? = if wiring.is_plain() { rebuild(wiring) } else { @operations.first_form(wiring) }
+    form: Form? = if wiring.is_plain() { rebuild(wiring) } else { @state.values.first_form(wiring) }
     if form is some(first) { found.push((at, first)) }
   }
 
@@ -73,7 +74,7 @@ fn Retracer.trace(edit self, graph: Graph, placements: [Placement], at: Int) -> 
 
   if @traced.get(at) is some(traced) { return traced }
   if @known.get(at) is some((label, expr)) {
-    return Traced.of(@operations.value_of(label, expr) else panic("it was there before"))
+    return Traced.of(@state.values.value_of(label, expr) else panic("it was there before"))
   }
 
   node = graph.nodes[at]
@@ -84,7 +85,7 @@ fn Retracer.trace(edit self, graph: Graph, placements: [Placement], at: Int) -> 
     operands.push(@trace(graph, placements, operand))
   }
 
-  traced = trace_node(node.expr, operands, edit @operations, proof_only(node.expr))
+  traced = trace_node(node.expr, operands, edit @state, proof_only(node.expr))
   if placements[at] is :assigned { @traced[at] = traced }
   traced
 }

@@ -5,7 +5,6 @@ import ./direct { only_moves_bits }
 import ./expr { Expr }
 import ./listing { Listing, has_new_names, has_own_or_new_names }
 import ./meaning { is_equivalent, is_within }
-import ./operations { Operations }
 import ./probing { shows_moved_bits }
 import ./retracer { Retracer }
 import ./routine { Routine }
@@ -14,6 +13,7 @@ import ./routine_widths { lists_inputs }
 import ./sharing { share }
 import ./tidy { is_tidy }
 import ./trace_settings { Writing }
+import ./trace_state { TraceState }
 import ./tracer { Traced }
 import ./writing_out { inputs_of, is_its_result, is_valid_routine, whole, writes_out }
 
@@ -46,8 +46,8 @@ pub fn map_bits(routine: Routine, inputs: Map<Text, Int>) -> BitMap {
   proof writes_out(routine)
   if trace_unshared(routine) is some(traced) { return bit_map.unshared(traced.wiring) }
 
-  var operations = Operations(:cautious)
-  traces = trace_routine(routine, edit operations)
+  var state = TraceState(:cautious)
+  traces = trace_routine(routine, edit state)
   wiring = traces.traced.wiring
   bit_map.shared(
     bit_map.of_wiring(wiring),
@@ -87,8 +87,8 @@ pub fn trace_unshared(routine: Routine) -> Traced? {
   }
 
   is_bare = routine.assignments.is_empty()
-  var operations = Operations(if is_bare { :trees } else { :only_operations })
-  traced = trace_routine(routine, edit operations).traced
+  var state = TraceState(if is_bare { :trees } else { :only_operations })
+  traced = trace_routine(routine, edit state).traced
   if is_bare or traced.wiring.is_plain() { traced } else { none }
 }
 
@@ -96,9 +96,9 @@ fn shared_form(routine: Routine, inputs: Map<Text, Int>, writing: Writing) -> Ro
   proved require is_valid_routine(routine) and lists_inputs(inputs, routine)
   claim is_form_of(result, routine)
 
-  var operations = Operations(writing), listing = Listing(routine, inputs, :reused)
-  traces = trace_routine(routine, edit operations)
-  retracer = Retracer(operations, traces.named)
+  var state = TraceState(writing), listing = Listing(routine, inputs, :reused)
+  traces = trace_routine(routine, edit state)
+  retracer = Retracer(state, traces.named)
   texts = share([traces.traced.answer(writing)], traces.named, edit listing, retracer)
   listing.into_routine(texts[0])
 }

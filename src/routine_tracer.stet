@@ -4,11 +4,11 @@ import ./direct { only_moves_bits }
 import ./expr { Expr }
 import ./form { Form }
 import ./meaning { is_well_formed, is_within, width_of, words_match }
-import ./operations { Operations }
 import ./probing { moved_bits_are_plain, shows_moved_bits }
 import ./round_trip { difference_of, round_trip_writes_out, routines_fit, words_of_trip }
 import ./routine { Routine }
 import ./substitution { substituted }
+import ./trace_state { TraceState }
 import ./tracer { Bindings, Traced, sees_through, trace_noting }
 import ./wiring { Wiring }
 import ./writing_out {
@@ -30,9 +30,9 @@ pub spec fn RoutineTrace.is_of(self, routine: Routine) -> Bool {
 }
 
 // Its wiring has the same taps as that of the written-out expression.
-pub fn trace_routine(routine: Routine, edit operations: Operations) -> RoutineTrace {
-  proved require is_valid_routine(routine) and operations.are_within(inputs_of(routine))
-  claim result.is_of(routine) and operations.are_within(inputs_of(routine))
+pub fn trace_routine(routine: Routine, edit state: TraceState) -> RoutineTrace {
+  proved require is_valid_routine(routine) and state.is_within(inputs_of(routine))
+  claim result.is_of(routine) and state.is_within(inputs_of(routine))
   claim every value in result.named { assigns(routine.assignments, value.name, value.form.width) }
   claim shows_moved_bits(result.traced.wiring, whole(routine))
       and (not only_moves_bits(whole(routine)) or result.traced.wiring.is_plain()) by {
@@ -40,7 +40,7 @@ pub fn trace_routine(routine: Routine, edit operations: Operations) -> RoutineTr
   }
 
   proof writes_out(routine)
-  run(routine, Bindings(), edit operations)
+  run(routine, Bindings(), edit state)
 }
 
 // Has a one wherever `backward`, with the result of `forward` in its input `output`, differs from
@@ -51,13 +51,13 @@ pub fn trace_difference(
   input: Str,
   output: Str,
   width: Int,
-  edit operations: Operations,
+  edit state: TraceState,
 ) -> Wiring {
   spec scope = words_of_trip(backward, forward, output)
   spec filled = substituted(whole(backward), output, whole(forward))
   spec difference = difference_of(filled, :word(input, width))
   proved require routines_fit(backward, forward, input, output)
-    and operations.are_within(words_of_trip(backward, forward, output))
+    and state.is_within(words_of_trip(backward, forward, output))
   proved require width == width_of(backward.result)
   claim result.describes(difference) and result.is_reduced() and result.is_within(scope)
   claim sees_through(result, difference)
@@ -66,27 +66,27 @@ pub fn trace_difference(
   var given = Bindings()
   prove every expr: Expr { written_out(expr, given.assignments) == expr }
   prove reads_within(forward, given, scope)
-  original = trace_noting(:word(input, width), given, edit operations)
+  original = trace_noting(:word(input, width), given, edit state)
   prove is_within(:word(input, width), scope)
-  prove original.is_trace_in(:word(input, width), scope) and operations.are_within(scope)
-  value = run(forward, given, edit operations).traced
-  prove value.is_trace_in(whole(forward), scope) and operations.are_within(scope)
+  prove original.is_trace_in(:word(input, width), scope) and state.is_within(scope)
+  value = run(forward, given, edit state).traced
+  prove value.is_trace_in(whole(forward), scope) and state.is_within(scope)
   given.bind(output, value, proof_only(whole(forward)))
   prove every expr: Expr {
     written_out(expr, given.assignments) == substituted(expr, output, whole(forward))
   }
 
   prove reads_within(backward, given, scope)
-  returned = run(backward, given, edit operations).traced
+  returned = run(backward, given, edit state).traced
   prove returned.wiring.describes(filled)
     and returned.is_trace_in(filled, scope)
-    and operations.are_within(scope)
+    and state.is_within(scope)
   prove original.wiring.describes(:word(input, width)) and width_of(filled) == width
-  returned.combined(:bit_xor, original, edit operations).wiring
+  returned.combined(:bit_xor, original, edit state).wiring
 }
 
 // `given` has the words that stand for something before the first assignment.
-fn run(routine: Routine, given: Bindings, edit operations: Operations) -> RoutineTrace {
+fn run(routine: Routine, given: Bindings, edit state: TraceState) -> RoutineTrace {
   spec count = routine.assignments.size
   spec made = written_out(whole(routine), given.assignments)
   proved require every at in 0..count + 1 {
@@ -96,8 +96,8 @@ fn run(routine: Routine, given: Bindings, edit operations: Operations) -> Routin
   claim result.traced.wiring.describes(made)
   claim every value in result.named { is_named_in(value, routine, given) }
   claim every scope: Expr {
-    if reads_within(routine, given, scope) and (old operations).are_within(scope) {
-      operations.are_within(scope) and result.is_in(made, scope)
+    if reads_within(routine, given, scope) and (old state).is_within(scope) {
+      state.is_within(scope) and result.is_in(made, scope)
     }
   }
 
@@ -109,16 +109,16 @@ fn run(routine: Routine, given: Bindings, edit operations: Operations) -> Routin
     }
 
     invariant every scope: Expr {
-      if reads_within(routine, given, scope) and (old operations).are_within(scope) {
-        operations.are_within(scope)
+      if reads_within(routine, given, scope) and (old state).is_within(scope) {
+        state.is_within(scope)
           and bindings.are_within(scope)
           and every value in named { value.form.is_within(scope) }
       }
     }
 
     prove whole_part(routine, done) == written_out(assignment.value, routine.assignments[..done])
-    traced = trace_noting(assignment.value, bindings, edit operations)
-    if operations.writing.is_shared {
+    traced = trace_noting(assignment.value, bindings, edit state)
+    if state.writing.is_shared {
       named.push(NamedForm { name: assignment.name, form: traced.form() })
     }
 
@@ -126,7 +126,7 @@ fn run(routine: Routine, given: Bindings, edit operations: Operations) -> Routin
   }
 
   prove whole_part(routine, count) == whole(routine)
-  RoutineTrace { traced: trace_noting(routine.result, bindings, edit operations), named }
+  RoutineTrace { traced: trace_noting(routine.result, bindings, edit state), named }
 }
 
 // Whether one of the assignments has its name and its width.

@@ -1,5 +1,7 @@
 // What a caller chooses about a trace.
 
+import ./signal { Signal }
+
 // Which forms a trace writes for the nodes whose maps have opaque fields. An expression's are
 // `trees`. A routine's are shared, and are rebuilt from their maps as an expression's are if it's
 // `eager`, or else only where that's sure to help. If no form is wanted, it writes
@@ -9,4 +11,21 @@ pub table Writing | is_shared: Bool {
   eager           | true
   cautious        | true
   only_operations | false
+}
+
+// Each round of a cipher multiplies the terms of its bits. If sums are `limited`, an `^` that would
+// be a long one, with an opaque operation among its terms, is an opaque operation itself. Nothing
+// cancels through that, so a verdict needs them `unlimited`.
+pub type Sums = limited | unlimited
+
+// Passes on what an operator makes of two signals, unless that's over the limit.
+pub fn Sums.within_limit(self, take signal: Signal?) -> Signal? {
+  claim result is none or result == old signal
+  claim old signal is not some(sum) or not sum.reads_words() or result is not none
+
+  sum = try take signal
+  is_over = self is :limited
+    and sum.is_long_sum()
+    and sum.taps.any(tap => tap.source.expr is not :word(_, _))
+  if is_over { none } else { sum }
 }

@@ -9,13 +9,14 @@ import ./meaning {
   ResultBit, World, applied, bit_from, is_well_formed, is_within, operands_of, shifted_index,
   values_from, width_from, words_match,
 }
-import ./operations { Operations, Value }
 import ./probing { direct_cells, moved_bits_are_plain, shows_moved_bits }
 import ./rebuild { rebuild, smaller }
 import ./routine { Assignment }
 import ./signal { Signal }
 import ./substitution { substituted }
 import ./trace_settings { Writing }
+import ./trace_state { TraceState }
+import ./values { Value }
 import ./wiring { Wiring, end_of }
 import ./writing_out { operands_written_out, written_out }
 
@@ -111,8 +112,8 @@ pub fn trace(expr: Expr) -> Traced {
     moved_bits_are_plain(result.wiring, expr, expr)
   }
 
-  var operations = Operations()
-  trace_noting(expr, Bindings(), edit operations)
+  var state = TraceState()
+  trace_noting(expr, Bindings(), edit state)
 }
 
 // An expression that has been traced already.
@@ -161,15 +162,14 @@ pub fn Bindings.bind(edit self, name: Str, take traced: Traced, value: ProofOnly
 
 // Returns none unless `expr` is a bound word, or a slice of one. Taking the slice here saves
 // copying all of the word's runs to keep a few.
-fn Bindings.look_up(self, expr: Expr, edit operations: Operations) -> Traced? {
+fn Bindings.look_up(self, expr: Expr, edit state: TraceState) -> Traced? {
   spec whole = written_out(expr, @assignments)
   proved require is_well_formed(whole)
   claim result is not none or expr is not :word(_, _) or whole == expr
   claim result is not some(traced) or traced.wiring.describes(whole)
   claim every scope: Expr {
-    if @are_within(scope) and (old operations).are_within(scope) {
-      operations.are_within(scope)
-        and (result is not some(traced) or traced.is_trace_in(whole, scope))
+    if @are_within(scope) and (old state).is_within(scope) {
+      state.is_within(scope) and (result is not some(traced) or traced.is_trace_in(whole, scope))
     }
   }
 
@@ -180,30 +180,28 @@ fn Bindings.look_up(self, expr: Expr, edit operations: Operations) -> Traced? {
       bound = try @by_name.get(name)
       proof operands_written_out(expr, @assignments)
       prove operands_of(whole) == [bound.value]
-      slice = bound.traced.sliced(low, width, operations.writing)
-      slice.recorded(edit operations, () => bound.traced.form().sliced(low, width))
+      slice = bound.traced.sliced(low, width, state.writing)
+      slice.recorded(edit state, () => bound.traced.form().sliced(low, width))
     }
     else => none
   }
 }
 
 // Also notes each opaque operation.
-pub fn trace_noting(expr: Expr, bindings: Bindings, edit operations: Operations) -> Traced {
+pub fn trace_noting(expr: Expr, bindings: Bindings, edit state: TraceState) -> Traced {
   spec whole = written_out(expr, bindings.assignments)
   proved require is_well_formed(whole)
   claim result.wiring.describes(whole)
   claim every scope: Expr {
-    if is_within(whole, scope)
-        and bindings.are_within(scope)
-        and (old operations).are_within(scope) {
-      operations.are_within(scope) and result.is_trace_in(whole, scope)
+    if is_within(whole, scope) and bindings.are_within(scope) and (old state).is_within(scope) {
+      state.is_within(scope) and result.is_trace_in(whole, scope)
     }
   }
 
-  if bindings.look_up(expr, edit operations) is some(traced) { return traced }
+  if bindings.look_up(expr, edit state) is some(traced) { return traced }
 
   spec exprs = operands_of(whole)
-  spec before = operations
+  spec before = state
   proof operands_inherit(whole)
   proof operands_written_out(expr, bindings.assignments)
 
@@ -212,24 +210,24 @@ pub fn trace_noting(expr: Expr, bindings: Bindings, edit operations: Operations)
     invariant operands.size == done
       and every at in 0..done { operands[at].wiring.describes(exprs[at]) }
     invariant every scope: Expr {
-      if is_within(whole, scope) and bindings.are_within(scope) and before.are_within(scope) {
-        operations.are_within(scope) and every at in 0..done { operands[at].is_within(scope) }
+      if is_within(whole, scope) and bindings.are_within(scope) and before.is_within(scope) {
+        state.is_within(scope) and every at in 0..done { operands[at].is_within(scope) }
       }
     }
 
     invariant every scope: Expr {
       if is_within(whole, scope)
           and bindings.are_within(scope)
-          and before.are_within(scope)
+          and before.is_within(scope)
           and words_match(scope, scope) {
         every at in 0..done { sees_through(operands[at].wiring, exprs[at]) }
       }
     }
 
-    operands.push(trace_noting(operand, bindings, edit operations))
+    operands.push(trace_noting(operand, bindings, edit state))
   }
 
-  trace_node(expr, operands, edit operations, proof_only(whole))
+  trace_node(expr, operands, edit state, proof_only(whole))
 }
 
 // Traces one node, given its operands. `whole` is the same node, with what they stand for. Keeping
@@ -237,7 +235,7 @@ pub fn trace_noting(expr: Expr, bindings: Bindings, edit operations: Operations)
 pub fn trace_node(
   node: Expr,
   operands: [Traced],
-  edit operations: Operations,
+  edit state: TraceState,
   whole: ProofOnly<Expr>,
 ) -> Traced {
   spec exprs = operands_of(whole)
@@ -246,9 +244,9 @@ pub fn trace_node(
   claim result.wiring.describes(whole)
   claim every scope: Expr {
     if is_within(whole, scope)
-        and (old operations).are_within(scope)
+        and (old state).is_within(scope)
         and (every operand in operands { operand.is_within(scope) }) {
-      operations.are_within(scope) and result.is_within(scope)
+      state.is_within(scope) and result.is_within(scope)
     }
   }
 
@@ -260,38 +258,34 @@ pub fn trace_node(
     }
   }
 
-  writing = operations.writing
+  writing = state.writing
   traced = match node {
     :word(name, width) => Traced { wiring: Wiring.of(Form.word(name, width)), kept: :nothing }
     :constant(value, width) => Traced { wiring: Wiring.constant(value, width), kept: :nothing }
     :invert(_) => operands[0].inverted(writing)
     :bitwise(operator, _, _) => {
       proof direct_cells(operator, exprs[0], operands[0].wiring, exprs[1], operands[1].wiring)
-      operands[0].combined(operator, operands[1], edit operations)
+      operands[0].combined(operator, operands[1], edit state)
     }
     :shift(kind, _, amount) => operands[0].shifted(kind, amount, writing)
     :slice(_, low, width) => operands[0].sliced(low, width, writing)
     :concat(_) => concat(operands, writing, proof_only(exprs))
     :extend(kind, _, width) => operands[0].extended(kind, width, writing)
-    :opaque(name, _, width) => opaque(name, operands, width, edit operations, proof_only(exprs))
+    :opaque(name, _, width) => opaque(name, operands, width, edit state, proof_only(exprs))
   }
 
-  traced.recorded(edit operations, () => {
+  traced.recorded(edit state, () => {
     Form.of_step(node, operands.map(operand => operand.form()), whole)
   })
 }
 
 // Makes a new node one value, wherever it's read from now on, which keeps sizes from doubling each
 // time that it's read twice. `as_written` makes the node again, from its operands' forms.
-inline fn Traced.recorded(
-  take self,
-  edit operations: Operations,
-  as_written: fn() -> Form,
-) -> Traced {
-  if operations.writing is :only_operations {
-    @kept = :written(Frozen.of(operations.labeled(as_written())))
-  } else if operations.writing.is_shared and @kept is :draft(draft) {
-    @kept = :draft(operations.first_draft(@wiring, draft))
+inline fn Traced.recorded(take self, edit state: TraceState, as_written: fn() -> Form) -> Traced {
+  if state.writing is :only_operations {
+    @kept = :written(Frozen.of(as_written().labeled(state.labeler.next_label())))
+  } else if state.writing.is_shared and @kept is :draft(draft) {
+    @kept = :draft(state.values.first_draft(@wiring, draft, state.labeler.next_label()))
   }
 
   self
@@ -349,15 +343,10 @@ fn Traced.extended(self, kind: Extension, width: Int, writing: Writing) -> Trace
 
 // Where unrelated bits meet, or a sum is over the limit, the result's bits come from this very
 // operation, which is opaque.
-pub fn Traced.combined(
-  self,
-  operator: Bitwise,
-  other: Traced,
-  edit operations: Operations,
-) -> Traced {
+pub fn Traced.combined(self, operator: Bitwise, other: Traced, edit state: TraceState) -> Traced {
   claim every scope: Expr {
-    if @is_within(scope) and other.is_within(scope) and (old operations).are_within(scope) {
-      operations.are_within(scope) and result.is_within(scope)
+    if @is_within(scope) and other.is_within(scope) and (old state).is_within(scope) {
+      state.is_within(scope) and result.is_within(scope)
     }
   }
 
@@ -387,8 +376,8 @@ pub fn Traced.combined(
     }
 
     invariant every scope: Expr {
-      if @is_within(scope) and other.is_within(scope) and (old operations).are_within(scope) {
-        operations.are_within(scope)
+      if @is_within(scope) and other.is_within(scope) and (old state).is_within(scope) {
+        state.is_within(scope)
           and wiring.is_within(scope)
           and (itself is not some(signal) or signal.is_within(scope))
       }
@@ -408,10 +397,10 @@ pub fn Traced.combined(
       }
     }
 
-    followed = operations.within_limit(overlap.left.combined(operator, overlap.right))
+    followed = state.sums.within_limit(overlap.left.combined(operator, overlap.right))
     signal = followed else itself else {
       written = Form.bitwise(operator, @form(), other.form())
-      form = operations.note(written, [@wiring, other.wiring])
+      form = state.note(written, [@wiring, other.wiring])
       itself = Signal.of(form)
       Signal.of(form)
     }
@@ -428,8 +417,8 @@ pub fn Traced.combined(
     prove overlap.left.cell(overlap.low) == @wiring.cell(overlap.low)
       and overlap.right.cell(overlap.low) == other.wiring.cell(overlap.low)
     prove every scope: Expr {
-      if @is_within(scope) and other.is_within(scope) and (old operations).are_within(scope) {
-        operations.are_within(scope) and signal.is_within(scope)
+      if @is_within(scope) and other.is_within(scope) and (old state).is_within(scope) {
+        state.is_within(scope) and signal.is_within(scope)
       }
     }
 
@@ -446,11 +435,11 @@ pub fn Traced.combined(
     wiring.fill_to(overlap.high, signal)
   }
 
-  settle(wiring, operations.writing, () => {
-    if operations.came_swapped(operator, @wiring, other.wiring) {
-      other.to_draft().combined(operator, @to_draft(), operations.writing)
+  settle(wiring, state.writing, () => {
+    if state.side_orders.came_swapped(operator, @wiring, other.wiring) {
+      other.to_draft().combined(operator, @to_draft(), state.writing)
     } else {
-      @to_draft().combined(operator, other.to_draft(), operations.writing)
+      @to_draft().combined(operator, other.to_draft(), state.writing)
     }
   })
 }
@@ -503,14 +492,13 @@ fn opaque(
   name: Str,
   operands: [Traced],
   width: Int,
-  edit operations: Operations,
+  edit state: TraceState,
   exprs: ProofOnly<List<Expr>>,
 ) -> Traced {
   proved require describe_each(operands, exprs)
   claim every scope: Expr {
-    if (every operand in operands { operand.is_within(scope) })
-        and (old operations).are_within(scope) {
-      operations.are_within(scope) and result.is_within(scope)
+    if (every operand in operands { operand.is_within(scope) }) and (old state).is_within(scope) {
+      state.is_within(scope) and result.is_within(scope)
     }
   }
 
@@ -529,8 +517,8 @@ fn opaque(
   forms = operands.map(operand => operand.form())
   proof equivalent_parts(forms.map(form => form.expr), exprs)
   form = Form.opaque(name, forms, width)
-  source = operations.note(form, operands.map(operand => operand.wiring))
-  if operations.writing is :only_operations {
+  source = state.note(form, operands.map(operand => operand.wiring))
+  if state.writing is :only_operations {
     return Traced { wiring: Wiring.of(source), kept: :nothing }
   }
 

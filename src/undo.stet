@@ -17,6 +17,7 @@ import ./routine_widths { RoutineRefusal, is_justified_in, lists_inputs }
 import ./signal { Signal }
 import ./substitution { substituted, substitution_holds }
 import ./trace_settings { Writing }
+import ./trace_state { TraceState }
 import ./unused
 import ./widths { Refusal, Widths, is_justified, lists_words }
 import ./wiring { Wiring }
@@ -217,8 +218,8 @@ fn compare(
 
   prove not is_direct(forward)
     or every i in 0..width { not is_direct_at(backward, i) or is_direct_at(difference, i) }
-  var operations = Operations(writing, :unlimited)
-  wiring = trace_difference(second, first, input, output, width, edit operations)
+  var state = TraceState(writing, :unlimited)
+  wiring = trace_difference(second, first, input, output, width, edit state)
   var verdict = judge(wiring)
   prove every bit in 0..width {
     if verdict == :no(bit) { can_lose(backward, forward, input, output, bit) }
@@ -233,7 +234,7 @@ fn compare(
     }
   }
 
-  if width <= widest_tried { verdict = judge_by_trying(wiring, operations) }
+  if width <= widest_tried { verdict = judge_by_trying(wiring, state.operations) }
   if verdict is not :unknown(_) { return verdict }
 
   // No operation can bring back a bit that was dropped, however opaque it is.

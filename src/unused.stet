@@ -4,13 +4,14 @@ import ./direct { is_direct }
 import ./expr { Expr, bit_range }
 import ./form { Form }
 import ./meaning { WordBit, World, has_same_value, has_word, is_valid, words_match }
-import ./operations { Operation, Operations, Sums }
+import ./operations { Operation, Operations }
 import ./probing { input_of, probe, some_world, with_only }
 import ./routine { Routine }
 import ./routine_tracer { trace_routine }
 import ./routine_widths { lists_inputs }
 import ./signal { Tap }
-import ./trace_settings { Writing }
+import ./trace_settings { Sums, Writing }
+import ./trace_state { TraceState }
 import ./tracer { Bindings, sees_through, trace_noting }
 import ./widths { lists_words }
 import ./wiring { Run, Wiring, runs_are_within }
@@ -85,9 +86,9 @@ pub fn find(expr: Expr, words: Map<Text, Int>) -> List<UnusedBits> {
   claim ignores(expr, result) and are_ranges_of(result, expr)
   claim not is_direct(expr) or misses_none(result, expr, expr)
 
-  var operations = Operations()
-  wiring = trace_noting(expr, Bindings(), edit operations).wiring
-  not_read_by(wiring, operations, words, proof_only(expr), proof_only(expr))
+  var state = TraceState()
+  wiring = trace_noting(expr, Bindings(), edit state).wiring
+  not_read_by(wiring, state.operations, words, proof_only(expr), proof_only(expr))
 }
 
 // `inputs` has the width of each of the routine's inputs.
@@ -102,11 +103,11 @@ pub fn find_in_routine(
   claim not is_direct(whole(routine)) or misses_none(result, whole(routine), inputs_of(routine))
 
   proof writes_out(routine)
-  var operations = Operations(writing, sums)
-  wiring = trace_routine(routine, edit operations).traced.wiring
+  var state = TraceState(writing, sums)
+  wiring = trace_routine(routine, edit state).traced.wiring
   not_read_by(
     wiring,
-    operations,
+    state.operations,
     inputs,
     proof_only(whole(routine)),
     proof_only(inputs_of(routine)),

@@ -3,7 +3,7 @@
 
 import big { Nat }
 import ./expr { Bitwise, Expr, Extension, Shift, is_set }
-import ./form { Form }
+import ./form { Form, scrambled }
 import ./meaning { World, applied, bit_of, has_one, shifted_index, width_of }
 import ./signal { Cell, Signal, same_signal }
 
@@ -515,6 +515,33 @@ pub fn Wiring.reads_same_bits(self, other: Wiring) -> Bool {
   }
 
   true
+}
+
+// Wirings that read the same bits get the same number, and others seldom do. It adds up a term for
+// each bit and tap, so it doesn't depend on the order of the taps or on where the runs end.
+pub fn Wiring.digest(self) -> u64 {
+  var total: u64 = 0
+  for run in @runs {
+    positions = range_digest(run.low, run.high)
+    if run.signal.is_flipped { total = total +% positions }
+    for tap in run.signal.taps {
+      // How far each bit is from its place in the source.
+      distances = if tap.is_repeated {
+        range_digest(tap.offset - run.high + 1, tap.offset - run.low + 1)
+      } else {
+        range_digest(tap.offset, tap.offset + 1) *% u64(run.high - run.low)
+      }
+
+      total = total +% tap.source.digest() *% (positions +% 3 *% distances)
+    }
+  }
+
+  total
+}
+
+// The sum of a term for each number from `low` up to `high`. Neighboring ranges add up.
+fn range_digest(low: Int, high: Int) -> u64 {
+  scrambled(u64.wrap(high)) -% scrambled(u64.wrap(low))
 }
 
 fn overlap(low: Int, high: Int, left: Signal, right: Signal) -> Overlap {
