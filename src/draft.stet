@@ -6,7 +6,7 @@
 import ./chains { without_twins }
 import ./expr { Bitwise, Expr, Extension, Shift }
 import ./form { Form }
-import ./labels { largest_unshared }
+import ./labels { most_unshared_nodes }
 import ./lemmas { equivalent_parts }
 import ./meaning { World, applied, bit_from, is_equivalent, shifted_index, width_from }
 import ./rebuild { rebuild, size_of_sums, smaller }
@@ -48,12 +48,15 @@ pub fn Draft.labeled(self, label: Int) -> Draft {
   if @outline == Wiring.of(@form) { Draft.of(form) } else { Draft { form, outline: @outline } }
 }
 
-// Storing the terms of each step of a long sum would take memory for the square of its length.
-pub fn Draft.without_long_sum(self) -> Draft {
+// Storing all the terms of each step of a sum would take memory for the square of its length.
+const most_terms_stored = 16
+
+// A sum with more terms than are stored becomes one term.
+pub fn Draft.for_storing(self) -> Draft {
   claim result.form == @form
   claim every scope: Expr { not @is_within(scope) or result.is_within(scope) }
 
-  if term_count(@outline) > largest_unshared { Draft.of(@form) } else { self }
+  if term_count(@outline) > most_terms_stored { Draft.of(@form) } else { self }
 }
 
 // Takes the form that's rebuilt from the node's map, unless that's larger.
@@ -114,7 +117,7 @@ fn is_sure_to_help(rebuilt: Form, as_written: Form) -> Bool {
   rebuilt.size < as_written.size and rebuilt.own_size() <= sure_size(as_written)
 }
 
-fn sure_size(as_written: Form) -> Int { max(as_written.own_size(), largest_unshared) }
+fn sure_size(as_written: Form) -> Int { max(as_written.own_size(), most_unshared_nodes) }
 
 // `as_written` is the node itself, over its simplified operands, and `unrebuilt` is over theirs.
 fn shortest(take outline: Wiring, take as_written: Form, unrebuilt: Form?) -> Draft {
@@ -273,12 +276,16 @@ fn Draft.combined_outline(
   (sum, spelling)
 }
 
+// Listing more of a shared sum's terms than this isn't sure to help, since every round could list
+// them again, and the answer would grow with the square of the rounds.
+const most_terms_relisted = 16
+
 // In a routine, a side with many terms may be shared, and so seem shorter than the terms that
-// `remain` of both. But listing many isn't sure to help, since every round could list them again.
+// `remain` of both sides once some have canceled.
 fn spelling_of_shared_sum(left: Int, right: Int, remain: Int, writing: Writing) -> Spelling {
-  if remain == left + right or (writing is :cautious and remain > largest_unshared) {
+  if remain == left + right or (writing is :cautious and remain > most_terms_relisted) {
     :as_written
-  } else if min(left, right) <= largest_unshared {
+  } else if min(left, right) <= most_terms_relisted {
     :term_by_term
   } else {
     :shortest

@@ -45,15 +45,15 @@ pub fn Labels.of_operand(self, position: Int) -> Labels {
   Labels { node: Frozen.of(Node {}) }
 }
 
-// A form that's larger than this is taken to be shared. A smaller one counts in full at each
-// place where it's read, as in an expression.
-pub const largest_unshared = 16
+// A form with more nodes than this is taken to be shared. A smaller one costs little to repeat, so
+// it counts in full at each place where it's read, as in an expression.
+pub const most_unshared_nodes = 16
 
 // Puts a label on the top node of a form of this size.
 pub fn Labels.with_label(self, label: Int, size: Int) -> Labels {
   claim not result.is_empty()
 
-  shared_size = if size - @shared_size() > largest_unshared { size - 1 } else { @shared_size() }
+  shared_size = if size - @shared_size() > most_unshared_nodes { size - 1 } else { @shared_size() }
   operands = if @node is some(node) { copy node.operands } else { List<Labels>() }
   Labels { node: Frozen.of(Node { label, shared_size, operands }) }
 }

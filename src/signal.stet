@@ -167,9 +167,6 @@ pub fn Signal.is_fixed(self) -> Bool { @taps.is_empty() }
 
 pub fn Signal.is_sum(self) -> Bool { @taps.size > 1 }
 
-// README.md gives this limit.
-pub fn Signal.is_long_sum(self) -> Bool { @taps.size > 256 }
-
 // Whether each bit is a constant or one bit of a word, which may be flipped.
 pub fn Signal.is_plain(self) -> Bool {
   @taps.is_empty() or (@taps.size == 1 and @taps[0].source.expr is :word(_, _))

@@ -13,10 +13,14 @@ pub table Writing | is_shared: Bool {
   only_operations | false
 }
 
-// Each round of a cipher multiplies the terms of its bits. If sums are `limited`, an `^` that would
-// be a long one, with an opaque operation among its terms, is an opaque operation itself. Nothing
-// cancels through that, so a verdict needs them `unlimited`.
+// If sums are `limited`, an `^` of more than `most_terms_followed` terms, with an opaque operation
+// among them, is an opaque operation itself. Nothing cancels through that, so a verdict needs them
+// `unlimited`.
 pub type Sums = limited | unlimited
+
+// Each round of a cipher multiplies the terms of its bits, so following them all would take minutes
+// and many gigabytes. README.md gives this limit.
+const most_terms_followed = 256
 
 // Passes on what an operator makes of two signals, unless that's over the limit.
 pub fn Sums.within_limit(self, take signal: Signal?) -> Signal? {
@@ -25,7 +29,7 @@ pub fn Sums.within_limit(self, take signal: Signal?) -> Signal? {
 
   sum = try take signal
   is_over = self is :limited
-    and sum.is_long_sum()
+    and sum.taps.size > most_terms_followed
     and sum.taps.any(tap => tap.source.expr is not :word(_, _))
   if is_over { none } else { sum }
 }

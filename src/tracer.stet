@@ -86,9 +86,12 @@ inline fn settle(take wiring: Wiring, writing: Writing, draft: fn() -> Draft) ->
 }
 
 // Each of a CRC's rounds reads a bit that's shorter when it's spelled out, and no answer has them
-// all. So if a bit is a long sum, only a routine's result is rebuilt eagerly.
+// all. Spelling out a bit of more terms than this in every round would take most of the time.
+const most_terms_spelled_each_round = 256
+
+// Whether an eager trace only rebuilds this wiring if it's the routine's result.
 fn is_put_off(wiring: Wiring, writing: Writing) -> Bool {
-  writing is :eager and wiring.runs.any(run => run.signal.is_long_sum())
+  writing is :eager and wiring.runs.any(run => run.signal.taps.size > most_terms_spelled_each_round)
 }
 
 // Whether the tracer has seen through each bit that needs no opaque operation.

@@ -39,7 +39,7 @@ pub fn Values.first_draft(edit self, wiring: Wiring, draft: Draft, label: Int) -
   }
 
   first = draft.labeled(label)
-  similar.push(Value { wiring, draft: first.without_long_sum() })
+  similar.push(Value { wiring, draft: first.for_storing() })
   @digests[first.form.labels.label()] = digest
   first
 }
