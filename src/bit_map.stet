@@ -1,15 +1,14 @@
 // A wiring, as the package's users see it.
 
-import ./chains { without_twins }
 import ./direct { is_moved_at }
 import ./expr { Expr, bit_range }
 import ./form { Form }
 import ./listing { Listing, has_new_names, has_own_or_new_names }
 import ./meaning { WordBit, World, bit_of, has_word, is_equivalent, width_of, words_match }
+import ./plan { NamedForm, Plan }
 import ./probing { same_word, shows_moved_bits }
 import ./rebuild { run_form }
 import ./routine { Assignment, lines }
-import ./routine_tracer { NamedForm }
 import ./sharing { share }
 import ./wiring { Run, Wiring, read_run, runs_are_within }
 import ./writing_out { assigns, written_out }
@@ -184,7 +183,8 @@ pub fn unshared(wiring: Wiring) -> BitMap {
   }
 
   sources = wiring.runs.map(run => labeled_source_of(run))
-  map.with_sources(without_twins(sources).map(form => form.expr), [], proof_only(wiring))
+  texts = Plan.of_trees(sources).without_twins().forms.map(form => form.expr)
+  map.with_sources(texts, [], proof_only(wiring))
 }
 
 // The same map, with the values that its opaque fields read twice as assignments.
@@ -202,7 +202,7 @@ pub fn shared(map: BitMap, wiring: Wiring, named: [NamedForm], take listing: Lis
   claim result.says_as_much_as(map)
 
   proof runs_are_within(wiring)
-  texts = share(wiring.runs.map(run => source_of(run)), named, edit listing)
+  texts = share(Plan.of_shared(wiring.runs.map(run => source_of(run)), named), edit listing)
   map.with_sources(texts, listing.assignments, proof_only(wiring))
 }
 

@@ -26,35 +26,8 @@ pub spec fn reads_within(graph: Graph, placements: [Placement], scope: Expr) -> 
     and every at, node in graph.nodes { placements[at] is :unread or is_within(node.expr, scope) }
 }
 
-// For the forms of an expression, which keeps no values.
-// allow(may-not-terminate): each pass leaves fewer `^` nodes.
-pub fn without_twins(forms: [Form]) -> List<Form> {
-  claim stand_for(result, forms)
-
-  var current = copy forms
-  loop {
-    invariant stand_for(current, forms)
-
-    var graph = Graph()
-    roots = graph.add_all(current)
-    placements = List.filled(graph.nodes.size, Placement.inline)
-    shorter = cancel_twins(graph, roots, placements) else return current
-    current = roots.map(root => shorter[root] else panic("a root is read"))
-  }
-}
-
-// Whether they have the values of the `originals`, and no other words.
-pub spec fn stand_for(forms: [Form], originals: [Form]) -> Bool {
-  forms.size == originals.size
-    and (every at, form in forms { is_equivalent(form.expr, originals[at].expr) })
-    and every scope: Expr {
-      not (every original in originals { original.is_within(scope) })
-        or every form in forms { form.is_within(scope) }
-    }
-}
-
 // Returns a form for each node that's read, or none if no chain has a term twice. Shorter chains
-// may bring other terms together, so callers ask again.
+// may bring other terms together, so `Plan.without_twins` asks again.
 pub fn cancel_twins(graph: Graph, roots: [Int], placements: [Placement]) -> List<Form?>? {
   proved require placements.size == graph.nodes.size
   claim if result is some(forms) {

@@ -3,12 +3,12 @@
 // follows the bits in an outline, where an `^` is one source that moves whole, as an opaque call
 // does.
 
-import ./chains { without_twins }
 import ./expr { Bitwise, Expr, Extension, Shift }
 import ./form { Form }
 import ./labels { most_unshared_nodes }
 import ./lemmas { equivalent_parts }
 import ./meaning { World, applied, bit_from, is_equivalent, shifted_index, width_from }
+import ./plan { Plan }
 import ./rebuild { rebuild, size_of_sums, smaller }
 import ./trace_settings { Writing }
 import ./wiring { Wiring }
@@ -70,7 +70,7 @@ pub fn Draft.or_rebuilt(take self, wiring: Wiring, writing: Writing) -> Draft {
   // It has been tried already.
   if @outline == wiring { return self }
 
-  // Spelling out long sums takes time, so that isn't done just to find that they're too long.
+  // Spelling out sums takes time, so that isn't done just to find that they're too large.
   most = if writing is :cautious { sure_size(@form) } else { cost(@form) }
   if size_of_sums(wiring) > most { return self }
   rebuilt = rebuild(wiring)
@@ -88,11 +88,13 @@ pub fn Draft.canceled_form(self) -> Form {
   claim is_equivalent(result.expr, @form.expr)
   claim every scope: Expr { not @is_within(scope) or result.is_within(scope) }
 
-  form = without_twins([@form])[0]
+  form = without_twins(@form)
   if @unrebuilt is none { return form }
-  other = without_twins([@unrebuilt_form()])[0]
+  other = without_twins(@unrebuilt_form())
   if exact_size(other.expr) < exact_size(form.expr) { other } else { form }
 }
+
+fn without_twins(form: Form) -> Form { Plan.of_trees([form]).without_twins().forms[0] }
 
 // Canceling puts labels on a form, and so makes its own `size` an estimate.
 fn exact_size(expr: Expr) -> Int {

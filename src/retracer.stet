@@ -5,8 +5,8 @@ import ./expr { Expr }
 import ./form { Form }
 import ./graph { Graph }
 import ./lifetimes { Placement }
+import ./plan { NamedForm, Plan }
 import ./rebuild { rebuild }
-import ./routine_tracer { NamedForm }
 import ./trace_state { TraceState }
 import ./tracer { Traced, trace_node }
 
@@ -36,8 +36,20 @@ pub fn Retracer.new(take state: TraceState, named: [NamedForm]) -> Retracer {
   Retracer { state }
 }
 
+// Names each kept value that the caller named in another form.
+pub fn Retracer.add_names(take self, edit plan: Plan) {
+  proved require @is_of(plan.graph)
+  claim plan.stands_for(old plan)
+
+  for (at, form) in @first_forms(plan.graph, plan.placements, plan.first_names) {
+    invariant plan.stands_for(old plan) and plan.graph.extends((old plan).graph)
+
+    plan.name_like(at, form)
+  }
+}
+
 // For each assigned node that was rebuilt and has no name, the form that a name for it would have.
-pub fn Retracer.first_forms(
+fn Retracer.first_forms(
   take self,
   graph: Graph,
   placements: [Placement],

@@ -5,6 +5,7 @@ import ./direct { only_moves_bits }
 import ./expr { Expr }
 import ./listing { Listing, has_new_names, has_own_or_new_names }
 import ./meaning { is_equivalent, is_within }
+import ./plan { Plan }
 import ./probing { shows_moved_bits }
 import ./retracer { Retracer }
 import ./routine { Routine }
@@ -99,7 +100,9 @@ fn shared_form(routine: Routine, inputs: Map<Text, Int>, writing: Writing) -> Ro
   var state = TraceState(writing), listing = Listing(routine, inputs, :reused)
   traces = trace_routine(routine, edit state)
   retracer = Retracer(state, traces.named)
-  texts = share([traces.traced.answer(writing)], traces.named, edit listing, retracer)
+  var plan = Plan.of_shared([traces.traced.answer(writing)], traces.named)
+  retracer.add_names(edit plan)
+  texts = share(plan, edit listing)
   listing.into_routine(texts[0])
 }
 

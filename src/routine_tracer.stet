@@ -4,6 +4,7 @@ import ./direct { only_moves_bits }
 import ./expr { Expr }
 import ./form { Form }
 import ./meaning { is_well_formed, is_within, width_of, words_match }
+import ./plan { NamedForm }
 import ./probing { moved_bits_are_plain, shows_moved_bits }
 import ./round_trip { difference_of, round_trip_writes_out, routines_fit, words_of_trip }
 import ./routine { Routine }
@@ -14,9 +15,6 @@ import ./wiring { Wiring }
 import ./writing_out {
   assigns, inputs_of, is_valid_routine, whole, whole_part, writes_out, written_out,
 }
-
-// What a routine assigns to a name.
-pub data NamedForm { name: Text, form: Form }
 
 // `named` has an item for each assignment if the trace's forms are shared, and else has none.
 pub data RoutineTrace { traced: Traced, named: List<NamedForm> }

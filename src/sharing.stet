@@ -1,156 +1,33 @@
-// Writes some forms with an assignment for each value that they read more than once.
+// Writes the forms of a plan, with an assignment for each value that it keeps.
 
-import ./chains { are_within, cancel_twins, reads_within }
 import ./expr { Expr }
-import ./form { Form }
-import ./graph { Graph, Node }
-import ./lemmas { is_same_step, operands_inherit, same_node, same_widths }
+import ./graph { Graph }
+import ./lemmas { is_same_step, same_node, same_widths }
 import ./lifetimes { Placement, are_last_reads, last_reads, name_holders, overwrite_nothing }
-import ./listing { Listing, can_read }
-import ./meaning {
-  has_name, has_word, is_equivalent, is_well_formed, is_within, operands_of, width_of,
-}
-import ./retracer { Retracer }
-import ./routine_tracer { NamedForm }
-import ./writing_out { assigns, operands_written_out, written_out }
+import ./listing { Listing }
+import ./meaning { has_name, has_word, is_well_formed, is_within, operands_of, width_of }
+import ./plan { Plan, are_own_names }
+import ./writing_out { operands_written_out, written_out }
 
-// Adds the assignments to the listing, and returns an expression for each form. `named` is in the
-// order that the caller wrote. Without a `retracer`, a value only has a name if it has that name's
-// form.
-pub fn share(
-  forms: [Form],
-  named: [NamedForm],
-  edit listing: Listing,
-  take retracer: Retracer? = none,
-) -> List<Expr> {
+// Adds the plan's assignments to the listing, and returns an expression for each of its forms.
+pub fn share(take first_plan: Plan, edit listing: Listing) -> List<Expr> {
   spec scope = old listing.scope
-  proved require every form in forms { form.is_within(listing.scope) }
-  proved require every value in named { value.form.is_within(listing.scope) }
-  proved require every value in named {
-    assigns(listing.original.assignments, value.name, value.form.width)
-  }
-
+  proved require first_plan.is_within(listing.scope) and first_plan.has_names_of(listing.original)
   proved require listing.assignments.size == 0
-  proved require retracer is not some(given) or every graph: Graph { given.is_of(graph) }
-  claim listing.scope == scope and result.size == forms.size
+  claim listing.scope == scope and result.size == (old first_plan).forms.size
   claim listing.original == old listing.original and listing.naming == old listing.naming
-  claim every at, form in forms { listing.rewrites(result[at], form.expr) }
+  claim every at, form in (old first_plan).forms { listing.rewrites(result[at], form.expr) }
 
-  var graph = Graph(), first_names = Map<Int, Text>()
-  for value in named {
-    invariant graph.is_within(scope) and are_own_names(first_names, graph, listing)
-
-    _ = first_names.get_or_insert(graph.add(value.form), value.name)
-  }
-
-  var roots = graph.add_all(forms)
-  var placements = plan(graph, roots, first_names)
-  if take retracer is some(given) {
-    spec planned = graph
-    for (at, form) in given.first_forms(graph, placements, first_names) {
-      invariant graph.extends(planned) and are_own_names(first_names, graph, listing)
-
-      if first_names.get(graph.add(form)) is some(name) { first_names[at] = name }
-    }
-
-    placements.grow_to(graph.nodes.size, :unread)
-  }
-
-  // A value that has canceled has fewer reads, so the plan is made again.
-  spec var written = forms
-  while cancel_twins(graph, roots, placements) is some(shorter) {
-    invariant placements.size == graph.nodes.size and graph.has_roots(roots, written)
-    invariant reads_within(graph, placements, scope)
-    invariant written.size == forms.size and every at, form in written {
-      is_equivalent(form.expr, forms[at].expr) and form.is_within(scope)
-    }
-
-    (graph, first_names) = graph_of(shorter, first_names)
-    root_forms = roots.map(root => shorter[root] else panic("a root is read"))
-    spec written = root_forms
-    roots = graph.add_all(root_forms)
-    placements = plan(graph, roots, first_names)
-  }
-
-  last = last_reads(graph, roots, placements)
+  plan = first_plan.without_twins()
+  last = last_reads(plan.graph, plan.roots, plan.placements)
   holders = match listing.naming {
     :distinct => Set<Int>()
-    :reused => name_holders(graph, placements, last, first_names)
+    :reused => name_holders(plan.graph, plan.placements, last, plan.first_names)
   }
 
-  texts = write(graph, placements, first_names, holders, edit listing, proof_only(last))
-  roots.map(root => texts[root] else panic("a root is read"))
-}
-
-// Given new forms for a graph's nodes, returns a graph of them, in the same order, and their names.
-// Two nodes may have become one, which then has the earlier name.
-fn graph_of(forms: [Form?], first_names: Map<Int, Text>) -> (Graph, Map<Int, Text>) {
-  claim every scope: Expr { not are_within(forms, scope) or result.0.is_within(scope) }
-  claim are_moved_names(result.1, result.0, first_names, forms)
-
-  var graph = Graph(), names = Map<Int, Text>()
-  for made in forms {
-    if made is some(form) { _ = graph.add(form) }
-  }
-
-  for at, name in first_names {
-    if forms[at] is some(form) { _ = names.get_or_insert(graph.add(form), name) }
-  }
-
-  (graph, names)
-}
-
-// Whether each name was that of a form that's as wide as its node.
-spec fn are_moved_names(
-  names: Map<Int, Text>,
-  graph: Graph,
-  first_names: Map<Int, Text>,
-  forms: [Form?],
-) -> Bool {
-  every at, name in names {
-    0 <= at < graph.nodes.size and any from in 0..forms.size {
-      first_names.get(from) == name
-        and forms[from] is some(form)
-        and form.width == graph.nodes[at].width
-    }
-  }
-}
-
-// Whether the caller assigned each of the names, with its node's width.
-spec fn are_own_names(first_names: Map<Int, Text>, graph: Graph, listing: Listing) -> Bool {
-  every at, name in first_names {
-    0 <= at < graph.nodes.size
-      and assigns(listing.original.assignments, name, graph.nodes[at].width)
-  }
-}
-
-fn plan(graph: Graph, roots: [Int], first_names: Map<Int, Text>) -> List<Placement> {
-  claim result.size == graph.nodes.size
-
-  var reads = List.filled(graph.nodes.size, 0)
-  var placements = List.filled(graph.nodes.size, Placement.unread)
-  for root in roots { reads[root] += 1 }
-
-  // In this order, a node comes after all those that read it.
-  for at, node in reverse graph.nodes {
-    if reads[at] == 0 { continue }
-    is_kept = reads[at] > 1 and deserves_a_name(node.expr, first_names.has(at))
-    placements[at] = if is_kept { :assigned } else { :inline }
-    for operand in node.operands {
-      reads[operand] += if is_kept { 1 } else { reads[at] }
-    }
-  }
-
-  placements
-}
-
-// A slice of a word is as short as a new name, and says more.
-fn deserves_a_name(expr: Expr, was_named: Bool) -> Bool {
-  match expr {
-    :word(_, _) | :constant(_, _) | :invert(:constant(_, _)) => false
-    :slice(_, _, _) => was_named
-    else => true
-  }
+  texts =
+    write(plan.graph, plan.placements, plan.first_names, holders, edit listing, proof_only(last))
+  plan.roots.map(root => texts[root] else panic("a root is read"))
 }
 
 // Returns how each node that's read is written.
@@ -163,7 +40,7 @@ fn write(
   last: ProofOnly<List<Int>>,
 ) -> List<Expr?> {
   proved require listing.assignments.size == 0
-  proved require are_own_names(first_names, graph, listing)
+  proved require are_own_names(first_names, graph, listing.original)
     and are_last_reads(last, graph, placements)
   proved require every at, node in graph.nodes {
     placements[at] is :unread or is_within(node.expr, listing.scope)

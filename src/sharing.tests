@@ -1,4 +1,6 @@
+import ./form { Form }
 import ./listing { Naming }
+import ./plan { NamedForm }
 import ./routine { Assignment, Routine }
 
 fn x() -> Form { Form.word("x", 8) }
@@ -9,7 +11,8 @@ fn call(name: Str, operands: [Form]) -> Form { Form.opaque(name, operands, 8) }
 fn written(form: Form, named: [(Text, Form)], naming: Naming = :distinct) -> Text {
   assignments = named.map(((name, value)) => Assignment { name, value: value.expr })
   var listing = Listing(Routine { assignments, result: x().expr }, Map.of_pairs([("x", 8)]), naming)
-  texts = share([form], named.map(((name, value)) => NamedForm { name, form: value }), edit listing)
+  plan = Plan.of_shared([form], named.map(((name, value)) => NamedForm { name, form: value }))
+  texts = share(plan, edit listing)
   "{Routine { assignments: listing.assignments, result: texts[0] }}".replace("\n", "; ")
 }
 
