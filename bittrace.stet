@@ -8,6 +8,7 @@ import ./src/bit_map
 import ./src/direct { is_direct, only_moves_bits }
 import ./src/expr as tree
 import ./src/listing { has_new_names, has_own_or_new_names }
+import ./src/mapping
 import ./src/meaning { is_equivalent, is_valid, is_within, width_of }
 import ./src/round_trip { always_restores, can_lose, fit_together, is_left_open, routines_fit }
 import ./src/routine as code
@@ -96,7 +97,7 @@ pub fn map_bits(expr: Expr) -> BitMap fails Refusal {
   claim if fails refusal { is_justified(refusal, expr) }
 
   _ = widths.check(expr)
-  bit_map.unshared(tracer.trace(expr).wiring)
+  mapping.unshared(tracer.trace(expr).wiring)
 }
 
 // Returns a compact expression with the same width and value. Expressions that only move, flip or

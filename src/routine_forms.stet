@@ -4,6 +4,7 @@ import ./bit_map { BitMap }
 import ./direct { only_moves_bits }
 import ./expr { Expr }
 import ./listing { Listing, has_new_names, has_own_or_new_names }
+import ./mapping
 import ./meaning { is_equivalent, is_within }
 import ./plan { Plan }
 import ./probing { shows_moved_bits }
@@ -45,17 +46,11 @@ pub fn map_bits(routine: Routine, inputs: Map<Text, Int>) -> BitMap {
   claim is_map_of(result, routine)
 
   proof writes_out(routine)
-  if trace_unshared(routine) is some(traced) { return bit_map.unshared(traced.wiring) }
+  if trace_unshared(routine) is some(traced) { return mapping.unshared(traced.wiring) }
 
   var state = TraceState(:cautious)
   traces = trace_routine(routine, edit state)
-  wiring = traces.traced.wiring
-  bit_map.shared(
-    bit_map.of_wiring(wiring),
-    wiring,
-    traces.named,
-    Listing(routine, inputs, :distinct),
-  )
+  mapping.shared(traces.traced.wiring, traces.named, Listing(routine, inputs, :distinct))
 }
 
 pub fn simplify(routine: Routine, inputs: Map<Text, Int>) -> Routine {
