@@ -135,11 +135,7 @@ pub spec fn Verdict.is_true_of(
 pub fn undoes(backward: Expr, forward: Expr, input: Str, output: Str) -> Verdict fails UndoRefusal {
   claim succeeds == fit_together(backward, forward, input, output)
   claim if fails refusal { refusal.is_true_of(backward, forward, input, output) }
-  claim if succeeds and result is :yes { always_restores(backward, forward, input, output) }
-  claim if succeeds and result is :no(bit) { can_lose(backward, forward, input, output, bit) }
-  claim if succeeds and result is :unknown(bit) {
-    is_left_open(backward, forward, input, output, bit)
-  }
+  claim if succeeds { result.is_true_of(backward, forward, input, output) }
 
   forward_widths = widths.check(forward) catch refusal { fail :in_forward(refusal) }
   backward_widths = check_backward(
@@ -151,17 +147,16 @@ pub fn undoes(backward: Expr, forward: Expr, input: Str, output: Str) -> Verdict
     fail :in_backward(refusal)
   }
 
-  width = forward_widths.words.get(input) else fail :input_not_in_forward(input)
-  if not backward_widths.words.has(output) { fail :output_not_in_backward(output) }
   prove if backward_widths.words.get(input) is some(found) { has_word(backward, input, found) }
   prove if backward_widths.words.get(output) is some(found) { has_word(backward, output, found) }
-  if input != output and backward_widths.words.has(input) { fail :input_in_backward(input) }
-  if backward_widths.width != width { fail :result_width_differs(width, backward_widths.width) }
+  width = check_fit(backward_widths, forward_widths, input, output) catch misfit {
+    fail misfit.of_expressions()
+  }
 
-  (first, second) = (Routine.of(forward), Routine.of(backward))
-  proof is_its_result(first)
-  proof is_its_result(second)
-  compare(second, first, input, output, forward_widths.words, width, :trees)
+  (backward_routine, forward_routine) = (Routine.of(backward), Routine.of(forward))
+  proof is_its_result(forward_routine)
+  proof is_its_result(backward_routine)
+  compare(backward_routine, forward_routine, input, output, forward_widths.words, width, :trees)
 }
 
 pub fn routine_undoes(backward: Routine, forward: Routine, input: Str, output: Str) -> Verdict
@@ -179,52 +174,87 @@ pub fn routine_undoes(backward: Routine, forward: Routine, input: Str, output: S
     fail :in_backward(refusal)
   }
 
-  width = forward_widths.words.get(input) else fail :input_not_in_forward(input)
-  if not backward_widths.words.has(output) { fail :output_not_in_backward(output) }
   prove if backward_widths.words.get(input) is some(found) { has_input(backward, input, found) }
   prove if backward_widths.words.get(output) is some(found) { has_input(backward, output, found) }
-  if input != output and backward_widths.words.has(input) { fail :input_in_backward(input) }
-  if backward_widths.width != width { fail :result_width_differs(width, backward_widths.width) }
+  width = check_fit(backward_widths, forward_widths, input, output) catch misfit {
+    fail misfit.of_routines()
+  }
 
   compare(backward, forward, input, output, forward_widths.words, width, :only_operations)
 }
 
-// Finds the verdict, given the inputs of `first`, which goes forward, and the width of `input`.
+// Why two valid expressions, or two valid routines, can't make a round trip.
+type Misfit =
+  | input_not_in_forward(Text)
+  | output_not_in_backward(Text)
+  | input_in_backward(Text)
+  | result_width_differs(Int, Int)
+
+// Returns the width of `input`.
+fn check_fit(backward: Widths, forward: Widths, input: Str, output: Str) -> Int fails Misfit {
+  width = forward.words.get(input) else fail :input_not_in_forward(input)
+  if not backward.words.has(output) { fail :output_not_in_backward(output) }
+  if input != output and backward.words.has(input) { fail :input_in_backward(input) }
+  if backward.width != width { fail :result_width_differs(width, backward.width) }
+  width
+}
+
+fn Misfit.of_expressions(self) -> UndoRefusal {
+  match self {
+    :input_not_in_forward(name) => :input_not_in_forward(name)
+    :output_not_in_backward(name) => :output_not_in_backward(name)
+    :input_in_backward(name) => :input_in_backward(name)
+    :result_width_differs(wanted, found) => :result_width_differs(wanted, found)
+  }
+}
+
+fn Misfit.of_routines(self) -> RoutineUndoRefusal {
+  match self {
+    :input_not_in_forward(name) => :input_not_in_forward(name)
+    :output_not_in_backward(name) => :output_not_in_backward(name)
+    :input_in_backward(name) => :input_in_backward(name)
+    :result_width_differs(wanted, found) => :result_width_differs(wanted, found)
+  }
+}
+
+// Finds the verdict, given the inputs of `forward` and the width of `input`.
 fn compare(
-  second: Routine,
-  first: Routine,
+  backward: Routine,
+  forward: Routine,
   input: Str,
   output: Str,
   inputs: Map<Text, Int>,
   width: Int,
   writing: Writing,
 ) -> Verdict {
-  spec backward = whole(second)
-  spec forward = whole(first)
-  proved require routines_fit(second, first, input, output)
-  proved require lists_inputs(inputs, first) and width == width_of(second.result)
-  claim if result is :yes { always_restores(backward, forward, input, output) }
-  claim if result is :no(bit) { can_lose(backward, forward, input, output, bit) }
-  claim if result is :unknown(bit) { is_left_open(backward, forward, input, output, bit) }
+  spec backward_expr = whole(backward)
+  spec forward_expr = whole(forward)
+  proved require routines_fit(backward, forward, input, output)
+  proved require lists_inputs(inputs, forward) and width == width_of(backward.result)
+  claim result.is_true_of(backward_expr, forward_expr, input, output)
 
-  spec difference = difference_of(substituted(backward, output, forward), :word(input, width))
-  proof round_trip_writes_out(second, first, input, output)
-  proof substitution_holds(backward, output, forward)
+  spec difference =
+    difference_of(substituted(backward_expr, output, forward_expr), :word(input, width))
+  proof round_trip_writes_out(backward, forward, input, output)
+  proof substitution_holds(backward_expr, output, forward_expr)
   prove every before: World {
     every i in 0..width {
-      bit_of(difference, i, before) == is_lost_in(before, backward, forward, input, output, i)
+      bit_of(difference, i, before)
+        == is_lost_in(before, backward_expr, forward_expr, input, output, i)
     }
   }
 
-  prove not is_direct(forward)
-    or every i in 0..width { not is_direct_at(backward, i) or is_direct_at(difference, i) }
+  prove not is_direct(forward_expr) or every i in 0..width {
+    not is_direct_at(backward_expr, i) or is_direct_at(difference, i)
+  }
+
   var state = TraceState(writing, :unlimited)
-  wiring = trace_difference(second, first, input, output, width, edit state)
+  wiring = trace_difference(backward, forward, input, output, width, edit state)
   var verdict = judge(wiring)
   prove every bit in 0..width {
-    if verdict == :no(bit) { can_lose(backward, forward, input, output, bit) }
+    if verdict == :no(bit) { can_lose(backward_expr, forward_expr, input, output, bit) }
   } by {
-    can_be_one(wiring, bit, words_of_trip(second, first, output))
+    can_be_one(wiring, bit, words_of_trip(backward, forward, output))
   }
 
   if verdict is not :unknown(_) { return verdict }
@@ -238,9 +268,9 @@ fn compare(
   if verdict is not :unknown(_) { return verdict }
 
   // No operation can bring back a bit that was dropped, however opaque it is.
-  dropped = unused.find_in_routine(first, inputs, writing, :unlimited)
+  dropped = unused.find_in_routine(forward, inputs, writing, :unlimited)
   bits = dropped.first_where(bits => bits.word == input) else return verdict
-  proof dropped_bit_is_lost(backward, forward, input, output, bits.low)
+  proof dropped_bit_is_lost(backward_expr, forward_expr, input, output, bits.low)
   :no(bits.low)
 }
 
