@@ -3,7 +3,7 @@
 import ./expr { Expr }
 import ./form { Form }
 import ./labels { Labels }
-import ./lemmas { is_same_step, operands_inherit, same_node }
+import ./lemmas { is_same_step, operands_inherit }
 import ./meaning { is_well_formed, is_within, operands_of, width_of }
 import ./widths { node_width }
 

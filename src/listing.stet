@@ -2,14 +2,14 @@
 
 import ./expr { Expr }
 import ./meaning {
-  has_name, has_word, is_equivalent, is_valid, is_well_formed, is_within, width_of, words_match,
+  has_name, has_word, is_equivalent, is_well_formed, is_within, width_of, words_match,
 }
 import ./routine { Assignment, Routine }
 import ./routine_widths { lists_inputs }
 import ./substitution { leaves_alone, substituted }
 import ./tidy { is_tidy }
 import ./writing_out {
-  assigns, calls, inputs_of, is_valid_routine, part_of, uses, uses_at, writes_out, written_out,
+  assigns, calls, inputs_of, is_valid_routine, uses_at, writes_out, written_out,
 }
 
 // A map's names are `distinct`, so each value has one to itself. A simplified routine's are
@@ -185,7 +185,5 @@ pub fn Listing.into_routine(take self, take outcome: Expr) -> Routine {
   claim result.assignments == old @assignments and result.result == old outcome
   claim is_valid_routine(result)
 
-  routine = Routine { assignments: @assignments, result: outcome }
-
-  routine
+  Routine { assignments: @assignments, result: outcome }
 }

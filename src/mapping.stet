@@ -34,9 +34,7 @@ pub fn unshared(wiring: Wiring) -> BitMap {
   proved require wiring.is_reduced()
   claim shows(result, wiring) and result.assignments.size == 0
 
-  if wiring.runs.all(run => run.signal.taps.all(tap => tap.source.expr is :word(_, _))) {
-    return as_traced(wiring)
-  }
+  if wiring.runs.all(run => run.signal.has_only_words()) { return as_traced(wiring) }
 
   sources = wiring.runs.map(run => labeled_source_of(run))
   with_sources(wiring, Plan.of_trees(sources).without_twins().forms.map(form => form.expr), [])

@@ -15,7 +15,7 @@ import ./substitution {
 }
 import ./widths { Refusal, blames_a_mismatch, blames_a_word }
 import ./writing_out {
-  both, has_input, inputs_of, is_valid_routine, part_of, uses, whole, whole_part, writes_out,
+  both, has_input, inputs_of, is_valid_routine, uses, whole, whole_part, writes_out,
 }
 
 // Whether `backward` can be run on the result of `forward`, and compared with its input.

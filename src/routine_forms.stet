@@ -17,7 +17,7 @@ import ./tidy { is_tidy }
 import ./trace_settings { Writing }
 import ./trace_state { TraceState }
 import ./tracer { Traced }
-import ./writing_out { inputs_of, is_its_result, is_valid_routine, whole, writes_out }
+import ./writing_out { inputs_of, is_valid_routine, whole, writes_out }
 
 // Whether it's valid, has the routine's value and no idle step, and reads only the routine's
 // inputs.

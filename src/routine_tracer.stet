@@ -2,8 +2,7 @@
 
 import ./direct { only_moves_bits }
 import ./expr { Expr }
-import ./form { Form }
-import ./meaning { is_well_formed, is_within, width_of, words_match }
+import ./meaning { is_well_formed, is_within, width_of }
 import ./plan { NamedForm }
 import ./probing { moved_bits_are_plain, shows_moved_bits }
 import ./round_trip { difference_of, round_trip_writes_out, routines_fit, words_of_trip }

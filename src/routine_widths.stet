@@ -3,9 +3,7 @@
 import ./expr { Expr }
 import ./meaning { has_name, has_word, is_well_formed, width_of }
 import ./routine { Routine }
-import ./widths {
-  Refusal, Widths, blames_a_mismatch, blames_a_word, checked_width, collect_words, lists_words,
-}
+import ./widths { Refusal, Widths, blames_a_mismatch, blames_a_word, checked_width, collect_words }
 import ./writing_out {
   assigns_at, has_input, has_input_at, has_well_formed_parts, is_valid_routine, part_of, uses,
   uses_at,

@@ -167,6 +167,12 @@ pub fn Signal.is_fixed(self) -> Bool { @taps.is_empty() }
 
 pub fn Signal.is_sum(self) -> Bool { @taps.size > 1 }
 
+pub fn Signal.has_only_words(self) -> Bool {
+  claim result == @reads_words()
+
+  @taps.all(tap => tap.source.expr is :word(_, _))
+}
+
 // Whether each bit is a constant or one bit of a word, which may be flipped.
 pub fn Signal.is_plain(self) -> Bool {
   @taps.is_empty() or (@taps.size == 1 and @taps[0].source.expr is :word(_, _))

@@ -28,8 +28,6 @@ pub fn Sums.within_limit(self, take signal: Signal?) -> Signal? {
   claim old signal is not some(sum) or not sum.reads_words() or result is not none
 
   sum = try take signal
-  is_over = self is :limited
-    and sum.taps.size > most_terms_followed
-    and sum.taps.any(tap => tap.source.expr is not :word(_, _))
+  is_over = self is :limited and sum.taps.size > most_terms_followed and not sum.has_only_words()
   if is_over { none } else { sum }
 }

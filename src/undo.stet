@@ -3,7 +3,7 @@
 import ./cone { try_inputs }
 import ./direct { is_direct, is_direct_at }
 import ./expr { Expr }
-import ./meaning { World, bit_of, has_name, has_word, has_word_width, width_of, words_match }
+import ./meaning { World, bit_of, has_name, has_word, has_word_width, width_of }
 import ./operations { Operations }
 import ./probing { can_be_one }
 import ./round_trip {
@@ -21,7 +21,7 @@ import ./trace_state { TraceState }
 import ./unused
 import ./widths { Refusal, Widths, is_justified, lists_words }
 import ./wiring { Wiring }
-import ./writing_out { has_input, is_its_result, whole, writes_out }
+import ./writing_out { has_input, is_its_result, whole }
 
 // `no` has a bit of the input that comes back wrong for some value. `unknown` has one that may or
 // may not be right, since it comes through an `opaque` node, or there's too much to try.
@@ -337,7 +337,7 @@ fn judge(difference: Wiring) -> Verdict {
     if run.signal == Signal.fixed(false) { continue }
 
     // Taps that are left haven't canceled, so if they all read words, some input makes this a one.
-    if run.signal.taps.all(tap => tap.source.expr is :word(_, _)) { return :no(run.low) }
+    if run.signal.has_only_words() { return :no(run.low) }
     if verdict is :yes { verdict = :unknown(run.low) }
   }
 

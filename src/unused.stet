@@ -305,9 +305,7 @@ fn slices(wiring: Wiring, spans: [Span]) -> List<Wiring> {
     }
   }
 
-  parts = spans.map(span => wiring.sliced(span.low, span.high - span.low))
-
-  parts
+  spans.map(span => wiring.sliced(span.low, span.high - span.low))
 }
 
 fn Reads.add(edit self, wiring: Wiring) {

@@ -1,6 +1,6 @@
 import bittrace {
-  Assignment, Expr, Part, Refusal, Routine, RoutineRefusal, assign, check, check_routine,
-  map_routine_bits, routine, routine_undoes, simplify_routine, unused_routine_bits, word,
+  Assignment, Expr, Refusal, RoutineRefusal, assign, check, check_routine, map_routine_bits,
+  routine, routine_undoes, simplify_routine, unused_routine_bits, word,
 }
 
 fn x() -> Expr { word("x", 32) }
