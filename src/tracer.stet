@@ -184,6 +184,8 @@ fn Bindings.look_up(self, expr: Expr, edit state: TraceState) -> Traced? {
       proof operands_written_out(expr, @assignments)
       prove operands_of(whole) == [bound.value]
       slice = bound.traced.sliced(low, width, state.writing)
+      prove every scope: Expr { not @are_within(scope) or slice.is_trace_in(whole, scope) }
+      prove every scope: Expr { not @are_within(scope) or bound.traced.is_within(scope) }
       slice.recorded(edit state, () => bound.traced.form().sliced(low, width))
     }
     else => none
@@ -277,6 +279,7 @@ pub fn trace_node(
     :opaque(name, _, width) => opaque(name, operands, width, edit state, proof_only(exprs))
   }
 
+  prove traced.wiring.describes(whole)
   traced.recorded(edit state, () => {
     Form.of_step(node, operands.map(operand => operand.form()), whole)
   })
@@ -286,8 +289,34 @@ pub fn trace_node(
 // time that it's read twice. `as_written` makes the node again, from its operands' forms.
 inline fn Traced.recorded(take self, edit state: TraceState, as_written: fn() -> Form) -> Traced {
   if state.writing is :only_operations {
-    @kept = :written(Frozen.of(as_written().labeled(state.labeler.next_label())))
-  } else if state.writing.is_shared and @kept is :draft(draft) {
+    @written_as(as_written(), edit state)
+  } else {
+    @shared(edit state)
+  }
+}
+
+fn Traced.written_as(take self, form: Form, edit state: TraceState) -> Traced {
+  proved require @wiring.describes(form.expr)
+  claim result.wiring == old @wiring
+  claim every scope: Expr {
+    if (old self).is_within(scope) and form.is_within(scope) and (old state).is_within(scope) {
+      state.is_within(scope) and result.is_within(scope)
+    }
+  }
+
+  @kept = :written(Frozen.of(form.labeled(state.labeler.next_label())))
+  self
+}
+
+fn Traced.shared(take self, edit state: TraceState) -> Traced {
+  claim result.wiring == old @wiring
+  claim every scope: Expr {
+    if (old self).is_within(scope) and (old state).is_within(scope) {
+      state.is_within(scope) and result.is_within(scope)
+    }
+  }
+
+  if state.writing.is_shared and @kept is :draft(draft) {
     @kept = :draft(state.values.first_draft(@wiring, draft, state.labeler.next_label()))
   }
 
