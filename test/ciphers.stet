@@ -1,13 +1,8 @@
 // Each call on a whole cipher takes under ten seconds, and its answer is about as long as it is.
 
 import bittrace { Assignment, Expr, Routine, assign, concat, constant, routine, word }
-import ./measures { size, timed_answers, value }
-
-fn sum(terms: [Expr]) -> Expr {
-  var total = terms[0]
-  for term in terms[1..] { total = total.bit_xor(term) }
-  total
-}
+import /tests/common { chain, size }
+import ./measures { timed_answers, value }
 
 // Positions are taken modulo 5.
 fn lane(name: Str, x: Int) -> Expr { word("{name}{x % 5}", 64) }
@@ -29,7 +24,7 @@ fn keccak_constants() -> List<u64> {
 
 // The row `y` comes first in a lane's name.
 fn keccak_round(round_constant: u64) -> List<Assignment> {
-  columns = List.filled_by(5, x => assign("c{x}", sum(List.filled_by(5, y => lane("a{y}", x)))))
+  columns = List.filled_by(5, x => assign("c{x}", chain(List.filled_by(5, y => lane("a{y}", x)))))
   theta = List.filled_by(5, x => {
     assign("d{x}", lane("c", x + 4).bit_xor(lane("c", x + 1).rotate_left(1)))
   })
@@ -57,7 +52,10 @@ const ascon_turns: List<(Int, Int)> = [(19, 28), (61, 39), (1, 6), (10, 17), (7,
 fn ascon_round(round: Int) -> List<Assignment> {
   x = List.filled_by(5, i => lane("x", i))
   var steps: List<Assignment> = [assign("x2", x[2].bit_xor(constant(u64(0xf0 - 15 * round), 64)))]
-  for (to, from) in [(0, 4), (4, 3), (2, 1)] { steps.push(assign("x{to}", sum([x[to], x[from]]))) }
+  for (to, from) in [(0, 4), (4, 3), (2, 1)] {
+    steps.push(assign("x{to}", chain([x[to], x[from]])))
+  }
+
   for i in 0..5 {
     steps.push(assign("t{i}", lane("x", i).bit_not().bit_and(lane("x", i + 1))))
   }
@@ -66,10 +64,13 @@ fn ascon_round(round: Int) -> List<Assignment> {
     steps.push(assign("x{i}", lane("x", i).bit_xor(lane("t", i + 1))))
   }
 
-  for (to, from) in [(1, 0), (0, 4), (3, 2)] { steps.push(assign("x{to}", sum([x[to], x[from]]))) }
+  for (to, from) in [(1, 0), (0, 4), (3, 2)] {
+    steps.push(assign("x{to}", chain([x[to], x[from]])))
+  }
+
   steps.push(assign("x2", x[2].bit_not()))
   for i, (p, q) in ascon_turns {
-    steps.push(assign("x{i}", sum([x[i], x[i].rotate_right(p), x[i].rotate_right(q)])))
+    steps.push(assign("x{i}", chain([x[i], x[i].rotate_right(p), x[i].rotate_right(q)])))
   }
 
   steps
@@ -87,9 +88,9 @@ fn gimli() -> Routine {
     assign("x", a.rotate_left(24)),
     assign("y", b.rotate_left(9)),
     assign("z", c),
-    assign("c", sum([x, z.shift_left(1), y.bit_and(z).shift_left(2)])),
-    assign("b", sum([y, x, x.bit_or(z).shift_left(1)])),
-    assign("a", sum([z, y, x.bit_and(y).shift_left(3)])),
+    assign("c", chain([x, z.shift_left(1), y.bit_and(z).shift_left(2)])),
+    assign("b", chain([y, x, x.bit_or(z).shift_left(1)])),
+    assign("a", chain([z, y, x.bit_and(y).shift_left(3)])),
   ]
 
   routine(rounds(4 * 24, _ => column), concat([a, b, c]))
@@ -112,7 +113,7 @@ fn trivium() -> Routine {
 
 fn feedback(register: Expr, tap: Int, top: Int) -> Expr {
   gate = register.bits(top - 2, 1).bit_and(register.bits(top - 1, 1))
-  sum([register.bits(tap, 1), register.bits(top, 1), gate])
+  chain([register.bits(tap, 1), register.bits(top, 1), gate])
 }
 
 fn rounds(count: Int, round: fn(Int) -> List<Assignment>) -> List<Assignment> {

@@ -1,7 +1,8 @@
 // Each call on a CRC-32 of 256 bytes takes under ten seconds.
 
 import bittrace { Assignment, assign, constant, routine, word }
-import ./measures { size, timed_answers, value }
+import /tests/common { size }
+import ./measures { timed_answers, value }
 
 fn main() {
   c = word("c", 32)

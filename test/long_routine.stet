@@ -6,6 +6,9 @@ import bittrace {
   unused_routine_bits, word,
 }
 import random
+import ./measures { timed }
+
+const limit = 2s
 
 // The mask at each position has the lower of each pair of bits that are `1 << position` apart.
 const lower_halves: List<u64> = [
@@ -27,32 +30,25 @@ fn delta_swap(position: Int, edit rng: random.Rng) -> List<Assignment> {
   ]
 }
 
-fn timed<E>(call: Str, answer: fn() -> Text fails E) -> Text fails E {
-  start = Clock.monotonic()
-  text = answer()
-  if Clock.monotonic() - start > 2s { panic("{call} took over two seconds") }
-  text
-}
-
 fn main() {
   var rng = random.new(1), swaps = List<List<Assignment>>()
   for i in 0..5_000 { swaps.push(delta_swap(i % 6, edit rng)) }
   forward = routine(swaps.flat_map(swap => swap), word("x", 64))
   backward = routine(swaps.reversed().flat_map(swap => swap), word("x", 64))
 
-  if timed("simplifying", () => "{simplify_routine(forward)}").contains("=") {
+  if timed("simplifying", limit, () => "{simplify_routine(forward)}").contains("=") {
     panic("no assignment is needed")
   }
 
-  if timed("mapping", () => "{map_routine_bits(forward)}").contains("opaque") {
+  if timed("mapping", limit, () => "{map_routine_bits(forward)}").contains("opaque") {
     panic("bits are only moved")
   }
 
-  if timed("finding unused bits", () => "{unused_routine_bits(forward)}") != "[]" {
+  if timed("finding unused bits", limit, () => "{unused_routine_bits(forward)}") != "[]" {
     panic("every bit is read")
   }
 
-  if timed("undoing", () => "{routine_undoes(backward, forward, "x", "x")}") != "yes" {
+  if timed("undoing", limit, () => "{routine_undoes(backward, forward, "x", "x")}") != "yes" {
     panic("a swap undoes itself")
   }
 }

@@ -2,7 +2,8 @@
 // square of the rounds takes a second or so, and with their cube would take minutes.
 
 import bittrace { Assignment, Expr, assign, constant, routine, word }
-import ./measures { size, timed_answers }
+import /tests/common { size }
+import ./measures { timed_answers }
 
 table Round     | count: Int {
   term_on_left  | 3_000

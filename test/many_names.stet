@@ -1,14 +1,12 @@
 // Simplifying 3,000 assignments that are all kept takes under two seconds, printing included,
 // whether or not they can all have their names.
 
-import bittrace { Assignment, Expr, assign, opaque, routine, simplify_routine, word }
+import bittrace { Assignment, Expr, assign, routine, simplify_routine, word }
+import /tests/common { h }
+import ./measures { timed }
 
-fn h(operands: [Expr]) -> Expr { opaque("h", copy operands, 32) }
-
-fn timed_lines(take steps: List<Assignment>, take outcome: Expr) -> List<Text> {
-  start = Clock.monotonic()
-  text = "{simplify_routine(routine(steps, outcome))}"
-  if Clock.monotonic() - start > 2s { panic("simplifying took over two seconds") }
+fn timed_lines(steps: [Assignment], outcome: Expr) -> List<Text> {
+  text = timed("simplifying", 2s, () => "{simplify_routine(routine(copy steps, outcome))}")
   text.lines().map(line => "{line}")
 }
 

@@ -5,16 +5,11 @@ import bittrace {
   simplify, simplify_routine,
 }
 import random
+import ./common { chain, f, h, w }
 import ./model { random_inputs }
+import ./printed { tidy_routine }
 import ./routines { Shape, drawn_routine, nodes, parts, run, write_out }
-import ./simplify_routine as simplified { f, h, tidy, w }
-import ./trees { Level, Maker }
-
-fn chain(terms: [Expr]) -> Expr {
-  var sum = terms[0]
-  for term in terms[1..] { sum = sum.bit_xor(term) }
-  sum
-}
+import ./trees { Level, Maker, drawn_chain }
 
 fn fixed() -> Expr { constant(0x1b, 32) }
 
@@ -38,7 +33,7 @@ test "a `~` doesn't end a chain" {
 test "a mask goes from a routine, and isn't kept" {
   (x, mask) = (w("x"), f(w("k")))
   steps = [mask, fixed(), turned()].map(term => assign("x", x.bit_xor(term)))
-  expect tidy(steps, x.bit_xor(mask)) == "x ^ 32'h1b ^ rotl(y, 8)"
+  expect tidy_routine(steps, x.bit_xor(mask)) == "x ^ 32'h1b ^ rotl(y, 8)"
 }
 
 test "it goes from a map's opaque fields too" {
@@ -77,14 +72,6 @@ fn expect_no_term_twice(code: Routine) {
 }
 
 const words: List<(Text, Int)> = [("x", 32), ("y", 32), ("k", 32)]
-
-// Draws the terms from `pool`, and brackets them in any way.
-pub fn drawn_chain(pool: [Expr], count: Int, edit rng: random.Rng) -> Expr {
-  if count == 1 { return pool[rng.below(pool.size)] }
-  split = 1 + rng.below(count - 1)
-  sum = drawn_chain(pool, split, edit rng).bit_xor(drawn_chain(pool, count - split, edit rng))
-  if rng.below(6) == 0 { sum.bit_not() } else { sum }
-}
 
 // Each part is a chain of the same few terms, which may be moved or passed to a call.
 fn routine_of_chains(seed: u64, level: Level) -> Routine {

@@ -1,9 +1,8 @@
 // Steps that do nothing, or that could be one step, are gone even around opaque results.
 
 import bittrace { Expr, Shift, concat, constant, opaque, simplify, word }
-import ./trees { node_count }
-
-fn tidy(expr: Expr) -> Text { "{simplify(expr)}" }
+import ./common { node_count }
+import ./printed { tidy }
 
 fn lookups() -> Expr {
   concat([opaque("f", [word("a", 8)], 8), opaque("g", [word("b", 8)], 8)])

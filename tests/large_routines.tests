@@ -5,10 +5,10 @@ import bittrace {
   routine_undoes, simplify_routine, unused_routine_bits, word,
 }
 import random
-import ./chains { drawn_chain }
+import ./common { size }
 import ./model { random_inputs }
-import ./routines { repeated, run, size }
-import ./trees { Level, Maker }
+import ./routines { repeated, run }
+import ./trees { Level, Maker, drawn_chain }
 
 type Round = call_twice | gates | xorshift | add_rotate_xor | three_terms | idle_steps
 

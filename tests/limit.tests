@@ -6,8 +6,7 @@ import bittrace {
   simplify_routine, undoes, unused_bits, unused_routine_bits, word,
 }
 import random
-import ./map_bits as expression_maps { read }
-import ./model { random_inputs }
+import ./model { origin_bit, random_inputs }
 import ./routines { after, followed_by, inputs_of, inverse_simon, long_feistel, run, simon }
 import ./trees { Level, Maker }
 
@@ -79,7 +78,7 @@ test "every answer is still true beyond it" (seed: u64, level: Level) {
   map = map_routine_bits(code)
   values = after(map.assignments, inputs)
   for i, bit in expected {
-    expect read(map.origin_of(i) else panic("no bit {i}"), 0, values) == bit
+    expect origin_bit(map.origin_of(i) else panic("no bit {i}"), 0, values) == bit
   }
 
   var changed = copy inputs

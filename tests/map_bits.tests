@@ -1,5 +1,5 @@
-import bittrace { Bits, Field, Origin, Refusal, concat, constant, map_bits, opaque, word }
-import ./model { Inputs, all_inputs, evaluate }
+import bittrace { Bits, Field, Refusal, concat, constant, map_bits, opaque, word }
+import ./model { all_inputs, evaluate, origin_bit }
 import ./trees { Level, Maker, narrow_words }
 
 test "neighboring bits with one origin are a field" {
@@ -55,17 +55,6 @@ test "a mismatch has no map" {
   expect map_bits(word("x", 8).bits(8, 1)) fails Refusal { path: [], .. }
 }
 
-// The value of the bit that's `n` places into a field.
-pub fn read(origin: Origin, n: Int, inputs: Inputs) -> Bool {
-  (source, bits) = match origin {
-    :constant(bit) => return bit
-    :input(name, bits) => (copy inputs[name], bits)
-    :opaque(operation, bits) => (evaluate(operation, inputs), bits)
-  }
-
-  source[bits.low + if bits.is_repeated { 0 } else { n }] != bits.is_flipped
-}
-
 test "each bit has the value of its origin" (seed: u64, level: Level) {
   var maker = Maker.new(seed, narrow_words, level)
   expr = maker.any_tree()
@@ -77,11 +66,13 @@ test "each bit has the value of its origin" (seed: u64, level: Level) {
     var by_field = List<Bool>()
     for field in map.fields {
       expect field.low == by_field.size
-      by_field.append(List.filled_by(field.width, n => read(field.origin, n, inputs)))
+      by_field.append(List.filled_by(field.width, n => origin_bit(field.origin, n, inputs)))
     }
 
-    by_bit =
-      List.filled_by(map.width, i => read(map.origin_of(i) else panic("no bit {i}"), 0, inputs))
+    by_bit = List.filled_by(
+      map.width,
+      i => origin_bit(map.origin_of(i) else panic("no bit {i}"), 0, inputs),
+    )
     expect by_field == value and by_bit == value
   }
 }

@@ -2,8 +2,7 @@ import bittrace {
   BitMap, Field, RoutineRefusal, assign, concat, map_bits, map_routine_bits, opaque, routine, word,
 }
 import random
-import ./map_bits as expression_maps { read }
-import ./model { random_inputs }
+import ./model { origin_bit, random_inputs }
 import ./routines { after, delta_swap, names, random_routine, repeated, run, simon, write_out }
 import ./trees { Level, Maker, narrow_words }
 
@@ -65,7 +64,7 @@ test "each bit has the value of its origin, after the map's assignments" (seed: 
     inputs = random_inputs(names, edit rng)
     values = after(map.assignments, inputs)
     for i, bit in run(code, inputs) {
-      expect read(map.origin_of(i) else panic("no bit {i}"), 0, values) == bit
+      expect origin_bit(map.origin_of(i) else panic("no bit {i}"), 0, values) == bit
     }
   }
 }

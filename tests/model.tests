@@ -1,7 +1,7 @@
 // A slow, plain evaluator, which the package is compared with. It calls none of the package's
 // logic.
 
-import bittrace { Expr }
+import bittrace { Expr, Origin }
 import random
 
 // A word's bits, with the lowest first.
@@ -56,6 +56,17 @@ fn scramble(description: Str, width: Int) -> Value {
   for byte in description.bytes { hash = (hash ^ u64(byte)) *% 0x100_0000_01b3 }
   var rng = random.new(hash)
   List.filled_by(width, _ => rng.below(2) == 1)
+}
+
+// The value of the bit that's `n` places into a field.
+pub fn origin_bit(origin: Origin, n: Int, inputs: Inputs) -> Bool {
+  (source, bits) = match origin {
+    :constant(bit) => return bit
+    :input(name, bits) => (copy inputs[name], bits)
+    :opaque(operation, bits) => (evaluate(operation, inputs), bits)
+  }
+
+  source[bits.low + if bits.is_repeated { 0 } else { n }] != bits.is_flipped
 }
 
 // Every combination of values for these words, which are given as names and widths.

@@ -2,11 +2,8 @@
 
 import bittrace { Expr, concat, map_bits, opaque, simplify, undoes, unused_bits, word }
 import random
+import ./common { x, y }
 import ./trees { Level, Maker, with_operands }
-
-fn x() -> Expr { word("x", 32) }
-
-fn y() -> Expr { word("y", 32) }
 
 test "an `&` cancels itself with its sides swapped" {
   both = x().bit_and(y()).bit_xor(y().bit_and(x()))

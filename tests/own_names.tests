@@ -4,8 +4,9 @@ import bittrace {
   Assignment, Expr, Routine, assign, check, constant, map_bits, map_routine_bits, opaque, routine,
   simplify_routine,
 }
+import ./common { f, h, w }
+import ./printed { tidy_routine }
 import ./routines { Shape, drawn_routine, numbered, renamed, repeated, write_out }
-import ./simplify_routine as simplified { f, h, tidy, w }
 import ./trees { Level }
 
 fn xorshift() -> List<Assignment> {
@@ -19,15 +20,15 @@ fn xorshift() -> List<Assignment> {
 
 test "xorshift has one variable, however many rounds it has" {
   start = "x = x ^ (x << 13); x = x ^ (x >> 17); "
-  expect tidy(xorshift(), w("x")) == "{start}x ^ (x << 5)"
-  expect tidy(repeated(xorshift(), 100), w("x"))
+  expect tidy_routine(xorshift(), w("x")) == "{start}x ^ (x << 5)"
+  expect tidy_routine(repeated(xorshift(), 100), w("x"))
     == "{start}x = x ^ (x << 5); ".repeat(99) + "{start}x ^ (x << 5)"
 }
 
 test "a name that's assigned twice comes back, but not in a map" {
   t = w("t")
   steps = [assign("t", f(w("x"))), assign("t", h([t, t]))]
-  expect tidy(steps, h([t, t])) == "t = f(x); t = h(t, t); h(t, t)"
+  expect tidy_routine(steps, h([t, t])) == "t = f(x); t = h(t, t); h(t, t)"
   expect "{map_routine_bits(routine(steps, h([t, t])))}" == """
     t_1 = f(x)
     t_2 = h(t_1, t_1)
@@ -44,16 +45,16 @@ test "values that are read once are still written where they're read" {
     assign("x", f(x)),
   ]
 
-  expect tidy(mixer, x.bit_xor(x.shift_right(16)))
+  expect tidy_routine(mixer, x.bit_xor(x.shift_right(16)))
     == "x = f(x ^ (x >> 16)); x = f(x ^ (x >> 13)); x ^ (x >> 16)"
-  expect tidy(repeated([assign("x", h([x, y])), assign("y", h([y, x]))], 2), h([x, y]))
+  expect tidy_routine(repeated([assign("x", h([x, y])), assign("y", h([y, x]))], 2), h([x, y]))
     == "x = h(x, y); y = h(y, x); x = h(x, y); h(x, h(y, x))"
 }
 
 test "the first name counts, even if nothing needs that assignment" {
   (x, t, v) = (w("x"), w("t"), w("v"))
-  expect tidy([assign("x", f(x)), assign("t", x)], h([t, t])) == "x = f(x); h(x, x)"
-  expect tidy([assign("t", f(x)), assign("v", f(x))], h([v, v])) == "t = f(x); h(t, t)"
+  expect tidy_routine([assign("x", f(x)), assign("t", x)], h([t, t])) == "x = f(x); h(x, x)"
+  expect tidy_routine([assign("t", f(x)), assign("v", f(x))], h([v, v])) == "t = f(x); h(t, t)"
 }
 
 test "a value has its name even if rebuilding a map wrote it in another way" {
@@ -65,7 +66,7 @@ test "a value has its name even if rebuilding a map wrote it in another way" {
   expect "{map_routine_bits(code)}".starts_with("t_1 = y ^ x\n")
 
   masks = h([u.bit_or(constant(0x8351_4178, 32)), u.bit_or(constant(0x7376_e6ea, 32))])
-  expect tidy([assign("u", x.rotate_left(1))], masks)
+  expect tidy_routine([assign("u", x.rotate_left(1))], masks)
     == "u = (x >> 31) | (x << 1); h(u | 32'h83514178, u | 32'h7376e6ea)"
 }
 
@@ -78,70 +79,72 @@ test "so does one in each of many rounds" {
   ]
 
   step = "u = y ^ f(x); x = h(u ^ 32'h3, u ^ 32'h6, x); "
-  expect tidy(repeated(round, 100), h([x, x])) == step.repeat(100) + "h(x, x)"
+  expect tidy_routine(repeated(round, 100), h([x, x])) == step.repeat(100) + "h(x, x)"
 }
 
 test "two ways of writing one value don't have its name at once" {
   (x, y, u, v) = (w("x"), w("y"), w("u"), w("v"))
   sums = [assign("u", x.bit_xor(y)), assign("v", y.bit_xor(x.bit_xor(constant(2, 32))))]
-  expect tidy(sums, h([u, u, v.bit_xor(constant(1, 32)), v.bit_xor(constant(4, 32))]))
+  expect tidy_routine(sums, h([u, u, v.bit_xor(constant(1, 32)), v.bit_xor(constant(4, 32))]))
     == "u_1 = x ^ y; u = y ^ x; h(u_1, u_1, u ^ 32'h3, u ^ 32'h6)"
 }
 
 test "a value that was never named gets a name that the routine doesn't have" {
   x = w("x")
-  expect tidy([assign("x", f(x))], h([f(x), f(x), x])) == "x = f(x); t_1 = f(x); h(t_1, t_1, x)"
-  expect tidy([assign("t_1", w("t_2"))], h([f(x), f(x)])) == "t_3 = f(x); h(t_3, t_3)"
+  expect tidy_routine([assign("x", f(x))], h([f(x), f(x), x]))
+    == "x = f(x); t_1 = f(x); h(t_1, t_1, x)"
+  expect tidy_routine([assign("t_1", w("t_2"))], h([f(x), f(x)])) == "t_3 = f(x); h(t_3, t_3)"
 }
 
 test "three thousand rounds have one name" {
   x = w("x")
-  expect tidy(repeated([assign("x", h([x, x]))], 3_000), x)
+  expect tidy_routine(repeated([assign("x", h([x, x]))], 3_000), x)
     == "x = h(x, x); ".repeat(2_999) + "h(x, x)"
 }
 
 test "an input isn't overwritten while it's still read" {
   (x, t) = (w("x"), w("t"))
   steps = [assign("t", x), assign("x", f(x))]
-  expect tidy(steps, h([x, x, t])) == "x_1 = f(x); h(x_1, x_1, x)"
-  expect tidy(steps, h([x, x, t, w("x_1")])) == "x_2 = f(x); h(x_2, x_2, x, x_1)"
+  expect tidy_routine(steps, h([x, x, t])) == "x_1 = f(x); h(x_1, x_1, x)"
+  expect tidy_routine(steps, h([x, x, t, w("x_1")])) == "x_2 = f(x); h(x_2, x_2, x, x_1)"
 
   // The read has moved past the assignment, since `t` isn't kept.
-  expect tidy([assign("t", h([x])), assign("x", f(x))], h([x, x, t]))
+  expect tidy_routine([assign("t", h([x])), assign("x", f(x))], h([x, x, t]))
     == "x_1 = f(x); h(x_1, x_1, h(x))"
 }
 
 test "an input isn't overwritten if simplifying has added a read of it" {
   x = w("x")
-  expect tidy([assign("x", x.shift_right(8))], h([x, x, x.bit_and(constant(0xff, 32))]))
+  expect tidy_routine([assign("x", x.shift_right(8))], h([x, x, x.bit_and(constant(0xff, 32))]))
     == "x_1 = x >> 8; h(x_1, x_1, zext(x[15:8], 32))"
 }
 
 test "an input's name is free from its last read on" {
   (x, t) = (w("x"), w("t"))
   steps = [assign("t", x), assign("x", f(x)), assign("x", h([x, x, t]))]
-  expect tidy(steps, h([x, x])) == "x_1 = f(x); x = h(x_1, x_1, x); h(x, x)"
-  expect tidy([assign("t", x), assign("x", f(w("y")))], h([x, x])) == "x = f(y); h(x, x)"
+  expect tidy_routine(steps, h([x, x])) == "x_1 = f(x); x = h(x_1, x_1, x); h(x, x)"
+  expect tidy_routine([assign("t", x), assign("x", f(w("y")))], h([x, x])) == "x = f(y); h(x, x)"
 }
 
 test "a value that's saved for the end leaves its name to the rounds between" {
   (x, t) = (w("x"), w("t"))
   steps = [assign("x", f(x)), assign("t", x)] + repeated([assign("x", h([x, x]))], 4)
-  expect tidy(steps, h([x, t]))
+  expect tidy_routine(steps, h([x, t]))
     == "x_1 = f(x); x = h(x_1, x_1); x = h(x, x); x = h(x, x); h(h(x, x), x_1)"
 }
 
 test "a value that's worked out again after its name has moved on is still right" {
   (x, t) = (w("x"), w("t"))
   steps = [assign("t", f(x)), assign("t", h([t, t]))]
-  expect tidy(steps, h([t, t, f(x)])) == "t_1 = f(x); t = h(t_1, t_1); h(t, t, t_1)"
+  expect tidy_routine(steps, h([t, t, f(x)])) == "t_1 = f(x); t = h(t_1, t_1); h(t, t, t_1)"
 }
 
 test "a slice that's written at each read holds its word's name until the last" {
   (x, y) = (w("x"), w("y"))
   low = x.bits(0, 8)
   steps = [assign("t", h([low])), assign("y", h([low, y])), assign("x", h([y, y]))]
-  expect tidy(steps, h([x, x, w("t")])) == "y = h(x[7:0], y); x_1 = h(y, y); h(x_1, x_1, h(x[7:0]))"
+  expect tidy_routine(steps, h([x, x, w("t")]))
+    == "y = h(x[7:0], y); x_1 = h(y, y); h(x_1, x_1, h(x[7:0]))"
 }
 
 test "the values and steps are those that it has when no name is reused" (

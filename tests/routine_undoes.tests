@@ -2,10 +2,9 @@ import bittrace {
   Expr, Routine, RoutineRefusal, assign, concat, constant, opaque, routine, routine_undoes, undoes,
   word,
 }
+import ./common { x }
 import ./routines { crc, inverse_crc, inverse_simon, random_routine, repeated, simon, write_out }
 import ./trees { Level }
-
-fn x() -> Expr { word("x", 32) }
 
 fn p() -> Expr { word("p", 32) }
 

@@ -2,8 +2,7 @@ import bittrace {
   Assignment, Expr, Refusal, RoutineRefusal, assign, check, check_routine, map_routine_bits,
   routine, routine_undoes, simplify_routine, unused_routine_bits, word,
 }
-
-fn x() -> Expr { word("x", 32) }
+import ./common { x }
 
 fn t() -> Expr { word("t", 32) }
 

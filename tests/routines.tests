@@ -1,9 +1,9 @@
-// The ticket's routines, random ones, and slow, plain models of what a routine means.
+// Routines from real code, random ones, and slow, plain models of what a routine means.
 
 import bittrace { Assignment, Expr, Routine, assign, concat, constant, opaque, routine, word }
 import random
 import ./model { Inputs, Value, evaluate }
-import ./trees { Level, Maker, node_count, with_operands }
+import ./trees { Level, Maker, with_operands }
 
 pub fn repeated(round: [Assignment], count: Int) -> List<Assignment> {
   List.filled(count, copy round).flat_map(steps => steps)
@@ -166,8 +166,6 @@ pub fn parts(code: Routine) -> List<Expr> {
 pub fn nodes(expr: Expr) -> List<Expr> {
   [expr] + expr.operands().flat_map(operand => nodes(operand))
 }
-
-pub fn size(code: Routine) -> Int { parts(code).sum(part => node_count(part)) }
 
 // The names and widths, in the order that they're first read.
 pub fn inputs_of(code: Routine) -> Map<Text, Int> {

@@ -3,14 +3,10 @@ import bittrace {
   Bitwise, Expr, Extension, Refusal, Shift, check, concat, constant, opaque, simplify, unused_bits,
   wide_constant, word,
 }
+import ./common { node_count, x, y }
 import ./model { all_inputs, evaluate, random_inputs }
-import ./trees { Level, Maker, narrow_words, node_count, wide_words }
-
-fn tidy(expr: Expr) -> Text { "{simplify(expr)}" }
-
-fn x() -> Expr { word("x", 32) }
-
-fn y() -> Expr { word("y", 32) }
+import ./printed { tidy }
+import ./trees { Level, Maker, narrow_words, wide_words }
 
 fn mask(value: u64) -> Expr { constant(value, 32) }
 

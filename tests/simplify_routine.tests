@@ -1,36 +1,28 @@
 import bittrace {
-  Assignment, Expr, Routine, RoutineRefusal, assign, check_routine, constant, map_bits, opaque,
-  routine, simplify, simplify_routine, word,
+  Expr, Routine, RoutineRefusal, assign, check_routine, constant, map_bits, opaque, routine,
+  simplify, simplify_routine, word,
 }
 import random
+import ./common { f, h, size, w }
 import ./model { Inputs, Value, random_inputs }
+import ./printed { tidy_routine }
 import ./routines {
   Shape, after, crc, delta_swap, drawn_routine, inputs_of, inverse_crc, names, nodes, parts,
-  random_routine, repeated, run, simon, size, write_out,
+  random_routine, repeated, run, simon, write_out,
 }
 import ./trees { Level, Maker, narrow_words }
-
-pub fn tidy(assignments: [Assignment], outcome: Expr) -> Text {
-  "{simplify_routine(routine(copy assignments, outcome))}".replace("\n", "; ")
-}
-
-pub fn w(name: Str) -> Expr { word(name, 32) }
-
-pub fn f(operand: Expr) -> Expr { opaque("f", [operand], 32) }
-
-pub fn h(operands: [Expr]) -> Expr { opaque("h", copy operands, 32) }
 
 test "a thousand rotations are one" {
   x = w("x")
   rotations = repeated([assign("x", x.shift_left(3).bit_or(x.shift_right(29)))], 1_000)
-  expect tidy(rotations, x) == "rotr(x, 8)"
-  expect tidy([assign("x", f(x))] + rotations, x) == "rotr(f(x), 8)"
+  expect tidy_routine(rotations, x) == "rotr(x, 8)"
+  expect tidy_routine([assign("x", f(x))] + rotations, x) == "rotr(f(x), 8)"
 }
 
 test "delta swaps cancel in pairs" {
   swap = delta_swap(32, 8, 0xff00)
-  expect tidy(repeated(swap, 101), w("x")) == "\{x[31:24], x[15:8], x[23:16], x[7:0]}"
-  expect tidy(repeated(swap, 100), w("x")) == "x"
+  expect tidy_routine(repeated(swap, 101), w("x")) == "\{x[31:24], x[15:8], x[23:16], x[7:0]}"
+  expect tidy_routine(repeated(swap, 100), w("x")) == "x"
 }
 
 test "a CRC and Simon simplify to at most twice as many nodes as were written" {
@@ -40,38 +32,43 @@ test "a CRC and Simon simplify to at most twice as many nodes as were written" {
 
 test "assignments that aren't needed go, and so do those that cancel" {
   steps = [assign("t", f(w("y"))), assign("u", w("x").shift_right(8))]
-  expect tidy(steps, w("u").bit_and(constant(0xff, 32))) == "zext(x[15:8], 32)"
-  expect tidy([assign("t", f(w("x"))), assign("v", f(w("x")))], w("t").bit_xor(w("v"))) == "32'h0"
+  expect tidy_routine(steps, w("u").bit_and(constant(0xff, 32))) == "zext(x[15:8], 32)"
+  expect tidy_routine([assign("t", f(w("x"))), assign("v", f(w("x")))], w("t").bit_xor(w("v")))
+    == "32'h0"
 }
 
 test "a value that's read twice keeps its first name" {
-  expect tidy([assign("t", f(w("x"))), assign("u", w("t"))], h([w("u"), w("t")]))
+  expect tidy_routine([assign("t", f(w("x"))), assign("u", w("t"))], h([w("u"), w("t")]))
     == "t = f(x); h(t, t)"
-  expect tidy([assign("t", f(w("x"))), assign("v", f(w("x")))], h([w("v"), w("v")]))
+  expect tidy_routine([assign("t", f(w("x"))), assign("v", f(w("x")))], h([w("v"), w("v")]))
     == "t = f(x); h(t, t)"
-  expect tidy([assign("t", w("x").shift_right(8))], h([w("t"), w("t")])) == "t = x >> 8; h(t, t)"
+  expect tidy_routine([assign("t", w("x").shift_right(8))], h([w("t"), w("t")]))
+    == "t = x >> 8; h(t, t)"
 }
 
 test "a value that was given an input's name keeps it" {
   x = w("x")
-  expect tidy([assign("x", f(x))], h([x, x])) == "x = f(x); h(x, x)"
-  expect tidy([assign("x", f(x))], h([x, x, w("x_1")])) == "x = f(x); h(x, x, x_1)"
+  expect tidy_routine([assign("x", f(x))], h([x, x])) == "x = f(x); h(x, x)"
+  expect tidy_routine([assign("x", f(x))], h([x, x, w("x_1")])) == "x = f(x); h(x, x, x_1)"
 }
 
 test "the same bits are one value, however they were written" {
   (sum, swapped) = (w("x").bit_xor(w("y")), w("y").bit_xor(w("x")))
-  expect tidy([assign("t", sum), assign("u", swapped)], h([w("u"), w("t")])) == "t = x ^ y; h(t, t)"
+  expect tidy_routine([assign("t", sum), assign("u", swapped)], h([w("u"), w("t")]))
+    == "t = x ^ y; h(t, t)"
 }
 
 test "steps merge through a value that's kept" {
   (t, u) = (w("t"), w("u"))
   steps = [assign("t", f(w("x"))), assign("u", t.rotate_left(3))]
-  expect tidy(steps, h([u, u, u.rotate_left(2)])) == "t = f(x); u = rotl(t, 3); h(u, u, rotl(t, 5))"
-  expect tidy([assign("u", f(w("x")).bit_not())], h([u, u.bit_not()])) == "t_1 = f(x); h(~t_1, t_1)"
+  expect tidy_routine(steps, h([u, u, u.rotate_left(2)]))
+    == "t = f(x); u = rotl(t, 3); h(u, u, rotl(t, 5))"
+  expect tidy_routine([assign("u", f(w("x")).bit_not())], h([u, u.bit_not()]))
+    == "t_1 = f(x); h(~t_1, t_1)"
 }
 
 test "many rounds that cancel leave the one that doesn't" {
-  expect tidy(crc(64).assignments + inverse_crc(63).assignments, w("c"))
+  expect tidy_routine(crc(64).assignments + inverse_crc(63).assignments, w("c"))
     == "(c >> 1) ^ (sext(c[0], 32) & 32'hedb88320)"
 }
 
@@ -87,7 +84,7 @@ test "a term cancels out of a sum that's many rounds long" {
     steps = simon(32).assignments
       + [assign("l", l.bit_xor(noise))]
       + List.filled_by(count, i => assign("l", l.bit_xor(word("q{i}", 16))))
-    expect not tidy(steps, l.bit_xor(noise)).contains("g(")
+    expect not tidy_routine(steps, l.bit_xor(noise)).contains("g(")
   }
 }
 
@@ -113,8 +110,9 @@ test "a routine with no assignments gets its result's form" (seed: u64, level: L
 test "an opaque node that's cut in two is only repeated if there's no assignment" {
   g = opaque("g", [], 4)
   merged = g.bit_and(constant(0xd, 4)).bit_or(word("a", 4).bit_and(constant(2, 4)))
-  expect tidy([], merged) == "{simplify(merged)}" and tidy([], merged).count("g()") == 2
-  expect tidy([assign("u", merged)], word("u", 4)).count("g()") == 1
+  expect tidy_routine([], merged) == "{simplify(merged)}"
+    and tidy_routine([], merged).count("g()") == 2
+  expect tidy_routine([assign("u", merged)], word("u", 4)).count("g()") == 1
 }
 
 test "the value is the same, whatever names were chosen" (seed: u64, level: Level, shape: Shape) {

@@ -2,11 +2,10 @@
 
 import bittrace { Expr, concat, constant, opaque, undoes, word }
 import random
+import ./common { x }
 import ./model { evaluate, random_inputs }
 import ./reach { reach_of_round_trip }
 import ./trees { Level, Maker }
-
-fn x() -> Expr { word("x", 32) }
 
 test "fields that collide aren't unpacked, and the one that's clear of them is" {
   red = word("r", 5).zero_extend(16).shift_left(10)

@@ -123,7 +123,13 @@ fn Maker.constant(edit self, width: Int) -> Expr {
   wide_constant(value, width)
 }
 
-pub fn node_count(expr: Expr) -> Int { 1 + expr.operands().sum(operand => node_count(operand)) }
+// Draws the terms from `pool`, and brackets them in any way.
+pub fn drawn_chain(pool: [Expr], count: Int, edit rng: random.Rng) -> Expr {
+  if count == 1 { return pool[rng.below(pool.size)] }
+  split = 1 + rng.below(count - 1)
+  sum = drawn_chain(pool, split, edit rng).bit_xor(drawn_chain(pool, count - split, edit rng))
+  if rng.below(6) == 0 { sum.bit_not() } else { sum }
+}
 
 // The same node, over other operands.
 pub fn with_operands(node: Expr, operands: [Expr]) -> Expr {

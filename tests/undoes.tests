@@ -1,9 +1,8 @@
 import bittrace { Expr, Refusal, concat, constant, opaque, undoes, word }
+import ./common { x }
 import ./model { all_inputs, evaluate }
 import ./reach { reach_of_round_trip }
 import ./trees { Level, Maker, narrow_words, with_operands }
-
-fn x() -> Expr { word("x", 32) }
 
 test "a rotation is undone, but a shift loses bits" {
   expect undoes(x().rotate_right(5), x().rotate_left(5), "x", "x") == :yes

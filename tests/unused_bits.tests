@@ -4,36 +4,37 @@ import ./trees { Level, Maker, narrow_words, wide_words }
 
 fn listed(expr: Expr) -> Text { unused_bits(expr).map(bits => "{bits}").join(" ") }
 
-fn x() -> Expr { word("x", 16) }
-
-fn y() -> Expr { word("y", 16) }
-
 test "bits that are shifted out, masked off or canceled are unused" {
-  expect listed(x().rotate_left(3)) == ""
-  expect listed(x().shift_right(4).bit_and(constant(0x0f3, 16))) == "x[3:0] x[7:6] x[15:12]"
-  expect listed(y().bit_xor(x().shift_left(1)).bit_xor(y())) == "y[15:0] x[15]"
-  expect listed(x().shift_right_signed(20)) == "x[14:0]"
+  (x, y) = (word("x", 16), word("y", 16))
+  expect listed(x.rotate_left(3)) == ""
+  expect listed(x.shift_right(4).bit_and(constant(0x0f3, 16))) == "x[3:0] x[7:6] x[15:12]"
+  expect listed(y.bit_xor(x.shift_left(1)).bit_xor(y)) == "y[15:0] x[15]"
+  expect listed(x.shift_right_signed(20)) == "x[14:0]"
   expect listed(word("huge", Int.max_value()).bits(0, 1)) == "huge[9223372036854775806:1]"
 }
 
 test "an `&` or an `|` of two words only reads the bits that are wanted of it" {
-  expect listed(x().bit_and(y().shift_right(2)).bit_or(x()).bits(0, 4)) == "x[15:4] y[1:0] y[15:6]"
+  (x, y) = (word("x", 16), word("y", 16))
+  expect listed(x.bit_and(y.shift_right(2)).bit_or(x).bits(0, 4)) == "x[15:4] y[1:0] y[15:6]"
 }
 
 test "an opaque node reads all of its operands, if any of it is wanted" {
-  call = opaque("f", [x().bits(0, 4), y()], 8)
+  (x, y) = (word("x", 16), word("y", 16))
+  call = opaque("f", [x.bits(0, 4), y], 8)
   expect listed(call.bits(0, 1)) == "x[15:4]"
   expect listed(call.shift_left(8)) == "x[15:0] y[15:0]"
 }
 
 test "an operation that appears twice is read through both" {
-  both = x().bit_and(y())
+  (x, y) = (word("x", 16), word("y", 16))
+  both = x.bit_and(y)
   expect listed(concat([opaque("f", [both.bits(0, 2)], 1), both.bits(14, 2)])) == "x[13:2] y[13:2]"
   expect listed(concat([both.bits(14, 2), opaque("f", [both.bits(0, 2)], 1)])) == "x[13:2] y[13:2]"
 }
 
 test "a mismatch is refused" {
-  expect unused_bits(concat([x(), word("x", 8)])) fails Refusal { path: [1], .. }
+  x = word("x", 16)
+  expect unused_bits(concat([x, word("x", 8)])) fails Refusal { path: [1], .. }
 }
 
 // Which bits are listed is proved, but not how they're grouped and ordered.
