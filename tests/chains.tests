@@ -20,7 +20,7 @@ test "a mask that's taken off again goes, although a constant is between" {
   expect "{simplify(chain([w("x"), mask, fixed(), turned(), mask]))}" == "x ^ 32'h1b ^ rotl(y, 8)"
 }
 
-test "so does a constant" {
+test "a constant that comes twice in a chain goes" {
   expect "{simplify(chain([w("x"), fixed(), turned(), fixed()]))}" == "x ^ rotl(y, 8)"
 }
 
@@ -30,13 +30,13 @@ test "a `~` doesn't end a chain" {
     == "~(x ^ rotl(y, 8))"
 }
 
-test "a mask goes from a routine, and isn't kept" {
+test "a mask that's taken off again goes from a routine, and isn't kept" {
   (x, mask) = (w("x"), f(w("k")))
   steps = [mask, fixed(), turned()].map(term => assign("x", x.bit_xor(term)))
   expect tidy_routine(steps, x.bit_xor(mask)) == "x ^ 32'h1b ^ rotl(y, 8)"
 }
 
-test "it goes from a map's opaque fields too" {
+test "a mask that's taken off again goes from a map's opaque fields" {
   mask = f(w("k"))
   sum = chain([w("x"), mask, fixed(), turned(), mask])
   expect "{map_bits(h([sum]))}" == "[31:0] = opaque (h(x ^ 32'h1b ^ rotl(y, 8)))[31:0]"
@@ -101,6 +101,6 @@ test "no answer for drawn chains has a term twice, or another value" (seed: u64,
   expect run(routine([], simplify(write_out(code))), inputs) == run(code, inputs)
 }
 
-test "nor does one for any other routine" (seed: u64, level: Level, shape: Shape) {
+test "no answer for a drawn routine has a term twice" (seed: u64, level: Level, shape: Shape) {
   expect_no_term_twice(drawn_routine(seed, level, shape))
 }

@@ -50,7 +50,7 @@ test "two runs of the same rounds cancel" {
 
 const words: List<(Text, Int)> = [("x", 4), ("y", 4)]
 
-test "nor does one for a round that's drawn" (seed: u64, level: Level) {
+test "no answer doubles with each round, for a round that's drawn" (seed: u64, level: Level) {
   var maker = Maker.new(seed, words, level)
   round = [assign("x", maker.tree(4, 2)), assign("y", maker.tree(4, 2).bit_xor(word("x", 4)))]
   code = routine(repeated(round, 70), word("y", 4))

@@ -34,7 +34,7 @@ test "bits that take no opaque step have no limit, even beside those that do" {
   expect unused_bits(expr.bits(0, 2)).sum(bits => bits.width) == 4 * 301
 }
 
-test "verdicts have no limit" {
+test "verdicts have no limit on terms" {
   x = word("x", 4)
   forward = with_words(x.bit_xor(mask()), 300)
   expect undoes(with_words(x, 300).bit_xor(mask()), forward, "x", "x") == :yes
@@ -46,12 +46,12 @@ test "verdicts have no limit" {
   expect routine_undoes(long_feistel(keys.reversed()), long_feistel(keys), "x", "x") == :yes
 }
 
-test "32 rounds of Simon and their inverse are within it" {
+test "32 rounds of Simon and their inverse are within the limit on terms" {
   expect "{simplify_routine(followed_by(simon(32), inverse_simon(32)))}" == "x"
 }
 
 // The maps can't cancel these, and a pass over the answer for each round would take minutes.
-test "thousands of rounds that are undone beyond it still go" {
+test "thousands of rounds that are undone beyond the limit on terms still go" {
   keys = List.filled_by(3_000, i => i)
   code = followed_by(long_feistel(keys), long_feistel(keys.reversed()))
   expect "{simplify_routine(code)}" == "\{x[7:4], x[3:0]}"
@@ -68,7 +68,7 @@ fn around_the_limit(seed: u64, level: Level) -> Routine {
   routine([start] + steps, maker.tree(4, 2).bit_xor(word("y", 4)))
 }
 
-test "every answer is still true beyond it" (seed: u64, level: Level) {
+test "every answer is still true beyond the limit on terms" (seed: u64, level: Level) {
   code = around_the_limit(seed, level)
   var rng = random.new(seed)
   inputs = random_inputs(inputs_of(code).map((name, width) => (name, width)), edit rng)

@@ -43,7 +43,7 @@ test "only the bits where two fields collide are opaque" {
     """
 }
 
-test "neighboring bits of one opaque operation are a field too" {
+test "neighboring bits of one opaque operation are one field" {
   (x, y) = (word("x", 8), word("y", 8))
   operation = each(opaque("f", [x], 8), x.bit_and(y), x.bit_xor(y))
   in_pieces = concat([operation.bits(5, 3), operation.bits(4, 1), operation.bits(0, 4)])

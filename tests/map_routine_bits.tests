@@ -33,7 +33,7 @@ test "Simon's map is all opaque, and isn't written out" {
   expect "{map}".size < 200_000
 }
 
-test "a mismatch has no map" {
+test "a routine with a mismatch has no map" {
   x = word("x", 32)
   expect map_routine_bits(
     routine([assign("t", x), assign("t", x.bits(0, 8))], x)
@@ -51,7 +51,10 @@ fn traced_fields(map: BitMap) -> List<Field> {
   map.fields.filter(field => field.origin is not :opaque(_, _))
 }
 
-test "constants and inputs are traced as when it's written out" (seed: u64, level: Level) {
+test "a routine's constants and inputs are traced as when it's written out" (
+  seed: u64,
+  level: Level,
+) {
   code = random_routine(seed, level)
   expect traced_fields(map_routine_bits(code)) == traced_fields(map_bits(write_out(code)))
 }

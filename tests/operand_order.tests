@@ -11,13 +11,13 @@ test "an `&` cancels itself with its sides swapped" {
   expect unused_bits(both).map(bits => "{bits}") == ["x[31:0]", "y[31:0]"]
 }
 
-test "so does an `|` of opaque results" {
+test "an `|` of opaque results cancels itself with its sides swapped" {
   (f, g) = (opaque("f", [word("m", 32)], 32), opaque("g", [word("m", 32)], 32))
   expect undoes(x().bit_xor(g.bit_or(f)), x().bit_xor(f.bit_or(g)), "x", "x") == :yes
 }
 
 // The numbers that operations are looked up by can't tell these two sides apart.
-test "so does one whose sides move bits by the same distances" {
+test "a swapped `&` cancels even if its sides move bits by the same distances" {
   a = concat([x().bits(1, 1), x().bits(1, 1)])
   b = concat([x().bits(2, 1), x().bits(0, 1)])
   expect "{simplify(a.bit_and(b).bit_xor(b.bit_and(a)))}" == "2'h0"

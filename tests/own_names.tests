@@ -70,7 +70,7 @@ test "a value has its name even if rebuilding a map wrote it in another way" {
     == "u = (x >> 31) | (x << 1); h(u | 32'h83514178, u | 32'h7376e6ea)"
 }
 
-test "so does one in each of many rounds" {
+test "a value that's rebuilt in another way has its name in each of many rounds" {
   (x, y, t) = (w("x"), w("y"), w("t"))
   round = [
     assign("u", f(x).bit_xor(y)),
@@ -147,7 +147,7 @@ test "a slice that's written at each read holds its word's name until the last" 
     == "y = h(x[7:0], y); x_1 = h(y, y); h(x_1, x_1, h(x[7:0]))"
 }
 
-test "the values and steps are those that it has when no name is reused" (
+test "a routine gets the same values and steps as when no name is reused" (
   seed: u64,
   level: Level,
   shape: Shape,
@@ -199,7 +199,7 @@ test "a new name doesn't hide an opaque operation" {
     """
 }
 
-test "nor one that nothing needs" {
+test "a new name doesn't hide an opaque operation that nothing needs" {
   x = w("x")
   code = routine([assign("u", opaque("x_1", [w("y")], 32)), assign("x", f(x))], h([x, x]))
   expect "{simplify_routine(code)}" == "x = f(x)\nh(x, x)"

@@ -103,7 +103,11 @@ fn mixing(code: Routine, low: Int) -> Routine {
 }
 
 // With the top half, such a routine undoes itself.
-test "the verdict is that of the written-out pair" (seed: u64, level: Level, is_related: Bool) {
+test "two routines get the verdict of their written-out expressions" (
+  seed: u64,
+  level: Level,
+  is_related: Bool,
+) {
   low = each(4, 2)
   forward = mixing(random_routine(seed, level), low)
   backward = if is_related { forward } else { mixing(random_routine(seed +% 1, level), low) }

@@ -13,7 +13,7 @@ test "an input that only an unneeded assignment reads is unused" {
     == "y[31:0] x[7:0] x[31:16]"
 }
 
-test "they're bits of the input, and not of what's assigned to its name" {
+test "unused bits are those of the input, and not of what's assigned to its name" {
   x = word("x", 32)
   expect listed(routine([assign("x", x.shift_right(8))], x.bits(0, 8))) == "x[7:0] x[31:16]"
   expect listed(routine([assign("x", constant(1, 32))], x.bits(0, 8))) == ""
@@ -23,14 +23,14 @@ test "a whole CRC and all of Simon have no unused bit" {
   expect listed(crc(64)) == "" and listed(simon(32)) == ""
 }
 
-test "a mismatch is refused" {
+test "a routine with a mismatch is refused when its unused bits are asked for" {
   x = word("x", 32)
   expect unused_routine_bits(
     routine([assign("t", x), assign("t", x.bits(0, 8))], x)
   ) fails RoutineRefusal { part: :assignment(1), .. }
 }
 
-test "they're as when it's written out, with the inputs in the routine's order" (
+test "a routine has the unused bits of its written-out expression, in its inputs' order" (
   seed: u64,
   level: Level,
 ) {

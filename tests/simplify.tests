@@ -127,42 +127,67 @@ test "moves are tidied as well around an exclusive or as around an opaque call" 
   level: Level,
   moves: Moves,
 ) {
-  expect_as_tidy_as_a_call(seed, level, moves)
-}
-
-test "so are shifts that leave nothing but its sign" {
-  expect_as_tidy_as_a_call(8, :moves, [:shift(:right_signed, 11), :shift(:right_signed, 20)])
-}
-
-test "so are two `~` on a sum, although the first makes it shorter to rebuild" {
-  moves: List<Move> = [:shift(:right_signed, 1), :invert, :shift(:right, 1), :invert, :invert]
-  expect_as_tidy_as_a_call(0, :gates, moves)
-}
-
-test "so is a constant that's applied twice, although rebuilding is as short until it cancels" {
-  moves: List<Move> = [:narrow(:sign, 1), :mask(:bit_or, 2), :mask(:bit_xor, 2), :mask(:bit_xor, 2)]
-  expect_as_tidy_as_a_call(2, :gates, moves)
-}
-
-fn expect_as_tidy_as_a_call(seed: u64, level: Level, moves: [Move]) {
   var maker = Maker.new(seed, short_words, level)
-  a = word("a", 32).bit_xor(maker.tree(32, 2)).bit_and(word("m", 32))
-  b = word("b", 32).bit_xor(maker.tree(32, 2))
+  (left, right) = (maker.tree(32, 2), maker.tree(32, 2))
+  expect_as_tidy_as_a_call(left, right, moves)
+}
+
+fn z() -> Expr { word("z", 7) }
+
+// Has the bits of `under` where the mask has a one, and those of `elsewhere` at the others.
+fn merge(bits: u64, under: Expr, elsewhere: Expr) -> Expr {
+  under.bit_and(mask(bits)).bit_or(mask(bits).bit_not().bit_and(elsewhere))
+}
+
+test "shifts that leave nothing of a sum but its sign are tidied as around a call" {
+  left = merge(0xfc00_0000, z().zero_extend(32), z().zero_extend(32))
+  right = z().sign_extend(32).rotate_left(33).bit_not()
+  expect_as_tidy_as_a_call(left, right, [:shift(:right_signed, 11), :shift(:right_signed, 20)])
+}
+
+test "two `~` on a sum are tidied, although the first makes it shorter to rebuild" {
+  signed = z().sign_extend(32)
+  left = merge(0xffff, x().bit_xor(x().bit_xor(signed)), signed.rotate_right(27))
+  right = merge(0xf7fe_03fc, x(), x()).bit_xor(x().bit_xor(mask(0xffff_f000)))
+  moves: List<Move> = [:shift(:right_signed, 1), :invert, :shift(:right, 1), :invert, :invert]
+  expect_as_tidy_as_a_call(left, right, moves)
+}
+
+test "a constant that's applied twice goes, although rebuilding is as short until it cancels" {
+  (one, eight) = (constant(1, 2), constant(8, 6))
+  left = z().sign_extend(32).bit_or(x()).rotate_left(6)
+  right = concat([
+    x().bits(7, 22).bit_and(x().bits(0, 22)),
+    z().bits(2, 2).bit_and(one).bit_or(one.bit_not().bit_and(z().bits(1, 2))),
+    concat([x().bits(6, 1)]),
+    constant(0x3d, 6).bit_and(eight).bit_or(eight.bit_not().bit_and(x().bits(25, 6))),
+    concat([z().bits(1, 1)]),
+  ])
+
+  moves: List<Move> = [:narrow(:sign, 1), :mask(:bit_or, 2), :mask(:bit_xor, 2), :mask(:bit_xor, 2)]
+  expect_as_tidy_as_a_call(left, right, moves)
+}
+
+fn expect_as_tidy_as_a_call(left: Expr, right: Expr, moves: [Move]) {
+  a = word("a", 32).bit_xor(left).bit_and(word("m", 32))
+  b = word("b", 32).bit_xor(right)
   around_call = simplify(moved(opaque("f", [a, b], 32), moves))
   expect node_count(simplify(moved(a.bit_xor(b), moves))) <= node_count(around_call)
 }
 
 test "a key that's applied twice leaves no trace" (seed: u64, level: Level, amount: u8) {
-  expect_no_trace_of_key(seed, level, amount)
-}
-
-test "nor does it where the tree's own terms had partly canceled" {
-  expect_no_trace_of_key(12945284709913970263, :xors, 0)
-}
-
-fn expect_no_trace_of_key(seed: u64, level: Level, amount: u8) {
   var maker = Maker.new(seed, short_words, level)
-  expr = maker.tree(32, 3)
+  expect_no_trace_of_key(maker.tree(32, 3), amount)
+}
+
+test "a key that's applied twice leaves no trace where the tree's own terms had partly canceled" {
+  (unsigned, signed) = (z().zero_extend(32), z().sign_extend(32))
+  left = merge(0xfffc_000f, x().bit_xor(x()), unsigned.bit_xor(unsigned.bit_xor(x())))
+  right = merge(0xffff_fff8, unsigned, x()).bit_xor(merge(0x79e5_b5ea, unsigned, signed))
+  expect_no_trace_of_key(left.bit_xor(right), 0)
+}
+
+fn expect_no_trace_of_key(expr: Expr, amount: u8) {
   key = word("key", 32).rotate_left(amount)
   expect node_count(simplify(expr.bit_xor(key).bit_xor(key))) <= node_count(simplify(expr))
 }
@@ -228,7 +253,7 @@ test "slicing up an opaque operation doesn't multiply it" {
   expect simplify(rounds) == rounds
 }
 
-test "the width can be anything" {
+test "a word of any width is simplified" {
   huge = word("huge", Int.max_value())
   expect simplify(huge.rotate_left(1 << 62).bit_not().rotate_right(1 << 62).bit_not()) == huge
   expect tidy(huge.shift_right_signed(Int.max_value()).bits(5, 2))
@@ -244,7 +269,7 @@ test "a mismatch is refused even where it couldn't affect the result" {
   expect simplify(x().bit_or(word("y", 8)).shift_left(32)) fails Refusal { path: [0], .. }
 }
 
-test "the value is the same for every input" (seed: u64, level: Level) {
+test "a simplified expression has the same value for every input" (seed: u64, level: Level) {
   var maker = Maker.new(seed, narrow_words, level)
   expr = maker.any_tree()
   simple = simplify(expr)
@@ -254,7 +279,7 @@ test "the value is the same for every input" (seed: u64, level: Level) {
   }
 }
 
-test "the value is the same for wide words" (seed: u64, level: Level) {
+test "a simplified expression of wide words has the same value" (seed: u64, level: Level) {
   var maker = Maker.new(seed, wide_words, level)
   expr = maker.any_tree()
   simple = simplify(expr)
@@ -350,7 +375,7 @@ test "there's one form where runs and constants are about 64 bits long" (parts: 
   expect simplify(simple) == simple
 }
 
-test "random trees of wide words get one form too" (seed: u64) {
+test "equal drawn trees of wide words get one form" (seed: u64) {
   words: List<(Text, Int)> = [("x", 64), ("y", 65)]
   var maker = Maker.new(seed, words, :moves)
   width = [63, 64, 65, 128, 129][maker.rng.below(5)]

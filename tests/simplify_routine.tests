@@ -94,7 +94,7 @@ test "a CRC whose every step is read isn't spelled out for each" {
   expect size(simplify_routine(code)) <= 2 * size(code)
 }
 
-test "a mismatch is refused" {
+test "a routine with a mismatch isn't simplified" {
   expect simplify_routine(
     routine([assign("t", w("x")), assign("t", w("x").bits(0, 8))], w("x"))
   ) fails RoutineRefusal { part: :assignment(1), .. }
@@ -115,7 +115,11 @@ test "an opaque node that's cut in two is only repeated if there's no assignment
   expect tidy_routine([assign("u", merged)], word("u", 4)).count("g()") == 1
 }
 
-test "the value is the same, whatever names were chosen" (seed: u64, level: Level, shape: Shape) {
+test "a simplified routine has the same value, whatever names were chosen" (
+  seed: u64,
+  level: Level,
+  shape: Shape,
+) {
   code = drawn_routine(seed, level, shape)
   simple = simplify_routine(code)
   expect check_routine(simple) == check_routine(code)
@@ -126,7 +130,10 @@ test "the value is the same, whatever names were chosen" (seed: u64, level: Leve
   }
 }
 
-test "with no opaque field, it's the written-out expression's form" (seed: u64, level: Level) {
+test "a routine with no opaque field gets the written-out expression's form" (
+  seed: u64,
+  level: Level,
+) {
   code = random_routine(seed, level)
   expr = write_out(code)
   if map_bits(expr).fields.all(field => field.origin is not :opaque(_, _)) {

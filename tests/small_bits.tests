@@ -57,13 +57,13 @@ test "bits that collide are found in an input of 1,024 bits, and are unknown in 
   expect undoes(input, forward, "x", "x") == if width == 1_024 { :no(0) } else { :unknown(0) }
 }
 
-test "a small bit that's wrong settles it, whatever the opaque ones do" {
+test "a small bit that's wrong settles the verdict, whatever the opaque ones do" {
   (high, low) = (word("x", 16).bits(8, 8), word("x", 16).bits(0, 8))
   forward = concat([opaque("f", [high], 8), low.bit_or(word("k", 8))])
   expect undoes(concat([opaque("g", [high], 8), low]), forward, "x", "x") is :no(0..=7)
 }
 
-test "opaque operations still leave it unknown, even if one's result is too narrow" {
+test "opaque operations leave the verdict unknown, even if one's result is too narrow" {
   m = word("m", 32)
   expect undoes(opaque("sub", [x(), m], 32), opaque("add", [x(), m], 32), "x", "x") == :unknown(0)
   expect undoes(opaque("g", [word("p", 16)], 32), opaque("f", [x()], 16), "x", "p") == :unknown(0)

@@ -32,7 +32,7 @@ test "an operation that appears twice is read through both" {
   expect listed(concat([both.bits(14, 2), opaque("f", [both.bits(0, 2)], 1)])) == "x[13:2] y[13:2]"
 }
 
-test "a mismatch is refused" {
+test "a mismatch is refused when unused bits are asked for" {
   x = word("x", 16)
   expect unused_bits(concat([x, word("x", 8)])) fails Refusal { path: [1], .. }
 }

@@ -124,7 +124,7 @@ test "a refusal says where and why" {
   expect "{inside}" == "at operand [1, 0]: the operands' widths differ: 8 and 4"
 }
 
-test "the other problems have messages too" {
+test "no bits, a large constant, a stray slice and too many bits each have a message" {
   problems: List<Problem> = [
     :no_bits(0),
     :constant_too_large(8),
