@@ -1,5 +1,6 @@
 // Traces an expression from its leaves up.
 
+import hint
 import ./direct { is_direct_at, is_direct_from, only_moves_bits }
 import ./draft { Draft }
 import ./expr { Bitwise, Expr, Extension, Shift }
@@ -176,6 +177,7 @@ fn Bindings.look_up(self, expr: Expr, edit state: TraceState) -> Traced? {
     }
   }
 
+  hint.no_inline()  // Keeping this apart from the recursion lets more levels fit on the stack.
   match expr {
     // A whole word's value was recorded when it was assigned.
     :word(name, _) => (try @by_name.get(name)).traced
