@@ -65,9 +65,11 @@ proof fn same_runs(a: Wiring, b: Wiring, count: Int) {
       prove left.signal.cell(left.low + 1) == a.cell(left.low + 1)
       prove right.signal.cell(left.low + 1) == b.cell(left.low + 1)
     } else {
+      // A run of one bit has no second cell of its own.
       same_next_cell(left.signal, right.signal, left.low)
     }
 
+    // Two neighboring cells decide a signal.
     same_signal(left.signal, right.signal, left.low)
   }
 }

@@ -53,6 +53,7 @@ pub fn last_reads(graph: Graph, roots: [Int], placements: [Placement]) -> List<I
   for root in roots { last[root] = graph.nodes.size }
 
   for at, node in reverse graph.nodes {
+    // The nodes that are done have their operands for as long as they need them.
     invariant every done in at..last.size { outlasts(last, graph, placements, done) }
 
     if placements[at] is :unread { continue }

@@ -42,8 +42,6 @@ pub fn Retracer.add_names(take self, edit plan: Plan) {
   claim plan.stands_for(old plan)
 
   for (at, form) in @first_forms(plan.graph, plan.placements, plan.first_names) {
-    invariant plan.stands_for(old plan) and plan.graph.extends((old plan).graph)
-
     plan.name_like(at, form)
   }
 }

@@ -257,6 +257,8 @@ fn compare(
     can_be_one(wiring, bit, words_of_trip(backward, forward, output))
   }
 
+  // The difference is zero just where the input comes back.
+  prove verdict is not :yes or always_restores(backward_expr, forward_expr, input, output)
   if verdict is not :unknown(_) { return verdict }
   prove every before: World {
     every i in 0..width {
@@ -265,6 +267,12 @@ fn compare(
   }
 
   if width <= widest_tried { verdict = judge_by_trying(wiring, state.operations) }
+
+  // Each verdict is proved by itself, which is quicker than all three at once.
+  prove verdict is not :yes or always_restores(backward_expr, forward_expr, input, output)
+  prove verdict is not :no(bit) or can_lose(backward_expr, forward_expr, input, output, bit)
+  prove verdict is not :unknown(bit)
+    or is_left_open(backward_expr, forward_expr, input, output, bit)
   if verdict is not :unknown(_) { return verdict }
 
   // No operation can bring back a bit that was dropped, however opaque it is.
@@ -326,7 +334,10 @@ fn judge(difference: Wiring) -> Verdict {
     invariant verdict is not :yes
       or every done in 0..at { difference.runs[done].signal == Signal.fixed(false) }
 
+    // A wrong bit is returned at once.
     invariant verdict is not :no(_)
+
+    // Only a bit with an opaque term is left open.
     invariant verdict is not :unknown(bit)
       or (0 <= bit < difference.width and not difference.reads_words_at(bit))
     invariant every done in 0..at {

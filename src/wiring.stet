@@ -199,6 +199,7 @@ pub fn Wiring.fill_to(edit self, high: Int, take signal: Signal) {
         and last.signal.cell(low + 1) == signal.cell(low + 1) {
       last.signal == signal
     } by {
+      // Two neighboring cells decide a signal.
       same_signal(last.signal, signal, low)
     }
 
