@@ -1,6 +1,5 @@
 // Traces an expression from its leaves up.
 
-import hint
 import ./direct { is_direct_at, is_direct_from, only_moves_bits }
 import ./draft { Draft }
 import ./expr { Bitwise, Expr, Extension, Shift }
@@ -177,7 +176,6 @@ fn Bindings.look_up(self, expr: Expr, edit state: TraceState) -> Traced? {
     }
   }
 
-  hint.no_inline()  // Keeping this apart from the recursion lets more levels fit on the stack.
   match expr {
     // A whole word's value was recorded when it was assigned.
     :word(name, _) => (try @by_name.get(name)).traced
@@ -185,13 +183,28 @@ fn Bindings.look_up(self, expr: Expr, edit state: TraceState) -> Traced? {
       bound = try @by_name.get(name)
       proof operands_written_out(expr, @assignments)
       prove operands_of(whole) == [bound.value]
-      slice = bound.traced.sliced(low, width, state.writing)
-      prove every scope: Expr { not @are_within(scope) or slice.is_trace_in(whole, scope) }
-      prove every scope: Expr { not @are_within(scope) or bound.traced.is_within(scope) }
-      slice.recorded(edit state, () => bound.traced.form().sliced(low, width))
+      bound.traced.recorded_slice(low, width, edit state)
     }
     else => none
   }
+}
+
+// Keeping this apart from the recursion lets more levels fit on the stack.
+fn Traced.recorded_slice(self, low: Int, width: Int, edit state: TraceState) -> Traced {
+  claim result.wiring.width == width
+  claim every i in 0..width { result.wiring.cell(i) == @wiring.cell(low + i) }
+  claim every world: World {
+    every i in 0..width { result.bit(i, world) == @bit(low + i, world) }
+  }
+
+  claim every scope: Expr {
+    if @is_within(scope) and (old state).is_within(scope) {
+      state.is_within(scope) and result.is_within(scope)
+    }
+  }
+
+  slice = @sliced(low, width, state.writing)
+  slice.recorded(edit state, () => @form().sliced(low, width))
 }
 
 // Also notes each opaque operation.
